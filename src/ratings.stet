@@ -1,0 +1,88 @@
+// The photographer's ratings, a line at a time:
+//
+//     IMG_0412.jpg 5 #h9 scores past #a1
+//     IMG_0398.jpg withdraw
+//
+// A mistake in one line affects only the picture that it names.
+
+pub type Stars = Int where 0 <= it <= 5
+
+pub data Pick { stars: Stars, caption: Text }
+
+pub type Rating = pick(Pick) | withdraw | unclear(line_number: Int)
+
+pub data Ratings {
+  by_name: Map<Text, Rating> = Map(),  // The keys come from `name_of`.
+  nameless_lines: List<Int> = [],
+}
+
+// Cameras write .JPG and people type .jpg, so a picture's name ignores case.
+pub fn name_of(file: Str) -> Text { file.lower_ascii() }
+
+pub fn parse(contents: [u8]) -> Ratings {
+  var ratings = Ratings {}
+  without_mark = contents.strip_prefix("\u{feff}") else contents
+  for index, line in without_mark.split('\n').list() {
+    if line.trim().is_empty() { continue }
+
+    text = line.utf8_lossy()
+    (file, rest) = cut_file_name(text.trim()) else {
+      ratings.nameless_lines.push(index + 1)
+      continue
+    }
+
+    name = name_of(file)
+    rating = parse_rating(rest, is_utf8: line.utf8() is not none) else :unclear(index + 1)
+    ratings.by_name[name] = combine(ratings.by_name.get(name), rating)
+  }
+
+  ratings
+}
+
+// A file's name may have spaces in it, so it runs to the first word that ends as a JPEG's does.
+fn cut_file_name(line: Str) -> (Str, Str)? {
+  var rest = line
+  while not rest.is_empty() {
+    (word, after) = cut_word(rest)
+    rest = after
+    lower = word.lower_ascii()
+    if lower.ends_with(".jpg") or lower.ends_with(".jpeg") {
+      return (line[..line.size - rest.size].trim_end(), rest)
+    }
+  }
+
+  none
+}
+
+const blank = ascii_set(" \t")
+
+fn cut_word(text: Str) -> (Str, Str) {
+  end = text.find_in(blank) else text.size
+  (text[..end], text[end..].trim_start())
+}
+
+fn means_withdraw(text: Str) -> Bool { text.lower_ascii() is "withdraw" | "withdrawn" }
+
+fn parse_rating(text: Str, is_utf8: Bool) -> Rating? {
+  (word, caption) = cut_word(text)
+  if means_withdraw(word) { return :withdraw }
+
+  // Someone who writes "5 withdraw" doesn't want the picture published with that caption.
+  if not is_utf8 or means_withdraw(caption) { return none }
+
+  :pick(Pick { stars: try Stars.of(try word.parse_digits(10)), caption })
+}
+
+// A later line replaces an earlier one, but keeps its caption if it has none of its own.
+fn combine(earlier: Rating?, later: Rating) -> Rating {
+  // No other line undoes a withdrawal, and none is taken for one.
+  claim (result is :withdraw) == (earlier is some(:withdraw) or later is :withdraw)
+
+  match (earlier, later) {
+    (some(:withdraw), _) => :withdraw
+    (some(:pick(was)), :pick(now)) if now.caption.is_empty() => {
+      :pick(Pick { ..now, caption: was.caption })
+    }
+    else => later
+  }
+}

@@ -1,0 +1,43 @@
+fn rating_of_a(contents: [u8]) -> Rating? { parse(contents).by_name.get("a.jpg") }
+
+fn picked(stars: Stars, caption: Str) -> Rating { :pick(Pick { stars, caption }) }
+
+test "a line has a file, its stars and a caption" {
+  expect rating_of_a("a.jpg 5 #h9 scores, at last") == picked(5, "#h9 scores, at last")
+  expect rating_of_a("\u{feff} A.JPG\t3\r\n\r\n") == picked(3, "")
+}
+
+test "a file's name may have spaces" {
+  ratings = parse("IMG 1 (2).jpeg  4 not b.jpg")
+  expect ratings.by_name == Map.of_pairs([("img 1 (2).jpeg", picked(4, "not b.jpg"))])
+}
+
+test "a later line replaces an earlier one, and may leave the caption as it was" {
+  expect rating_of_a("a.jpg 5 Goal\na.jpg 4 Save") == picked(4, "Save")
+  expect rating_of_a("a.jpg 5 Goal\na.jpg 4") == picked(4, "Goal")
+}
+
+test "a withdrawal wins wherever it is" {
+  expect rating_of_a("a.jpg 5 Goal\na.jpg withdraw") == :withdraw
+  expect rating_of_a("a.jpg Withdrawn Goal\na.jpg 5 Goal") == :withdraw
+  expect rating_of_a(concat(["a.jpg withdraw In", [0xea], "s"])) == :withdraw
+}
+
+test "a mistake makes just its own picture unclear" {
+  mistake = each("", "6", "-1", "4.5", "withdarw", "5 withdraw", "99999999999999999999")
+  ratings = parse("a.jpg 5 Goal\na.jpg {mistake}\nb.jpg 3 Save")
+  expect ratings.by_name.get("a.jpg") == :unclear(2)
+  expect ratings.by_name.get("b.jpg") == picked(3, "Save")
+}
+
+test "a caption in another encoding is unclear" {
+  expect rating_of_a(concat(["a.jpg 5 In", [0xea], "s"])) == :unclear(1)
+}
+
+test "a line that names no picture is listed" {
+  expect parse("a.jpg 5\n\na withdraw").nameless_lines == [3]
+}
+
+test "no other text hides a withdrawal" (before: List<u8>, after: List<u8>) {
+  expect rating_of_a(concat([before, "\na.jpg withdraw\n", after])) == :withdraw
+}
