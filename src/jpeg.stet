@@ -7,10 +7,19 @@ pub table Flaw | message: Str {
   damaged      | "is damaged"
 }
 
+pub const baseline_frame: u8 = 0xc0
+pub const extended_frame: u8 = 0xc1
+pub const progressive_frame: u8 = 0xc2
+pub const huffman_tables: u8 = 0xc4
 pub const start_of_image: u8 = 0xd8
 pub const end_of_image: u8 = 0xd9
 pub const start_of_scan: u8 = 0xda
+pub const quantizers: u8 = 0xdb
+pub const restart_interval: u8 = 0xdd
 pub const exif_marker: u8 = 0xe1
+
+// The symbol which says that the rest of a block's frequencies are zero.
+pub const end_of_block: u8 = 0x00
 
 // `coded` is the compressed pixels that follow a scan's header, and is empty in other segments.
 pub data Segment { marker: u8, body: [u8], coded: [u8] }
@@ -41,7 +50,7 @@ fn read_segments(file: [u8]) -> List<Segment> {
   found
 }
 
-pub fn is_restart(marker: u8) -> Bool { marker is 0xd0..=0xd7 }
+fn is_restart(marker: u8) -> Bool { marker is 0xd0..=0xd7 }
 
 // Among compressed pixels, 0xff is followed by 0, more padding or a restart marker. Any other
 // marker ends them.
@@ -53,6 +62,23 @@ fn coded_size(rest: [u8]) -> Size {
     if next != 0 and next != 0xff and not is_restart(next) { return at }
     at += 1
   }
+}
+
+// Splits compressed pixels at their restart markers, and removes the 0 that follows each 0xff.
+pub fn restart_runs(coded: [u8]) -> List<List<u8>> {
+  var runs = List<List<u8>>(), run = List<u8>(), rest = coded
+  loop {
+    (before, after) = rest.cut(0xff)
+    run.extend(before)
+    rest = after else break
+    next = rest.first() else break
+    if next == 0 { run.push(0xff) }
+    if is_restart(next) { runs.push(replace(edit run, [])) }
+    if next != 0xff { rest = rest[1..] }
+  }
+
+  runs.push(run)
+  runs
 }
 
 pub fn add_segment(edit file: List<u8>, marker: u8, body: [u8]) {
