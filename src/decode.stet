@@ -6,8 +6,9 @@ import ./jpeg { Flaw, Segment }
 import ./raster { Block, Plane, Raster, Side, Transform }
 
 // Decodes at the smallest scale, in eighths, that leaves `long_edge` pixels. A progressive file is
-// always decoded at one eighth, which needs only its first scans. Returns none for the rare kinds
-// of JPEG, such as lossless and 12-bit.
+// only decoded at one eighth, which needs just its first scans, so the result is none if that
+// leaves under half as many. It's also none for the rare kinds of JPEG, such as lossless and
+// 12-bit.
 pub fn scaled_down(segments: [Segment], long_edge: Int) -> Raster? {
   header = try segments.first_where(
     segment => segment.marker is jpeg.baseline_frame | jpeg.extended_frame | jpeg.progressive_frame
@@ -16,6 +17,9 @@ pub fn scaled_down(segments: [Segment], long_edge: Int) -> Raster? {
 
   {
     var decoder = start(header, long_edge)
+    eighth = max(decoder.frame.width, decoder.frame.height) / 8
+    if decoder.is_progressive and eighth < long_edge / 2 { return none }
+
     decoder.allocate(coded_bytes: segments.sum(segment => segment.coded.size))
     for segment in segments { decoder.read_segment(segment) }
     decoder.finish()

@@ -40,9 +40,10 @@ test "a restart marker starts the averages again" {
   expect decoded(file, 2).planes[0].samples == [142, 128]
 }
 
-test "a progressive picture is read from its first scan" {
+test "a progressive picture is read from its first scan, if that's large enough" {
   file = two_blocks(jpeg.progressive_frame, [], 1, [0b10_111_0_11])
-  expect decoded(file, 16).planes[0].samples == [156, 156]
+  expect decoded(file, 4).planes[0].samples == [156, 156]
+  expect scaled_down(jpeg.segments(file), 6) is none  // An eighth would be too small to use.
 }
 
 test "a lossless picture isn't decoded" {

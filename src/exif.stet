@@ -4,6 +4,7 @@ import ./jpeg
 
 const signature = "Exif\0\0"
 
+const orientation_tag = 0x0112
 const exif_directory_tag = 0x8769
 const time_taken_tag = 0x9003
 const fraction_taken_tag = 0x9291
@@ -62,4 +63,17 @@ pub fn time_taken(segments: [jpeg.Segment]) -> Moment? {
   }
 
   time.parse(concat([second, "Z"]))
+}
+
+// Returns the body of an Exif segment that says which way up the picture is, and nothing else.
+pub fn orientation_only(segments: [jpeg.Segment]) -> List<u8>? {
+  tiff = try find_tiff(segments)
+  entry = try tiff.entry(try tiff.first_directory(), orientation_tag)
+  orientation = try tiff.short(entry + 8)
+
+  var body = concat([signature, "MM", [0, 42, 0, 0, 0, 8]])
+
+  // There's one entry, which holds one short, and no other directory.
+  for short in [1, orientation_tag, 3, 0, 1, orientation, 0, 0, 0] { body.put_be16(u16(short)) }
+  body
 }

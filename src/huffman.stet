@@ -50,3 +50,27 @@ pub fn read_number(edit input: bits.Reader, size: Int) -> Int {
   value = input.unsigned(size)
   if value >= 1 << (size - 1) { value } else { value - (1 << size) + 1 }
 }
+
+pub type Encoder { by_symbol: List<Code> }
+
+pub fn Encoder.new(stored_table: [u8]) -> Encoder {
+  var input = cursor.new(stored_table), by_symbol = List.filled(256, Code {})
+  codes = read_table(edit input) catch _ { panic("our own tables are valid") }
+  for code in codes { by_symbol[code.symbol] = code }
+  Encoder { by_symbol }
+}
+
+pub fn Encoder.put_symbol(self, edit output: bits.Writer, symbol: u8) {
+  require @by_symbol[symbol].length > 0
+
+  code = @by_symbol[symbol]
+  output.put(code.value, code.length)
+}
+
+// Writes a symbol for the zeros before a number and the number's size, and then its bits.
+pub fn Encoder.put_number(self, edit output: bits.Writer, zeros: Int, number: Int) {
+  var size = 0
+  while number.abs() >> size != 0 { size += 1 }
+  @put_symbol(edit output, u8(zeros * 16 + size))
+  output.put(if number < 0 { number - 1 } else { number }, size)
+}

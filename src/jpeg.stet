@@ -17,6 +17,7 @@ pub const start_of_scan: u8 = 0xda
 pub const quantizers: u8 = 0xdb
 pub const restart_interval: u8 = 0xdd
 pub const exif_marker: u8 = 0xe1
+pub const adobe_marker: u8 = 0xee
 
 // The symbol which says that the rest of a block's frequencies are zero.
 pub const end_of_block: u8 = 0x00
