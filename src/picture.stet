@@ -1,0 +1,136 @@
+// One picture's way to the desk: what the photographer wants for it, and how far it has got.
+import json { Json }
+import ./ratings { Pick }
+
+// A picture is on hold while it isn't clear what the photographer wants.
+pub type Wish = send(Pick) | hold | withdraw
+
+pub type Stage =
+  | waiting
+  | started  // Its preview may be on its way, but editors can't see it.
+  | offered  // The desk may have been asked to publish it, and hasn't answered.
+  | published(caption: Text)
+  | canceled  // The desk has promised never to publish it.
+
+pub type Notice = correction(caption: Text) | withdrawal
+
+// `offered` and `notice_sent` are recorded before the call, since its answer may never come.
+pub type Event =
+  | started
+  | offered
+  | published(caption: Text)
+  | canceled
+  | notice_sent
+  | notice_confirmed(Notice)
+  | full_size_confirmed
+
+// What identifies a picture, whatever its file is called. `id` is the SHA-256 of the file, in hex.
+pub data Shot { id: Text, taken: Moment? }
+
+// A notice's number is its position in `notices`, from 1, so the numbers can't have gaps.
+pub type Picture {
+  pub readonly file: Text,
+  pub readonly shot: Shot,
+  pub readonly play: Int,
+  pub readonly wish: Wish,
+  pub readonly stage: Stage = :waiting,
+  pub readonly notices: List<Notice> = [],
+  pub readonly is_notice_unconfirmed: Bool = false,
+  pub readonly has_full_size: Bool = false,
+}
+  claim @stage is :published(_) or @notices.is_empty()
+  claim every at in 0..@notices.size - 1 { @notices[at] is not :withdrawal }
+  claim every method { @can_follow(old self) }
+
+pub Picture is Json
+
+pub spec fn Picture.can_follow(self, earlier: Picture) -> Bool {
+  @shot == earlier.shot
+    // What the desk has said about publication is final, and an offer is never forgotten.
+    and (if earlier.stage is :published(_) | :canceled { @stage == earlier.stage })
+    and (if earlier.was_offered() { @was_offered() })
+    // Notices keep their numbers.
+    and @notices.size >= earlier.notices.size
+    and @notices[..earlier.notices.size] == earlier.notices[..]
+    // A withdrawal is final, and a picture that hadn't been offered by then never is.
+    and (if earlier.wish is :withdraw {
+      @wish is :withdraw and @was_offered() == earlier.was_offered()
+    })
+}
+
+pub fn Picture.new(file: Str, shot: Shot, play: Int, pick: Pick) -> Picture {
+  Picture { file, shot, play, wish: :send(pick) }
+}
+
+pub fn Picture.was_offered(self) -> Bool { @stage is not :waiting | :started }
+
+// Whether the desk has confirmed that editors can use it.
+pub fn Picture.is_live(self) -> Bool {
+  @stage is :published(_) and @notices.last() is not some(:withdrawal)
+}
+
+// The caption that the desk last confirmed, or none unless the picture is live.
+pub fn Picture.live_caption(self) -> Text? {
+  :published(first) = @stage else return none
+  match @notices.last() {
+    none => first
+    some(:correction(caption)) => caption
+    some(:withdrawal) => none
+  }
+}
+
+// The number and contents of the notice that editors are owed. If the last one sent was never
+// confirmed, its number is settled even when the caption has since been changed back.
+pub fn Picture.owed_notice(self) -> (Int, Notice)? {
+  claim if result is some((number, _)) { @is_live() and number == @notices.size + 1 }
+  claim (result is some((_, :withdrawal))) == (@is_live() and @wish is :withdraw)
+  claim if result is some((_, :correction(caption))) {
+    @wish is :send(pick) and pick.caption == caption
+  }
+
+  claim if result is none and @is_live() and @wish is :send(pick) {
+    @live_caption() == pick.caption and not @is_notice_unconfirmed
+  }
+
+  caption = try @live_caption()
+  number = @notices.size + 1
+  match @wish {
+    :withdraw => (number, :withdrawal)
+    :send(pick) if pick.caption != caption or @is_notice_unconfirmed => {
+      (number, :correction(pick.caption))
+    }
+    :send(_) | :hold => none
+  }
+}
+
+pub fn Picture.set_wish(edit self, wish: Wish) {
+  claim @wish == if (old @wish) is :withdraw { old @wish } else { wish }
+
+  if @wish is not :withdraw { @wish = wish }
+}
+
+pub fn Picture.allows(self, event: Event) -> Bool {
+  match event {
+    :started => @stage is :waiting and @wish is :send(_)
+    :offered => @stage is :started | :offered and @wish is :send(_)
+    :published(_) | :canceled => @stage is :offered
+    :notice_sent | :notice_confirmed(_) | :full_size_confirmed => @is_live()
+  }
+}
+
+pub fn Picture.record(edit self, event: Event) {
+  require @allows(event)
+
+  match event {
+    :started => @stage = :started
+    :offered => @stage = :offered
+    :published(caption) => @stage = :published(caption)
+    :canceled => @stage = :canceled
+    :notice_sent => @is_notice_unconfirmed = true
+    :notice_confirmed(notice) => {
+      @notices.push(notice)
+      @is_notice_unconfirmed = false
+    }
+    :full_size_confirmed => @has_full_size = true
+  }
+}
