@@ -1,0 +1,144 @@
+// Chooses what to send next. It's asked again after every piece of an upload, so urgent work never
+// waits for a large file.
+import ./picture { Picture }
+
+// These are in order of urgency. A `stand_in` is the preview of a play that editors have nothing
+// of, although another of its pictures was started, as when that one was withdrawn.
+pub table Task  | is_preview: Bool {
+  cancellation  | false
+  withdrawal    | false
+  correction    | false
+  first_preview | true
+  stand_in      | true
+  alternative   | true
+  full_size     | false
+}
+
+pub data Step { task: Task, at: Size }
+
+// `set_aside` has the ids of the pictures that can't be sent just now.
+pub fn next_step(pictures: [Picture], set_aside: Set<Text>) -> Step? {
+  claim if result is some(step) {
+    step.at < pictures.size and task_for(pictures, step.at, set_aside) == step.task
+  }
+
+  // A picture isn't sent for publication once it's been published or withdrawn.
+  claim if result is some(step) and step.task.is_preview {
+    pictures[step.at].stage is not :published(_) and pictures[step.at].wish is not :withdraw
+  }
+
+  // No second picture of a play starts while another play's first preview is waiting.
+  claim if result is some(step) and step.task.is_preview and is_second(pictures, step.at) {
+    every at, other in pictures {
+      if awaits_preview(other, set_aside) { is_second(pictures, at) }
+    }
+  }
+
+  // Alternatives and full sizes wait until editors have a picture of every play.
+  claim if result is some(step)
+      and (step.task is :full_size or (step.task.is_preview and is_covered(pictures, step.at))) {
+    every at, other in pictures {
+      if awaits_preview(other, set_aside) { is_covered(pictures, at) }
+    }
+  }
+
+  // Nothing is uploaded while editors have a withdrawn picture or an old caption.
+  claim if result is some(step) and (step.task.is_preview or step.task is :full_size) {
+    every other in pictures { set_aside.has(other.shot.id) or not may_mislead(other) }
+  }
+
+  // The work isn't over while anything is owed.
+  claim if result is none {
+    every other in pictures {
+      set_aside.has(other.shot.id)
+        or not (awaits_preview(other, set_aside) or may_mislead(other) or lacks_full_size(other))
+    }
+  }
+
+  var best: Step? = none
+  for at, picture in pictures {
+    invariant if best is some(step) {
+      step.at < pictures.size and task_for(pictures, step.at, set_aside) == step.task
+    }
+
+    invariant every earlier in 0..at {
+      if task_for(pictures, earlier, set_aside) is some(task) {
+        best is some(step) and Int(step.task) <= Int(task)
+      }
+    }
+
+    task = task_for(pictures, at, set_aside) else continue
+    if best is some(step) and rank(step.task, pictures[step.at]) <= rank(task, picture) { continue }
+    best = Step { task, at }
+  }
+
+  best
+}
+
+// Within a task, a preview that's under way is finished first, and then more stars go first. A tie
+// goes to the picture that was picked earlier.
+fn rank(task: Task, picture: Picture) -> (Int, Bool, Int) {
+  stars = if picture.wish is :send(pick) { pick.stars } else { 0 }
+  (Int(task), picture.stage is :waiting, -stars)
+}
+
+fn task_for(pictures: [Picture], at: Size, set_aside: Set<Text>) -> Task? {
+  picture = pictures[at]
+  if set_aside.has(picture.shot.id) { return none }
+
+  match (picture.wish, picture.stage) {
+    (:hold, _) | (_, :canceled) | (:withdraw, :waiting | :started) => none
+    (:withdraw, :offered) => :cancellation
+    (:send(_), :waiting | :started | :offered) => preview_task(pictures, picture)
+    (_, :published(_)) => match picture.owed_notice() {
+      some((_, :withdrawal)) => :withdrawal
+      some((_, :correction(_))) => :correction
+      none => if picture.is_live() and not picture.has_full_size { :full_size } else { none }
+    }
+  }
+}
+
+fn preview_task(pictures: [Picture], picture: Picture) -> Task {
+  if pictures.any(other => other.play == picture.play and other.is_live()) { return :alternative }
+
+  has_forerunner = pictures.any(
+    other => other.play == picture.play
+      and other.stage is not :waiting
+      and other.shot.id != picture.shot.id
+  )
+  if has_forerunner { :stand_in } else { :first_preview }
+}
+
+// ## The claims' terms
+
+spec fn awaits_preview(picture: Picture, set_aside: Set<Text>) -> Bool {
+  picture.wish is :send(_)
+    and picture.stage is not :published(_) | :canceled
+    and not set_aside.has(picture.shot.id)
+}
+
+spec fn is_covered(pictures: [Picture], at: Int) -> Bool {
+  0 <= at < pictures.size
+    and any other in pictures { other.play == pictures[at].play and other.is_live() }
+}
+
+spec fn is_second(pictures: [Picture], at: Int) -> Bool {
+  0 <= at < pictures.size and any other in pictures {
+    other.play == pictures[at].play
+      and (other.is_live()
+        or (other.shot.id != pictures[at].shot.id and other.stage is not :waiting))
+  }
+}
+
+spec fn may_mislead(picture: Picture) -> Bool {
+  match picture.wish {
+    :withdraw => picture.is_live() or picture.stage is :offered
+    :send(pick) => picture.is_live()
+      and (picture.live_caption() != pick.caption or picture.is_notice_unconfirmed)
+    :hold => false
+  }
+}
+
+spec fn lacks_full_size(picture: Picture) -> Bool {
+  picture.wish is :send(_) and picture.is_live() and not picture.has_full_size
+}

@@ -1,0 +1,69 @@
+import ./picture { Event, Shot }
+import ./ratings { Pick, Stars }
+
+fn picked(id: Str, play: Int, stars: Stars, events: [Event] = []) -> Picture {
+  var picture = Picture(id, Shot { id, taken: none }, play, Pick { stars, caption: "Goal" })
+  for event in events { picture.record(event) }
+  picture
+}
+
+fn live(id: Str, play: Int) -> Picture {
+  picked(id, play, 5, [:started, :offered, :published("Goal")])
+}
+
+fn withdrawn(take picture: Picture) -> Picture {
+  picture.set_wish(:withdraw)
+  picture
+}
+
+// Carries out every step, as a desk that never fails would, and lists them.
+fn order(take pictures: List<Picture>, set_aside: [Text] = []) -> Text {
+  var done = List<Text>()
+  while next_step(pictures, Set.of(set_aside)) is some(step) {
+    edit picture = pictures[step.at]
+    done.push("{step.task.name} {picture.file}")
+    match step.task {
+      :cancellation => picture.record(:canceled)
+      :withdrawal | :correction => {
+        (_, notice) = picture.owed_notice() else panic("a notice is owed")
+        picture.record(:notice_confirmed(notice))
+      }
+      :first_preview | :stand_in | :alternative => {
+        if picture.stage is :waiting { picture.record(:started) }
+        picture.record(:offered)
+        picture.record(:published("Goal"))
+      }
+      :full_size => picture.record(:full_size_confirmed)
+    }
+  }
+
+  done.join(", ")
+}
+
+test "each play's best preview goes before alternatives, and those before full sizes" {
+  expect order([picked("a1", 1, 4), picked("a2", 1, 5), picked("b", 2, 3), picked("c", 3, 3)])
+    == "first_preview a2, first_preview b, first_preview c, alternative a1, "
+      + "full_size a2, full_size a1, full_size b, full_size c"
+}
+
+test "a better picture doesn't overtake one of its play that has started" {
+  expect order([picked("a1", 1, 3, [:started]), picked("a2", 1, 5), picked("b", 2, 4)])
+    .starts_with("first_preview a1, first_preview b, alternative a2")
+}
+
+test "a withdrawn picture's play is covered again, after other plays and before alternatives" {
+  pictures = [withdrawn(live("a1", 1)), picked("a2", 1, 4), picked("b1", 2, 5), picked("b2", 2, 5)]
+  expect order(pictures).starts_with("withdrawal a1, first_preview b1, stand_in a2, alternative b2")
+}
+
+test "cancellations and notices go before any picture" {
+  var recaptioned = live("b", 2)
+  recaptioned.set_wish(:send(Pick { stars: 5, caption: "Own goal" }))
+  in_doubt = withdrawn(picked("c", 3, 5, [:started, :offered]))
+  expect order([picked("a", 1, 5), recaptioned, in_doubt, withdrawn(picked("d", 4, 5))])
+    == "cancellation c, correction b, first_preview a, full_size a, full_size b"
+}
+
+test "a picture that's set aside doesn't hold up the others" {
+  expect order([picked("a", 1, 5), live("b", 2)], set_aside: ["a"]) == "full_size b"
+}
