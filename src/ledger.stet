@@ -1,0 +1,114 @@
+// The record of a match: every picture that's been picked, grouped into plays, and every
+// withdrawal.
+import json { Json }
+import ./picture { Event, Picture, Shot, Wish }
+import ./ratings { Pick, name_of }
+
+// A withdrawal is kept by name and by contents, so that neither saving the file again nor copying
+// it brings the picture back.
+pub type Ledger {
+  pub readonly pictures: List<Picture> = [],
+  withdrawn_names: Set<Text> = Set(),
+  withdrawn_ids: Set<Text> = Set(),
+}
+  // No picture is listed twice.
+  // allow(slow-guard): It's read once in a run, and a match has hundreds of picks.
+  claim every later in 0..@pictures.size {
+    every earlier in 0..later { @pictures[earlier].shot.id != @pictures[later].shot.id }
+  }
+
+  claim every picture in @pictures {
+    if @withdrawn_names.has(name_of(picture.file)) or @withdrawn_ids.has(picture.shot.id) {
+      picture.wish is :withdraw
+    }
+  }
+
+  // No withdrawal is forgotten, and nor is a picture that the desk may have.
+  claim every method {
+    (every name in old @withdrawn_names { @withdrawn_names.has(name) })
+      and (every id in old @withdrawn_ids { @withdrawn_ids.has(id) })
+  }
+  claim every method {
+    every was in old @pictures {
+      if was.was_offered() {
+        any now in @pictures { now.can_follow(was) }
+      }
+    }
+  }
+
+pub Ledger is Json { is_saved = true }
+
+pub type Refusal = withdrawn | copy_of(file: Text)
+
+pub fn Ledger.empty() -> Ledger { Ledger {} }
+
+fn Ledger.is_withdrawn(self, file: Str, id: Str) -> Bool {
+  @withdrawn_names.has(name_of(file)) or @withdrawn_ids.has(id)
+}
+
+// `id` is none if the file isn't there to be read.
+pub fn Ledger.withdraw(edit self, name: Str, id: Str?) {
+  claim @withdrawn_names.has(name)
+  claim if id is some(known) { @withdrawn_ids.has(known) }
+
+  is_new_id = id is some(known) and not @withdrawn_ids.has(known)
+  if @withdrawn_names.has(name) and not is_new_id { return }
+
+  @withdrawn_names.add(name)
+  if id is some(known) { @withdrawn_ids.add(known) }
+  for edit picture in @pictures {
+    if name_of(picture.file) == name or id == picture.shot.id { picture.set_wish(:withdraw) }
+  }
+}
+
+pub fn Ledger.admit(edit self, file: Str, shot: Shot, pick: Pick, gap: Duration) {
+  claim succeeds
+    == not ((old self).is_withdrawn(file, shot.id)
+      or (old @pictures).any(was => was.shot.id == shot.id))
+
+  if @is_withdrawn(file, shot.id) { fail Refusal.withdrawn }
+  if @pictures.first_where(other => other.shot.id == shot.id) is some(twin) {
+    fail Refusal.copy_of(twin.file)
+  }
+
+  @pictures.push(Picture(file, shot, play_for(@pictures, shot.taken, gap), pick))
+}
+
+// A picture joins the play of the one that's nearest to it in time, if that's within `gap`, and
+// otherwise starts a play. Plays are never merged, since editors may already have their numbers.
+fn play_for(pictures: [Picture], taken: Moment?, gap: Duration) -> Int {
+  claim if pictures.any(other => is_within(other.shot.taken, taken, gap)) {
+    pictures.any(other => other.play == result and is_within(other.shot.taken, taken, gap))
+  } else {
+    pictures.all(other => other.play < result)
+  }
+
+  near = pictures.filter(other => is_within(other.shot.taken, taken, gap))
+  if near.min_by(other => time_between(other.shot.taken, taken) else forever) is some(nearest) {
+    return nearest.play
+  }
+
+  (pictures.map(other => other.play).max() else 0) + 1
+}
+
+fn is_within(first: Moment?, second: Moment?, gap: Duration) -> Bool {
+  claim result == (first is some(a) and second is some(b) and a - b <= gap and b - a <= gap)
+
+  time_between(first, second) is some(apart) and apart <= gap
+}
+
+fn time_between(first: Moment?, second: Moment?) -> Duration? {
+  (a, b) = (try first, try second)
+  max(a - b, b - a)
+}
+
+// Drops the pictures that are no longer wanted, if they were never offered or withdrawn.
+pub fn Ledger.drop_unless(edit self, is_wanted: fn(Picture) -> Bool) {
+  @pictures.retain(
+    picture => picture.was_offered() or picture.wish is :withdraw or is_wanted(picture)
+  )
+}
+
+pub fn Ledger.set_wish(edit self, at: Size, wish: Wish) { @pictures[at].set_wish(wish) }
+
+pub fn Ledger.record(edit self, at: Size, event: Event) { @pictures[at].record(event) }
