@@ -1,0 +1,97 @@
+const teams = "side,number,name,team\nh,9,Ada,Rovers"
+
+// Each file is its name, its contents and the second when it was taken.
+fn Ledger.see(edit self, lines: Str, files: [(Str, Str, Int)]) -> List<Text> {
+  found = Map.of(files, ((file, id, second)) => {
+    (
+      name_of(file),
+      File.whole(Found { file, shot: Shot { id, taken: Moment.from_seconds(second) } }),
+    )
+  })
+
+  look = Look { ratings: ratings.parse(lines), roster: roster.parse(teams), files: found }
+  apply(edit self, look, Policy { min_stars: 3, gap: 10s })
+}
+
+fn Ledger.listed(self) -> Text {
+  @pictures.map(picture => "{picture.play} {picture.file} {picture.shot.id}").join(", ")
+}
+
+fn with_a_published() -> Ledger {
+  var ledger = Ledger.empty()
+  expect ledger.see("a.jpg 5 Goal", [("a.jpg", "1", 0)]) == []
+  ledger.record(0, :started)
+  ledger.record(0, :offered)
+  ledger.record(0, :published("Goal"))
+  ledger
+}
+
+test "the best pictures are admitted in order of time, with their captions expanded" {
+  var ledger = Ledger.empty()
+  files: [(Str, Str, Int)] = [
+    ("A.JPG", "1", 0),
+    ("b.jpg", "2", 18),
+    ("c.jpg", "3", 9),
+    ("d.jpg", "4", 60),
+  ]
+  expect ledger.see("a.jpg 3 #9\nb.jpg 5\nc.jpg 4\nd.jpg 2", files) == []
+  expect ledger.listed() == "1 A.JPG 1, 1 c.jpg 3, 1 b.jpg 2"
+  expect ledger.pictures[0].wish == :send(Pick { stars: 3, caption: "Ada (Rovers #9)" })
+}
+
+test "each mistake is reported, and holds back only its own picture" {
+  var ledger = Ledger.empty()
+  files: [(Str, Str, Int)] = [
+    ("a.jpg", "1", 0),
+    ("b.jpg", "2", 0),
+    ("c.jpg", "3", 0),
+    ("e.jpg", "3", 0),
+  ]
+  lines = "a.jpg 5 #8\nb.jpg five\nc.jpg 5\nd.jpg 5\ne.jpg 5\nf 5\ng.jpg withdraw"
+  expect ledger.see(lines, files) == [
+    "ratings.txt: line 6 names no .jpg file",
+    "g.jpg: there's no such picture to withdraw",
+    "a.jpg: the roster has no #8",
+    "b.jpg: line 2 of ratings.txt needs 0 to 5 stars and a UTF-8 caption, or withdraw",
+    "d.jpg: the file isn't in the folder",
+    "e.jpg: it's the same picture as c.jpg",
+  ]
+  expect ledger.listed() == "1 c.jpg 3"
+}
+
+test "until it's offered, a picture can be edited, renamed or marked down" {
+  var ledger = Ledger.empty()
+  expect ledger.see("a.jpg 5", [("a.jpg", "1", 0)]) == []
+  expect ledger.see("a.jpg 5", [("a.jpg", "2", 0)]) == [] and ledger.listed() == "1 a.jpg 2"
+  expect ledger.see("b.jpg 5", [("b.jpg", "2", 0)]) == [] and ledger.listed() == "1 b.jpg 2"
+  expect ledger.see("b.jpg 2", [("b.jpg", "2", 0)]) == [] and ledger.listed() == ""
+}
+
+test "a published picture is still corrected after it's marked down, edited or deleted" {
+  var ledger = with_a_published()
+  files: [(Str, Str, Int)] = [("a.jpg", "2", 0)]
+  expect ledger.see("a.jpg 1 Own goal", files[..each(0, 1)]) == []
+  expect ledger.listed() == "1 a.jpg 1"
+  expect ledger.pictures[0].owed_notice() == (1, :correction("Own goal"))
+}
+
+test "a published picture is held if its line is missing or wrong" {
+  var ledger = with_a_published()
+  expect ledger.see(each("", "a.jpg withdarw", "a.jpg 5 #8"), [("a.jpg", "1", 0)]).size == 1
+  expect ledger.pictures[0].wish is :hold
+}
+
+test "a new picture's caption doesn't go to an old one of the same name" {
+  var ledger = with_a_published()
+  expect ledger.see("a.jpg 5 Red card", [("a.jpg", "2", 900)])
+    == ["a.jpg: another picture was sent under this name, so rename the new one"]
+  expect ledger.pictures[0].owed_notice() is none
+}
+
+test "a withdrawal outlasts its line, even if the picture had never been seen" {
+  var ledger = Ledger.empty()
+  _ = ledger.see("a.jpg withdraw", [])
+  expect ledger.see("a.jpg 5", [("a.jpg", "1", 0)])
+    == ["a.jpg: it was withdrawn, which can't be undone"]
+  expect ledger.listed() == ""
+}
