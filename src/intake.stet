@@ -10,7 +10,12 @@ pub data Found { file: Text, shot: Shot }
 pub type File = whole(Found) | unusable(reason: Text)
 
 // The folder at one moment. `files` has those that the ratings name, with the same keys.
-pub data Look { ratings: Ratings, roster: Roster, files: Map<Text, File> }
+pub data Look {
+  ratings: Ratings,
+  roster: Roster,
+  roster_problem: Text? = none,
+  files: Map<Text, File>,
+}
 
 data Held { reason: Text }
 
@@ -18,6 +23,8 @@ data Held { reason: Text }
 pub fn apply(edit ledger: Ledger, look: Look, policy: Policy) -> List<Text> {
   var problems =
     look.ratings.nameless_lines.map(line => "ratings.txt: line {line} names no .jpg file")
+  if look.roster_problem is some(problem) { problems.push(problem) }
+
   withdraw_marked(edit ledger, look, edit problems)
   ledger.drop_unless(picture => look.still_picks(picture, policy))
   update_wishes(edit ledger, look, edit problems)

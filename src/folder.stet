@@ -1,0 +1,107 @@
+// Reads the photographer's folder, which may change at any moment.
+import codec
+import io
+import sha256
+import tasks
+import ./exif
+import ./intake { File, Found, Look }
+import ./jpeg
+import ./picture { Shot }
+import ./ratings { Ratings, name_of }
+import ./roster { Roster }
+
+// A text file counts only once it has stayed the same for this long, so that one that's half saved
+// isn't taken for a change of mind.
+const settling_time = 500ms
+
+data Texts { ratings: List<u8> = [], roster: List<u8> = [] }
+
+pub type Folder {
+  path: Path,
+  settled: Texts = Texts {},
+  inspected: Map<Text, (io.Stat, File)> = Map(),
+}
+
+pub fn Folder.new(path: Path) -> Folder { Folder { path } }
+
+// Reading new pictures can be slow, so the ratings are checked again afterward. That way the result
+// has every withdrawal that was saved before it returned.
+pub fn Folder.look(edit self) -> Look {
+  loop {
+    texts = @read_texts()
+    if texts != @settled { _ = tasks.sleep(settling_time) }
+
+    rated = ratings.parse(texts.ratings)
+    files = @inspect_named(rated)
+    if @read_texts() != texts { continue }
+
+    @settled = texts
+    var look = Look { ratings: rated, roster: Roster.empty(), files }
+    if not texts.roster.is_empty() {
+      {
+        look.roster = parse_roster(texts.roster)
+      } catch e {
+        look.roster_problem = "roster.csv: {e}"
+      }
+    }
+
+    return look
+  }
+}
+
+data NotUtf8 {}
+
+NotUtf8 is Shown {
+  fn text(self) -> Text { "it isn't UTF-8" }
+}
+
+fn parse_roster(contents: [u8]) -> Roster { roster.parse(contents.utf8() else fail NotUtf8 {}) }
+
+fn Folder.read_texts(self) -> Texts {
+  Texts {
+    ratings: read_or_empty("{@path}/ratings.txt"),
+    roster: read_or_empty("{@path}/roster.csv"),
+  }
+}
+
+fn read_or_empty(path: Path) -> List<u8> {
+  io.read(path) catch io.Error { reason: :missing, .. } { [] }
+}
+
+fn Folder.inspect_named(edit self, rated: Ratings) -> Map<Text, File> {
+  var files = Map<Text, File>()
+  for file in io.list_names(@path) {
+    name = name_of(file)
+    if not rated.by_name.has(name) { continue }
+
+    files[name] = if files.has(name) {
+      :unusable("two files have this name, apart from capitals")
+    } else {
+      @inspect(file) catch e { :unusable("the file can't be read: {e.reason}") }
+    }
+  }
+
+  files
+}
+
+// A file is read again only when it has changed.
+fn Folder.inspect(edit self, file: Str) -> File {
+  path: Path = "{@path}/{file}"
+  stat = io.stat(path) else fail io.error(path, :missing)
+  if stat.kind is not :file { fail io.error(path, :not_file) }
+  if @inspected.get(file) is some((seen, known)) and seen == stat { return known }
+
+  found = File.whole(Found { file, shot: shot_of(io.read(path)) }) catch jpeg.Flaw(flaw) {
+    File.unusable("the file {flaw.message}")
+  }
+
+  @inspected[file] = (stat, found)
+  found
+}
+
+fn shot_of(contents: [u8]) -> Shot {
+  taken = exif.time_taken(jpeg.segments(contents))
+  Shot { id: digest(contents), taken }
+}
+
+pub fn digest(contents: [u8]) -> Text { codec.hex(sha256.sha256(contents)) }
