@@ -1,0 +1,86 @@
+// What the command keeps between runs, in .sideline inside the photographer's folder.
+import error
+import io
+import json
+import ./ledger { Ledger }
+import ./picture { Event, Picture }
+
+pub table Version | suffix: Str {
+  preview         | "preview.jpg"
+  full_size       | "jpg"
+}
+
+// `ledger` is always the one that's on the disk.
+pub type Store { home: Path, lock: io.Lock, pub readonly ledger: Ledger }
+
+fn home_in(folder: Path) -> Path {
+  if not io.exists(folder) { fail io.error(folder, :missing) }
+  "{folder}/.sideline"
+}
+
+// This takes no lock, so it can be used while another run is sending.
+pub fn read_ledger(folder: Path) -> Ledger {
+  home = home_in(folder)
+  saved = io.read("{home}/ledger.json") catch io.Error { reason: :missing, .. } {
+    return Ledger.empty()
+  }
+
+  json.decode_saved<Ledger>(saved) catch e {
+    fail error.other(".sideline/ledger.json is damaged: {e}")
+  }
+}
+
+pub fn Store.open(folder: Path) -> Store {
+  home = home_in(folder)
+  io.make_folders("{home}/outbox")
+  lock = io.lock("{home}/lock", wait: 0s) catch io.Error { reason: :busy, .. } {
+    fail error.other("another run is already sending from this folder")
+  }
+
+  // A run that was killed may not have synced its last save, and this one is about to rely on it.
+  ledger = read_ledger(folder)
+  save(home, ledger)
+  Store { home, lock, ledger }
+}
+
+fn save(home: Path, ledger: Ledger) { io.save("{home}/ledger.json", json.encode(ledger)) }
+
+pub fn Store.change<T: Owned>(edit self, change: fn(edit Ledger) -> T) -> T {
+  var changed = copy @ledger
+  outcome = change(edit changed)
+  if changed != @ledger {
+    save(@home, changed)
+    @ledger = changed
+  }
+
+  outcome
+}
+
+pub fn Store.record(edit self, at: Size, event: Event) {
+  @change((edit ledger) => ledger.record(at, event))
+}
+
+// ## The outbox
+// It has a copy of each picture that's under way, so that the full size matches the preview
+// whatever becomes of the photographer's file.
+
+pub fn Store.outbox_path(self, picture: Picture, version: Version) -> Path {
+  "{@home}/outbox/{picture.shot.id}.{version.suffix}"
+}
+
+pub fn Store.keep(self, picture: Picture, version: Version, contents: [u8]) {
+  io.save(@outbox_path(picture, version), contents)
+}
+
+// Removes every copy that won't be read again.
+pub fn Store.tidy(self) {
+  needed = Set.of(
+    @ledger.pictures
+      .filter(picture => not picture.has_full_size and picture.wish is not :withdraw)
+      .map(picture => picture.shot.id)
+  )
+
+  for name in io.list_names("{@home}/outbox") {
+    if not needed.has(name.cut('.').0) { io.remove("{@home}/outbox/{name}", durable: false) }
+  }
+}
