@@ -6,7 +6,7 @@ import tasks
 import ./exif
 import ./intake { File, Found, Look }
 import ./jpeg
-import ./picture { Shot }
+import ./picture { Picture, Shot }
 import ./ratings { Ratings, name_of }
 import ./roster { Roster }
 
@@ -97,6 +97,15 @@ fn Folder.inspect(edit self, file: Str) -> File {
 
   @inspected[file] = (stat, found)
   found
+}
+
+// Returns none if the file no longer has this picture in it. The next look then says why.
+pub fn Folder.read_picture(edit self, picture: Picture) -> List<u8>? {
+  contents: List<u8>? = io.read("{@path}/{picture.file}") catch io.Error(_) { none }
+  if contents is some(bytes) and digest(bytes) == picture.shot.id { return contents }
+
+  _ = @inspected.swap_remove(picture.file)
+  none
 }
 
 fn shot_of(contents: [u8]) -> Shot {

@@ -127,7 +127,8 @@ fn Look.pick_for(self, picture: Picture) -> Pick {
 
 fn Look.still_picks(self, picture: Picture, policy: Policy) -> Bool {
   name = name_of(picture.file)
-  (@found(name).shot == picture.shot and @pick(name).stars >= policy.min_stars) catch Held(_) {
+  (@found(name) == Found { file: picture.file, shot: picture.shot }
+      and @pick(name).stars >= policy.min_stars) catch Held(_) {
     false
   }
 }

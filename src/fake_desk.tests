@@ -1,0 +1,114 @@
+// A picture desk for scenes, written from DESK.md. It checks SPEC.md's rules at every call.
+import codec
+import json
+import sha256
+import server/scenarios { FakeResponse, PeerRequest, Peers }
+
+// `notices` has each notice's JSON.
+pub data Item {
+  file: Text,
+  play: Int,
+  first_caption: Text,
+  caption: Text,
+  notices: List<Text> = [],
+  is_withdrawn: Bool = false,
+  has_full_size: Bool = false,
+}
+
+// `feed` is what editors have seen, in order.
+pub shared type FakeDesk {
+  pub uploads: Map<Text, List<u8>> = Map(),
+  pub items: Map<Text, Item> = Map(),
+  pub canceled: Set<Text> = Set(),
+  pub feed: List<Text> = [],
+  pub bytes_sent: Int = 0,
+}
+
+pub FakeDesk is Peers {
+  fn respond(edit self, request: PeerRequest) -> FakeResponse {
+    match request.route {
+      ["GET", "uploads", digest] => @progress(digest)
+      ["PUT", "uploads", digest] => @add_piece(digest, request)
+      ["PUT", "pictures", id] => @publish(id, request)
+      ["PUT", "pictures", id, "cancellation"] => {
+        if not @items.has(id) { @canceled.add(id) }
+        @standing(id)
+      }
+      ["PUT", "pictures", id, "notices", number] => @notify(id, number_in(number), request)
+      ["PUT", "pictures", id, "full-size"] => @attach(id)
+      else => panic("the desk has no such call")
+    }
+  }
+}
+
+fn number_in(text: Str?) -> Int { text?.to_int() else panic("it's a number") }
+
+fn hash(bytes: [u8]) -> Text { codec.hex(sha256.sha256(bytes)) }
+
+fn FakeDesk.is_uploaded(self, digest: Str) -> Bool {
+  @uploads.get(digest) is some(bytes) and hash(bytes) == digest
+}
+
+fn FakeDesk.progress(self, digest: Str) -> FakeResponse {
+  FakeResponse { body: json.object().put("received", @uploads.get(digest)?.size else 0).finish() }
+}
+
+fn FakeDesk.add_piece(edit self, digest: Str, request: PeerRequest) -> FakeResponse {
+  piece = request.binary_body else copy request.body.bytes
+  @bytes_sent += piece.size
+
+  edit bytes = @uploads.get_or_insert(digest, [])
+  if bytes.size == number_in(request.query.get("offset")) { bytes.extend(piece) }
+  if bytes.size >= number_in(request.query.get("size")) { expect hash(bytes) == digest }
+  @progress(digest)
+}
+
+fn FakeDesk.standing(self, id: Str) -> FakeResponse {
+  item = @items.get(id) else return FakeResponse { body: `{"state":"canceled"}` }
+  FakeResponse {
+    body: json.object().put("state", "published").put("caption", item.first_caption).finish(),
+  }
+}
+
+fn FakeDesk.publish(edit self, id: Str, request: PeerRequest) -> FakeResponse {
+  if not @items.has(id) and not @canceled.has(id) {
+    (file, caption) = (request.text_at("file"), request.text_at("caption"))
+    expect @is_uploaded(request.text_at("preview"))
+    expect not @items.values().any(item => item.file == file)  // A picture is published once.
+
+    play = request.int_at("play")
+    @items[id] = Item { file, play, first_caption: caption, caption }
+    @feed.push("{file} in play {play}: {caption}")
+  }
+
+  @standing(id)
+}
+
+fn FakeDesk.notify(edit self, id: Str, number: Int, request: PeerRequest) -> FakeResponse {
+  edit item = @items.get(id) else panic("a notice came before its picture")
+  expect 1 <= number <= item.notices.size + 1  // The numbers have no gaps.
+
+  if number > item.notices.size {
+    expect not item.is_withdrawn
+    item.notices.push(request.body)
+    item.is_withdrawn = request.text_at("kind") == "withdrawal"
+    if not item.is_withdrawn { item.caption = request.text_at("caption") }
+    @feed.push(
+      "{item.file} notice {number}: {if item.is_withdrawn { "withdrawn" } else { item.caption }}"
+    )
+  }
+
+  FakeResponse { body: item.notices[number - 1] }
+}
+
+fn FakeDesk.attach(edit self, id: Str) -> FakeResponse {
+  expect @is_uploaded(id)
+  edit item = @items.get(id) else panic("a full size came before its preview")
+  if item.is_withdrawn {
+    return FakeResponse { status: 409, body: `{"error":"withdrawn"}` }
+  }
+
+  if not item.has_full_size { @feed.push("{item.file} full size") }
+  item.has_full_size = true
+  FakeResponse { body: `{"has_full_size":true}` }
+}
