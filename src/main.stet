@@ -1,4 +1,4 @@
-// sideline send FOLDER
+// sideline send FOLDER [--once]
 //
 // Sends a photographer's best pictures to the desk at DESK_URL, with the token in DESK_TOKEN if it
 // needs one.
@@ -8,10 +8,10 @@ import error
 import io
 import settings
 import web
-import ./desk { Desk, Trouble }
+import ./desk { Desk }
 import ./intake { Policy }
 import ./ratings { Stars }
-import ./sender { Sender, warn }
+import ./sender { Ending, Sender }
 
 // Files a match's pictures with a picture desk.
 data Options { command: Command }
@@ -20,6 +20,7 @@ type Command =
   | send(folder: cli.File, Send)  // send the folder's rated pictures to DESK_URL
 
 data Send {
+  once: Bool,            // stop when nothing is left to send, instead of watching the folder
   min_stars: Stars = 3,  // send pictures that have at least this many stars
   gap: Gap = 10s,        // pictures that were taken within this time belong to one play
 }
@@ -29,9 +30,13 @@ type Gap = Duration where it >= 0s
 Options is cli.Cli { command as "COMMAND" }
 Send is cli.Cli
 
-const needs_attention: u8 = 1
 const cannot_run: u8 = 2
-const desk_unavailable: u8 = 3
+
+table exit_code(ending: Ending) -> u8 {
+  :all_sent         => 0
+  :needs_attention  => 1
+  :desk_unavailable => 3
+}
 
 fn configured_desk() -> Desk {
   url = settings.url("DESK_URL") else fail error.other("DESK_URL isn't set")
@@ -43,14 +48,7 @@ fn send(folder: Path, options: Send) -> u8 {
     Sender(folder, configured_desk(), Policy { min_stars: options.min_stars, gap: options.gap })
 
   // The client would otherwise log every call that fails.
-  with Http = client.new_pool(quiet: true) {
-    sender.run() catch Trouble(trouble) {
-      warn("the desk is unavailable: {trouble}")
-      return desk_unavailable
-    }
-  }
-
-  if sender.problems.is_empty() { 0 } else { needs_attention }
+  with Http = client.new_pool(quiet: true) { exit_code(sender.run(options.once)) }
 }
 
 fn main() -> u8 {

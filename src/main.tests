@@ -1,6 +1,9 @@
 // These tests run the real main against a fake desk, on a simulated disk, network and clock.
+import tasks
 import server/scenarios {
-  CommandResult, Peers, checkpoint, count_files_containing, peer_address, run_command, write_file,
+  Behavior, CommandResult, HostProcess, PeerResponse, Peers, becomes_true, checkpoint,
+  count_files_containing, peer_address, power_loss, remove_file, run_command, set_peer,
+  set_peer_behavior, start_command, wait, write_file,
 }
 import ./fake_desk { FakeDesk }
 import ./samples { camera_file }
@@ -23,7 +26,7 @@ fn at_a_match(story: fn()) {
 
 fn rate(lines: Str) { write_file("match/ratings.txt", lines) }
 
-fn send_once() -> CommandResult { run_command("send match") }
+fn send_once() -> CommandResult { run_command("send match --once") }
 
 // ## On a good day
 
@@ -78,7 +81,7 @@ test "a new caption, a mended roster and a withdrawal become numbered notices" {
 test "the options choose the best pictures and the length of a play" {
   at_a_match(() => {
     rate("goal1.jpg 2 A\ngoal2.jpg 1 B\nsave.jpg 2 C")
-    expect run_command("send match --min-stars 2 --gap 62s").exit_code == 0
+    expect run_command("send match --once --min-stars 2 --gap 62s").exit_code == 0
     expect Peers.items.values().map(item => "{item.file} {item.play}")
       == ["goal1.jpg 1", "save.jpg 1"]
   })
@@ -106,6 +109,115 @@ test "the token goes to the desk and nowhere else" {
 test "a run that can't start exits with 2" {
   scenarios.run(main, autostart: false, files: [("match/ratings.txt", "")], () => {
     expect send_once() == CommandResult { exit_code: 2, stderr: "sideline: DESK_URL isn't set\n" }
-    expect run_command("send match {each("--min-stars 6", "--gap=-1s")}").exit_code == 2
+    expect run_command("send match --once {each("--min-stars 6", "--gap=-1s")}").exit_code == 2
+  })
+}
+
+// ## While the connection comes and goes
+
+fn editors_see(line: Str) { expect becomes_true(2m, () => Peers.feed.has(line)) }
+
+// Starts a run that keeps watching, and returns when a large goal1.jpg is partly at the desk.
+fn start_large_upload() -> HostProcess {
+  write_file("match/goal1.jpg", camera_file(0, padding: 200_000))
+  rate("goal1.jpg 5 Goal")
+  set_peer("desk", :slow(3s))
+  process = start_command("send match")
+  expect becomes_true(2m, () => Peers.bytes_sent > 50_000)
+  process
+}
+
+test "a new play and a correction interrupt a full size" {
+  at_a_match(() => {
+    _ = start_large_upload()
+    rate("goal1.jpg 5 Own goal\ngoal2.jpg 5 Joy\nsave.jpg 3 Save")
+    editors_see("goal1.jpg full size")
+    expect Peers.feed[1..5] == [
+      "goal1.jpg notice 1: Own goal",
+      "save.jpg in play 2: Save",
+      "goal2.jpg in play 1: Joy",
+      "goal1.jpg full size",
+    ]
+  })
+}
+
+test "an upload resumes after an outage and a power cut, even if its file has gone" {
+  at_a_match(() => {
+    process = start_large_upload()
+    set_peer("desk", :down)
+    wait(1m)
+    expect process.stderr().count("the desk is unavailable") == 1
+    power_loss()
+
+    remove_file("match/goal1.jpg")
+    set_peer("desk", :ok)
+    expect send_once() == CommandResult { stdout: "goal1.jpg: full size delivered\n" }
+    expect Peers.bytes_sent == Peers.uploads.values().sum(bytes => bytes.size)
+  })
+}
+
+test "a picture that's withdrawn while its preview is uploading never appears" {
+  at_a_match(() => {
+    rate("goal1.jpg 5 Goal\ngoal2.jpg 4 Joy")
+    set_peer("desk", :slow(3s))
+    since = checkpoint()
+    _ = start_command("send match")
+    expect becomes_true(1m, () => not since.outgoing_calls("PUT /uploads").is_empty())
+
+    rate("goal1.jpg withdraw\ngoal2.jpg 4 Joy")
+    editors_see("goal2.jpg full size")
+    expect Peers.feed == ["goal2.jpg in play 1: Joy", "goal2.jpg full size"]
+  })
+}
+
+// Runs until goal1.jpg has been offered, and every try has met this fault.
+fn offer_goal(fault: PeerResponse) {
+  rate("goal1.jpg 5 Goal")
+  set_peer_behavior("desk", Behavior { path: "/pictures", response: fault })
+  expect send_once().exit_code == 3
+  set_peer("desk", :ok)
+}
+
+test "a withdrawal stops a publication that's still on its way" {
+  at_a_match(() => {
+    offer_goal(:late(2m))
+    rate("goal1.jpg withdraw")
+    expect send_once() == CommandResult { stdout: "goal1.jpg: stopped before it was published\n" }
+    wait(3m)
+    expect Peers.feed == []
+  })
+}
+
+test "a withdrawal chases a publication whose answer was lost" {
+  at_a_match(() => {
+    offer_goal(:late(1ms))
+    rate("goal1.jpg withdraw")
+    expect send_once().exit_code == 0
+    expect Peers.feed == ["goal1.jpg in play 1: Goal", "goal1.jpg notice 1: withdrawn"]
+  })
+}
+
+test "a caption that changes during an outage is corrected only if the old one got through" {
+  at_a_match(() => {
+    got_through = each(true, false)
+    offer_goal(if got_through { :late(1ms) } else { :drop })
+    rate("goal1.jpg 5 Own goal")
+    expect send_once().exit_code == 0
+
+    item = Peers.items.values()[0]
+    expect item.caption == "Own goal" and item.notices.size == if got_through { 1 } else { 0 }
+  })
+}
+
+test "only one run sends from a folder at a time" {
+  at_a_match(() => {
+    rate("goal1.jpg 5 Goal")
+    set_peer("desk", :slow(1s))
+    runs = simulate(only: [], () => tasks.map_index(2, _ => send_once()))
+    expect runs.map(run => run.exit_code).sorted() == [0, 2]
+    expect runs.any(
+      run => run.stderr == "sideline: another run is already sending from this folder\n"
+    )
+    expect Peers.feed == ["goal1.jpg in play 1: Goal", "goal1.jpg full size"]
   })
 }

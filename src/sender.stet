@@ -2,14 +2,22 @@
 // one call to the desk, so no call is based on older ratings than it has to be.
 import printf
 import system
-import ./desk { Desk, Standing, Upload }
+import tasks
+import ./desk { Desk, Standing, Trouble, Upload }
 import ./folder { Folder }
 import ./intake { Policy }
 import ./picture { Picture }
 import ./plan { Step }
 import ./preview
 import ./store { Store, Version }
-import ./uploads { Uploads }
+import ./uploads { Advance, Uploads }
+
+const idle_time = 1s
+
+// How long to wait after each failure in a row. A run that keeps watching repeats the last one.
+const retry_delays: [Duration] = [1s, 1s, 2s, 3s, 5s, 5s, 5s, 5s]
+
+pub type Ending = all_sent | needs_attention | desk_unavailable
 
 pub type Sender {
   folder: Folder,
@@ -17,17 +25,43 @@ pub type Sender {
   desk: Desk,
   policy: Policy,
   uploads: Uploads = Uploads.new(),
-  pub readonly problems: List<Text> = [],
+  problems: List<Text> = [],
+  failures: Size = 0,  // This counts the calls that have failed since the desk last took something.
 }
 
 pub fn Sender.new(path: Path, take desk: Desk, policy: Policy) -> Sender {
   Sender { folder: Folder(path), store: Store.open(path), desk, policy }
 }
 
-// Returns once nothing more can be sent.
-pub fn Sender.run(edit self) {
-  while @next_step() is some(step) { @perform(step) }
-  @store.tidy()
+// This returns only if `is_once` is set. A run can be killed at any moment without harm.
+pub fn Sender.run(edit self, is_once: Bool) -> Ending {
+  loop {
+    step = @next_step() else {
+      @store.tidy()
+      if is_once {
+        return if @problems.is_empty() { :all_sent } else { :needs_attention }
+      }
+
+      _ = tasks.sleep(idle_time)
+      continue
+    }
+
+    @perform(step) catch Trouble(trouble) {
+      (:unavailable(reason) | :refused(reason)) = trouble
+      if is_once and @failures == retry_delays.size {
+        warn("gave up on the desk for now: {reason}")
+        return :desk_unavailable
+      }
+
+      @wait_to_retry(reason)
+    }
+  }
+}
+
+fn Sender.wait_to_retry(edit self, reason: Str) {
+  if @failures == 0 { warn("the desk is unavailable, trying again: {reason}") }
+  _ = tasks.sleep(retry_delays[min(@failures, retry_delays.size - 1)])
+  @failures += 1
 }
 
 fn Sender.next_step(edit self) -> Step? {
@@ -53,17 +87,23 @@ fn Sender.perform(edit self, step: Step) {
   match step.task {
     :cancellation => @settle(step.at, @desk.cancel(picture))
     :withdrawal | :correction => @notify(step.at, picture)
-    :first_preview | :stand_in | :alternative => if picture.stage is :waiting {
-      @start(step.at, picture)
-    } else if @upload(picture, :preview) is some(upload) {
-      @offer(step.at, picture, upload)
+    :first_preview | :stand_in | :alternative => {
+      if picture.stage is :waiting { return @start(step.at, picture) }
+      match @upload(picture, :preview) {
+        :asked => return
+        :sent_piece => {}
+        :complete(upload) => @offer(step.at, picture, upload)
+      }
     }
-    :full_size => if @upload(picture, :full_size) is not none {
-      @desk.attach_full_size(picture)
-      @store.record(step.at, :full_size_confirmed)
-      tell(picture, "full size delivered")
+    :full_size => match @upload(picture, :full_size) {
+      :asked => return
+      :sent_piece => {}
+      :complete(_) => @attach_full_size(step.at, picture)
     }
   }
+
+  if @failures > 0 { warn("the desk is back") }
+  @failures = 0
 }
 
 fn Sender.start(edit self, at: Size, picture: Picture) {
@@ -73,7 +113,7 @@ fn Sender.start(edit self, at: Size, picture: Picture) {
   @store.record(at, :started)
 }
 
-fn Sender.upload(edit self, picture: Picture, version: Version) -> Upload? {
+fn Sender.upload(edit self, picture: Picture, version: Version) -> Advance {
   @uploads.advance(@desk, "{version.name} {picture.shot.id}", @store.outbox_path(picture, version))
 }
 
@@ -108,8 +148,14 @@ fn Sender.notify(edit self, at: Size, picture: Picture) {
   })
 }
 
+fn Sender.attach_full_size(edit self, at: Size, picture: Picture) {
+  @desk.attach_full_size(picture)
+  @store.record(at, :full_size_confirmed)
+  tell(picture, "full size delivered")
+}
+
 fn tell(picture: Picture, news: Str) {
   Console.print(printf.replace_control_chars("{picture.file}: {news}"))
 }
 
-pub fn warn(message: Str) { Log.line("sideline: {system.unquoted_line(message)}") }
+fn warn(message: Str) { Log.line("sideline: {system.unquoted_line(message)}") }

@@ -3,31 +3,55 @@ import io
 import ./desk { Desk, Upload }
 import ./folder
 
-const piece_size = 32 << 10
+const smallest_piece = 2 << 10
+const largest_piece = 1 << 20
+
+type PieceSize = Int where smallest_piece <= it <= largest_piece
 
 data Transfer { upload: Upload, received: Size }
 
-pub type Uploads { by_name: Map<Text, Transfer> = Map() }
+pub type Uploads { by_name: Map<Text, Transfer> = Map(), piece_size: PieceSize = 32 << 10 }
+
+pub type Advance = asked | sent_piece | complete(Upload)
 
 pub fn Uploads.new() -> Uploads { Uploads {} }
 
-// Makes one call toward uploading the file, and returns none. Once the desk has it all, it makes no
-// call, and returns the upload. `name` is the same for every call about one file.
-pub fn Uploads.advance(edit self, desk: Desk, name: Str, path: Path) -> Upload? {
+// Makes one call toward uploading the file, or none if the desk has it all. `name` is the same for
+// every call about one file.
+pub fn Uploads.advance(edit self, desk: Desk, name: Str, path: Path) -> Advance {
   // A transfer is put back only if its call succeeds. Otherwise the desk is asked where it is.
   transfer = @by_name.swap_remove(name) else {
     contents = io.read(path)
     upload = Upload { digest: folder.digest(contents), size: contents.size }
     @by_name[name] = Transfer { upload, received: desk.received(upload) }
-    return none
+    return :asked
   }
 
   left = transfer.upload.size - transfer.received
-  if left == 0 { return transfer.upload }
+  if left == 0 { return :complete(transfer.upload) }
 
-  piece = io.open(path).read_exact(transfer.received, min(left, piece_size))
+  piece = io.open(path).read_exact(transfer.received, min(left, @piece_size))
     else fail io.error(path, :changed)
-  received = desk.add_piece(transfer.upload, transfer.received, piece)
+  began = Clock.monotonic()
+  received = desk.add_piece(transfer.upload, transfer.received, piece) catch trouble {
+    @piece_size = max(@piece_size / 4, smallest_piece)
+    fail trouble
+  }
+
+  // A file's last piece may be too short to say anything about the connection.
+  if piece.size == @piece_size {
+    @piece_size = resized(@piece_size, Clock.monotonic() - began)
+  }
+
   @by_name[name] = Transfer { ..transfer, received }
-  none
+  :sent_piece
 }
+
+// A piece should take a few seconds. Longer ones lose more when the connection drops, and keep a
+// withdrawal waiting. Shorter ones spend their time on round trips.
+fn resized(size: PieceSize, took: Duration) -> PieceSize {
+  if took < 2s { return min(size * 2, largest_piece) }
+  if took > 5s { max(size / 2, smallest_piece) } else { size }
+}
+
+expect resized(4096, 1s) == 8192 and resized(4096, 3s) == 4096 and resized(4096, 6s) == 2048
