@@ -22,10 +22,15 @@ pub shared type FakeDesk {
   pub canceled: Set<Text> = Set(),
   pub feed: List<Text> = [],
   pub bytes_sent: Int = 0,
+  pub banned_word: Text? = none,
 }
 
 pub FakeDesk is Peers {
   fn respond(edit self, request: PeerRequest) -> FakeResponse {
+    if @banned_word is some(word) and request.body.contains(word) {
+      return FakeResponse { status: 422, body: `{"error":"mind your language"}` }
+    }
+
     match request.route {
       ["GET", "uploads", digest] => @progress(digest)
       ["PUT", "uploads", digest] => @add_piece(digest, request)

@@ -6,6 +6,7 @@ import server/scenarios {
   set_peer_behavior, start_command, wait, write_file,
 }
 import ./fake_desk { FakeDesk }
+import ./folder
 import ./samples { camera_file }
 
 with scenarios, Peers = FakeDesk {}
@@ -219,5 +220,69 @@ test "only one run sends from a folder at a time" {
       run => run.stderr == "sideline: another run is already sending from this folder\n"
     )
     expect Peers.feed == ["goal1.jpg in play 1: Goal", "goal1.jpg full size"]
+  })
+}
+
+// ## When one picture can't go
+
+test "a refused picture doesn't hold up the others" {
+  at_a_match(() => {
+    Peers.banned_word = "Blimey"
+    rate("goal1.jpg 5 Blimey\nsave.jpg 3 Save")
+    run = send_once()
+    expect run.exit_code == 1
+    expect run.stderr
+      == "sideline: goal1.jpg: the desk refused it: mind your language (status 422)\n"
+    expect Peers.feed == ["save.jpg in play 2: Save", "save.jpg full size"]
+  })
+}
+
+test "a refused picture is tried again a minute later" {
+  at_a_match(() => {
+    Peers.banned_word = "Blimey"
+    rate("goal1.jpg 5 Blimey")
+    since = checkpoint()
+    _ = start_command("send match")
+    wait(55s)
+    expect since.outgoing_calls("PUT /pictures").size == 1
+
+    Peers.banned_word = none
+    editors_see("goal1.jpg full size")
+  })
+}
+
+test "a refused correction leaves no gap, and doesn't delay a withdrawal" {
+  at_a_match(() => {
+    Peers.banned_word = "Blimey"
+    rate("goal1.jpg 5 Goal")
+    process = start_command("send match")
+    editors_see("goal1.jpg full size")
+
+    rate("goal1.jpg 5 Blimey")
+    expect becomes_true(5s, () => process.stderr().contains("refused"))
+    rate("goal1.jpg withdraw")
+    expect becomes_true(5s, () => Peers.feed.has("goal1.jpg notice 1: withdrawn"))
+  })
+}
+
+test "a picture whose pixels are damaged gives way to the next best" {
+  at_a_match(() => {
+    whole = camera_file(0)
+    write_file("match/goal1.jpg", concat([whole[..whole.size - 3], [0xff, 0xd9]]))
+    rate("goal1.jpg 5 Goal\ngoal2.jpg 4 Joy")
+    run = send_once()
+    expect run.exit_code == 1 and run.stderr == "sideline: goal1.jpg: the file is damaged\n"
+    expect Peers.feed == ["goal2.jpg in play 1: Joy", "goal2.jpg full size"]
+  })
+}
+
+test "a copy that's been deleted from the outbox doesn't stop other pictures" {
+  at_a_match(() => {
+    offer_goal(:drop)
+    remove_file("match/.sideline/outbox/{folder.digest(camera_file(0))}.jpg")
+    rate("goal1.jpg 5 Goal\nsave.jpg 3 Save")
+    run = send_once()
+    expect run.exit_code == 1 and run.stderr.starts_with("sideline: goal1.jpg: its copy has gone")
+    expect Peers.feed.last() == "save.jpg full size"
   })
 }

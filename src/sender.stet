@@ -1,14 +1,17 @@
 // Works in rounds. Each one looks at the folder, chooses the most urgent step, and makes at most
 // one call to the desk, so no call is based on older ratings than it has to be.
+import io
 import printf
 import system
 import tasks
 import ./desk { Desk, Standing, Trouble, Upload }
 import ./folder { Folder }
 import ./intake { Policy }
+import ./jpeg
 import ./picture { Picture }
 import ./plan { Step }
 import ./preview
+import ./setbacks { Setbacks }
 import ./store { Store, Version }
 import ./uploads { Advance, Uploads }
 
@@ -25,6 +28,7 @@ pub type Sender {
   desk: Desk,
   policy: Policy,
   uploads: Uploads = Uploads.new(),
+  setbacks: Setbacks = Setbacks.new(),
   problems: List<Text> = [],
   failures: Size = 0,  // This counts the calls that have failed since the desk last took something.
 }
@@ -36,7 +40,7 @@ pub fn Sender.new(path: Path, take desk: Desk, policy: Policy) -> Sender {
 // This returns only if `is_once` is set. A run can be killed at any moment without harm.
 pub fn Sender.run(edit self, is_once: Bool) -> Ending {
   loop {
-    step = @next_step() else {
+    step = @next_step(is_once) else {
       @store.tidy()
       if is_once {
         return if @problems.is_empty() { :all_sent } else { :needs_attention }
@@ -46,16 +50,35 @@ pub fn Sender.run(edit self, is_once: Bool) -> Ending {
       continue
     }
 
-    @perform(step) catch Trouble(trouble) {
-      (:unavailable(reason) | :refused(reason)) = trouble
-      if is_once and @failures == retry_delays.size {
-        warn("gave up on the desk for now: {reason}")
-        return :desk_unavailable
-      }
-
-      @wait_to_retry(reason)
+    reason = @attempt(step) else continue
+    if is_once and @failures == retry_delays.size {
+      warn("gave up on the desk for now: {reason}")
+      return :desk_unavailable
     }
+
+    @wait_to_retry(reason)
   }
+}
+
+// Returns why the desk is unavailable, if it is.
+fn Sender.attempt(edit self, step: Step) -> Text? {
+  picture = copy @store.ledger.pictures[step.at]
+  @perform(step, picture) catch e {
+    reason = match e {
+      Trouble(:unavailable(why)) => return why
+      Trouble(:refused(why)) => "the desk refused it: {why}"
+      jpeg.Flaw(flaw) => "the file {flaw.message}"
+      io.Error(error) => if error.reason is :missing {
+        "its copy has gone: {error}"
+      } else {
+        fail error
+      }
+    }
+
+    @setbacks.add(picture, reason, Clock.monotonic())
+  }
+
+  none
 }
 
 fn Sender.wait_to_retry(edit self, reason: Str) {
@@ -64,11 +87,15 @@ fn Sender.wait_to_retry(edit self, reason: Str) {
   @failures += 1
 }
 
-fn Sender.next_step(edit self) -> Step? {
+fn Sender.next_step(edit self, is_once: Bool) -> Step? {
   look = @folder.look()
   policy = @policy
-  @report(@store.change((edit ledger) => intake.apply(edit ledger, look, policy)))
-  plan.next_step(@store.ledger.pictures, Set())
+  mistakes = @store.change((edit ledger) => intake.apply(edit ledger, look, policy))
+  @report(mistakes + @setbacks.problems(@store.ledger.pictures))
+
+  // A single run doesn't retry a refusal, or it might never end.
+  now: MonotonicTime? = if is_once { none } else { Clock.monotonic() }
+  plan.next_step(@store.ledger.pictures, @setbacks.set_aside(@store.ledger.pictures, now))
 }
 
 fn Sender.report(edit self, take problems: List<Text>) {
@@ -82,8 +109,7 @@ fn Sender.report(edit self, take problems: List<Text>) {
   @problems = problems
 }
 
-fn Sender.perform(edit self, step: Step) {
-  picture = copy @store.ledger.pictures[step.at]
+fn Sender.perform(edit self, step: Step, picture: Picture) {
   match step.task {
     :cancellation => @settle(step.at, @desk.cancel(picture))
     :withdrawal | :correction => @notify(step.at, picture)
@@ -102,6 +128,7 @@ fn Sender.perform(edit self, step: Step) {
     }
   }
 
+  @setbacks.clear(picture)
   if @failures > 0 { warn("the desk is back") }
   @failures = 0
 }

@@ -1,0 +1,40 @@
+// Pictures that are set aside for a while, so that one which the desk refuses, or which turns out
+// to be damaged, doesn't stop the rest.
+import ./picture { Picture, Wish }
+
+const retry_after = 1m
+
+data Setback { wish: Wish, since: MonotonicTime, reason: Text }
+
+pub type Setbacks { by_id: Map<Text, Setback> = Map() }
+
+pub fn Setbacks.new() -> Setbacks { Setbacks {} }
+
+pub fn Setbacks.add(edit self, picture: Picture, reason: Str, now: MonotonicTime) {
+  @by_id[picture.shot.id] = Setback { wish: picture.wish, since: now, reason }
+}
+
+pub fn Setbacks.clear(edit self, picture: Picture) { _ = @by_id.swap_remove(picture.shot.id) }
+
+// A setback ends as soon as the photographer asks for something else, so that a refused caption
+// doesn't delay the next one, or a withdrawal.
+fn Setbacks.of(self, picture: Picture) -> read Setback? {
+  setback = try @by_id.get(picture.shot.id)
+  if setback.wish == picture.wish { setback } else { none }
+}
+
+// The ids of the pictures that shouldn't be tried now. Without a time, none is due for a retry.
+pub fn Setbacks.set_aside(self, pictures: [Picture], now: MonotonicTime?) -> Set<Text> {
+  var ids = Set<Text>()
+  for picture in pictures {
+    setback = @of(picture) else continue
+    is_due = now is some(time) and time - setback.since >= retry_after
+    if not is_due { ids.add(picture.shot.id) }
+  }
+
+  ids
+}
+
+pub fn Setbacks.problems(self, pictures: [Picture]) -> List<Text> {
+  pictures.filter_map(picture => @of(picture).map(setback => "{picture.file}: {setback.reason}"))
+}
