@@ -1,4 +1,5 @@
 // sideline send FOLDER [--once]
+// sideline status FOLDER
 //
 // Sends a photographer's best pictures to the desk at DESK_URL, with the token in DESK_TOKEN if it
 // needs one.
@@ -12,12 +13,15 @@ import ./desk { Desk }
 import ./intake { Policy }
 import ./ratings { Stars }
 import ./sender { Ending, Sender }
+import ./status
+import ./store
 
 // Files a match's pictures with a picture desk.
 data Options { command: Command }
 
 type Command =
   | send(folder: cli.File, Send)  // send the folder's rated pictures to DESK_URL
+  | status(folder: cli.File)      // list what editors have
 
 data Send {
   once: Bool,            // stop when nothing is left to send, instead of watching the folder
@@ -51,10 +55,16 @@ fn send(folder: Path, options: Send) -> u8 {
   with Http = client.new_pool(quiet: true) { exit_code(sender.run(options.once)) }
 }
 
+fn print_status(folder: Path) -> u8 {
+  io.write_stdout(status.list(store.read_ledger(folder).pictures, store.read_problems(folder)))
+  0
+}
+
 fn main() -> u8 {
   options = cli.read<Options>("sideline") catch e { return cli.report(e) }
   match options.command {
     :send(folder, send_options) => send(folder.path(), send_options)
+    :status(folder) => print_status(folder.path())
   } catch e {
     io.report(cannot_run, "sideline: {e}")
   }

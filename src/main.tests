@@ -286,3 +286,52 @@ test "a copy that's been deleted from the outbox doesn't stop other pictures" {
     expect Peers.feed.last() == "save.jpg full size"
   })
 }
+
+// ## The status list
+
+test "the status list shows what editors have, and what they're still owed" {
+  at_a_match(() => {
+    expect run_command("status match")
+      == CommandResult { stdout: "No pictures have been picked yet.\n" }
+    rate("goal1.jpg 5 #h9 scores\nsave.jpg 3 Save")
+    expect send_once().exit_code == 0
+    rate("goal1.jpg 5 #h9 scores\nsave.jpg withdraw")
+    expect send_once().exit_code == 0
+
+    set_peer("desk", :down)
+    rate("goal1.jpg 5 Own goal\nsave.jpg withdraw\ngoal2.jpg 4 Joy\nlate.jpg 5")
+    expect send_once().exit_code == 3
+    expect run_command("status match").stdout == """
+      Play  Picture    Editors have  Notices  To send      Their caption
+      1     goal1.jpg  full size     0 +1?    correction   Ada (Rovers #9) scores
+      1     goal2.jpg  nothing       0        alternative  -
+      2     save.jpg   withdrawal    1        (withdrawn)  -
+
+      Editors have a picture of 1 of 2 plays.
+
+      Needs attention:
+        late.jpg: the file isn't in the folder
+
+      """
+
+    rate("goal1.jpg 5 Own goal")
+    set_peer("desk", :ok)
+    expect send_once().exit_code == 0
+    expect not run_command("status match").stdout.contains("Needs attention")
+  })
+}
+
+test "the status list doesn't guess whether a publication got through" {
+  at_a_match(() => {
+    offer_goal(each(:drop, :late(1ms)))
+    expect run_command("status match").stdout.contains("goal1.jpg  unconfirmed")
+  })
+}
+
+test "the status list can be read during an upload" {
+  at_a_match(() => {
+    _ = start_large_upload()
+    expect run_command("status match").stdout
+      .contains("goal1.jpg  preview       0        full size")
+  })
+}

@@ -82,7 +82,7 @@ fn rank(task: Task, picture: Picture) -> (Int, Bool, Int) {
   (Int(task), picture.stage is :waiting, -stars)
 }
 
-fn task_for(pictures: [Picture], at: Size, set_aside: Set<Text>) -> Task? {
+pub fn task_for(pictures: [Picture], at: Size, set_aside: Set<Text>) -> Task? {
   picture = pictures[at]
   if set_aside.has(picture.shot.id) { return none }
 

@@ -39,6 +39,7 @@ pub fn Sender.new(path: Path, take desk: Desk, policy: Policy) -> Sender {
 
 // This returns only if `is_once` is set. A run can be killed at any moment without harm.
 pub fn Sender.run(edit self, is_once: Bool) -> Ending {
+  @store.save_problems(@problems)
   loop {
     step = @next_step(is_once) else {
       @store.tidy()
@@ -106,6 +107,7 @@ fn Sender.report(edit self, take problems: List<Text>) {
     if not known.has(problem) { warn(problem) }
   }
 
+  @store.save_problems(problems)
   @problems = problems
 }
 

@@ -60,6 +60,18 @@ pub fn Store.record(edit self, at: Size, event: Event) {
   @change((edit ledger) => ledger.record(at, event))
 }
 
+// ## The problems that the latest run found, for the status list
+
+pub fn Store.save_problems(self, problems: [Text]) {
+  io.save("{@home}/problems.txt", problems.map(problem => "{problem}\n").join(""))
+}
+
+pub fn read_problems(folder: Path) -> List<Text> {
+  home = home_in(folder)
+  saved = io.read_text("{home}/problems.txt") catch io.Error { reason: :missing, .. } { "" }
+  saved.lines().map(line => copy line)
+}
+
 // ## The outbox
 // It has a copy of each picture that's under way, so that the full size matches the preview
 // whatever becomes of the photographer's file.
