@@ -2,7 +2,7 @@
 import tasks
 import server/scenarios {
   Behavior, CommandResult, HostProcess, PeerResponse, Peers, becomes_true, checkpoint,
-  count_files_containing, peer_address, power_loss, remove_file, run_command, set_peer,
+  count_files_containing, kill, peer_address, power_loss, remove_file, run_command, set_peer,
   set_peer_behavior, start_command, wait, write_file,
 }
 import ./fake_desk { FakeDesk }
@@ -333,5 +333,140 @@ test "the status list can be read during an upload" {
     _ = start_large_upload()
     expect run_command("status match").stdout
       .contains("goal1.jpg  preview       0        full size")
+  })
+}
+
+// ## Whatever fails
+// The fake desk also checks, at every call, that nothing is published twice or numbered out of
+// turn.
+
+fn expect_honest_status() {
+  status = run_command("status match")
+  expect status.exit_code == 0
+  for line in status.stdout.lines() {
+    [_, file, holding, ..] = line.words().list() else continue
+    item = Peers.items.values().filter(item => item.file == file).first()
+    match holding {
+      "nothing" => expect item is none
+      "preview" => expect item is not none
+      "full" => expect item?.has_full_size == true
+      "withdrawal" => expect item?.is_withdrawn == true
+      else => {}
+    }
+  }
+}
+
+test "whatever fails, each picture is published once and in order" {
+  set_time_limit(120s)
+  at_a_match(() => {
+    rate("goal1.jpg 5 Goal\ngoal2.jpg 4 Joy\nsave.jpg 3 Save")
+    _ = simulate(send_once)
+    expect_honest_status()
+
+    expect send_once().exit_code == 0
+    expect Peers.feed == [
+      "goal1.jpg in play 1: Goal",
+      "save.jpg in play 2: Save",
+      "goal2.jpg in play 1: Joy",
+      "goal1.jpg full size",
+      "goal2.jpg full size",
+      "save.jpg full size",
+    ]
+  })
+}
+
+test "whatever fails, a withdrawn picture is either never shown or taken back" {
+  set_time_limit(120s)
+  at_a_match(() => {
+    rate("goal1.jpg 5 Goal")
+    _ = simulate(send_once)
+    was_shown = not Peers.feed.is_empty()
+
+    rate("goal1.jpg withdraw")
+    expect send_once().exit_code == 0
+    expect Peers.feed.last() == if was_shown { "goal1.jpg notice 1: withdrawn" } else { none }
+    expect_honest_status()
+  })
+}
+
+test "whatever fails, editors end up with the latest caption" {
+  set_time_limit(120s)
+  at_a_match(() => {
+    rate("goal1.jpg 5 Goal")
+    expect send_once().exit_code == 0
+    rate("goal1.jpg 5 Own goal")
+    _ = simulate(send_once)
+
+    latest = each("Goal", "Offside")
+    rate("goal1.jpg 5 {latest}")
+    expect send_once().exit_code == 0
+    expect Peers.items.values()[0].caption == latest
+  })
+}
+
+table Frame | file: Str   | second: u8 {
+  goal1     | "goal1.jpg" | 0
+  goal2     | "goal2.jpg" | 2
+  save      | "save.jpg"  | 62
+}
+
+type Act =
+  | rate(Frame, caption: u8)
+  | withdraw(Frame)
+  | pause(tenths_of_a_second: u8)
+  | outage
+  | poor_signal
+  | power_cut
+
+test "after any match, editors have what the photographer last asked for" (acts: List<Act>) {
+  set_time_limit(120s)
+  at_a_match(() => {
+    var lines = "", captions = Map<Frame, Text>(), withdrawn = Set<Frame>(), unseen = Set<Frame>()
+    since = checkpoint()
+    var process = start_command("send match")
+    for act in acts {
+      match act {
+        :rate(frame, caption) => {
+          captions[frame] = "Caption {caption % 3}"
+          lines.add("{frame.file} {3 + caption % 2} {captions[frame]}\n")
+          rate(lines)
+        }
+        :withdraw(frame) => {
+          withdrawn.add(frame)
+          lines.add("{frame.file} withdraw\n")
+          rate(lines)
+          wait(100ms)  // A call that had already left arrives in this time.
+          id = folder.digest(camera_file(frame.second))
+          if since.outgoing_calls("PUT /pictures/{id}").is_empty() { unseen.add(frame) }
+        }
+        :pause(tenths) => wait(100ms * tenths)
+        :outage => set_peer("desk", :down, optional: true)
+        :poor_signal => set_peer("desk", :flaky(40), optional: true)
+        :power_cut => {
+          power_loss()
+          rate(lines)
+          process = start_command("send match")
+        }
+      }
+    }
+
+    expect process.exit_code() is none
+    kill()
+    set_peer("desk", :ok)
+    expect send_once().exit_code == 0
+    wait(31s)  // Any late call has arrived by now.
+
+    for frame in Frame.all {
+      item = Peers.items.values().filter(item => item.file == frame.file).first()
+      if unseen.has(frame) {
+        expect item is none
+      } else if withdrawn.has(frame) {
+        expect item?.is_withdrawn != false
+      } else {
+        expect item?.caption == captions.get(frame) and item?.has_full_size != false
+      }
+    }
+
+    expect_honest_status()
   })
 }
