@@ -16,6 +16,23 @@ import ./sender { Ending, Sender }
 import ./status
 import ./store
 
+// The desk is asked to publish only a picture that's wanted, and that it hasn't answered about.
+claim before Desk.publish(_, picture, caption, _) {
+  picture.wish is :send(pick) and caption == pick.caption and picture.stage is :started | :offered
+}
+
+// The offer is saved first, so that a later withdrawal knows to chase it.
+claim before Desk.publish(_, _, _, _) inside Sender.perform {
+  store.Store.record(event: :offered) returned _
+}
+
+// A notice has the next number of a live picture, and is marked as sent first.
+claim before Desk.notify(_, picture, number, _) inside Sender.perform {
+  picture.is_live()
+    and number == picture.notices.size + 1
+    and store.Store.record(event: :notice_sent) returned _
+}
+
 // Files a match's pictures with a picture desk.
 data Options { command: Command }
 
