@@ -66,6 +66,8 @@ pub fn Picture.was_offered(self) -> Bool { @stage is not :waiting | :started }
 
 // Whether the desk has confirmed that editors can use it.
 pub fn Picture.is_live(self) -> Bool {
+  claim result == (@stage is :published(_) and not @notices.has(:withdrawal))
+
   @stage is :published(_) and @notices.last() is not some(:withdrawal)
 }
 
