@@ -3,9 +3,10 @@
 ## Open questions
 SPEC.md is a brief, so these were decided without the owner.
 
-- **Which picture desk?** SPEC.md names no protocol, so the command has a small one of its own. A real desk needs an adapter, and has to let the first write win.
+- **Which picture desk?** SPEC.md names no protocol, so the command has a small one of its own, in DESK.md. A real desk needs an adapter, and has to let the first write win.
 - **Where do ratings come from?** From one text file in the folder, and not from XMP inside the pictures.
 - **Can a withdrawal be undone?** No, since "never appears" would otherwise depend on a line staying in a file.
+- **What if a withdrawal crosses a publication?** Once the call to publish has left, the desk decides. If the cancellation gets there first, the picture never appears. Otherwise it's withdrawn by a notice.
 - **Is a first preview "waiting" when it can't be sent?** No. If its caption has an unknown shirt number, its file is incomplete or the desk refuses it, that's reported, and it doesn't hold up other pictures.
 
 ## Rules that must always hold
@@ -16,3 +17,20 @@ SPEC.md is a brief, so these were decided without the owner.
 5. Once the connection is back, editors get my latest caption or my withdrawal.
 6. A caption never names a player by guesswork.
 7. The status list never says that editors have something that the desk hasn't confirmed.
+
+## Other rules
+- Every play with a picture that has enough stars is a key play. More stars go first, and then the picture that was picked earlier, but a preview that's under way is finished first.
+- If a play's picture is withdrawn, its next best goes after other plays' first previews, and before any alternative.
+- A picture joins the play of the picked picture that's nearest in time. Plays are numbered as they're found, and never merged. A picture with no Exif time is a play of its own, and two cameras' clocks aren't reconciled.
+- File names in ratings.txt ignore ASCII capitals, and end in .jpg or .jpeg. Subfolders, and links that leave the folder, aren't read.
+- A caption may be empty. A later line with no caption keeps the earlier one.
+- A change to ratings.txt or roster.csv counts once it has stood for half a second. A change to the roster corrects the captions that it affects.
+- A line that names no picture is reported and skipped. One that names a picture but can't be understood holds that picture back, including its corrections and full size.
+- Until the desk is asked to publish a picture, it follows its file and its line, so it can be edited, renamed, deleted or marked down. It then counts as never having started.
+- After that, only `withdraw` takes it back. Deleting its line puts it on hold, and editing or deleting its file changes nothing. If the file comes to have another time, or other contents and no time, the picture is held, since the name has been used again.
+- A copy of a picture under another name isn't sent, and withdrawing the copy withdraws the picture. To send a new edit, save it under a new name.
+- Several caption changes during an outage make one correction. A correction that got no answer is settled even if the caption is changed back, which may give editors a notice that changes nothing.
+- A picture that the desk refuses is tried again after a minute, or as soon as its line changes. `--once` doesn't retry it.
+- When the desk is out of reach, the command tries again every 1 to 5 s. `--once` gives up after nine failures in a row.
+- A picture that can't be made smaller is its own preview, and so is a progressive JPEG under 2,880 pixels. A larger progressive one gets a preview of one eighth of its size.
+- Only one `send` runs in a folder at a time. A folder's record is for one desk, so changing DESK_URL doesn't send anything again.
