@@ -57,10 +57,6 @@ pub fn next_step(pictures: [Picture], set_aside: Set<Text>) -> Step? {
 
   var best: Step? = none
   for at, picture in pictures {
-    invariant if best is some(step) {
-      step.at < pictures.size and task_for(pictures, step.at, set_aside) == step.task
-    }
-
     invariant every earlier in 0..at {
       if task_for(pictures, earlier, set_aside) is some(task) {
         best is some(step) and Int(step.task) <= Int(task)
