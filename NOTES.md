@@ -26,7 +26,7 @@ SPEC.md is a brief, so these were decided without the owner.
 - A caption may be empty. A later line with no caption keeps the earlier one.
 - A change to ratings.txt or roster.csv counts once it has stood for half a second. A change to the roster corrects the captions that it affects.
 - A line that names no picture is reported and skipped. One that names a picture but can't be understood holds that picture back, including its corrections and full size.
-- Until the desk is asked to publish a picture, it follows its file and its line, so it can be edited, renamed, deleted or marked down. It then counts as never having started.
+- Until the desk is asked to publish a picture, it follows its file and its line, so it can be edited, renamed, deleted or marked down. If it had started, an edit or a new name begins it afresh. Otherwise it stays on hold, and the next picture of its play counts as a second one.
 - After that, only `withdraw` takes it back. Deleting its line puts it on hold, and editing or deleting its file changes nothing. If the file comes to have another time, or other contents and no time, the picture is held, since the name has been used again.
 - A copy of a picture under another name isn't sent, and withdrawing the copy withdraws the picture. To send a new edit, save it under a new name.
 - Several caption changes during an outage make one correction. A correction that got no answer is settled even if the caption is changed back, which may give editors a notice that changes nothing.

@@ -77,11 +77,16 @@ fn Folder.inspect_named(edit self, rated: Ratings) -> Map<Text, File> {
     files[name] = if files.has(name) {
       :unusable("two files have this name, apart from capitals")
     } else {
-      @inspect(file) catch e { :unusable("the file can't be read: {e.reason}") }
+      @inspect_with_retry(file) catch e { :unusable("the file can't be read: {e.reason}") }
     }
   }
 
   files
+}
+
+// One hiccup of a card reader shouldn't cost a picture its place in the queue.
+fn Folder.inspect_with_retry(edit self, file: Str) -> File {
+  @inspect(file) catch io.Error(_) { @inspect(file) }
 }
 
 // A file is read again only when it has changed.

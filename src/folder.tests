@@ -58,3 +58,12 @@ test "a roster that can't be read is reported, and names nobody" {
   expect look.roster_problem is some(problem) and problem.starts_with("roster.csv: ")
   expect look.roster.expand("#h9") fails :unknown("h9")
 }
+
+test "one failed read doesn't make a picture unusable" {
+  drop("ratings.txt", "a.jpg 5")
+  drop("a.jpg", camera_file(0))
+  FileInfo.stat.answer_next(:failed(:other))
+
+  var folder = Folder("match")
+  expect folder.look().files["a.jpg"] is :whole(_)
+}

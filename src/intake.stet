@@ -26,8 +26,13 @@ pub fn apply(edit ledger: Ledger, look: Look, policy: Policy) -> List<Text> {
   if look.roster_problem is some(problem) { problems.push(problem) }
 
   withdraw_marked(edit ledger, look, edit problems)
-  ledger.drop_unless(picture => look.still_picks(picture, policy))
-  update_wishes(edit ledger, look, edit problems)
+
+  // A picture that has started is kept, on hold, so that the next of its play counts as a second.
+  ledger.drop_unless(
+    picture => look.still_picks(picture, policy)
+      or (picture.stage is :started and not look.supersedes(picture))
+  )
+  update_wishes(edit ledger, look, policy, edit problems)
   admit_new(edit ledger, look, policy, edit problems)
   problems
 }
@@ -47,9 +52,15 @@ fn withdraw_marked(edit ledger: Ledger, look: Look, edit problems: List<Text>) {
   }
 }
 
-fn update_wishes(edit ledger: Ledger, look: Look, edit problems: List<Text>) {
+fn update_wishes(edit ledger: Ledger, look: Look, policy: Policy, edit problems: List<Text>) {
   for at in 0..ledger.pictures.size {
     if ledger.pictures[at].wish is :withdraw { continue }
+
+    // If there's a mistake behind this, `admit_new` reports it.
+    if not ledger.pictures[at].was_offered() and not look.still_picks(ledger.pictures[at], policy) {
+      ledger.set_wish(at, :hold)
+      continue
+    }
 
     ledger.set_wish(at, :send(look.pick_for(ledger.pictures[at]))) catch Held(held) {
       problems.push("{ledger.pictures[at].file}: {held.reason}")
@@ -61,7 +72,9 @@ fn update_wishes(edit ledger: Ledger, look: Look, edit problems: List<Text>) {
 fn admit_new(edit ledger: Ledger, look: Look, policy: Policy, edit problems: List<Text>) {
   known = Set.of(
     ledger.pictures
-      .filter(picture => picture.wish is not :withdraw)
+      .filter(
+        picture => picture.wish is :send(_) or (picture.wish is :hold and picture.was_offered())
+      )
       .map(picture => name_of(picture.file))
   )
 
@@ -131,4 +144,13 @@ fn Look.still_picks(self, picture: Picture, policy: Policy) -> Bool {
       and @pick(name).stars >= policy.min_stars) catch Held(_) {
     false
   }
+}
+
+// Whether the picture's file has been edited or renamed, so that it has to be admitted afresh.
+fn Look.supersedes(self, picture: Picture) -> Bool {
+  if @files.get(name_of(picture.file)) is some(:whole(found)) {
+    return found != Found { file: picture.file, shot: picture.shot }
+  }
+
+  @files.any((_, file) => file is :whole(found) and found.shot == picture.shot)
 }

@@ -1,3 +1,5 @@
+import ./plan
+
 const teams = "side,number,name,team\nh,9,Ada,Rovers"
 
 // Each file is its name, its contents and the second when it was taken.
@@ -94,4 +96,30 @@ test "a withdrawal outlasts its line, even if the picture had never been seen" {
   expect ledger.see("a.jpg 5", [("a.jpg", "1", 0)])
     == ["a.jpg: it was withdrawn, which can't be undone"]
   expect ledger.listed() == ""
+}
+
+test "a picture that has started still counts as its play's first while it can't be sent" {
+  var ledger = Ledger.empty()
+  files: [(Str, Str, Int)] = [("a1.jpg", "1", 0), ("a2.jpg", "2", 1), ("b.jpg", "3", 60)]
+  others = "a2.jpg 5\nb.jpg 3"
+  expect ledger.see("a1.jpg 5\n{others}", files) == []
+  ledger.record(0, :started)
+
+  (line, first_file, mistakes) = each(("a1.jpg 5", 1, 1), ("a1.jpg 5 #8", 0, 1), ("a1.jpg 2", 0, 0))
+  expect ledger.see("{line}\n{others}", files[first_file..]).size == mistakes
+  expect ledger.pictures[0].wish is :hold
+  expect plan.next_step(ledger.pictures, Set()) == plan.Step { task: :first_preview, at: 2 }
+
+  expect ledger.see("a1.jpg 5\n{others}", files) == []
+  expect plan.next_step(ledger.pictures, Set()) == plan.Step { task: :first_preview, at: 0 }
+}
+
+test "a picture that has started begins again if it's edited or renamed" {
+  var ledger = Ledger.empty()
+  expect ledger.see("a.jpg 5", [("a.jpg", "1", 0)]) == []
+  ledger.record(0, :started)
+
+  (file, id) = each(("a.jpg", "2"), ("b.jpg", "1"))
+  expect ledger.see("{file} 5", [(file, id, 0)]) == [] and ledger.listed() == "1 {file} {id}"
+  expect ledger.pictures[0].stage is :waiting
 }
