@@ -1,5 +1,4 @@
 // Writes a baseline JPEG file, at a quality that's meant for previews.
-import arrays
 import cursor/bits
 import ./huffman
 import ./jpeg { Segment }
@@ -31,8 +30,7 @@ fn make_detail_table() -> List<u8> {
 const sixteen_zeros = 0xf0
 
 // Higher frequencies are rounded more coarsely, since the eye misses them less.
-const steps: [u8; 64] =
-  arrays.map(raster.zigzag, position => 10 + 5 * (position / 8 + position % 8))
+const steps: List<u8> = raster.zigzag.map(position => 10 + 5 * (position / 8 + position % 8))
 
 type Encoder {
   output: bits.Writer = bits.Writer.new(),
