@@ -41,7 +41,7 @@ These are proved of the command's own record. That the record matches the folder
 - No picture is listed twice. The desk is never asked to publish one that's recorded as published or withdrawn, and neither fact is ever forgotten.
 - A notice is sent with the number after the last confirmed one. Confirmed notices keep their numbers, and none follows a withdrawal.
 - No second picture of a play is chosen while another play's first preview is waiting. No alternative or full size is chosen while a play that has a picture to send has none published.
-- No upload is chosen while a correction or a withdrawal is owed, and something is chosen whenever anything is owed. This rule and the last leave out pictures that are on hold or set aside. Which pictures those are is only tested.
+- No upload is chosen while a correction or a withdrawal is owed, and something is chosen whenever anything is owed. This rule and the last leave out pictures that are on hold or set aside. Which pictures those are, and which caption editors have, is only tested.
 - A picture joins a play only if it's within the gap of one of its pictures, and otherwise starts a new one.
 - A shirt is given a name only if exactly one row of the roster matches it. Finding and matching the shirts in a caption is only tested.
 - What the status list takes editors to have is what's recorded as confirmed. Printing it is only tested.

@@ -62,7 +62,11 @@ pub fn Picture.new(file: Str, shot: Shot, play: Int, pick: Pick) -> Picture {
   Picture { file, shot, play, wish: :send(pick) }
 }
 
-pub fn Picture.was_offered(self) -> Bool { @stage is not :waiting | :started }
+pub fn Picture.was_offered(self) -> Bool {
+  claim if @stage is :offered | :published(_) | :canceled { result }
+
+  @stage is not :waiting | :started
+}
 
 // Whether the desk has confirmed that editors can use it.
 pub fn Picture.is_live(self) -> Bool {
