@@ -46,9 +46,12 @@ pub Picture is Json
 
 pub spec fn Picture.can_follow(self, earlier: Picture) -> Bool {
   @shot == earlier.shot
+    and @file == earlier.file
+    and @play == earlier.play
     // What the desk has said about publication is final, and an offer is never forgotten.
     and (if earlier.stage is :published(_) | :canceled { @stage == earlier.stage })
     and (if earlier.was_offered() { @was_offered() })
+    and (if earlier.has_full_size { @has_full_size })
     // Notices keep their numbers.
     and @notices.size >= earlier.notices.size
     and @notices[..earlier.notices.size] == earlier.notices[..]
@@ -63,7 +66,7 @@ pub fn Picture.new(file: Str, shot: Shot, play: Int, pick: Pick) -> Picture {
 }
 
 pub fn Picture.was_offered(self) -> Bool {
-  claim if @stage is :offered | :published(_) | :canceled { result }
+  claim result == (@stage is :offered | :published(_) | :canceled)
 
   @stage is not :waiting | :started
 }
@@ -77,12 +80,24 @@ pub fn Picture.is_live(self) -> Bool {
 
 // The caption that the desk last confirmed, or none unless the picture is live.
 pub fn Picture.live_caption(self) -> Text? {
+  claim (result is not none) == @is_live()
+  claim if @stage is :published(first) { result == caption_after(first, @notices) }
+
   :published(first) = @stage else return none
   match @notices.last() {
     none => first
     some(:correction(caption)) => caption
     some(:withdrawal) => none
   }
+}
+
+// What an editor is left with after acting on each notice in turn.
+spec fn caption_after(first: Text, notices: [Notice]) -> Text? {
+  claim (result is none) == notices.has(:withdrawal)
+
+  latest = notices.last() else return first
+  if caption_after(first, notices[..notices.size - 1]) is none { return none }
+  if latest is :correction(caption) { caption } else { none }
 }
 
 // The number and contents of the notice that editors are owed. If the last one sent was never
