@@ -18,6 +18,10 @@ pub data Step { task: Task, at: Size }
 
 // `set_aside` has the ids of the pictures that can't be sent just now.
 pub fn next_step(pictures: [Picture], set_aside: Set<Text>) -> Step? {
+  proved require every later in 0..pictures.size {
+    every earlier in 0..later { pictures[earlier].shot.id != pictures[later].shot.id }
+  }
+
   claim if result is some(step) {
     step.at < pictures.size and task_for(pictures, step.at, set_aside) == step.task
   }
@@ -25,6 +29,15 @@ pub fn next_step(pictures: [Picture], set_aside: Set<Text>) -> Step? {
   // A picture isn't sent for publication once it's been published or withdrawn.
   claim if result is some(step) and step.task.is_preview {
     pictures[step.at].stage is not :published(_) and pictures[step.at].wish is not :withdraw
+  }
+
+  // A picture is taken back only if it's withdrawn, and sent only if it's wanted.
+  claim if result is some(step) {
+    if step.task is :cancellation | :withdrawal {
+      pictures[step.at].wish is :withdraw
+    } else {
+      pictures[step.at].wish is :send(_)
+    }
   }
 
   // No second picture of a play starts while another play's first preview is waiting.
@@ -39,6 +52,26 @@ pub fn next_step(pictures: [Picture], set_aside: Set<Text>) -> Step? {
       and (step.task is :full_size or (step.task.is_preview and is_covered(pictures, step.at))) {
     every at, other in pictures {
       if awaits_preview(other, set_aside) { is_covered(pictures, at) }
+    }
+  }
+
+  // Among pictures that need the same thing, one that's under way goes first, then the one with
+  // more stars, and then the one that was picked earlier.
+  claim if result is some(step) {
+    every at in 0..pictures.size {
+      if task_for(pictures, at, set_aside) == step.task { not goes_before(pictures, at, step.at) }
+    }
+  }
+
+  // A picture never starts ahead of a better one of its play, so a first preview is the play's
+  // best.
+  claim if result is some(step) and pictures[step.at].stage is :waiting {
+    every other in pictures {
+      if other.play == pictures[step.at].play
+          and other.stage is :waiting
+          and awaits_preview(other, set_aside) {
+        stars_of(other) <= stars_of(pictures[step.at])
+      }
     }
   }
 
@@ -57,9 +90,12 @@ pub fn next_step(pictures: [Picture], set_aside: Set<Text>) -> Step? {
 
   var best: Step? = none
   for at, picture in pictures {
+    invariant if best is some(step) { step.at < at }
     invariant every earlier in 0..at {
       if task_for(pictures, earlier, set_aside) is some(task) {
-        best is some(step) and Int(step.task) <= Int(task)
+        best is some(step)
+          and Int(step.task) <= Int(task)
+          and if task == step.task { not goes_before(pictures, earlier, step.at) }
       }
     }
 
@@ -124,6 +160,18 @@ spec fn is_second(pictures: [Picture], at: Int) -> Bool {
       and (other.is_live()
         or (other.shot.id != pictures[at].shot.id and other.stage is not :waiting))
   }
+}
+
+spec fn stars_of(picture: Picture) -> Int {
+  if picture.wish is :send(pick) { pick.stars } else { 0 }
+}
+
+spec fn goes_before(pictures: [Picture], at: Int, other_at: Int) -> Bool {
+  one = pictures.get(at) else return false
+  other = pictures.get(other_at) else return false
+  if (one.stage is :waiting) != (other.stage is :waiting) { return other.stage is :waiting }
+  if stars_of(one) != stars_of(other) { return stars_of(one) > stars_of(other) }
+  at < other_at
 }
 
 spec fn may_mislead(picture: Picture) -> Bool {
