@@ -4,11 +4,11 @@ import json
 import sha256
 import server/scenarios { FakeResponse, PeerRequest, Peers }
 
-// `notices` has each notice's JSON.
+// `notices` has each notice's JSON. `captions` has the first caption, and then each correction's.
 pub data Item {
   file: Text,
   play: Int,
-  first_caption: Text,
+  captions: List<Text>,
   caption: Text,
   notices: List<Text> = [],
   is_withdrawn: Bool = false,
@@ -71,7 +71,7 @@ fn FakeDesk.add_piece(edit self, digest: Str, request: PeerRequest) -> FakeRespo
 fn FakeDesk.standing(self, id: Str) -> FakeResponse {
   item = @items.get(id) else return FakeResponse { body: `{"state":"canceled"}` }
   FakeResponse {
-    body: json.object().put("state", "published").put("caption", item.first_caption).finish(),
+    body: json.object().put("state", "published").put("caption", item.captions[0]).finish(),
   }
 }
 
@@ -82,7 +82,7 @@ fn FakeDesk.publish(edit self, id: Str, request: PeerRequest) -> FakeResponse {
     expect not @items.values().any(item => item.file == file)  // A picture is published once.
 
     play = request.int_at("play")
-    @items[id] = Item { file, play, first_caption: caption, caption }
+    @items[id] = Item { file, play, captions: [caption], caption }
     @feed.push("{file} in play {play}: {caption}")
   }
 
@@ -97,7 +97,11 @@ fn FakeDesk.notify(edit self, id: Str, number: Int, request: PeerRequest) -> Fak
     expect not item.is_withdrawn
     item.notices.push(request.body)
     item.is_withdrawn = request.text_at("kind") == "withdrawal"
-    if not item.is_withdrawn { item.caption = request.text_at("caption") }
+    if not item.is_withdrawn {
+      item.caption = request.text_at("caption")
+      item.captions.push(item.caption)
+    }
+
     @feed.push(
       "{item.file} notice {number}: {if item.is_withdrawn { "withdrawn" } else { item.caption }}"
     )

@@ -5,7 +5,7 @@ import server/scenarios {
   count_files_containing, kill, peer_address, power_loss, remove_file, run_command, set_peer,
   set_peer_behavior, start_command, wait, write_file,
 }
-import ./fake_desk { FakeDesk }
+import ./fake_desk { FakeDesk, Item }
 import ./folder
 import ./samples { camera_file }
 
@@ -328,6 +328,23 @@ test "the status list doesn't guess whether a publication got through" {
   })
 }
 
+test "the status list keeps the old caption until a notice is confirmed" {
+  at_a_match(() => {
+    rate("goal1.jpg 5 Goal")
+    expect send_once().exit_code == 0
+    rate("goal1.jpg 5 Own goal")
+    expect send_once().exit_code == 0
+
+    (line, owed) = each(("5 Offside", "correction"), ("withdraw", "withdrawal"))
+    rate("goal1.jpg {line}")
+    set_peer("desk", each(:drop, :late(1ms)))
+    expect send_once().exit_code == 3
+    expect rows_of(run_command("status match").stdout)
+      == [["1", "goal1.jpg", "full size", "1 +1?", owed, "Own goal"]]
+    expect_honest_status()
+  })
+}
+
 test "the status list can be read during an upload" {
   at_a_match(() => {
     _ = start_large_upload()
@@ -340,19 +357,52 @@ test "the status list can be read during an upload" {
 // The fake desk also checks, at every call, that nothing is published twice or numbered out of
 // turn.
 
+// The cells of each picture's row in the status list. These tests' captions have no double spaces.
+fn rows_of(list: Str) -> List<List<Text>> {
+  list.lines()
+    .filter(line => line.get(0) is some('0'..='9'))
+    .map(
+      line => line.split_text("  ")
+        .filter(cell => not cell.is_empty())
+        .map(cell => copy cell.trim())
+    )
+}
+
+fn published_as(file: Str) -> Item? {
+  Peers.items.values().filter(item => item.file == file).first()
+}
+
+// Compares the whole list with what the desk has. No run may be sending.
 fn expect_honest_status() {
   status = run_command("status match")
   expect status.exit_code == 0
-  for line in status.stdout.lines() {
-    [_, file, holding, ..] = line.words().list() else continue
-    item = Peers.items.values().filter(item => item.file == file).first()
-    match holding {
-      "nothing" => expect item is none
-      "preview" => expect item is not none
-      "full" => expect item?.has_full_size == true
-      "withdrawal" => expect item?.is_withdrawn == true
-      else => {}
-    }
+  rows = rows_of(status.stdout)
+  for row in rows { expect_honest_row(row) }
+  for _, item in Peers.items { expect rows.count(row => row[1] == item.file) == 1 }
+
+  covered = Set.of(rows.filter(row => row[2] is "preview" | "full size").map(row => row[0]))
+  expect rows.is_empty() or status.stdout.contains("Editors have a picture of {covered.size} of ")
+}
+
+fn expect_honest_row(row: [Text]) {
+  [play, file, holding, notices, _, caption] = row else panic("a row has six cells")
+  if holding is "nothing" | "unconfirmed" {
+    expect notices == "0" and caption == "-"
+    expect holding == "unconfirmed" or published_as(file) is none
+    return
+  }
+
+  item = published_as(file) else panic("editors don't have {file}")
+  expect play == "{item.play}"
+
+  // The desk can be one notice ahead only if the list says so.
+  count = notices.trim_suffix(" +1?").to_int() else panic("it's a count")
+  expect item.notices.size == count or (item.notices.size == count + 1 and notices.ends_with("?"))
+  match holding {
+    "preview" => expect item.captions.get(count) == caption
+    "full size" => expect item.captions.get(count) == caption and item.has_full_size
+    "withdrawal" => expect item.is_withdrawn and notices == "{item.notices.size}" and caption == "-"
+    else => panic("{holding} isn't something that editors can have")
   }
 }
 
@@ -396,11 +446,13 @@ test "whatever fails, editors end up with the latest caption" {
     expect send_once().exit_code == 0
     rate("goal1.jpg 5 Own goal")
     _ = simulate(send_once)
+    expect_honest_status()
 
     latest = each("Goal", "Offside")
     rate("goal1.jpg 5 {latest}")
     expect send_once().exit_code == 0
     expect Peers.items.values()[0].caption == latest
+    expect_honest_status()
   })
 }
 

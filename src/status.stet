@@ -38,6 +38,13 @@ table next_label(task: Task) -> Str {
 }
 
 fn row(pictures: [Picture], at: Size) -> List<Text> {
+  // Each column has what the desk has confirmed, and a notice that got no answer is marked.
+  spec shown = pictures[at]
+  claim result.size == 6 and result[1] == shown.file and result[2] == holding(shown).label
+  claim result[3]
+    == signed_decimal(shown.notices.size) + if shown.is_notice_unconfirmed { " +1?" } else { "" }
+  claim result[5] == (shown.live_caption() else "-")
+
   picture = pictures[at]
   next = match (plan.task_for(pictures, at, Set()), picture.wish) {
     (some(task), _) => next_label(task)
