@@ -42,8 +42,12 @@ pub type Refusal = withdrawn | copy_of(file: Text)
 
 pub fn Ledger.empty() -> Ledger { Ledger {} }
 
+// A picture that was withdrawn through a copy has its own name, which isn't in `withdrawn_names`.
 fn Ledger.is_withdrawn(self, file: Str, id: Str) -> Bool {
-  @withdrawn_names.has(name_of(file)) or @withdrawn_ids.has(id)
+  name = name_of(file)
+  @withdrawn_names.has(name)
+    or @withdrawn_ids.has(id)
+    or @pictures.any(picture => picture.wish is :withdraw and name_of(picture.file) == name)
 }
 
 // `id` is none if the file isn't there to be read.
@@ -65,6 +69,13 @@ pub fn Ledger.admit(edit self, file: Str, shot: Shot, pick: Pick, gap: Duration)
   claim succeeds
     == not ((old self).is_withdrawn(file, shot.id)
       or (old @pictures).any(was => was.shot.id == shot.id))
+
+  // A withdrawn picture doesn't come back, either saved again or under another name.
+  claim every was in old @pictures {
+    if was.wish is :withdraw and (name_of(was.file) == name_of(file) or was.shot.id == shot.id) {
+      fails
+    }
+  }
 
   if @is_withdrawn(file, shot.id) { fail Refusal.withdrawn }
   if @pictures.first_where(other => other.shot.id == shot.id) is some(twin) {

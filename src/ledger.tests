@@ -38,6 +38,7 @@ test "a withdrawal covers the name and the contents" {
   expect ledger.pictures[0].wish is :withdraw
   expect ledger.add("COPY.JPG", "2") fails :withdrawn
   expect ledger.add("b.jpg", "1") fails :withdrawn
+  expect ledger.add("A.JPG", "2") fails :withdrawn
 }
 
 test "only a picture that was never offered can be dropped" {

@@ -79,6 +79,22 @@ test "a new caption, a mended roster and a withdrawal become numbered notices" {
   })
 }
 
+test "a picture that was withdrawn through its copy doesn't come back when it's saved again" {
+  at_a_match(() => {
+    rate("goal1.jpg 5 Goal")
+    expect send_once().exit_code == 0
+    write_file("match/copy.jpg", camera_file(0))
+    rate("goal1.jpg 5 Goal\ncopy.jpg withdraw")
+    expect send_once().stdout == "goal1.jpg: notice 1, withdrawn\n"
+
+    write_file("match/goal1.jpg", camera_file(0, padding: 1))
+    expect send_once() == CommandResult {
+      exit_code: 1,
+      stderr: "sideline: goal1.jpg: it was withdrawn, which can't be undone\n",
+    }
+  })
+}
+
 test "the options choose the best pictures and the length of a play" {
   at_a_match(() => {
     rate("goal1.jpg 2 A\ngoal2.jpg 1 B\nsave.jpg 2 C")
