@@ -20,7 +20,7 @@ pub data Ratings {
 pub fn name_of(file: Str) -> Text { file.lower_ascii() }
 
 pub fn parse(contents: [u8]) -> Ratings {
-  var ratings = Ratings {}
+  var ratings = Ratings {}, captions = Map<Text, Text>()
   without_mark = contents.strip_prefix("\u{feff}") else contents
   for index, line in without_mark.split('\n').list() {
     if line.trim().is_empty() { continue }
@@ -33,7 +33,8 @@ pub fn parse(contents: [u8]) -> Ratings {
 
     name = name_of(file)
     rating = parse_rating(rest, is_utf8: line.utf8() is not none) else :unclear(index + 1)
-    ratings.by_name[name] = combine(ratings.by_name.get(name), rating)
+    if rating is :pick(pick) and not pick.caption.is_empty() { captions[name] = pick.caption }
+    ratings.by_name[name] = combine(ratings.by_name.get(name), rating, captions.get(name) else "")
   }
 
   ratings
@@ -73,16 +74,15 @@ fn parse_rating(text: Str, is_utf8: Bool) -> Rating? {
   :pick(Pick { stars: try Stars.of(try word.parse_digits(10)), caption })
 }
 
-// A later line replaces an earlier one, but keeps its caption if it has none of its own.
-fn combine(earlier: Rating?, later: Rating) -> Rating {
+// A later line replaces an earlier one. `caption` is the picture's latest, which may be from before
+// a line that couldn't be understood.
+fn combine(earlier: Rating?, later: Rating, caption: Str) -> Rating {
   // No other line undoes a withdrawal, and none is taken for one.
   claim (result is :withdraw) == (earlier is some(:withdraw) or later is :withdraw)
 
   match (earlier, later) {
     (some(:withdraw), _) => :withdraw
-    (some(:pick(was)), :pick(now)) if now.caption.is_empty() => {
-      :pick(Pick { ..now, caption: was.caption })
-    }
+    (_, :pick(pick)) => :pick(Pick { stars: pick.stars, caption })
     else => later
   }
 }

@@ -17,6 +17,10 @@ test "a later line replaces an earlier one, and may leave the caption as it was"
   expect rating_of_a("a.jpg 5 Goal\na.jpg 4") == picked(4, "Goal")
 }
 
+test "mending the stars after a mistake doesn't wipe the caption" {
+  expect rating_of_a("a.jpg 5 Goal\na.jpg five\na.jpg 4") == picked(4, "Goal")
+}
+
 test "a withdrawal wins wherever it is" {
   expect rating_of_a("a.jpg 5 Goal\na.jpg withdraw") == :withdraw
   expect rating_of_a("a.jpg Withdrawn Goal\na.jpg 5 Goal") == :withdraw
@@ -40,4 +44,37 @@ test "a line that names no picture is listed" {
 
 test "no other text hides a withdrawal" (before: List<u8>, after: List<u8>) {
   expect rating_of_a(concat([before, "\na.jpg withdraw\n", after])) == :withdraw
+}
+
+table Spelling | file: Str  | name: Str {
+  a_lower      | "a.jpg"    | "a.jpg"
+  a_upper      | "A.JPG"    | "a.jpg"
+  b            | "b 2.jpeg" | "b 2.jpeg"
+}
+
+type Line = rate(Stars) | caption(Stars, u8) | mistake | withdraw
+
+test "a picture's rating comes from its own lines" (lines: List<(Spelling, Line)>) {
+  text = lines.map(((spelling, line)) => match line {
+    :rate(stars) => "{spelling.file} {stars}"
+    :caption(stars, number) => "{spelling.file} {stars} Caption {number}"
+    :mistake => "{spelling.file} five Typo"
+    :withdraw => "{spelling.file} withdraw"
+  })
+
+  by_name = parse(text.join("\n")).by_name
+  expect by_name.size == Set.of(lines.map(line => line.0.name)).size
+  for name, rating in by_name {
+    own = lines.filter(line => line.0.name == name).map(line => line.1)
+    captions =
+      own.filter_map(line => if line is :caption(_, number) { "Caption {number}" } else { none })
+    if own.has(:withdraw) {
+      expect rating is :withdraw
+    } else if own.last() is some(:rate(stars) | :caption(stars, _)) {
+      expect rating == picked(stars, captions.last() else "")
+    } else {
+      expect rating is :unclear(number)
+        and lines.find_last_where(line => line.0.name == name) == number - 1
+    }
+  }
 }
