@@ -7,16 +7,21 @@ import server/scenarios {
 }
 import ./fake_desk { FakeDesk, Item }
 import ./folder
+import ./photographer { Caption, Change, Frame, Grade, Photographer }
 import ./samples { camera_file }
 
 with scenarios, Peers = FakeDesk {}
 
 const teams = "side,number,name,team\nh,9,Ada,Rovers\na,1,Inês,United\n"
 
+fn with_a_desk(story: fn()) {
+  settings: [Str] = ["DESK_URL={peer_address("desk")}", "DESK_TOKEN=placeholder-token"]
+  scenarios.run(main, autostart: false, settings: settings, story)
+}
+
 // The goal has two pictures, and the save, a minute later, has one. Nothing is rated yet.
 fn at_a_match(story: fn()) {
-  settings: [Str] = ["DESK_URL={peer_address("desk")}", "DESK_TOKEN=placeholder-token"]
-  scenarios.run(main, autostart: false, settings: settings, () => {
+  with_a_desk(() => {
     write_file("match/roster.csv", teams)
     write_file("match/goal1.jpg", camera_file(0))
     write_file("match/goal2.jpg", camera_file(2))
@@ -472,47 +477,95 @@ test "whatever fails, editors end up with the latest caption" {
   })
 }
 
-table Frame | file: Str   | second: u8 {
-  goal1     | "goal1.jpg" | 0
-  goal2     | "goal2.jpg" | 2
-  save      | "save.jpg"  | 62
+// ## Drawn matches
+
+type Act = change(Change) | pause(tenths_of_a_second: u8) | connection(Connection) | power_cut
+
+type Connection = outage | poor_signal | slow | back_for_a_while
+
+fn items_of(photographer: Photographer, frame: Frame) -> List<Item> {
+  Peers.items.values().filter(item => photographer.names(frame).has(item.file))
 }
 
-type Act =
-  | rate(Frame, caption: u8)
-  | withdraw(Frame)
-  | pause(tenths_of_a_second: u8)
-  | outage
-  | poor_signal
-  | power_cut
+fn expect_up_to_date(photographer: Photographer) {
+  for frame in Frame.all {
+    items = items_of(photographer, frame)
+    for item in items {
+      expect item.is_withdrawn == photographer.withdrawn.has(frame)
+      if photographer.caption(frame) is some(caption) {
+        expect item.caption == caption and item.has_full_size
+      }
+    }
 
-test "after any match, editors have what the photographer last asked for" (acts: List<Act>) {
+    expect photographer.ratings.has(frame) or items.is_empty()
+
+    // Only a new edit under a new name is a new picture.
+    file = photographer.files[frame]
+    expect items.size <= if file.edits > 0 and file.renames > 0 { 2 } else { 1 }
+    if photographer.is_ready(frame) {
+      expect published_as(photographer.name(frame)) is not none
+        or Peers.items.has(folder.digest(photographer.contents(frame)))
+    }
+
+    for other in Frame.all {
+      for other_item in items_of(photographer, other) {
+        expect items.all(item => (item.play == other_item.play) == (frame.play == other.play))
+      }
+    }
+  }
+}
+
+// The names whose lines can't be carried out, once everything else has been sent.
+fn names_to_report(photographer: Photographer) -> List<Text> {
+  listed = rows_of(run_command("status match").stdout).map(row => row[1])
+  Frame.all.flat_map(frame => photographer.names(frame).filter(name => {
+    if photographer.withdrawn.has(frame) {
+      not photographer.has_file(frame, name) and not listed.has(name)
+    } else if published_as(name) is not none {
+      photographer.caption(frame) is none
+    } else {
+      photographer.has_enough_stars(frame)
+    }
+  }))
+}
+
+test "after any match, editors have what the photographer last asked for" (
+  at_kickoff: List<(Frame, Grade, Caption)>,
+  acts: List<Act>,
+) {
   set_time_limit(120s)
-  at_a_match(() => {
-    var lines = "", captions = Map<Frame, Text>(), withdrawn = Set<Frame>(), unseen = Set<Frame>()
+  with_a_desk(() => {
+    var photographer = Photographer {}, unseen = Set<Frame>()
+    photographer.write_folder()
+    for (frame, stars, caption) in at_kickoff { photographer.make(:rate(frame, stars, caption)) }
+
     since = checkpoint()
+    set_peer("desk", :slow(1s), optional: true)
     var process = start_command("send match")
     for act in acts {
       match act {
-        :rate(frame, caption) => {
-          captions[frame] = "Caption {caption % 3}"
-          lines.add("{frame.file} {3 + caption % 2} {captions[frame]}\n")
-          rate(lines)
-        }
-        :withdraw(frame) => {
-          withdrawn.add(frame)
-          lines.add("{frame.file} withdraw\n")
-          rate(lines)
+        :change(change) => {
+          photographer.make(change)
           wait(100ms)  // A call that had already left arrives in this time.
-          id = folder.digest(camera_file(frame.second))
-          if since.outgoing_calls("PUT /pictures/{id}").is_empty() { unseen.add(frame) }
+          if change is :withdraw(frame)
+              and not since.outgoing_calls("PUT /pictures").any(call => call.contains(frame.name)) {
+            unseen.add(frame)
+          }
         }
         :pause(tenths) => wait(100ms * tenths)
-        :outage => set_peer("desk", :down, optional: true)
-        :poor_signal => set_peer("desk", :flaky(40), optional: true)
+        :connection(:outage) => set_peer("desk", :down, optional: true)
+        :connection(:poor_signal) => set_peer("desk", :flaky(40), optional: true)
+        :connection(:slow) => set_peer("desk", :slow(1s), optional: true)
+        :connection(:back_for_a_while) => {
+          set_peer("desk", :ok)
+          wait(30s)  // A call that hangs takes 20 s, and the next try comes within 5 s.
+          expect_up_to_date(photographer)
+        }
         :power_cut => {
+          expect process.exit_code() is none
           power_loss()
-          rate(lines)
+          expect_honest_status()
+          photographer.write_folder()
           process = start_command("send match")
         }
       }
@@ -520,21 +573,17 @@ test "after any match, editors have what the photographer last asked for" (acts:
 
     expect process.exit_code() is none
     kill()
-    set_peer("desk", :ok)
-    expect send_once().exit_code == 0
-    wait(31s)  // Any late call has arrived by now.
-
-    for frame in Frame.all {
-      item = Peers.items.values().filter(item => item.file == frame.file).first()
-      if unseen.has(frame) {
-        expect item is none
-      } else if withdrawn.has(frame) {
-        expect item?.is_withdrawn != false
-      } else {
-        expect item?.caption == captions.get(frame) and item?.has_full_size != false
-      }
-    }
-
     expect_honest_status()
+
+    set_peer("desk", :ok)
+    run = send_once()
+    wait(31s)  // Any late call has arrived by now.
+    expect_up_to_date(photographer)
+    for frame in unseen { expect items_of(photographer, frame) == [] }
+    expect_honest_status()
+
+    reported = run.stderr.lines().map(line => copy line.trim_prefix("sideline: ").cut(':').0)
+    expect reported.sorted() == names_to_report(photographer).sorted()
+    expect run.exit_code == if reported.is_empty() { 0 } else { 1 }
   })
 }
