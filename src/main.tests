@@ -8,6 +8,7 @@ import server/scenarios {
 import ./fake_desk { FakeDesk, Item }
 import ./folder
 import ./photographer { Caption, Change, Frame, Grade, Photographer }
+import ./referee { Referee }
 import ./samples { camera_file }
 
 with scenarios, Peers = FakeDesk {}
@@ -539,18 +540,14 @@ test "after any match, editors have what the photographer last asked for" (
     photographer.write_folder()
     for (frame, stars, caption) in at_kickoff { photographer.make(:rate(frame, stars, caption)) }
 
-    since = checkpoint()
+    var referee = Referee.new()
     set_peer("desk", :slow(1s), optional: true)
     var process = start_command("send match")
     for act in acts {
       match act {
         :change(change) => {
-          photographer.make(change)
-          wait(100ms)  // A call that had already left arrives in this time.
-          if change is :withdraw(frame)
-              and not since.outgoing_calls("PUT /pictures").any(call => call.contains(frame.name)) {
-            unseen.add(frame)
-          }
+          referee.watch(edit photographer, change)
+          if change is :withdraw(frame) and not referee.offered.has(frame) { unseen.add(frame) }
         }
         :pause(tenths) => wait(100ms * tenths)
         :connection(:outage) => set_peer("desk", :down, optional: true)
@@ -578,6 +575,7 @@ test "after any match, editors have what the photographer last asked for" (
     set_peer("desk", :ok)
     run = send_once()
     wait(31s)  // Any late call has arrived by now.
+    referee.judge(photographer)
     expect_up_to_date(photographer)
     for frame in unseen { expect items_of(photographer, frame) == [] }
     expect_honest_status()
