@@ -26,13 +26,15 @@ pub fn parse(text: Str) -> Roster {
 }
 
 fn Player.wears(self, shirt: Str) -> Bool {
+  claim result == is_worn_by(shirt, self)
+
   shirt == @number or shirt.equals_no_case_ascii("{@side}{@number}")
 }
 
 fn Roster.wearer(self, shirt: Str) -> Player {
   // A shirt is given a name only if exactly one player wears it.
-  claim succeeds == (@players.count(player => player.wears(shirt)) == 1)
-  claim if succeeds { result.wears(shirt) and @players.has(result) }
+  claim succeeds == (@players.count(player => is_worn_by(shirt, player)) == 1)
+  claim if succeeds { is_worn_by(shirt, result) and @players.has(result) }
 
   wearers = @players.filter(player => player.wears(shirt))
   if wearers.size > 1 { fail BadShirt.ambiguous(shirt) }
@@ -44,8 +46,17 @@ const word_bytes = ascii_set_where(byte => byte.is_letter() or byte.is_digit())
 // Replaces each shirt, such as #h9 or #9, with its player. A word after # that has no digit is left
 // alone, and ## stands for #.
 pub fn Roster.expand(self, caption: Str) -> Text {
+  // Every name comes from the one row that matches its shirt, and a caption is refused otherwise.
+  claim succeeds == (@expansion(caption) is not none)
+  claim if succeeds { @expansion(caption) is some(text) and result.bytes == text }
+
   var expanded = "", rest = caption
   loop {
+    invariant (@expansion(caption) is none) == (@expansion(rest) is none)
+    invariant if @expansion(caption) is some(whole) and @expansion(rest) is some(left) {
+      whole == expanded.bytes + left
+    }
+
     (before, after) = rest.cut('#')
     expanded.add(before)
     rest = after else return expanded
@@ -60,4 +71,30 @@ pub fn Roster.expand(self, caption: Str) -> Text {
       rest = rest.trim_prefix("#")
     }
   }
+}
+
+// ## The claims' terms
+
+spec fn is_worn_by(shirt: [u8], player: Player) -> Bool {
+  in_full = player.side.bytes + player.number.bytes
+  shirt == player.number.bytes
+    or (shirt.size == in_full.size
+      and every at in 0..shirt.size { shirt[at].lower_ascii() == in_full[at].lower_ascii() })
+}
+
+// What a caption says once its shirts are named, or none if one isn't worn by exactly one player.
+pub spec fn Roster.expansion(self, caption: [u8]) -> [u8]? {
+  decreases caption.size
+
+  mark = caption.find('#') else return caption
+  (before, after) = (caption[..mark], caption[mark + 1..])
+  word =
+    after[..after.find_where(byte => not byte.is_letter() and not byte.is_digit()) else after.size]
+  if not word.any(byte => byte.is_digit()) {
+    return before + "#" + try @expansion(if after.first() == '#' { after[1..] } else { after })
+  }
+
+  [player] = @players.filter(player => is_worn_by(word, player)) else return none
+  named = player.name.bytes + " (" + player.team.bytes + " #" + player.number.bytes + ")"
+  before + named + try @expansion(after[word.size..])
 }
