@@ -23,20 +23,20 @@ pub type Ledger {
     }
   }
 
-  // No withdrawal is forgotten, and nor is a picture that the desk may have.
-  claim every method {
-    (every name in old @withdrawn_names { @withdrawn_names.has(name) })
-      and (every id in old @withdrawn_ids { @withdrawn_ids.has(id) })
-  }
-  claim every method {
-    every was in old @pictures {
-      if was.was_offered() {
+  claim every method { @can_follow(old self) }
+
+pub Ledger is Json { is_saved = true }
+
+// No withdrawal is forgotten, and nor is a picture that the desk may have.
+pub spec fn Ledger.can_follow(self, earlier: Ledger) -> Bool {
+  (every name in earlier.withdrawn_names { @withdrawn_names.has(name) })
+    and (every id in earlier.withdrawn_ids { @withdrawn_ids.has(id) })
+    and every was in earlier.pictures {
+      if was.was_offered() or was.wish is :withdraw {
         any now in @pictures { now.can_follow(was) }
       }
     }
-  }
-
-pub Ledger is Json { is_saved = true }
+}
 
 pub type Refusal = withdrawn | copy_of(file: Text)
 
@@ -54,6 +54,16 @@ fn Ledger.is_withdrawn(self, file: Str, id: Str) -> Bool {
 pub fn Ledger.withdraw(edit self, name: Str, id: Str?) {
   claim @withdrawn_names.has(name)
   claim if id is some(known) { @withdrawn_ids.has(known) }
+
+  // It withdraws the pictures that have this name or these contents, and changes nothing else.
+  claim @pictures.size == (old @pictures).size and every at, was in old @pictures {
+    is_meant = name_of(was.file) == name or id == was.shot.id
+    @pictures[at].differs_only_in_wish(was)
+      and @pictures[at].wish == if is_meant { :withdraw } else { was.wish }
+  }
+
+  claim every other in @withdrawn_names { other == name or (old @withdrawn_names).has(other) }
+  claim every other in @withdrawn_ids { id == other or (old @withdrawn_ids).has(other) }
 
   is_new_id = id is some(known) and not @withdrawn_ids.has(known)
   if @withdrawn_names.has(name) and not is_new_id { return }
@@ -75,6 +85,19 @@ pub fn Ledger.admit(edit self, file: Str, shot: Shot, pick: Pick, gap: Duration)
     if was.wish is :withdraw and (name_of(was.file) == name_of(file) or was.shot.id == shot.id) {
       fails
     }
+  }
+
+  // The picture is added as it was picked, and nothing else changes.
+  claim @withdrawn_names == (old @withdrawn_names) and @withdrawn_ids == (old @withdrawn_ids)
+  claim if fails { @pictures == old @pictures }
+  claim if succeeds {
+    @pictures.last() is some(added)
+      and @pictures == (old @pictures) + [added]
+      and added.file == file
+      and added.shot == shot
+      and added.wish == :send(pick)
+      and added.stage is :waiting
+      and added.play == play_for(old @pictures, shot.taken, gap)
   }
 
   if @is_withdrawn(file, shot.id) { fail Refusal.withdrawn }

@@ -61,6 +61,10 @@ pub spec fn Picture.can_follow(self, earlier: Picture) -> Bool {
     })
 }
 
+pub spec fn Picture.differs_only_in_wish(self, other: Picture) -> Bool {
+  self == Picture { ..other, wish: @wish }
+}
+
 pub fn Picture.new(file: Str, shot: Shot, play: Int, pick: Pick) -> Picture {
   Picture { file, shot, play, wish: :send(pick) }
 }
@@ -126,6 +130,7 @@ pub fn Picture.owed_notice(self) -> (Int, Notice)? {
 
 pub fn Picture.set_wish(edit self, wish: Wish) {
   claim @wish == if (old @wish) is :withdraw { old @wish } else { wish }
+  claim @differs_only_in_wish(old self)
 
   if @wish is not :withdraw { @wish = wish }
 }
