@@ -16,11 +16,56 @@ pub data Look {
   roster_problem: Text? = none,
   files: Map<Text, File>,
 }
+  where every name, file in files {
+    if file is :whole(found) { name_of(found.file) == name }
+  }
 
 data Held { reason: Text }
 
 // Returns what the photographer has to put right.
 pub fn apply(edit ledger: Ledger, look: Look, policy: Policy) -> List<Text> {
+  // Each withdrawal in the ratings is recorded, by name and by contents, and no other is.
+  claim records_withdrawals(old ledger, ledger, look)
+  claim every picture in ledger.pictures {
+    (picture.wish is :withdraw)
+      == (look.withdraws(picture) or any was in old ledger.pictures {
+        was.shot.id == picture.shot.id and was.wish is :withdraw
+      })
+  }
+
+  // A picture is held only for a reason, and otherwise has its line's stars and caption.
+  claim every picture in ledger.pictures { look.explains_wish(picture, policy) }
+
+  // Every sound pick is admitted, unless it's withdrawn, a copy or under a name that has been sent.
+  claim every name, file in look.files {
+    if file is :whole(found) and look.picks(name, policy) { accounts_for(ledger, found) }
+  }
+
+  // A picture that has started stays listed until it begins afresh. Unless it has been offered, no
+  // other is kept on hold, where it could block its own new name.
+  claim every was in old ledger.pictures {
+    if was.stage is :started and not look.replaces(was) {
+      any now in ledger.pictures { now.differs_only_in_wish(was) }
+    }
+  }
+
+  claim every picture in ledger.pictures {
+    if picture.wish is :hold and not picture.was_offered() {
+      picture.stage is :started and not look.replaces(picture)
+    }
+  }
+
+  // Nothing in the folder changes what the desk has been told, or has confirmed.
+  claim every was in old ledger.pictures {
+    if was.was_offered() or was.wish is :withdraw {
+      any now in ledger.pictures { now.differs_only_in_wish(was) and now.can_follow(was) }
+    }
+  }
+
+  claim every now in ledger.pictures {
+    now.stage is :waiting or any was in old ledger.pictures { now.differs_only_in_wish(was) }
+  }
+
   var problems =
     look.ratings.nameless_lines.map(line => "ratings.txt: line {line} names no .jpg file")
   if look.roster_problem is some(problem) { problems.push(problem) }
@@ -38,7 +83,40 @@ pub fn apply(edit ledger: Ledger, look: Look, policy: Policy) -> List<Text> {
 }
 
 fn withdraw_marked(edit ledger: Ledger, look: Look, edit problems: List<Text>) {
+  claim records_withdrawals(old ledger, ledger, look)
+  claim ledger.pictures.size == (old ledger).pictures.size
+    and every at, was in old ledger.pictures {
+      ledger.pictures[at].differs_only_in_wish(was)
+        and ledger.pictures[at].wish == if look.withdraws(was) { :withdraw } else { was.wish }
+    }
+
   for name, rating in look.ratings.by_name {
+    invariant every other: Text {
+      ledger.bars_name(other)
+        == ((old ledger).bars_name(other) or (look.withdraws_name(other) and not _rest.has(other)))
+    }
+
+    invariant every id: Text {
+      if ledger.bars_id(id) { (old ledger).bars_id(id) or look.withdraws_id(id) }
+    }
+
+    invariant every id: Text {
+      if (old ledger).bars_id(id) { ledger.bars_id(id) }
+    }
+
+    invariant every other, file in look.files {
+      if look.withdraws_name(other) and not _rest.has(other) and file is :whole(found) {
+        ledger.bars_id(found.shot.id)
+      }
+    }
+
+    invariant ledger.pictures.size == (old ledger).pictures.size
+      and every at, was in old ledger.pictures {
+        ledger.pictures[at].differs_only_in_wish(was)
+          and (ledger.pictures[at].wish == was.wish
+            or (ledger.pictures[at].wish is :withdraw and look.withdraws(was)))
+      }
+
     if rating is not :withdraw { continue }
 
     id: Str? = if look.files.get(name) is some(:whole(found)) { found.shot.id } else { none }
@@ -53,6 +131,14 @@ fn withdraw_marked(edit ledger: Ledger, look: Look, edit problems: List<Text>) {
 }
 
 fn update_wishes(edit ledger: Ledger, look: Look, policy: Policy, edit problems: List<Text>) {
+  claim ledger.has_withdrawals_of(old ledger)
+  claim ledger.pictures.size == (old ledger).pictures.size
+    and every at, was in old ledger.pictures {
+      ledger.pictures[at].differs_only_in_wish(was)
+        and (ledger.pictures[at].wish is :withdraw) == (was.wish is :withdraw)
+        and look.explains_wish(ledger.pictures[at], policy)
+    }
+
   for at in 0..ledger.pictures.size {
     if ledger.pictures[at].wish is :withdraw { continue }
 
@@ -70,6 +156,53 @@ fn update_wishes(edit ledger: Ledger, look: Look, policy: Policy, edit problems:
 }
 
 fn admit_new(edit ledger: Ledger, look: Look, policy: Policy, edit problems: List<Text>) {
+  proved require every picture in ledger.pictures { look.explains_wish(picture, policy) }
+  claim ledger.has_withdrawals_of(old ledger)
+  claim (old ledger).pictures.is_prefix_of(ledger.pictures)
+  claim every at in (old ledger).pictures.size..ledger.pictures.size {
+    added = ledger.pictures[at]
+    added.stage is :waiting and added.wish is :send(_) and look.explains_wish(added, policy)
+  }
+
+  claim every name, file in look.files {
+    if file is :whole(found) and look.picks(name, policy) { accounts_for(ledger, found) }
+  }
+
+  arrivals = find_arrivals(ledger, look, policy, edit problems)
+  for done, (found, pick) in arrivals {
+    invariant ledger.has_withdrawals_of(old ledger)
+    invariant (old ledger).pictures.is_prefix_of(ledger.pictures)
+    invariant every at in (old ledger).pictures.size..ledger.pictures.size {
+      added = ledger.pictures[at]
+      added.stage is :waiting and added.wish is :send(_) and look.explains_wish(added, policy)
+    }
+
+    invariant every at in 0..done { accounts_for(ledger, arrivals[at].0) }
+
+    ledger.admit(found.file, found.shot, pick, policy.gap) catch Refusal(refusal) {
+      problems.push(match refusal {
+        :withdrawn => "{found.file}: it was withdrawn, which can't be undone"
+        :copy_of(file) => "{found.file}: it's the same picture as {file}"
+      })
+    }
+  }
+}
+
+// The sound picks that aren't in the ledger under their names.
+fn find_arrivals(
+  ledger: Ledger,
+  look: Look,
+  policy: Policy,
+  edit problems: List<Text>,
+) -> List<(Found, Pick)> {
+  proved require every picture in ledger.pictures { look.explains_wish(picture, policy) }
+  claim every arrival in result { look.offers(arrival.0, arrival.1, policy) }
+  claim every name, file in look.files {
+    if file is :whole(found) and look.picks(name, policy) {
+      accounts_for(ledger, found) or any arrival in result { arrival.0 == found }
+    }
+  }
+
   known = Set.of(
     ledger.pictures
       .filter(
@@ -80,6 +213,13 @@ fn admit_new(edit ledger: Ledger, look: Look, policy: Policy, edit problems: Lis
 
   var arrivals = List<(Found, Pick)>()
   for name, rating in look.ratings.by_name {
+    invariant every arrival in arrivals { look.offers(arrival.0, arrival.1, policy) }
+    invariant every other, file in look.files {
+      if file is :whole(found) and look.picks(other, policy) and not _rest.has(other) {
+        known.has(other) or any arrival in arrivals { arrival.0 == found }
+      }
+    }
+
     if known.has(name) or rating is :withdraw { continue }
     if rating is :pick(pick) and pick.stars < policy.min_stars { continue }
 
@@ -90,14 +230,7 @@ fn admit_new(edit ledger: Ledger, look: Look, policy: Policy, edit problems: Lis
 
   // In order of time, each frame of a play is near one that's already in it.
   arrivals.sort_by(((found, _)) => found.shot.taken else Moment.epoch())
-  for (found, pick) in arrivals {
-    ledger.admit(found.file, found.shot, pick, policy.gap) catch Refusal(refusal) {
-      problems.push(match refusal {
-        :withdrawn => "{found.file}: it was withdrawn, which can't be undone"
-        :copy_of(file) => "{found.file}: it's the same picture as {file}"
-      })
-    }
-  }
+  arrivals
 }
 
 fn Look.found(self, name: Str) -> Found {
@@ -110,6 +243,9 @@ fn Look.found(self, name: Str) -> Found {
 
 // The rating of a picture that isn't withdrawn, with its caption expanded.
 fn Look.pick(self, name: Str) -> Pick {
+  claim succeeds == @has_sound_line(name)
+  claim if succeeds { @asks_for(name, result) }
+
   match @ratings.by_name.get(name) {
     some(:pick(pick)) => {
       caption = @roster.expand(pick.caption) catch e { fail Held { reason: "{e}" } }
@@ -128,6 +264,9 @@ fn Look.pick(self, name: Str) -> Pick {
 // A camera may use a name twice, and the new picture's caption mustn't go to the old one. A file
 // that has only been edited still has its time.
 fn Look.pick_for(self, picture: Picture) -> Pick {
+  claim succeeds == (@has_sound_line(name_of(picture.file)) and not @reuses_name_of(picture))
+  claim if succeeds { @asks_for(name_of(picture.file), result) }
+
   name = name_of(picture.file)
   if @files.get(name) is some(:whole(found))
       and found.shot.id != picture.shot.id
@@ -139,6 +278,8 @@ fn Look.pick_for(self, picture: Picture) -> Pick {
 }
 
 fn Look.still_picks(self, picture: Picture, policy: Policy) -> Bool {
+  claim result == (@has_file_of(picture) and @picks(name_of(picture.file), policy))
+
   name = name_of(picture.file)
   (@found(name) == Found { file: picture.file, shot: picture.shot }
       and @pick(name).stars >= policy.min_stars) catch Held(_) {
@@ -148,9 +289,106 @@ fn Look.still_picks(self, picture: Picture, policy: Policy) -> Bool {
 
 // Whether the picture's file has been edited or renamed, so that it has to be admitted afresh.
 fn Look.supersedes(self, picture: Picture) -> Bool {
+  claim result == @replaces(picture)
+
   if @files.get(name_of(picture.file)) is some(:whole(found)) {
     return found != Found { file: picture.file, shot: picture.shot }
   }
 
   @files.any((_, file) => file is :whole(found) and found.shot == picture.shot)
+}
+
+// ## The claims' terms
+
+spec fn Look.withdraws_name(self, name: Text) -> Bool {
+  @ratings.by_name.get(name) is some(:withdraw)
+}
+
+spec fn Look.withdraws_id(self, id: Text) -> Bool {
+  any name, rating in @ratings.by_name {
+    rating is :withdraw and @files.get(name) is some(:whole(found)) and found.shot.id == id
+  }
+}
+
+spec fn Look.withdraws(self, picture: Picture) -> Bool {
+  @withdraws_name(name_of(picture.file)) or @withdraws_id(picture.shot.id)
+}
+
+spec fn records_withdrawals(was: Ledger, now: Ledger, look: Look) -> Bool {
+  (every name: Text {
+    now.bars_name(name) == (was.bars_name(name) or look.withdraws_name(name))
+  })
+    and (every id: Text {
+      now.bars_id(id) == (was.bars_id(id) or look.withdraws_id(id))
+    })
+}
+
+// The name's line has stars, and a caption whose shirts can all be named.
+spec fn Look.has_sound_line(self, name: Str) -> Bool {
+  @ratings.by_name.get(name) is some(:pick(line)) and @roster.expansion(line.caption) is not none
+}
+
+spec fn Look.picks(self, name: Str, policy: Policy) -> Bool {
+  @has_sound_line(name)
+    and @ratings.by_name.get(name) is some(:pick(line))
+    and line.stars >= policy.min_stars
+}
+
+spec fn Look.asks_for(self, name: Str, pick: Pick) -> Bool {
+  @ratings.by_name.get(name) is some(:pick(line))
+    and pick.stars == line.stars
+    and @roster.expansion(line.caption) is some(caption)
+    and pick.caption.bytes == caption
+}
+
+spec fn Look.offers(self, found: Found, pick: Pick, policy: Policy) -> Bool {
+  name = name_of(found.file)
+  @files.get(name) is some(:whole(there))
+    and there == found
+    and @picks(name, policy)
+    and @asks_for(name, pick)
+}
+
+spec fn Look.has_file_of(self, picture: Picture) -> Bool {
+  @files.get(name_of(picture.file)) is some(:whole(found))
+    and found.file == picture.file
+    and found.shot == picture.shot
+}
+
+// The picture's name is on another file, or else its contents have another name.
+spec fn Look.replaces(self, picture: Picture) -> Bool {
+  if @files.get(name_of(picture.file)) is some(:whole(_)) { return not @has_file_of(picture) }
+  any _, file in @files { file is :whole(found) and found.shot == picture.shot }
+}
+
+// The picture's name is on a file with other contents, and not with the same time.
+spec fn Look.reuses_name_of(self, picture: Picture) -> Bool {
+  @files.get(name_of(picture.file)) is some(:whole(found))
+    and found.shot.id != picture.shot.id
+    and not (found.shot.taken is some(time) and picture.shot.taken == time)
+}
+
+spec fn Look.explains_wish(self, picture: Picture, policy: Policy) -> Bool {
+  name = name_of(picture.file)
+  is_sound = if picture.was_offered() {
+    @has_sound_line(name) and not @reuses_name_of(picture)
+  } else {
+    @picks(name, policy) and @has_file_of(picture)
+  }
+
+  match picture.wish {
+    :send(pick) => is_sound and @asks_for(name, pick)
+    :hold => not is_sound
+    :withdraw => true
+  }
+}
+
+spec fn accounts_for(ledger: Ledger, found: Found) -> Bool {
+  ledger.bars_name(name_of(found.file))
+    or ledger.bars_id(found.shot.id)
+    or any picture in ledger.pictures {
+      picture.shot.id == found.shot.id
+        or (name_of(picture.file) == name_of(found.file)
+          and (picture.was_offered() or picture.wish is :withdraw))
+    }
 }

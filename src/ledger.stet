@@ -42,6 +42,14 @@ pub type Refusal = withdrawn | copy_of(file: Text)
 
 pub fn Ledger.empty() -> Ledger { Ledger {} }
 
+pub spec fn Ledger.bars_name(self, name: Text) -> Bool { @withdrawn_names.has(name) }
+
+pub spec fn Ledger.bars_id(self, id: Text) -> Bool { @withdrawn_ids.has(id) }
+
+pub spec fn Ledger.has_withdrawals_of(self, other: Ledger) -> Bool {
+  @withdrawn_names == other.withdrawn_names and @withdrawn_ids == other.withdrawn_ids
+}
+
 // A picture that was withdrawn through a copy has its own name, which isn't in `withdrawn_names`.
 fn Ledger.is_withdrawn(self, file: Str, id: Str) -> Bool {
   name = name_of(file)
@@ -88,7 +96,7 @@ pub fn Ledger.admit(edit self, file: Str, shot: Shot, pick: Pick, gap: Duration)
   }
 
   // The picture is added as it was picked, and nothing else changes.
-  claim @withdrawn_names == (old @withdrawn_names) and @withdrawn_ids == (old @withdrawn_ids)
+  claim @has_withdrawals_of(old self)
   claim if fails { @pictures == old @pictures }
   claim if succeeds {
     @pictures.last() is some(added)
