@@ -9,10 +9,11 @@ import error
 import io
 import settings
 import web
-import ./desk { Desk }
+import ./desk { Desk, Trouble }
 import ./intake { Policy }
 import ./ratings { Stars }
 import ./sender { Ending, Sender }
+import ./setbacks { Setbacks }
 import ./status
 import ./store
 
@@ -31,6 +32,12 @@ claim before Desk.notify(_, picture, number, _) inside Sender.perform {
   picture.is_live()
     and number == picture.notices.size + 1
     and store.Store.record(event: :notice_sent) returned _
+}
+
+// A picture is set aside only when a step of its own has failed, and never for a bad connection.
+claim before Setbacks.add(_, picture, _, _) inside Sender.attempt {
+  any Sender.perform(_, _, tried) failed _ { tried == picture }
+    and not Sender.perform failed Trouble(:unavailable(_))
 }
 
 // Files a match's pictures with a picture desk.

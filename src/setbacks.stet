@@ -11,6 +11,13 @@ pub type Setbacks { by_id: Map<Text, Setback> = Map() }
 pub fn Setbacks.new() -> Setbacks { Setbacks {} }
 
 pub fn Setbacks.add(edit self, picture: Picture, reason: Str, now: MonotonicTime) {
+  claim @by_id.get(picture.shot.id) is some(added)
+    and added.wish == picture.wish
+    and added.since == now
+  claim every id: Text {
+    id == picture.shot.id or @by_id.get(id) == (old @by_id).get(id)
+  }
+
   @by_id[picture.shot.id] = Setback { wish: picture.wish, since: now, reason }
 }
 
@@ -25,6 +32,16 @@ fn Setbacks.of(self, picture: Picture) -> read Setback? {
 
 // The ids of the pictures that shouldn't be tried now. Without a time, none is due for a retry.
 pub fn Setbacks.set_aside(self, pictures: [Picture], now: MonotonicTime?) -> Set<Text> {
+  // A picture is set aside for a minute after its own setback, while its wish is what it was then.
+  claim every id: Text {
+    result.has(id) == any picture in pictures {
+      picture.shot.id == id
+        and @by_id.get(id) is some(setback)
+        and setback.wish == picture.wish
+        and if now is some(time) { time - setback.since < 60s }
+    }
+  }
+
   var ids = Set<Text>()
   for picture in pictures {
     setback = @of(picture) else continue
