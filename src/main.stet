@@ -9,8 +9,9 @@ import error
 import io
 import settings
 import web
-import ./desk { Desk, Trouble }
+import ./desk { Desk, Standing, Trouble }
 import ./intake { Policy }
+import ./picture { Event, Picture }
 import ./ratings { Stars }
 import ./sender { Ending, Sender }
 import ./setbacks { Setbacks }
@@ -32,6 +33,40 @@ claim before Desk.notify(_, picture, number, _) inside Sender.perform {
   picture.is_live()
     and number == picture.notices.size + 1
     and store.Store.record(event: :notice_sent) returned _
+}
+
+// Editors are recorded as having something only when the desk has just said so of that picture.
+claim before Picture.record(picture, event) inside Sender.attempt {
+  if event is :published(_) | :canceled {
+    (last Desk.publish(_, offered, _, _) returned answer
+        and offered.shot.id == picture.shot.id
+        and is_reported(answer, event))
+      or (last Desk.cancel(_, canceled) returned standing
+        and canceled.shot.id == picture.shot.id
+        and is_reported(standing, event))
+  }
+}
+
+claim before Picture.record(picture, event) inside Sender.attempt {
+  if event is :notice_confirmed(notice) {
+    last Desk.notify(_, sent, number, _) returned standing
+      and sent.shot.id == picture.shot.id
+      and number == picture.notices.size + 1
+      and standing == notice
+  }
+}
+
+claim before Picture.record(picture, event) inside Sender.attempt {
+  if event is :full_size_confirmed {
+    last Desk.attach_full_size(_, sent) returned _ and sent.shot.id == picture.shot.id
+  }
+}
+
+spec fn is_reported(standing: Standing, event: Event) -> Bool {
+  match standing {
+    :published(answer) => event is :published(caption) and caption == answer.caption
+    :canceled => event is :canceled
+  }
 }
 
 // A picture is set aside only when a step of its own has failed, and never for a bad connection.

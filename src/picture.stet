@@ -146,6 +146,7 @@ pub fn Picture.allows(self, event: Event) -> Bool {
 
 pub fn Picture.record(edit self, event: Event) {
   require @allows(event)
+  claim @results_from(old self, event)
 
   match event {
     :started => @stage = :started
@@ -159,4 +160,30 @@ pub fn Picture.record(edit self, event: Event) {
     }
     :full_size_confirmed => @has_full_size = true
   }
+}
+
+// Each fact is recorded by its own event, and by no other.
+pub spec fn Picture.results_from(self, was: Picture, event: Event) -> Bool {
+  stage: Stage = match event {
+    :started => :started
+    :offered => :offered
+    :published(caption) => :published(caption)
+    :canceled => :canceled
+    :notice_sent | :notice_confirmed(_) | :full_size_confirmed => was.stage
+  }
+
+  notices = if event is :notice_confirmed(notice) {
+    was.notices + [notice]
+  } else {
+    was.notices[..]
+  }
+
+  is_unconfirmed =
+    event is :notice_sent or (was.is_notice_unconfirmed and event is not :notice_confirmed(_))
+  @can_follow(was)
+    and @wish == was.wish
+    and @stage == stage
+    and @notices == notices
+    and @is_notice_unconfirmed == is_unconfirmed
+    and @has_full_size == (was.has_full_size or event is :full_size_confirmed)
 }

@@ -112,6 +112,8 @@ fn Sender.report(edit self, take problems: List<Text>) {
 }
 
 fn Sender.perform(edit self, step: Step, picture: Picture) {
+  proved require @store.ledger.pictures.get(step.at) == picture
+
   match step.task {
     :cancellation => @settle(step.at, @desk.cancel(picture))
     :withdrawal | :correction => @notify(step.at, picture)

@@ -57,6 +57,15 @@ pub fn Store.change<T: Owned>(edit self, change: fn(edit Ledger) -> T) -> T {
 }
 
 pub fn Store.record(edit self, at: Size, event: Event) {
+  claim if fails { @ledger == old @ledger }
+  claim if succeeds {
+    @ledger.pictures.size == (old @ledger).pictures.size
+      and every other, was in (old @ledger).pictures {
+        now = @ledger.pictures[other]
+        if other == at { now.results_from(was, event) } else { now == was }
+      }
+  }
+
   @change((edit ledger) => ledger.record(at, event))
 }
 
