@@ -56,6 +56,7 @@ pub fn apply(edit ledger: Ledger, look: Look, policy: Policy) -> List<Text> {
   }
 
   // Nothing in the folder changes what the desk has been told, or has confirmed.
+  claim ledger.can_follow(old ledger)
   claim every was in old ledger.pictures {
     if was.was_offered() or was.wish is :withdraw {
       any now in ledger.pictures { now.differs_only_in_wish(was) and now.can_follow(was) }

@@ -4,6 +4,7 @@ import io
 import printf
 import system
 import tasks
+import web
 import ./desk { Desk, Standing, Trouble, Upload }
 import ./folder { Folder }
 import ./intake { Policy }
@@ -63,6 +64,9 @@ pub fn Sender.run(edit self, is_once: Bool) -> Ending {
 
 // Returns why the desk is unavailable, if it is.
 fn Sender.attempt(edit self, step: Step) -> Text? {
+  // A second call would be based on older ratings than it has to be.
+  claim web.Client.send.calls.size <= 1
+
   picture = copy @store.ledger.pictures[step.at]
   @perform(step, picture) catch e {
     reason = match e {
@@ -89,6 +93,21 @@ fn Sender.wait_to_retry(edit self, reason: Str) {
 }
 
 fn Sender.next_step(edit self, is_once: Bool) -> Step? {
+  // The step is the plan's choice, from a fresh look at the folder and the current setbacks.
+  claim before intake.apply(_, look, _) { last Folder.look returned seen and identical(seen, look) }
+  claim before plan.next_step(pictures, set_aside) {
+    intake.apply returned _
+      and last Setbacks.set_aside(_, listed, _) returned ids
+      and listed == pictures
+      and identical(ids, set_aside)
+  }
+
+  claim if succeeds {
+    last plan.next_step(pictures, _) returned step
+      and pictures == @store.ledger.pictures
+      and result == step
+  }
+
   look = @folder.look()
   policy = @policy
   mistakes = @store.change((edit ledger) => intake.apply(edit ledger, look, policy))

@@ -12,6 +12,8 @@ pub table Version | suffix: Str {
 
 // `ledger` is always the one that's on the disk.
 pub type Store { home: Path, lock: io.Lock, pub readonly ledger: Ledger }
+  // `change` hands out the whole ledger, but nothing may put an older or emptier one in its place.
+  claim every method { @ledger.can_follow(old @ledger) }
 
 fn home_in(folder: Path) -> Path {
   if not io.exists(folder) { fail io.error(folder, :missing) }
@@ -46,6 +48,9 @@ pub fn Store.open(folder: Path) -> Store {
 fn save(home: Path, ledger: Ledger) { io.save("{home}/ledger.json", json.encode(ledger)) }
 
 pub fn Store.change<T: Owned>(edit self, change: fn(edit Ledger) -> T) -> T {
+  // A change counts only once it's saved.
+  claim @ledger == (old @ledger) or (last save(_, saved) returned _ and saved == @ledger)
+
   var changed = copy @ledger
   outcome = change(edit changed)
   if changed != @ledger {

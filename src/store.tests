@@ -1,4 +1,5 @@
 import system { FakeDisk }
+import time
 import ./picture { Shot }
 import ./ratings { Pick }
 
@@ -25,6 +26,21 @@ test "a change outlasts a power cut" {
   store.record(0, :started)
   Disk.restart(each(0..10))
   expect read_ledger("match") == store.ledger
+}
+
+test "a camera's time is read back exactly, however wrong its clock is" {
+  moment = each("0000-01-01T00:00:00Z", "1969-12-31T23:59:59.999Z", "9999-12-31T23:59:59.999Z")
+  shot = Shot { id: "a", taken: time.parse(moment) else panic("it's a time") }
+  var store = open_with([])
+  store.change(
+    (edit ledger) => {
+      ledger.admit("a.jpg", shot, Pick { stars: 5, caption: "Goal" }, 10s)
+    } catch _ {
+      panic("it's new")
+    }
+  )
+
+  expect read_ledger("match").pictures.map(picture => picture.shot) == [shot]
 }
 
 test "a change that can't be saved isn't made" {
