@@ -115,6 +115,12 @@ fn rank(task: Task, picture: Picture) -> (Int, Bool, Int) {
 }
 
 pub fn task_for(pictures: [Picture], at: Size, set_aside: Set<Text>) -> Task? {
+  spec needs_preview = awaits_preview(pictures[at], set_aside)
+  claim (result is some(:first_preview)) == (needs_preview and not is_second(pictures, at))
+  claim (result is some(:alternative)) == (needs_preview and is_covered(pictures, at))
+  claim (result is some(task) and task.is_preview) == needs_preview
+  claim if result is some(:full_size) { lacks_full_size(pictures[at]) }
+
   picture = pictures[at]
   if set_aside.has(picture.shot.id) { return none }
 

@@ -17,7 +17,13 @@ pub data Ratings {
 }
 
 // Cameras write .JPG and people type .jpg, so a picture's name ignores case.
-pub fn name_of(file: Str) -> Text { file.lower_ascii() }
+pub fn name_of(file: Str) -> Text {
+  claim result.size == file.size and every at, byte in file.bytes {
+    result[at] == if byte is 'A'..='Z' { byte - 'A' + 'a' } else { byte }
+  }
+
+  file.lower_ascii()
+}
 
 pub fn parse(contents: [u8]) -> Ratings {
   var ratings = Ratings {}, captions = Map<Text, Text>()
