@@ -64,7 +64,7 @@ pub fn apply(edit ledger: Ledger, look: Look, policy: Policy) -> List<Text> {
   }
 
   claim every now in ledger.pictures {
-    now.stage is :waiting or any was in old ledger.pictures { now.differs_only_in_wish(was) }
+    now.is_unsent() or any was in old ledger.pictures { now.differs_only_in_wish(was) }
   }
 
   var problems =
@@ -162,7 +162,7 @@ fn admit_new(edit ledger: Ledger, look: Look, policy: Policy, edit problems: Lis
   claim (old ledger).pictures.is_prefix_of(ledger.pictures)
   claim every at in (old ledger).pictures.size..ledger.pictures.size {
     added = ledger.pictures[at]
-    added.stage is :waiting and added.wish is :send(_) and look.explains_wish(added, policy)
+    added.is_unsent() and added.wish is :send(_) and look.explains_wish(added, policy)
   }
 
   claim every name, file in look.files {
@@ -175,7 +175,7 @@ fn admit_new(edit ledger: Ledger, look: Look, policy: Policy, edit problems: Lis
     invariant (old ledger).pictures.is_prefix_of(ledger.pictures)
     invariant every at in (old ledger).pictures.size..ledger.pictures.size {
       added = ledger.pictures[at]
-      added.stage is :waiting and added.wish is :send(_) and look.explains_wish(added, policy)
+      added.is_unsent() and added.wish is :send(_) and look.explains_wish(added, policy)
     }
 
     invariant every at in 0..done { accounts_for(ledger, arrivals[at].0) }

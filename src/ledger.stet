@@ -104,7 +104,7 @@ pub fn Ledger.admit(edit self, file: Str, shot: Shot, pick: Pick, gap: Duration)
       and added.file == file
       and added.shot == shot
       and added.wish == :send(pick)
-      and added.stage is :waiting
+      and added.is_unsent()
       and added.play == play_for(old @pictures, shot.taken, gap)
   }
 

@@ -35,6 +35,10 @@ claim before Desk.notify(_, picture, number, _) inside Sender.perform {
     and store.Store.record(event: :notice_sent) returned _
 }
 
+// Editors are sent just the notice that they're owed, and only a withdrawn picture is canceled.
+claim before Desk.notify(_, picture, number, notice) { picture.owed_notice() == (number, notice) }
+claim before Desk.cancel(_, picture) { picture.wish is :withdraw }
+
 // Editors are recorded as having something only when the desk has just said so of that picture.
 claim before Picture.record(picture, event) inside Sender.attempt {
   if event is :published(_) | :canceled {

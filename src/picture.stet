@@ -65,6 +65,10 @@ pub spec fn Picture.differs_only_in_wish(self, other: Picture) -> Bool {
   self == Picture { ..other, wish: @wish }
 }
 
+pub spec fn Picture.is_unsent(self) -> Bool {
+  @stage is :waiting and not @is_notice_unconfirmed and not @has_full_size
+}
+
 pub fn Picture.new(file: Str, shot: Shot, play: Int, pick: Pick) -> Picture {
   Picture { file, shot, play, wish: :send(pick) }
 }
