@@ -8,6 +8,7 @@ SPEC.md is a brief, so these were decided without the owner.
 - **Can a withdrawal be undone?** No, since "never appears" would otherwise depend on a line staying in a file.
 - **What if a withdrawal crosses a publication?** Once the call to publish has left, the desk decides. If the cancellation gets there first, the picture never appears. Otherwise it's withdrawn by a notice.
 - **Is a first preview "waiting" when it can't be sent?** No. If its caption has an unknown shirt number, its file is incomplete or the desk refuses it, that's reported, and it doesn't hold up other pictures.
+- **Whose line is it when a camera uses a name twice?** The sent picture is held only while the new file is whole and has that name. While the new file is still copying, or once it's been renamed, a caption written for it under the old name goes to the sent picture as a correction. Holding it for longer would also stop real corrections, so this is left for the owner.
 
 ## Rules that must always hold
 1. A picture is published once, however often the connection or the laptop fails.
@@ -23,14 +24,14 @@ SPEC.md is a brief, so these were decided without the owner.
 - If a play's picture is withdrawn, its next best goes after other plays' first previews, and before any alternative.
 - A picture joins the play of the picked picture that's nearest in time. Plays are numbered as they're found, and never merged. A picture with no Exif time is a play of its own, and two cameras' clocks aren't reconciled.
 - File names in ratings.txt ignore ASCII capitals, and end in .jpg or .jpeg. Subfolders, and links that leave the folder, aren't read.
-- A caption may be empty. A later line with no caption keeps the earlier one.
+- A caption may be empty. A later line with no caption keeps the earlier one, even past a line that can't be understood.
 - A change to ratings.txt or roster.csv counts once it has stood for half a second. A change to the roster corrects the captions that it affects.
 - A line that names no picture is reported and skipped. One that names a picture but can't be understood holds that picture back, including its corrections and full size.
 - Until the desk is asked to publish a picture, it follows its file and its line, so it can be edited, renamed, deleted or marked down. If it had started, an edit or a new name begins it afresh. Otherwise it stays on hold, and the next picture of its play counts as a second one.
 - After that, only `withdraw` takes it back. Deleting its line puts it on hold, and editing or deleting its file changes nothing. If the file comes to have another time, or other contents and no time, the picture is held, since the name has been used again.
-- A copy of a picture under another name isn't sent, and withdrawing the copy withdraws the picture. To send a new edit, save it under a new name.
+- A copy of a picture under another name isn't sent, and withdrawing the copy withdraws the picture, even if its own file is then saved again. To send a new edit, save it under a new name.
 - Several caption changes during an outage make one correction. A correction that got no answer is settled even if the caption is changed back, which may give editors a notice that changes nothing.
-- A picture that the desk refuses is tried again after a minute, or as soon as its line changes. `--once` doesn't retry it.
+- A picture that the desk refuses is tried again after a minute, or sooner while its stars or caption differ from those that were refused, or it's withdrawn. `--once` doesn't retry it.
 - When the desk is out of reach, the command tries again every 1 to 5 s. `--once` gives up after nine failures in a row.
 - A picture that can't be made smaller is its own preview, and so is a progressive JPEG under 2,880 pixels. A larger progressive one gets a preview of one eighth of its size.
 - Only one `send` runs in a folder at a time. A folder's record is for one desk, so changing DESK_URL doesn't send anything again.

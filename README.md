@@ -36,16 +36,37 @@ At a match, leave out `--once`, and `send` keeps watching the folder. Set `DESK_
 `status` needs no connection, and shows things as `send` last saw them. "Unconfirmed" beside a picture, or "+1?" beside its notices, means that a call got no answer, so editors may or may not have it.
 
 ## What's proved, and what's only tested
-These are proved of the command's own record. That the record matches the folder, the disk and the desk is only tested.
+The proofs begin with the ratings, roster and files as the command has read them, and end with the calls that it makes and the record that it saves.
 
-- No picture is listed twice. The desk is never asked to publish one that's recorded as published or withdrawn, and neither fact is ever forgotten.
-- A notice is sent with the number after the last confirmed one. Confirmed notices keep their numbers, and none follows a withdrawal.
+**From the folder to the record**
+- Every withdrawal in the ratings is recorded, by name and, if its file can be read, by contents. No other picture is withdrawn, and a withdrawn one doesn't come back under its name or with its contents.
+- A pick with enough stars, a whole file and a caption that can be expanded is listed, unless it's withdrawn, it's a copy of a listed picture or its name has already been sent.
+- A listed picture has its line's stars and caption, unless it's withdrawn or on hold. It's on hold just when its line is missing or unclear, a shirt can't be named, or:
+  - before the desk is asked to publish it, its file is missing or unusable or it has too few stars
+  - after that, another picture has taken its file's name.
+- Each shirt in a caption becomes the one roster row that matches it, and the caption is refused if there's none or more than one.
+- A picture joins a play only if it's within the gap of one of its pictures, and otherwise starts a new one. That it joins the nearest is only tested.
+
+**What's sent next**
 - No second picture of a play is chosen while another play's first preview is waiting. No alternative or full size is chosen while a play that has a picture to send has none published.
-- No upload is chosen while a correction or a withdrawal is owed, and something is chosen whenever anything is owed. This rule and the last leave out pictures that are on hold or set aside. Which pictures those are, and which caption editors have, is only tested.
-- A picture joins a play only if it's within the gap of one of its pictures, and otherwise starts a new one.
-- A shirt is given a name only if exactly one row of the roster matches it. Finding and matching the shirts in a caption is only tested.
-- What the status list takes editors to have is what's recorded as confirmed. Printing it is only tested.
+- No upload is chosen while a correction or a withdrawal is owed, and something is chosen whenever anything is owed.
+- Among pictures that need the same thing, one that's under way goes first, then more stars, and then the one that was listed first. So a picture never starts ahead of a better one that's waiting in its play.
+- These rules leave out pictures that are on hold or set aside. A picture is set aside only after a step of its own has failed, and not because the desk was unavailable. That lasts for a minute, or the rest of a `--once` run, and only while the same is asked for it.
+- Each step is chosen after a fresh look at the folder, and makes at most one call. That the command keeps taking steps until the work is done is only tested.
 
-Each step in a picture's record is also checked as it's made, so that one can't skip from waiting to published.
+**Calls and the record**
+- No picture is listed twice. The desk is never asked to publish one that's recorded as published or withdrawn, and neither fact is ever forgotten.
+- Once the desk has been asked to publish a picture, it keeps its play and its file name, and a delivered full size stays delivered.
+- A notice has the latest caption or the withdrawal, and the number after the last confirmed one. Confirmed notices keep their numbers, and none follows a withdrawal.
+- A publication, a cancellation, a notice or a full size is recorded as confirmed only when the desk has just said so of that picture. A change to the record counts only once it's been saved.
+- A picture's row in the status list has what's recorded as confirmed: what editors have, the count of notices, and the caption that those notices leave them with. The words for what they have, the list's layout and its count of plays are only tested.
 
-The tests run whole matches against a fake desk, with lost and late calls, kills, power cuts, a failing disk and two runs at once. Reading ratings, camera times and JPEG files, making previews and resuming uploads are only tested. So is the outcome at the desk, which depends on its following DESK.md.
+**Checked as it runs:** each step in a picture's record, so that one can't skip from waiting to published, and the record's own rules when it's read from the disk.
+
+**Only tested**
+- Reading the folder, ratings.txt, roster.csv, camera times and JPEG files, making previews, resuming uploads and reporting mistakes.
+- Writing calls and reading their answers, which includes telling a refusal from a bad connection.
+- That the saved record survives a kill or a power cut, and that two runs keep out of each other's way.
+- The outcome at the desk, which depends on its following DESK.md.
+
+The tests run whole matches against a fake desk, with lost and late calls, kills, power cuts, a failing disk and two runs at once. In the drawn matches, the photographer also rates, withdraws, edits, renames and deletes pictures and changes the roster. Each call there is judged by the folder as it then stood, and the status list is compared with the desk after each power cut and at the end.
