@@ -31,7 +31,7 @@ SPEC.md is a brief, so these were decided without the owner.
 - After that, only `withdraw` takes it back. Deleting its line puts it on hold, and editing or deleting its file changes nothing. If the file comes to have another time, or other contents and no time, the picture is held, since the name has been used again.
 - A copy of a picture under another name isn't sent, and withdrawing the copy withdraws the picture, even if its own file is then saved again. To send a new edit, save it under a new name.
 - Several caption changes during an outage make one correction. A correction that got no answer is settled even if the caption is changed back, which may give editors a notice that changes nothing.
-- A picture that the desk refuses is tried again after a minute, or sooner while its stars or caption differ from those that were refused, or it's withdrawn. `--once` doesn't retry it.
+- A picture that the desk refuses is tried again after a minute, or as soon as its line changes. `--once` doesn't retry it.
 - When the desk is out of reach, the command tries again every 1 to 5 s. `--once` gives up after nine failures in a row.
 - A picture that can't be made smaller is its own preview, and so is a progressive JPEG under 2,880 pixels. A larger progressive one gets a preview of one eighth of its size.
 - Only one `send` runs in a folder at a time. A folder's record is for one desk, so changing DESK_URL doesn't send anything again.

@@ -51,7 +51,7 @@ The proofs begin with the ratings, roster and files as the command has read them
 - No second picture of a play is chosen while another play's first preview is waiting. No alternative or full size is chosen while a play that has a picture to send has none published.
 - No upload is chosen while a correction or a withdrawal is owed, and something is chosen whenever anything is owed.
 - Among pictures that need the same thing, one that's under way goes first, then more stars, and then the one that was listed first. So a picture never starts ahead of a better one that's waiting in its play.
-- These rules leave out pictures that are on hold or set aside. A picture is set aside only after a step of its own has failed, and not because the desk was unavailable. That lasts for a minute, or the rest of a `--once` run, and only while the same is asked for it.
+- These rules leave out pictures that are on hold or set aside. A picture is set aside only after a step of its own has failed, and not because the desk was unavailable. That lasts for at most a minute, or the rest of a `--once` run, and only while the same is asked for it. Reading the clock is only tested.
 - Each step is chosen after a fresh look at the folder, and makes at most one call. That the command keeps taking steps until the work is done is only tested.
 
 **Calls and the record**

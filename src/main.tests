@@ -273,6 +273,25 @@ test "a refused picture is tried again a minute later" {
   })
 }
 
+test "a refusal doesn't return when a caption is changed and then changed back" {
+  at_a_match(() => {
+    Peers.banned_word = "Blimey"
+    rate("goal1.jpg 5 Blimey")
+    process = start_command("send match")
+    expect becomes_true(5s, () => process.stderr().contains("refused"))
+
+    // The new caption gets through, but its answer is lost.
+    set_peer_behavior("desk", Behavior { path: "/pictures", response: :late(1ms) })
+    rate("goal1.jpg 5 Goal")
+    editors_see("goal1.jpg in play 1: Goal")
+
+    Peers.banned_word = none
+    rate("goal1.jpg 5 Blimey")
+    set_peer("desk", :ok)
+    expect becomes_true(10s, () => Peers.feed.has("goal1.jpg notice 1: Blimey"))
+  })
+}
+
 test "a refused correction leaves no gap, and doesn't delay a withdrawal" {
   at_a_match(() => {
     Peers.banned_word = "Blimey"

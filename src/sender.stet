@@ -95,6 +95,7 @@ fn Sender.wait_to_retry(edit self, reason: Str) {
 fn Sender.next_step(edit self, is_once: Bool) -> Step? {
   // The step is the plan's choice, from a fresh look at the folder and the current setbacks.
   claim before intake.apply(_, look, _) { last Folder.look returned seen and identical(seen, look) }
+  claim before Setbacks.set_aside(_, _, now) { (now is none) == is_once }
   claim before plan.next_step(pictures, set_aside) {
     intake.apply returned _
       and last Setbacks.set_aside(_, listed, _) returned ids
@@ -111,6 +112,7 @@ fn Sender.next_step(edit self, is_once: Bool) -> Step? {
   look = @folder.look()
   policy = @policy
   mistakes = @store.change((edit ledger) => intake.apply(edit ledger, look, policy))
+  @setbacks.end_outdated(@store.ledger.pictures)
   @report(mistakes + @setbacks.problems(@store.ledger.pictures))
 
   // A single run doesn't retry a refusal, or it might never end.

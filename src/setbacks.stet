@@ -25,6 +25,17 @@ pub fn Setbacks.clear(edit self, picture: Picture) { _ = @by_id.swap_remove(pict
 
 // A setback ends as soon as the photographer asks for something else, so that a refused caption
 // doesn't delay the next one, or a withdrawal.
+pub fn Setbacks.end_outdated(edit self, pictures: [Picture]) {
+  // It's forgotten, so it doesn't return if the photographer goes back to the earlier wish.
+  claim every picture in pictures {
+    if @by_id.get(picture.shot.id) is some(setback) { setback.wish == picture.wish }
+  }
+
+  for picture in pictures {
+    if @of(picture) is none { @clear(picture) }
+  }
+}
+
 fn Setbacks.of(self, picture: Picture) -> read Setback? {
   setback = try @by_id.get(picture.shot.id)
   if setback.wish == picture.wish { setback } else { none }
