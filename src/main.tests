@@ -101,6 +101,22 @@ test "a picture that was withdrawn through its copy doesn't come back when it's 
   })
 }
 
+test "a picture whose copy was withdrawn from the start isn't published when it's saved again" {
+  at_a_match(() => {
+    write_file("match/copy.jpg", camera_file(0))
+    rate("goal1.jpg 5 Goal\ncopy.jpg withdraw")
+    refusal = CommandResult {
+      exit_code: 1,
+      stderr: "sideline: goal1.jpg: it was withdrawn, which can't be undone\n",
+    }
+
+    expect send_once() == refusal
+
+    write_file("match/goal1.jpg", camera_file(0, padding: 1))
+    expect send_once() == refusal and Peers.feed == []
+  })
+}
+
 test "the options choose the best pictures and the length of a play" {
   at_a_match(() => {
     rate("goal1.jpg 2 A\ngoal2.jpg 1 B\nsave.jpg 2 C")
