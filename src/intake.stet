@@ -33,6 +33,13 @@ pub fn apply(edit ledger: Ledger, look: Look, policy: Policy) -> List<Text> {
       })
   }
 
+  // A file that has a withdrawn picture in it can't be sent by saving it again.
+  claim every name, file in look.files {
+    if file is :whole(found) and ledger.bars_id(found.shot.id) {
+      ledger.bars_name(name) or any picture in ledger.pictures { name_of(picture.file) == name }
+    }
+  }
+
   // A picture is held only for a reason, and otherwise has its line's stars and caption.
   claim every picture in ledger.pictures { look.explains_wish(picture, policy) }
 
