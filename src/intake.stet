@@ -24,8 +24,19 @@ data Held { reason: Text }
 
 // Returns what the photographer has to put right.
 pub fn apply(edit ledger: Ledger, look: Look, policy: Policy) -> List<Text> {
-  // Each withdrawal in the ratings is recorded, by name and by contents, and no other is.
-  claim records_withdrawals(old ledger, ledger, look)
+  // Each withdrawal in the ratings is recorded, by name and by contents. The only other names that
+  // are barred are those of files with such contents.
+  claim every id: Text {
+    ledger.bars_id(id) == ((old ledger).bars_id(id) or look.withdraws_id(id))
+  }
+
+  claim every name: Text {
+    ledger.bars_name(name)
+      == ((old ledger).bars_name(name)
+        or look.withdraws_name(name)
+        or look.has_unlisted_copy(name, ledger))
+  }
+
   claim every picture in ledger.pictures {
     (picture.wish is :withdraw)
       == (look.withdraws(picture) or any was in old ledger.pictures {
@@ -36,7 +47,7 @@ pub fn apply(edit ledger: Ledger, look: Look, policy: Policy) -> List<Text> {
   // A file that has a withdrawn picture in it can't be sent by saving it again.
   claim every name, file in look.files {
     if file is :whole(found) and ledger.bars_id(found.shot.id) {
-      ledger.bars_name(name) or any picture in ledger.pictures { name_of(picture.file) == name }
+      ledger.bars_name(name) or ledger.lists(name)
     }
   }
 
@@ -87,6 +98,7 @@ pub fn apply(edit ledger: Ledger, look: Look, policy: Policy) -> List<Text> {
   )
   update_wishes(edit ledger, look, policy, edit problems)
   admit_new(edit ledger, look, policy, edit problems)
+  bar_copies(edit ledger, look)
   problems
 }
 
@@ -131,9 +143,24 @@ fn withdraw_marked(edit ledger: Ledger, look: Look, edit problems: List<Text>) {
     ledger.withdraw(name, id)
 
     // If the name was mistyped, the picture that was meant is still going out.
-    if not look.files.has(name)
-        and not ledger.pictures.any(picture => name_of(picture.file) == name) {
+    if not look.files.has(name) and not ledger.lists(name) {
       problems.push("{name}: there's no such picture to withdraw")
+    }
+  }
+}
+
+// Saving a file again changes its contents, so one that has a withdrawn picture loses its name too.
+// A listed picture keeps its name, whatever its file has been overwritten with.
+fn bar_copies(edit ledger: Ledger, look: Look) {
+  claim ledger.pictures == (old ledger).pictures
+  claim every id: Text { ledger.bars_id(id) == (old ledger).bars_id(id) }
+  claim every name: Text {
+    ledger.bars_name(name) == ((old ledger).bars_name(name) or look.has_unlisted_copy(name, ledger))
+  }
+
+  for name, file in look.files {
+    if file is :whole(found) and ledger.bars_id(found.shot.id) and not ledger.lists(name) {
+      ledger.withdraw(name, none)
     }
   }
 }
@@ -320,6 +347,12 @@ spec fn Look.withdraws_id(self, id: Text) -> Bool {
 
 spec fn Look.withdraws(self, picture: Picture) -> Bool {
   @withdraws_name(name_of(picture.file)) or @withdraws_id(picture.shot.id)
+}
+
+spec fn Look.has_unlisted_copy(self, name: Text, ledger: Ledger) -> Bool {
+  @files.get(name) is some(:whole(found))
+    and ledger.bars_id(found.shot.id)
+    and not ledger.lists(name)
 }
 
 spec fn records_withdrawals(was: Ledger, now: Ledger, look: Look) -> Bool {

@@ -123,3 +123,12 @@ test "a picture that has started begins again if it's edited or renamed" {
   expect ledger.see("{file} 5", [(file, id, 0)]) == [] and ledger.listed() == "1 {file} {id}"
   expect ledger.pictures[0].stage is :waiting
 }
+
+test "a published picture stays published if its file is overwritten with a withdrawn one" {
+  var ledger = with_a_published()
+  for _ in 0..2 {
+    _ = ledger.see("a.jpg 5 Goal\nb.jpg withdraw", [("a.jpg", "2", 60), ("b.jpg", "2", 60)])
+  }
+
+  expect ledger.pictures[0].owed_notice() is none
+}

@@ -44,7 +44,11 @@ pub fn Ledger.empty() -> Ledger { Ledger {} }
 
 pub spec fn Ledger.bars_name(self, name: Text) -> Bool { @withdrawn_names.has(name) }
 
-pub spec fn Ledger.bars_id(self, id: Text) -> Bool { @withdrawn_ids.has(id) }
+pub fn Ledger.bars_id(self, id: Text) -> Bool { @withdrawn_ids.has(id) }
+
+pub fn Ledger.lists(self, name: Text) -> Bool {
+  @pictures.any(picture => name_of(picture.file) == name)
+}
 
 pub spec fn Ledger.has_withdrawals_of(self, other: Ledger) -> Bool {
   @withdrawn_names == other.withdrawn_names and @withdrawn_ids == other.withdrawn_ids
