@@ -117,6 +117,23 @@ test "a picture whose copy was withdrawn from the start isn't published when it'
   })
 }
 
+test "withdrawing a copy that can't be read is reported until it can be" {
+  at_a_match(() => {
+    rate("goal1.jpg 5 Goal")
+    expect send_once().exit_code == 0
+    write_file("match/copy.jpg", camera_file(0)[..100])
+    rate("goal1.jpg 5 Goal\ncopy.jpg withdraw")
+    expect send_once() == CommandResult {
+      exit_code: 1,
+      stderr: "sideline: copy.jpg: only its name is withdrawn so far, "
+        + "since the file is incomplete, and may still be copying\n",
+    }
+
+    write_file("match/copy.jpg", camera_file(0))
+    expect send_once() == CommandResult { stdout: "goal1.jpg: notice 1, withdrawn\n" }
+  })
+}
+
 test "the options choose the best pictures and the length of a play" {
   at_a_match(() => {
     rate("goal1.jpg 2 A\ngoal2.jpg 1 B\nsave.jpg 2 C")
