@@ -51,6 +51,9 @@ pub fn apply(edit ledger: Ledger, look: Look, policy: Policy) -> List<Text> {
     }
   }
 
+  // Unless a problem is reported, every withdrawal has found the picture that it names.
+  claim if result.is_empty() { look.finds_each_withdrawal(old ledger) }
+
   // A picture is held only for a reason, and otherwise has its line's stars and caption.
   claim every picture in ledger.pictures { look.explains_wish(picture, policy) }
 
@@ -347,6 +350,12 @@ spec fn Look.withdraws_id(self, id: Text) -> Bool {
 
 spec fn Look.withdraws(self, picture: Picture) -> Bool {
   @withdraws_name(name_of(picture.file)) or @withdraws_id(picture.shot.id)
+}
+
+spec fn Look.finds_each_withdrawal(self, ledger: Ledger) -> Bool {
+  every name, rating in @ratings.by_name {
+    if rating is :withdraw { ledger.lists(name) or @files.get(name) is some(:whole(_)) }
+  }
 }
 
 spec fn Look.has_unlisted_copy(self, name: Text, ledger: Ledger) -> Bool {
