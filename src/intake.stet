@@ -107,6 +107,7 @@ pub fn apply(edit ledger: Ledger, look: Look, policy: Policy) -> List<Text> {
 
 fn withdraw_marked(edit ledger: Ledger, look: Look, edit problems: List<Text>) {
   claim records_withdrawals(old ledger, ledger, look)
+  claim if problems.is_empty() { look.finds_each_withdrawal(old ledger) }
   claim ledger.pictures.size == (old ledger).pictures.size
     and every at, was in old ledger.pictures {
       ledger.pictures[at].differs_only_in_wish(was)
@@ -140,14 +141,28 @@ fn withdraw_marked(edit ledger: Ledger, look: Look, edit problems: List<Text>) {
             or (ledger.pictures[at].wish is :withdraw and look.withdraws(was)))
       }
 
+    invariant if problems.is_empty() {
+      every other, line in look.ratings.by_name {
+        if line is :withdraw and not _rest.has(other) {
+          (old ledger).lists(other) or look.files.get(other) is some(:whole(_))
+        }
+      }
+    }
+
     if rating is not :withdraw { continue }
 
     id: Str? = if look.files.get(name) is some(:whole(found)) { found.shot.id } else { none }
     ledger.withdraw(name, id)
 
-    // If the name was mistyped, the picture that was meant is still going out.
-    if not look.files.has(name) and not ledger.lists(name) {
-      problems.push("{name}: there's no such picture to withdraw")
+    // If the name is mistyped, or is an unread copy's, the picture that was meant is still out.
+    if id is none and not ledger.lists(name) {
+      problems.push(
+        if look.files.get(name) is some(:unusable(reason)) {
+          "{name}: only its name is withdrawn so far, since {reason}"
+        } else {
+          "{name}: there's no such picture to withdraw"
+        }
+      )
     }
   }
 }

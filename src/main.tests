@@ -130,7 +130,11 @@ test "withdrawing a copy that can't be read is reported until it can be" {
     }
 
     write_file("match/copy.jpg", camera_file(0))
-    expect send_once() == CommandResult { stdout: "goal1.jpg: notice 1, withdrawn\n" }
+    expect send_once() == CommandResult {
+      exit_code: 1,
+      stdout: "goal1.jpg: notice 1, withdrawn\n",
+      stderr: "sideline: goal1.jpg: it was withdrawn, which can't be undone\n",
+    }
   })
 }
 
