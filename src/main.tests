@@ -138,6 +138,40 @@ test "withdrawing a copy that can't be read is reported until it can be" {
   })
 }
 
+test "a new picture under a withdrawn name is reported, and can be sent under another" {
+  at_a_match(() => {
+    for lines in ["goal1.jpg 5 Goal", "goal1.jpg withdraw"] {
+      rate(lines)
+      expect send_once().exit_code == 0
+    }
+
+    write_file("match/goal1.jpg", camera_file(130))
+    rate("goal1.jpg withdraw\ngoal1.jpg 5 Red card")
+    expect send_once() == CommandResult {
+      exit_code: 1,
+      stderr: "sideline: goal1.jpg: another picture was withdrawn under this name, "
+        + "so rename the new one\n",
+    }
+
+    remove_file("match/goal1.jpg")
+    write_file("match/card.jpg", camera_file(130))
+    rate("goal1.jpg withdraw\ncard.jpg 5 Red card")
+    expect send_once().exit_code == 0 and Peers.feed.has("card.jpg in play 2: Red card")
+  })
+}
+
+test "an old withdrawal doesn't take back another picture that's copied to its name" {
+  at_a_match(() => {
+    for lines in ["goal1.jpg 5 Goal", "goal1.jpg withdraw"] {
+      rate("{lines}\nsave.jpg 3 Save")
+      expect send_once().exit_code == 0
+    }
+
+    write_file("match/goal1.jpg", camera_file(62))
+    expect send_once().stdout == ""
+  })
+}
+
 test "the options choose the best pictures and the length of a play" {
   at_a_match(() => {
     rate("goal1.jpg 2 A\ngoal2.jpg 1 B\nsave.jpg 2 C")
