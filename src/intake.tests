@@ -132,3 +132,36 @@ test "a published picture stays published if its file is overwritten with a with
 
   expect ledger.pictures[0].owed_notice() is none
 }
+
+// ## A name that's used again
+// a.jpg was first on picture 0. Every picture has its own time, and keeps it when it's edited.
+
+type Other = Int where 1 <= it <= 2
+type Edit = Int where 0 <= it <= 1
+
+fn holding(file: Str, number: Int, edits: Int = 0) -> (Str, Str, Int) {
+  (file, [["1", "1b"], ["2", "2b"], ["3", "3b"]][number][edits], 60 * number)
+}
+
+test "a withdrawal stays with its picture, whatever later has its name" (
+  later_files: List<(Other, Edit)?>,
+) {
+  var ledger = with_a_published()
+  lines = "a.jpg withdraw\nb.jpg 5"
+  expect ledger.see(lines, [holding("a.jpg", 0), holding("b.jpg", 1)]) == []
+
+  for file in later_files {
+    (number, edits) = file else (0, 1)
+    problems = ledger.see(lines, [holding("a.jpg", number, edits), holding("b.jpg", 1)])
+    expect problems.size == if number == 0 { 0 } else { 1 }
+  }
+
+  _ = ledger.see("a.jpg withdraw\nb.jpg 5\nc.jpg 5\nd.jpg 5", [
+    holding("a.jpg", 0, 1),
+    holding("b.jpg", 1),
+    holding("c.jpg", 2),
+    holding("d.jpg", 0, 1),
+  ])
+  wanted = ledger.pictures.filter(picture => picture.wish is not :withdraw)
+  expect wanted.map(picture => picture.file) == ["b.jpg", "c.jpg"]
+}
