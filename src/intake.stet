@@ -27,7 +27,7 @@ pub fn apply(edit ledger: Ledger, look: Look, policy: Policy) -> List<Text> {
   // Each withdrawal in the ratings is recorded, by name and by contents. The only other names that
   // are barred are those of files with such contents.
   claim every id: Text {
-    ledger.bars_id(id) == ((old ledger).bars_id(id) or look.withdraws_id(id))
+    ledger.bars_id(id) == ((old ledger).bars_id(id) or look.withdraws_id(id, old ledger))
   }
 
   claim every name: Text {
@@ -39,7 +39,7 @@ pub fn apply(edit ledger: Ledger, look: Look, policy: Policy) -> List<Text> {
 
   claim every picture in ledger.pictures {
     (picture.wish is :withdraw)
-      == (look.withdraws(picture) or any was in old ledger.pictures {
+      == (look.withdraws(picture, old ledger) or any was in old ledger.pictures {
         was.shot.id == picture.shot.id and was.wish is :withdraw
       })
   }
@@ -111,7 +111,8 @@ fn withdraw_marked(edit ledger: Ledger, look: Look, edit problems: List<Text>) {
   claim ledger.pictures.size == (old ledger).pictures.size
     and every at, was in old ledger.pictures {
       ledger.pictures[at].differs_only_in_wish(was)
-        and ledger.pictures[at].wish == if look.withdraws(was) { :withdraw } else { was.wish }
+        and ledger.pictures[at].wish
+          == if look.withdraws(was, old ledger) { :withdraw } else { was.wish }
     }
 
   for name, rating in look.ratings.by_name {
@@ -121,7 +122,9 @@ fn withdraw_marked(edit ledger: Ledger, look: Look, edit problems: List<Text>) {
     }
 
     invariant every id: Text {
-      if ledger.bars_id(id) { (old ledger).bars_id(id) or look.withdraws_id(id) }
+      if ledger.bars_id(id) {
+        (old ledger).bars_id(id) or look.withdraws_id(id, old ledger)
+      }
     }
 
     invariant every id: Text {
@@ -129,7 +132,10 @@ fn withdraw_marked(edit ledger: Ledger, look: Look, edit problems: List<Text>) {
     }
 
     invariant every other, file in look.files {
-      if look.withdraws_name(other) and not _rest.has(other) and file is :whole(found) {
+      if look.withdraws_name(other)
+          and not _rest.has(other)
+          and file is :whole(found)
+          and not (old ledger).withdrew_another(other, found.shot) {
         ledger.bars_id(found.shot.id)
       }
     }
@@ -138,7 +144,7 @@ fn withdraw_marked(edit ledger: Ledger, look: Look, edit problems: List<Text>) {
       and every at, was in old ledger.pictures {
         ledger.pictures[at].differs_only_in_wish(was)
           and (ledger.pictures[at].wish == was.wish
-            or (ledger.pictures[at].wish is :withdraw and look.withdraws(was)))
+            or (ledger.pictures[at].wish is :withdraw and look.withdraws(was, old ledger)))
       }
 
     invariant if problems.is_empty() {
@@ -150,6 +156,17 @@ fn withdraw_marked(edit ledger: Ledger, look: Look, edit problems: List<Text>) {
     }
 
     if rating is not :withdraw { continue }
+
+    // The line is still there if a camera uses the name again, but it isn't about the new picture.
+    if look.files.get(name) is some(:whole(found)) and ledger.withdrew_another(name, found.shot) {
+      if not ledger.bars_id(found.shot.id) {
+        problems.push(
+          "{name}: another picture was withdrawn under this name, so rename the new one"
+        )
+      }
+
+      continue
+    }
 
     id: Str? = if look.files.get(name) is some(:whole(found)) { found.shot.id } else { none }
     ledger.withdraw(name, id)
@@ -357,14 +374,17 @@ spec fn Look.withdraws_name(self, name: Text) -> Bool {
   @ratings.by_name.get(name) is some(:withdraw)
 }
 
-spec fn Look.withdraws_id(self, id: Text) -> Bool {
+spec fn Look.withdraws_id(self, id: Text, ledger: Ledger) -> Bool {
   any name, rating in @ratings.by_name {
-    rating is :withdraw and @files.get(name) is some(:whole(found)) and found.shot.id == id
+    rating is :withdraw
+      and @files.get(name) is some(:whole(found))
+      and found.shot.id == id
+      and not ledger.withdrew_another(name, found.shot)
   }
 }
 
-spec fn Look.withdraws(self, picture: Picture) -> Bool {
-  @withdraws_name(name_of(picture.file)) or @withdraws_id(picture.shot.id)
+spec fn Look.withdraws(self, picture: Picture, ledger: Ledger) -> Bool {
+  @withdraws_name(name_of(picture.file)) or @withdraws_id(picture.shot.id, ledger)
 }
 
 spec fn Look.finds_each_withdrawal(self, ledger: Ledger) -> Bool {
@@ -384,7 +404,7 @@ spec fn records_withdrawals(was: Ledger, now: Ledger, look: Look) -> Bool {
     now.bars_name(name) == (was.bars_name(name) or look.withdraws_name(name))
   })
     and (every id: Text {
-      now.bars_id(id) == (was.bars_id(id) or look.withdraws_id(id))
+      now.bars_id(id) == (was.bars_id(id) or look.withdraws_id(id, was))
     })
 }
 

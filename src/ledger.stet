@@ -50,6 +50,17 @@ pub fn Ledger.lists(self, name: Text) -> Bool {
   @pictures.any(picture => name_of(picture.file) == name)
 }
 
+// Whether the name was withdrawn for a picture that's known to be from another time than this shot.
+pub fn Ledger.withdrew_another(self, name: Text, shot: Shot) -> Bool {
+  @withdrawn_names.has(name)
+    and @pictures.any(
+      picture => name_of(picture.file) == name
+        and picture.shot.taken is some(then)
+        and shot.taken is some(now)
+        and then != now
+    )
+}
+
 pub spec fn Ledger.has_withdrawals_of(self, other: Ledger) -> Bool {
   @withdrawn_names == other.withdrawn_names and @withdrawn_ids == other.withdrawn_ids
 }
