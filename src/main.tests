@@ -207,6 +207,44 @@ test "a run that can't start exits with 2" {
   })
 }
 
+// ## When a camera uses a name again
+
+fn publish_goal() {
+  rate("goal1.jpg 5 Goal")
+  expect send_once().exit_code == 0
+}
+
+test "renaming the new picture, as asked, doesn't give its caption to the old one" {
+  at_a_match(() => {
+    publish_goal()
+    write_file("match/goal1.jpg", camera_file(130))
+    rate("goal1.jpg 5 Red card")
+    expect send_once().stderr.contains("rename the new one")
+
+    remove_file("match/goal1.jpg")
+    write_file("match/card.jpg", camera_file(130))
+    rate("goal1.jpg 5 Red card\ncard.jpg 5 Red card")
+    expect send_once() == CommandResult {
+      exit_code: 1,
+      stdout: "card.jpg: published in play 2\ncard.jpg: full size delivered\n",
+      stderr: "sideline: goal1.jpg: its caption may be another picture's, "
+        + "so put the old one back or reword it\n",
+    }
+  })
+}
+
+test "a caption waits while it isn't known which picture has the name" {
+  at_a_match(() => {
+    publish_goal()
+    card = camera_file(130)
+    (file, size) = each(("goal1.jpg", 100), ("GOAL1.JPG", card.size))
+    write_file("match/{file}", card[..size])
+    rate("goal1.jpg 5 Red card")
+    run = send_once()
+    expect run.exit_code == 1 and run.stdout == ""
+  })
+}
+
 // ## While the connection comes and goes
 
 fn editors_see(line: Str) { expect becomes_true(2m, () => Peers.feed.has(line)) }
