@@ -245,6 +245,59 @@ test "a caption waits while it isn't known which picture has the name" {
   })
 }
 
+type Arrival = whole | copying | in_capitals
+
+// `card` is another picture with goal1.jpg's name, whose caption is written as it arrives.
+type Mixup = card(Arrival) | rename_card | edit_goal | recaption | mistype
+
+test "a sent picture gets its own captions, and no other's" (mixups: List<Mixup>) {
+  at_a_match(() => {
+    publish_goal()
+    var lines = "goal1.jpg 5 Goal", latest: Text? = "Goal", card_file: Str? = none
+    for at, mixup in mixups {
+      if mixup is :card(_) | :rename_card | :edit_goal and card_file.take() is some(file) {
+        remove_file("match/{file}")
+      }
+
+      match mixup {
+        :card(arrival) => {
+          if arrival is :in_capitals { write_file("match/goal1.jpg", camera_file(0)) }
+          file = if arrival is :in_capitals { "GOAL1.JPG" } else { "goal1.jpg" }
+          lines.add("\n{file} 5 Card {at}")
+          if arrival is :copying {
+            write_file("match/{file}", camera_file(130)[..100])
+            rate(lines)
+            expect send_once().exit_code == 1
+          }
+
+          write_file("match/{file}", camera_file(130))
+          card_file = file
+          latest = none
+        }
+        :rename_card => {}
+        :edit_goal => write_file("match/goal1.jpg", camera_file(0, padding: at))
+        :recaption => {
+          caption = if card_file is none { "Goal {at}" } else { "Card {at}" }
+          lines.add("\ngoal1.jpg 5 {caption}")
+          if card_file is none { latest = caption }
+        }
+        :mistype => {
+          lines.add("\ngoal1.jpg five")
+          rate(lines)
+          expect send_once().exit_code == 1
+          lines.add("\ngoal1.jpg 4")
+        }
+      }
+
+      rate(lines)
+      expect send_once().exit_code == if latest is none { 1 } else { 0 }
+      item = Peers.items.values()[0]
+      expect item.captions.all(caption => caption.starts_with("Goal"))
+      if latest is some(caption) { expect item.caption == caption }
+    }
+  })
+}
+
 // ## While the connection comes and goes
 
 fn editors_see(line: Str) { expect becomes_true(2m, () => Peers.feed.has(line)) }
