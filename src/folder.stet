@@ -75,7 +75,7 @@ fn Folder.inspect_named(edit self, rated: Ratings) -> Map<Text, File> {
     if not rated.by_name.has(name) { continue }
 
     files[name] = if files.has(name) {
-      :unusable("two files have this name, apart from capitals")
+      :clash
     } else {
       @inspect_with_retry(file) catch e { :unusable("the file can't be read: {e.reason}") }
     }

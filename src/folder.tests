@@ -33,7 +33,7 @@ test "a name that isn't one plain file is unusable" {
   for name in ["a.jpg", "A.jpg", "b.jpg/inside"] { drop(name, camera_file(0)) }
 
   var folder = Folder("match")
-  expect folder.look().files.values().map(file => file is :unusable(_)) == [true, true]
+  expect folder.look().files.values() is [:clash, :unusable(_)]
 }
 
 test "ratings that are half saved are never seen" {

@@ -1,13 +1,21 @@
 // Brings the ledger up to date with what's in the photographer's folder.
 import ./ledger { Ledger, Refusal }
-import ./picture { Picture, Shot }
+import ./picture { Picture, Shot, Wish }
 import ./ratings { Pick, Ratings, Stars, name_of }
 import ./roster { Roster }
 
 pub data Policy { min_stars: Stars, gap: Duration }
 
 pub data Found { file: Text, shot: Shot }
-pub type File = whole(Found) | unusable(reason: Text)
+pub type File = whole(Found) | unusable(reason: Text) | clash
+
+fn File.flaw(self) -> Text? {
+  match self {
+    :whole(_) => none
+    :unusable(reason) => reason
+    :clash => "two files have this name, apart from capitals"
+  }
+}
 
 // The folder at one moment. `files` has those that the ratings name, with the same keys.
 pub data Look {
@@ -56,6 +64,15 @@ pub fn apply(edit ledger: Ledger, look: Look, policy: Policy) -> List<Text> {
 
   // A picture is held only for a reason, and otherwise has its line's stars and caption.
   claim every picture in ledger.pictures { look.explains_wish(picture, policy) }
+
+  // A caption that may be another picture's isn't sent later, once that one has gone.
+  claim every was in old ledger.pictures {
+    if was.was_offered() {
+      any now in ledger.pictures {
+        now.differs_only_in_wish(was) and look.keeps_dispute(was, now)
+      }
+    }
+  }
 
   // Every sound pick is admitted, unless it's withdrawn, a copy or under a name that has been sent.
   claim every name, file in look.files {
@@ -174,7 +191,7 @@ fn withdraw_marked(edit ledger: Ledger, look: Look, edit problems: List<Text>) {
     // If the name is mistyped, or is an unread copy's, the picture that was meant is still out.
     if id is none and not ledger.lists(name) {
       problems.push(
-        if look.files.get(name) is some(:unusable(reason)) {
+        if look.files.get(name)?.flaw() is some(reason) {
           "{name}: only its name is withdrawn so far, since {reason}"
         } else {
           "{name}: there's no such picture to withdraw"
@@ -203,25 +220,38 @@ fn bar_copies(edit ledger: Ledger, look: Look) {
 fn update_wishes(edit ledger: Ledger, look: Look, policy: Policy, edit problems: List<Text>) {
   claim ledger.has_withdrawals_of(old ledger)
   claim ledger.pictures.size == (old ledger).pictures.size
-    and every at, was in old ledger.pictures {
-      ledger.pictures[at].differs_only_in_wish(was)
-        and (ledger.pictures[at].wish is :withdraw) == (was.wish is :withdraw)
-        and look.explains_wish(ledger.pictures[at], policy)
-    }
+    and every at, was in old ledger.pictures { look.updates_wish(was, ledger.pictures[at], policy) }
 
   for at in 0..ledger.pictures.size {
+    invariant ledger.pictures.size == (old ledger).pictures.size
+      and every other, was in old ledger.pictures {
+        now = ledger.pictures[other]
+        if other < at { look.updates_wish(was, now, policy) } else { now == was }
+      }
+
     if ledger.pictures[at].wish is :withdraw { continue }
 
-    // If there's a mistake behind this, `admit_new` reports it.
-    if not ledger.pictures[at].was_offered() and not look.still_picks(ledger.pictures[at], policy) {
-      ledger.set_wish(at, :hold)
-      continue
-    }
+    ledger.set_wish(at, look.wish_for(ledger.pictures[at], policy, edit problems))
+  }
+}
 
-    ledger.set_wish(at, :send(look.pick_for(ledger.pictures[at]))) catch Held(held) {
-      problems.push("{ledger.pictures[at].file}: {held.reason}")
-      ledger.set_wish(at, :hold)
+fn Look.wish_for(self, picture: Picture, policy: Policy, edit problems: List<Text>) -> Wish {
+  proved require picture.wish is not :withdraw
+  claim every now: Picture {
+    if now.differs_only_in_wish(picture) and now.wish == result {
+      @updates_wish(picture, now, policy)
     }
+  }
+
+  name = name_of(picture.file)
+  {
+    if picture.was_offered() { return :send(@pick_for(picture)) }
+
+    // If there's a mistake behind a hold here, `admit_new` reports it.
+    if @still_picks(picture, policy) { :send(@pick(name)) } else { :hold }
+  } catch Held(held) {
+    problems.push("{picture.file}: {held.reason}")
+    @hold_for(picture)
   }
 }
 
@@ -276,7 +306,8 @@ fn find_arrivals(
   known = Set.of(
     ledger.pictures
       .filter(
-        picture => picture.wish is :send(_) or (picture.wish is :hold and picture.was_offered())
+        picture => picture.wish is :send(_)
+          or (picture.wish is not :withdraw and picture.was_offered())
       )
       .map(picture => name_of(picture.file))
   )
@@ -304,11 +335,8 @@ fn find_arrivals(
 }
 
 fn Look.found(self, name: Str) -> Found {
-  match @files.get(name) {
-    some(:whole(found)) => found
-    some(:unusable(reason)) => fail Held { reason }
-    none => fail Held { reason: "the file isn't in the folder" }
-  }
+  if @files.get(name) is some(:whole(found)) { return found }
+  fail Held { reason: @files.get(name)?.flaw() else "the file isn't in the folder" }
 }
 
 // The rating of a picture that isn't withdrawn, with its caption expanded.
@@ -331,20 +359,57 @@ fn Look.pick(self, name: Str) -> Pick {
   }
 }
 
-// A camera may use a name twice, and the new picture's caption mustn't go to the old one. A file
-// that has only been edited still has its time.
+// A camera may use a name twice, and the new picture's caption mustn't go to the old one.
 fn Look.pick_for(self, picture: Picture) -> Pick {
-  claim succeeds == (@has_sound_line(name_of(picture.file)) and not @reuses_name_of(picture))
+  claim succeeds == @speaks_for(picture)
   claim if succeeds { @asks_for(name_of(picture.file), result) }
 
   name = name_of(picture.file)
-  if @files.get(name) is some(:whole(found))
-      and found.shot.id != picture.shot.id
-      and (found.shot.taken is none or found.shot.taken != picture.shot.taken) {
-    fail Held { reason: "another picture was sent under this name, so rename the new one" }
+  if @has_rival(picture) {
+    reason = @files[name].flaw() else "another picture was sent under this name"
+    fail Held { reason: "{reason}, so rename the new one" }
   }
 
-  @pick(name)
+  pick = @pick(name)
+  if pick.caption == picture.live_caption() { return pick }
+
+  if @files.get(name) is some(:unusable(reason)) {
+    fail Held { reason: "its caption has to wait, since {reason}" }
+  }
+
+  if @written_caption(picture) is some(written) and picture.disputed_captions().has(written) {
+    fail Held {
+      reason: "its caption may be another picture's, so put the old one back or reword it",
+    }
+  }
+
+  pick
+}
+
+fn Look.hold_for(self, picture: Picture) -> Wish {
+  var captions = picture.disputed_captions()
+  if @has_rival(picture) and @written_caption(picture) is some(written) {
+    captions.push_unique(written)
+  }
+
+  if captions.is_empty() { :hold } else { :disputed(captions) }
+}
+
+// Whether another picture has this one's name. A file that has only been edited still has its time.
+fn Look.has_rival(self, picture: Picture) -> Bool {
+  claim result == @reuses_name_of(picture)
+
+  match @files.get(name_of(picture.file)) {
+    some(:whole(found)) => found.shot.id != picture.shot.id
+      and (found.shot.taken is none or found.shot.taken != picture.shot.taken)
+    some(:clash) => true
+    some(:unusable(_)) | none => false
+  }
+}
+
+fn Look.written_caption(self, picture: Picture) -> Text? {
+  some(:pick(line)) = @ratings.by_name.get(name_of(picture.file)) else return none
+  line.caption
 }
 
 fn Look.still_picks(self, picture: Picture, policy: Policy) -> Bool {
@@ -446,17 +511,47 @@ spec fn Look.replaces(self, picture: Picture) -> Bool {
   any _, file in @files { file is :whole(found) and found.shot == picture.shot }
 }
 
-// The picture's name is on a file with other contents, and not with the same time.
+// The picture's name is on two files, or on one with other contents and not with the same time.
 spec fn Look.reuses_name_of(self, picture: Picture) -> Bool {
-  @files.get(name_of(picture.file)) is some(:whole(found))
-    and found.shot.id != picture.shot.id
-    and not (found.shot.taken is some(time) and picture.shot.taken == time)
+  file = @files.get(name_of(picture.file))
+  file is some(:clash)
+    or (file is some(:whole(found))
+      and found.shot.id != picture.shot.id
+      and not (found.shot.taken is some(time) and picture.shot.taken == time))
+}
+
+// The line under the picture's name is sound, and is known to be about that picture. A caption that
+// editors already have can't mislead them.
+spec fn Look.speaks_for(self, picture: Picture) -> Bool {
+  name = name_of(picture.file)
+  some(:pick(line)) = @ratings.by_name.get(name) else return false
+  caption = @roster.expansion(line.caption) else return false
+  is_in_doubt =
+    @files.get(name) is some(:unusable(_)) or picture.disputed_captions().has(line.caption)
+  not @reuses_name_of(picture)
+    and (not is_in_doubt or (picture.live_caption() is some(live) and live.bytes == caption))
+}
+
+// A picture is sent only on a line that speaks for it. Until then, its disputed captions are those
+// that it had, and the one that's written while its name is used again.
+spec fn Look.keeps_dispute(self, was: Picture, now: Picture) -> Bool {
+  match now.wish {
+    :send(_) => @speaks_for(was)
+    :withdraw => true
+    :hold | :disputed(_) => every caption: Text {
+      now.disputed_captions().has(caption)
+        == (was.disputed_captions().has(caption)
+          or (@reuses_name_of(was)
+            and @ratings.by_name.get(name_of(was.file)) is some(:pick(line))
+            and line.caption == caption))
+    }
+  }
 }
 
 spec fn Look.explains_wish(self, picture: Picture, policy: Policy) -> Bool {
   name = name_of(picture.file)
   is_sound = if picture.was_offered() {
-    @has_sound_line(name) and not @reuses_name_of(picture)
+    @speaks_for(picture)
   } else {
     @picks(name, policy) and @has_file_of(picture)
   }
@@ -464,8 +559,16 @@ spec fn Look.explains_wish(self, picture: Picture, policy: Policy) -> Bool {
   match picture.wish {
     :send(pick) => is_sound and @asks_for(name, pick)
     :hold => not is_sound
+    :disputed(_) => not is_sound and picture.was_offered()
     :withdraw => true
   }
+}
+
+spec fn Look.updates_wish(self, was: Picture, now: Picture, policy: Policy) -> Bool {
+  now.differs_only_in_wish(was)
+    and (now.wish is :withdraw) == (was.wish is :withdraw)
+    and @explains_wish(now, policy)
+    and (if was.was_offered() { @keeps_dispute(was, now) })
 }
 
 spec fn accounts_for(ledger: Ledger, found: Found) -> Bool {

@@ -2,8 +2,9 @@
 import json { Json }
 import ./ratings { Pick }
 
-// A picture is on hold while it isn't clear what the photographer wants.
-pub type Wish = send(Pick) | hold | withdraw
+// A picture is on hold while it isn't clear what the photographer wants. `disputed` is a hold that
+// remembers the captions, as written, that its line had while another picture had its name.
+pub type Wish = send(Pick) | hold | disputed(captions: List<Text>) | withdraw
 
 pub type Stage =
   | waiting
@@ -99,6 +100,10 @@ pub fn Picture.live_caption(self) -> Text? {
   }
 }
 
+pub fn Picture.disputed_captions(self) -> List<Text> {
+  if @wish is :disputed(captions) { captions } else { [] }
+}
+
 // What an editor is left with after acting on each notice in turn.
 spec fn caption_after(first: Text, notices: [Notice]) -> Text? {
   claim (result is none) == notices.has(:withdrawal)
@@ -128,7 +133,7 @@ pub fn Picture.owed_notice(self) -> (Int, Notice)? {
     :send(pick) if pick.caption != caption or @is_notice_unconfirmed => {
       (number, :correction(pick.caption))
     }
-    :send(_) | :hold => none
+    :send(_) | :hold | :disputed(_) => none
   }
 }
 

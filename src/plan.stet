@@ -125,7 +125,7 @@ pub fn task_for(pictures: [Picture], at: Size, set_aside: Set<Text>) -> Task? {
   if set_aside.has(picture.shot.id) { return none }
 
   match (picture.wish, picture.stage) {
-    (:hold, _) | (_, :canceled) | (:withdraw, :waiting | :started) => none
+    (:hold | :disputed(_), _) | (_, :canceled) | (:withdraw, :waiting | :started) => none
     (:withdraw, :offered) => :cancellation
     (:send(_), :waiting | :started | :offered) => preview_task(pictures, picture)
     (_, :published(_)) => match picture.owed_notice() {
@@ -185,7 +185,7 @@ spec fn may_mislead(picture: Picture) -> Bool {
     :withdraw => picture.is_live() or picture.stage is :offered
     :send(pick) => picture.is_live()
       and (picture.live_caption() != pick.caption or picture.is_notice_unconfirmed)
-    :hold => false
+    :hold | :disputed(_) => false
   }
 }
 

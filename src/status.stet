@@ -48,7 +48,7 @@ fn row(pictures: [Picture], at: Size) -> List<Text> {
   picture = pictures[at]
   next = match (plan.task_for(pictures, at, Set()), picture.wish) {
     (some(task), _) => next_label(task)
-    (none, :hold) => "(on hold)"
+    (none, :hold | :disputed(_)) => "(on hold)"
     (none, :withdraw) => "(withdrawn)"
     (none, :send(_)) => "-"
   }
