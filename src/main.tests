@@ -190,6 +190,17 @@ test "a mistake is reported once, and the other pictures go out" {
   })
 }
 
+test "a picture isn't published if its withdrawal is mistyped, or runs on from another line" {
+  at_a_match(() => {
+    // The last is what `echo >>` adds to a file that doesn't end in a line break.
+    slip = each("\nwithdraw save.jpg", "\nsave.jpg: withdraw", "save.jpg withdraw")
+    rate("save.jpg 3 Save\ngoal1.jpg 5 Goal{slip}")
+    run = send_once()
+    expect not Peers.feed.any(line => line.contains("save.jpg"))
+    expect run.exit_code == 1 and run.stderr.contains("sideline: save.jpg: line ")
+  })
+}
+
 test "the token goes to the desk and nowhere else" {
   at_a_match(() => {
     rate("goal1.jpg 5 Goal")
