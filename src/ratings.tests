@@ -46,6 +46,34 @@ test "no other text hides a withdrawal" (before: List<u8>, after: List<u8>) {
   expect rating_of_a(concat([before, "\na.jpg withdraw\n", after])) == :withdraw
 }
 
+table Filler | text: Str {
+  space      | " "
+  hard_space | "\u{a0}"
+  colon      | ":"
+  quote      | "\""
+  dash       | "-"
+  word       | "please"
+}
+
+fn filled(fillers: [Filler]) -> Text { fillers.map(filler => filler.text).join("") }
+
+test "however a withdrawal is written, it stops its own picture and no other" (
+  before: List<Filler>,
+  between: List<Filler>,
+  after: List<Filler>,
+) {
+  slip = each("A.jpg{filled(between)}withdraw", "{filled(before)}Withdraw{filled(between)}a.jpg")
+  by_name = parse("a.jpg 5 Goal\nb.jpg 3 Save\n{slip}{filled(after)}").by_name
+  expect by_name["a.jpg"] is not :pick(_) and by_name["b.jpg"] == picked(3, "Save")
+}
+
+test "a line that runs on from another is never taken for part of it" (caption: List<Filler>) {
+  first = "a.jpg {each("5", "withdraw")}{filled(caption)}"
+  second = "b.jpg {each("4", "4 Joy", "withdraw", "Withdrawn, blurred")}"
+  by_name = parse("b.jpg 3 Save\n{first}{each("", "\r")}{second}").by_name
+  expect by_name["a.jpg"] is not :pick(_) and by_name["b.jpg"] == :unclear(2)
+}
+
 table Spelling | file: Str  | name: Str {
   a_lower      | "a.jpg"    | "a.jpg"
   a_upper      | "A.JPG"    | "a.jpg"
