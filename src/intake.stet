@@ -107,6 +107,10 @@ pub fn apply(edit ledger: Ledger, look: Look, policy: Policy) -> List<Text> {
 
   var problems =
     look.ratings.nameless_lines.map(line => "ratings.txt: line {line} names no .jpg file")
+  for line in look.ratings.run_on_lines {
+    problems.push("ratings.txt: line {line} looks like two lines run together")
+  }
+
   if look.roster_problem is some(problem) { problems.push(problem) }
 
   withdraw_marked(edit ledger, look, edit problems)

@@ -3,7 +3,7 @@
 //     IMG_0412.jpg 5 #h9 scores past #a1
 //     IMG_0398.jpg withdraw
 //
-// A mistake in one line affects only the picture that it names.
+// A mistake in one line affects only the pictures that it names.
 
 pub type Stars = Int where 0 <= it <= 5
 
@@ -14,6 +14,7 @@ pub type Rating = pick(Pick) | withdraw | unclear(line_number: Int)
 pub data Ratings {
   by_name: Map<Text, Rating> = Map(),  // The keys come from `name_of`.
   nameless_lines: List<Int> = [],
+  run_on_lines: List<Int> = [],
 }
 
 // Cameras write .JPG and people type .jpg, so a picture's name ignores case.
@@ -31,19 +32,57 @@ pub fn parse(contents: [u8]) -> Ratings {
   for index, line in without_mark.split('\n').list() {
     if line.trim().is_empty() { continue }
 
+    line_number = index + 1
     text = line.utf8_lossy()
     (file, rest) = cut_file_name(text.trim()) else {
-      ratings.nameless_lines.push(index + 1)
+      ratings.nameless_lines.push(line_number)
+      if mentions_withdrawal(text) { ratings.hold_named(text, line_number) }
       continue
     }
 
     name = name_of(file)
-    rating = parse_rating(rest, is_utf8: line.utf8() is not none) else :unclear(index + 1)
+    runs_on = has_another_line(rest)
+    if runs_on { ratings.run_on_lines.push(line_number) }
+
+    is_garbled = runs_on or line.utf8() is none
+    rating = parse_rating(rest, is_garbled) else :unclear(line_number)
+    if runs_on or (rating is :unclear(_) and mentions_withdrawal(text)) {
+      // An unknown name may have a known one in it, as in "withdraw a.jpg".
+      ratings.hold_named(if ratings.by_name.has(name) { rest } else { text[..] }, line_number)
+    }
+
     if rating is :pick(pick) and not pick.caption.is_empty() { captions[name] = pick.caption }
     ratings.by_name[name] = combine(ratings.by_name.get(name), rating, captions.get(name) else "")
   }
 
   ratings
+}
+
+// Holds back each picture that's been picked so far and whose name is anywhere in the text.
+fn Ratings.hold_named(edit self, text: Str, line_number: Int) {
+  lower = name_of(text)
+  for name, edit rating in @by_name {
+    if rating is :pick(_) and lower.contains(name) { rating = :unclear(line_number) }
+  }
+}
+
+// A line that's added to a file with no final line break becomes the end of the one before.
+fn has_another_line(rest: Str) -> Bool {
+  words = rest.words().list()
+  for at in 1..words.size {
+    next = words[at]
+    if is_jpeg_name(words[at - 1])
+        and (parse_stars(next) is not none or mentions_withdrawal(next)) {
+      return true
+    }
+  }
+
+  false
+}
+
+fn is_jpeg_name(word: Str) -> Bool {
+  lower = word.lower_ascii()
+  lower.ends_with(".jpg") or lower.ends_with(".jpeg")
 }
 
 // A file's name may have spaces in it, so it runs to the first word that ends as a JPEG's does.
@@ -52,10 +91,7 @@ fn cut_file_name(line: Str) -> (Str, Str)? {
   while not rest.is_empty() {
     (word, after) = cut_word(rest)
     rest = after
-    lower = word.lower_ascii()
-    if lower.ends_with(".jpg") or lower.ends_with(".jpeg") {
-      return (line[..line.size - rest.size].trim_end(), rest)
-    }
+    if is_jpeg_name(word) { return (line[..line.size - rest.size].trim_end(), rest) }
   }
 
   none
@@ -70,14 +106,18 @@ fn cut_word(text: Str) -> (Str, Str) {
 
 fn means_withdraw(text: Str) -> Bool { text.lower_ascii() is "withdraw" | "withdrawn" }
 
-fn parse_rating(text: Str, is_utf8: Bool) -> Rating? {
+fn mentions_withdrawal(text: Str) -> Bool { text.lower_ascii().contains("withdraw") }
+
+fn parse_stars(word: Str) -> Stars? { Stars.of(try word.parse_digits(10)) }
+
+fn parse_rating(text: Str, is_garbled: Bool) -> Rating? {
   (word, caption) = cut_word(text)
   if means_withdraw(word) { return :withdraw }
 
   // Someone who writes "5 withdraw" doesn't want the picture published with that caption.
-  if not is_utf8 or means_withdraw(caption) { return none }
+  if is_garbled or means_withdraw(caption) { return none }
 
-  :pick(Pick { stars: try Stars.of(try word.parse_digits(10)), caption })
+  :pick(Pick { stars: try parse_stars(word), caption })
 }
 
 // A later line replaces an earlier one. `caption` is the picture's latest, which may be from before

@@ -42,6 +42,17 @@ test "a line that names no picture is listed" {
   expect parse("a.jpg 5\n\na withdraw").nameless_lines == [3]
 }
 
+test "lines that run together are listed, and a withdrawal at their start still counts" {
+  ratings = parse("a.jpg withdraw blurredb.jpg 5 Save")
+  expect ratings.run_on_lines == [1] and ratings.by_name["a.jpg"] is :withdraw
+}
+
+test "a line that only mentions another picture doesn't hold it" {
+  line =
+    each("ba.jpg withdraw use a.jpg instead", "ba.jpg 4 Withdrawn after a.jpg", "ba.jpg 5 withdraw")
+  expect rating_of_a("a.jpg 5 Goal\nba.jpg 3\n{line}") == picked(5, "Goal")
+}
+
 test "no other text hides a withdrawal" (before: List<u8>, after: List<u8>) {
   expect rating_of_a(concat([before, "\na.jpg withdraw\n", after])) == :withdraw
 }
