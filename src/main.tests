@@ -337,6 +337,20 @@ test "a new play and a correction interrupt a full size" {
   })
 }
 
+test "an upload speeds up again after lost calls, though every call takes 3 s" {
+  at_a_match(() => {
+    _ = start_large_upload()
+    for _ in 0..3 {
+      set_peer("desk", :drop)
+      wait(4s)
+      set_peer("desk", :slow(3s))
+      wait(5s)
+    }
+
+    expect becomes_true(1m, () => Peers.feed.has("goal1.jpg full size"))
+  })
+}
+
 test "an upload resumes after an outage and a power cut, even if its file has gone" {
   at_a_match(() => {
     process = start_large_upload()
