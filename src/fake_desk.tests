@@ -15,6 +15,8 @@ pub data Item {
   has_full_size: Bool = false,
 }
 
+pub data Link { round_trip_ms: Int where 0 <= it <= 8000, kb_per_second: Int where 1 <= it <= 8 }
+
 // `feed` is what editors have seen, in order.
 pub shared type FakeDesk {
   pub uploads: Map<Text, List<u8>> = Map(),
@@ -22,7 +24,9 @@ pub shared type FakeDesk {
   pub canceled: Set<Text> = Set(),
   pub feed: List<Text> = [],
   pub bytes_sent: Int = 0,
+  pub last_piece_size: Int = 0,
   pub banned_word: Text? = none,
+  pub link: Link? = none,
 }
 
 pub FakeDesk is Peers {
@@ -31,7 +35,7 @@ pub FakeDesk is Peers {
       return FakeResponse { status: 422, body: `{"error":"mind your language"}` }
     }
 
-    match request.route {
+    response = match request.route {
       ["GET", "uploads", digest] => @progress(digest)
       ["PUT", "uploads", digest] => @add_piece(digest, request)
       ["PUT", "pictures", id] => @publish(id, request)
@@ -43,6 +47,10 @@ pub FakeDesk is Peers {
       ["PUT", "pictures", id, "full-size"] => @attach(id)
       else => panic("the desk has no such call")
     }
+
+    link = @link else return response
+    size = request.binary_body?.size else request.body.size
+    FakeResponse { ..response, delay_ms: link.round_trip_ms + size / link.kb_per_second }
   }
 }
 
@@ -61,6 +69,7 @@ fn FakeDesk.progress(self, digest: Str) -> FakeResponse {
 fn FakeDesk.add_piece(edit self, digest: Str, request: PeerRequest) -> FakeResponse {
   piece = request.binary_body else copy request.body.bytes
   @bytes_sent += piece.size
+  @last_piece_size = piece.size
 
   edit bytes = @uploads.get_or_insert(digest, [])
   if bytes.size == number_in(request.query.get("offset")) { bytes.extend(piece) }

@@ -5,7 +5,7 @@ import server/scenarios {
   count_files_containing, kill, peer_address, power_loss, remove_file, run_command, set_peer,
   set_peer_behavior, start_command, wait, write_file,
 }
-import ./fake_desk { FakeDesk, Item }
+import ./fake_desk { FakeDesk, Item, Link }
 import ./folder
 import ./photographer { Caption, Change, Frame, Grade, Photographer }
 import ./referee { Referee }
@@ -348,6 +348,35 @@ test "an upload speeds up again after lost calls, though every call takes 3 s" {
     }
 
     expect becomes_true(1m, () => Peers.feed.has("goal1.jpg full size"))
+  })
+}
+
+test "however the connection changes, an upload comes to make good use of it" (
+  earlier: Link,
+  link: Link,
+  has_outage: Bool,
+) {
+  set_time_limit(120s)
+  at_a_match(() => {
+    write_file("match/goal1.jpg", camera_file(0, padding: 2_000_000))
+    rate("goal1.jpg 5 Goal")
+    Peers.link = earlier
+    _ = start_command("send match")
+    wait(1m)
+    if has_outage { set_peer("desk", :down, optional: true) }
+    wait(10s)
+    set_peer("desk", :ok)
+    Peers.link = link
+    wait(100s)
+
+    // This is half of what pieces that take 2 s to send would carry in a minute.
+    enough = 60_000 * link.kb_per_second * 1000 / (2000 + link.round_trip_ms)
+    sent = Peers.bytes_sent
+    wait(1m)
+    expect Peers.bytes_sent - sent >= enough
+
+    // A withdrawal has to wait for the piece that's under way.
+    expect Peers.last_piece_size <= 6000 * link.kb_per_second
   })
 }
 
