@@ -314,8 +314,8 @@ test "a sent picture gets its own captions, and no other's" (mixups: List<Mixup>
 fn editors_see(line: Str) { expect becomes_true(2m, () => Peers.feed.has(line)) }
 
 // Starts a run that keeps watching, and returns when a large goal1.jpg is partly at the desk.
-fn start_large_upload() -> HostProcess {
-  write_file("match/goal1.jpg", camera_file(0, padding: 200_000))
+fn start_large_upload(size: Size = 200_000) -> HostProcess {
+  write_file("match/goal1.jpg", camera_file(0, padding: size))
   rate("goal1.jpg 5 Goal")
   set_peer("desk", :slow(3s))
   process = start_command("send match")
@@ -339,7 +339,7 @@ test "a new play and a correction interrupt a full size" {
 
 test "an upload speeds up again after lost calls, though every call takes 3 s" {
   at_a_match(() => {
-    _ = start_large_upload()
+    _ = start_large_upload(size: 1_000_000)
     for _ in 0..3 {
       set_peer("desk", :drop)
       wait(4s)

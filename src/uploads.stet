@@ -8,7 +8,13 @@ const largest_piece = 1 << 20
 
 type PieceSize = Int where smallest_piece <= it <= largest_piece
 
-data Transfer { upload: Upload, received: Size }
+// Asking the desk where an upload is also times a round trip, and that goes out of date.
+const ask_again_after = 30s
+
+// One very slow answer mustn't let pieces grow until they time out.
+const longest_round_trip = 8s
+
+data Transfer { upload: Upload, received: Size, asked_at: MonotonicTime, round_trip: Duration }
 
 pub type Uploads { by_name: Map<Text, Transfer> = Map(), piece_size: PieceSize = 32 << 10 }
 
@@ -22,13 +28,17 @@ pub fn Uploads.advance(edit self, desk: Desk, name: Str, path: Path) -> Advance 
   // A transfer is put back only if its call succeeds. Otherwise the desk is asked where it is.
   transfer = @by_name.swap_remove(name) else {
     contents = io.read(path)
-    upload = Upload { digest: folder.digest(contents), size: contents.size }
-    @by_name[name] = Transfer { upload, received: desk.received(upload) }
+    @by_name[name] = ask(desk, Upload { digest: folder.digest(contents), size: contents.size })
     return :asked
   }
 
   left = transfer.upload.size - transfer.received
   if left == 0 { return :complete(transfer.upload) }
+
+  if Clock.monotonic() - transfer.asked_at > ask_again_after {
+    @by_name[name] = ask(desk, transfer.upload)
+    return :asked
+  }
 
   piece = io.open(path).read_exact(transfer.received, min(left, @piece_size))
     else fail io.error(path, :changed)
@@ -40,15 +50,22 @@ pub fn Uploads.advance(edit self, desk: Desk, name: Str, path: Path) -> Advance 
 
   // A file's last piece may be too short to say anything about the connection.
   if piece.size == @piece_size {
-    @piece_size = resized(@piece_size, Clock.monotonic() - began)
+    @piece_size = resized(@piece_size, Clock.monotonic() - began - transfer.round_trip)
   }
 
   @by_name[name] = Transfer { ..transfer, received }
   :sent_piece
 }
 
-// A piece should take a few seconds. Longer ones lose more when the connection drops, and keep a
-// withdrawal waiting. Shorter ones spend their time on round trips.
+fn ask(desk: Desk, upload: Upload) -> Transfer {
+  began = Clock.monotonic()
+  received = desk.received(upload)
+  asked_at = Clock.monotonic()
+  Transfer { upload, received, asked_at, round_trip: min(asked_at - began, longest_round_trip) }
+}
+
+// A piece should take a few seconds more than a round trip. Longer ones lose more when the
+// connection drops, and keep a withdrawal waiting. Shorter ones spend their time on round trips.
 fn resized(size: PieceSize, took: Duration) -> PieceSize {
   if took < 2s { return min(size * 2, largest_piece) }
   if took > 5s { max(size / 2, smallest_piece) } else { size }
