@@ -7,7 +7,7 @@ import ./exif
 import ./intake { File, Found, Look }
 import ./jpeg
 import ./picture { Picture, Shot }
-import ./ratings { Ratings, name_of }
+import ./ratings { Ratings, Stars, name_of }
 import ./roster { Roster }
 
 // A text file counts only once it has stayed the same for this long, so that one that's half saved
@@ -25,14 +25,15 @@ pub type Folder {
 pub fn Folder.new(path: Path) -> Folder { Folder { path } }
 
 // Reading new pictures can be slow, so the ratings are checked again afterward. That way the result
-// has every withdrawal that was saved before it returned.
-pub fn Folder.look(edit self) -> Look {
+// has every withdrawal that was saved before it returned. A picture with too few stars isn't read,
+// unless its name is in `listed`.
+pub fn Folder.look(edit self, min_stars: Stars = 0, listed: Set<Text> = Set()) -> Look {
   loop {
     texts = @read_texts()
     if texts != @settled { _ = tasks.sleep(settling_time) }
 
     rated = ratings.parse(texts.ratings)
-    files = @inspect_named(rated)
+    files = @inspect_named(rated, min_stars, listed)
     if @read_texts() != texts { continue }
 
     @settled = texts
@@ -68,11 +69,17 @@ fn read_or_empty(path: Path) -> List<u8> {
   io.read(path) catch io.Error { reason: :missing, .. } { [] }
 }
 
-fn Folder.inspect_named(edit self, rated: Ratings) -> Map<Text, File> {
+fn Folder.inspect_named(
+  edit self,
+  rated: Ratings,
+  min_stars: Stars,
+  listed: Set<Text>,
+) -> Map<Text, File> {
   var files = Map<Text, File>()
   for file in io.list_names(@path) {
     name = name_of(file)
-    if not rated.by_name.has(name) { continue }
+    rating = rated.by_name.get(name) else continue
+    if rating is :pick(pick) and pick.stars < min_stars and not listed.has(name) { continue }
 
     files[name] = if files.has(name) {
       :clash

@@ -17,7 +17,8 @@ fn File.flaw(self) -> Text? {
   }
 }
 
-// The folder at one moment. `files` has those that the ratings name, with the same keys.
+// The folder at one moment. `files` has those that the ratings name, with the same keys, apart from
+// any that have too few stars and aren't in the ledger.
 pub data Look {
   ratings: Ratings,
   roster: Roster,

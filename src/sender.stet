@@ -12,6 +12,7 @@ import ./jpeg
 import ./picture { Picture }
 import ./plan { Step }
 import ./preview
+import ./ratings { name_of }
 import ./setbacks { Setbacks }
 import ./store { Store, Version }
 import ./uploads { Advance, Uploads }
@@ -109,8 +110,9 @@ fn Sender.next_step(edit self, is_once: Bool) -> Step? {
       and result == step
   }
 
-  look = @folder.look()
   policy = @policy
+  names = Set.of(@store.ledger.pictures.map(picture => name_of(picture.file)))
+  look = @folder.look(policy.min_stars, listed: names)
   mistakes = @store.change((edit ledger) => intake.apply(edit ledger, look, policy))
   @setbacks.end_outdated(@store.ledger.pictures)
   @report(mistakes + @setbacks.problems(@store.ledger.pictures))
