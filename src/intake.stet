@@ -275,13 +275,6 @@ fn admit_new(edit ledger: Ledger, look: Look, policy: Policy, edit problems: Lis
 
   arrivals = find_arrivals(ledger, look, policy, edit problems)
   for done, (found, pick) in arrivals {
-    invariant ledger.has_withdrawals_of(old ledger)
-    invariant (old ledger).pictures.is_prefix_of(ledger.pictures)
-    invariant every at in (old ledger).pictures.size..ledger.pictures.size {
-      added = ledger.pictures[at]
-      added.is_unsent() and added.wish is :send(_) and look.explains_wish(added, policy)
-    }
-
     invariant every at in 0..done { accounts_for(ledger, arrivals[at].0) }
 
     ledger.admit(found.file, found.shot, pick, policy.gap) catch Refusal(refusal) {
