@@ -1,6 +1,6 @@
 # What the picture desk has to do
 
-A call can be lost, repeated or delayed. So every write is a PUT in which **the first write wins, and the answer says what stands**. Paths are below `DESK_URL`, and answers are JSON with a 2xx status.
+A call can be lost, repeated or delayed. So every write is a PUT in which **the first write wins, and the answer says what stands**. Paths are below `DESK_URL`, and answers are JSON with a 2xx status. A caption has to come back exactly as it was sent, since any difference is taken for a caption that needs correcting.
 
 ## Uploads
 A file is named by its SHA-256 in hex. Editors can't see an upload until a picture refers to it.

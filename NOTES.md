@@ -8,7 +8,15 @@ SPEC.md is a brief, so these were decided without the owner.
 - **Can a withdrawal be undone?** No, since "never appears" would otherwise depend on a line staying in a file.
 - **What if a withdrawal crosses a publication?** Once the call to publish has left, the desk decides. If the cancellation gets there first, the picture never appears. Otherwise it's withdrawn by a notice.
 - **Is a first preview "waiting" when it can't be sent?** No. If its caption has an unknown shirt number, its file is incomplete or the desk refuses it, that's reported, and it doesn't hold up other pictures.
-- **Whose line is it when a camera uses a name twice?** The sent picture is held only while the new file is whole and has that name. While the new file is still copying, or once it's been renamed, a caption written for it under the old name goes to the sent picture as a correction. Holding it for longer would also stop real corrections, so this is left for the owner.
+- **Whose line is it when a camera uses a name twice?** The command can tell only once it has seen the new file whole, and a listed picture had the name. Only naming pictures by more than their files would close these cases:
+  - A caption goes to the sent picture if it's written before the new file arrives, or if that file is renamed before the command has seen it whole.
+  - If the old picture hadn't been sent, the new one goes out with the old line's caption.
+  - `withdraw` takes both pictures if it's written while the new one has the name. It also takes the new one if the old one was never listed, or either has no time.
+- **Should one picture's failing call stop the rest?** It does, since a 5xx or a lost connection is taken for an outage. Trying others meanwhile would get them out, but could break rule 4 in a real outage.
+- **What if the desk tidies captions?** DESK.md rules that out. With such a desk, the command sends correction after correction without end. Accepting the desk's wording would hide a caption that it had cut short.
+- **Should marking down a refused picture stop it?** It doesn't, since an earlier call may have published it. It's tried again, and only `withdraw` stops it.
+- **Should the command recover from a lost .sideline?** It doesn't, since the desk has no call that lists its notices. A withdrawal of an earlier picture then does nothing, and `status` can show an old caption, both without warning.
+- **Should these slips be reported?** None is. A folder with no ratings.txt counts as all sent. `a.jpg 5 withdraw it` is a caption. A rating after a picture's `withdraw` line is ignored. A roster row with no name gives a caption with none.
 
 ## Rules that must always hold
 1. A picture is published once, however often the connection or the laptop fails.
@@ -26,10 +34,14 @@ SPEC.md is a brief, so these were decided without the owner.
 - File names in ratings.txt ignore ASCII capitals, and end in .jpg or .jpeg. Subfolders, and links that leave the folder, aren't read.
 - A caption may be empty. A later line with no caption keeps the earlier one, even past a line that can't be understood.
 - A change to ratings.txt or roster.csv counts once it has stood for half a second. A change to the roster corrects the captions that it affects.
-- A line that names no picture is reported and skipped. One that names a picture but can't be understood holds that picture back, including its corrections and full size.
+- A line that names no picture is reported and skipped. One that names a picture but can't be understood holds that picture back, including its corrections and full size. If either kind has the word withdraw, it holds back each picture above whose name is anywhere in it.
+- A line with a second file name and then stars or `withdraw` is reported as two lines run together, and holds back both pictures. A withdrawal at its start still counts.
 - Until the desk is asked to publish a picture, it follows its file and its line, so it can be edited, renamed, deleted or marked down. If it had started, an edit or a new name begins it afresh. Otherwise it stays on hold, and the next picture of its play counts as a second one.
-- After that, only `withdraw` takes it back. Deleting its line puts it on hold, and editing or deleting its file changes nothing. If the file comes to have another time, or other contents and no time, the picture is held, since the name has been used again.
-- A copy of a picture under another name isn't sent, and withdrawing the copy withdraws the picture, even if its own file is then saved again. To send a new edit, save it under a new name.
+- After that, only `withdraw` takes it back. Deleting its line puts it on hold, and editing or deleting its file changes nothing. If the file comes to have another time, or other contents and no time, or a second file has its name in other capitals, the picture is held, since the name has been used again.
+- A caption that stood while the name was used again stays held once the new file has gone, until it's reworded or is the one that editors have. A new caption also waits while the sent picture's file is incomplete or can't be read.
+- A picture from another time that gets a withdrawn picture's name is reported, and can be sent under another name.
+- A copy of a picture under another name isn't sent, and withdrawing the copy withdraws the picture, even if its own file is then saved again. A picked file with withdrawn contents can't be sent under its name any more. To send a new edit, save it under a new name.
+- Withdrawing a copy that can't be read is reported, and reaches the picture only once it can be.
 - Several caption changes during an outage make one correction. A correction that got no answer is settled even if the caption is changed back, which may give editors a notice that changes nothing.
 - A picture that the desk refuses is tried again after a minute, or as soon as its line changes. `--once` doesn't retry it.
 - When the desk is out of reach, the command tries again every 1 to 5 s. `--once` gives up after nine failures in a row.

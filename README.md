@@ -26,24 +26,26 @@ The last command prints:
 At a match, leave out `--once`, and `send` keeps watching the folder. Set `DESK_TOKEN` if the desk needs a bearer token. [DESK.md](DESK.md) says what a desk has to do.
 
 ## The folder
-- **Pictures** are JPEG files. Those that were taken within 10 s of each other (`--gap`) are one play. The command makes the previews, usually 720 to 1,400 pixels on their long side.
+- **Pictures** are JPEG files. One that was taken within 10 s (`--gap`) of a picture that's already picked joins its play. The command makes the previews, usually 720 to 1,400 pixels on their long side.
 - **ratings.txt** has lines of `FILE STARS CAPTION`. A picture is sent if it has at least 3 stars out of 5 (`--min-stars`). To correct a caption, edit its line or add a later one. To take a picture back for good, write `FILE withdraw`.
 - **roster.csv** names the players. In a caption, `#h9` is side h's number 9, and `#9` will do if only one side has it. Write `##` for a plain # before a number.
 - **.sideline/** is the command's record of what it has sent. Keep it for as long as you may need to correct a picture.
 
 `send --once` exits with 0 if everything went, 1 if a picture or a line needs attention, and 3 if the desk stayed out of reach. Both commands exit with 2 for a bad option or setting, or trouble with the folder.
 
-`status` needs no connection, and shows things as `send` last saw them. "Unconfirmed" beside a picture, or "+1?" beside its notices, means that a call got no answer, so editors may or may not have it.
+`status` needs no connection, and shows things as `send` last saw them. "Unconfirmed" beside a picture, or "+1?" beside its notices, means that a call got no answer or was refused, so editors may or may not have it.
 
 ## What's proved, and what's only tested
 The proofs begin with the ratings, roster and files as the command has read them, and end with the calls that it makes and the record that it saves.
 
 **From the folder to the record**
-- Every withdrawal in the ratings is recorded, by name and, if its file can be read, by contents. No other picture is withdrawn, and a withdrawn one doesn't come back under its name or with its contents.
+- Every withdrawal in the ratings is recorded, by name and, if its file can be read, by contents. One that finds neither a listed picture nor a whole file is reported.
+- A withdrawal covers whatever file has its name, except a picture from another time that gets the name after a listed one was withdrawn. Nothing else is withdrawn.
+- A withdrawn picture doesn't come back under its name or with its contents, and a picked file with those contents can't be sent by saving it again.
 - A pick with enough stars, a whole file and a caption that can be expanded is listed, unless it's withdrawn, it's a copy of a listed picture or its name has already been sent.
 - A listed picture has its line's stars and caption, unless it's withdrawn or on hold. It's on hold just when its line is missing or unclear, a shirt can't be named, or:
   - before the desk is asked to publish it, its file is missing or unusable or it has too few stars
-  - after that, another picture has taken its file's name.
+  - after that, another picture has its file's name, or its caption is new to editors and in doubt. A caption is in doubt while the file is unusable, or if the line had it while another picture had the name.
 - Each shirt in a caption becomes the one roster row that matches it, and the caption is refused if there's none or more than one.
 - A picture joins a play only if it's within the gap of one of its pictures, and otherwise starts a new one. That it joins the nearest is only tested.
 
@@ -64,7 +66,7 @@ The proofs begin with the ratings, roster and files as the command has read them
 **Checked as it runs:** each step in a picture's record, so that one can't skip from waiting to published, and the record's own rules when it's read from the disk.
 
 **Only tested**
-- Reading the folder, ratings.txt, roster.csv, camera times and JPEG files, making previews, resuming uploads and reporting mistakes.
+- Reading the folder, ratings.txt, roster.csv, camera times and JPEG files, making previews, resuming uploads and keeping up their speed, and reporting other mistakes.
 - Writing calls and reading their answers, which includes telling a refusal from a bad connection.
 - That the saved record survives a kill or a power cut, and that two runs keep out of each other's way.
 - The outcome at the desk, which depends on its following DESK.md.
