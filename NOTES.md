@@ -40,7 +40,7 @@ SPEC.md is a brief, so these were decided without the owner.
 - After that, only `withdraw` takes it back. Deleting its line puts it on hold, and editing or deleting its file changes nothing. If the file comes to have another time, or other contents and no time, or a second file has its name in other capitals, the picture is held, since the name has been used again.
 - A caption that stood while the name was used again stays held once the new file has gone, until it's reworded or is the one that editors have. A new caption also waits while the sent picture's file is incomplete or can't be read.
 - A picture from another time that gets a withdrawn picture's name is reported, and can be sent under another name.
-- A copy of a picture under another name isn't sent, and withdrawing the copy withdraws the picture, even if its own file is then saved again. A picked file with withdrawn contents can't be sent under its name any more. To send a new edit, save it under a new name.
+- A copy of a picture under another name isn't sent, and withdrawing the copy withdraws the picture, even if its own file is then saved again. A picked file that has the same contents as a withdrawn file can't be sent under its name any more. To send a new edit, save it under a new name.
 - Withdrawing a copy that can't be read is reported, and reaches the picture only once it can be.
 - Several caption changes during an outage make one correction. A correction that got no answer is settled even if the caption is changed back, which may give editors a notice that changes nothing.
 - A picture that the desk refuses is tried again after a minute, or as soon as its line changes. `--once` doesn't retry it.

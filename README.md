@@ -41,7 +41,7 @@ The proofs begin with the ratings, roster and files as the command has read them
 **From the folder to the record**
 - Every withdrawal in the ratings is recorded, by name and, if its file can be read, by contents. One that finds neither a listed picture nor a whole file is reported.
 - A withdrawal covers whatever file has its name, except a picture from another time that gets the name after a listed one was withdrawn. Nothing else is withdrawn.
-- A withdrawn picture doesn't come back under its name or with its contents, and a picked file with those contents can't be sent by saving it again.
+- A withdrawn picture doesn't come back under its name or with its contents. If the withdrawal was recorded by contents, another picked file with them can't be sent by saving it again.
 - A pick with enough stars, a whole file and a caption that can be expanded is listed, unless it's withdrawn, it's a copy of a listed picture or its name has already been sent.
 - A listed picture has its line's stars and caption, unless it's withdrawn or on hold. It's on hold just when its line is missing or unclear, a shirt can't be named, or:
   - before the desk is asked to publish it, its file is missing or unusable or it has too few stars
