@@ -461,6 +461,34 @@ test "only one run sends from a folder at a time" {
   })
 }
 
+// ## When the record is lost
+
+fn lose_record() { remove_file("match/.sideline/ledger.json") }
+
+fn send_captions(captions: [Str]) {
+  for caption in captions {
+    rate("goal1.jpg 5 {caption}")
+    expect send_once().exit_code == 0
+  }
+}
+
+fn status_rows() -> List<List<Text>> { rows_of(run_command("status match").stdout) }
+
+test "without the record, a withdrawal follows the notices that editors have" {
+  at_a_match(() => {
+    send_captions(["one", "two", "three"])
+    seen = Peers.feed.size
+    lose_record()
+    rate("goal1.jpg 5 three\ngoal1.jpg withdraw")
+    expect send_once().exit_code == 0
+    expect Peers.feed[seen..] == ["goal1.jpg notice 3: withdrawn"]
+    expect status_rows() == [["0", "goal1.jpg", "withdrawal", "3", "(withdrawn)", "-"]]
+
+    since = checkpoint()
+    expect send_once() == CommandResult {} and since.outgoing_calls("").is_empty()
+  })
+}
+
 // ## When one picture can't go
 
 test "a refused picture doesn't hold up the others" {
