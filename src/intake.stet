@@ -53,6 +53,13 @@ pub fn apply(edit ledger: Ledger, look: Look, policy: Policy) -> List<Text> {
       })
   }
 
+  // Withdrawn contents always belong to a picture, so that the plan puts them to the desk.
+  claim every id: Text {
+    if ledger.bars_id(id) {
+      any picture in ledger.pictures { picture.shot.id == id and picture.wish is :withdraw }
+    }
+  }
+
   // A file that has a withdrawn picture in it can't be sent by saving it again.
   claim every name, file in look.files {
     if file is :whole(found) and ledger.bars_id(found.shot.id) {

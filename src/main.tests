@@ -489,6 +489,52 @@ test "without the record, a withdrawal follows the notices that editors have" {
   })
 }
 
+type Episode = caption_sent | run_in_outage | offer_unanswered | record_lost
+type Past = List<Episode> where it.size <= 6
+
+// Every run has a new caption for goal1.jpg.
+fn live_through(past: Past) {
+  for at, episode in past {
+    rate("goal1.jpg 5 Goal {at}")
+    match episode {
+      :caption_sent => {}
+      :run_in_outage => set_peer("desk", :down)
+      :offer_unanswered => {
+        set_peer_behavior("desk", Behavior { path: "/pictures", response: :late(1ms) })
+      }
+      :record_lost => {
+        lose_record()
+        continue
+      }
+    }
+
+    expect send_once().exit_code == if episode is :caption_sent { 0 } else { 3 }
+    wait(1s)
+    set_peer("desk", :ok)
+  }
+}
+
+test "whatever the record has missed, a withdrawn picture is taken back or never appears" (
+  past: Past,
+  is_through_copy: Bool,
+) {
+  at_a_match(() => {
+    live_through(past)
+    expected = Peers.feed
+      + Peers.items.values().map(item => "goal1.jpg notice {item.notices.size + 1}: withdrawn")
+
+    write_file("match/copy.jpg", camera_file(0))
+    rate(if is_through_copy { "copy.jpg withdraw" } else { "goal1.jpg withdraw" })
+    for _ in 0..2 {
+      expect send_once().exit_code == 0 and Peers.feed == expected
+      expect Peers.items.size + Peers.canceled.size == 1
+      expect status_rows().filter(row => row[2] != "nothing").map(row => "{row[2]} {row[3]}")
+        == Peers.items.values().map(item => "withdrawal {item.notices.size}")
+      lose_record()
+    }
+  })
+}
+
 // ## When one picture can't go
 
 test "a refused picture doesn't hold up the others" {

@@ -182,7 +182,8 @@ spec fn goes_before(pictures: [Picture], at: Int, other_at: Int) -> Bool {
 
 spec fn may_mislead(picture: Picture) -> Bool {
   match picture.wish {
-    :withdraw => picture.is_live() or picture.stage is :offered
+    // Only the desk can say that editors don't have it, since an earlier record may have sent it.
+    :withdraw => picture.is_live() or picture.stage is :waiting | :started | :offered
     :send(pick) => picture.is_live()
       and (picture.live_caption() != pick.caption or picture.is_notice_unconfirmed)
     :hold | :disputed(_) => false
