@@ -48,9 +48,11 @@ pub fn apply(edit ledger: Ledger, look: Look, policy: Policy) -> List<Text> {
 
   claim every picture in ledger.pictures {
     (picture.wish is :withdraw)
-      == (look.withdraws(picture, old ledger) or any was in old ledger.pictures {
-        was.shot.id == picture.shot.id and was.wish is :withdraw
-      })
+      == (look.withdraws(picture, old ledger)
+        or (old ledger).bars_id(picture.shot.id)
+        or any was in old ledger.pictures {
+          was.shot.id == picture.shot.id and was.wish is :withdraw
+        })
   }
 
   // Withdrawn contents always belong to a picture, so that the plan puts them to the desk.
@@ -131,6 +133,7 @@ pub fn apply(edit ledger: Ledger, look: Look, policy: Policy) -> List<Text> {
   update_wishes(edit ledger, look, policy, edit problems)
   admit_new(edit ledger, look, policy, edit problems)
   bar_copies(edit ledger, look)
+  ledger.add_unpicked(id => look.withdrawn_file(id) else id)
   problems
 }
 
@@ -337,6 +340,19 @@ fn find_arrivals(
   // In order of time, each frame of a play is near one that's already in it.
   arrivals.sort_by(((found, _)) => found.shot.taken else Moment.epoch())
   arrivals
+}
+
+// This is none if an earlier build recorded the withdrawal, and its line or its file has gone.
+fn Look.withdrawn_file(self, id: Str) -> Text? {
+  for name, file in @files {
+    if file is :whole(found)
+        and found.shot.id == id
+        and @ratings.by_name.get(name) is some(:withdraw) {
+      return found.file
+    }
+  }
+
+  none
 }
 
 fn Look.found(self, name: Str) -> Found {

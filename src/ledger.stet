@@ -47,17 +47,17 @@ pub spec fn Ledger.bars_name(self, name: Text) -> Bool { @withdrawn_names.has(na
 pub fn Ledger.bars_id(self, id: Text) -> Bool { @withdrawn_ids.has(id) }
 
 pub fn Ledger.lists(self, name: Text) -> Bool {
-  @pictures.any(picture => name_of(picture.file) == name)
+  @pictures.any(picture => picture.is_listed() and name_of(picture.file) == name)
 }
 
 // Whether the name was withdrawn for a picture that's known to be from another time than this shot.
 pub fn Ledger.withdrew_another(self, name: Text, shot: Shot) -> Bool {
   @withdrawn_names.has(name)
     and @pictures.any(
-      picture => name_of(picture.file) == name
-        and picture.shot.taken is some(then)
+      picture => picture.shot.taken is some(then)
         and shot.taken is some(now)
         and then != now
+        and name_of(picture.file) == name
     )
 }
 
@@ -95,6 +95,29 @@ pub fn Ledger.withdraw(edit self, name: Str, id: Str?) {
   if id is some(known) { @withdrawn_ids.add(known) }
   for edit picture in @pictures {
     if name_of(picture.file) == name or id == picture.shot.id { picture.set_wish(:withdraw) }
+  }
+}
+
+// Adds a picture for any withdrawn contents that have none, under the name that `file_for` gives.
+pub fn Ledger.add_unpicked(edit self, file_for: fn(Text) -> Text) {
+  claim @has_withdrawals_of(old self)
+  claim (old @pictures).is_prefix_of(@pictures)
+  claim every id in @withdrawn_ids {
+    any picture in @pictures { picture.shot.id == id }
+  }
+
+  claim every at in (old @pictures).size..@pictures.size {
+    added = @pictures[at]
+    added.is_unsent() and not added.is_listed() and @withdrawn_ids.has(added.shot.id)
+  }
+
+  known = Set.of(@pictures.map(picture => picture.shot.id))
+  for id in @withdrawn_ids {
+    invariant every picture in @pictures {
+      known.has(picture.shot.id) or not _rest.has(picture.shot.id)
+    }
+
+    if not known.has(id) { @pictures.push(Picture.withdrawn_unpicked(file_for(id), id)) }
   }
 }
 

@@ -489,6 +489,41 @@ test "without the record, a withdrawal follows the notices that editors have" {
   })
 }
 
+test "a withdrawal that an earlier build only recorded is put to the desk, even without its line" {
+  at_a_match(() => {
+    publish_goal()
+    id = folder.digest(camera_file(0))
+    write_file(
+      "match/.sideline/ledger.json",
+      `{"pictures":[],"withdrawn_names":["goal1.jpg"],"withdrawn_ids":["ID"]}`.replace("ID", id),
+    )
+    has_line = each(true, false)
+    rate(if has_line { "goal1.jpg withdraw" } else { "" })
+    file = if has_line { "goal1.jpg" } else { id[..] }
+    expect send_once() == CommandResult {
+      stdout: "{file}: published before this record began\n{file}: notice 1, withdrawn\n",
+    }
+  })
+}
+
+test "a picture that was only ever withdrawn is in no play, and has a row until the desk answers" {
+  at_a_match(() => {
+    rate("goal1.jpg withdraw")
+    set_peer("desk", :down)
+    expect send_once().exit_code == 3
+    expect status_rows() == [["0", "goal1.jpg", "unconfirmed", "0", "withdrawal", "-"]]
+
+    rate("goal1.jpg withdraw\ngoal2.jpg 4 Joy")
+    set_peer("desk", :ok)
+    expect send_once() == CommandResult {
+      stdout: "goal2.jpg: published in play 1\ngoal2.jpg: full size delivered\n",
+    }
+
+    expect status_rows() == [["1", "goal2.jpg", "full size", "0", "-", "Joy"]]
+    expect run_command("status match").stdout.contains("1 of 1 play.")
+  })
+}
+
 type Episode = caption_sent | run_in_outage | offer_unanswered | record_lost
 type Past = List<Episode> where it.size <= 6
 

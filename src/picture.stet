@@ -11,7 +11,8 @@ pub type Stage =
   | started  // Its preview may be on its way, but editors can't see it.
   | offered  // The desk may have been asked to publish it, and hasn't answered.
   | published(caption: Text)
-  | canceled  // The desk has promised never to publish it.
+  | canceled   // The desk has promised never to publish it.
+  | ruled_out  // It was canceled before it started, so it isn't its play's first picture.
 
 pub type Notice = correction(caption: Text) | withdrawal
 
@@ -28,6 +29,9 @@ pub type Event =
 // What identifies a picture, whatever its file is called. `id` is the SHA-256 of the file, in hex.
 pub data Shot { id: Text, taken: Moment? }
 
+// Plays are numbered from 1. A picture that was withdrawn without being picked is in none of them.
+pub const no_play = 0
+
 // A notice's number is its position in `notices`, from 1, so the numbers can't have gaps.
 pub type Picture {
   pub readonly file: Text,
@@ -39,6 +43,7 @@ pub type Picture {
   pub readonly is_notice_unconfirmed: Bool = false,
   pub readonly has_full_size: Bool = false,
 }
+  claim @play != no_play or @wish is :withdraw
   claim @stage is :published(_) or @notices.is_empty()
   claim every at in 0..@notices.size - 1 { @notices[at] is not :withdrawal }
   claim every method { @can_follow(old self) }
@@ -50,15 +55,16 @@ pub spec fn Picture.can_follow(self, earlier: Picture) -> Bool {
     and @file == earlier.file
     and @play == earlier.play
     // What the desk has said about publication is final, and an offer is never forgotten.
-    and (if earlier.stage is :published(_) | :canceled { @stage == earlier.stage })
+    and (if earlier.stage is :published(_) | :canceled | :ruled_out { @stage == earlier.stage })
     and (if earlier.was_offered() { @was_offered() })
     and (if earlier.has_full_size { @has_full_size })
     // Notices keep their numbers.
     and @notices.size >= earlier.notices.size
     and @notices[..earlier.notices.size] == earlier.notices[..]
-    // A withdrawal is final, and a picture that hadn't been offered by then never is.
+    // A withdrawal is final, and a picture that hadn't been offered by then never is. The desk may
+    // still say that it has it from a record that was lost.
     and (if earlier.wish is :withdraw {
-      @wish is :withdraw and @was_offered() == earlier.was_offered()
+      @wish is :withdraw and (if @stage is :started | :offered { @stage == earlier.stage })
     })
 }
 
@@ -71,13 +77,30 @@ pub spec fn Picture.is_unsent(self) -> Bool {
 }
 
 pub fn Picture.new(file: Str, shot: Shot, play: Int, pick: Pick) -> Picture {
+  require play != no_play
+
   Picture { file, shot, play, wish: :send(pick) }
 }
+
+// It's given no time, so that no other picture joins it in a play.
+pub fn Picture.withdrawn_unpicked(file: Str, id: Str) -> Picture {
+  Picture { file, shot: Shot { id, taken: none }, play: no_play, wish: :withdraw }
+}
+
+// A picture that was never picked is only a question for the desk, unless editors had it.
+pub fn Picture.is_listed(self) -> Bool { @play != no_play or @stage is :published(_) }
+
+pub fn Picture.has_started(self) -> Bool { @stage is not :waiting | :ruled_out }
 
 pub fn Picture.was_offered(self) -> Bool {
   claim result == (@stage is :offered | :published(_) | :canceled)
 
-  @stage is not :waiting | :started
+  @has_started() and @stage is not :started
+}
+
+// Even a picture that this record never offered may have been sent from one that was lost.
+pub fn Picture.needs_cancellation(self) -> Bool {
+  @wish is :withdraw and @stage is :waiting | :started | :offered
 }
 
 // Whether the desk has confirmed that editors can use it.
@@ -148,7 +171,7 @@ pub fn Picture.allows(self, event: Event) -> Bool {
   match event {
     :started => @stage is :waiting and @wish is :send(_)
     :offered => @stage is :started | :offered and @wish is :send(_)
-    :published(_) | :canceled => @stage is :offered
+    :published(_) | :canceled => @stage is :offered or @needs_cancellation()
     :notice_sent | :notice_confirmed(_) | :full_size_confirmed => @is_live()
   }
 }
@@ -161,7 +184,7 @@ pub fn Picture.record(edit self, event: Event) {
     :started => @stage = :started
     :offered => @stage = :offered
     :published(caption) => @stage = :published(caption)
-    :canceled => @stage = :canceled
+    :canceled => @stage = if @has_started() { :canceled } else { :ruled_out }
     :notice_sent => @is_notice_unconfirmed = true
     :notice_confirmed(notice) => {
       @notices.push(notice)
@@ -177,7 +200,7 @@ pub spec fn Picture.results_from(self, was: Picture, event: Event) -> Bool {
     :started => :started
     :offered => :offered
     :published(caption) => :published(caption)
-    :canceled => :canceled
+    :canceled => if was.stage is :waiting { :ruled_out } else { :canceled }
     :notice_sent | :notice_confirmed(_) | :full_size_confirmed => was.stage
   }
 

@@ -2,11 +2,13 @@
 // waits for a large file.
 import ./picture { Picture }
 
-// These are in order of urgency. A `stand_in` is the preview of a play that editors have nothing
-// of, although another of its pictures was started, as when that one was withdrawn.
+// These are in order of urgency. A `precaution` cancels a picture that this record never offered. A
+// `stand_in` is the preview of a play that editors have nothing of, although another of its
+// pictures was started, as when that one was withdrawn.
 pub table Task  | is_preview: Bool {
   cancellation  | false
   withdrawal    | false
+  precaution    | false
   correction    | false
   first_preview | true
   stand_in      | true
@@ -33,7 +35,7 @@ pub fn next_step(pictures: [Picture], set_aside: Set<Text>) -> Step? {
 
   // A picture is taken back only if it's withdrawn, and sent only if it's wanted.
   claim if result is some(step) {
-    if step.task is :cancellation | :withdrawal {
+    if step.task is :cancellation | :withdrawal | :precaution {
       pictures[step.at].wish is :withdraw
     } else {
       pictures[step.at].wish is :send(_)
@@ -65,7 +67,7 @@ pub fn next_step(pictures: [Picture], set_aside: Set<Text>) -> Step? {
 
   // A picture never starts ahead of a better one of its play, so a first preview is the play's
   // best.
-  claim if result is some(step) and pictures[step.at].stage is :waiting {
+  claim if result is some(step) and step.task.is_preview and pictures[step.at].stage is :waiting {
     every other in pictures {
       if other.play == pictures[step.at].play
           and other.stage is :waiting
@@ -125,7 +127,8 @@ pub fn task_for(pictures: [Picture], at: Size, set_aside: Set<Text>) -> Task? {
   if set_aside.has(picture.shot.id) { return none }
 
   match (picture.wish, picture.stage) {
-    (:hold | :disputed(_), _) | (_, :canceled) | (:withdraw, :waiting | :started) => none
+    (:hold | :disputed(_), _) | (_, :canceled | :ruled_out) => none
+    (:withdraw, :waiting | :started) => :precaution
     (:withdraw, :offered) => :cancellation
     (:send(_), :waiting | :started | :offered) => preview_task(pictures, picture)
     (_, :published(_)) => match picture.owed_notice() {
@@ -140,9 +143,7 @@ fn preview_task(pictures: [Picture], picture: Picture) -> Task {
   if pictures.any(other => other.play == picture.play and other.is_live()) { return :alternative }
 
   has_forerunner = pictures.any(
-    other => other.play == picture.play
-      and other.stage is not :waiting
-      and other.shot.id != picture.shot.id
+    other => other.play == picture.play and other.has_started() and other.shot.id != picture.shot.id
   )
   if has_forerunner { :stand_in } else { :first_preview }
 }
@@ -151,7 +152,7 @@ fn preview_task(pictures: [Picture], picture: Picture) -> Task {
 
 spec fn awaits_preview(picture: Picture, set_aside: Set<Text>) -> Bool {
   picture.wish is :send(_)
-    and picture.stage is not :published(_) | :canceled
+    and picture.stage is not :published(_) | :canceled | :ruled_out
     and not set_aside.has(picture.shot.id)
 }
 
@@ -164,7 +165,7 @@ spec fn is_second(pictures: [Picture], at: Int) -> Bool {
   0 <= at < pictures.size and any other in pictures {
     other.play == pictures[at].play
       and (other.is_live()
-        or (other.shot.id != pictures[at].shot.id and other.stage is not :waiting))
+        or (other.shot.id != pictures[at].shot.id and other.stage is not :waiting | :ruled_out))
   }
 }
 

@@ -23,7 +23,7 @@ fn order(take pictures: List<Picture>, set_aside: [Text] = []) -> Text {
     edit picture = pictures[step.at]
     done.push("{step.task.name} {picture.file}")
     match step.task {
-      :cancellation => picture.record(:canceled)
+      :cancellation | :precaution => picture.record(:canceled)
       :withdrawal | :correction => {
         (_, notice) = picture.owed_notice() else panic("a notice is owed")
         picture.record(:notice_confirmed(notice))
@@ -56,12 +56,22 @@ test "a withdrawn picture's play is covered again, after other plays and before 
   expect order(pictures).starts_with("withdrawal a1, first_preview b1, stand_in a2, alternative b2")
 }
 
+test "a picture that's canceled before it has started isn't its play's first" {
+  pictures = [
+    withdrawn(picked("a1", 1, 5)),
+    picked("a2", 1, 3),
+    withdrawn(live("b1", 2)),
+    picked("b2", 2, 5),
+  ]
+  expect order(pictures).starts_with("withdrawal b1, precaution a1, first_preview a2, stand_in b2")
+}
+
 test "cancellations and notices go before any picture" {
   var recaptioned = live("b", 2)
   recaptioned.set_wish(:send(Pick { stars: 5, caption: "Own goal" }))
   in_doubt = withdrawn(picked("c", 3, 5, [:started, :offered]))
   expect order([picked("a", 1, 5), recaptioned, in_doubt, withdrawn(picked("d", 4, 5))])
-    == "cancellation c, correction b, first_preview a, full_size a, full_size b"
+    == "cancellation c, precaution d, correction b, first_preview a, full_size a, full_size b"
 }
 
 test "a picture that's set aside doesn't hold up the others" {

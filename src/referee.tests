@@ -58,7 +58,7 @@ fn Referee.judge_by_either(edit self, folders: [Photographer]) {
       folders.filter_map(photographer => @foul(call, photographer).map(foul => "{call}: {foul}"))
     if fouls.size == folders.size { expect fouls == [] }
 
-    @started.add(call.frame)
+    if call.purpose is not :take_back { @started.add(call.frame) }
     if call.purpose is :publish { @offered.add(call.frame) }
   }
 

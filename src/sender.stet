@@ -138,7 +138,7 @@ fn Sender.perform(edit self, step: Step, picture: Picture) {
   proved require @store.ledger.pictures.get(step.at) == picture
 
   match step.task {
-    :cancellation => @settle(step.at, @desk.cancel(picture))
+    :cancellation | :precaution => @settle(step.at, @desk.cancel(picture))
     :withdrawal | :correction => @notify(step.at, picture)
     :first_preview | :stand_in | :alternative => {
       if picture.stage is :waiting { return @start(step.at, picture) }
@@ -182,11 +182,18 @@ fn Sender.settle(edit self, at: Size, standing: Standing) {
   match standing {
     :published(answer) => {
       @store.record(at, :published(answer.caption))
-      tell(picture, "published in play {picture.play}")
+      tell(
+        picture,
+        if picture.was_offered() {
+          "published in play {picture.play}"
+        } else {
+          "published before this record began"
+        },
+      )
     }
     :canceled => {
       @store.record(at, :canceled)
-      tell(picture, "stopped before it was published")
+      if picture.was_offered() { tell(picture, "stopped before it was published") }
     }
   }
 }

@@ -1,7 +1,7 @@
 // The list of what editors have, as far as the desk has confirmed it.
 import printf
 import unicode
-import ./picture { Picture }
+import ./picture { Picture, no_play }
 import ./plan { Task }
 
 table Holding | label: Str {
@@ -20,9 +20,13 @@ fn holding(picture: Picture) -> Holding {
 
   // They're never said to have nothing when the picture may be out.
   claim if result is :nothing { not picture.was_offered() or picture.stage is :canceled }
+  claim if result is :nothing and picture.wish is :withdraw {
+    picture.stage is :canceled | :ruled_out
+  }
 
   match picture.stage {
-    :waiting | :started | :canceled => :nothing
+    :waiting | :started if picture.needs_cancellation() => :unconfirmed
+    :waiting | :started | :canceled | :ruled_out => :nothing
     :offered => :unconfirmed
     :published(_) if not picture.is_live() => :withdrawal
     :published(_) => if picture.has_full_size { :full_size } else { :preview }
@@ -30,11 +34,11 @@ fn holding(picture: Picture) -> Holding {
 }
 
 table next_label(task: Task) -> Str {
-  :cancellation or :withdrawal => "withdrawal"
-  :correction                  => "correction"
-  :first_preview or :stand_in  => "first preview"
-  :alternative                 => "alternative"
-  :full_size                   => "full size"
+  :cancellation or :withdrawal or :precaution => "withdrawal"
+  :correction                                 => "correction"
+  :first_preview or :stand_in                 => "first preview"
+  :alternative                                => "alternative"
+  :full_size                                  => "full size"
 }
 
 fn row(pictures: [Picture], at: Size) -> List<Text> {
@@ -65,16 +69,24 @@ fn row(pictures: [Picture], at: Size) -> List<Text> {
   ]
 }
 
+// A picture that was never picked has a row until the desk has canceled it, unless it's only
+// another version of a listed picture's file.
+fn has_row(pictures: [Picture], picture: Picture) -> Bool {
+  picture.is_listed()
+    or (picture.needs_cancellation()
+      and not pictures.any(other => other.is_listed() and other.file == picture.file))
+}
+
 pub fn list(pictures: [Picture], problems: [Text]) -> Text {
   var text = "No pictures have been picked yet.\n"
-  if not pictures.is_empty() {
+  shown = List.filled_by(pictures.size, at => at).filter(at => has_row(pictures, pictures[at]))
+  if not shown.is_empty() {
     var rows: List<List<Text>> = [
       ["Play", "Picture", "Editors have", "Notices", "To send", "Their caption"],
     ]
-    in_order = List.filled_by(pictures.size, at => at).sorted_by(at => pictures[at].play)
-    for at in in_order { rows.push(row(pictures, at)) }
+    for at in shown.sorted_by(at => pictures[at].play) { rows.push(row(pictures, at)) }
 
-    plays = Set.of(pictures.map(picture => picture.play))
+    plays = Set.of(pictures.map(picture => picture.play).filter(play => play != no_play))
     covered = Set.of(pictures.filter(picture => picture.is_live()).map(picture => picture.play))
     text = unicode.format_table(rows, [])
     text.add(
