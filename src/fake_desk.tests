@@ -17,7 +17,10 @@ pub data Item {
 
 pub data Link { round_trip_ms: Int where 0 <= it <= 8000, kb_per_second: Int where 1 <= it <= 8 }
 
-// `feed` is what editors have seen, in order.
+pub type CallKind = question | piece | publication | cancellation | notice | attachment
+
+// `feed` is what editors have seen, in order. `broken` has the calls that get a 500, each with the
+// hash in its path.
 pub shared type FakeDesk {
   pub uploads: Map<Text, List<u8>> = Map(),
   pub items: Map<Text, Item> = Map(),
@@ -27,6 +30,7 @@ pub shared type FakeDesk {
   pub last_piece_size: Int = 0,
   pub banned_word: Text? = none,
   pub link: Link? = none,
+  pub broken: Set<(CallKind, Text)> = Set(),
 }
 
 pub FakeDesk is Peers {
@@ -35,22 +39,35 @@ pub FakeDesk is Peers {
       return FakeResponse { status: 422, body: `{"error":"mind your language"}` }
     }
 
-    response = match request.route {
-      ["GET", "uploads", digest] => @progress(digest)
-      ["PUT", "uploads", digest] => @add_piece(digest, request)
-      ["PUT", "pictures", id] => @publish(id, request)
-      ["PUT", "pictures", id, "cancellation"] => {
+    (kind, id) = (kind_of(request), request.route[2])
+    response = match kind {
+      _ if @broken.has((kind, id)) => FakeResponse { status: 500, body: "Oops" }
+      :question => @progress(id)
+      :piece => @add_piece(id, request)
+      :publication => @publish(id, request)
+      :cancellation => {
         if not @items.has(id) { @canceled.add(id) }
         @standing(id)
       }
-      ["PUT", "pictures", id, "notices", number] => @notify(id, number_in(number), request)
-      ["PUT", "pictures", id, "full-size"] => @attach(id)
-      else => panic("the desk has no such call")
+      :notice => @notify(id, number_in(request.route[4]), request)
+      :attachment => @attach(id)
     }
 
     link = @link else return response
     size = request.binary_body?.size else request.body.size
     FakeResponse { ..response, delay_ms: link.round_trip_ms + size / link.kb_per_second }
+  }
+}
+
+fn kind_of(request: PeerRequest) -> CallKind {
+  match request.route {
+    ["GET", "uploads", _] => :question
+    ["PUT", "uploads", _] => :piece
+    ["PUT", "pictures", _] => :publication
+    ["PUT", "pictures", _, "cancellation"] => :cancellation
+    ["PUT", "pictures", _, "notices", _] => :notice
+    ["PUT", "pictures", _, "full-size"] => :attachment
+    else => panic("the desk has no such call")
   }
 }
 

@@ -653,6 +653,32 @@ test "a copy that's been deleted from the outbox doesn't stop other pictures" {
   })
 }
 
+// ## When the desk fails on some pictures
+
+fn id_at(second: u8) -> Text { folder.digest(camera_file(second)) }
+
+test "a first preview that keeps getting a 500 lets other plays pass, but no full size" {
+  at_a_match(() => {
+    write_file("match/card.jpg", camera_file(130))
+    rate("goal1.jpg 5 Goal\nsave.jpg 4 Save\ncard.jpg 3 Card")
+    Peers.broken.add((:publication, id_at(0)))
+    run = send_once()
+    expect Peers.feed == ["save.jpg in play 2: Save", "card.jpg in play 3: Card"]
+    problem = "goal1.jpg: the desk keeps failing on it: status 500\n"
+    expect run.exit_code == 3 and run.stderr.contains(problem)
+    expect run_command("status match").stdout.contains(problem)
+
+    Peers.broken = Set()
+    expect send_once().exit_code == 0
+    expect Peers.feed[2..] == [
+      "goal1.jpg in play 1: Goal",
+      "goal1.jpg full size",
+      "save.jpg full size",
+      "card.jpg full size",
+    ]
+  })
+}
+
 // ## The status list
 
 test "the status list shows what editors have, and what they're still owed" {
