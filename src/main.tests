@@ -5,9 +5,10 @@ import server/scenarios {
   count_files_containing, kill, peer_address, power_loss, remove_file, run_command, set_peer,
   set_peer_behavior, start_command, wait, write_file,
 }
-import ./fake_desk { FakeDesk, Item, Link }
+import ./fake_desk { CallKind, FakeDesk, Item, Link }
 import ./folder
 import ./photographer { Caption, Change, Frame, Grade, Photographer }
+import ./preview
 import ./referee { Referee }
 import ./samples { camera_file }
 
@@ -676,6 +677,128 @@ test "a first preview that keeps getting a 500 lets other plays pass, but no ful
       "save.jpg full size",
       "card.jpg full size",
     ]
+  })
+}
+
+table Fault          | call: CallKind | stops_preview: Bool {
+  preview_question   | :question      | true
+  preview_piece      | :piece         | true
+  publication        | :publication   | true
+  full_size_question | :question      | false
+  full_size_piece    | :piece         | false
+  attachment         | :attachment    | false
+}
+
+fn break_desk(fault: Fault, second: u8) {
+  hash = if fault is :preview_question | :preview_piece {
+    folder.digest(preview.make(camera_file(second)))
+  } else {
+    id_at(second)
+  }
+
+  Peers.broken.add((fault.call, hash))
+}
+
+fn reports_failing(run: CommandResult, file: Str) -> Bool {
+  run.stderr.contains(" {file}: the desk keeps failing")
+}
+
+test "whichever uploads the desk fails on, editors get all else that the order allows" (
+  faults: [Fault?; 5],
+) {
+  set_time_limit(120s)
+  with_a_desk(() => {
+    var photographer = Photographer {}
+    for frame in Frame.all {
+      photographer.make(:rate(frame, 5, :goal))
+      if faults[Int(frame)] is some(fault) { break_desk(fault, frame.second) }
+    }
+
+    sound = Frame.all.filter(frame => not (faults[Int(frame)]?.stops_preview else false))
+    firsts: List<Frame> = [:goal1, :save1, :card]
+    waiting = firsts.filter(frame => not sound.has(frame)).map(frame => frame.play)
+    is_all_covered =
+      waiting.size <= 1 and waiting.all(play => sound.any(frame => frame.play == play))
+
+    run = send_once()
+    expect run.exit_code == if faults.all(fault => fault is none) { 0 } else { 3 }
+    for frame in Frame.all {
+      (file, is_broken) = (photographer.name(frame), faults[Int(frame)] is not none)
+      may_start = is_all_covered or firsts.has(frame) or waiting == [frame.play]
+      expect (published_as(file) is not none) == (may_start and sound.has(frame))
+      expect Peers.feed.has("{file} full size") == (is_all_covered and not is_broken)
+      expect reports_failing(run, file) == (may_start and is_broken)
+      expect may_start
+        or not Peers.uploads.has(folder.digest(preview.make(photographer.contents(frame))))
+    }
+
+    Peers.broken = Set()
+    expect send_once().exit_code == 0
+    expect_up_to_date(photographer)
+  })
+}
+
+// Each picture is a play of its own. `line` gives what follows its name in the ratings.
+fn rate_plays(count: Size, line: fn(Int) -> Text) {
+  for at in 0..count { write_file("match/{at}.jpg", camera_file(u8(20 * at))) }
+  rate(List.filled_by(count, at => "{at}.jpg {line(at)}\n").join(""))
+}
+
+data Chase { is_withdrawal: Bool, is_broken: Bool }
+type Chases = List<Chase> where it.size <= 10
+
+fn expect_chases_not_to_block(chases: [Chase]) {
+  rate_plays(chases.size, _ => "5 Old")
+  expect send_once().exit_code == 0
+  for at, chase in chases {
+    if chase.is_broken { Peers.broken.add((:notice, id_at(u8(20 * at)))) }
+  }
+
+  rate_plays(chases.size + 1, at => if chases.get(at)?.is_withdrawal else false {
+    "withdraw"
+  } else {
+    "5 New"
+  })
+
+  run = send_once()
+  expect run.exit_code == if Peers.broken.is_empty() { 0 } else { 3 }
+  expect Peers.feed.last() == "{chases.size}.jpg full size"
+  for at, chase in chases {
+    expect published_as("{at}.jpg")?.notices.size == if chase.is_broken { 0 } else { 1 }
+    expect reports_failing(run, "{at}.jpg") == chase.is_broken
+  }
+}
+
+test "whichever notices the desk fails on, the others go, and so does a new picture" (
+  chases: Chases,
+) {
+  set_time_limit(120s)
+  with_a_desk(() => expect_chases_not_to_block(chases))
+}
+
+test "a desk that fails on every notice still gets a new picture" {
+  with_a_desk(() => expect_chases_not_to_block(List.filled(10, Chase {
+    is_withdrawal: false,
+    is_broken: true,
+  })))
+}
+
+test "a desk that fails every call is called no more often than one that's out of reach" {
+  with_a_desk(() => {
+    rate_plays(each(1, 2, 3, 12), _ => "5 Goal")
+    set_peer("desk", :status(503))
+    since = checkpoint()
+    expect send_once().exit_code == 3 and since.outgoing_calls("").size == 9
+
+    watching = checkpoint()
+    _ = start_command("send match")
+    for second in 1..=240 {
+      wait(1s)
+      allowed = [0, 1, 2, 4].count(time => time <= second) + max(second - 2, 0) / 5
+      expect watching.outgoing_calls("").size <= allowed
+    }
+
+    expect watching.outgoing_calls("").size >= 40
   })
 }
 
