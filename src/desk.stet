@@ -6,8 +6,9 @@ import ./picture { Notice, Picture }
 
 pub type Desk { api: web.Client }
 
-// After either of these, the call may still have been carried out. A refusal concerns one picture.
-pub type Trouble = unavailable(reason: Text) | refused(reason: Text)
+// After any of these, the call may still have been carried out. A refusal concerns one picture. A
+// server error, which is any 5xx, may concern one picture or the whole desk.
+pub type Trouble = unavailable(reason: Text) | server_error(reason: Text) | refused(reason: Text)
 
 pub fn Desk.new(url: Url, take auth: web.Auth?) -> Desk {
   Desk { api: web.Client { site: web.site(url), auth, timeout: 20s } }
@@ -22,9 +23,13 @@ fn Desk.call<T: Json + Owned>(self, path: Url, request: web.Request) -> T {
     return decoded<T>(response) else fail Trouble.unavailable("the answer isn't the desk's")
   }
 
-  complaint = decoded<Complaint>(response) else fail Trouble.unavailable("status {response.status}")
-  reason = "{complaint.error} (status {response.status})"
-  if response.status is 400..=499 and response.status is not 401 | 408 | 429 {
+  complaint = decoded<Complaint>(response)
+  status = "status {response.status}"
+  reason = complaint.map(given => "{given.error} ({status})") else status
+  if response.status is 500..=599 { fail Trouble.server_error(reason) }
+  if complaint is not none
+      and response.status is 400..=499
+      and response.status is not 401 | 408 | 429 {
     fail Trouble.refused(reason)
   }
 
@@ -52,6 +57,17 @@ fn Progress.within(self, upload: Upload) -> Size {
 // Returns how many of the file's bytes the desk has.
 pub fn Desk.received(self, upload: Upload) -> Size {
   @call<Progress>("/uploads/{upload.digest}", web.Request {}).within(upload)
+}
+
+const empty_file_digest = "e3b0c44298fc1c149afbf4c8996fb92427ae41e4649b934ca495991b7852b855"
+
+// Asks a question that concerns no picture, and returns why the desk can't answer it, if it can't.
+pub fn Desk.outage(self) -> Text? {
+  _ = @received(Upload { digest: empty_file_digest, size: 0 }) catch trouble {
+    if trouble is :unavailable(reason) | :server_error(reason) { return reason }
+  }
+
+  none
 }
 
 // Returns how many bytes the desk now has, which counts any earlier piece that arrived late.

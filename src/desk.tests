@@ -35,8 +35,12 @@ test "a notice returns the one that stands" {
 }
 
 test "a sign-in page confirms nothing and refuses nothing" {
-  with Http = answering(each(200, 302, 403, 404, 511), "<html>Welcome to the stadium</html>") {
+  with Http = answering(each(200, 302, 403, 404), "<html>Welcome to the stadium</html>") {
     expect a_desk().attach_full_size(a_picture()) fails :unavailable(_)
+  }
+
+  with Http = answering(511, "<html>Welcome to the stadium</html>") {
+    expect a_desk().attach_full_size(a_picture()) fails :server_error("status 511")
   }
 }
 
@@ -45,8 +49,12 @@ test "only a complaint about the call itself is a refusal" {
     expect a_desk().received(upload) fails :refused("too large (status 413)")
   }
 
-  with Http = answering(each(401, 408, 429, 500, 503), `{"error":"not now"}`) {
+  with Http = answering(each(401, 408, 429), `{"error":"not now"}`) {
     expect a_desk().received(upload) fails :unavailable(_)
+  }
+
+  with Http = answering(each(500, 503, 599), `{"error":"not now"}`) {
+    expect a_desk().received(upload) fails :server_error(_)
   }
 }
 

@@ -31,6 +31,8 @@ pub shared type FakeDesk {
   pub banned_word: Text? = none,
   pub link: Link? = none,
   pub broken: Set<(CallKind, Text)> = Set(),
+  pub loses_uploads_on_failing: Bool = false,
+  pub fails_after_keeping_pieces: Bool = false,
 }
 
 pub FakeDesk is Peers {
@@ -41,7 +43,7 @@ pub FakeDesk is Peers {
 
     (kind, id) = (kind_of(request), request.route[2])
     response = match kind {
-      _ if @broken.has((kind, id)) => FakeResponse { status: 500, body: "Oops" }
+      _ if @broken.has((kind, id)) => @server_error()
       :question => @progress(id)
       :piece => @add_piece(id, request)
       :publication => @publish(id, request)
@@ -75,6 +77,11 @@ fn number_in(text: Str?) -> Int { text?.to_int() else panic("it's a number") }
 
 fn hash(bytes: [u8]) -> Text { codec.hex(sha256.sha256(bytes)) }
 
+fn FakeDesk.server_error(edit self) -> FakeResponse {
+  if @loses_uploads_on_failing { @uploads = Map() }
+  FakeResponse { status: 500, body: "Oops" }
+}
+
 fn FakeDesk.is_uploaded(self, digest: Str) -> Bool {
   @uploads.get(digest) is some(bytes) and hash(bytes) == digest
 }
@@ -91,7 +98,7 @@ fn FakeDesk.add_piece(edit self, digest: Str, request: PeerRequest) -> FakeRespo
   edit bytes = @uploads.get_or_insert(digest, [])
   if bytes.size == number_in(request.query.get("offset")) { bytes.extend(piece) }
   if bytes.size >= number_in(request.query.get("size")) { expect hash(bytes) == digest }
-  @progress(digest)
+  if @fails_after_keeping_pieces { @server_error() } else { @progress(digest) }
 }
 
 fn FakeDesk.standing(self, id: Str) -> FakeResponse {

@@ -15,6 +15,7 @@ import ./picture { Event, Picture }
 import ./ratings { Stars }
 import ./sender { Ending, Sender }
 import ./setbacks { Setbacks }
+import ./stalls { Stalls }
 import ./status
 import ./store
 
@@ -73,10 +74,16 @@ spec fn is_reported(standing: Standing, event: Event) -> Bool {
   }
 }
 
-// A picture is set aside only when a step of its own has failed, and never for a bad connection.
+// A picture is set aside only when a step of its own has failed, and never for a bad connection
+// or a 5xx.
 claim before Setbacks.add(_, picture, _, _) inside Sender.attempt {
   any Sender.perform(_, _, tried) failed _ { tried == picture }
-    and not Sender.perform failed Trouble(:unavailable(_))
+    and not Sender.perform failed Trouble(:unavailable(_) | :server_error(_))
+}
+
+// Only a 5xx to a picture's own call counts toward letting others pass it.
+claim before Stalls.add_error(_, picture, _, _) inside Sender.attempt {
+  any Sender.perform(_, _, tried) failed Trouble(:server_error(_)) { tried == picture }
 }
 
 // Files a match's pictures with a picture desk.

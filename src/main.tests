@@ -1,7 +1,7 @@
 // These tests run the real main against a fake desk, on a simulated disk, network and clock.
 import tasks
 import server/scenarios {
-  Behavior, CommandResult, HostProcess, PeerResponse, Peers, becomes_true, checkpoint,
+  Behavior, Checkpoint, CommandResult, HostProcess, PeerResponse, Peers, becomes_true, checkpoint,
   count_files_containing, kill, peer_address, power_loss, remove_file, run_command, set_peer,
   set_peer_behavior, start_command, wait, write_file,
 }
@@ -658,6 +658,8 @@ test "a copy that's been deleted from the outbox doesn't stop other pictures" {
 
 fn id_at(second: u8) -> Text { folder.digest(camera_file(second)) }
 
+fn preview_hash_at(second: u8) -> Text { folder.digest(preview.make(camera_file(second))) }
+
 test "a first preview that keeps getting a 500 lets other plays pass, but no full size" {
   at_a_match(() => {
     write_file("match/card.jpg", camera_file(130))
@@ -680,6 +682,73 @@ test "a first preview that keeps getting a 500 lets other plays pass, but no ful
   })
 }
 
+test "a picture is passed after its third 500, and is then tried about every 5 s" {
+  at_a_match(() => {
+    rate("goal1.jpg 5 Goal\nsave.jpg 4 Save")
+    Peers.broken.add((:publication, id_at(0)))
+    if each(false, true) { Peers.broken.add((:publication, id_at(62))) }
+
+    since = checkpoint()
+    process = start_command("send match")
+    wait(4s)
+    offers = since.outgoing_calls("PUT /pictures").map(call => call.contains("goal1.jpg"))
+    expect offers[..4] == [true, true, true, false]
+
+    wait(3s)
+    reports = process.stderr()
+    wait(57s)
+    expect 11 <= since.outgoing_calls("PUT /pictures/{id_at(0)}").size - 3 <= 12
+    expect reports.count("goal1.jpg") == 1 and process.stderr() == reports
+
+    Peers.broken = Set()
+    expect becomes_true(6s, () => Peers.feed.has("save.jpg full size"))
+    expect not run_command("status match").stdout.contains("Needs attention")
+  })
+}
+
+test "a failing withdrawal is still tried during a long upload, which goes on" {
+  at_a_match(() => {
+    Peers.broken.add((:cancellation, id_at(62)))
+    Peers.link = Link { round_trip_ms: 100, kb_per_second: 8 }
+    write_file("match/goal1.jpg", camera_file(0, padding: 480_000))
+    rate("goal1.jpg 5 Goal\nsave.jpg withdraw")
+
+    since = checkpoint()
+    _ = start_command("send match")
+    expect becomes_true(70s, () => Peers.feed.has("goal1.jpg full size"))
+    expect since.outgoing_calls("PUT /pictures/{id_at(62)}").size - 3 >= 7
+  })
+}
+
+test "a lost connection lets nothing pass, and blames no picture" {
+  at_a_match(() => {
+    rate("goal1.jpg 5 Goal\nsave.jpg 4 Save")
+    response: PeerResponse = each(:drop, :stall, :status(429))
+    set_peer_behavior("desk", Behavior { path: "/pictures/{id_at(0)}", response })
+    run = send_once()
+    expect run.exit_code == 3 and not run.stderr.contains(".jpg") and Peers.feed == []
+  })
+}
+
+test "an upload that gets further isn't passed, though every piece gets a 500" {
+  at_a_match(() => {
+    write_file("match/goal1.jpg", camera_file(0, padding: 46_000))
+    rate("goal1.jpg 5 Goal")
+    Peers.fails_after_keeping_pieces = true
+    run = send_once()
+    expect run.exit_code == 0 and not reports_failing(run, "goal1.jpg")
+  })
+}
+
+test "sending again what the desk has lost isn't getting further" {
+  at_a_match(() => {
+    rate("goal1.jpg 5 Goal\nsave.jpg 4 Save")
+    Peers.broken.add((:publication, id_at(0)))
+    Peers.loses_uploads_on_failing = true
+    expect send_once().exit_code == 3 and Peers.feed == ["save.jpg in play 2: Save"]
+  })
+}
+
 table Fault          | call: CallKind | stops_preview: Bool {
   preview_question   | :question      | true
   preview_piece      | :piece         | true
@@ -691,7 +760,7 @@ table Fault          | call: CallKind | stops_preview: Bool {
 
 fn break_desk(fault: Fault, second: u8) {
   hash = if fault is :preview_question | :preview_piece {
-    folder.digest(preview.make(camera_file(second)))
+    preview_hash_at(second)
   } else {
     id_at(second)
   }
@@ -727,9 +796,9 @@ test "whichever uploads the desk fails on, editors get all else that the order a
       may_start = is_all_covered or firsts.has(frame) or waiting == [frame.play]
       expect (published_as(file) is not none) == (may_start and sound.has(frame))
       expect Peers.feed.has("{file} full size") == (is_all_covered and not is_broken)
-      expect reports_failing(run, file) == (may_start and is_broken)
-      expect may_start
-        or not Peers.uploads.has(folder.digest(preview.make(photographer.contents(frame))))
+      meets_fault = if sound.has(frame) { is_all_covered and is_broken } else { may_start }
+      expect reports_failing(run, file) == meets_fault
+      expect may_start or not Peers.uploads.has(preview_hash_at(frame.second))
     }
 
     Peers.broken = Set()
@@ -921,15 +990,25 @@ fn expect_honest_row(row: [Text]) {
   }
 }
 
+fn calls_about(second: u8, since: Checkpoint) -> Int {
+  hashes = [id_at(second), preview_hash_at(second)]
+  since.outgoing_calls("").count(call => hashes.any(hash => call.contains(hash)))
+}
+
+fn lines_about(files: [Text], feed: [Text]) -> List<Text> {
+  feed.filter(line => files.any(file => line.starts_with(file)))
+}
+
 test "whatever fails, each picture is published once and in order" {
   set_time_limit(120s)
   at_a_match(() => {
     rate("goal1.jpg 5 Goal\ngoal2.jpg 4 Joy\nsave.jpg 3 Save")
+    since = checkpoint()
     _ = simulate(send_once)
     expect_honest_status()
 
     expect send_once().exit_code == 0
-    expect Peers.feed == [
+    in_order: List<Text> = [
       "goal1.jpg in play 1: Goal",
       "save.jpg in play 2: Save",
       "goal2.jpg in play 1: Joy",
@@ -937,6 +1016,13 @@ test "whatever fails, each picture is published once and in order" {
       "goal2.jpg full size",
       "save.jpg full size",
     ]
+    expect Peers.feed.sorted() == in_order.sorted()
+    expect ["in play 1", "in play 2"].all(play => Peers.feed[..2].any(line => line.contains(play)))
+
+    // A picture takes six calls, so one that took fewer than nine can't have had three 500s.
+    files: List<(Text, u8)> = [("goal1.jpg", 0), ("goal2.jpg", 2), ("save.jpg", 62)]
+    steady = files.filter(file => calls_about(file.1, since) < 9).map(file => file.0)
+    expect lines_about(steady, Peers.feed) == lines_about(steady, in_order)
   })
 }
 
@@ -975,7 +1061,7 @@ test "whatever fails, editors end up with the latest caption" {
 
 type Act = change(Change) | pause(tenths_of_a_second: u8) | connection(Connection) | power_cut
 
-type Connection = outage | poor_signal | slow | back_for_a_while
+type Connection = outage | server_errors | poor_signal | slow | back_for_a_while
 
 fn items_of(photographer: Photographer, frame: Frame) -> List<Item> {
   Peers.items.values().filter(item => photographer.names(frame).has(item.file))
@@ -1023,11 +1109,7 @@ fn names_to_report(photographer: Photographer) -> List<Text> {
   }))
 }
 
-test "after any match, editors have what the photographer last asked for" (
-  at_kickoff: List<(Frame, Grade, Caption)>,
-  acts: List<Act>,
-) {
-  set_time_limit(120s)
+fn expect_fair_match(at_kickoff: [(Frame, Grade, Caption)], acts: [Act]) {
   with_a_desk(() => {
     var photographer = Photographer {}, unseen = Set<Frame>()
     photographer.write_folder()
@@ -1044,6 +1126,7 @@ test "after any match, editors have what the photographer last asked for" (
         }
         :pause(tenths) => wait(100ms * tenths)
         :connection(:outage) => set_peer("desk", :down, optional: true)
+        :connection(:server_errors) => set_peer("desk", :status(503), optional: true)
         :connection(:poor_signal) => set_peer("desk", :flaky(40), optional: true)
         :connection(:slow) => set_peer("desk", :slow(1s), optional: true)
         :connection(:back_for_a_while) => {
@@ -1077,4 +1160,24 @@ test "after any match, editors have what the photographer last asked for" (
     expect reported.sorted() == names_to_report(photographer).sorted()
     expect run.exit_code == if reported.is_empty() { 0 } else { 1 }
   })
+}
+
+test "after any match, editors have what the photographer last asked for" (
+  at_kickoff: List<(Frame, Grade, Caption)>,
+  acts: List<Act>,
+) {
+  set_time_limit(120s)
+  expect_fair_match(at_kickoff, acts)
+}
+
+test "a match is still fair when the desk fails every call for a minute" {
+  var acts: List<Act> = [:pause(each(0, 110)), :connection(:server_errors)]
+  acts.extend([
+    :pause(200),
+    :pause(200),
+    :pause(200),
+    :change(:rate(:card, 5, :goal)),
+    :connection(:back_for_a_while),
+  ])
+  expect_fair_match(Frame.all[..each(2, 4)].map(frame => (frame, 4, Caption.goal)), acts)
 }

@@ -19,6 +19,7 @@ pub type Notice = correction(caption: Text) | withdrawal
 // `offered` and `notice_sent` are recorded before the call, since its answer may never come.
 pub type Event =
   | started
+  | failed_as_first
   | offered
   | published(caption: Text)
   | canceled
@@ -42,8 +43,11 @@ pub type Picture {
   pub readonly notices: List<Notice> = [],
   pub readonly is_notice_unconfirmed: Bool = false,
   pub readonly has_full_size: Bool = false,
+  // It got a 5xx as its play's first preview, and stays that even if another is tried meanwhile.
+  pub readonly failed_as_first: Bool = false,
 }
   claim @play != no_play or @wish is :withdraw
+  claim @stage is not :waiting or not @failed_as_first
   claim @stage is :published(_) or @notices.is_empty()
   claim every at in 0..@notices.size - 1 { @notices[at] is not :withdrawal }
   claim every method { @can_follow(old self) }
@@ -170,7 +174,7 @@ pub fn Picture.set_wish(edit self, wish: Wish) {
 pub fn Picture.allows(self, event: Event) -> Bool {
   match event {
     :started => @stage is :waiting and @wish is :send(_)
-    :offered => @stage is :started | :offered and @wish is :send(_)
+    :failed_as_first | :offered => @stage is :started | :offered and @wish is :send(_)
     :published(_) | :canceled => @stage is :offered or @needs_cancellation()
     :notice_sent | :notice_confirmed(_) | :full_size_confirmed => @is_live()
   }
@@ -182,6 +186,7 @@ pub fn Picture.record(edit self, event: Event) {
 
   match event {
     :started => @stage = :started
+    :failed_as_first => @failed_as_first = true
     :offered => @stage = :offered
     :published(caption) => @stage = :published(caption)
     :canceled => @stage = if @has_started() { :canceled } else { :ruled_out }
@@ -201,7 +206,7 @@ pub spec fn Picture.results_from(self, was: Picture, event: Event) -> Bool {
     :offered => :offered
     :published(caption) => :published(caption)
     :canceled => if was.stage is :waiting { :ruled_out } else { :canceled }
-    :notice_sent | :notice_confirmed(_) | :full_size_confirmed => was.stage
+    :failed_as_first | :notice_sent | :notice_confirmed(_) | :full_size_confirmed => was.stage
   }
 
   notices = if event is :notice_confirmed(notice) {
@@ -218,4 +223,5 @@ pub spec fn Picture.results_from(self, was: Picture, event: Event) -> Bool {
     and @notices == notices
     and @is_notice_unconfirmed == is_unconfirmed
     and @has_full_size == (was.has_full_size or event is :full_size_confirmed)
+    and @failed_as_first == (was.failed_as_first or event is :failed_as_first)
 }

@@ -18,14 +18,17 @@ pub table Task  | is_preview: Bool {
 
 pub data Step { task: Task, at: Size }
 
-// `set_aside` has the ids of the pictures that can't be sent just now.
-pub fn next_step(pictures: [Picture], set_aside: Set<Text>) -> Step? {
+// `set_aside` has the ids of the pictures that can't be sent just now. Those in `resting` aren't
+// tried just now either, but they still count as waiting.
+pub fn next_step(pictures: [Picture], set_aside: Set<Text>, resting: Set<Text> = Set()) -> Step? {
   proved require every later in 0..pictures.size {
     every earlier in 0..later { pictures[earlier].shot.id != pictures[later].shot.id }
   }
 
   claim if result is some(step) {
-    step.at < pictures.size and task_for(pictures, step.at, set_aside) == step.task
+    step.at < pictures.size
+      and task_for(pictures, step.at, set_aside) == step.task
+      and not resting.has(pictures[step.at].shot.id)
   }
 
   // A picture isn't sent for publication once it's been published or withdrawn.
@@ -45,7 +48,10 @@ pub fn next_step(pictures: [Picture], set_aside: Set<Text>) -> Step? {
   // No second picture of a play starts while another play's first preview is waiting.
   claim if result is some(step) and step.task.is_preview and is_second(pictures, step.at) {
     every at, other in pictures {
-      if awaits_preview(other, set_aside) { is_second(pictures, at) }
+      if awaits_preview(other, set_aside) {
+        is_second(pictures, at)
+          or (other.play == pictures[step.at].play and resting.has(other.shot.id))
+      }
     }
   }
 
@@ -61,7 +67,10 @@ pub fn next_step(pictures: [Picture], set_aside: Set<Text>) -> Step? {
   // more stars, and then the one that was picked earlier.
   claim if result is some(step) {
     every at in 0..pictures.size {
-      if task_for(pictures, at, set_aside) == step.task { not goes_before(pictures, at, step.at) }
+      if task_for(pictures, at, set_aside) == step.task
+          and not is_delayed(pictures, at, set_aside, resting) {
+        not goes_before(pictures, at, step.at)
+      }
     }
   }
 
@@ -71,7 +80,8 @@ pub fn next_step(pictures: [Picture], set_aside: Set<Text>) -> Step? {
     every other in pictures {
       if other.play == pictures[step.at].play
           and other.stage is :waiting
-          and awaits_preview(other, set_aside) {
+          and awaits_preview(other, set_aside)
+          and not resting.has(other.shot.id) {
         stars_of(other) <= stars_of(pictures[step.at])
       }
     }
@@ -79,22 +89,29 @@ pub fn next_step(pictures: [Picture], set_aside: Set<Text>) -> Step? {
 
   // Nothing is uploaded while editors have a withdrawn picture or an old caption.
   claim if result is some(step) and (step.task.is_preview or step.task is :full_size) {
-    every other in pictures { set_aside.has(other.shot.id) or not may_mislead(other) }
+    every other in pictures {
+      set_aside.has(other.shot.id) or resting.has(other.shot.id) or not may_mislead(other)
+    }
   }
 
-  // The work isn't over while anything is owed.
+  // Something is chosen while anything is owed that needn't wait for a resting picture.
   claim if result is none {
-    every other in pictures {
+    every at, other in pictures {
       set_aside.has(other.shot.id)
+        or is_delayed(pictures, at, set_aside, resting)
         or not (awaits_preview(other, set_aside) or may_mislead(other) or lacks_full_size(other))
     }
   }
 
   var best: Step? = none
   for at, picture in pictures {
-    invariant if best is some(step) { step.at < at }
+    invariant if best is some(step) {
+      step.at < at and not is_delayed(pictures, step.at, set_aside, resting)
+    }
+
     invariant every earlier in 0..at {
-      if task_for(pictures, earlier, set_aside) is some(task) {
+      if task_for(pictures, earlier, set_aside) is some(task)
+          and not is_delayed(pictures, earlier, set_aside, resting) {
         best is some(step)
           and Int(step.task) <= Int(task)
           and if task == step.task { not goes_before(pictures, earlier, step.at) }
@@ -103,10 +120,32 @@ pub fn next_step(pictures: [Picture], set_aside: Set<Text>) -> Step? {
 
     task = task_for(pictures, at, set_aside) else continue
     if best is some(step) and rank(step.task, pictures[step.at]) <= rank(task, picture) { continue }
-    best = Step { task, at }
+    if not must_wait(pictures, Step { task, at }, set_aside, resting) { best = Step { task, at } }
   }
 
   best
+}
+
+fn must_wait(pictures: [Picture], step: Step, set_aside: Set<Text>, resting: Set<Text>) -> Bool {
+  proved require step.at < pictures.size and task_for(pictures, step.at, set_aside) == step.task
+  claim result == is_delayed(pictures, step.at, set_aside, resting)
+
+  picture = pictures[step.at]
+  if resting.has(picture.shot.id) { return true }
+
+  for at, other in pictures {
+    if not resting.has(other.shot.id) { continue }
+
+    is_ahead = match (task_for(pictures, at, set_aside), step.task) {
+      (some(:first_preview | :stand_in), :alternative | :full_size) => true
+      (some(:first_preview), :stand_in) => other.play != picture.play
+      else => false
+    }
+
+    if is_ahead { return true }
+  }
+
+  false
 }
 
 // Within a task, a preview that's under way is finished first, and then more stars go first. A tie
@@ -145,7 +184,7 @@ fn preview_task(pictures: [Picture], picture: Picture) -> Task {
   has_forerunner = pictures.any(
     other => other.play == picture.play and other.has_started() and other.shot.id != picture.shot.id
   )
-  if has_forerunner { :stand_in } else { :first_preview }
+  if has_forerunner and not picture.failed_as_first { :stand_in } else { :first_preview }
 }
 
 // ## The claims' terms
@@ -165,7 +204,25 @@ spec fn is_second(pictures: [Picture], at: Int) -> Bool {
   0 <= at < pictures.size and any other in pictures {
     other.play == pictures[at].play
       and (other.is_live()
-        or (other.shot.id != pictures[at].shot.id and other.stage is not :waiting | :ruled_out))
+        or (other.shot.id != pictures[at].shot.id
+          and other.stage is not :waiting | :ruled_out
+          and not pictures[at].failed_as_first))
+  }
+}
+
+// Apart from itself, a resting picture delays only other plays' second pictures and full sizes, and
+// only while editors have nothing of its own play.
+spec fn is_delayed(pictures: [Picture], at: Int, set_aside: Set<Text>, resting: Set<Text>) -> Bool {
+  picture = pictures.get(at) else return false
+  if resting.has(picture.shot.id) { return true }
+  if may_mislead(picture) or not is_second(pictures, at) { return false }
+
+  any other_at, other in pictures {
+    resting.has(other.shot.id)
+      and awaits_preview(other, set_aside)
+      and other.play != picture.play
+      and not is_covered(pictures, other_at)
+      and (is_covered(pictures, at) or not is_second(pictures, other_at))
   }
 }
 

@@ -17,9 +17,9 @@ fn withdrawn(take picture: Picture) -> Picture {
 }
 
 // Carries out every step, as a desk that never fails would, and lists them.
-fn order(take pictures: List<Picture>, set_aside: [Text] = []) -> Text {
+fn order(take pictures: List<Picture>, set_aside: [Text] = [], resting: [Text] = []) -> Text {
   var done = List<Text>()
-  while next_step(pictures, Set.of(set_aside)) is some(step) {
+  while next_step(pictures, Set.of(set_aside), Set.of(resting)) is some(step) {
     edit picture = pictures[step.at]
     done.push("{step.task.name} {picture.file}")
     match step.task {
@@ -76,4 +76,25 @@ test "cancellations and notices go before any picture" {
 
 test "a picture that's set aside doesn't hold up the others" {
   expect order([picked("a", 1, 5), live("b", 2)], set_aside: ["a"]) == "full_size b"
+}
+
+test "a resting first preview is passed by other first previews, and then by its own play" {
+  pictures = [
+    picked("a1", 1, 5, [:started, :failed_as_first]),
+    picked("a2", 1, 3),
+    picked("b1", 2, 5),
+    picked("b2", 2, 5),
+  ]
+  expect order(pictures, resting: ["a1"])
+    .starts_with("first_preview b1, stand_in a2, alternative b2")
+}
+
+test "a play whose pictures are all resting still holds back another play's second picture" {
+  pictures = [
+    picked("a1", 1, 5, [:started, :failed_as_first]),
+    picked("a2", 1, 3, [:started]),
+    withdrawn(live("b1", 2)),
+    picked("b2", 2, 5),
+  ]
+  expect order(pictures, resting: ["a1", "a2"]) == "withdrawal b1"
 }

@@ -18,7 +18,8 @@ pub type Referee {
   calls_seen: Size = 0,
   previews: Map<Text, Frame>,
   originals: Map<Text, Frame> = Map(),
-  started: Set<Frame> = Set(),
+  started: List<Frame> = [],
+  preview_calls: Map<Frame, Int> = Map(),
   pub readonly offered: Set<Frame> = Set(),
   disturbed: Set<Int> = Set(),
 }
@@ -58,7 +59,8 @@ fn Referee.judge_by_either(edit self, folders: [Photographer]) {
       folders.filter_map(photographer => @foul(call, photographer).map(foul => "{call}: {foul}"))
     if fouls.size == folders.size { expect fouls == [] }
 
-    if call.purpose is not :take_back { @started.add(call.frame) }
+    if call.purpose is not :take_back { @started.push_unique(call.frame) }
+    if call.purpose is :upload_preview | :publish { @preview_calls.increment(call.frame) }
     if call.purpose is :publish { @offered.add(call.frame) }
   }
 
@@ -99,12 +101,20 @@ fn Referee.foul(self, call: Call, photographer: Photographer) -> Str? {
 
   waiting = Frame.all.filter(frame => photographer.is_ready(frame) and not @offered.has(frame))
   match call.purpose {
-    :full_size if not waiting.is_empty() => "a preview is waiting"
+    :full_size if not waiting.all(frame => @may_be_passed(frame)) => "a preview is waiting"
     :upload_preview | :publish if waiting.any(frame => @jumps_ahead_of(call.frame, frame.play)) => {
       "it's a second picture, and another play's first preview is waiting"
     }
     else => none
   }
+}
+
+// The referee doesn't see the answers, so any three calls may have got a 5xx.
+fn Referee.may_have_stalled(self, frame: Frame) -> Bool { (@preview_calls.get(frame) else 0) >= 3 }
+
+// A full size may pass a stalled preview only if that's an alternative.
+fn Referee.may_be_passed(self, frame: Frame) -> Bool {
+  @may_have_stalled(frame) and @offered.any(other => other.play == frame.play)
 }
 
 fn Referee.jumps_ahead_of(self, frame: Frame, play: Int) -> Bool {
@@ -113,6 +123,12 @@ fn Referee.jumps_ahead_of(self, frame: Frame, play: Int) -> Bool {
   // Two plays that have both lost their first picture may go in either order.
   if @disturbed.has(frame.play) and @disturbed.has(play) { return false }
 
-  forerunners = if @disturbed.has(frame.play) { @offered } else { @started }
-  forerunners.any(other => other.play == frame.play and other != frame)
+  // A picture doesn't become a second one by being passed.
+  until =
+    @started.find_where(other => other == frame and @may_have_stalled(frame)) else @started.size
+  @started[..until].any(
+    other => other.play == frame.play
+      and other != frame
+      and (@offered.has(other) or not @disturbed.has(frame.play))
+  )
 }

@@ -9,18 +9,17 @@ import ./desk { Desk, Standing, Trouble, Upload }
 import ./folder { Folder }
 import ./intake { Policy }
 import ./jpeg
+import ./pace { Pace }
 import ./picture { Picture }
 import ./plan { Step }
 import ./preview
 import ./ratings { name_of }
 import ./setbacks { Setbacks }
+import ./stalls { Stalls }
 import ./store { Store, Version }
 import ./uploads { Advance, Uploads }
 
 const idle_time = 1s
-
-// How long to wait after each failure in a row. A run that keeps watching repeats the last one.
-const retry_delays: [Duration] = [1s, 1s, 2s, 3s, 5s, 5s, 5s, 5s]
 
 pub type Ending = all_sent | needs_attention | desk_unavailable
 
@@ -31,9 +30,14 @@ pub type Sender {
   policy: Policy,
   uploads: Uploads = Uploads.new(),
   setbacks: Setbacks = Setbacks.new(),
+  stalls: Stalls = Stalls.new(),
+  pace: Pace = Pace.new(),
   problems: List<Text> = [],
-  failures: Size = 0,  // This counts the calls that have failed since the desk last took something.
+  is_outage_reported: Bool = false,
 }
+
+// A call that's worth making again soon.
+data Failure { reason: Text, is_server_error: Bool }
 
 pub fn Sender.new(path: Path, take desk: Desk, policy: Policy) -> Sender {
   Sender { folder: Folder(path), store: Store.open(path), desk, policy }
@@ -45,33 +49,40 @@ pub fn Sender.run(edit self, is_once: Bool) -> Ending {
   loop {
     step = @next_step(is_once) else {
       @store.tidy()
-      if is_once {
+      if is_once and @stalls.resting.is_empty() {
         return if @problems.is_empty() { :all_sent } else { :needs_attention }
       }
 
-      _ = tasks.sleep(idle_time)
+      if is_once and not @pace.looks_like_outage() { return :desk_unavailable }
+      if not @stalls.wake(Clock.monotonic()) { _ = tasks.sleep(idle_time) }
       continue
     }
 
-    reason = @attempt(step) else continue
-    if is_once and @failures == retry_delays.size {
-      warn("gave up on the desk for now: {reason}")
-      return :desk_unavailable
-    }
+    failure = @attempt(step) else continue
+    if is_once and @pace.is_on_last_try() { return give_up(failure.reason) }
+    @wait_to_retry(step, failure.reason)
 
-    @wait_to_retry(reason)
+    // A few failing pictures can use up the tries, so the last one asks if it's the whole desk.
+    if is_once and @pace.is_on_last_try() and failure.is_server_error and @has_unstalled_work() {
+      if @desk.outage() is some(reason) { return give_up(reason) }
+      @pace.reset()
+    }
   }
 }
 
-// Returns why the desk is unavailable, if it is.
-fn Sender.attempt(edit self, step: Step) -> Text? {
+fn Sender.attempt(edit self, step: Step) -> Failure? {
   // A second call would be based on older ratings than it has to be.
   claim web.Client.send.calls.size <= 1
 
   picture = copy @store.ledger.pictures[step.at]
   @perform(step, picture) catch e {
     reason = match e {
-      Trouble(:unavailable(why)) => return why
+      Trouble(:unavailable(why)) => return Failure { reason: why, is_server_error: false }
+      Trouble(:server_error(why)) => {
+        if step.task is :first_preview { @store.record(step.at, :failed_as_first) }
+        @stalls.add_error(picture, why, Clock.monotonic())
+        return Failure { reason: why, is_server_error: true }
+      }
       Trouble(:refused(why)) => "the desk refused it: {why}"
       jpeg.Flaw(flaw) => "the file {flaw.message}"
       io.Error(error) => if error.reason is :missing {
@@ -81,23 +92,38 @@ fn Sender.attempt(edit self, step: Step) -> Text? {
       }
     }
 
+    @stalls.clear(picture.shot.id)
     @setbacks.add(picture, reason, Clock.monotonic())
   }
 
   none
 }
 
-fn Sender.wait_to_retry(edit self, reason: Str) {
-  if @failures == 0 { warn("the desk is unavailable, trying again: {reason}") }
-  _ = tasks.sleep(retry_delays[min(@failures, retry_delays.size - 1)])
-  @failures += 1
+fn Sender.wait_to_retry(edit self, step: Step, reason: Str) {
+  is_expected = @stalls.resting.has(@store.ledger.pictures[step.at].shot.id)
+  if not is_expected and not @is_outage_reported {
+    warn("the desk is unavailable, trying again: {reason}")
+    @is_outage_reported = true
+  }
+
+  @pace.wait_to_retry(is_expected)
+}
+
+fn Sender.has_unstalled_work(self) -> Bool {
+  pictures = @store.ledger.pictures
+  plan.next_step(pictures, @setbacks.set_aside(pictures, none), @stalls.ids()) is not none
+}
+
+fn give_up(reason: Str) -> Ending {
+  warn("gave up on the desk for now: {reason}")
+  :desk_unavailable
 }
 
 fn Sender.next_step(edit self, is_once: Bool) -> Step? {
   // The step is the plan's choice, from a fresh look at the folder and the current setbacks.
   claim before intake.apply(_, look, _) { last Folder.look returned seen and identical(seen, look) }
   claim before Setbacks.set_aside(_, _, now) { (now is none) == is_once }
-  claim before plan.next_step(pictures, set_aside) {
+  claim before plan.next_step(pictures, set_aside, _) {
     intake.apply returned _
       and last Setbacks.set_aside(_, listed, _) returned ids
       and listed == pictures
@@ -105,8 +131,9 @@ fn Sender.next_step(edit self, is_once: Bool) -> Step? {
   }
 
   claim if succeeds {
-    last plan.next_step(pictures, _) returned step
+    last plan.next_step(pictures, _, resting) returned step
       and pictures == @store.ledger.pictures
+      and resting == @stalls.resting
       and result == step
   }
 
@@ -115,11 +142,21 @@ fn Sender.next_step(edit self, is_once: Bool) -> Step? {
   look = @folder.look(policy.min_stars, listed: names)
   mistakes = @store.change((edit ledger) => intake.apply(edit ledger, look, policy))
   @setbacks.end_outdated(@store.ledger.pictures)
-  @report(mistakes + @setbacks.problems(@store.ledger.pictures))
+  @stalls.end_outdated(@store.ledger.pictures)
+  @report(mistakes + @desk_problems())
 
   // A single run doesn't retry a refusal, or it might never end.
   now: MonotonicTime? = if is_once { none } else { Clock.monotonic() }
-  plan.next_step(@store.ledger.pictures, @setbacks.set_aside(@store.ledger.pictures, now))
+  plan.next_step(
+    @store.ledger.pictures,
+    @setbacks.set_aside(@store.ledger.pictures, now),
+    @stalls.resting,
+  )
+}
+
+fn Sender.desk_problems(self) -> List<Text> {
+  pictures = @store.ledger.pictures
+  @setbacks.problems(pictures) + @stalls.problems(pictures)
 }
 
 fn Sender.report(edit self, take problems: List<Text>) {
@@ -143,21 +180,31 @@ fn Sender.perform(edit self, step: Step, picture: Picture) {
     :first_preview | :stand_in | :alternative => {
       if picture.stage is :waiting { return @start(step.at, picture) }
       match @upload(picture, :preview) {
-        :asked => return
-        :sent_piece => {}
+        :asked => return @pace.note_answer()
+        :sent_piece => return @note_success(picture)
         :complete(upload) => @offer(step.at, picture, upload)
       }
     }
     :full_size => match @upload(picture, :full_size) {
-      :asked => return
-      :sent_piece => {}
+      :asked => return @pace.note_answer()
+      :sent_piece => return @note_success(picture)
       :complete(_) => @attach_full_size(step.at, picture)
     }
   }
 
+  @stalls.clear(picture.shot.id)
+  @note_success(picture)
+}
+
+// The desk has taken something.
+fn Sender.note_success(edit self, picture: Picture) {
   @setbacks.clear(picture)
-  if @failures > 0 { warn("the desk is back") }
-  @failures = 0
+  if @is_outage_reported { warn("the desk is back") }
+  @is_outage_reported = false
+  @pace.reset()
+
+  // While there's other work, stalled pictures wake only here, so they can't take all of the time.
+  _ = @stalls.wake(Clock.monotonic(), time_lost: @pace.last_delay)
 }
 
 fn Sender.start(edit self, at: Size, picture: Picture) {
@@ -168,7 +215,11 @@ fn Sender.start(edit self, at: Size, picture: Picture) {
 }
 
 fn Sender.upload(edit self, picture: Picture, version: Version) -> Advance {
-  @uploads.advance(@desk, "{version.name} {picture.shot.id}", @store.outbox_path(picture, version))
+  name = "{version.name} {picture.shot.id}"
+  reached = @uploads.furthest(name)
+  advance = @uploads.advance(@desk, name, @store.outbox_path(picture, version))
+  if @uploads.furthest(name) > reached { @stalls.clear(picture.shot.id) }
+  advance
 }
 
 fn Sender.offer(edit self, at: Size, picture: Picture, upload: Upload) {

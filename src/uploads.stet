@@ -16,7 +16,11 @@ const longest_round_trip = 8s
 
 data Transfer { upload: Upload, received: Size, asked_at: MonotonicTime, round_trip: Duration }
 
-pub type Uploads { by_name: Map<Text, Transfer> = Map(), piece_size: PieceSize = 32 << 10 }
+pub type Uploads {
+  by_name: Map<Text, Transfer> = Map(),
+  most_received: Map<Text, Size> = Map(),
+  piece_size: PieceSize = 32 << 10,
+}
 
 pub type Advance = asked | sent_piece | complete(Upload)
 
@@ -28,7 +32,7 @@ pub fn Uploads.advance(edit self, desk: Desk, name: Str, path: Path) -> Advance 
   // A transfer is put back only if its call succeeds. Otherwise the desk is asked where it is.
   transfer = @by_name.swap_remove(name) else {
     contents = io.read(path)
-    @by_name[name] = ask(desk, Upload { digest: folder.digest(contents), size: contents.size })
+    @put_back(name, ask(desk, Upload { digest: folder.digest(contents), size: contents.size }))
     return :asked
   }
 
@@ -36,7 +40,7 @@ pub fn Uploads.advance(edit self, desk: Desk, name: Str, path: Path) -> Advance 
   if left == 0 { return :complete(transfer.upload) }
 
   if Clock.monotonic() - transfer.asked_at > ask_again_after {
-    @by_name[name] = ask(desk, transfer.upload)
+    @put_back(name, ask(desk, transfer.upload))
     return :asked
   }
 
@@ -53,9 +57,18 @@ pub fn Uploads.advance(edit self, desk: Desk, name: Str, path: Path) -> Advance 
     @piece_size = resized(@piece_size, Clock.monotonic() - began - transfer.round_trip)
   }
 
-  @by_name[name] = Transfer { ..transfer, received }
+  @put_back(name, Transfer { ..transfer, received })
   :sent_piece
 }
+
+fn Uploads.put_back(edit self, name: Str, take transfer: Transfer) {
+  @most_received[name] = max(@furthest(name), transfer.received)
+  @by_name[name] = transfer
+}
+
+// The most bytes of the file that the desk has had, so sending again what it has lost doesn't
+// count.
+pub fn Uploads.furthest(self, name: Str) -> Size { @most_received.get(name) else 0 }
 
 fn ask(desk: Desk, upload: Upload) -> Transfer {
   began = Clock.monotonic()
