@@ -19,6 +19,9 @@ pub data Link { round_trip_ms: Int where 0 <= it <= 8000, kb_per_second: Int whe
 
 pub type CallKind = question | piece | publication | cancellation | notice | attachment
 
+// What the desk does to a caption. DESK.md allows only the first.
+pub type Editing = exact | squeezes_spaces | cuts_short | adds_serial_number
+
 // `feed` is what editors have seen, in order. `broken` has the calls that get a 500, each with the
 // hash in its path.
 pub shared type FakeDesk {
@@ -30,6 +33,7 @@ pub shared type FakeDesk {
   pub last_piece_size: Int = 0,
   pub banned_word: Text? = none,
   pub link: Link? = none,
+  pub editing: Editing = :exact,
   pub broken: Set<(CallKind, Text)> = Set(),
   pub loses_uploads_on_failing: Bool = false,
   pub fails_after_keeping_pieces: Bool = false,
@@ -73,6 +77,15 @@ fn kind_of(request: PeerRequest) -> CallKind {
   }
 }
 
+fn Editing.apply(self, caption: Str, serial_number: Int) -> Text {
+  match self {
+    :exact => caption
+    :squeezes_spaces => caption.words().list().join(" ")
+    :cuts_short => caption.first_bytes(9)
+    :adds_serial_number => "{caption} ({serial_number})"
+  }
+}
+
 fn number_in(text: Str?) -> Int { text?.to_int() else panic("it's a number") }
 
 fn hash(bytes: [u8]) -> Text { codec.hex(sha256.sha256(bytes)) }
@@ -110,7 +123,8 @@ fn FakeDesk.standing(self, id: Str) -> FakeResponse {
 
 fn FakeDesk.publish(edit self, id: Str, request: PeerRequest) -> FakeResponse {
   if not @items.has(id) and not @canceled.has(id) {
-    (file, caption) = (request.text_at("file"), request.text_at("caption"))
+    (file, caption) =
+      (request.text_at("file"), @editing.apply(request.text_at("caption"), @feed.size))
     expect @is_uploaded(request.text_at("preview"))
     expect not @items.values().any(item => item.file == file)  // A picture is published once.
 
@@ -128,11 +142,16 @@ fn FakeDesk.notify(edit self, id: Str, number: Int, request: PeerRequest) -> Fak
 
   if number > item.notices.size {
     expect not item.is_withdrawn
-    item.notices.push(request.body)
+    expect number < 200  // No test asks for so many, so this stops a run that would never end.
     item.is_withdrawn = request.text_at("kind") == "withdrawal"
-    if not item.is_withdrawn {
-      item.caption = request.text_at("caption")
+    if item.is_withdrawn {
+      item.notices.push(request.body)
+    } else {
+      item.caption = @editing.apply(request.text_at("caption"), @feed.size)
       item.captions.push(item.caption)
+      item.notices.push(
+        json.object().put("kind", "correction").put("caption", item.caption).finish()
+      )
     }
 
     @feed.push(

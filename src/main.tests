@@ -871,6 +871,31 @@ test "a desk that fails every call is called no more often than one that's out o
   })
 }
 
+// ## When the desk changes a caption
+
+test "a caption that the desk squeezes is corrected twice, and then reported" {
+  at_a_match(() => {
+    Peers.editing = :squeezes_spaces
+    rate("goal1.jpg 5 late  goal")
+    report = "sideline: goal1.jpg: the desk keeps changing its caption, so reword it\n"
+    run = send_once()
+    expect run.exit_code == 1 and run.stderr == report
+    expect status_rows() == [["1", "goal1.jpg", "full size", "2", "-", "late goal"]]
+    expect send_once() == CommandResult { exit_code: 1, stderr: report }
+
+    (line, notice) = each(("5 late winner", "late winner"), ("withdraw", "withdrawn"))
+    rate("goal1.jpg {line}")
+    expect send_once().exit_code == 0
+    expect Peers.feed == [
+      "goal1.jpg in play 1: late goal",
+      "goal1.jpg notice 1: late goal",
+      "goal1.jpg notice 2: late goal",
+      "goal1.jpg full size",
+      "goal1.jpg notice 3: {notice}",
+    ]
+  })
+}
+
 // ## The status list
 
 test "the status list shows what editors have, and what they're still owed" {
