@@ -77,7 +77,7 @@ fn kind_of(request: PeerRequest) -> CallKind {
   }
 }
 
-fn Editing.apply(self, caption: Str, serial_number: Int) -> Text {
+pub fn Editing.apply(self, caption: Str, serial_number: Int) -> Text {
   match self {
     :exact => caption
     :squeezes_spaces => caption.words().list().join(" ")

@@ -5,7 +5,7 @@ import server/scenarios {
   count_files_containing, kill, peer_address, power_loss, remove_file, run_command, set_peer,
   set_peer_behavior, start_command, wait, write_file,
 }
-import ./fake_desk { CallKind, FakeDesk, Item, Link }
+import ./fake_desk { CallKind, Editing, FakeDesk, Item, Link }
 import ./folder
 import ./photographer { Caption, Change, Frame, Grade, Photographer }
 import ./preview
@@ -893,6 +893,79 @@ test "a caption that the desk squeezes is corrected twice, and then reported" {
       "goal1.jpg full size",
       "goal1.jpg notice 3: {notice}",
     ]
+  })
+}
+
+table Wording | text: Str {
+  short       | "late goal"
+  spaced      | "late  goal"
+  long        | "a very late goal"
+}
+
+// What happens between writing a caption and the run that's judged.
+type Upset = restart | answers_lost | stars_changed | line_mistyped
+type Upsets = List<Upset> where it.size <= 3
+type Rewordings = List<(Wording, Upsets)> where it.size <= 4
+
+fn run_through(upset: Upset, caption: Str) {
+  stars = match upset {
+    :restart | :answers_lost => "5"
+    :stars_changed => "4"
+    :line_mistyped => "five"
+  }
+
+  rate("goal1.jpg {stars} {caption}")
+  if upset is :answers_lost {
+    set_peer_behavior("desk", Behavior { path: "/pictures", response: :late(1ms) })
+  }
+
+  _ = send_once()
+  wait(1s)
+  set_peer("desk", :ok)
+}
+
+test "whatever the desk does to a wording, editors get it or I'm told, within two corrections" (
+  editing: Editing,
+  rewordings: Rewordings,
+) {
+  at_a_match(() => {
+    Peers.editing = editing
+    var latest: Wording? = none, notices = 0, earlier_notices = 0
+    for (wording, upsets) in rewordings {
+      if latest != wording { earlier_notices = notices }
+      latest = wording
+      for upset in upsets { run_through(upset, wording.text) }
+
+      rate("goal1.jpg 5 {wording.text}")
+      run = send_once()
+      item = Peers.items.values()[0]
+      notices = item.notices.size
+      expect notices - earlier_notices <= 2 and item.has_full_size
+      expect run.exit_code == if item.caption == wording.text { 0 } else { 1 }
+      expect (item.caption == wording.text) == (editing.apply(wording.text, 0) == wording.text)
+      expect run_command("status match").stdout.contains("  {item.caption}\n")
+    }
+  })
+}
+
+test "the notices of a lost record aren't taken for the desk's changes" (past: Past) {
+  at_a_match(() => {
+    live_through(past)
+    lose_record()
+    send_captions(["Offside"])
+    item = Peers.items.values()[0]
+    expect item.caption == "Offside" and item.captions.count(caption => caption == "Offside") == 1
+  })
+}
+
+test "losing the record doesn't start a squeezed caption's corrections again" {
+  at_a_match(() => {
+    Peers.editing = :squeezes_spaces
+    rate("goal1.jpg 5 late  goal")
+    for _ in 0..2 {
+      expect send_once().exit_code == 1 and Peers.items.values()[0].notices.size == 2
+      lose_record()
+    }
   })
 }
 
