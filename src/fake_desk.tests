@@ -142,7 +142,7 @@ fn FakeDesk.notify(edit self, id: Str, number: Int, request: PeerRequest) -> Fak
 
   if number > item.notices.size {
     expect not item.is_withdrawn
-    expect number < 200  // No test asks for so many, so this stops a run that would never end.
+    expect @editing is :exact or number < 200  // This stops a run that would never end.
     item.is_withdrawn = request.text_at("kind") == "withdrawal"
     if item.is_withdrawn {
       item.notices.push(request.body)

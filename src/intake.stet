@@ -130,7 +130,15 @@ pub fn apply(edit ledger: Ledger, look: Look, policy: Policy) -> List<Text> {
     picture => look.still_picks(picture, policy)
       or (picture.stage is :started and not look.supersedes(picture))
   )
+  prove every now in ledger.pictures {
+    any was in old ledger.pictures { now.differs_only_in_wish(was) }
+  }
+
   update_wishes(edit ledger, look, policy, edit problems)
+  prove every now in ledger.pictures {
+    any was in old ledger.pictures { now.differs_only_in_wish(was) }
+  }
+
   admit_new(edit ledger, look, policy, edit problems)
   bar_copies(edit ledger, look)
   ledger.add_unpicked(id => look.withdrawn_file(id) else id)

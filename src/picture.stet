@@ -19,6 +19,7 @@ pub type Notice = correction(caption: Text) | withdrawal
 // `offered` and `notice_sent` are recorded before the call, since its answer may never come.
 pub type Event =
   | started
+  | found_new  // The desk lacks its preview, so it has never been published.
   | failed_as_first
   | offered
   | published(caption: Text)
@@ -29,6 +30,11 @@ pub type Event =
 
 // What identifies a picture, whatever its file is called. `id` is the SHA-256 of the file, in hex.
 pub data Shot { id: Text, taken: Moment? }
+
+// The caption of the latest correction, and how many times the desk has changed it.
+data Wording { caption: Text, changes: Size = 0 }
+
+const changes_to_give_up = 2
 
 // Plays are numbered from 1. A picture that was withdrawn without being picked is in none of them.
 pub const no_play = 0
@@ -45,6 +51,9 @@ pub type Picture {
   pub readonly has_full_size: Bool = false,
   // It got a 5xx as its play's first preview, and stays that even if another is tried meanwhile.
   pub readonly failed_as_first: Bool = false,
+  // A record that was lost may have left notices at the desk. Earlier builds didn't look into that.
+  may_have_past: Bool = false,
+  wording: Wording? = none,
 }
   claim @play != no_play or @wish is :withdraw
   claim @stage is not :waiting or not @failed_as_first
@@ -83,7 +92,7 @@ pub spec fn Picture.is_unsent(self) -> Bool {
 pub fn Picture.new(file: Str, shot: Shot, play: Int, pick: Pick) -> Picture {
   require play != no_play
 
-  Picture { file, shot, play, wish: :send(pick) }
+  Picture { file, shot, play, wish: :send(pick), may_have_past: true }
 }
 
 // It's given no time, so that no other picture joins it in a play.
@@ -140,23 +149,41 @@ spec fn caption_after(first: Text, notices: [Notice]) -> Text? {
   if latest is :correction(caption) { caption } else { none }
 }
 
+// Whether the desk keeps changing the caption that's wanted, so that it's no use sending it again.
+pub fn Picture.is_overruled(self) -> Bool {
+  claim if result { @wish is :send(pick) and @changes_to(pick.caption) >= 2 }
+
+  @wish is :send(pick)
+    and @wording is some(sent)
+    and sent.changes >= changes_to_give_up
+    and sent.caption == pick.caption
+    and not @is_notice_unconfirmed
+}
+
+spec fn Picture.changes_to(self, caption: Text) -> Int {
+  if @wording is some(sent) and sent.caption == caption { sent.changes } else { 0 }
+}
+
 // The number and contents of the notice that editors are owed. If the last one sent was never
 // confirmed, its number is settled even when the caption has since been changed back.
 pub fn Picture.owed_notice(self) -> (Int, Notice)? {
   claim if result is some((number, _)) { @is_live() and number == @notices.size + 1 }
   claim (result is some((_, :withdrawal))) == (@is_live() and @wish is :withdraw)
   claim if result is some((_, :correction(caption))) {
-    @wish is :send(pick) and pick.caption == caption
+    @wish is :send(pick)
+      and pick.caption == caption
+      and (@changes_to(caption) < 2 or @is_notice_unconfirmed)
   }
 
   claim if result is none and @is_live() and @wish is :send(pick) {
-    @live_caption() == pick.caption and not @is_notice_unconfirmed
+    (@live_caption() == pick.caption or @is_overruled()) and not @is_notice_unconfirmed
   }
 
   caption = try @live_caption()
   number = @notices.size + 1
   match @wish {
     :withdraw => (number, :withdrawal)
+    :send(_) if @is_overruled() => none
     :send(pick) if pick.caption != caption or @is_notice_unconfirmed => {
       (number, :correction(pick.caption))
     }
@@ -174,7 +201,7 @@ pub fn Picture.set_wish(edit self, wish: Wish) {
 pub fn Picture.allows(self, event: Event) -> Bool {
   match event {
     :started => @stage is :waiting and @wish is :send(_)
-    :failed_as_first | :offered => @stage is :started | :offered and @wish is :send(_)
+    :found_new | :failed_as_first | :offered => @stage is :started | :offered and @wish is :send(_)
     :published(_) | :canceled => @stage is :offered or @needs_cancellation()
     :notice_sent | :notice_confirmed(_) | :full_size_confirmed => @is_live()
   }
@@ -184,19 +211,43 @@ pub fn Picture.record(edit self, event: Event) {
   require @allows(event)
   claim @results_from(old self, event)
 
+  // A change is counted against a caption only when the desk confirms a notice with other words.
+  claim every caption: Text {
+    is_changed = event is :notice_confirmed(:correction(answer)) and answer != caption
+    @changes_to(caption) <= (old self).changes_to(caption) + if is_changed { 1 } else { 0 }
+  }
+
   match event {
     :started => @stage = :started
+    :found_new => @may_have_past = false
     :failed_as_first => @failed_as_first = true
     :offered => @stage = :offered
     :published(caption) => @stage = :published(caption)
     :canceled => @stage = if @has_started() { :canceled } else { :ruled_out }
-    :notice_sent => @is_notice_unconfirmed = true
+    :notice_sent => {
+      @is_notice_unconfirmed = true
+      if @wish is :send(pick) and @wording?.caption != pick.caption {
+        @wording = Wording { caption: pick.caption }
+      }
+    }
     :notice_confirmed(notice) => {
+      @wording = @wording_after(notice)
       @notices.push(notice)
       @is_notice_unconfirmed = false
     }
     :full_size_confirmed => @has_full_size = true
   }
+}
+
+// The notices of a lost record also come back in other words than were sent. Those differ from one
+// to the next, so where there may be any, only the same answer again counts as a further change.
+fn Picture.wording_after(self, answer: Notice) -> Wording? {
+  sent = try @wording
+  :correction(caption) = answer else return none
+  if caption == sent.caption { return none }
+
+  may_be_old = @may_have_past and @live_caption() != caption
+  Wording { ..sent, changes: if may_be_old { 1 } else { sent.changes + 1 } }
 }
 
 // Each fact is recorded by its own event, and by no other.
@@ -206,7 +257,8 @@ pub spec fn Picture.results_from(self, was: Picture, event: Event) -> Bool {
     :offered => :offered
     :published(caption) => :published(caption)
     :canceled => if was.stage is :waiting { :ruled_out } else { :canceled }
-    :failed_as_first | :notice_sent | :notice_confirmed(_) | :full_size_confirmed => was.stage
+    :found_new | :failed_as_first | :notice_sent | :notice_confirmed(_) | :full_size_confirmed =>
+      was.stage
   }
 
   notices = if event is :notice_confirmed(notice) {

@@ -243,6 +243,7 @@ spec fn may_mislead(picture: Picture) -> Bool {
     // Only the desk can say that editors don't have it, since an earlier record may have sent it.
     :withdraw => picture.is_live() or picture.stage is :waiting | :started | :offered
     :send(pick) => picture.is_live()
+      and not picture.is_overruled()
       and (picture.live_caption() != pick.caption or picture.is_notice_unconfirmed)
     :hold | :disputed(_) => false
   }

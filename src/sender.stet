@@ -156,7 +156,10 @@ fn Sender.next_step(edit self, is_once: Bool) -> Step? {
 
 fn Sender.desk_problems(self) -> List<Text> {
   pictures = @store.ledger.pictures
-  @setbacks.problems(pictures) + @stalls.problems(pictures)
+  overruled = pictures
+    .filter(picture => picture.is_overruled())
+    .map(picture => "{picture.file}: the desk keeps changing its caption, so reword it")
+  @setbacks.problems(pictures) + @stalls.problems(pictures) + overruled
 }
 
 fn Sender.report(edit self, take problems: List<Text>) {
@@ -179,13 +182,13 @@ fn Sender.perform(edit self, step: Step, picture: Picture) {
     :withdrawal | :correction => @notify(step.at, picture)
     :first_preview | :stand_in | :alternative => {
       if picture.stage is :waiting { return @start(step.at, picture) }
-      match @upload(picture, :preview) {
+      match @upload(step.at, picture, :preview) {
         :asked => return @pace.note_answer()
         :sent_piece => return @note_success(picture)
         :complete(upload) => @offer(step.at, picture, upload)
       }
     }
-    :full_size => match @upload(picture, :full_size) {
+    :full_size => match @upload(step.at, picture, :full_size) {
       :asked => return @pace.note_answer()
       :sent_piece => return @note_success(picture)
       :complete(_) => @attach_full_size(step.at, picture)
@@ -214,11 +217,12 @@ fn Sender.start(edit self, at: Size, picture: Picture) {
   @store.record(at, :started)
 }
 
-fn Sender.upload(edit self, picture: Picture, version: Version) -> Advance {
+fn Sender.upload(edit self, at: Size, picture: Picture, version: Version) -> Advance {
   name = "{version.name} {picture.shot.id}"
   reached = @uploads.furthest(name)
   advance = @uploads.advance(@desk, name, @store.outbox_path(picture, version))
   if @uploads.furthest(name) > reached { @stalls.clear(picture.shot.id) }
+  if version is :preview and @uploads.is_lacking(name) { @store.record(at, :found_new) }
   advance
 }
 

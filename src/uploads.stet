@@ -70,6 +70,11 @@ fn Uploads.put_back(edit self, name: Str, take transfer: Transfer) {
 // count.
 pub fn Uploads.furthest(self, name: Str) -> Size { @most_received.get(name) else 0 }
 
+// Whether the desk has just said that it doesn't have all of the file.
+pub fn Uploads.is_lacking(self, name: Str) -> Bool {
+  @by_name.get(name) is some(transfer) and transfer.received < transfer.upload.size
+}
+
 fn ask(desk: Desk, upload: Upload) -> Transfer {
   began = Clock.monotonic()
   received = desk.received(upload)
