@@ -219,6 +219,19 @@ test "a run that can't start exits with 2" {
   })
 }
 
+// ## Slips
+
+test "a caption that begins with withdraw isn't published" {
+  at_a_match(() => {
+    rate("goal1.jpg 5 withdraw wrong player")
+    expect send_once() == CommandResult {
+      exit_code: 1,
+      stderr: "sideline: goal1.jpg: line 1 of ratings.txt needs 0 to 5 stars and a UTF-8 caption, "
+        + "or withdraw\n",
+    }
+  })
+}
+
 // ## When a camera uses a name again
 
 fn publish_goal() {
