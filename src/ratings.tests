@@ -78,6 +78,35 @@ test "however a withdrawal is written, it stops its own picture and no other" (
   expect by_name["a.jpg"] is not :pick(_) and by_name["b.jpg"] == picked(3, "Save")
 }
 
+table Mark   | text: Str {
+  space      | " "
+  tab        | "\t"
+  hard_space | "\u{a0}"
+  colon      | ":"
+  comma      | ","
+  period     | "."
+  hyphen     | "-"
+  dash       | "—"
+  ellipsis   | "…"
+}
+
+test "however it's written, a caption's first word can't be withdraw" (
+  capitals: [Bool; 8],
+  marks: List<Mark>,
+) {
+  var word = ""
+  for at, letter in "withdraw".char_list() {
+    word.add(if capitals[at] { "{letter}".upper_ascii() } else { "{letter}" })
+  }
+
+  rest = each("", "wrong player", "n after a foul", "al of a goal", "é")
+  caption = "{word}{marks.map(mark => mark.text).join("")}{rest}"
+  is_longer_word = marks.is_empty() and not rest.is_empty()
+  expect rating_of_a("a.jpg 5 {caption}")
+    == if is_longer_word { picked(5, caption) } else { :unclear(1) }
+  expect rating_of_a("a.jpg 5 Asks to {caption}") is some(:pick(_))
+}
+
 test "a line that runs on from another is never taken for part of it" (caption: List<Filler>) {
   first = "a.jpg {each("5", "withdraw")}{filled(caption)}"
   second = "b.jpg {each("4", "4 Joy", "withdraw", "Withdrawn, blurred")}"
