@@ -4,6 +4,7 @@
 //     IMG_0398.jpg withdraw
 //
 // A mistake in one line affects only the pictures that it names.
+import unicode
 
 pub type Stars = Int where 0 <= it <= 5
 
@@ -106,6 +107,13 @@ fn cut_word(text: Str) -> (Str, Str) {
 
 fn means_withdraw(text: Str) -> Bool { text.lower_ascii() is "withdraw" | "withdrawn" }
 
+fn begins_with_withdraw(caption: Str) -> Bool {
+  lower = caption.lower_ascii()
+  rest = lower.strip_prefix("withdraw") else return false
+  (next, _) = rest.decode_char(0) else return true
+  not unicode.is_letter(next) and not unicode.is_digit(next)
+}
+
 fn mentions_withdrawal(text: Str) -> Bool { text.lower_ascii().contains("withdraw") }
 
 fn parse_stars(word: Str) -> Stars? { Stars.of(try word.parse_digits(10)) }
@@ -115,7 +123,7 @@ fn parse_rating(text: Str, is_garbled: Bool) -> Rating? {
   if means_withdraw(word) { return :withdraw }
 
   // Someone who writes "5 withdraw" doesn't want the picture published with that caption.
-  if is_garbled or means_withdraw(caption) { return none }
+  if is_garbled or means_withdraw(caption) or begins_with_withdraw(caption) { return none }
 
   :pick(Pick { stars: try parse_stars(word), caption })
 }
