@@ -232,6 +232,21 @@ test "a caption that begins with withdraw isn't published" {
   })
 }
 
+test "a roster row with no name is reported, and the other rows still work" {
+  at_a_match(() => {
+    write_file("match/roster.csv", teams.replace("Ada", ""))
+    rate("goal1.jpg 5 #h9 scores\nsave.jpg 3 #a1 saves")
+    report = "sideline: roster.csv: #h9 has no name\n"
+    run = send_once()
+    expect Peers.feed == ["save.jpg in play 1: Inês (United #1) saves", "save.jpg full size"]
+    expect run.exit_code == 1
+    expect run.stderr == "{report}sideline: goal1.jpg: the roster has no name for #h9\n"
+
+    rate("save.jpg 3 #a1 saves")
+    expect send_once() == CommandResult { exit_code: 1, stderr: report }
+  })
+}
+
 // ## When a camera uses a name again
 
 fn publish_goal() {
