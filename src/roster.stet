@@ -1,5 +1,6 @@
 // The teams' players, and the expansion of shirt numbers in a caption.
 import csv
+import unicode
 
 // `side` is the letters that a caption puts before the number, such as the h in #h9. A number is
 // text, because 0 and 00 are different shirts.
@@ -35,6 +36,9 @@ fn Roster.wearer(self, shirt: Str) -> Player {
   // A shirt is given a name only if exactly one player wears it.
   claim succeeds == (@players.count(player => is_worn_by(shirt, player)) == 1)
   claim if succeeds { is_worn_by(shirt, result) and @players.has(result) }
+
+  // No caption has a blank where a name should be.
+  claim if succeeds { not unicode.trim(result.name).is_empty() }
 
   wearers = @players.filter(player => player.wears(shirt))
   if wearers.size > 1 { fail BadShirt.ambiguous(shirt) }
