@@ -115,14 +115,7 @@ pub fn apply(edit ledger: Ledger, look: Look, policy: Policy) -> List<Text> {
     now.is_unsent() or any was in old ledger.pictures { now.differs_only_in_wish(was) }
   }
 
-  var problems =
-    look.ratings.nameless_lines.map(line => "ratings.txt: line {line} names no .jpg file")
-  for line in look.ratings.run_on_lines {
-    problems.push("ratings.txt: line {line} looks like two lines run together")
-  }
-
-  if look.roster_problem is some(problem) { problems.push(problem) }
-
+  var problems = look.slips()
   withdraw_marked(edit ledger, look, edit problems)
 
   // A picture that has started is kept, on hold, so that the next of its play counts as a second.
@@ -142,6 +135,18 @@ pub fn apply(edit ledger: Ledger, look: Look, policy: Policy) -> List<Text> {
   admit_new(edit ledger, look, policy, edit problems)
   bar_copies(edit ledger, look)
   ledger.add_unpicked(id => look.withdrawn_file(id) else id)
+  problems
+}
+
+// The mistakes that show in ratings.txt and roster.csv by themselves.
+fn Look.slips(self) -> List<Text> {
+  var problems = @ratings.nameless_lines.map(line => "ratings.txt: line {line} names no .jpg file")
+  for line in @ratings.run_on_lines {
+    problems.push("ratings.txt: line {line} looks like two lines run together")
+  }
+
+  if @roster_problem is some(problem) { problems.push(problem) }
+  for shirt in @roster.nameless_shirts() { problems.push("roster.csv: #{shirt} has no name") }
   problems
 }
 

@@ -9,13 +9,14 @@ Player is csv.Csv
 
 pub type Roster { players: List<Player> = [] }
 
-pub type BadShirt = unknown(Text) | ambiguous(Text)
+pub type BadShirt = unknown(Text) | ambiguous(Text) | nameless(Text)
 
 pub BadShirt is Shown {
   fn text(self) -> Text {
     match self {
       :unknown(shirt) => "the roster has no #{shirt}"
       :ambiguous(shirt) => "the roster has more than one #{shirt}"
+      :nameless(shirt) => "the roster has no name for #{shirt}"
     }
   }
 }
@@ -26,6 +27,15 @@ pub fn parse(text: Str) -> Roster {
   Roster { players: csv.decode<Player>(text, ',', csv.RecordOptions { trim_cells: true }) }
 }
 
+fn Player.has_name(self) -> Bool { not unicode.trim(@name).is_empty() }
+
+// A row with no number, like the empty ones that a spreadsheet leaves, is nobody's shirt.
+pub fn Roster.nameless_shirts(self) -> List<Text> {
+  @players
+    .filter(player => not player.has_name() and not player.number.is_empty())
+    .map(player => "{player.side}{player.number}")
+}
+
 fn Player.wears(self, shirt: Str) -> Bool {
   claim result == is_worn_by(shirt, self)
 
@@ -34,7 +44,8 @@ fn Player.wears(self, shirt: Str) -> Bool {
 
 fn Roster.wearer(self, shirt: Str) -> Player {
   // A shirt is given a name only if exactly one player wears it.
-  claim succeeds == (@players.count(player => is_worn_by(shirt, player)) == 1)
+  claim succeeds
+    == (@players.filter(player => is_worn_by(shirt, player)) is [only] and only.has_name())
   claim if succeeds { is_worn_by(shirt, result) and @players.has(result) }
 
   // No caption has a blank where a name should be.
@@ -42,7 +53,9 @@ fn Roster.wearer(self, shirt: Str) -> Player {
 
   wearers = @players.filter(player => player.wears(shirt))
   if wearers.size > 1 { fail BadShirt.ambiguous(shirt) }
-  wearers.first() else fail BadShirt.unknown(shirt)
+  wearer = wearers.first() else fail BadShirt.unknown(shirt)
+  if not wearer.has_name() { fail BadShirt.nameless(shirt) }
+  wearer
 }
 
 const word_bytes = ascii_set_where(byte => byte.is_letter() or byte.is_digit())
@@ -86,7 +99,8 @@ spec fn is_worn_by(shirt: [u8], player: Player) -> Bool {
       and every at in 0..shirt.size { shirt[at].lower_ascii() == in_full[at].lower_ascii() })
 }
 
-// What a caption says once its shirts are named, or none if one isn't worn by exactly one player.
+// What a caption says once its shirts are named, or none if one isn't worn by exactly one player,
+// or that player has no name.
 pub spec fn Roster.expansion(self, caption: [u8]) -> [u8]? {
   decreases caption.size
 
@@ -99,6 +113,8 @@ pub spec fn Roster.expansion(self, caption: [u8]) -> [u8]? {
   }
 
   [player] = @players.filter(player => is_worn_by(word, player)) else return none
+  if not player.has_name() { return none }
+
   named = player.name.bytes + " (" + player.team.bytes + " #" + player.number.bytes + ")"
   before + named + try @expansion(after[word.size..])
 }

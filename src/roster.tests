@@ -30,6 +30,13 @@ test "a shirt that's listed twice is ambiguous" {
   expect parse("{teams}\nh,9,Bo Lund,Rovers").expand("#h9") fails :ambiguous("h9")
 }
 
+test "a row with no name can't be named, and doesn't leave its number to the other side" {
+  roster = parse("{teams}\nh,1,{each("", " ", "\" \"", "\u{a0}")},Rovers\n,,,")
+  expect roster.expand("#h1") fails :nameless("h1")
+  expect roster.expand("#1") fails :ambiguous("1")
+  expect roster.nameless_shirts() == ["h1"]
+}
+
 test "other uses of # are kept" {
   expect expanded("#final, the ##1 seed #") == "#final, the #1 seed #"
 }
