@@ -247,6 +247,15 @@ test "a roster row with no name is reported, and the other rows still work" {
   })
 }
 
+test "a folder with no ratings.txt is reported, and an empty one isn't" {
+  at_a_match(() => {
+    expect send_once()
+      == CommandResult { exit_code: 1, stderr: "sideline: ratings.txt: it isn't in the folder\n" }
+    rate("")
+    expect send_once() == CommandResult {}
+  })
+}
+
 // ## When a camera uses a name again
 
 fn publish_goal() {
