@@ -256,6 +256,31 @@ test "a folder with no ratings.txt is reported, and an empty one isn't" {
   })
 }
 
+table RatingsFile | contents: Str? {
+  missing         | none
+  empty           | ""
+  blank           | "\n"
+  unpicked        | "save.jpg 1"
+}
+
+type RatingsFiles = List<RatingsFile> where it.size <= 8
+
+test "a watching run reports ratings.txt just while it's missing, and keeps watching" (
+  states: RatingsFiles,
+) {
+  at_a_match(() => {
+    _ = start_command("send match")
+    for state in states {
+      if state.contents is some(lines) { rate(lines) } else { remove_file("match/ratings.txt") }
+      wait(2s)
+      expect run_command("status match").stdout.contains("ratings.txt") == (state is :missing)
+    }
+
+    rate("goal1.jpg 5 Goal")
+    editors_see("goal1.jpg full size")
+  })
+}
+
 // ## When a camera uses a name again
 
 fn publish_goal() {
