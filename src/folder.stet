@@ -14,7 +14,7 @@ import ./roster { Roster }
 // isn't taken for a change of mind.
 const settling_time = 500ms
 
-data Texts { ratings: List<u8> = [], roster: List<u8> = [] }
+data Texts { ratings: List<u8>? = none, roster: List<u8> = [] }
 
 pub type Folder {
   path: Path,
@@ -32,12 +32,18 @@ pub fn Folder.look(edit self, min_stars: Stars = 0, listed: Set<Text> = Set()) -
     texts = @read_texts()
     if texts != @settled { _ = tasks.sleep(settling_time) }
 
-    rated = ratings.parse(texts.ratings)
+    rated = ratings.parse(texts.ratings else [])
     files = @inspect_named(rated, min_stars, listed)
     if @read_texts() != texts { continue }
 
     @settled = texts
-    var look = Look { ratings: rated, roster: Roster.empty(), files }
+    var look = Look {
+      ratings: rated,
+      has_ratings_file: texts.ratings is not none,
+      roster: Roster.empty(),
+      files,
+    }
+
     if not texts.roster.is_empty() {
       {
         look.roster = parse_roster(texts.roster)
@@ -60,13 +66,13 @@ fn parse_roster(contents: [u8]) -> Roster { roster.parse(contents.utf8() else fa
 
 fn Folder.read_texts(self) -> Texts {
   Texts {
-    ratings: read_or_empty("{@path}/ratings.txt"),
-    roster: read_or_empty("{@path}/roster.csv"),
+    ratings: read_if_there("{@path}/ratings.txt"),
+    roster: read_if_there("{@path}/roster.csv") else [],
   }
 }
 
-fn read_or_empty(path: Path) -> List<u8> {
-  io.read(path) catch io.Error { reason: :missing, .. } { [] }
+fn read_if_there(path: Path) -> List<u8>? {
+  io.read(path) catch io.Error { reason: :missing, .. } { none }
 }
 
 fn Folder.inspect_named(

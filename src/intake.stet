@@ -21,6 +21,7 @@ fn File.flaw(self) -> Text? {
 // any that have too few stars and aren't in the ledger.
 pub data Look {
   ratings: Ratings,
+  has_ratings_file: Bool = true,
   roster: Roster,
   roster_problem: Text? = none,
   files: Map<Text, File>,
@@ -145,6 +146,7 @@ fn Look.slips(self) -> List<Text> {
     problems.push("ratings.txt: line {line} looks like two lines run together")
   }
 
+  if not @has_ratings_file { problems.push("ratings.txt: it isn't in the folder") }
   if @roster_problem is some(problem) { problems.push(problem) }
   for shirt in @roster.nameless_shirts() { problems.push("roster.csv: #{shirt} has no name") }
   problems
