@@ -221,6 +221,10 @@ test "a run that can't start exits with 2" {
 
 // ## Slips
 
+fn names_reported(run: CommandResult) -> List<Text> {
+  run.stderr.lines().map(line => copy line.trim_prefix("sideline: ").cut(':').0).sorted()
+}
+
 test "a caption that begins with withdraw isn't published" {
   at_a_match(() => {
     rate("goal1.jpg 5 withdraw wrong player")
@@ -278,6 +282,30 @@ test "a watching run reports ratings.txt just while it's missing, and keeps watc
 
     rate("goal1.jpg 5 Goal")
     editors_see("goal1.jpg full size")
+  })
+}
+
+test "a rating after a withdrawal is reported along with other slips, for as long as they stand" {
+  with_a_desk(() => {
+    for at, name in ["a", "b", "c", "d"] {
+      write_file("match/{name}.jpg", camera_file(u8(60 * at)))
+    }
+
+    write_file("match/roster.csv", "side,number,name,team\nh,9,,Rovers\na,1,Mei Tan,United\n")
+    rate("""
+      a.jpg 5 Withdraw: wrong player
+      b.jpg 5 #h9 scores
+      c.jpg 5 #a1 asks to withdraw
+      d.jpg withdraw
+      d.jpg 5 back again
+      """)
+
+    for _ in 0..2 {
+      run = send_once()
+      expect Peers.feed
+        == ["c.jpg in play 1: Mei Tan (United #1) asks to withdraw", "c.jpg full size"]
+      expect run.exit_code == 1 and names_reported(run) == ["a.jpg", "b.jpg", "d.jpg", "roster.csv"]
+    }
   })
 }
 
@@ -1316,8 +1344,8 @@ fn expect_fair_match(at_kickoff: [(Frame, Grade, Caption)], acts: [Act]) {
     for frame in unseen { expect items_of(photographer, frame) == [] }
     expect_honest_status()
 
-    reported = run.stderr.lines().map(line => copy line.trim_prefix("sideline: ").cut(':').0)
-    expect reported.sorted() == names_to_report(photographer).sorted()
+    reported = names_reported(run)
+    expect reported == names_to_report(photographer).sorted()
     expect run.exit_code == if reported.is_empty() { 0 } else { 1 }
   })
 }
