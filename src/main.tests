@@ -1286,7 +1286,10 @@ fn expect_up_to_date(photographer: Photographer) {
 // The names whose lines can't be carried out, once everything else has been sent.
 fn names_to_report(photographer: Photographer) -> List<Text> {
   listed = rows_of(run_command("status match").stdout).map(row => row[1])
-  Frame.all.flat_map(frame => photographer.names(frame).filter(name => {
+  rated_too_late = Frame.all
+    .filter(frame => photographer.has_rated_after_withdrawing(frame))
+    .flat_map(frame => photographer.names(frame))
+  rated_too_late + Frame.all.flat_map(frame => photographer.names(frame).filter(name => {
     if photographer.withdrawn.has(frame) {
       not photographer.has_file(frame, name) and not listed.has(name)
     } else if published_as(name) is not none {

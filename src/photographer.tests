@@ -108,6 +108,11 @@ pub fn Photographer.caption(self, frame: Frame) -> Text? {
   if caption is :shirt { "{try @squad.nine} scores" } else { caption.text }
 }
 
+pub fn Photographer.has_rated_after_withdrawing(self, frame: Frame) -> Bool {
+  withdrawal = @lines.find_where(line => line.0 == frame and line.1 == "withdraw") else return false
+  @lines[withdrawal..].any(line => line.0 == frame and line.1 != "withdraw")
+}
+
 pub fn Photographer.has_enough_stars(self, frame: Frame) -> Bool {
   @ratings.get(frame) is some((stars, _)) and stars >= 3
 }
