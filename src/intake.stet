@@ -146,6 +146,10 @@ fn Look.slips(self) -> List<Text> {
     problems.push("ratings.txt: line {line} looks like two lines run together")
   }
 
+  for name, line in @ratings.lines_after_withdrawal {
+    problems.push("{name}: line {line} of ratings.txt can't undo its withdrawal")
+  }
+
   if not @has_ratings_file { problems.push("ratings.txt: it isn't in the folder") }
   if @roster_problem is some(problem) { problems.push(problem) }
   for shirt in @roster.nameless_shirts() { problems.push("roster.csv: #{shirt} has no name") }

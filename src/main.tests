@@ -150,7 +150,8 @@ test "a new picture under a withdrawn name is reported, and can be sent under an
     rate("goal1.jpg withdraw\ngoal1.jpg 5 Red card")
     expect send_once() == CommandResult {
       exit_code: 1,
-      stderr: "sideline: goal1.jpg: another picture was withdrawn under this name, "
+      stderr: "sideline: goal1.jpg: line 2 of ratings.txt can't undo its withdrawal\n"
+        + "sideline: goal1.jpg: another picture was withdrawn under this name, "
         + "so rename the new one\n",
     }
 

@@ -16,6 +16,7 @@ pub data Ratings {
   by_name: Map<Text, Rating> = Map(),  // The keys come from `name_of`.
   nameless_lines: List<Int> = [],
   run_on_lines: List<Int> = [],
+  lines_after_withdrawal: Map<Text, Int> = Map(),  // This has the last one for each name.
 }
 
 // Cameras write .JPG and people type .jpg, so a picture's name ignores case.
@@ -50,6 +51,10 @@ pub fn parse(contents: [u8]) -> Ratings {
     if runs_on or (rating is :unclear(_) and mentions_withdrawal(text)) {
       // An unknown name may have a known one in it, as in "withdraw a.jpg".
       ratings.hold_named(if ratings.by_name.has(name) { rest } else { text[..] }, line_number)
+    }
+
+    if rating is not :withdraw and ratings.by_name.get(name) is some(:withdraw) {
+      ratings.lines_after_withdrawal[name] = line_number
     }
 
     if rating is :pick(pick) and not pick.caption.is_empty() { captions[name] = pick.caption }
