@@ -34,6 +34,7 @@ pub shared type FakeDesk {
   pub banned_word: Text? = none,
   pub link: Link? = none,
   pub editing: Editing = :exact,
+  pub takes_full_sizes: Bool = true,
   pub broken: Set<(CallKind, Text)> = Set(),
   pub loses_uploads_on_failing: Bool = false,
   pub fails_after_keeping_pieces: Bool = false,
@@ -168,6 +169,8 @@ fn FakeDesk.attach(edit self, id: Str) -> FakeResponse {
   if item.is_withdrawn {
     return FakeResponse { status: 409, body: `{"error":"withdrawn"}` }
   }
+
+  if not @takes_full_sizes { return FakeResponse { body: `{"has_full_size":false}` } }
 
   if not item.has_full_size { @feed.push("{item.file} full size") }
   item.has_full_size = true

@@ -1118,6 +1118,20 @@ test "the status list keeps the old caption until a notice is confirmed" {
   })
 }
 
+test "the status list doesn't show a full size that the desk says it hasn't got" {
+  at_a_match(() => {
+    Peers.takes_full_sizes = false
+    rate("goal1.jpg 5 Goal")
+    expect send_once() == CommandResult {
+      exit_code: 1,
+      stdout: "goal1.jpg: published in play 1\n",
+      stderr: "sideline: goal1.jpg: the desk refused it: it didn't take the full size\n",
+    }
+
+    expect status_rows() == [["1", "goal1.jpg", "preview", "0", "full size", "Goal"]]
+  })
+}
+
 test "the status list can be read during an upload" {
   at_a_match(() => {
     _ = start_large_upload()
