@@ -183,6 +183,17 @@ test "the options choose the best pictures and the length of a play" {
   })
 }
 
+test "a gap that's shorter than usual is followed too" {
+  with_a_desk(() => {
+    for second in [0, 3, 7] { write_file("match/{second}.jpg", camera_file(u8(second))) }
+    rate("0.jpg 5\n3.jpg 5\n7.jpg 5")
+    (gap, plays) = each(("0s", "1 2 3"), ("3s", "1 1 2"), ("4s", "1 1 1"))
+    expect run_command("send match --once --gap {gap}").exit_code == 0
+    expect Peers.items.values().sorted_by(item => item.file).map(item => "{item.play}").join(" ")
+      == plays
+  })
+}
+
 test "a mistake is reported once, and the other pictures go out" {
   at_a_match(() => {
     rate("goal1.jpg 5 #h8 scores\nsave.jpg 3 Save")
