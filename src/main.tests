@@ -111,7 +111,10 @@ test "a picture whose copy was withdrawn from the start isn't published when it'
       stderr: "sideline: goal1.jpg: it was withdrawn, which can't be undone\n",
     }
 
-    expect send_once() == refusal
+    expect send_once() == CommandResult {
+      ..refusal,
+      stdout: "copy.jpg: this version of the file was never published\n",
+    }
 
     write_file("match/goal1.jpg", camera_file(0, padding: 1))
     expect send_once() == refusal and Peers.feed == []
@@ -619,11 +622,25 @@ test "a picture that was only ever withdrawn is in no play, and has a row until 
     rate("goal1.jpg withdraw\ngoal2.jpg 4 Joy")
     set_peer("desk", :ok)
     expect send_once() == CommandResult {
-      stdout: "goal2.jpg: published in play 1\ngoal2.jpg: full size delivered\n",
+      stdout: "goal1.jpg: this version of the file was never published\n"
+        + "goal2.jpg: published in play 1\ngoal2.jpg: full size delivered\n",
     }
 
     expect status_rows() == [["1", "goal2.jpg", "full size", "0", "-", "Joy"]]
     expect run_command("status match").stdout.contains("1 of 1 play.")
+  })
+}
+
+test "without the record, withdrawing an edited file says that the desk doesn't know it" {
+  at_a_match(() => {
+    publish_goal()
+    lose_record()
+    write_file("match/goal1.jpg", camera_file(0, padding: 1))
+    rate("goal1.jpg withdraw")
+    expect send_once().stdout == "goal1.jpg: this version of the file was never published\n"
+
+    write_file("match/goal1.jpg", camera_file(0))
+    expect send_once().exit_code == 0 and Peers.feed.last() == "goal1.jpg notice 1: withdrawn"
   })
 }
 

@@ -248,7 +248,16 @@ fn Sender.settle(edit self, at: Size, standing: Standing) {
     }
     :canceled => {
       @store.record(at, :canceled)
-      if picture.was_offered() { tell(picture, "stopped before it was published") }
+
+      // If the record was lost, editors may have the picture as it was before an edit.
+      tell(
+        picture,
+        if picture.was_offered() {
+          "stopped before it was published"
+        } else {
+          "this version of the file was never published"
+        },
+      )
     }
   }
 }
