@@ -1067,6 +1067,33 @@ test "whatever the desk does to a wording, editors get it or I'm told, within tw
   })
 }
 
+test "corrections also stop for a picture that shares its preview with another" {
+  at_a_match(() => {
+    Peers.editing = :adds_serial_number
+    write_file("match/goal2.jpg", camera_file(0, padding: 1))
+    rate("goal1.jpg 5 Goal\ngoal2.jpg 4 Joy")
+    expect send_once().exit_code == 1
+    expect Peers.items.values().map(item => item.notices.size) == [2, 2]
+  })
+}
+
+test "two equal notices from a lost record are reported, and a new wording gets past them" {
+  at_a_match(() => {
+    send_captions(["one", "two"])
+    rate("goal1.jpg 5 three")
+    set_peer("desk", :down)
+    expect send_once().exit_code == 3
+    set_peer("desk", :ok)
+    send_captions(["two"])
+
+    lose_record()
+    rate("goal1.jpg 5 four")
+    expect send_once().exit_code == 1
+    send_captions(["five"])
+    expect Peers.feed.last() == "goal1.jpg notice 3: five"
+  })
+}
+
 test "the notices of a lost record aren't taken for the desk's changes" (past: Past) {
   at_a_match(() => {
     live_through(past)

@@ -222,7 +222,7 @@ fn Sender.upload(edit self, at: Size, picture: Picture, version: Version) -> Adv
   reached = @uploads.furthest(name)
   advance = @uploads.advance(@desk, name, @store.outbox_path(picture, version))
   if @uploads.furthest(name) > reached { @stalls.clear(picture.shot.id) }
-  if version is :preview and @uploads.is_lacking(name) { @store.record(at, :found_new) }
+  if version is :preview and @uploads.was_lacking(name) { @store.record(at, :found_new) }
   advance
 }
 

@@ -19,6 +19,7 @@ data Transfer { upload: Upload, received: Size, asked_at: MonotonicTime, round_t
 pub type Uploads {
   by_name: Map<Text, Transfer> = Map(),
   most_received: Map<Text, Size> = Map(),
+  lacked_digests: Set<Text> = Set(),
   piece_size: PieceSize = 32 << 10,
 }
 
@@ -63,6 +64,7 @@ pub fn Uploads.advance(edit self, desk: Desk, name: Str, path: Path) -> Advance 
 
 fn Uploads.put_back(edit self, name: Str, take transfer: Transfer) {
   @most_received[name] = max(@furthest(name), transfer.received)
+  if transfer.received < transfer.upload.size { @lacked_digests.add(transfer.upload.digest) }
   @by_name[name] = transfer
 }
 
@@ -70,9 +72,9 @@ fn Uploads.put_back(edit self, name: Str, take transfer: Transfer) {
 // count.
 pub fn Uploads.furthest(self, name: Str) -> Size { @most_received.get(name) else 0 }
 
-// Whether the desk has just said that it doesn't have all of the file.
-pub fn Uploads.is_lacking(self, name: Str) -> Bool {
-  @by_name.get(name) is some(transfer) and transfer.received < transfer.upload.size
+// Whether the desk has lacked a transfer's file during this run, even as another picture's.
+pub fn Uploads.was_lacking(self, name: Str) -> Bool {
+  @by_name.get(name) is some(transfer) and @lacked_digests.has(transfer.upload.digest)
 }
 
 fn ask(desk: Desk, upload: Upload) -> Transfer {
