@@ -31,35 +31,51 @@ At a match, leave out `--once`, and `send` keeps watching the folder. Set `DESK_
 - **roster.csv** names the players. In a caption, `#h9` is side h's number 9, and `#9` will do if only one side has it. Write `##` for a plain # before a number.
 - **.sideline/** is the command's record of what it has sent. Keep it for as long as you may need to correct a picture.
 
-`send --once` exits with 0 if everything went, 1 if a picture or a line needs attention, and 3 if the desk stayed out of reach. Both commands exit with 2 for a bad option or setting, or trouble with the folder.
+`send --once` exits with 0 if everything went, 1 if a picture, a line, a roster row or a missing ratings.txt needs attention, and 3 if the desk stayed out of reach or kept failing on a picture. It sends what it can in any case. Both commands exit with 2 for a bad option or setting, or trouble with the folder.
 
-`status` needs no connection, and shows things as `send` last saw them. "Unconfirmed" beside a picture, or "+1?" beside its notices, means that a call got no answer or was refused, so editors may or may not have it.
+`status` needs no connection, and shows things as `send` last saw them. "Unconfirmed" beside a picture, or "+1?" beside its notices, means that a call got no answer or was refused, so editors may or may not have it. Captions are in the desk's wording. Play 0 holds pictures that were withdrawn without being picked in this record, unless the desk has said that it never published them.
+
+## Limits
+**A name used twice.** The command notices only once it has seen the new file whole, and a picked picture had the name. So:
+- A caption goes to the sent picture if it's written before the new file arrives, or if that file is renamed before the command has seen it whole.
+- If the old picture hadn't been sent, the new one goes out with the old line's caption.
+- `withdraw` takes both pictures if it's written while the new one has the name. It also takes the new one if this record never picked the old one, or either has no time.
+
+**A lost record.** The desk knows a picture only by its file's exact contents, and has no call that lists what it holds. Without .sideline:
+- `withdraw` still works if the file is as it was sent. If the file is missing, that's reported. If it's been edited, the run prints "this version of the file was never published" and exits with 0, but editors keep the picture until you put the original back. An edited file that's still rated goes out as a new picture.
+- Corrections catch up with the desk's notices only as far as the first wording that matches your line. So if you've gone back to a caption that editors once had, they keep a later one, and `status` shows yours, with no warning. Reword it to be sure.
+- Two equal notices in a row are taken for the desk changing your caption, and reported. Reword it to go on. A desk that changes it differently every time is taken for old notices, and isn't stopped.
+- Plays are numbered afresh, and a withdrawal whose line has gone is forgotten.
+
+**A changed DESK_URL.** A folder's record is for one desk, and doesn't notice a change. Nothing is sent again. Later notices go to the new desk, which hasn't got those pictures, and the old desk's editors keep what they have. To file with a second desk, use a copy of the folder without .sideline.
 
 ## What's proved, and what's only tested
 The proofs begin with the ratings, roster and files as the command has read them, and end with the calls that it makes and the record that it saves.
 
 **From the folder to the record**
-- Every withdrawal in the ratings is recorded, by name and, if its file can be read, by contents. One that finds neither a listed picture nor a whole file is reported.
+- Every withdrawal in the ratings is recorded, by name and, if its file can be read, by contents. Withdrawn contents always belong to a picture in the record, which is owed a withdrawal until the desk has canceled it or confirmed its notice. A withdrawal that finds neither a listed picture nor a whole file is reported.
 - A withdrawal covers whatever file has its name, except a picture from another time that gets the name after a listed one was withdrawn. Nothing else is withdrawn.
 - A withdrawn picture doesn't come back under its name or with its contents. If the withdrawal was recorded by contents, another picked file with them can't be sent by saving it again.
 - A pick with enough stars, a whole file and a caption that can be expanded is listed, unless it's withdrawn, it's a copy of a listed picture or its name has already been sent.
 - A listed picture has its line's stars and caption, unless it's withdrawn or on hold. It's on hold just when its line is missing or unclear, a shirt can't be named, or:
   - before the desk is asked to publish it, its file is missing or unusable or it has too few stars
   - after that, another picture has its file's name, or its caption is new to editors and in doubt. A caption is in doubt while the file is unusable, or if the line had it while another picture had the name.
-- Each shirt in a caption becomes the one roster row that matches it, and the caption is refused if there's none or more than one.
+- Each shirt in a caption becomes the one roster row that matches it, and the caption is refused if there's none or more than one, or the row has no name.
 - A picture joins a play only if it's within the gap of one of its pictures, and otherwise starts a new one. That it joins the nearest is only tested.
 
 **What's sent next**
-- No second picture of a play is chosen while another play's first preview is waiting. No alternative or full size is chosen while a play that has a picture to send has none published.
-- No upload is chosen while a correction or a withdrawal is owed, and something is chosen whenever anything is owed.
+- No second picture of a play is chosen while another play's first preview is waiting. No alternative or full size is chosen while a play that has a picture to send has none published. Both hold even if the waiting picture is resting after 5xx answers.
+- No upload is chosen while a correction or a withdrawal is owed, and something is chosen whenever anything is owed. This rule and the next leave out a resting picture, and the second pictures and full sizes that wait for it.
 - Among pictures that need the same thing, one that's under way goes first, then more stars, and then the one that was listed first. So a picture never starts ahead of a better one that's waiting in its play.
-- These rules leave out pictures that are on hold or set aside. A picture is set aside only after a step of its own has failed, and not because the desk was unavailable. That lasts for at most a minute, or the rest of a `--once` run, and only while the same is asked for it. Reading the clock is only tested.
+- All of these rules leave out pictures that are on hold or set aside. A picture is set aside only after a step of its own has failed, and not because of an outage or a 5xx. That lasts for at most a minute, or the rest of a `--once` run, and only while the same is asked for it. Reading the clock is only tested.
+- Only a 5xx to a picture's own call counts toward resting it. Counting to three, how long it rests, and marking it as its play's first so that it stays so when another is tried, are only tested.
 - Each step is chosen after a fresh look at the folder, and makes at most one call. That the command keeps taking steps until the work is done is only tested.
 
 **Calls and the record**
 - No picture is listed twice. The desk is never asked to publish one that's recorded as published or withdrawn, and neither fact is ever forgotten.
 - Once the desk has been asked to publish a picture, it keeps its play and its file name, and a delivered full size stays delivered.
 - A notice has the latest caption or the withdrawal, and the number after the last confirmed one. Confirmed notices keep their numbers, and none follows a withdrawal.
+- A caption is given up only after the desk has confirmed two notices with other words. That corrections do stop then, and that a lost record's notices aren't mistaken for this, is only tested.
 - A publication, a cancellation, a notice or a full size is recorded as confirmed only when the desk has just said so of that picture. A change to the record counts only once it's been saved.
 - A picture's row in the status list has what's recorded as confirmed: what editors have, the count of notices, and the caption that those notices leave them with. The words for what they have, the list's layout and its count of plays are only tested.
 
@@ -67,8 +83,8 @@ The proofs begin with the ratings, roster and files as the command has read them
 
 **Only tested**
 - Reading the folder, ratings.txt, roster.csv, camera times and JPEG files, making previews, resuming uploads and keeping up their speed, and reporting other mistakes.
-- Writing calls and reading their answers, which includes telling a refusal from a bad connection.
+- Writing calls and reading their answers, which includes telling a refusal from a 5xx or a bad connection, and how often a failing desk is called.
 - That the saved record survives a kill or a power cut, and that two runs keep out of each other's way.
 - The outcome at the desk, which depends on its following DESK.md.
 
-The tests run whole matches against a fake desk, with lost and late calls, kills, power cuts, a failing disk and two runs at once. In the drawn matches, the photographer also rates, withdraws, edits, renames and deletes pictures and changes the roster. Each call there is judged by the folder as it then stood, and the status list is compared with the desk after each power cut and at the end.
+The tests run whole matches against a fake desk, with lost and late calls, 5xx answers for some pictures, changed captions, lost records, kills, power cuts, a failing disk and two runs at once. In the drawn matches, the photographer also rates, withdraws, edits, renames and deletes pictures and changes the roster. Each call there is judged by the folder as it then stood, and the status list is compared with the desk after each power cut and at the end.
