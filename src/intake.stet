@@ -124,15 +124,9 @@ pub fn apply(edit ledger: Ledger, look: Look, policy: Policy) -> List<Text> {
     picture => look.still_picks(picture, policy)
       or (picture.stage is :started and not look.supersedes(picture))
   )
-  prove every now in ledger.pictures {
-    any was in old ledger.pictures { now.differs_only_in_wish(was) }
-  }
-
+  prove look.only_changes_wishes(old ledger, ledger)
   update_wishes(edit ledger, look, policy, edit problems)
-  prove every now in ledger.pictures {
-    any was in old ledger.pictures { now.differs_only_in_wish(was) }
-  }
-
+  prove look.only_changes_wishes(old ledger, ledger)
   admit_new(edit ledger, look, policy, edit problems)
   bar_copies(edit ledger, look)
   ledger.add_unpicked(id => look.withdrawn_file(id) else id)
@@ -511,6 +505,16 @@ spec fn records_withdrawals(was: Ledger, now: Ledger, look: Look) -> Bool {
     and (every id: Text {
       now.bars_id(id) == (was.bars_id(id) or look.withdraws_id(id, was))
     })
+}
+
+// No picture is new, and one is withdrawn only if it already was, or if the folder asks for that.
+spec fn Look.only_changes_wishes(self, earlier: Ledger, ledger: Ledger) -> Bool {
+  every now in ledger.pictures {
+    any was in earlier.pictures {
+      now.differs_only_in_wish(was)
+        and (now.wish is :withdraw) == (was.wish is :withdraw or @withdraws(was, earlier))
+    }
+  }
 }
 
 // The name's line has stars, and a caption whose shirts can all be named.
