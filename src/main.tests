@@ -1442,3 +1442,10 @@ test "a match is still fair when the desk fails every call for a minute" {
   ])
   expect_fair_match(Frame.all[..each(2, 4)].map(frame => (frame, 4, Caption.goal)), acts)
 }
+
+test "a picture keeps its turn if it's renamed while the folder is being read" {
+  expect_fair_match(
+    [(:card, 3, :shirt), (:save1, 3, :goal)],
+    List.filled(38, Act.change(:rename(:card))),
+  )
+}
