@@ -50,6 +50,19 @@ test "ratings that are half saved are never seen" {
   expect look.ratings == ratings.parse("a.jpg 5 Goal")
 }
 
+test "whenever a picture is renamed, a look finds it under one of its names" {
+  drop("ratings.txt", "a.jpg 5\nb.jpg 5")
+  drop("a.jpg", camera_file(0))
+  var folder = Folder("match")
+  _ = folder.look()
+
+  (look, _) = simulate(
+    only: [],
+    () => tasks.all(() => folder.look(), () => io.rename("match/a.jpg", "match/b.jpg")),
+  )
+  expect look.files.any((_, file) => file is :whole(_))
+}
+
 test "a roster that can't be read is reported, and names nobody" {
   bad_row = each(concat(["h,8"]), concat(["h,8,In", [0xea], "s,Rovers"]))
   drop("roster.csv", concat(["side,number,name,team\nh,9,Ada,Rovers\n", bad_row]))
