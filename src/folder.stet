@@ -33,7 +33,11 @@ pub fn Folder.look(edit self, min_stars: Stars = 0, listed: Set<Text> = Set()) -
     if texts != @settled { _ = tasks.sleep(settling_time) }
 
     rated = ratings.parse(texts.ratings else [])
-    files = @inspect_named(rated, min_stars, listed)
+    named = @list_named(rated)
+    files = @inspect_named(named, rated, min_stars, listed)
+
+    // A file that was renamed after the listing would be seen under neither name.
+    if files.any((_, file) => file is :unusable(_)) and @list_named(rated) != named { continue }
     if @read_texts() != texts { continue }
 
     @settled = texts
@@ -75,16 +79,21 @@ fn read_if_there(path: Path) -> List<u8>? {
   io.read(path) catch io.Error { reason: :missing, .. } { none }
 }
 
+fn Folder.list_named(self, rated: Ratings) -> List<Text> {
+  io.list_names(@path).filter(file => rated.by_name.has(name_of(file)))
+}
+
 fn Folder.inspect_named(
   edit self,
+  named: [Text],
   rated: Ratings,
   min_stars: Stars,
   listed: Set<Text>,
 ) -> Map<Text, File> {
   var files = Map<Text, File>()
-  for file in io.list_names(@path) {
+  for file in named {
     name = name_of(file)
-    rating = rated.by_name.get(name) else continue
+    rating = rated.by_name[name]
     if rating is :pick(pick) and pick.stars < min_stars and not listed.has(name) { continue }
 
     files[name] = if files.has(name) {
