@@ -1,10 +1,8 @@
 # Notes
 
 ## Open questions
-- **After a lost record, is a notice that comes back in other words an old one, or the desk's change?** The answer doesn't say. If the desk lacked the picture's preview, there are no old ones, and any two changes stop the corrections. Otherwise it takes the same answer twice in a row. Only an answer that says whether its notice is new would close these cases:
-  - Two equal old notices are reported as the desk's change, and the caption has to be reworded to go. So are any two old notices, if the record was restored from an older copy or the desk has dropped the preview.
-  - A desk that words a caption differently every time still gets corrections without end, for a picture whose preview it already had.
-- **May a play's next picture pass its failing first preview?** It does, unless another play's first preview is waiting. Once it's published, the failing one is an alternative, and holds nothing back.
+- **Does a reject take back a sent picture whose line can't be understood?** The ticket says that such a line outranks all XMP, and also that a rejected picture is taken back. A withdrawal can't be undone, so the picture is held and reported, and the reject counts once the line is mended or deleted.
+- **Is a different picture with no stars reported when it takes a sent one's name?** With `--xmp` it isn't, unless a line or a sidecar has the name too. It's passed over, and the sent picture goes on as if its file had gone. One that's picked or rejected is reported, and holds the sent one.
 
 ## Rules that must always hold
 1. A picture is published once, however often the connection or the laptop fails.
@@ -14,12 +12,15 @@
 5. With a desk that follows DESK.md, once the connection is back, editors get my latest caption or my withdrawal.
 6. A caption never names a player by guesswork.
 7. The status list never says that editors have something that the desk hasn't confirmed.
+8. While the record is kept, retagging never gets a picture published twice, or brings back a withdrawn one.
+9. A picture is never offered while it's rejected, and a sent one that I reject is taken back.
+10. Without `--xmp`, no stars or captions come from XMP.
 
 ## Other rules
-- The desk's protocol is DESK.md, so another desk needs an adapter. Ratings come only from ratings.txt, and not from XMP.
+- The desk's protocol is DESK.md, so another desk needs an adapter.
 - A withdrawal can't be undone. A rating below a `withdraw` line for the same name is reported until it's deleted.
 - Once the call to publish has left, the desk decides. If the cancellation gets there first, the picture never appears. Otherwise it's withdrawn by a notice.
-- Every withdrawn picture whose contents are known is put to the desk until it answers. One that this record never offered goes after other withdrawals, and before corrections. If an earlier build recorded it and its line or file has gone, it's named by its SHA-256.
+- Every withdrawn picture whose contents are known is put to the desk until it answers. So is each retagged version under a `withdraw` line, unless this record offered the picture and found it new to the desk. One that this record never offered goes after other withdrawals, and before corrections. If an earlier build recorded it and its line or file has gone, it's named by its SHA-256.
 - A first preview isn't waiting if its caption has a shirt that can't be named, its file is incomplete or the desk refuses it. That's reported, and it doesn't hold up other pictures.
 - Every play with a picture that has enough stars is a key play. More stars go first, and then the picture that was picked earlier, but a preview that's under way is finished first.
 - If a play's picture is withdrawn, its next best goes after other plays' first previews, and before any alternative.
@@ -31,19 +32,33 @@
 - A caption can't be understood if its first word is "withdraw", in any capitals and whatever punctuation follows, or if it's just "withdrawn".
 - A roster row with a number and no name is reported, even if no caption uses it. Its shirt can't be named, and still counts when `#9` could be either side's.
 - A line with a second file name and then stars or `withdraw` is reported as two lines run together, and holds back both pictures. A withdrawal at its start still counts.
-- Until the desk is asked to publish a picture, it follows its file and its line, so it can be edited, renamed, deleted or marked down. If it had started, an edit or a new name begins it afresh. Otherwise it stays on hold, and the next picture of its play counts as a second one.
-- After that, only `withdraw` takes it back. Deleting its line puts it on hold, and editing or deleting its file changes nothing. If the file comes to have another time, or other contents and no time, or a second file has its name in other capitals, the picture is held, since the name has been used again.
+- Until the desk is asked to publish a picture, it follows its file and its line, so it can be edited, renamed, deleted or marked down. Retagging keeps its play and its place. If it had started, any other edit or a new name begins it afresh. Otherwise it stays on hold, and the next picture of its play counts as a second one.
+- After that, only `withdraw` or a reject takes it back. Deleting its line puts it on hold, unless XMP gives it stars, and editing or deleting its file changes nothing. If the file comes to have another time, or another picture and no time, or a second file has its name in other capitals, the picture is held, since the name has been used again.
 - A caption that stood while the name was used again stays held once the new file has gone, until it's reworded or is the one that editors have. A new caption also waits while the sent picture's file is incomplete or can't be read.
 - The command can tell that a name is used twice only once it has seen the new file whole, and a picked picture had the name. README.md gives the limits.
 - A picture from another time that gets a withdrawn picture's name is reported, and can be sent under another name.
-- A copy of a picture under another name isn't sent, and withdrawing the copy withdraws the picture, even if its own file is then saved again. A picked file that has the same contents as a withdrawn file can't be sent under its name any more. To send a new edit, save it under a new name.
+- Two files are the same picture if they differ only in their XMP, IPTC and Exif blocks, and have the same time taken, or both have none.
+- A copy of a picture under another name isn't sent, even if it's retagged, and withdrawing the copy withdraws the picture, even if its own file is then saved again. A picked file that has the same picture as a withdrawn file can't be sent under its name any more. To send a new edit, save it under a new name.
 - Withdrawing a copy that can't be read is reported, and reaches the picture only once it can be.
 - Several caption changes during an outage make one correction. A correction that got no answer is settled even if the caption is changed back, which may give editors a notice that changes nothing.
-- A picture that the desk refuses is tried again after a minute, or as soon as its line changes. `--once` doesn't retry it. Marking it down doesn't stop it, and only `withdraw` does.
+- A picture that the desk refuses is tried again after a minute, or as soon as its line changes. `--once` doesn't retry it. Marking it down doesn't stop it, and only `withdraw` or a reject does.
 - When the desk is out of reach, the command tries again every 1 to 5 s. `--once` gives up after nine failures in a row.
 - A picture stalls at its third 5xx without getting further, which means more bytes at the desk than before, or a confirmed write. It's reported, and other pictures pass it, though a first preview still counts as waiting. The count starts again in each run, and when its line changes. A stalled correction also delays its own picture's full size.
+- A play's next picture may pass its failing first preview, unless another play's first preview is waiting. Once it's published, the failing one is an alternative, and holds nothing back.
 - Stalled pictures are tried in turn about every 5 s, unless more urgent work is waiting. While every call fails, they share an outage's one call in 5 s.
 - `--once` ends when only stalled pictures and what waits for them are left. If the last two calls both failed, it first uses up its nine tries. If the eighth got a 5xx and other work is left, the ninth asks about an empty upload, and the run goes on if that's answered.
 - A wording that the desk has changed in two corrections isn't sent again until another has been. It's reported while it's the picture's caption, and the full size still goes.
+- After a lost record, a notice that comes back in other words may be an old one. If the desk lacked the picture's preview, there are no old ones, and any two changes stop the corrections. Otherwise it takes the same answer twice in a row. So two equal old notices are reported as the desk's change, as are any two if the record was restored from an older copy or the desk has dropped the preview. A desk that words a caption differently every time gets corrections without end, for a picture whose preview it already had.
 - A picture that can't be made smaller is its own preview, and so is a progressive JPEG under 2,880 pixels. A larger progressive one gets a preview of one eighth of its size.
 - Only one `send` runs in a folder at a time. A folder's record is for one desk, so changing DESK_URL doesn't send anything again.
+
+With `--xmp`:
+- Stars and caption each come from the first of ratings.txt, a.jpg.xmp, a.xmp and the file that has them. A `withdraw` line, or one that can't be understood, outranks all XMP.
+- A sent picture keeps the last stars and the last caption that XMP gave it, each by itself. So emptying a caption doesn't take it away, but deleting a sidecar uncovers what's in the file.
+- A changed or deleted sidecar counts once it has stood for half a second. Only its own picture waits for that, and `--once` doesn't end meanwhile.
+- XMP can't be understood if it isn't well-formed UTF-8, its rating isn't a whole number from -1 to 5, it gives two different ratings or captions, or two sidecars have one name apart from capitals. That holds the picture even if an earlier place has stars and a caption, unless that place is a line.
+- Even such a line doesn't send a picture that may be rejected, because a place can't be read, or the one that can't be understood comes before a -1. That's reported, and withdraws nothing.
+- A caption from XMP that begins with "withdraw" holds its picture, as it does in a line.
+- Rejecting a copy rejects the picture. If it's been offered, it's withdrawn. Otherwise it's held, and its pick is reported.
+- Rejecting an edit that has a sent picture's name and time withdraws that picture. While the file is incomplete, the reject waits, and that's reported.
+- A sidecar's reject that stood while another picture had a sent one's name never withdraws the sent one. It holds it, and is reported, until the sidecar stops rejecting.
