@@ -1,11 +1,12 @@
 // Reads the photographer's folder, which may change at any moment.
 import codec
 import io
+import parallel
 import sha256
 import tasks
 import ./exif
 import ./intake { File, Found, Look }
-import ./jpeg
+import ./jpeg { Block, Segment }
 import ./picture { Picture, Shot }
 import ./ratings { Ratings, Stars, name_of }
 import ./roster { Roster }
@@ -136,8 +137,29 @@ pub fn Folder.read_picture(edit self, picture: Picture) -> List<u8>? {
 }
 
 fn shot_of(contents: [u8]) -> Shot {
-  taken = exif.time_taken(jpeg.segments(contents))
-  Shot { id: digest(contents), taken }
+  (segments, trailer) = jpeg.segments_and_trailer(contents)
+  taken = exif.time_taken(segments)
+  (id, fingerprint) =
+    parallel.both_complete(() => digest(contents), () => fingerprint_of(taken, segments, trailer))
+  Shot { id, taken, fingerprint }
+}
+
+// Records keep this hash, so changing how it's made would make every retagged picture look new.
+fn fingerprint_of(taken: Moment?, segments: [Segment], trailer: [u8]) -> Text {
+  var hash = sha256.Sha256.new()
+  if taken is some(moment) { hash.add("{moment.ms()}") }
+  for segment in segments {
+    if Block.all.any(block => segment.contents_as(block) is not none) { continue }
+
+    hash.add([0xff, segment.marker])
+    hash.add(u16(segment.body.size).be_bytes())
+    hash.add(segment.body)
+    hash.add(segment.coded)
+  }
+
+  hash.add([0xff, jpeg.end_of_image])
+  hash.add(trailer)
+  codec.hex(hash.digest())
 }
 
 pub fn digest(contents: [u8]) -> Text { codec.hex(sha256.sha256(contents)) }

@@ -1,6 +1,6 @@
 import system { FakeDisk }
 import time
-import ./samples { camera_file }
+import ./samples { camera_file, untimed_file, with_block }
 
 with Fs, Disk, FileInfo, FileControl = FakeDisk.new()
 
@@ -12,7 +12,14 @@ test "a rated picture is identified, and others aren't read" {
   drop("b.jpg", camera_file(76))
 
   var folder = Folder("match")
-  shot = Shot { id: digest(camera_file(75)), taken: time.parse("2027-03-01T15:01:15Z") }
+
+  // Records keep the fingerprint, so it has to be the same in every build.
+  shot = Shot {
+    id: digest(camera_file(75)),
+    taken: time.parse("2027-03-01T15:01:15Z"),
+    fingerprint: "53d01cc4a03c7ddd1e38f4fa123a2ed475a0c0acb3e078a016add4a6d6e9ec5a",
+  }
+
   expect folder.look().files == Map.of_pairs([("a.jpg", File.whole(Found { file: "A.JPG", shot }))])
 }
 
@@ -79,4 +86,29 @@ test "one failed read doesn't make a picture unusable" {
 
   var folder = Folder("match")
   expect folder.look().files["a.jpg"] is :whole(_)
+}
+
+type Blocks = List<(Block, List<u8>)> where it.size <= 4
+
+test "a picture stays the same whatever XMP, IPTC and Exif blocks it's given" (blocks: Blocks) {
+  original = untimed_file(0)
+  var file = copy original
+  for (block, contents) in blocks { file = with_block(file, block, contents) }
+  expect shot_of(file).is_same_picture(shot_of(original))
+}
+
+test "any other change makes another picture, and so does another time" {
+  original = camera_file(0)
+  var commented: List<u8> = [0xff, jpeg.start_of_image]
+  jpeg.add_segment(edit commented, each(0xfe, jpeg.exif_marker, jpeg.iptc_marker), "Other")
+  others = [
+    concat([commented, original[2..]]),
+    camera_file(0, padding: 1),
+    camera_file(60).replace("15:01:00", "15:00:00"),
+    original.replace("15:00:00", "15:00:01"),
+    untimed_file(0),
+  ]
+
+  expect not others.any(other => shot_of(other).is_same_picture(shot_of(original)))
+  expect shot_of(original.replace("15:00:00", "--:--:--")).is_same_picture(shot_of(untimed_file(0)))
 }

@@ -40,6 +40,12 @@ pub fn apply(edit ledger: Ledger, look: Look, policy: Policy) -> List<Text> {
     ledger.bars_id(id) == ((old ledger).bars_id(id) or look.withdraws_id(id, old ledger))
   }
 
+  claim every fingerprint: Text {
+    ledger.bars_fingerprint(fingerprint)
+      == ((old ledger).bars_fingerprint(fingerprint)
+        or look.withdraws_fingerprint(fingerprint, old ledger))
+  }
+
   claim every name: Text {
     ledger.bars_name(name)
       == ((old ledger).bars_name(name)
@@ -50,7 +56,7 @@ pub fn apply(edit ledger: Ledger, look: Look, policy: Policy) -> List<Text> {
   claim every picture in ledger.pictures {
     (picture.wish is :withdraw)
       == (look.withdraws(picture, old ledger)
-        or (old ledger).bars_id(picture.shot.id)
+        or (old ledger).bars(picture.shot)
         or any was in old ledger.pictures {
           was.shot.id == picture.shot.id and was.wish is :withdraw
         })
@@ -65,7 +71,7 @@ pub fn apply(edit ledger: Ledger, look: Look, policy: Policy) -> List<Text> {
 
   // A file that has a withdrawn picture in it can't be sent by saving it again.
   claim every name, file in look.files {
-    if file is :whole(found) and ledger.bars_id(found.shot.id) {
+    if file is :whole(found) and ledger.bars(found.shot) {
       ledger.bars_name(name) or ledger.lists(name)
     }
   }
@@ -176,12 +182,24 @@ fn withdraw_marked(edit ledger: Ledger, look: Look, edit problems: List<Text>) {
       if (old ledger).bars_id(id) { ledger.bars_id(id) }
     }
 
+    invariant every fingerprint: Text {
+      if ledger.bars_fingerprint(fingerprint) {
+        (old ledger).bars_fingerprint(fingerprint)
+          or look.withdraws_fingerprint(fingerprint, old ledger)
+      }
+    }
+
+    invariant every fingerprint: Text {
+      if (old ledger).bars_fingerprint(fingerprint) { ledger.bars_fingerprint(fingerprint) }
+    }
+
     invariant every other, file in look.files {
       if look.withdraws_name(other)
           and not _rest.has(other)
           and file is :whole(found)
           and not (old ledger).withdrew_another(other, found.shot) {
-        ledger.bars_id(found.shot.id)
+        (ledger.bars_id(found.shot.id) or (old ledger).rules_out(found.shot))
+          and (if found.shot.fingerprint is some(known) { ledger.bars_fingerprint(known) })
       }
     }
 
@@ -204,7 +222,7 @@ fn withdraw_marked(edit ledger: Ledger, look: Look, edit problems: List<Text>) {
 
     // The line is still there if a camera uses the name again, but it isn't about the new picture.
     if look.files.get(name) is some(:whole(found)) and ledger.withdrew_another(name, found.shot) {
-      if not ledger.bars_id(found.shot.id) {
+      if not ledger.bars(found.shot) {
         problems.push(
           "{name}: another picture was withdrawn under this name, so rename the new one"
         )
@@ -213,11 +231,11 @@ fn withdraw_marked(edit ledger: Ledger, look: Look, edit problems: List<Text>) {
       continue
     }
 
-    id: Str? = if look.files.get(name) is some(:whole(found)) { found.shot.id } else { none }
-    ledger.withdraw(name, id)
+    shot = look.shot_named(name)
+    ledger.withdraw(name, shot)
 
     // If the name is mistyped, or is an unread copy's, the picture that was meant is still out.
-    if id is none and not ledger.lists(name) {
+    if shot is none and not ledger.lists(name) {
       problems.push(
         if look.files.get(name)?.flaw() is some(reason) {
           "{name}: only its name is withdrawn so far, since {reason}"
@@ -234,12 +252,16 @@ fn withdraw_marked(edit ledger: Ledger, look: Look, edit problems: List<Text>) {
 fn bar_copies(edit ledger: Ledger, look: Look) {
   claim ledger.pictures == (old ledger).pictures
   claim every id: Text { ledger.bars_id(id) == (old ledger).bars_id(id) }
+  claim every fingerprint: Text {
+    ledger.bars_fingerprint(fingerprint) == (old ledger).bars_fingerprint(fingerprint)
+  }
+
   claim every name: Text {
     ledger.bars_name(name) == ((old ledger).bars_name(name) or look.has_unlisted_copy(name, ledger))
   }
 
   for name, file in look.files {
-    if file is :whole(found) and ledger.bars_id(found.shot.id) and not ledger.lists(name) {
+    if file is :whole(found) and ledger.bars(found.shot) and not ledger.lists(name) {
       ledger.withdraw(name, none)
     }
   }
@@ -368,6 +390,10 @@ fn Look.withdrawn_file(self, id: Str) -> Text? {
   none
 }
 
+pub fn Look.shot_named(self, name: Str) -> Shot? {
+  if @files.get(name) is some(:whole(found)) { found.shot } else { none }
+}
+
 fn Look.found(self, name: Str) -> Found {
   if @files.get(name) is some(:whole(found)) { return found }
   fail Held { reason: @files.get(name)?.flaw() else "the file isn't in the folder" }
@@ -434,7 +460,7 @@ fn Look.has_rival(self, picture: Picture) -> Bool {
   claim result == @reuses_name_of(picture)
 
   match @files.get(name_of(picture.file)) {
-    some(:whole(found)) => found.shot.id != picture.shot.id
+    some(:whole(found)) => not found.shot.is_same_picture(picture.shot)
       and (found.shot.taken is none or found.shot.taken != picture.shot.taken)
     some(:clash) => true
     some(:unusable(_)) | none => false
@@ -464,7 +490,7 @@ fn Look.supersedes(self, picture: Picture) -> Bool {
     return found != Found { file: picture.file, shot: picture.shot }
   }
 
-  @files.any((_, file) => file is :whole(found) and found.shot == picture.shot)
+  @files.any((_, file) => file is :whole(found) and found.shot.is_same_picture(picture.shot))
 }
 
 // ## The claims' terms
@@ -479,11 +505,23 @@ spec fn Look.withdraws_id(self, id: Text, ledger: Ledger) -> Bool {
       and @files.get(name) is some(:whole(found))
       and found.shot.id == id
       and not ledger.withdrew_another(name, found.shot)
+      and not ledger.rules_out(found.shot)
+  }
+}
+
+spec fn Look.withdraws_fingerprint(self, fingerprint: Text, ledger: Ledger) -> Bool {
+  any name, rating in @ratings.by_name {
+    rating is :withdraw
+      and @files.get(name) is some(:whole(found))
+      and found.shot.fingerprint == fingerprint
+      and not ledger.withdrew_another(name, found.shot)
   }
 }
 
 spec fn Look.withdraws(self, picture: Picture, ledger: Ledger) -> Bool {
-  @withdraws_name(name_of(picture.file)) or @withdraws_id(picture.shot.id, ledger)
+  @withdraws_name(name_of(picture.file))
+    or @withdraws_id(picture.shot.id, ledger)
+    or (picture.shot.fingerprint is some(known) and @withdraws_fingerprint(known, ledger))
 }
 
 spec fn Look.finds_each_withdrawal(self, ledger: Ledger) -> Bool {
@@ -493,9 +531,7 @@ spec fn Look.finds_each_withdrawal(self, ledger: Ledger) -> Bool {
 }
 
 spec fn Look.has_unlisted_copy(self, name: Text, ledger: Ledger) -> Bool {
-  @files.get(name) is some(:whole(found))
-    and ledger.bars_id(found.shot.id)
-    and not ledger.lists(name)
+  @files.get(name) is some(:whole(found)) and ledger.bars(found.shot) and not ledger.lists(name)
 }
 
 spec fn records_withdrawals(was: Ledger, now: Ledger, look: Look) -> Bool {
@@ -504,6 +540,10 @@ spec fn records_withdrawals(was: Ledger, now: Ledger, look: Look) -> Bool {
   })
     and (every id: Text {
       now.bars_id(id) == (was.bars_id(id) or look.withdraws_id(id, was))
+    })
+    and (every fingerprint: Text {
+      now.bars_fingerprint(fingerprint)
+        == (was.bars_fingerprint(fingerprint) or look.withdraws_fingerprint(fingerprint, was))
     })
 }
 
@@ -552,15 +592,17 @@ spec fn Look.has_file_of(self, picture: Picture) -> Bool {
 // The picture's name is on another file, or else its contents have another name.
 spec fn Look.replaces(self, picture: Picture) -> Bool {
   if @files.get(name_of(picture.file)) is some(:whole(_)) { return not @has_file_of(picture) }
-  any _, file in @files { file is :whole(found) and found.shot == picture.shot }
+  any _, file in @files {
+    file is :whole(found) and found.shot.is_same_picture(picture.shot)
+  }
 }
 
-// The picture's name is on two files, or on one with other contents and not with the same time.
+// The picture's name is on two files, or on one with another picture and not with the same time.
 spec fn Look.reuses_name_of(self, picture: Picture) -> Bool {
   file = @files.get(name_of(picture.file))
   file is some(:clash)
     or (file is some(:whole(found))
-      and found.shot.id != picture.shot.id
+      and not found.shot.is_same_picture(picture.shot)
       and not (found.shot.taken is some(time) and picture.shot.taken == time))
 }
 
@@ -617,9 +659,9 @@ spec fn Look.updates_wish(self, was: Picture, now: Picture, policy: Policy) -> B
 
 spec fn accounts_for(ledger: Ledger, found: Found) -> Bool {
   ledger.bars_name(name_of(found.file))
-    or ledger.bars_id(found.shot.id)
+    or ledger.bars(found.shot)
     or any picture in ledger.pictures {
-      picture.shot.id == found.shot.id
+      picture.shot.is_same_picture(found.shot)
         or (name_of(picture.file) == name_of(found.file)
           and (picture.was_offered() or picture.wish is :withdraw))
     }

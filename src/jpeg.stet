@@ -16,7 +16,8 @@ pub const end_of_image: u8 = 0xd9
 pub const start_of_scan: u8 = 0xda
 pub const quantizers: u8 = 0xdb
 pub const restart_interval: u8 = 0xdd
-pub const exif_marker: u8 = 0xe1
+pub const exif_marker: u8 = 0xe1  // XMP uses it too.
+pub const iptc_marker: u8 = 0xed
 pub const adobe_marker: u8 = 0xee
 
 // The symbol which says that the rest of a block's frequencies are zero.
@@ -25,12 +26,27 @@ pub const end_of_block: u8 = 0x00
 // `coded` is the compressed pixels that follow a scan's header, and is empty in other segments.
 pub data Segment { marker: u8, body: [u8], coded: [u8] }
 
+// The blocks that a photo browser rewrites.
+pub table Block | marker: u8  | signature: Str {
+  exif          | exif_marker | "Exif\0"
+  xmp           | exif_marker | "http://ns.adobe.com/xap/1.0/\0"
+  extended_xmp  | exif_marker | "http://ns.adobe.com/xmp/extension/\0"
+  iptc          | iptc_marker | "Photoshop 3.0\0"
+}
+
+// What follows the block's signature, if the segment is such a block.
+pub fn Segment.contents_as(self, block: Block) -> [u8]? {
+  if @marker == block.marker { @body.strip_prefix(block.signature) } else { none }
+}
+
 // Fails unless the file goes on to the end of its picture. Anything after that is ignored.
-pub fn segments(file: [u8]) -> List<Segment> {
+pub fn segments(file: [u8]) -> List<Segment> { segments_and_trailer(file).0 }
+
+pub fn segments_and_trailer(file: [u8]) -> (List<Segment>, [u8]) {
   read_segments(file) catch cursor.Error(_) { fail Flaw.incomplete }
 }
 
-fn read_segments(file: [u8]) -> List<Segment> {
+fn read_segments(file: [u8]) -> (List<Segment>, [u8]) {
   var input = cursor.new(file), found = List<Segment>()
   if input.u8() != 0xff or input.u8() != start_of_image { fail Flaw.not_jpeg }
 
@@ -48,7 +64,7 @@ fn read_segments(file: [u8]) -> List<Segment> {
   }
 
   if not found.any(segment => segment.marker == start_of_scan) { fail Flaw.damaged }
-  found
+  (found, input.rest)
 }
 
 fn is_restart(marker: u8) -> Bool { marker is 0xd0..=0xd7 }

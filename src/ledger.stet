@@ -5,11 +5,12 @@ import ./picture { Event, Picture, Shot, Wish }
 import ./ratings { Pick, name_of }
 
 // A withdrawal is kept by name and by contents, so that neither saving the file again nor copying
-// it brings the picture back.
+// it brings the picture back. `withdrawn_ids` has the versions that the desk is to be asked about.
 pub type Ledger {
   pub readonly pictures: List<Picture> = [],
   withdrawn_names: Set<Text> = Set(),
   withdrawn_ids: Set<Text> = Set(),
+  withdrawn_fingerprints: Set<Text> = Set(),
 }
   // No picture is listed twice.
   // allow(slow-guard): It's read once in a run, and a match has hundreds of picks.
@@ -23,6 +24,12 @@ pub type Ledger {
     }
   }
 
+  claim every picture in @pictures {
+    if picture.shot.fingerprint is some(known) and @withdrawn_fingerprints.has(known) {
+      picture.wish is :withdraw
+    }
+  }
+
   claim every method { @can_follow(old self) }
 
 pub Ledger is Json { is_saved = true }
@@ -31,6 +38,7 @@ pub Ledger is Json { is_saved = true }
 pub spec fn Ledger.can_follow(self, earlier: Ledger) -> Bool {
   (every name in earlier.withdrawn_names { @withdrawn_names.has(name) })
     and (every id in earlier.withdrawn_ids { @withdrawn_ids.has(id) })
+    and (every known in earlier.withdrawn_fingerprints { @withdrawn_fingerprints.has(known) })
     and every was in earlier.pictures {
       if was.was_offered() or was.wish is :withdraw {
         any now in @pictures { now.can_follow(was) }
@@ -44,7 +52,21 @@ pub fn Ledger.empty() -> Ledger { Ledger {} }
 
 pub spec fn Ledger.bars_name(self, name: Text) -> Bool { @withdrawn_names.has(name) }
 
-pub fn Ledger.bars_id(self, id: Text) -> Bool { @withdrawn_ids.has(id) }
+pub spec fn Ledger.bars_id(self, id: Text) -> Bool { @withdrawn_ids.has(id) }
+
+pub spec fn Ledger.bars_fingerprint(self, fingerprint: Text) -> Bool {
+  @withdrawn_fingerprints.has(fingerprint)
+}
+
+pub fn Ledger.bars(self, shot: Shot) -> Bool {
+  @withdrawn_ids.has(shot.id)
+    or (shot.fingerprint is some(known) and @withdrawn_fingerprints.has(known))
+}
+
+// Whether the desk can't have this version of a picture, since it was first sent another.
+pub fn Ledger.rules_out(self, shot: Shot) -> Bool {
+  @pictures.any(picture => picture.rules_out(shot))
+}
 
 pub fn Ledger.lists(self, name: Text) -> Bool {
   @pictures.any(picture => picture.is_listed() and name_of(picture.file) == name)
@@ -62,39 +84,64 @@ pub fn Ledger.withdrew_another(self, name: Text, shot: Shot) -> Bool {
 }
 
 pub spec fn Ledger.has_withdrawals_of(self, other: Ledger) -> Bool {
-  @withdrawn_names == other.withdrawn_names and @withdrawn_ids == other.withdrawn_ids
+  @withdrawn_names == other.withdrawn_names
+    and @withdrawn_ids == other.withdrawn_ids
+    and @withdrawn_fingerprints == other.withdrawn_fingerprints
 }
 
 // A picture that was withdrawn through a copy has its own name, which isn't in `withdrawn_names`.
-fn Ledger.is_withdrawn(self, file: Str, id: Str) -> Bool {
+fn Ledger.is_withdrawn(self, file: Str, shot: Shot) -> Bool {
   name = name_of(file)
   @withdrawn_names.has(name)
-    or @withdrawn_ids.has(id)
+    or @bars(shot)
     or @pictures.any(picture => picture.wish is :withdraw and name_of(picture.file) == name)
 }
 
-// `id` is none if the file isn't there to be read.
-pub fn Ledger.withdraw(edit self, name: Str, id: Str?) {
+// `shot` is none if the file isn't there to be read.
+pub fn Ledger.withdraw(edit self, name: Str, shot: Shot?) {
   claim @withdrawn_names.has(name)
-  claim if id is some(known) { @withdrawn_ids.has(known) }
+  claim every fingerprint: Text {
+    @bars_fingerprint(fingerprint)
+      == ((old self).bars_fingerprint(fingerprint) or shot?.fingerprint == fingerprint)
+  }
+
+  claim if shot is some(seen) { @bars(seen) }
 
   // It withdraws the pictures that have this name or these contents, and changes nothing else.
   claim @pictures.size == (old @pictures).size and every at, was in old @pictures {
-    is_meant = name_of(was.file) == name or id == was.shot.id
+    is_meant = name_of(was.file) == name or (shot is some(seen) and seen.is_same_picture(was.shot))
     @pictures[at].differs_only_in_wish(was)
       and @pictures[at].wish == if is_meant { :withdraw } else { was.wish }
   }
 
   claim every other in @withdrawn_names { other == name or (old @withdrawn_names).has(other) }
-  claim every other in @withdrawn_ids { id == other or (old @withdrawn_ids).has(other) }
+  claim every id: Text {
+    @bars_id(id)
+      == ((old self).bars_id(id)
+        or (shot is some(seen) and seen.id == id and not (old self).rules_out(seen)))
+  }
 
-  is_new_id = id is some(known) and not @withdrawn_ids.has(known)
-  if @withdrawn_names.has(name) and not is_new_id { return }
+  var is_new = not @withdrawn_names.has(name)
+  if shot is some(seen) {
+    if not @withdrawn_ids.has(seen.id) and not @rules_out(seen) {
+      @withdrawn_ids.add(seen.id)
+      is_new = true
+    }
+
+    if seen.fingerprint is some(known) and not @withdrawn_fingerprints.has(known) {
+      @withdrawn_fingerprints.add(known)
+      is_new = true
+    }
+  }
+
+  if not is_new { return }
 
   @withdrawn_names.add(name)
-  if id is some(known) { @withdrawn_ids.add(known) }
   for edit picture in @pictures {
-    if name_of(picture.file) == name or id == picture.shot.id { picture.set_wish(:withdraw) }
+    if name_of(picture.file) == name
+        or (shot is some(seen) and seen.is_same_picture(picture.shot)) {
+      picture.set_wish(:withdraw)
+    }
   }
 }
 
@@ -123,12 +170,13 @@ pub fn Ledger.add_unpicked(edit self, file_for: fn(Text) -> Text) {
 
 pub fn Ledger.admit(edit self, file: Str, shot: Shot, pick: Pick, gap: Duration) {
   claim succeeds
-    == not ((old self).is_withdrawn(file, shot.id)
-      or (old @pictures).any(was => was.shot.id == shot.id))
+    == not ((old self).is_withdrawn(file, shot)
+      or (old @pictures).any(was => was.shot.is_same_picture(shot)))
 
-  // A withdrawn picture doesn't come back, either saved again or under another name.
+  // A withdrawn picture doesn't come back, whether saved again, retagged or under another name.
   claim every was in old @pictures {
-    if was.wish is :withdraw and (name_of(was.file) == name_of(file) or was.shot.id == shot.id) {
+    if was.wish is :withdraw
+        and (name_of(was.file) == name_of(file) or was.shot.is_same_picture(shot)) {
       fails
     }
   }
@@ -146,8 +194,8 @@ pub fn Ledger.admit(edit self, file: Str, shot: Shot, pick: Pick, gap: Duration)
       and added.play == play_for(old @pictures, shot.taken, gap)
   }
 
-  if @is_withdrawn(file, shot.id) { fail Refusal.withdrawn }
-  if @pictures.first_where(other => other.shot.id == shot.id) is some(twin) {
+  if @is_withdrawn(file, shot) { fail Refusal.withdrawn }
+  if @pictures.first_where(other => other.shot.is_same_picture(shot)) is some(twin) {
     fail Refusal.copy_of(twin.file)
   }
 

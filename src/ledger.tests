@@ -34,7 +34,7 @@ test "a copy under another name is refused" {
 test "a withdrawal covers the name and the contents" {
   var ledger = Ledger.empty()
   ledger.add("a.jpg", "1")
-  ledger.withdraw("copy.jpg", "1")
+  ledger.withdraw("copy.jpg", Shot { id: "1", taken: none })
   expect ledger.pictures[0].wish is :withdraw
   expect ledger.add("COPY.JPG", "2") fails :withdrawn
   expect ledger.add("b.jpg", "1") fails :withdrawn

@@ -10,7 +10,7 @@ import ./folder
 import ./photographer { Caption, Change, Frame, Grade, Photographer }
 import ./preview
 import ./referee { Referee }
-import ./samples { camera_file }
+import ./samples { camera_file, untimed_file, with_block }
 
 with scenarios, Peers = FakeDesk {}
 
@@ -412,6 +412,65 @@ test "a sent picture gets its own captions, and no other's" (mixups: List<Mixup>
       expect item.captions.all(caption => caption.starts_with("Goal"))
       if latest is some(caption) { expect item.caption == caption }
     }
+  })
+}
+
+// ## When a picture is retagged
+
+fn retagged(file: [u8], words: Str = "Rovers") -> List<u8> { with_block(file, :iptc, words) }
+
+test "a retagged copy isn't sent, and withdrawing it takes back the picture with one call" {
+  at_a_match(() => {
+    publish_goal()
+    write_file("match/copy.jpg", retagged(camera_file(0)))
+    rate("goal1.jpg 5 Goal\ncopy.jpg 5 Again")
+    expect send_once() == CommandResult {
+      exit_code: 1,
+      stderr: "sideline: copy.jpg: it's the same picture as goal1.jpg\n",
+    }
+
+    since = checkpoint()
+    rate("copy.jpg withdraw")
+    expect send_once() == CommandResult { stdout: "goal1.jpg: notice 1, withdrawn\n" }
+    expect since.outgoing_calls("").size == 1
+  })
+}
+
+test "retagging and renaming doesn't bring back a withdrawn picture" {
+  at_a_match(() => {
+    if each(true, false) { publish_goal() }
+    rate("goal1.jpg withdraw")
+    expect send_once().exit_code == 0
+
+    write_file("match/copy.jpg", retagged(camera_file(0)))
+    rate("copy.jpg 5 Goal")
+    expect send_once() == CommandResult {
+      exit_code: 1,
+      stderr: "sideline: copy.jpg: it was withdrawn, which can't be undone\n",
+    }
+  })
+}
+
+test "a retagged picture with no time isn't taken for another with its name" {
+  at_a_match(() => {
+    write_file("match/goal1.jpg", untimed_file(0))
+    publish_goal()
+    write_file("match/goal1.jpg", retagged(untimed_file(0)))
+    rate("goal1.jpg 5 Own goal")
+    expect send_once() == CommandResult { stdout: "goal1.jpg: notice 1, a correction\n" }
+  })
+}
+
+test "without the record, putting back a retagged file's original lets it be withdrawn" {
+  at_a_match(() => {
+    publish_goal()
+    lose_record()
+    write_file("match/goal1.jpg", retagged(camera_file(0)))
+    rate("goal1.jpg withdraw")
+    expect send_once().stdout == "goal1.jpg: this version of the file was never published\n"
+
+    write_file("match/goal1.jpg", camera_file(0))
+    expect send_once().exit_code == 0 and Peers.feed.last() == "goal1.jpg notice 1: withdrawn"
   })
 }
 

@@ -28,8 +28,14 @@ pub type Event =
   | notice_confirmed(Notice)
   | full_size_confirmed
 
-// What identifies a picture, whatever its file is called. `id` is the SHA-256 of the file, in hex.
-pub data Shot { id: Text, taken: Moment? }
+// What identifies a picture, whatever its file is called. `id` is the SHA-256 of the file, in hex,
+// and is all that the desk knows it by. `fingerprint` stays the same when the file is retagged.
+// Earlier builds didn't record one.
+pub data Shot { id: Text, taken: Moment?, fingerprint: Text? = none }
+
+pub fn Shot.is_same_picture(self, other: Shot) -> Bool {
+  @id == other.id or (@fingerprint is not none and @fingerprint == other.fingerprint)
+}
 
 // The caption of the latest correction, and how many times the desk has changed it.
 data Wording { caption: Text, changes: Size = 0 }
@@ -109,6 +115,11 @@ pub fn Picture.was_offered(self) -> Bool {
   claim result == (@stage is :offered | :published(_) | :canceled)
 
   @has_started() and @stage is not :started
+}
+
+// Whether this is the picture's only version at the desk, and the shot is a retagged one.
+pub fn Picture.rules_out(self, shot: Shot) -> Bool {
+  @was_offered() and not @may_have_past and @shot.id != shot.id and @shot.is_same_picture(shot)
 }
 
 // Even a picture that this record never offered may have been sent from one that was lost.

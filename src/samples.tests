@@ -1,6 +1,6 @@
 // Picture files for tests.
 import ./encode
-import ./jpeg { Segment }
+import ./jpeg { Block, Segment }
 import ./raster { Plane, Raster }
 
 // A small picture that was taken `second` seconds after 15:00, with big-endian Exif. Each second
@@ -13,11 +13,21 @@ pub fn camera_file(second: u8, padding: Size = 0) -> List<u8> {
 
   exif.extend("2027:03:01 15:{(second / 60).zero_pad(2)}:{(second % 60).zero_pad(2)}\0")
 
+  metadata = [Segment { marker: jpeg.exif_marker, body: exif, coded: [] }]
+  concat([shaded(second, metadata), List.filled(padding, second)])
+}
+
+// The same picture as the camera's, with no Exif.
+pub fn untimed_file(second: u8) -> List<u8> { shaded(second, []) }
+
+fn shaded(second: u8, metadata: [Segment]) -> List<u8> {
   samples = List.filled(64, second *% 3)
   planes = [Plane { id: 1, across: 1, down: 1, width: 8, samples }]
-  metadata = [Segment { marker: jpeg.exif_marker, body: exif, coded: [] }]
-  concat([
-    encode.encode(Raster { width: 8, height: 8, planes }, metadata),
-    List.filled(padding, second),
-  ])
+  encode.encode(Raster { width: 8, height: 8, planes }, metadata)
+}
+
+pub fn with_block(file: [u8], block: Block, contents: [u8]) -> List<u8> {
+  var start = copy file[..2]
+  jpeg.add_segment(edit start, block.marker, concat([block.signature, contents]))
+  concat([start, file[2..]])
 }
