@@ -237,6 +237,26 @@ pub fn Ledger.drop_unless(edit self, is_wanted: fn(Picture) -> Bool) {
   )
 }
 
+// Until it's offered or withdrawn, a picture follows its file's retagging, and keeps its place.
+pub fn Ledger.retag(edit self, at: Size, shot: Shot) {
+  claim @has_withdrawals_of(old self)
+  claim @pictures.size == (old @pictures).size and every other, was in old @pictures {
+    @pictures[other] == was
+      or (other == at
+        and not was.was_offered()
+        and was.wish is not :withdraw
+        and was.shot.is_same_picture(shot)
+        and @pictures[other] == was.retagged(shot))
+  }
+
+  picture = @pictures[at]
+  if picture.was_offered() or picture.wish is :withdraw { return }
+  if picture.shot.id == shot.id or not picture.shot.is_same_picture(shot) { return }
+  if @bars(shot) or @pictures.any(other => other.shot.id == shot.id) { return }
+
+  @pictures[at] = picture.retagged(shot)
+}
+
 pub fn Ledger.set_wish(edit self, at: Size, wish: Wish) { @pictures[at].set_wish(wish) }
 
 pub fn Ledger.record(edit self, at: Size, event: Event) { @pictures[at].record(event) }

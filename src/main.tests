@@ -461,6 +461,38 @@ test "a retagged picture with no time isn't taken for another with its name" {
   })
 }
 
+test "a picture that's retagged before it's offered keeps its turn, and goes as it then stood" {
+  at_a_match(() => {
+    rate("goal1.jpg 5 Goal\nsave.jpg 5 Save")
+    set_peer("desk", :down)
+    expect send_once().exit_code == 3
+
+    // Only goal1.jpg has started.
+    (goal, save) = (retagged(camera_file(0)), retagged(camera_file(62)))
+    write_file("match/goal1.jpg", goal)
+    if each(false, true) {
+      write_file("match/save.jpg", save)
+      expect send_once().exit_code == 3
+    }
+
+    write_file("match/save.jpg", save)
+    set_peer("desk", :ok)
+    expect send_once().exit_code == 0
+    expect Peers.feed[..2] == ["goal1.jpg in play 1: Goal", "save.jpg in play 2: Save"]
+    expect Peers.items.keys() == [folder.digest(goal), folder.digest(save)]
+    expect Peers.items.values().all(item => item.has_full_size)
+  })
+}
+
+test "a picture that's retagged after it's offered goes as it stood then" {
+  at_a_match(() => {
+    offer_goal(each(:drop, :late(1ms)))
+    write_file("match/goal1.jpg", retagged(camera_file(0)))
+    expect send_once().exit_code == 0
+    expect Peers.items.keys() == [id_at(0)] and Peers.feed.last() == "goal1.jpg full size"
+  })
+}
+
 test "without the record, putting back a retagged file's original lets it be withdrawn" {
   at_a_match(() => {
     publish_goal()

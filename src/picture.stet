@@ -101,6 +101,13 @@ pub fn Picture.new(file: Str, shot: Shot, play: Int, pick: Pick) -> Picture {
   Picture { file, shot, play, wish: :send(pick), may_have_past: true }
 }
 
+// The desk hasn't been told a picture's id until it's offered or withdrawn, so it can still change.
+pub fn Picture.retagged(self, shot: Shot) -> Picture {
+  require not @was_offered() and @wish is not :withdraw
+
+  Picture { ..self, shot }
+}
+
 // It's given no time, so that no other picture joins it in a play.
 pub fn Picture.withdrawn_unpicked(file: Str, id: Str) -> Picture {
   Picture { file, shot: Shot { id, taken: none }, play: no_play, wish: :withdraw }

@@ -14,6 +14,7 @@ import ./picture { Picture }
 import ./plan { Step }
 import ./preview
 import ./ratings { name_of }
+import ./retagging
 import ./setbacks { Setbacks }
 import ./stalls { Stalls }
 import ./store { Store, Version }
@@ -140,7 +141,11 @@ fn Sender.next_step(edit self, is_once: Bool) -> Step? {
   policy = @policy
   names = Set.of(@store.ledger.pictures.map(picture => name_of(picture.file)))
   look = @folder.look(policy.min_stars, listed: names)
-  mistakes = @store.change((edit ledger) => intake.apply(edit ledger, look, policy))
+  mistakes = @store.change((edit ledger) => {
+    retagging.follow(edit ledger, look)
+    intake.apply(edit ledger, look, policy)
+  })
+
   @setbacks.end_outdated(@store.ledger.pictures)
   @stalls.end_outdated(@store.ledger.pictures)
   @report(mistakes + @desk_problems())
@@ -181,7 +186,12 @@ fn Sender.perform(edit self, step: Step, picture: Picture) {
     :cancellation | :precaution => @settle(step.at, @desk.cancel(picture))
     :withdrawal | :correction => @notify(step.at, picture)
     :first_preview | :stand_in | :alternative => {
-      if picture.stage is :waiting { return @start(step.at, picture) }
+      // A picture that's been retagged since it started has a new id, and no copies under that.
+      if picture.stage is :waiting
+          or (picture.stage is :started and not @store.has_copies(picture)) {
+        return @start(step.at, picture)
+      }
+
       match @upload(step.at, picture, :preview) {
         :asked => return @pace.note_answer()
         :sent_piece => return @note_success(picture)
@@ -214,7 +224,7 @@ fn Sender.start(edit self, at: Size, picture: Picture) {
   original = @folder.read_picture(picture) else return
   @store.keep(picture, :preview, preview.make(original))
   @store.keep(picture, :full_size, original)
-  @store.record(at, :started)
+  if picture.stage is :waiting { @store.record(at, :started) }
 }
 
 fn Sender.upload(edit self, at: Size, picture: Picture, version: Version) -> Advance {

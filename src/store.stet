@@ -98,6 +98,10 @@ pub fn Store.keep(self, picture: Picture, version: Version, contents: [u8]) {
   io.save(@outbox_path(picture, version), contents)
 }
 
+pub fn Store.has_copies(self, picture: Picture) -> Bool {
+  Version.all.all(version => io.exists(@outbox_path(picture, version)))
+}
+
 // Removes every copy that won't be read again.
 pub fn Store.tidy(self) {
   needed = Set.of(
