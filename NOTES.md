@@ -38,6 +38,7 @@
 - The command can tell that a name is used twice only once it has seen the new file whole, and a picked picture had the name. README.md gives the limits.
 - A picture from another time that gets a withdrawn picture's name is reported, and can be sent under another name.
 - Two files are the same picture if they differ only in their XMP, IPTC and Exif blocks, and have the same time taken, or both have none.
+- A picture in an earlier build's record is recognized by a file with its exact contents, or else with its name and time. If that build listed it twice, a twin that wasn't offered is dropped, and withdrawing either withdraws both.
 - A copy of a picture under another name isn't sent, even if it's retagged, and withdrawing the copy withdraws the picture, even if its own file is then saved again. A picked file that has the same picture as a withdrawn file can't be sent under its name any more. To send a new edit, save it under a new name.
 - Withdrawing a copy that can't be read is reported, and reaches the picture only once it can be.
 - Several caption changes during an outage make one correction. A correction that got no answer is settled even if the caption is changed back, which may give editors a notice that changes nothing.

@@ -27,18 +27,19 @@ pub fn Folder.new(path: Path) -> Folder { Folder { path } }
 
 // Reading new pictures can be slow, so the ratings are checked again afterward. That way the result
 // has every withdrawal that was saved before it returned. A picture with too few stars isn't read,
-// unless its name is in `listed`.
-pub fn Folder.look(edit self, min_stars: Stars = 0, listed: Set<Text> = Set()) -> Look {
+// unless one of `pictures` has its name.
+pub fn Folder.look(edit self, min_stars: Stars = 0, pictures: [Picture] = []) -> Look {
   loop {
     texts = @read_texts()
     if texts != @settled { _ = tasks.sleep(settling_time) }
 
     rated = ratings.parse(texts.ratings else [])
-    named = @list_named(rated)
-    files = @inspect_named(named, rated, min_stars, listed)
+    wanted = names_to_read(rated, min_stars, pictures)
+    named = @list_named(wanted)
+    files = @inspect_named(named)
 
     // A file that was renamed after the listing would be seen under neither name.
-    if files.any((_, file) => file is :unusable(_)) and @list_named(rated) != named { continue }
+    if files.any((_, file) => file is :unusable(_)) and @list_named(wanted) != named { continue }
     if @read_texts() != texts { continue }
 
     @settled = texts
@@ -80,23 +81,29 @@ fn read_if_there(path: Path) -> List<u8>? {
   io.read(path) catch io.Error { reason: :missing, .. } { none }
 }
 
-fn Folder.list_named(self, rated: Ratings) -> List<Text> {
-  io.list_names(@path).filter(file => rated.by_name.has(name_of(file)))
+// A picture from an earlier build's record is read even without a line, to get its fingerprint.
+fn names_to_read(rated: Ratings, min_stars: Stars, pictures: [Picture]) -> Set<Text> {
+  var names = Set<Text>()
+  for name, rating in rated.by_name {
+    if not (rating is :pick(pick) and pick.stars < min_stars) { names.add(name) }
+  }
+
+  for picture in pictures {
+    name = name_of(picture.file)
+    if rated.by_name.has(name) or picture.shot.fingerprint is none { names.add(name) }
+  }
+
+  names
 }
 
-fn Folder.inspect_named(
-  edit self,
-  named: [Text],
-  rated: Ratings,
-  min_stars: Stars,
-  listed: Set<Text>,
-) -> Map<Text, File> {
+fn Folder.list_named(self, names: Set<Text>) -> List<Text> {
+  io.list_names(@path).filter(file => names.has(name_of(file)))
+}
+
+fn Folder.inspect_named(edit self, named: [Text]) -> Map<Text, File> {
   var files = Map<Text, File>()
   for file in named {
     name = name_of(file)
-    rating = rated.by_name[name]
-    if rating is :pick(pick) and pick.stars < min_stars and not listed.has(name) { continue }
-
     files[name] = if files.has(name) {
       :clash
     } else {

@@ -18,7 +18,7 @@ fn File.flaw(self) -> Text? {
 }
 
 // The folder at one moment. `files` has those that the ratings name, with the same keys, apart from
-// any that have too few stars and aren't in the ledger.
+// any that have too few stars and aren't in the ledger. It also has those that the ledger needs.
 pub data Look {
   ratings: Ratings,
   has_ratings_file: Bool = true,

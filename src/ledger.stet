@@ -257,6 +257,17 @@ pub fn Ledger.retag(edit self, at: Size, shot: Shot) {
   @pictures[at] = picture.retagged(shot)
 }
 
+// Gives a fingerprint to a picture that has none, which may show that it's a withdrawn one's twin.
+pub fn Ledger.recognize(edit self, at: Size, fingerprint: Text) {
+  if @withdrawn_ids.has(@pictures[at].shot.id) { @withdrawn_fingerprints.add(fingerprint) }
+  @pictures[at].set_fingerprint(fingerprint)
+  if not @withdrawn_fingerprints.has(fingerprint) { return }
+
+  for edit picture in @pictures {
+    if picture.shot.fingerprint == fingerprint { picture.set_wish(:withdraw) }
+  }
+}
+
 pub fn Ledger.set_wish(edit self, at: Size, wish: Wish) { @pictures[at].set_wish(wish) }
 
 pub fn Ledger.record(edit self, at: Size, event: Event) { @pictures[at].record(event) }

@@ -2,8 +2,8 @@
 import tasks
 import server/scenarios {
   Behavior, Checkpoint, CommandResult, HostProcess, PeerResponse, Peers, becomes_true, checkpoint,
-  count_files_containing, kill, peer_address, power_loss, remove_file, run_command, set_peer,
-  set_peer_behavior, start_command, wait, write_file,
+  count_files_containing, kill, peer_address, power_loss, read_file, remove_file, run_command,
+  set_peer, set_peer_behavior, start_command, wait, write_file,
 }
 import ./fake_desk { CallKind, Editing, FakeDesk, Item, Link }
 import ./folder
@@ -490,6 +490,43 @@ test "a picture that's retagged after it's offered goes as it stood then" {
     write_file("match/goal1.jpg", retagged(camera_file(0)))
     expect send_once().exit_code == 0
     expect Peers.items.keys() == [id_at(0)] and Peers.feed.last() == "goal1.jpg full size"
+  })
+}
+
+// Makes the record look as it did before pictures had fingerprints.
+fn age_record() {
+  var record = read_file("match/.sideline/ledger.json") else panic("there's a record")
+  while record.contains("fingerprint") {
+    (earlier, some(later)) = record.cut_text("fingerprint") else panic("it's there")
+    end = later.find('}') else panic("it's the last member of an object")
+    record = earlier.cut_last(',').0 + later[end..]
+  }
+
+  write_file("match/.sideline/ledger.json", record)
+}
+
+test "a picture in an earlier build's record isn't published again when it's retagged" {
+  at_a_match(() => {
+    (has_time, is_seen_first) = each((true, true), (true, false), (false, true))
+    original = if has_time { camera_file(0) } else { untimed_file(0) }
+    write_file("match/goal1.jpg", original)
+    publish_goal()
+    is_withdrawn = each(false, true)
+    if is_withdrawn {
+      rate("goal1.jpg withdraw")
+      expect send_once().exit_code == 0
+    }
+
+    age_record()
+    rate("")
+    if is_seen_first { _ = send_once() }
+    for file in ["goal1.jpg", "copy.jpg"] { write_file("match/{file}", retagged(original)) }
+    rate("copy.jpg 5 Again")
+    run = send_once()
+    expect run.stdout == "" and names_reported(run).has("copy.jpg")
+
+    rate("copy.jpg withdraw")
+    expect send_once().exit_code == 0 and Peers.feed[2..] == ["goal1.jpg notice 1: withdrawn"]
   })
 }
 

@@ -70,7 +70,9 @@ pub type Picture {
 pub Picture is Json
 
 pub spec fn Picture.can_follow(self, earlier: Picture) -> Bool {
-  @shot == earlier.shot
+  @shot.id == earlier.shot.id
+    and @shot.taken == earlier.shot.taken
+    and (earlier.shot.fingerprint is none or @shot.fingerprint == earlier.shot.fingerprint)
     and @file == earlier.file
     and @play == earlier.play
     // What the desk has said about publication is final, and an offer is never forgotten.
@@ -216,6 +218,12 @@ pub fn Picture.set_wish(edit self, wish: Wish) {
   if @wish is not :withdraw { @wish = wish }
 }
 
+pub fn Picture.set_fingerprint(edit self, fingerprint: Text) {
+  require @shot.fingerprint is none
+
+  @shot.fingerprint = fingerprint
+}
+
 pub fn Picture.allows(self, event: Event) -> Bool {
   match event {
     :started => @stage is :waiting and @wish is :send(_)
@@ -288,6 +296,7 @@ pub spec fn Picture.results_from(self, was: Picture, event: Event) -> Bool {
   is_unconfirmed =
     event is :notice_sent or (was.is_notice_unconfirmed and event is not :notice_confirmed(_))
   @can_follow(was)
+    and @shot == was.shot
     and @wish == was.wish
     and @stage == stage
     and @notices == notices

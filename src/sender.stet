@@ -13,7 +13,6 @@ import ./pace { Pace }
 import ./picture { Picture }
 import ./plan { Step }
 import ./preview
-import ./ratings { name_of }
 import ./retagging
 import ./setbacks { Setbacks }
 import ./stalls { Stalls }
@@ -139,8 +138,7 @@ fn Sender.next_step(edit self, is_once: Bool) -> Step? {
   }
 
   policy = @policy
-  names = Set.of(@store.ledger.pictures.map(picture => name_of(picture.file)))
-  look = @folder.look(policy.min_stars, listed: names)
+  look = @folder.look(policy.min_stars, @store.ledger.pictures)
   mistakes = @store.change((edit ledger) => {
     retagging.follow(edit ledger, look)
     intake.apply(edit ledger, look, policy)
