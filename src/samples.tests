@@ -31,3 +31,30 @@ pub fn with_block(file: [u8], block: Block, contents: [u8]) -> List<u8> {
   jpeg.add_segment(edit start, block.marker, concat([block.signature, contents]))
   concat([start, file[2..]])
 }
+
+// An XMP packet whose one description has these attributes and elements.
+pub fn packet(attributes: Str = "", elements: Str = "") -> Text {
+  """
+    <?xpacket begin="\u{feff}" id="W5M0MpCehiHzreSzNTczkc9d"?>
+    <x:xmpmeta xmlns:x="adobe:ns:meta/">
+    <rdf:RDF xmlns:rdf="http://www.w3.org/1999/02/22-rdf-syntax-ns#">
+    <rdf:Description rdf:about="" xmlns:xmp="http://ns.adobe.com/xap/1.0/"
+      xmlns:dc="http://purl.org/dc/elements/1.1/" {attributes}>{elements}</rdf:Description>
+    </rdf:RDF>
+    </x:xmpmeta>
+    <?xpacket end="w"?>
+    """
+}
+
+// Each entry is a language and a caption, as XML.
+pub fn description(entries: [(Str, Str)]) -> Text {
+  items = entries.map(((language, text)) => "<rdf:li xml:lang='{language}'>{text}</rdf:li>\n")
+  "<dc:description>\n<rdf:Alt>\n{items.join("")}</rdf:Alt>\n</dc:description>"
+}
+
+pub fn tags(stars: Int?, caption: Str? = none) -> Text {
+  packet(
+    stars.map(count => "xmp:Rating='{count}'") else "",
+    caption.map(text => description([("x-default", text)])) else "",
+  )
+}
