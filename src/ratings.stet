@@ -86,7 +86,7 @@ fn has_another_line(rest: Str) -> Bool {
   false
 }
 
-fn is_jpeg_name(word: Str) -> Bool {
+pub fn is_jpeg_name(word: Str) -> Bool {
   lower = word.lower_ascii()
   lower.ends_with(".jpg") or lower.ends_with(".jpeg")
 }

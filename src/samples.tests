@@ -58,3 +58,7 @@ pub fn tags(stars: Int?, caption: Str? = none) -> Text {
     caption.map(text => description([("x-default", text)])) else "",
   )
 }
+
+pub fn tagged(file: [u8], stars: Int?, caption: Str? = none) -> List<u8> {
+  with_block(file, :xmp, tags(stars, caption))
+}

@@ -1,0 +1,170 @@
+// The XMP of every JPEG in the folder. A match has thousands of large pictures, so this reads only
+// the start of each, and only when it has changed.
+import file_details
+import io
+import system { FileTime }
+import ./jpeg { Segment }
+import ./ratings { is_jpeg_name, name_of }
+import ./xmp { Garbled, Tags }
+
+// What one or more places say. A place with a flaw gives no tags.
+pub data Reading { tags: Tags = Tags {}, flaw: Text? = none }
+
+// Stars and caption each come from the first place that has them.
+pub fn Reading.over(self, later: Reading) -> Reading {
+  if @flaw is not none { return self }
+
+  tags = Tags {
+    stars: @tags.stars else later.tags.stars,
+    caption: @tags.caption else later.tags.caption,
+  }
+
+  Reading { tags, flaw: later.flaw }
+}
+
+pub data Entry { file: Text, sidecars: Reading = Reading {}, embedded: Reading = Reading {} }
+
+pub fn Entry.reading(self) -> Reading { @sidecars.over(@embedded) }
+
+// A browser may rewrite a file and keep its size and its time, but not `changed`.
+pub data Stamp { size: Int, inode: Int, modified: FileTime, changed: FileTime }
+
+pub fn stamp_of(path: Path) -> Stamp {
+  seen = file_details.metadata(path, follow: true) else fail io.error(path, :missing)
+  if seen.kind is not :file { fail io.error(path, :not_file) }
+  Stamp { size: seen.size, inode: seen.inode, modified: seen.modified, changed: seen.changed }
+}
+
+// `stamp` is none if the file can't be looked up.
+data Listed { file: Text, stamp: Stamp? }
+
+// The files that belong to one name. `sidecars` is in order of rank.
+data Group { pictures: List<Listed> = [], sidecars: List<Listed> = [] }
+
+pub type Catalog { path: Path, known: Map<Text, (Stamp, Reading)> = Map() }
+
+pub fn Catalog.new(path: Path) -> Catalog { Catalog { path } }
+
+// Returns the pictures that have anything to say, by name.
+pub fn Catalog.read(edit self) -> Map<Text, Entry> {
+  var entries = Map<Text, Entry>()
+  for name, group in @list() {
+    entry = Entry {
+      file: group.pictures.first()?.file else name,
+      sidecars: @read_sidecars(group.sidecars),
+      embedded: @read_embedded(group.pictures),
+    }
+
+    if entry.reading() != Reading {} { entries[name] = entry }
+  }
+
+  entries
+}
+
+fn Catalog.list(self) -> Map<Text, Group> {
+  var groups = Map<Text, Group>(), sidecars = Map<Text, List<Text>>()
+  for file in io.list_names(@path) {
+    name = name_of(file)
+    if name.strip_suffix(".xmp") is some(stem) { sidecars.get_or_insert(stem, []).push(file) }
+    if is_jpeg_name(name) and @look_up(file) is some(listed) {
+      groups.get_or_insert(name, Group {}).pictures.push(listed)
+    }
+  }
+
+  for name, edit group in groups {
+    for stem in [name[..], name.cut_last('.').0] {
+      files = sidecars.get(stem) else continue
+      group.sidecars.extend(files.filter_map(file => @look_up(file)))
+    }
+  }
+
+  groups
+}
+
+fn Catalog.look_up(self, file: Str) -> Listed? {
+  stamp: Stamp? = stamp_of("{@path}/{file}") catch e {
+    if e.reason is :missing | :not_file { return none }
+    none
+  }
+
+  Listed { file, stamp }
+}
+
+fn Catalog.read_sidecars(edit self, sidecars: [Listed]) -> Reading {
+  var reading = Reading {}
+  for sidecar in sidecars {
+    if sidecars.count(other => other.file.equals_no_case_ascii(sidecar.file)) > 1 {
+      reading =
+        reading.over(Reading { flaw: "two of its sidecars have one name, apart from capitals" })
+    }
+
+    reading = reading.over(@read_file(sidecar))
+  }
+
+  reading
+}
+
+// Two files with one name can't be sent. The better one speaks for both, so that a pick is
+// reported.
+fn Catalog.read_embedded(edit self, pictures: [Listed]) -> Reading {
+  readings = pictures.map(picture => @read_file(picture))
+  readings.max_by(reading => (reading.flaw is not none, reading.tags.stars else 0)) else Reading {}
+}
+
+fn Catalog.read_file(edit self, listed: Listed) -> Reading {
+  if @known.get(listed.file) is some((stamp, reading)) and listed.stamp == stamp { return reading }
+
+  // One hiccup of a card reader shouldn't cost a picture its place in the queue.
+  reading = (@parse_file(listed.file) catch io.Error(_) { @parse_file(listed.file) }) catch e {
+    place = if is_jpeg_name(listed.file) { "the file" } else { listed.file[..] }
+    return Reading { flaw: "{place} can't be read: {e.reason}" }
+  }
+
+  if listed.stamp is some(stamp) { @known[listed.file] = (stamp, reading) }
+  reading
+}
+
+fn Catalog.parse_file(self, file: Str) -> Reading {
+  path: Path = "{@path}/{file}"
+  if not is_jpeg_name(file) { return parse(io.read(path), file) }
+
+  var reading = Reading {}
+  for body in read_blocks(path) {
+    packet = Segment { marker: jpeg.exif_marker, body, coded: [] }.contents_as(:xmp) else continue
+    reading = reading.over(parse(packet, "its XMP"))
+  }
+
+  reading
+}
+
+fn parse(packet: [u8], place: Str) -> Reading {
+  Reading { tags: xmp.parse(packet) } catch Garbled(garbled) {
+    Reading { flaw: "{place} can't be understood: {garbled.reason}" }
+  }
+}
+
+// The bodies of the Exif and XMP segments, which come before the pixels. If the file is cut off or
+// damaged, these are the ones before that point.
+fn read_blocks(path: Path) -> List<List<u8>> {
+  file = io.open(path)
+  var bodies = List<List<u8>>(), buffer = [u8(0); 256], at = 2
+  if file.read_exact(0, 2) is not some([0xff, jpeg.start_of_image]) { return bodies }
+
+  loop {
+    size = file.read_at(at, edit buffer)
+    padding = buffer[..size].find_where(byte => byte != 0xff) else size
+    if padding > 1 {
+      at += padding - 1
+      continue
+    }
+
+    [0xff, marker, high, low, ..] = buffer[..size] else return bodies
+    length = Int(high) * 256 + low  // It counts its own two bytes.
+    if marker == jpeg.start_of_scan or marker == jpeg.end_of_image or length < 2 { return bodies }
+    if marker == jpeg.exif_marker {
+      bodies.push(file.read_exact(at + 4, length - 2) else return bodies)
+    }
+
+    at += 2 + length
+  }
+}

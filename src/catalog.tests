@@ -1,0 +1,78 @@
+import system { FakeDisk }
+import ./samples { camera_file, tagged, tags, with_block }
+
+with Fs, Disk, FileInfo, FileControl = FakeDisk.new()
+
+fn drop(name: Str, contents: [u8]) { Fs.write_file("match/{name}", contents) }
+
+fn readings() -> Map<Text, Reading> {
+  var catalog = Catalog("match")
+  Map.of(catalog.read().entry_list(), entry => (entry.key, entry.value.reading()))
+}
+
+test "stars and caption each come from the first place that has them" (
+  places: [(xmp.Mark?, Bool); 3],
+) {
+  captions: List<Text?> = List.filled_by(3, at => if places[at].1 { "Place {at}" } else { none })
+  packets = List.filled_by(3, at => tags(places[at].0, captions[at]))
+  drop("a.JPG.Xmp", packets[0])
+  drop("A.XMP", packets[1])
+  drop("A.jpg", with_block(camera_file(0), :xmp, packets[2]))
+
+  expect (readings().get("a.jpg") else Reading {}) == Reading {
+    tags: Tags {
+      stars: places.filter_map(place => place.0).first(),
+      caption: captions.filter_map(caption => caption).first(),
+    },
+  }
+}
+
+test "a flaw in any place is the picture's, and no other's" {
+  for file in ["a.jpg", "b.jpg"] { drop(file, tagged(camera_file(0), 5)) }
+  drop("a.xmp", tags(4, "Goal"))
+  (file, contents) = each(
+    ("a.jpg", tagged(camera_file(0), 7)),
+    ("a.jpg.xmp", concat([""])),
+    ("A.xmp", tags(4, "Goal").into_bytes()),
+  )
+
+  drop(file, contents)
+  expect readings()["a.jpg"].flaw is not none
+  expect readings()["b.jpg"] == Reading { tags: Tags { stars: 5 } }
+}
+
+test "a file that's cut off has stars once its XMP is whole, and never a flaw" {
+  file = tagged(camera_file(0), 5)
+  end = file.size - camera_file(0).size + 2
+  for size in 0..file.size {
+    drop("a.jpg", file[..size])
+    expect readings().values()
+      == if size < end { [] } else { [Reading { tags: Tags { stars: 5 } }] }
+  }
+}
+
+test "XMP is found past other blocks and padding" {
+  file = tagged(camera_file(0), 5)
+  padded = concat([file[..2], List.filled(each(1, 254, 255, 256, 1000), u8(0xff)), file[2..]])
+  drop("a.jpeg", with_block(with_block(padded, :extended_xmp, "<"), :iptc, "x".repeat(60_000)))
+  expect readings()["a.jpeg"] == Reading { tags: Tags { stars: 5 } }
+}
+
+test "other files and folders say nothing" {
+  drop("a.jpg", "GIF89a")
+  drop("a.xmp/inside", "")
+  for file in ["b.jpg/inside", "c.png"] { drop(file, tagged(camera_file(0), 5)) }
+  for file in ["b.xmp", "c.xmp"] { drop(file, tags(5)) }
+  expect readings().is_empty()
+}
+
+test "a file is read again when it has changed, and only then" {
+  drop("a.jpg", tagged(camera_file(0), 5))
+  var catalog = Catalog("match")
+  _ = catalog.read()
+  reads = Disk.read_at.calls.size
+  expect reads > 0 and catalog.read().size == 1 and Disk.read_at.calls.size == reads
+
+  drop("a.jpg", tagged(camera_file(0), 4))
+  expect catalog.read()["a.jpg"].embedded.tags.stars == 4
+}
