@@ -4,6 +4,7 @@ import io
 import parallel
 import sha256
 import tasks
+import ./catalog { Catalog, Entry, Stamp }
 import ./exif
 import ./intake { File, Found, Look }
 import ./jpeg { Block, Segment }
@@ -19,11 +20,14 @@ data Texts { ratings: List<u8>? = none, roster: List<u8> = [] }
 
 pub type Folder {
   path: Path,
+  catalog: Catalog?,  // This is none without --xmp.
   settled: Texts = Texts {},
-  inspected: Map<Text, (io.Stat, File)> = Map(),
+  inspected: Map<Text, (Stamp, File)> = Map(),
 }
 
-pub fn Folder.new(path: Path) -> Folder { Folder { path } }
+pub fn Folder.new(path: Path, reads_xmp: Bool = false) -> Folder {
+  Folder { path, catalog: if reads_xmp { Catalog(path) } else { none } }
+}
 
 // Reading new pictures can be slow, so the ratings are checked again afterward. That way the result
 // has every withdrawal that was saved before it returned. A picture with too few stars isn't read,
@@ -34,7 +38,8 @@ pub fn Folder.look(edit self, min_stars: Stars = 0, pictures: [Picture] = []) ->
     if texts != @settled { _ = tasks.sleep(settling_time) }
 
     rated = ratings.parse(texts.ratings else [])
-    wanted = names_to_read(rated, min_stars, pictures)
+    xmp = if edit @catalog is some(catalog) { catalog.read() } else { Map<Text, Entry>() }
+    wanted = names_to_read(rated, xmp, min_stars, pictures)
     named = @list_named(wanted)
     files = @inspect_named(named)
 
@@ -45,9 +50,10 @@ pub fn Folder.look(edit self, min_stars: Stars = 0, pictures: [Picture] = []) ->
     @settled = texts
     var look = Look {
       ratings: rated,
-      has_ratings_file: texts.ratings is not none,
+      lacks_ratings_file: texts.ratings is none and @catalog is none,
       roster: Roster.empty(),
       files,
+      xmp,
     }
 
     if not texts.roster.is_empty() {
@@ -82,15 +88,27 @@ fn read_if_there(path: Path) -> List<u8>? {
 }
 
 // A picture from an earlier build's record is read even without a line, to get its fingerprint.
-fn names_to_read(rated: Ratings, min_stars: Stars, pictures: [Picture]) -> Set<Text> {
+fn names_to_read(
+  rated: Ratings,
+  xmp: Map<Text, Entry>,
+  min_stars: Stars,
+  pictures: [Picture],
+) -> Set<Text> {
   var names = Set<Text>()
   for name, rating in rated.by_name {
     if not (rating is :pick(pick) and pick.stars < min_stars) { names.add(name) }
   }
 
+  for name, entry in xmp {
+    is_picked = entry.reading().tags.stars is some(stars) and stars >= min_stars
+    if is_picked and not rated.by_name.has(name) { names.add(name) }
+  }
+
   for picture in pictures {
     name = name_of(picture.file)
-    if rated.by_name.has(name) or picture.shot.fingerprint is none { names.add(name) }
+    if rated.by_name.has(name) or xmp.has(name) or picture.shot.fingerprint is none {
+      names.add(name)
+    }
   }
 
   names
@@ -122,15 +140,14 @@ fn Folder.inspect_with_retry(edit self, file: Str) -> File {
 // A file is read again only when it has changed.
 fn Folder.inspect(edit self, file: Str) -> File {
   path: Path = "{@path}/{file}"
-  stat = io.stat(path) else fail io.error(path, :missing)
-  if stat.kind is not :file { fail io.error(path, :not_file) }
-  if @inspected.get(file) is some((seen, known)) and seen == stat { return known }
+  stamp = catalog.stamp_of(path)
+  if @inspected.get(file) is some((seen, known)) and seen == stamp { return known }
 
   found = File.whole(Found { file, shot: shot_of(io.read(path)) }) catch jpeg.Flaw(flaw) {
     File.unusable("the file {flaw.message}")
   }
 
-  @inspected[file] = (stat, found)
+  @inspected[file] = (stamp, found)
   found
 }
 

@@ -1,10 +1,11 @@
 // Brings the ledger up to date with what's in the photographer's folder.
+import ./catalog { Entry }
 import ./ledger { Ledger, Refusal }
 import ./picture { Picture, Shot, Wish }
 import ./ratings { Pick, Ratings, Stars, name_of }
 import ./roster { Roster }
 
-pub data Policy { min_stars: Stars, gap: Duration }
+pub data Policy { min_stars: Stars, gap: Duration, reads_xmp: Bool = false }
 
 pub data Found { file: Text, shot: Shot }
 pub type File = whole(Found) | unusable(reason: Text) | clash
@@ -18,13 +19,15 @@ fn File.flaw(self) -> Text? {
 }
 
 // The folder at one moment. `files` has those that the ratings name, with the same keys, apart from
-// any that have too few stars and aren't in the ledger. It also has those that the ledger needs.
+// any that have too few stars and aren't in the ledger. It also has those that the ledger or XMP
+// calls for. `xmp` has the same keys too, and is empty without --xmp.
 pub data Look {
   ratings: Ratings,
-  has_ratings_file: Bool = true,
+  lacks_ratings_file: Bool = false,
   roster: Roster,
   roster_problem: Text? = none,
   files: Map<Text, File>,
+  xmp: Map<Text, Entry> = Map(),
 }
   where every name, file in files {
     if file is :whole(found) { name_of(found.file) == name }
@@ -150,7 +153,7 @@ fn Look.slips(self) -> List<Text> {
     problems.push("{name}: line {line} of ratings.txt can't undo its withdrawal")
   }
 
-  if not @has_ratings_file { problems.push("ratings.txt: it isn't in the folder") }
+  if @lacks_ratings_file { problems.push("ratings.txt: it isn't in the folder") }
   if @roster_problem is some(problem) { problems.push(problem) }
   for shirt in @roster.nameless_shirts() { problems.push("roster.csv: #{shirt} has no name") }
   problems
@@ -367,8 +370,14 @@ fn find_arrivals(
     if known.has(name) or rating is :withdraw { continue }
     if rating is :pick(pick) and pick.stars < policy.min_stars { continue }
 
+    shown = look.xmp.get(name)?.file else name
+    if rating is :held(reason) {
+      problems.push("{shown}: {reason}")
+      continue
+    }
+
     arrivals.push((look.found(name), look.pick(name))) catch Held(held) {
-      problems.push("{name}: {held.reason}")
+      problems.push("{shown}: {held.reason}")
     }
   }
 
@@ -414,6 +423,7 @@ fn Look.pick(self, name: Str) -> Pick {
         reason: "line {line} of ratings.txt needs 0 to 5 stars and a UTF-8 caption, or withdraw",
       }
     }
+    some(:held(reason)) => fail Held { reason }
     some(:withdraw) => panic("withdrawals are applied first")
     none => fail Held { reason: "its line has gone from ratings.txt, but that doesn't withdraw it" }
   }

@@ -1,4 +1,4 @@
-// sideline send FOLDER [--once]
+// sideline send FOLDER [--once] [--xmp]
 // sideline status FOLDER
 //
 // Sends a photographer's best pictures to the desk at DESK_URL, with the token in DESK_TOKEN if it
@@ -95,6 +95,7 @@ type Command =
 
 data Send {
   once: Bool,            // stop when nothing is left to send, instead of watching the folder
+  xmp: Bool,             // also take stars, captions and rejects from the pictures' XMP
   min_stars: Stars = 3,  // send pictures that have at least this many stars
   gap: Gap = 10s,        // pictures that were taken within this time belong to one play
 }
@@ -118,8 +119,8 @@ fn configured_desk() -> Desk {
 }
 
 fn send(folder: Path, options: Send) -> u8 {
-  var sender =
-    Sender(folder, configured_desk(), Policy { min_stars: options.min_stars, gap: options.gap })
+  policy = Policy { min_stars: options.min_stars, gap: options.gap, reads_xmp: options.xmp }
+  var sender = Sender(folder, configured_desk(), policy)
 
   // The client would otherwise log every call that fails.
   with Http = client.new_pool(quiet: true) { exit_code(sender.run(options.once)) }

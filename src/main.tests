@@ -10,7 +10,7 @@ import ./folder
 import ./photographer { Caption, Change, Frame, Grade, Photographer }
 import ./preview
 import ./referee { Referee }
-import ./samples { camera_file, untimed_file, with_block }
+import ./samples { camera_file, description, packet, tagged, tags, untimed_file, with_block }
 
 with scenarios, Peers = FakeDesk {}
 
@@ -540,6 +540,156 @@ test "without the record, putting back a retagged file's original lets it be wit
 
     write_file("match/goal1.jpg", camera_file(0))
     expect send_once().exit_code == 0 and Peers.feed.last() == "goal1.jpg notice 1: withdrawn"
+  })
+}
+
+// ## Stars and captions from XMP
+
+fn with_xmp(story: fn()) {
+  with_a_desk(() => {
+    write_file(
+      "match/roster.csv",
+      "side,number,name,team\nh,9,Ada Okafor,Rovers\na,1,Mei Tan,United\n",
+    )
+    story()
+  })
+}
+
+fn save(file: Str, second: u8, stars: Int?, caption: Str? = none) {
+  write_file("match/{file}", tagged(camera_file(second), stars, caption))
+}
+
+fn send_xmp() -> CommandResult { run_command("send match --once --xmp") }
+
+test "--xmp belongs to send, which still needs a desk" {
+  scenarios.run(main, autostart: false, () => {
+    write_file("match/a.xmp", tags(5))
+    write_file("match/b.jpg.xmp", tags(5)[..150])
+    no_desk = CommandResult { exit_code: 2, stderr: "sideline: DESK_URL isn't set\n" }
+    expect send_xmp() == no_desk
+    expect run_command("status match")
+      == CommandResult { stdout: "No pictures have been picked yet.\n" }
+    refused = run_command("status match --xmp")
+    expect refused.exit_code == 2 and refused.stdout == "" and refused.stderr.contains("xmp")
+
+    rate("a.jpg 4\n")
+    expect run_command("send match --xmp --min-stars 4 --gap 3s --once") == no_desk
+  })
+}
+
+test "picks come from the pictures and their sidecars, but only with --xmp" {
+  with_xmp(() => {
+    save("a.jpg", 0, 3, "#h9 shoots")
+    save("b.jpg", 2, 2, "#h9 scores &amp; celebrates")
+    write_file(
+      "match/B.XMP",
+      packet("xmlns:xap='http://ns.adobe.com/xap/1.0/'", "<xap:Rating>5</xap:Rating>"),
+    )
+    captions = description([("de", "Parade"), ("x-default", "#a1 saves,\n  twice")])
+    write_file("match/c.jpg", with_block(camera_file(60), :xmp, packet("xmp:Rating='4'", captions)))
+    write_file("match/d.jpg", camera_file(120))
+    save("e.jpg", 180, -1)
+
+    since = checkpoint()
+    expect send_once()
+      == CommandResult { exit_code: 1, stderr: "sideline: ratings.txt: it isn't in the folder\n" }
+    expect since.outgoing_calls("").is_empty()
+
+    expect send_xmp().exit_code == 0
+    expect Peers.feed == [
+      "b.jpg in play 1: Ada Okafor (Rovers #9) scores & celebrates",
+      "c.jpg in play 2: Mei Tan (United #1) saves, twice",
+      "a.jpg in play 1: Ada Okafor (Rovers #9) shoots",
+      "b.jpg full size",
+      "c.jpg full size",
+      "a.jpg full size",
+    ]
+    expect since.outgoing_calls("").size == 3 * 6  // A picture takes six calls.
+  })
+}
+
+test "a new caption in the file is one correction, and a retagged copy is the same picture" {
+  with_xmp(() => {
+    write_file("match/a.jpg", tagged(untimed_file(0), 5, "one"))
+    expect send_xmp().exit_code == 0
+    write_file("match/a.jpg", retagged(tagged(untimed_file(0), 5, "two")))
+    since = checkpoint()
+    expect send_xmp().exit_code == 0 and since.outgoing_calls("").size == 1
+
+    write_file("match/b.jpg", retagged(tagged(untimed_file(0), 4, "two")))
+    expect send_xmp()
+      == CommandResult { exit_code: 1, stderr: "sideline: b.jpg: it's the same picture as a.jpg\n" }
+    rate("b.jpg withdraw")
+    _ = send_xmp()
+    expect Peers.feed[2..] == ["a.jpg notice 1: two", "a.jpg notice 2: withdrawn"]
+  })
+}
+
+test "bad XMP, a reject and a withdrawal each hold back just their own picture" {
+  with_xmp(() => {
+    save("a.jpg", 0, 5)
+    write_file("match/a.xmp", tags(5)[..150])
+    save("b.jpg", 50, 7)
+    save("c.jpg", 100, -1)
+    save("d.jpg", 150, 5, "#h77 runs")
+    save("e.jpg", 200, 5, "crowd")
+    save("f.jpg", 250, 5)
+    lines = "c.jpg 5 kept\nf.jpg withdraw\n"
+    rate(lines)
+    first = send_xmp()
+    expect first.exit_code == 1 and names_reported(first) == ["a.jpg", "b.jpg", "c.jpg", "d.jpg"]
+    expect Peers.feed == ["e.jpg in play 1: crowd", "e.jpg full size"]
+
+    save("c.jpg", 100, 0)
+    rate("{lines}b.jpg 4 typed")
+    expect names_reported(send_xmp()) == ["a.jpg", "d.jpg"]
+    expect Peers.feed[2..]
+      == ["c.jpg in play 3: kept", "b.jpg in play 2: typed", "c.jpg full size", "b.jpg full size"]
+  })
+}
+
+test "an incomplete file is reported by its own name, but only if it's picked" {
+  with_xmp(() => {
+    stars: Int? = each(none, -1, 0, 2, 3)
+    file = tagged(camera_file(0), stars, "Goal")
+    write_file("match/IMG_1.JPG", file[..file.size - 10])
+    expect send_xmp()
+      == if stars != 3 {
+        CommandResult {}
+      } else {
+        CommandResult {
+          exit_code: 1,
+          stderr: "sideline: IMG_1.JPG: the file is incomplete, and may still be copying\n",
+        }
+      }
+  })
+}
+
+test "a line outranks XMP, and leaves to it just what it doesn't say" {
+  with_xmp(() => {
+    (line, stars, caption, sent, exit_code): (Str, Int, Str, Str?, Int) = each(
+      ("a.jpg 3", 1, "Goal", "Goal", 0),
+      ("a.jpg 3 Typed", 5, "withdraw", "Typed", 0),
+      ("a.jpg 2", 5, "Goal", none, 0),
+      ("a.jpg 2", -1, "Goal", none, 0),
+      ("a.jpg 3", 7, "Goal", none, 1),
+      ("a.jpg five", 5, "Goal", none, 1),
+      ("a.jpg withdraw", 7, "Goal", none, 0),
+      ("", 5, "Withdraw: wrong player", none, 1),
+    )
+
+    save("a.jpg", 0, stars, caption)
+    rate(line)
+    expect send_xmp().exit_code == exit_code and published_as("a.jpg")?.caption == sent
+  })
+}
+
+test "--min-stars applies to XMP, and never picks a file that has no rating" {
+  with_xmp(() => {
+    for at, stars in [none, some(-1), 0, 4] { save("{at}.jpg", u8(60 * at), stars) }
+    (min_stars, sent) = each((0, "3.jpg 2.jpg"), (4, "3.jpg"), (5, ""))
+    expect run_command("send match --once --xmp --min-stars {min_stars}").exit_code == 0
+    expect Peers.items.values().map(item => item.file).join(" ") == sent
   })
 }
 

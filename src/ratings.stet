@@ -10,7 +10,8 @@ pub type Stars = Int where 0 <= it <= 5
 
 pub data Pick { stars: Stars, caption: Text }
 
-pub type Rating = pick(Pick) | withdraw | unclear(line_number: Int)
+// Only XMP makes a rating `held`.
+pub type Rating = pick(Pick) | withdraw | unclear(line_number: Int) | held(reason: Text)
 
 pub data Ratings {
   by_name: Map<Text, Rating> = Map(),  // The keys come from `name_of`.
@@ -119,6 +120,11 @@ fn begins_with_withdraw(caption: Str) -> Bool {
   not unicode.is_letter(next) and not unicode.is_digit(next)
 }
 
+// Someone who writes "5 withdraw" doesn't want the picture published with that caption.
+pub fn reads_as_withdrawal(caption: Str) -> Bool {
+  means_withdraw(caption) or begins_with_withdraw(caption)
+}
+
 fn mentions_withdrawal(text: Str) -> Bool { text.lower_ascii().contains("withdraw") }
 
 fn parse_stars(word: Str) -> Stars? { Stars.of(try word.parse_digits(10)) }
@@ -127,8 +133,7 @@ fn parse_rating(text: Str, is_garbled: Bool) -> Rating? {
   (word, caption) = cut_word(text)
   if means_withdraw(word) { return :withdraw }
 
-  // Someone who writes "5 withdraw" doesn't want the picture published with that caption.
-  if is_garbled or means_withdraw(caption) or begins_with_withdraw(caption) { return none }
+  if is_garbled or reads_as_withdrawal(caption) { return none }
 
   :pick(Pick { stars: try parse_stars(word), caption })
 }

@@ -10,10 +10,10 @@ import ./folder { Folder }
 import ./intake { Policy }
 import ./jpeg
 import ./pace { Pace }
+import ./picks
 import ./picture { Picture }
 import ./plan { Step }
 import ./preview
-import ./retagging
 import ./setbacks { Setbacks }
 import ./stalls { Stalls }
 import ./store { Store, Version }
@@ -40,7 +40,7 @@ pub type Sender {
 data Failure { reason: Text, is_server_error: Bool }
 
 pub fn Sender.new(path: Path, take desk: Desk, policy: Policy) -> Sender {
-  Sender { folder: Folder(path), store: Store.open(path), desk, policy }
+  Sender { folder: Folder(path, policy.reads_xmp), store: Store.open(path), desk, policy }
 }
 
 // This returns only if `is_once` is set. A run can be killed at any moment without harm.
@@ -121,10 +121,10 @@ fn give_up(reason: Str) -> Ending {
 
 fn Sender.next_step(edit self, is_once: Bool) -> Step? {
   // The step is the plan's choice, from a fresh look at the folder and the current setbacks.
-  claim before intake.apply(_, look, _) { last Folder.look returned seen and identical(seen, look) }
+  claim before picks.apply(_, look, _) { last Folder.look returned seen and identical(seen, look) }
   claim before Setbacks.set_aside(_, _, now) { (now is none) == is_once }
   claim before plan.next_step(pictures, set_aside, _) {
-    intake.apply returned _
+    picks.apply returned _
       and last Setbacks.set_aside(_, listed, _) returned ids
       and listed == pictures
       and identical(ids, set_aside)
@@ -139,11 +139,7 @@ fn Sender.next_step(edit self, is_once: Bool) -> Step? {
 
   policy = @policy
   look = @folder.look(policy.min_stars, @store.ledger.pictures)
-  mistakes = @store.change((edit ledger) => {
-    retagging.follow(edit ledger, look)
-    intake.apply(edit ledger, look, policy)
-  })
-
+  mistakes = @store.change((edit ledger) => picks.apply(edit ledger, look, policy))
   @setbacks.end_outdated(@store.ledger.pictures)
   @stalls.end_outdated(@store.ledger.pictures)
   @report(mistakes + @desk_problems())
