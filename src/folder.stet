@@ -37,8 +37,10 @@ pub fn Folder.look(edit self, min_stars: Stars = 0, pictures: [Picture] = []) ->
     texts = @read_texts()
     if texts != @settled { _ = tasks.sleep(settling_time) }
 
-    rated = ratings.parse(texts.ratings else [])
+    var rated = ratings.parse(texts.ratings else [])
     xmp = if edit @catalog is some(catalog) { catalog.read() } else { Map<Text, Entry>() }
+    for name, _ in xmp { rated.hold_if_mentioned(name) }
+
     wanted = names_to_read(rated, xmp, min_stars, pictures)
     named = @list_named(wanted)
     files = @inspect_named(named)

@@ -684,6 +684,15 @@ test "a line outranks XMP, and leaves to it just what it doesn't say" {
   })
 }
 
+test "a mistyped withdrawal holds back a picture that only XMP has picked" {
+  with_xmp(() => {
+    save("goal.jpg", 0, 5, "Goal")
+    rate(each("withdraw goal.jpg", "goal.jpg: withdraw", "save.jpg 3 Savegoal.jpg withdraw"))
+    run = send_xmp()
+    expect Peers.feed == [] and run.stderr.contains("sideline: goal.jpg: line 1 ")
+  })
+}
+
 test "--min-stars applies to XMP, and never picks a file that has no rating" {
   with_xmp(() => {
     for at, stars in [none, some(-1), 0, 4] { save("{at}.jpg", u8(60 * at), stars) }

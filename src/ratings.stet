@@ -18,6 +18,7 @@ pub data Ratings {
   nameless_lines: List<Int> = [],
   run_on_lines: List<Int> = [],
   lines_after_withdrawal: Map<Text, Int> = Map(),  // This has the last one for each name.
+  holds: List<(Text, Int)> = [],  // Each mistaken line that holds back the pictures it mentions.
 }
 
 // Cameras write .JPG and people type .jpg, so a picture's name ignores case.
@@ -71,6 +72,16 @@ fn Ratings.hold_named(edit self, text: Str, line_number: Int) {
   for name, edit rating in @by_name {
     if rating is :pick(_) and lower.contains(name) { rating = :unclear(line_number) }
   }
+
+  @holds.push((lower, line_number))
+}
+
+// XMP counts as coming before every line, so a mistyped withdrawal holds back its picks too.
+pub fn Ratings.hold_if_mentioned(edit self, name: Str) {
+  if @by_name.has(name) { return }
+
+  (_, line_number) = @holds.last_where(((text, _)) => text.contains(name)) else return
+  @by_name[name] = :unclear(line_number)
 }
 
 // A line that's added to a file with no final line break becomes the end of the one before.
