@@ -10,16 +10,8 @@ import ./xmp { Garbled, Tags }
 // What one or more places say. A place with a flaw gives no tags.
 pub data Reading { tags: Tags = Tags {}, flaw: Text? = none }
 
-// Stars and caption each come from the first place that has them.
 pub fn Reading.over(self, later: Reading) -> Reading {
-  if @flaw is not none { return self }
-
-  tags = Tags {
-    stars: @tags.stars else later.tags.stars,
-    caption: @tags.caption else later.tags.caption,
-  }
-
-  Reading { tags, flaw: later.flaw }
+  if @flaw is not none { self } else { Reading { tags: @tags.over(later.tags), flaw: later.flaw } }
 }
 
 pub data Entry { file: Text, sidecars: Reading = Reading {}, embedded: Reading = Reading {} }
@@ -45,23 +37,24 @@ pub type Catalog { path: Path, known: Map<Text, (Stamp, Reading)> = Map() }
 
 pub fn Catalog.new(path: Path) -> Catalog { Catalog { path } }
 
-// Returns the pictures that have anything to say, by name.
-pub fn Catalog.read(edit self) -> Map<Text, Entry> {
+// Returns the pictures that have anything to say, by name. Each name in `sent` has an entry, even
+// if its file has gone.
+pub fn Catalog.read(edit self, sent: Set<Text> = Set()) -> Map<Text, Entry> {
   var entries = Map<Text, Entry>()
-  for name, group in @list() {
+  for name, group in @list(sent) {
     entry = Entry {
       file: group.pictures.first()?.file else name,
       sidecars: @read_sidecars(group.sidecars),
       embedded: @read_embedded(group.pictures),
     }
 
-    if entry.reading() != Reading {} { entries[name] = entry }
+    if entry.reading() != Reading {} or sent.has(name) { entries[name] = entry }
   }
 
   entries
 }
 
-fn Catalog.list(self) -> Map<Text, Group> {
+fn Catalog.list(self, sent: Set<Text>) -> Map<Text, Group> {
   var groups = Map<Text, Group>(), sidecars = Map<Text, List<Text>>()
   for file in io.list_names(@path) {
     name = name_of(file)
@@ -71,6 +64,7 @@ fn Catalog.list(self) -> Map<Text, Group> {
     }
   }
 
+  for name in sent { _ = groups.get_or_insert(name, Group {}) }
   for name, edit group in groups {
     for stem in [name[..], name.cut_last('.').0] {
       files = sidecars.get(stem) else continue

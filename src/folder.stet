@@ -38,7 +38,7 @@ pub fn Folder.look(edit self, min_stars: Stars = 0, pictures: [Picture] = []) ->
     if texts != @settled { _ = tasks.sleep(settling_time) }
 
     var rated = ratings.parse(texts.ratings else [])
-    xmp = if edit @catalog is some(catalog) { catalog.read() } else { Map<Text, Entry>() }
+    xmp = @read_xmp(pictures)
     for name, _ in xmp { rated.hold_if_mentioned(name) }
 
     wanted = names_to_read(rated, xmp, min_stars, pictures)
@@ -83,6 +83,12 @@ fn Folder.read_texts(self) -> Texts {
     ratings: read_if_there("{@path}/ratings.txt"),
     roster: read_if_there("{@path}/roster.csv") else [],
   }
+}
+
+fn Folder.read_xmp(edit self, pictures: [Picture]) -> Map<Text, Entry> {
+  edit catalog = @catalog else return Map()
+  sent = pictures.filter(picture => picture.is_sent()).map(picture => name_of(picture.file))
+  catalog.read(Set.of(sent))
 }
 
 fn read_if_there(path: Path) -> List<u8>? {

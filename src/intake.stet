@@ -466,7 +466,7 @@ fn Look.hold_for(self, picture: Picture) -> Wish {
 }
 
 // Whether another picture has this one's name. A file that has only been edited still has its time.
-fn Look.has_rival(self, picture: Picture) -> Bool {
+pub fn Look.has_rival(self, picture: Picture) -> Bool {
   claim result == @reuses_name_of(picture)
 
   match @files.get(name_of(picture.file)) {

@@ -3,6 +3,7 @@
 import json { Json }
 import ./picture { Event, Picture, Shot, Wish }
 import ./ratings { Pick, name_of }
+import ./xmp { Tags }
 
 // A withdrawal is kept by name and by contents, so that neither saving the file again nor copying
 // it brings the picture back. `withdrawn_ids` has the versions that the desk is to be asked about.
@@ -269,5 +270,7 @@ pub fn Ledger.recognize(edit self, at: Size, fingerprint: Text) {
 }
 
 pub fn Ledger.set_wish(edit self, at: Size, wish: Wish) { @pictures[at].set_wish(wish) }
+
+pub fn Ledger.keep_tags(edit self, at: Size, tags: Tags) { @pictures[at].keep_tags(tags) }
 
 pub fn Ledger.record(edit self, at: Size, event: Event) { @pictures[at].record(event) }

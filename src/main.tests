@@ -693,6 +693,98 @@ test "a mistyped withdrawal holds back a picture that only XMP has picked" {
   })
 }
 
+// Publishes a.jpg with 5 stars and this caption. Its full size is still to go.
+fn publish_preview(caption: Str) {
+  save("a.jpg", 0, 5, caption)
+  Peers.takes_full_sizes = false
+  expect send_xmp().exit_code == 1 and Peers.feed.size == 1
+  Peers.takes_full_sizes = true
+}
+
+test "a sent picture keeps its stars and caption when its XMP or its file goes" {
+  with_xmp(() => {
+    publish_preview("#h9 scores")
+    match each("deleted", "stripped", "emptied", "cut off", "replaced") {
+      "deleted" => remove_file("match/a.jpg")
+      "stripped" => write_file("match/a.jpg", camera_file(0))
+      "emptied" => save("a.jpg", 0, 1, " ")
+      "cut off" => write_file("match/a.jpg", camera_file(0)[..100])
+      else => save("a.jpg", 130, each(none, some(0)), "Card")
+    }
+
+    expect send_xmp() == CommandResult { stdout: "a.jpg: full size delivered\n" }
+    write_file("match/a.jpg", camera_file(0))
+    write_file("match/roster.csv", teams)
+    expect send_xmp().exit_code == 0
+      and Peers.feed[2..] == ["a.jpg notice 1: Ada (Rovers #9) scores"]
+  })
+}
+
+test "a sidecar's last caption outlasts it, even if a line hid it" {
+  with_xmp(() => {
+    write_file("match/a.jpg", camera_file(0))
+    rate("a.jpg 5 Typed")
+    for caption in ["one", "two"] {
+      write_file("match/a.xmp", tags(4, caption))
+      expect send_xmp().exit_code == 0
+    }
+
+    remove_file("match/a.xmp")
+    rate("")
+    expect send_xmp().exit_code == 0 and Peers.feed[2..] == ["a.jpg notice 1: two"]
+  })
+}
+
+test "a picture that isn't sent yet keeps nothing when its XMP goes" {
+  with_xmp(() => {
+    save("a.jpg", 0, 5, "Goal")
+    set_peer("desk", :down)
+    expect send_xmp().exit_code == 3
+    set_peer("desk", :ok)
+    write_file("match/a.jpg", camera_file(0))
+    expect send_xmp() == CommandResult {}
+
+    save("a.jpg", 0, 5)
+    expect send_xmp().exit_code == 0 and Peers.feed == ["a.jpg in play 1: ", "a.jpg full size"]
+  })
+}
+
+test "without --xmp, nothing comes from XMP or from what it once gave" {
+  with_xmp(() => {
+    publish_preview("one")
+    save("a.jpg", 0, each(5, -1, 7), "two")
+    rate("")
+    expect send_once() == CommandResult {
+      exit_code: 1,
+      stderr: "sideline: a.jpg: its line has gone from ratings.txt, but that doesn't withdraw it\n",
+    }
+
+    rate("a.jpg 5")
+    expect send_once().exit_code == 0 and Peers.feed[1..] == ["a.jpg notice 1: ", "a.jpg full size"]
+  })
+}
+
+test "a pick that takes a sent picture's name is reported, and never gives it its caption" {
+  with_xmp(() => {
+    publish_preview("Goal")
+    has_sidecar = each(false, true)
+    save("a.jpg", 130, 5, if has_sidecar { none } else { "Card" })
+    if has_sidecar { write_file("match/a.xmp", tags(none, "Card")) }
+    expect send_xmp() == CommandResult {
+      exit_code: 1,
+      stderr: "sideline: a.jpg: another picture was sent under this name, so rename the new one\n",
+    }
+
+    remove_file("match/a.jpg")
+    if has_sidecar {
+      expect send_xmp().stderr.contains("its caption may be another picture's")
+      remove_file("match/a.xmp")
+    }
+
+    expect send_xmp() == CommandResult { stdout: "a.jpg: full size delivered\n" }
+  })
+}
+
 test "--min-stars applies to XMP, and never picks a file that has no rating" {
   with_xmp(() => {
     for at, stars in [none, some(-1), 0, 4] { save("{at}.jpg", u8(60 * at), stars) }

@@ -1,35 +1,69 @@
 // Turns what XMP says into ratings, so that from there on all is as for a line of ratings.txt.
-import ./catalog { Entry }
+import ./catalog { Entry, Reading }
 import ./intake { Look, Policy }
 import ./ledger { Ledger }
-import ./ratings { Pick, Rating, Stars }
+import ./picture { Picture }
+import ./ratings { Pick, Rating, Stars, name_of }
 import ./retagging
+import ./xmp { Tags }
 
 // Brings the ledger up to date, and returns what the photographer has to put right.
 pub fn apply(edit ledger: Ledger, look: Look, policy: Policy) -> List<Text> {
   claim ledger.can_follow(old ledger)
 
   retagging.follow(edit ledger, look)
-  intake.apply(edit ledger, merge(look, policy), policy)
+  problems = intake.apply(edit ledger, merge(look, ledger.pictures, policy), policy)
+  for at in 0..ledger.pictures.size {
+    ledger.keep_tags(at, tags_to_keep(look, ledger.pictures[at]))
+  }
+
+  problems
 }
 
-fn merge(look: Look, policy: Policy) -> Look {
+fn merge(look: Look, pictures: [Picture], policy: Policy) -> Look {
+  if look.xmp.is_empty() { return look }
+
+  sent_by_name = Map.of(
+    pictures.filter(picture => picture.is_sent()),
+    picture => (name_of(picture.file), picture),
+  )
+
   var merged = copy look
   for name, entry in look.xmp {
-    rating = rating_for(look.ratings.by_name.get(name), entry, policy) else continue
-    merged.ratings.by_name[name] = rating
+    line = look.ratings.by_name.get(name)
+    var reading = entry.reading()
+    if sent_by_name.get(name) is some(sent) {
+      if not look.has_rival(sent) {
+        reading.tags = reading.tags.over(sent.last_tags)
+      } else if line is none and is_passed_over(entry, policy) {
+        _ = merged.files.swap_remove(name)
+        reading = Reading { tags: sent.last_tags }
+      } else {
+        // With stars, the name's second use is reported, and its caption is disputed.
+        reading.tags.stars = 0
+      }
+    }
+
+    merged.ratings.by_name[name] = rating_for(line, reading, policy) else continue
   }
 
   merged
 }
 
+// Whether the file isn't picked or rejected, and has no sidecar that may be about another picture.
+fn is_passed_over(entry: Entry, policy: Policy) -> Bool {
+  entry.sidecars == Reading {}
+    and entry.embedded.flaw is none
+    and (entry.embedded.tags.stars is none
+      or (entry.embedded.tags.stars is some(stars) and 0 <= stars < policy.min_stars))
+}
+
 // Returns none if the line, or the lack of one, stands.
-fn rating_for(line: Rating?, entry: Entry, policy: Policy) -> Rating? {
+fn rating_for(line: Rating?, reading: Reading, policy: Policy) -> Rating? {
   if line is some(:withdraw | :unclear(_)) { return none }
 
   typed: Pick? = if line is some(:pick(pick)) { pick } else { none }
   is_whole_line = typed is some(pick) and not pick.caption.is_empty()
-  reading = entry.reading()
   if reading.flaw is some(flaw) and not is_whole_line { return :held(flaw) }
 
   if reading.tags.stars == -1 {
@@ -46,4 +80,18 @@ fn rating_for(line: Rating?, entry: Entry, policy: Policy) -> Rating? {
   }
 
   :pick(Pick { stars, caption })
+}
+
+// Once a picture is sent, it takes only tags that are known to be its own, and never loses one.
+fn tags_to_keep(look: Look, picture: Picture) -> Tags {
+  name = name_of(picture.file)
+  reading = look.xmp.get(name)?.reading() else Reading {}
+  if not picture.was_offered() { return reading.tags }
+
+  is_in_doubt = reading.flaw is not none
+    or reading.tags.stars == -1
+    or look.has_rival(picture)
+    or look.files.get(name) is some(:unusable(_))
+    or (reading.tags.caption is some(caption) and picture.disputed_captions().has(caption))
+  if is_in_doubt { picture.last_tags } else { reading.tags.over(picture.last_tags) }
 }

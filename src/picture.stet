@@ -1,6 +1,7 @@
 // One picture's way to the desk: what the photographer wants for it, and how far it has got.
 import json { Json }
 import ./ratings { Pick }
+import ./xmp { Tags }
 
 // A picture is on hold while it isn't clear what the photographer wants. `disputed` is a hold that
 // remembers the captions, as written, that its line had while another picture had its name.
@@ -60,6 +61,8 @@ pub type Picture {
   // A record that was lost may have left notices at the desk. Earlier builds didn't look into that.
   may_have_past: Bool = false,
   wording: Wording? = none,
+  // The last stars and caption that its XMP gave, even if a line hid them.
+  pub readonly last_tags: Tags = Tags {},
 }
   claim @play != no_play or @wish is :withdraw
   claim @stage is not :waiting or not @failed_as_first
@@ -125,6 +128,9 @@ pub fn Picture.was_offered(self) -> Bool {
 
   @has_started() and @stage is not :started
 }
+
+// Whether the desk has been asked to publish it, and the photographer hasn't taken it back.
+pub fn Picture.is_sent(self) -> Bool { @was_offered() and @wish is not :withdraw }
 
 // Whether this is the picture's only version at the desk, and the shot is a retagged one.
 pub fn Picture.rules_out(self, shot: Shot) -> Bool {
@@ -223,6 +229,8 @@ pub fn Picture.set_fingerprint(edit self, fingerprint: Text) {
 
   @shot.fingerprint = fingerprint
 }
+
+pub fn Picture.keep_tags(edit self, tags: Tags) { @last_tags = tags }
 
 pub fn Picture.allows(self, event: Event) -> Bool {
   match event {

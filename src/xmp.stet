@@ -7,6 +7,11 @@ pub type Mark = Int where -1 <= it <= 5
 
 pub data Tags { stars: Mark? = none, caption: Text? = none }
 
+// Stars and caption each come from the first place that has them.
+pub fn Tags.over(self, later: Tags) -> Tags {
+  Tags { stars: @stars else later.stars, caption: @caption else later.caption }
+}
+
 pub data Garbled { reason: Text }
 
 const meta_namespace = "adobe:ns:meta/"
