@@ -3,18 +3,26 @@
 import file_details
 import io
 import system { FileTime }
+import ./exif
 import ./jpeg { Segment }
 import ./ratings { is_jpeg_name, name_of }
 import ./xmp { Garbled, Tags }
 
-// What one or more places say. A place with a flaw gives no tags.
-pub data Reading { tags: Tags = Tags {}, flaw: Text? = none }
+// What one or more places say. A place with a flaw gives no tags, so it may hide a reject: its own
+// if it can't be read at all, or else a later place's.
+pub data Reading { tags: Tags = Tags {}, flaw: Text? = none, may_be_reject: Bool = false }
+
+pub fn Reading.is_reject(self) -> Bool { @tags.stars == -1 }
 
 pub fn Reading.over(self, later: Reading) -> Reading {
-  if @flaw is not none { self } else { Reading { tags: @tags.over(later.tags), flaw: later.flaw } }
+  may_be_reject = @may_be_reject
+    or (@tags.stars is none and (later.may_be_reject or (@flaw is not none and later.is_reject())))
+  if @flaw is not none { return Reading { ..self, may_be_reject } }
+
+  Reading { tags: @tags.over(later.tags), flaw: later.flaw, may_be_reject }
 }
 
-pub data Entry { file: Text, sidecars: Reading = Reading {}, embedded: Reading = Reading {} }
+pub data Entry { file: Text, taken: Moment?, sidecars: Reading, embedded: Reading }
 
 pub fn Entry.reading(self) -> Reading { @sidecars.over(@embedded) }
 
@@ -33,7 +41,10 @@ data Listed { file: Text, stamp: Stamp? }
 // The files that belong to one name. `sidecars` is in order of rank.
 data Group { pictures: List<Listed> = [], sidecars: List<Listed> = [] }
 
-pub type Catalog { path: Path, known: Map<Text, (Stamp, Reading)> = Map() }
+// What one file says.
+data Head { reading: Reading = Reading {}, taken: Moment? = none }
+
+pub type Catalog { path: Path, known: Map<Text, (Stamp, Head)> = Map() }
 
 pub fn Catalog.new(path: Path) -> Catalog { Catalog { path } }
 
@@ -42,10 +53,12 @@ pub fn Catalog.new(path: Path) -> Catalog { Catalog { path } }
 pub fn Catalog.read(edit self, sent: Set<Text> = Set()) -> Map<Text, Entry> {
   var entries = Map<Text, Entry>()
   for name, group in @list(sent) {
+    head = @read_head(group.pictures)
     entry = Entry {
       file: group.pictures.first()?.file else name,
+      taken: head.taken,
       sidecars: @read_sidecars(group.sidecars),
-      embedded: @read_embedded(group.pictures),
+      embedded: head.reading,
     }
 
     if entry.reading() != Reading {} or sent.has(name) { entries[name] = entry }
@@ -92,7 +105,7 @@ fn Catalog.read_sidecars(edit self, sidecars: [Listed]) -> Reading {
         reading.over(Reading { flaw: "two of its sidecars have one name, apart from capitals" })
     }
 
-    reading = reading.over(@read_file(sidecar))
+    reading = reading.over(@read_file(sidecar).reading)
   }
 
   reading
@@ -100,35 +113,38 @@ fn Catalog.read_sidecars(edit self, sidecars: [Listed]) -> Reading {
 
 // Two files with one name can't be sent. The better one speaks for both, so that a pick is
 // reported.
-fn Catalog.read_embedded(edit self, pictures: [Listed]) -> Reading {
-  readings = pictures.map(picture => @read_file(picture))
-  readings.max_by(reading => (reading.flaw is not none, reading.tags.stars else 0)) else Reading {}
+fn Catalog.read_head(edit self, pictures: [Listed]) -> Head {
+  heads = pictures.map(picture => @read_file(picture))
+  heads.max_by(head => (head.reading.flaw is not none, head.reading.tags.stars else -2))
+    else Head {}
 }
 
-fn Catalog.read_file(edit self, listed: Listed) -> Reading {
-  if @known.get(listed.file) is some((stamp, reading)) and listed.stamp == stamp { return reading }
+fn Catalog.read_file(edit self, listed: Listed) -> Head {
+  if @known.get(listed.file) is some((stamp, head)) and listed.stamp == stamp { return head }
 
   // One hiccup of a card reader shouldn't cost a picture its place in the queue.
-  reading = (@parse_file(listed.file) catch io.Error(_) { @parse_file(listed.file) }) catch e {
+  head = (@parse_file(listed.file) catch io.Error(_) { @parse_file(listed.file) }) catch e {
     place = if is_jpeg_name(listed.file) { "the file" } else { listed.file[..] }
-    return Reading { flaw: "{place} can't be read: {e.reason}" }
+    reading = Reading { flaw: "{place} can't be read: {e.reason}", may_be_reject: true }
+    return Head { reading }
   }
 
-  if listed.stamp is some(stamp) { @known[listed.file] = (stamp, reading) }
-  reading
+  if listed.stamp is some(stamp) { @known[listed.file] = (stamp, head) }
+  head
 }
 
-fn Catalog.parse_file(self, file: Str) -> Reading {
+fn Catalog.parse_file(self, file: Str) -> Head {
   path: Path = "{@path}/{file}"
-  if not is_jpeg_name(file) { return parse(io.read(path), file) }
+  if not is_jpeg_name(file) { return Head { reading: parse(io.read(path), file) } }
 
+  bodies = read_blocks(path)
+  segments = bodies.map(body => Segment { marker: jpeg.exif_marker, body, coded: [] })
   var reading = Reading {}
-  for body in read_blocks(path) {
-    packet = Segment { marker: jpeg.exif_marker, body, coded: [] }.contents_as(:xmp) else continue
-    reading = reading.over(parse(packet, "its XMP"))
+  for segment in segments {
+    reading = reading.over(parse(segment.contents_as(:xmp) else continue, "its XMP"))
   }
 
-  reading
+  Head { reading, taken: exif.time_taken(segments) }
 }
 
 fn parse(packet: [u8], place: Str) -> Reading {

@@ -41,6 +41,13 @@ test "a flaw in any place is the picture's, and no other's" {
   expect readings()["b.jpg"] == Reading { tags: Tags { stars: 5 } }
 }
 
+test "a sidecar that can't be read may be a reject" {
+  drop("a.jpg", tagged(camera_file(0), 5))
+  drop("a.xmp", tags(4))
+  Fs.denied = ["match/a.xmp"]
+  expect readings()["a.jpg"] is Reading { flaw: some(_), may_be_reject: true, .. }
+}
+
 test "a file that's cut off has stars once its XMP is whole, and never a flaw" {
   file = tagged(camera_file(0), 5)
   end = file.size - camera_file(0).size + 2

@@ -43,10 +43,16 @@ pub fn Folder.look(edit self, min_stars: Stars = 0, pictures: [Picture] = []) ->
 
     wanted = names_to_read(rated, xmp, min_stars, pictures)
     named = @list_named(wanted)
-    files = @inspect_named(named)
+    var files = @inspect_named(named)
 
     // A file that was renamed after the listing would be seen under neither name.
     if files.any((_, file) => file is :unusable(_)) and @list_named(wanted) != named { continue }
+
+    rejected = rejects_to_read(xmp, files, pictures)
+    if not rejected.is_empty() {
+      for name, file in @inspect_named(@list_named(rejected)) { files[name] = file }
+    }
+
     if @read_texts() != texts { continue }
 
     @settled = texts
@@ -117,6 +123,29 @@ fn names_to_read(
     if rated.by_name.has(name) or xmp.has(name) or picture.shot.fingerprint is none {
       names.add(name)
     }
+  }
+
+  names
+}
+
+// There are hundreds of rejects, and one can be a copy only of a picture from the same time.
+fn rejects_to_read(
+  xmp: Map<Text, Entry>,
+  files: Map<Text, File>,
+  pictures: [Picture],
+) -> Set<Text> {
+  var times = Set<Moment?>()
+  for picture in pictures {
+    if picture.wish is not :withdraw { times.add(picture.shot.taken) }
+  }
+
+  for _, file in files {
+    if file is :whole(found) { times.add(found.shot.taken) }
+  }
+
+  var names = Set<Text>()
+  for name, entry in xmp {
+    if entry.reading().is_reject() and times.has(entry.taken) { names.add(name) }
   }
 
   names

@@ -1,6 +1,6 @@
 import system { FakeDisk }
 import time
-import ./samples { camera_file, untimed_file, with_block }
+import ./samples { camera_file, tagged, untimed_file, with_block }
 
 with Fs, Disk, FileInfo, FileControl = FakeDisk.new()
 
@@ -111,4 +111,19 @@ test "any other change makes another picture, and so does another time" {
 
   expect not others.any(other => shot_of(other).is_same_picture(shot_of(original)))
   expect shot_of(original.replace("15:00:00", "--:--:--")).is_same_picture(shot_of(untimed_file(0)))
+}
+
+test "with --xmp, only picks are read whole, and rejects that may be copies of them" {
+  for (file, second, stars) in [
+    ("a.jpg", 0, 3),
+    ("b.jpg", 1, 2),
+    ("c.jpg", 2, -1),
+    ("d.jpg", 0, -1),
+  ] {
+    drop(file, tagged(camera_file(u8(second)), stars))
+  }
+
+  drop("e.jpg", camera_file(0))
+  var folder = Folder("match", reads_xmp: true)
+  expect folder.look(min_stars: 3).files.keys() == ["a.jpg", "d.jpg"]
 }

@@ -271,6 +271,8 @@ pub fn Ledger.recognize(edit self, at: Size, fingerprint: Text) {
 
 pub fn Ledger.set_wish(edit self, at: Size, wish: Wish) { @pictures[at].set_wish(wish) }
 
-pub fn Ledger.keep_tags(edit self, at: Size, tags: Tags) { @pictures[at].keep_tags(tags) }
+pub fn Ledger.note_xmp(edit self, at: Size, tags: Tags, is_reject_disputed: Bool) {
+  @pictures[at].note_xmp(tags, is_reject_disputed)
+}
 
 pub fn Ledger.record(edit self, at: Size, event: Event) { @pictures[at].record(event) }

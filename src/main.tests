@@ -794,6 +794,152 @@ test "--min-stars applies to XMP, and never picks a file that has no rating" {
   })
 }
 
+// ## Rejects
+
+fn reject(file: Str, second: u8, has_sidecar: Bool) {
+  if not has_sidecar { return save(file, second, -1) }
+  save(file, second, 5, "Goal")
+  write_file("match/{file}.xmp", tags(-1))
+}
+
+test "a caption follows the file and then the lines, until a reject withdraws it for good" {
+  with_xmp(() => {
+    save("a.jpg", 0, 5, "one")
+    expect send_xmp().exit_code == 0
+    since = checkpoint()
+    save("a.jpg", 0, 5, "two")
+    expect send_xmp().exit_code == 0 and since.outgoing_calls("").size == 1
+    rate("a.jpg 4")
+    expect send_xmp().exit_code == 0 and since.outgoing_calls("").size == 1
+    rate("a.jpg 4\na.jpg 4 three")
+    expect send_xmp().exit_code == 0
+    rate("")
+    save("a.jpg", 0, -1, "two")
+    expect send_xmp().exit_code == 0 and send_xmp() == CommandResult {}
+
+    save("a.jpg", 0, 5, "two")
+    expect send_xmp() == CommandResult {
+      exit_code: 1,
+      stderr: "sideline: a.jpg: it was withdrawn, which can't be undone\n",
+    }
+
+    expect Peers.feed[2..]
+      == ["a.jpg notice 1: two", "a.jpg notice 2: three", "a.jpg notice 3: withdrawn"]
+    expect since.outgoing_calls("").size == 3
+    expect status_rows() == [["1", "a.jpg", "withdrawal", "3", "(withdrawn)", "-"]]
+  })
+}
+
+test "a reject before the offer costs no call, and can be undone" {
+  with_xmp(() => {
+    save("a.jpg", 0, 5, "Goal")
+    set_peer("desk", :down)
+    expect send_xmp().exit_code == 3
+    set_peer("desk", :ok)
+
+    (file, has_sidecar) = (each("a.jpg", "copy.jpg"), each(false, true))
+    reject(file, 0, has_sidecar)
+    since = checkpoint()
+    expect send_xmp().stderr
+      == if file == "a.jpg" {
+        ""
+      } else {
+        "sideline: a.jpg: it's the same picture as copy.jpg, which is rejected\n"
+      }
+
+    expect since.outgoing_calls("").is_empty()
+    write_file("match/{file}.xmp", tags(if file == "a.jpg" { 4 } else { 0 }, "Goal"))
+    expect send_xmp().exit_code == 0 and Peers.feed == ["a.jpg in play 1: Goal", "a.jpg full size"]
+  })
+}
+
+test "a reject stops a publication that's still on its way, though a line picks it" {
+  at_a_match(() => {
+    offer_goal(:late(2m))
+    reject("goal1.jpg", 0, each(false, true))
+    expect send_xmp() == CommandResult {
+      exit_code: 1,
+      stdout: "goal1.jpg: stopped before it was published\n",
+      stderr: "sideline: goal1.jpg: it's rejected, so its line can't send it\n",
+    }
+
+    wait(3m)
+    expect Peers.feed == []
+  })
+}
+
+test "a reject reaches a sent picture through a copy, an edit or a sidecar that's left behind" {
+  with_xmp(() => {
+    publish_preview("Goal")
+    edited = camera_file(0, padding: 1)
+    way = each("renamed", "edited", "deleted")
+    remove_file("match/a.jpg")
+    match way {
+      "renamed" => reject("b.jpg", 0, each(false, true))
+      "edited" => write_file("match/a.jpg", tagged(edited, -1))
+      else => write_file("match/a.xmp", tags(-1))
+    }
+
+    expect send_xmp().exit_code == 0 and Peers.feed[1..] == ["a.jpg notice 1: withdrawn"]
+    write_file("match/c.jpg", tagged(if way == "edited" { edited } else { camera_file(0) }, 5))
+    expect send_xmp().stderr == "sideline: c.jpg: it was withdrawn, which can't be undone\n"
+  })
+}
+
+test "rejecting another picture that has a sent one's name doesn't withdraw it, then or later" {
+  with_xmp(() => {
+    publish_preview("Goal")
+    has_sidecar = each(false, true)
+    reject("a.jpg", 130, has_sidecar)
+    run = send_xmp()
+    expect run.exit_code == 1 and run.stdout == "" and run.stderr.contains("rename the new one")
+
+    if each(false, true) { remove_file("match/a.jpg") } else { save("a.jpg", 0, 5) }
+    if has_sidecar {
+      for _ in 0..2 {
+        expect send_xmp() == CommandResult {
+          exit_code: 1,
+          stderr: "sideline: a.jpg: its reject may be another picture's, "
+            + "so clear it or write withdraw\n",
+        }
+      }
+
+      remove_file("match/a.jpg.xmp")
+    }
+
+    expect send_xmp() == CommandResult { stdout: "a.jpg: full size delivered\n" }
+    reject("a.jpg", 0, has_sidecar)
+    expect send_xmp() == CommandResult { stdout: "a.jpg: notice 1, withdrawn\n" }
+  })
+}
+
+test "a reject that's in doubt holds a sent picture, and takes it back once it's clear" {
+  with_xmp(() => {
+    publish_preview("Goal")
+    file = tagged(camera_file(0), -1)
+    doubt = each("incomplete", "garbled sidecar", "unclear line")
+    write_file("match/a.jpg", file[..file.size - if doubt == "incomplete" { 10 } else { 0 }])
+    write_file("match/a.xmp", if doubt == "garbled sidecar" { "<" } else { packet() })
+    rate(if doubt == "unclear line" { "a.jpg five" } else { "a.jpg 5 Goal" })
+    run = send_xmp()
+    expect run.stdout == "" and names_reported(run) == ["a.jpg"]
+
+    write_file("match/a.jpg", file)
+    remove_file("match/a.xmp")
+    rate("")
+    expect send_xmp() == CommandResult { stdout: "a.jpg: notice 1, withdrawn\n" }
+  })
+}
+
+test "a sidecar's reject counts even if the file's own XMP can't be understood" {
+  with_xmp(() => {
+    publish_preview("Goal")
+    save("a.jpg", 0, 7)
+    write_file("match/a.xmp", tags(-1))
+    expect send_xmp().stdout == "a.jpg: notice 1, withdrawn\n"
+  })
+}
+
 // ## While the connection comes and goes
 
 fn editors_see(line: Str) { expect becomes_true(2m, () => Peers.feed.has(line)) }

@@ -4,6 +4,7 @@ import ./intake { Look, Policy }
 import ./ledger { Ledger }
 import ./picture { Picture }
 import ./ratings { Pick, Rating, Stars, name_of }
+import ./rejects
 import ./retagging
 import ./xmp { Tags }
 
@@ -12,12 +13,14 @@ pub fn apply(edit ledger: Ledger, look: Look, policy: Policy) -> List<Text> {
   claim ledger.can_follow(old ledger)
 
   retagging.follow(edit ledger, look)
+  rejects.take_back(edit ledger, look)
   problems = intake.apply(edit ledger, merge(look, ledger.pictures, policy), policy)
   for at in 0..ledger.pictures.size {
-    ledger.keep_tags(at, tags_to_keep(look, ledger.pictures[at]))
+    picture = ledger.pictures[at]
+    ledger.note_xmp(at, tags_to_keep(look, picture), rejects.is_disputed(look, picture))
   }
 
-  problems
+  problems + rejects.hold(edit ledger, look)
 }
 
 fn merge(look: Look, pictures: [Picture], policy: Policy) -> Look {
@@ -34,6 +37,8 @@ fn merge(look: Look, pictures: [Picture], policy: Policy) -> Look {
     var reading = entry.reading()
     if sent_by_name.get(name) is some(sent) {
       if not look.has_rival(sent) {
+        // A reject that hasn't taken the picture back is in doubt, and is left to `rejects.hold`.
+        if reading.is_reject() { reading.tags.stars = 0 }
         reading.tags = reading.tags.over(sent.last_tags)
       } else if line is none and is_passed_over(entry, policy) {
         _ = merged.files.swap_remove(name)
@@ -64,9 +69,11 @@ fn rating_for(line: Rating?, reading: Reading, policy: Policy) -> Rating? {
 
   typed: Pick? = if line is some(:pick(pick)) { pick } else { none }
   is_whole_line = typed is some(pick) and not pick.caption.is_empty()
-  if reading.flaw is some(flaw) and not is_whole_line { return :held(flaw) }
+  if reading.flaw is some(flaw) and (reading.may_be_reject or not is_whole_line) {
+    return :held(flaw)
+  }
 
-  if reading.tags.stars == -1 {
+  if reading.is_reject() {
     is_picked = typed is some(pick) and pick.stars >= policy.min_stars
     return if is_picked { :held("it's rejected, so its line can't send it") } else { none }
   }
@@ -89,7 +96,7 @@ fn tags_to_keep(look: Look, picture: Picture) -> Tags {
   if not picture.was_offered() { return reading.tags }
 
   is_in_doubt = reading.flaw is not none
-    or reading.tags.stars == -1
+    or reading.is_reject()
     or look.has_rival(picture)
     or look.files.get(name) is some(:unusable(_))
     or (reading.tags.caption is some(caption) and picture.disputed_captions().has(caption))

@@ -63,6 +63,8 @@ pub type Picture {
   wording: Wording? = none,
   // The last stars and caption that its XMP gave, even if a line hid them.
   pub readonly last_tags: Tags = Tags {},
+  // Its sidecar has said reject ever since another picture had its name.
+  pub readonly is_reject_disputed: Bool = false,
 }
   claim @play != no_play or @wish is :withdraw
   claim @stage is not :waiting or not @failed_as_first
@@ -230,7 +232,10 @@ pub fn Picture.set_fingerprint(edit self, fingerprint: Text) {
   @shot.fingerprint = fingerprint
 }
 
-pub fn Picture.keep_tags(edit self, tags: Tags) { @last_tags = tags }
+pub fn Picture.note_xmp(edit self, tags: Tags, is_reject_disputed: Bool) {
+  @last_tags = tags
+  @is_reject_disputed = is_reject_disputed
+}
 
 pub fn Picture.allows(self, event: Event) -> Bool {
   match event {
