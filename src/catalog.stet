@@ -3,6 +3,7 @@
 import file_details
 import io
 import system { FileTime }
+import tasks
 import ./exif
 import ./jpeg { Segment }
 import ./ratings { is_jpeg_name, name_of }
@@ -44,32 +45,110 @@ data Group { pictures: List<Listed> = [], sidecars: List<Listed> = [] }
 // What one file says.
 data Head { reading: Reading = Reading {}, taken: Moment? = none }
 
-pub type Catalog { path: Path, known: Map<Text, (Stamp, Head)> = Map() }
+// A text file counts only once it has stayed the same for this long, so that one that's half saved
+// isn't taken for a change of mind.
+pub const settling_time = 500ms
+
+// A picture's sidecars as they last stood for the settling time.
+data Settled { files: List<Listed>, reading: Reading }
+
+// `listing` and `groups` are as the latest `read` found them.
+pub type Catalog {
+  path: Path,
+  known: Map<Text, (Stamp, Head)> = Map(),
+  settled: Map<Text, Settled> = Map(),
+  listing: List<Text> = [],
+  groups: Map<Text, Group> = Map(),
+}
 
 pub fn Catalog.new(path: Path) -> Catalog { Catalog { path } }
 
 // Returns the pictures that have anything to say, by name. Each name in `sent` has an entry, even
 // if its file has gone.
 pub fn Catalog.read(edit self, sent: Set<Text> = Set()) -> Map<Text, Entry> {
+  groups = @list_settled(sent)
   var entries = Map<Text, Entry>()
-  for name, group in @list(sent) {
+  for name, group in groups {
+    // A sidecar that couldn't be read is tried again.
+    if @is_settled(name, group) and @settled.get(name)?.reading.may_be_reject == true {
+      reading = @read_sidecars(group.sidecars)
+      @settled[name].reading = reading
+    }
+
     head = @read_head(group.pictures)
     entry = Entry {
       file: group.pictures.first()?.file else name,
       taken: head.taken,
-      sidecars: @read_sidecars(group.sidecars),
+      sidecars: @settled.get(name)?.reading else Reading {},
       embedded: head.reading,
     }
 
     if entry.reading() != Reading {} or sent.has(name) { entries[name] = entry }
   }
 
+  @groups = groups
   entries
 }
 
-fn Catalog.list(self, sent: Set<Text>) -> Map<Text, Group> {
+// Waits just once for the sidecars that have changed, so one that keeps changing delays no others.
+fn Catalog.list_settled(edit self, sent: Set<Text>) -> Map<Text, Group> {
+  earlier = @list(sent)
+  var changed = Map<Text, Settled>()
+  for name, group in earlier {
+    if @is_settled(name, group) { continue }
+    changed[name] = Settled { files: group.sidecars, reading: @read_sidecars(group.sidecars) }
+  }
+
+  if changed.is_empty() { return earlier }
+
+  _ = tasks.sleep(settling_time)
+  groups = @list(sent)
+  for name, sidecars in changed {
+    if groups.get(name)?.sidecars == sidecars.files { @settled[name] = sidecars }
+  }
+
+  groups
+}
+
+fn Catalog.is_settled(self, name: Str, group: Group) -> Bool {
+  if @settled.get(name) is some(settled) {
+    settled.files == group.sidecars
+  } else {
+    group.sidecars.is_empty()
+  }
+}
+
+// Returns the names whose sidecars haven't settled, and those of `in_use` whose files have changed
+// since `read`. Returns none if a picture has gone since then, as it may have a new name.
+pub fn Catalog.find_changing(self, in_use: Set<Text>) -> Set<Text>? {
+  listing = io.list_names(@path)
+  if listing != @listing {
+    present = Set.of(listing)
+    if @listing.any(file => is_jpeg_name(file) and not present.has(file)) { return none }
+  }
+
+  var changing = Set<Text>()
+  for name, group in @groups {
+    if not @is_settled(name, group) { changing.add(name) }
+  }
+
+  still_listed = listing.filter(file => not is_jpeg_name(file) or in_use.has(name_of(file)))
+  for name, group in @group(still_listed, in_use) {
+    if @groups.get(name) != group { changing.add(name) }
+  }
+
+  changing
+}
+
+fn Catalog.list(edit self, sent: Set<Text>) -> Map<Text, Group> {
+  @listing = io.list_names(@path)
+  @group(@listing, sent)
+}
+
+// Makes a group for each JPEG, and for each of `names`.
+fn Catalog.group(self, files: [Text], names: Set<Text>) -> Map<Text, Group> {
   var groups = Map<Text, Group>(), sidecars = Map<Text, List<Text>>()
-  for file in io.list_names(@path) {
+  for file in files {
     name = name_of(file)
     if name.strip_suffix(".xmp") is some(stem) { sidecars.get_or_insert(stem, []).push(file) }
     if is_jpeg_name(name) and @look_up(file) is some(listed) {
@@ -77,11 +156,11 @@ fn Catalog.list(self, sent: Set<Text>) -> Map<Text, Group> {
     }
   }
 
-  for name in sent { _ = groups.get_or_insert(name, Group {}) }
+  for name in names { _ = groups.get_or_insert(name, Group {}) }
   for name, edit group in groups {
     for stem in [name[..], name.cut_last('.').0] {
-      files = sidecars.get(stem) else continue
-      group.sidecars.extend(files.filter_map(file => @look_up(file)))
+      found = sidecars.get(stem) else continue
+      group.sidecars.extend(found.filter_map(file => @look_up(file)))
     }
   }
 

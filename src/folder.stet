@@ -4,17 +4,13 @@ import io
 import parallel
 import sha256
 import tasks
-import ./catalog { Catalog, Entry, Stamp }
+import ./catalog { Catalog, Entry, Stamp, settling_time }
 import ./exif
 import ./intake { File, Found, Look }
 import ./jpeg { Block, Segment }
 import ./picture { Picture, Shot }
 import ./ratings { Ratings, Stars, name_of }
 import ./roster { Roster }
-
-// A text file counts only once it has stayed the same for this long, so that one that's half saved
-// isn't taken for a change of mind.
-const settling_time = 500ms
 
 data Texts { ratings: List<u8>? = none, roster: List<u8> = [] }
 
@@ -30,8 +26,9 @@ pub fn Folder.new(path: Path, reads_xmp: Bool = false) -> Folder {
 }
 
 // Reading new pictures can be slow, so the ratings are checked again afterward. That way the result
-// has every withdrawal that was saved before it returned. A picture with too few stars isn't read,
-// unless one of `pictures` has its name.
+// has every withdrawal that was saved before it returned, and marks each picture that may have been
+// rejected meanwhile. A picture with too few stars isn't read, unless one of `pictures` has its
+// name.
 pub fn Folder.look(edit self, min_stars: Stars = 0, pictures: [Picture] = []) -> Look {
   loop {
     texts = @read_texts()
@@ -53,6 +50,7 @@ pub fn Folder.look(edit self, min_stars: Stars = 0, pictures: [Picture] = []) ->
       for name, file in @inspect_named(@list_named(rejected)) { files[name] = file }
     }
 
+    changing = @find_changing(files) else continue
     if @read_texts() != texts { continue }
 
     @settled = texts
@@ -62,6 +60,7 @@ pub fn Folder.look(edit self, min_stars: Stars = 0, pictures: [Picture] = []) ->
       roster: Roster.empty(),
       files,
       xmp,
+      changing,
     }
 
     if not texts.roster.is_empty() {
@@ -95,6 +94,11 @@ fn Folder.read_xmp(edit self, pictures: [Picture]) -> Map<Text, Entry> {
   edit catalog = @catalog else return Map()
   sent = pictures.filter(picture => picture.is_sent()).map(picture => name_of(picture.file))
   catalog.read(Set.of(sent))
+}
+
+fn Folder.find_changing(self, files: Map<Text, File>) -> Set<Text>? {
+  catalog = @catalog else return Set<Text>()
+  catalog.find_changing(Set.of(files.keys().filter(name => files[name] is :whole(_))))
 }
 
 fn read_if_there(path: Path) -> List<u8>? {

@@ -1,6 +1,6 @@
 import system { FakeDisk }
 import time
-import ./samples { camera_file, tagged, untimed_file, with_block }
+import ./samples { camera_file, tagged, tags, untimed_file, with_block }
 
 with Fs, Disk, FileInfo, FileControl = FakeDisk.new()
 
@@ -126,4 +126,37 @@ test "with --xmp, only picks are read whole, and rejects that may be copies of t
   drop("e.jpg", camera_file(0))
   var folder = Folder("match", reads_xmp: true)
   expect folder.look(min_stars: 3).files.keys() == ["a.jpg", "d.jpg"]
+}
+
+test "whenever a picture that XMP picks is renamed, a look finds it under one of its names" {
+  drop("a.jpg", tagged(camera_file(0), 5))
+  var folder = Folder("match", reads_xmp: true)
+  if each(false, true) { _ = folder.look() }
+
+  (look, _) = simulate(
+    only: [],
+    () => tasks.all(() => folder.look(), () => io.rename("match/a.jpg", "match/b.jpg")),
+  )
+  expect look.files.any((_, file) => file is :whole(_))
+}
+
+test "whenever a picture is rejected during a look, the look says so or marks it as changing" {
+  drop("a.jpg", tagged(camera_file(0), 5))
+  (file, rejected) = each(("a.jpg", tagged(camera_file(0), -1)), ("a.xmp", tags(-1).into_bytes()))
+  var folder = Folder("match", reads_xmp: true)
+  _ = simulate(
+    only: [],
+    () => tasks.all(
+      () => {
+        look = folder.look()
+        if Fs.files.get("match/{file}") == rejected {
+          expect look.changing.has("a.jpg") or look.xmp["a.jpg"].reading().is_reject()
+        }
+      },
+      () => {
+        _ = tasks.sleep(0s)
+        drop(file, rejected)
+      },
+    ),
+  )
 }

@@ -28,6 +28,7 @@ pub data Look {
   roster_problem: Text? = none,
   files: Map<Text, File>,
   xmp: Map<Text, Entry> = Map(),
+  changing: Set<Text> = Set(),  // These names' XMP is being saved, so `xmp` may be out of date.
 }
   where every name, file in files {
     if file is :whole(found) { name_of(found.file) == name }

@@ -940,6 +940,65 @@ test "a sidecar's reject counts even if the file's own XMP can't be understood" 
   })
 }
 
+// ## While XMP is being saved
+
+test "a sidecar that's half saved, or that doesn't stand for half a second, never counts" {
+  with_xmp(() => {
+    save("a.jpg", 0, -1, "Camera")
+    write_file("match/a.xmp", tags(5, "Goal"))
+    process = start_command("send match --xmp")
+    editors_see("a.jpg full size")
+
+    wait(100ms * each(0..10))
+    for between in [tags(5)[..150], tags(-1), tags(5, "Go")] {
+      write_file("match/a.xmp", between)
+      wait(400ms)
+    }
+
+    remove_file("match/a.xmp")
+    wait(400ms)
+    write_file("match/a.xmp", tags(5, "Own goal"))
+    wait(2500ms)
+    expect Peers.feed[2..] == ["a.jpg notice 1: Own goal"] and process.stderr() == ""
+  })
+}
+
+test "a sidecar that keeps changing delays only its own picture, and --once waits for it" {
+  with_xmp(() => {
+    save("a.jpg", 0, 5, "Camera")
+    save("b.jpg", 60, 3, "Save")
+    write_file("match/a.xmp", tags(5))
+    process = start_command("send match --once --xmp")
+    for tick in 0..25 {
+      write_file("match/a.xmp", tags(5, "Goal {tick}"))
+      wait(200ms)
+    }
+
+    expect Peers.feed == ["b.jpg in play 2: Save"]
+    expect process.wait_for_exit(5s) == 0 and Peers.feed[1] == "a.jpg in play 1: Goal 24"
+  })
+}
+
+test "a picture that's rejected while its preview is uploading is never offered" {
+  with_xmp(() => {
+    save("a.jpg", 0, 5, "Goal")
+    set_peer("desk", :slow(3s))
+    since = checkpoint()
+    _ = start_command("send match --xmp")
+    expect becomes_true(1m, () => not since.outgoing_calls("PUT /uploads").is_empty())
+
+    wait(each(0s, 2500ms))  // The second leaves a sidecar no time to settle before the offer.
+    if each(false, true) {
+      write_file("match/a.xmp", tags(-1))
+    } else {
+      save("a.jpg", 0, -1, "Goal")
+    }
+
+    wait(1m)
+    expect since.outgoing_calls("PUT /pictures").is_empty()
+  })
+}
+
 // ## While the connection comes and goes
 
 fn editors_see(line: Str) { expect becomes_true(2m, () => Peers.feed.has(line)) }

@@ -97,6 +97,7 @@ fn tags_to_keep(look: Look, picture: Picture) -> Tags {
 
   is_in_doubt = reading.flaw is not none
     or reading.is_reject()
+    or look.changing.has(name)
     or look.has_rival(picture)
     or look.files.get(name) is some(:unusable(_))
     or (reading.tags.caption is some(caption) and picture.disputed_captions().has(caption))

@@ -20,6 +20,8 @@ fn rejected_files(look: Look) -> List<Found> {
   rejected
 }
 
+fn is_settled(look: Look, file: Str) -> Bool { not look.changing.has(name_of(file)) }
+
 fn is_copy(found: Found, picture: Picture) -> Bool {
   found.shot.is_same_picture(picture.shot) and name_of(found.file) != name_of(picture.file)
 }
@@ -30,6 +32,7 @@ fn doubt(look: Look, picture: Picture) -> Text? {
     return "its reject has to wait, since {reason}"
   }
 
+  if not is_settled(look, picture.file) { return "its reject has to wait, since it's being saved" }
   if look.has_rival(picture) or is_disputed(look, picture) {
     return "its reject may be another picture's, so clear it or write withdraw"
   }
@@ -41,13 +44,15 @@ fn doubt(look: Look, picture: Picture) -> Text? {
 pub fn is_disputed(look: Look, picture: Picture) -> Bool {
   entry = look.xmp.get(name_of(picture.file)) else return picture.is_reject_disputed
   (picture.is_reject_disputed or (picture.was_offered() and look.has_rival(picture)))
-    and (entry.sidecars.is_reject() or entry.sidecars.flaw is not none)
+    and (entry.sidecars.is_reject()
+      or entry.sidecars.flaw is not none
+      or not is_settled(look, picture.file))
 }
 
 pub fn take_back(edit ledger: Ledger, look: Look) {
   claim ledger.can_follow(old ledger)
 
-  rejected = rejected_files(look)
+  rejected = rejected_files(look).filter(found => is_settled(look, found.file))
   var withdrawals = List<(Text, Shot)>()
   for picture in ledger.pictures {
     if not picture.is_sent() { continue }

@@ -14,6 +14,7 @@ import ./picks
 import ./picture { Picture }
 import ./plan { Step }
 import ./preview
+import ./ratings { name_of }
 import ./setbacks { Setbacks }
 import ./stalls { Stalls }
 import ./store { Store, Version }
@@ -33,6 +34,7 @@ pub type Sender {
   stalls: Stalls = Stalls.new(),
   pace: Pace = Pace.new(),
   problems: List<Text> = [],
+  changing: Set<Text> = Set(),  // The names whose XMP was being saved at the latest look.
   is_outage_reported: Bool = false,
 }
 
@@ -48,6 +50,8 @@ pub fn Sender.run(edit self, is_once: Bool) -> Ending {
   @store.save_problems(@problems)
   loop {
     step = @next_step(is_once) else {
+      if is_once and not @changing.is_empty() { continue }
+
       @store.tidy()
       if is_once and @stalls.resting.is_empty() {
         return if @problems.is_empty() { :all_sent } else { :needs_attention }
@@ -133,13 +137,16 @@ fn Sender.next_step(edit self, is_once: Bool) -> Step? {
   claim if succeeds {
     last plan.next_step(pictures, _, resting) returned step
       and pictures == @store.ledger.pictures
-      and resting == @stalls.resting
+      and resting == @resting()
+      and last Folder.look returned seen
+      and @changing == seen.changing
       and result == step
   }
 
   policy = @policy
   look = @folder.look(policy.min_stars, @store.ledger.pictures)
   mistakes = @store.change((edit ledger) => picks.apply(edit ledger, look, policy))
+  @changing = look.changing
   @setbacks.end_outdated(@store.ledger.pictures)
   @stalls.end_outdated(@store.ledger.pictures)
   @report(mistakes + @desk_problems())
@@ -149,8 +156,30 @@ fn Sender.next_step(edit self, is_once: Bool) -> Step? {
   plan.next_step(
     @store.ledger.pictures,
     @setbacks.set_aside(@store.ledger.pictures, now),
-    @stalls.resting,
+    @resting(),
   )
+}
+
+// A picture whose XMP is being saved may be about to be rejected, so it waits as a stalled one
+// does.
+fn Sender.resting(self) -> Set<Text> {
+  claim every id: Text {
+    result.has(id)
+      == (@stalls.resting.has(id) or any picture in @store.ledger.pictures {
+        picture.shot.id == id
+          and picture.wish is not :withdraw
+          and @changing.has(name_of(picture.file))
+      })
+  }
+
+  var ids = copy @stalls.resting
+  for picture in @store.ledger.pictures {
+    if picture.wish is not :withdraw and @changing.has(name_of(picture.file)) {
+      ids.add(picture.shot.id)
+    }
+  }
+
+  ids
 }
 
 fn Sender.desk_problems(self) -> List<Text> {
