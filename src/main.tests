@@ -2033,3 +2033,138 @@ test "a picture keeps its turn if it's renamed while the folder is being read" {
     List.filled(38, Act.change(:rename(:card))),
   )
 }
+
+// ## Drawn retagging
+// Two pictures move among three names. These checks know only the folder and the desk.
+
+type Subject = timed | untimed
+type Slot = a | b | c
+type Stamping = unrated | rejected | weak | picked
+
+table stars_for(stamping: Stamping) -> Int? {
+  :unrated  => none
+  :rejected => -1
+  :weak     => 1
+  :picked   => 5
+}
+
+type Tagging =
+  | save(Slot, Subject, Stamping)
+  | delete(Slot)
+  | sidecar(Slot, Stamping)
+  | pick_by_line(Slot)
+  | lose_answers
+
+type Taggings = List<List<Tagging>> where it.size <= 6
+
+// `doubtful` has each name that has held both pictures, whose sidecar may be about either.
+data Browser {
+  files: Map<Slot, (Subject, Stamping)> = Map(),
+  sidecars: Map<Slot, Stamping> = Map(),
+  lines: Text = "",
+  versions: Map<Text, Subject> = Map(),
+  first_subjects: Map<Slot, Subject> = Map(),
+  doubtful: Set<Slot> = Set(),
+}
+
+fn Browser.make(edit self, tagging: Tagging) {
+  match tagging {
+    :save(slot, subject, stamping) => {
+      original = if subject is :timed { camera_file(0) } else { untimed_file(60) }
+      file = tagged(original, stars_for(stamping), "{subject.name} {@versions.size}")
+      write_file("match/{slot.name}.jpg", file)
+      @files[slot] = (subject, stamping)
+      @versions[folder.digest(file)] = subject
+      if @first_subjects.get_or_insert(slot, subject) != subject { @doubtful.add(slot) }
+    }
+    :delete(slot) => if @files.swap_remove(slot) is not none {
+      remove_file("match/{slot.name}.jpg")
+    }
+    :sidecar(slot, stamping) => {
+      write_file("match/{slot.name}.xmp", tags(stars_for(stamping)))
+      @sidecars[slot] = stamping
+    }
+    :pick_by_line(slot) => {
+      @lines.add("{slot.name}.jpg 4\n")
+      rate(@lines)
+    }
+    :lose_answers => set_peer_behavior(
+      "desk",
+      Behavior { path: "/pictures", response: :late(1ms) },
+      optional: true,
+    )
+  }
+}
+
+fn Browser.stamping(self, slot: Slot) -> Stamping? {
+  if @sidecars.get(slot) is some(stamping) and stamping is not :unrated { return stamping }
+  @files.get(slot)?.1
+}
+
+fn Browser.slots_with(self, subject: Subject, stamping: Stamping) -> List<Slot> {
+  Slot.all.filter(slot => @files.get(slot)?.0 == subject and @stamping(slot) == stamping)
+}
+
+fn Browser.item(self, subject: Subject) -> Item? {
+  ids = Peers.items.keys().filter(id => @versions[id] == subject)
+  expect ids.size <= 1
+  Peers.items[try ids.first()]
+}
+
+fn Browser.expect_fair_run(self, earlier: Item?, subject: Subject, since: Checkpoint, is_up: Bool) {
+  rejects = @slots_with(subject, :rejected)
+  if not rejects.is_empty() {
+    for id, version in @versions {
+      offers = since.outgoing_calls("PUT /pictures/{id}").filter(call => call.contains("preview"))
+      expect version != subject or offers.is_empty()
+    }
+  }
+
+  item = @item(subject) else {
+    // Unless it's rejected, a pick goes out if it has a name that no other picture has had.
+    expect not is_up
+      or not rejects.is_empty()
+      or @slots_with(subject, :picked).all(slot => @doubtful.has(slot))
+    return
+  }
+
+  expect item.captions.all(caption => caption.starts_with(subject.name))
+  is_certain = rejects.any(slot => not @doubtful.has(slot) or @sidecars.get(slot) != :rejected)
+  if is_up and is_certain { expect item.is_withdrawn }
+  if earlier is none { expect not item.is_withdrawn }
+}
+
+test "however pictures are retagged, each is published once, and withdrawn just if it's rejected" (
+  rounds: Taggings,
+) {
+  set_time_limit(120s)
+  with_xmp(() => {
+    var browser = Browser {}, ever_rejected = Set<Subject>()
+    for taggings in rounds {
+      earlier = Subject.all.map(subject => browser.item(subject))
+      for tagging in taggings { browser.make(tagging) }
+
+      since = checkpoint()
+      _ = send_xmp()
+      wait(1s)
+      set_peer("desk", :ok)
+      for subject in Subject.all {
+        browser.expect_fair_run(
+          earlier[Int(subject)],
+          subject,
+          since,
+          not taggings.has(:lose_answers),
+        )
+
+        item = browser.item(subject) else continue
+        slot = Slot.from_name(item.file.cut('.').0) else panic("it's one of the three")
+        is_left_behind = not browser.files.has(slot) and browser.stamping(slot) == :rejected
+        if is_left_behind or not browser.slots_with(subject, :rejected).is_empty() {
+          ever_rejected.add(subject)
+        }
+
+        expect ever_rejected.has(subject) or not item.is_withdrawn
+      }
+    }
+  })
+}
