@@ -67,6 +67,7 @@ pub fn Ledger.bars(self, shot: Shot) -> Bool {
 // Whether the desk can't have this version of a picture, since it was first sent another.
 pub fn Ledger.rules_out(self, shot: Shot) -> Bool {
   @pictures.any(picture => picture.rules_out(shot))
+    and @pictures.all(picture => picture.shot.id != shot.id)
 }
 
 pub fn Ledger.lists(self, name: Text) -> Bool {

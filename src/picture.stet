@@ -134,9 +134,9 @@ pub fn Picture.was_offered(self) -> Bool {
 // Whether the desk has been asked to publish it, and the photographer hasn't taken it back.
 pub fn Picture.is_sent(self) -> Bool { @was_offered() and @wish is not :withdraw }
 
-// Whether this is the picture's only version at the desk, and the shot is a retagged one.
+// Whether the shot is of this picture, and the desk can have no version of it but this one.
 pub fn Picture.rules_out(self, shot: Shot) -> Bool {
-  @was_offered() and not @may_have_past and @shot.id != shot.id and @shot.is_same_picture(shot)
+  @was_offered() and not @may_have_past and @shot.is_same_picture(shot)
 }
 
 // Even a picture that this record never offered may have been sent from one that was lost.
