@@ -22,6 +22,8 @@ pub type Folder {
 }
 
 pub fn Folder.new(path: Path, reads_xmp: Bool = false) -> Folder {
+  claim (result.catalog is none) == not reads_xmp
+
   Folder { path, catalog: if reads_xmp { Catalog(path) } else { none } }
 }
 
@@ -30,6 +32,9 @@ pub fn Folder.new(path: Path, reads_xmp: Bool = false) -> Folder {
 // rejected meanwhile. A picture with too few stars isn't read, unless one of `pictures` has its
 // name.
 pub fn Folder.look(edit self, min_stars: Stars = 0, pictures: [Picture] = []) -> Look {
+  claim (@catalog is none) == ((old @catalog) is none)
+  claim if succeeds and @catalog is none { result.xmp.is_empty() }
+
   loop {
     texts = @read_texts()
     if texts != @settled { _ = tasks.sleep(settling_time) }

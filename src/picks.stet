@@ -12,6 +12,21 @@ import ./xmp { Tags }
 pub fn apply(edit ledger: Ledger, look: Look, policy: Policy) -> List<Text> {
   claim ledger.can_follow(old ledger)
 
+  // Only a wanted picture is ever offered, and none that's rejected is left wanted.
+  claim every picture in ledger.pictures {
+    if picture.wish is :send(_) { not rejects.covers(look, picture) }
+  }
+
+  claim rejects.take_back called
+  claim before rejects.take_back(_, given) { identical(given, look) }
+  claim intake.apply called
+  claim before intake.apply(_, given, rules) {
+    rules == policy
+      and last merge(seen, _, _) returned merged
+      and identical(seen, look)
+      and identical(given, merged)
+  }
+
   retagging.follow(edit ledger, look)
   rejects.take_back(edit ledger, look)
   problems = intake.apply(edit ledger, merge(look, ledger.pictures, policy), policy)
@@ -24,6 +39,20 @@ pub fn apply(edit ledger: Ledger, look: Look, policy: Policy) -> List<Text> {
 }
 
 fn merge(look: Look, pictures: [Picture], policy: Policy) -> Look {
+  claim if look.xmp.is_empty() { identical(result, look) }
+
+  // XMP neither makes nor hides a `withdraw` line, and leaves one that can't be understood.
+  claim every name: Text {
+    (result.ratings.by_name.get(name) is some(:withdraw))
+      == (look.ratings.by_name.get(name) is some(:withdraw))
+  }
+
+  claim every name, line in look.ratings.by_name {
+    if line is :withdraw | :unclear(_) {
+      result.ratings.by_name.get(name) == line and result.files.get(name) == look.files.get(name)
+    }
+  }
+
   if look.xmp.is_empty() { return look }
 
   sent_by_name = Map.of(
@@ -65,6 +94,9 @@ fn is_passed_over(entry: Entry, policy: Policy) -> Bool {
 
 // Returns none if the line, or the lack of one, stands.
 fn rating_for(line: Rating?, reading: Reading, policy: Policy) -> Rating? {
+  claim result is not some(:withdraw)
+  claim if line is some(:withdraw | :unclear(_)) { result is none }
+
   if line is some(:withdraw | :unclear(_)) { return none }
 
   typed: Pick? = if line is some(:pick(pick)) { pick } else { none }

@@ -12,6 +12,14 @@ fn is_rejected(look: Look, name: Str) -> Bool {
 }
 
 fn rejected_files(look: Look) -> List<Found> {
+  claim every found in result {
+    look.files.get(name_of(found.file)) == :whole(found) and has_reject(look, name_of(found.file))
+  }
+
+  claim every name, file in look.files {
+    if file is :whole(found) and has_reject(look, name) { result.has(found) }
+  }
+
   var rejected = List<Found>()
   for name, file in look.files {
     if file is :whole(found) and is_rejected(look, name) { rejected.push(found) }
@@ -52,9 +60,57 @@ pub fn is_disputed(look: Look, picture: Picture) -> Bool {
 pub fn take_back(edit ledger: Ledger, look: Look) {
   claim ledger.can_follow(old ledger)
 
-  rejected = rejected_files(look).filter(found => is_settled(look, found.file))
+  // Every sent picture that's rejected is withdrawn.
+  claim ledger.pictures.size == (old ledger).pictures.size
+    and every at, was in old ledger.pictures {
+      ledger.pictures[at].differs_only_in_wish(was)
+        and (if recalls(look, was) { ledger.pictures[at].wish is :withdraw })
+    }
+
+  // No other reject withdraws anything, so it costs no call and can be undone.
+  claim every at, was in old ledger.pictures {
+    ledger.pictures[at].wish == was.wish
+      or any sent in old ledger.pictures { recalls(look, sent) and shares_fate(look, sent, was) }
+  }
+
+  withdrawals = find_withdrawals(look, ledger.pictures)
+  for done, (name, shot) in withdrawals {
+    invariant ledger.pictures.size == (old ledger).pictures.size
+      and every at, was in old ledger.pictures {
+        is_meant = any earlier in 0..done { reaches(withdrawals[earlier], was) }
+        ledger.pictures[at].differs_only_in_wish(was)
+          and ledger.pictures[at].wish == if is_meant { :withdraw } else { was.wish }
+      }
+
+    ledger.withdraw(name, shot)
+  }
+}
+
+// The names and contents that `withdraw` lines would give in place of the rejects.
+fn find_withdrawals(look: Look, pictures: [Picture]) -> List<(Text, Shot)> {
+  claim every sent in pictures {
+    if recalls(look, sent) {
+      any withdrawal in result { withdrawal.0 == name_of(sent.file) }
+    }
+  }
+
+  claim every withdrawal in result {
+    any sent in pictures { recalls(look, sent) and is_for(look, withdrawal, sent) }
+  }
+
+  rejected = rejected_files(look)
   var withdrawals = List<(Text, Shot)>()
-  for picture in ledger.pictures {
+  for done, picture in pictures {
+    invariant every at in 0..done {
+      if recalls(look, pictures[at]) {
+        any withdrawal in withdrawals { withdrawal.0 == name_of(pictures[at].file) }
+      }
+    }
+
+    invariant every withdrawal in withdrawals {
+      any sent in pictures { recalls(look, sent) and is_for(look, withdrawal, sent) }
+    }
+
     if not picture.is_sent() { continue }
 
     // As with a line, an edit that's under the picture's name is withdrawn along with it.
@@ -64,21 +120,34 @@ pub fn take_back(edit ledger: Ledger, look: Look) {
       withdrawals.push((name, shot))
     }
 
-    if is_own or rejected.any(found => is_copy(found, picture)) {
+    if is_own or rejected.any(found => is_copy(found, picture) and is_settled(look, found.file)) {
       withdrawals.push((name, picture.shot))
     }
   }
 
-  for (name, shot) in withdrawals { ledger.withdraw(name, shot) }
+  withdrawals
 }
 
 // Holds each picture that's still wanted although it's rejected, and returns why.
 pub fn hold(edit ledger: Ledger, look: Look) -> List<Text> {
   claim ledger.can_follow(old ledger)
+  claim ledger.pictures.size == (old ledger).pictures.size
+    and every at, was in old ledger.pictures {
+      ledger.pictures[at].differs_only_in_wish(was)
+        and ledger.pictures[at].wish
+          == if was.wish is :send(_) and covers(look, was) { :hold } else { was.wish }
+    }
 
   rejected = rejected_files(look)
   var problems = List<Text>()
   for at in 0..ledger.pictures.size {
+    invariant ledger.pictures.size == (old ledger).pictures.size
+      and every other, was in old ledger.pictures {
+        is_held = other < at and was.wish is :send(_) and covers(look, was)
+        ledger.pictures[other].differs_only_in_wish(was)
+          and ledger.pictures[other].wish == if is_held { :hold } else { was.wish }
+      }
+
     picture = ledger.pictures[at]
     if picture.wish is not :send(_) { continue }
 
@@ -94,4 +163,57 @@ pub fn hold(edit ledger: Ledger, look: Look) -> List<Text> {
   }
 
   problems
+}
+
+// ## The claims' terms
+
+spec fn has_reject(look: Look, name: Text) -> Bool {
+  look.xmp.get(name) is some(entry)
+    and entry.reading().tags.stars == -1
+    and look.ratings.by_name.get(name) is not some(:unclear(_))
+}
+
+// The picture's name has a reject, or a file with the same picture has one.
+pub spec fn covers(look: Look, picture: Picture) -> Bool {
+  has_reject(look, name_of(picture.file)) or any name, file in look.files {
+    file is :whole(found) and found.shot.is_same_picture(picture.shot) and has_reject(look, name)
+  }
+}
+
+// The picture has been sent, and has a reject that has settled and can't be another picture's.
+spec fn recalls(look: Look, picture: Picture) -> Bool {
+  name = name_of(picture.file)
+  is_own = has_reject(look, name)
+    and not look.changing.has(name)
+    and look.files.get(name) is not some(:unusable(_))
+    and not look.has_rival(picture)
+    and not is_disputed(look, picture)
+  picture.was_offered()
+    and picture.wish is not :withdraw
+    and (is_own or any other, file in look.files {
+      other != name
+        and file is :whole(found)
+        and found.shot.is_same_picture(picture.shot)
+        and has_reject(look, other)
+        and not look.changing.has(other)
+    })
+}
+
+// The other has the sent picture's name or its picture, or is the edit that's under its name.
+spec fn shares_fate(look: Look, sent: Picture, other: Picture) -> Bool {
+  name_of(other.file) == name_of(sent.file)
+    or sent.shot.is_same_picture(other.shot)
+    or (not look.has_rival(sent)
+      and look.shot_named(name_of(sent.file)) is some(edited)
+      and edited.is_same_picture(other.shot))
+}
+
+spec fn is_for(look: Look, withdrawal: (Text, Shot), sent: Picture) -> Bool {
+  withdrawal.0 == name_of(sent.file)
+    and (withdrawal.1 == sent.shot
+      or (not look.has_rival(sent) and look.shot_named(name_of(sent.file)) == withdrawal.1))
+}
+
+spec fn reaches(withdrawal: (Text, Shot), picture: Picture) -> Bool {
+  withdrawal.0 == name_of(picture.file) or withdrawal.1.is_same_picture(picture.shot)
 }
