@@ -34,6 +34,8 @@ pub data Look {
     if file is :whole(found) { name_of(found.file) == name }
   }
 
+const withdrawn_namesake = "another picture was withdrawn under this name, so rename the new one"
+
 data Held { reason: Text }
 
 // Returns what the photographer has to put right.
@@ -226,11 +228,7 @@ fn withdraw_marked(edit ledger: Ledger, look: Look, edit problems: List<Text>) {
 
     // The line is still there if a camera uses the name again, but it isn't about the new picture.
     if look.files.get(name) is some(:whole(found)) and ledger.withdrew_another(name, found.shot) {
-      if not ledger.bars(found.shot) {
-        problems.push(
-          "{name}: another picture was withdrawn under this name, so rename the new one"
-        )
-      }
+      if not ledger.bars(found.shot) { problems.push("{name}: {withdrawn_namesake}") }
 
       continue
     }
@@ -327,7 +325,12 @@ fn admit_new(edit ledger: Ledger, look: Look, policy: Policy, edit problems: Lis
     invariant every at in 0..done { accounts_for(ledger, arrivals[at].0) }
 
     ledger.admit(found.file, found.shot, pick, policy.gap) catch Refusal(refusal) {
+      // A reject leaves no line for `withdraw_marked` to report a namesake by.
+      is_namesake = policy.reads_xmp
+        and ledger.withdrew_another(name_of(found.file), found.shot)
+        and not ledger.bars(found.shot)
       problems.push(match refusal {
+        :withdrawn if is_namesake => "{found.file}: {withdrawn_namesake}"
         :withdrawn => "{found.file}: it was withdrawn, which can't be undone"
         :copy_of(file) => "{found.file}: it's the same picture as {file}"
       })

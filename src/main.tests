@@ -913,6 +913,21 @@ test "rejecting another picture that has a sent one's name doesn't withdraw it, 
   })
 }
 
+test "a new picture under a name that a reject withdrew is reported, and can be sent under another" {
+  with_xmp(() => {
+    publish_preview("Goal")
+    save("a.jpg", 0, -1)
+    expect send_xmp().exit_code == 0
+    save("a.jpg", 130, 5, "Card")
+    expect send_xmp().stderr
+      == "sideline: a.jpg: another picture was withdrawn under this name, so rename the new one\n"
+
+    remove_file("match/a.jpg")
+    save("b.jpg", 130, 5, "Card")
+    expect send_xmp().exit_code == 0 and Peers.feed.has("b.jpg in play 2: Card")
+  })
+}
+
 test "a reject that's in doubt holds a sent picture, and takes it back once it's clear" {
   with_xmp(() => {
     publish_preview("Goal")

@@ -70,6 +70,7 @@ fn merge(look: Look, pictures: [Picture], policy: Policy) -> Look {
         if reading.is_reject() { reading.tags.stars = 0 }
         reading.tags = reading.tags.over(sent.last_tags)
       } else if line is none and is_passed_over(entry, policy) {
+        // allow(slow-guard): A name is seldom used twice.
         _ = merged.files.swap_remove(name)
         reading = Reading { tags: sent.last_tags }
       } else {
