@@ -54,6 +54,7 @@
 - Only one `send` runs in a folder at a time. A folder's record is for one desk, so changing DESK_URL doesn't send anything again.
 
 With `--xmp`:
+- A file or a sidecar that can't be read is reported, since it may have stars.
 - Stars and caption each come from the first of ratings.txt, a.jpg.xmp, a.xmp and the file that has them. A `withdraw` line, or one that can't be understood, outranks all XMP.
 - A sent picture keeps the last stars and the last caption that XMP gave it, each by itself. So emptying a caption doesn't take it away, but deleting a sidecar uncovers what's in the file.
 - A changed or deleted sidecar counts once it has stood for half a second. Only its own picture waits for that, and `--once` doesn't end meanwhile.

@@ -25,24 +25,47 @@ The last command prints:
 
 At a match, leave out `--once`, and `send` keeps watching the folder. Set `DESK_TOKEN` if the desk needs a bearer token. [DESK.md](DESK.md) says what a desk has to do.
 
+## Rating in the camera, captioning in a browser
+With `--xmp`, `send` also takes picks from the XMP of every JPEG in the folder, so there's nothing to retype, and no need for ratings.txt:
+
+    out/sideline send match --xmp
+
+- **To send a picture,** give it 3 stars or more, and a caption (the description) such as `#h9 scores past #a1`.
+- **To correct it,** change the caption. That's one notice, and nothing is uploaded again.
+- **To take it back for good,** reject it, or a copy of it. If the desk hasn't been asked to publish it yet, a reject only keeps it from going, even if a line picks it, and you can change your mind.
+- **To overrule the XMP,** write a line. For a.jpg, the stars and the caption each come from the first of ratings.txt, a.jpg.xmp, a.xmp and the file itself that has them.
+
+A file with no stars is passed over. XMP that can't be understood is reported, and holds back its picture until you mend it or write a line with stars and a caption. A sent picture keeps its last stars and caption if its XMP or its file goes.
+
+With or without `--xmp`, two files are the same picture if they differ only in their XMP, IPTC and Exif blocks, and have the same time taken, or both have none. So a retagged copy isn't sent again, and withdrawing it withdraws the picture.
+
 ## The folder
 - **Pictures** are JPEG files. One that was taken within 10 s (`--gap`) of a picture that's already picked joins its play. The command makes the previews, usually 720 to 1,400 pixels on their long side.
 - **ratings.txt** has lines of `FILE STARS CAPTION`. A picture is sent if it has at least 3 stars out of 5 (`--min-stars`). To correct a caption, edit its line or add a later one. To take a picture back for good, write `FILE withdraw`.
 - **roster.csv** names the players. In a caption, `#h9` is side h's number 9, and `#9` will do if only one side has it. Write `##` for a plain # before a number.
 - **.sideline/** is the command's record of what it has sent. Keep it for as long as you may need to correct a picture.
 
-`send --once` exits with 0 if everything went, 1 if a picture, a line, a roster row or a missing ratings.txt needs attention, and 3 if the desk stayed out of reach or kept failing on a picture. It sends what it can in any case. Both commands exit with 2 for a bad option or setting, or trouble with the folder.
+`send --once` exits with 0 if everything went, 1 if a picture, its XMP, a line, a roster row or (without `--xmp`) a missing ratings.txt needs attention, and 3 if the desk stayed out of reach or kept failing on a picture. It sends what it can in any case. Both commands exit with 2 for a bad option or setting, or trouble with the folder.
 
 `status` needs no connection, and shows things as `send` last saw them. "Unconfirmed" beside a picture, or "+1?" beside its notices, means that a call got no answer or was refused, so editors may or may not have it. Captions are in the desk's wording. Play 0 holds pictures that were withdrawn without being picked in this record, unless the desk has said that it never published them.
 
 ## Limits
+**XMP.**
+- A line hides later XMP changes to whatever it gives, except a reject. To go back to the picture's own stars and caption, delete its lines.
+- The full size is the file as it stood when the desk was first asked to publish it, so it keeps its old embedded caption. Editors get the new one only as a notice.
+- Use `--xmp` on every run for a folder. Without it, a reject isn't seen, a sent picture with no line is held, and a line with no caption gives an empty one.
+- A browser that rewrites any other part of a file, such as its color profile or the index of its previews, makes a new edit. XMP's extended blocks aren't read for stars or captions.
+- In a record from before `--xmp`, a picture is recognized once a run has seen its file as it was sent, or with the same name and time. Until then a retagged copy looks new, so run `send` before you retag or rename.
+
 **A name used twice.** The command notices only once it has seen the new file whole, and a picked picture had the name. So:
 - A caption goes to the sent picture if it's written before the new file arrives, or if that file is renamed before the command has seen it whole.
+- A sidecar's reject withdraws the sent picture in those cases too.
 - If the old picture hadn't been sent, the new one goes out with the old line's caption.
 - `withdraw` takes both pictures if it's written while the new one has the name. It also takes the new one if this record never picked the old one, or either has no time.
 
 **A lost record.** The desk knows a picture only by its file's exact contents, and has no call that lists what it holds. Without .sideline:
 - `withdraw` still works if the file is as it was sent. If the file is missing, that's reported. If it's been edited, the run prints "this version of the file was never published" and exits with 0, but editors keep the picture until you put the original back. An edited file that's still rated goes out as a new picture.
+- A retagged file looks new, so it's published again if it's still picked, and `withdraw` treats it as an edited one. A reject takes nothing back, and says nothing.
 - Corrections catch up with the desk's notices only as far as the first wording that matches your line. So if you've gone back to a caption that editors once had, they keep a later one, and `status` shows yours, with no warning. Reword it to be sure.
 - Two equal notices in a row are taken for the desk changing your caption, and reported. Reword it to go on. A desk that changes it differently every time is taken for old notices, and isn't stopped.
 - Plays are numbered afresh, and a withdrawal whose line has gone is forgotten.
@@ -50,21 +73,29 @@ At a match, leave out `--once`, and `send` keeps watching the folder. Set `DESK_
 **A changed DESK_URL.** A folder's record is for one desk, and doesn't notice a change. Nothing is sent again. Later notices go to the new desk, which hasn't got those pictures, and the old desk's editors keep what they have. To file with a second desk, use a copy of the folder without .sideline.
 
 ## What's proved, and what's only tested
-The proofs begin with the ratings, roster and files as the command has read them, and end with the calls that it makes and the record that it saves.
+The proofs begin with the ratings, XMP, roster and files as the command has read them, and end with the calls that it makes and the record that it saves.
+
+**XMP and retagging**
+- No picture is wanted, and so none is offered, while its name or a whole copy of it has a reject. A copy's reject doesn't count if that copy's line can't be understood. Choosing which rejects to read as possible copies is only tested.
+- A reject withdraws every sent picture that it's about, unless it's in doubt: the line can't be understood, the XMP is still being saved, the file is unusable, or another picture has or had the name. It withdraws only that picture and any with its name, its contents or those of the edit under its name. Remembering that another picture had the name is only tested.
+- A file isn't added to the record if it's the same picture as one that's there or was withdrawn. Telling from their bytes that two files are the same picture, and recognizing an earlier build's pictures, are only tested.
+- XMP never makes or hides a `withdraw` line, or hides one that can't be understood. A folder that's opened without XMP gives none, and its lines are then used as they are. That `--xmp` decides this is only tested.
 
 **From the folder to the record**
-- Every withdrawal in the ratings is recorded, by name and, if its file can be read, by contents. Withdrawn contents always belong to a picture in the record, which is owed a withdrawal until the desk has canceled it or confirmed its notice. A withdrawal that finds neither a listed picture nor a whole file is reported.
-- A withdrawal covers whatever file has its name, except a picture from another time that gets the name after a listed one was withdrawn. Nothing else is withdrawn.
+
+Here a line includes what XMP stands in for, and contents are the same however they're tagged. Turning XMP into lines, and keeping a sent picture's last tags, are only tested.
+- Every withdrawal in the ratings is recorded, by name and, if its file can be read, by contents. Each withdrawn version of a file belongs to a picture in the record, unless this record was the first to offer that picture in another version. It's owed a withdrawal until the desk has canceled it or confirmed its notice. A withdrawal that finds neither a listed picture nor a whole file is reported.
+- A withdrawal covers whatever file has its name, except a picture from another time that gets the name after a listed one was withdrawn. Lines withdraw nothing else.
 - A withdrawn picture doesn't come back under its name or with its contents. If the withdrawal was recorded by contents, another picked file with them can't be sent by saving it again.
 - A pick with enough stars, a whole file and a caption that can be expanded is listed, unless it's withdrawn, it's a copy of a listed picture or its name has already been sent.
-- A listed picture has its line's stars and caption, unless it's withdrawn or on hold. It's on hold just when its line is missing or unclear, a shirt can't be named, or:
+- A listed picture has its line's stars and caption, unless it's withdrawn or on hold. It's on hold just when it's rejected, its line is missing or unclear, its XMP holds it back, a shirt can't be named, or:
   - before the desk is asked to publish it, its file is missing or unusable or it has too few stars
   - after that, another picture has its file's name, or its caption is new to editors and in doubt. A caption is in doubt while the file is unusable, or if the line had it while another picture had the name.
 - Each shirt in a caption becomes the one roster row that matches it, and the caption is refused if there's none or more than one, or the row has no name.
 - A picture joins a play only if it's within the gap of one of its pictures, and otherwise starts a new one. That it joins the nearest is only tested.
 
 **What's sent next**
-- No second picture of a play is chosen while another play's first preview is waiting. No alternative or full size is chosen while a play that has a picture to send has none published. Both hold even if the waiting picture is resting after 5xx answers.
+- No second picture of a play is chosen while another play's first preview is waiting. No alternative or full size is chosen while a play that has a picture to send has none published. Both hold even if the waiting picture is resting, as it does after 5xx answers and while its XMP is being saved.
 - No upload is chosen while a correction or a withdrawal is owed, and something is chosen whenever anything is owed. This rule and the next leave out a resting picture, and the second pictures and full sizes that wait for it.
 - Among pictures that need the same thing, one that's under way goes first, then more stars, and then the one that was listed first. So a picture never starts ahead of a better one that's waiting in its play.
 - All of these rules leave out pictures that are on hold or set aside. A picture is set aside only after a step of its own has failed, and not because of an outage or a 5xx. That lasts for at most a minute, or the rest of a `--once` run, and only while the same is asked for it. Reading the clock is only tested.
@@ -73,7 +104,7 @@ The proofs begin with the ratings, roster and files as the command has read them
 
 **Calls and the record**
 - No picture is listed twice. The desk is never asked to publish one that's recorded as published or withdrawn, and neither fact is ever forgotten.
-- Once the desk has been asked to publish a picture, it keeps its play and its file name, and a delivered full size stays delivered.
+- Once the desk has been asked to publish a picture, it keeps its play, its file name and the version of its file, and a delivered full size stays delivered.
 - A notice has the latest caption or the withdrawal, and the number after the last confirmed one. Confirmed notices keep their numbers, and none follows a withdrawal.
 - A caption is given up only after the desk has confirmed two notices with other words. That corrections do stop then, and that a lost record's notices aren't mistaken for this, is only tested.
 - A publication, a cancellation, a notice or a full size is recorded as confirmed only when the desk has just said so of that picture. A change to the record counts only once it's been saved.
@@ -82,9 +113,10 @@ The proofs begin with the ratings, roster and files as the command has read them
 **Checked as it runs:** each step in a picture's record, so that one can't skip from waiting to published, and the record's own rules when it's read from the disk.
 
 **Only tested**
-- Reading the folder, ratings.txt, roster.csv, camera times and JPEG files, making previews, resuming uploads and keeping up their speed, and reporting other mistakes.
+- Reading the folder, ratings.txt, roster.csv, XMP, camera times and JPEG files, making previews, resuming uploads and keeping up their speed, and reporting other mistakes.
+- Waiting for a sidecar to settle, and that a new pick among 3,000 unrated 10 MB pictures reaches a fast desk within 5 s.
 - Writing calls and reading their answers, which includes telling a refusal from a 5xx or a bad connection, and how often a failing desk is called.
 - That the saved record survives a kill or a power cut, and that two runs keep out of each other's way.
 - The outcome at the desk, which depends on its following DESK.md.
 
-The tests run whole matches against a fake desk, with lost and late calls, 5xx answers for some pictures, changed captions, lost records, kills, power cuts, a failing disk and two runs at once. In the drawn matches, the photographer also rates, withdraws, edits, renames and deletes pictures and changes the roster. Each call there is judged by the folder as it then stood, and the status list is compared with the desk after each power cut and at the end.
+The tests run whole matches against a fake desk, with lost and late calls, 5xx answers for some pictures, changed captions, lost records, kills, power cuts, a failing disk and two runs at once. In the drawn matches, the photographer also rates, withdraws, edits, renames and deletes pictures and changes the roster. Each call there is judged by the folder as it then stood, and the status list is compared with the desk after each power cut and at the end. Other drawn matches retag, copy and reject two pictures under three names.
