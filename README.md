@@ -78,7 +78,7 @@ The proofs begin with the ratings, XMP, roster and files as the command has read
 **XMP and retagging**
 - No picture is wanted, and so none is offered, while its name or a whole copy of it has a reject. A copy's reject doesn't count if that copy's line can't be understood. Choosing which rejects to read as possible copies is only tested.
 - A reject withdraws every sent picture that it's about, unless it's in doubt: the line can't be understood, the XMP is still being saved, the file is unusable, or another picture has or had the name. It withdraws only that picture and any with its name, its contents or those of the edit under its name. Remembering that another picture had the name is only tested.
-- A file isn't added to the record if it's the same picture as one that's there or was withdrawn. Telling from their bytes that two files are the same picture, and recognizing an earlier build's pictures, are only tested.
+- A pick isn't added to the record if it's the same picture as one that's there or was withdrawn. Telling from their bytes that two files are the same picture, and recognizing an earlier build's pictures, are only tested.
 - XMP never makes or hides a `withdraw` line, or hides one that can't be understood. A folder that's opened without XMP gives none, and its lines are then used as they are. That `--xmp` decides this is only tested.
 
 **From the folder to the record**

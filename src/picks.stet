@@ -31,6 +31,8 @@ pub fn apply(edit ledger: Ledger, look: Look, policy: Policy) -> List<Text> {
   rejects.take_back(edit ledger, look)
   problems = intake.apply(edit ledger, merge(look, ledger.pictures, policy), policy)
   for at in 0..ledger.pictures.size {
+    invariant ledger.can_follow(old ledger)
+
     picture = ledger.pictures[at]
     ledger.note_xmp(at, tags_to_keep(look, picture), rejects.is_disputed(look, picture))
   }
