@@ -139,6 +139,12 @@ pub fn apply(edit ledger: Ledger, look: Look, policy: Policy) -> List<Text> {
   prove look.only_changes_wishes(old ledger, ledger)
   update_wishes(edit ledger, look, policy, edit problems)
   prove look.only_changes_wishes(old ledger, ledger)
+  prove every picture in ledger.pictures {
+    if picture.wish is :hold and not picture.was_offered() {
+      picture.stage is :started and not look.replaces(picture)
+    }
+  }
+
   admit_new(edit ledger, look, policy, edit problems)
   bar_copies(edit ledger, look)
   ledger.add_unpicked(id => look.withdrawn_file(id) else id)
