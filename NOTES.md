@@ -58,7 +58,7 @@ With `--xmp`:
 - Stars and caption each come from the first of ratings.txt, a.jpg.xmp, a.xmp and the file that has them. A `withdraw` line, or one that can't be understood, outranks all XMP.
 - A sent picture keeps the last stars and the last caption that XMP gave it, each by itself. So emptying a caption doesn't take it away, but deleting a sidecar uncovers what's in the file.
 - A changed or deleted sidecar counts once it has stood for half a second. Only its own picture waits for that, and `--once` doesn't end meanwhile.
-- XMP can't be understood if it isn't well-formed UTF-8, its rating isn't a whole number from -1 to 5, it gives two different ratings or captions, or two sidecars have one name apart from capitals. That holds the picture even if an earlier place has stars and a caption, unless that place is a line.
+- XMP can't be understood if it isn't well-formed XML in UTF-8, it has a document type or nests over 256 deep, its rating isn't a whole number from -1 to 5, it gives two different ratings or captions, or two sidecars have one name apart from capitals. That holds the picture even if an earlier place has stars and a caption, unless that place is a line.
 - Even such a line doesn't send a picture that may be rejected, because a place can't be read, or the one that can't be understood comes before a -1. That's reported, and withdraws nothing.
 - A mistaken line that holds back the pictures above it also holds back those that only XMP picks.
 - A caption from XMP that begins with "withdraw" holds its picture, as it does in a line.

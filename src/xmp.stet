@@ -1,6 +1,6 @@
 // The stars and caption in an XMP packet, which is RDF written as XML.
 import unicode
-import xml
+import ./elements { Element, Malformed, Name, xml_namespace }
 
 // A browser writes -1 for a reject.
 pub type Mark = Int where -1 <= it <= 5
@@ -16,27 +16,23 @@ pub data Garbled { reason: Text }
 
 const meta_namespace = "adobe:ns:meta/"
 const rdf_namespace = "http://www.w3.org/1999/02/22-rdf-syntax-ns#"
-const xml_namespace = "http://www.w3.org/XML/1998/namespace"
 
 table Property | namespace: Str                     | local_name: Str {
   rating       | "http://ns.adobe.com/xap/1.0/"     | "Rating"
   description  | "http://purl.org/dc/elements/1.1/" | "description"
 }
 
-fn Property.is_named(self, namespace: Str, local_name: Str) -> Bool {
-  namespace == @namespace and local_name == @local_name
-}
-
-type Element { tag: xml.StartTag, text: Text = "", children: List<Element> = [] }
+fn Property.full_name(self) -> Name { Name { namespace: @namespace, local: @local_name } }
 
 pub fn parse(packet: [u8]) -> Tags {
   root = parse_tree(packet)
-  if not root.is_wrapper() and not Property.all.any(property => root.is_a(property)) {
+  if not is_wrapper(root.name)
+      and not Property.all.any(property => root.name == property.full_name()) {
     fail Garbled { reason: "it's some other kind of XML" }
   }
 
-  ratings = Set.of(root.values(:rating).map(value => parse_mark(value)))
-  captions = Set.of(root.values(:description).map(value => unicode.words(value).join(" ")))
+  ratings = Set.of(values(root, :rating).map(value => parse_mark(value)))
+  captions = Set.of(values(root, :description).map(value => unicode.words(value).join(" ")))
   if ratings.size > 1 { fail Garbled { reason: "it has two ratings" } }
   if captions.size > 1 { fail Garbled { reason: "it has two captions" } }
 
@@ -60,50 +56,32 @@ fn parse_tree(packet: [u8]) -> Element {
   // Some cameras fill the rest of the block with zeros.
   end = packet.find_last_where(byte => byte != 0).map(last => last + 1) else 0
   text = packet[..end].utf8() else fail Garbled { reason: "it isn't UTF-8" }
-  events = xml.read_all(text, xml.Limits {}) catch e { fail Garbled { reason: "{e.kind.message}" } }
-
-  var open = List<Element>()
-  for event in take events {
-    match take event {
-      :open(tag) => open.push(Element { tag })
-      :text(piece) => open[open.size - 1].text.add(piece)
-      :close => {
-        element = open.pop() else panic("the reader matches its tags")
-        if open.is_empty() { return element }
-        open[open.size - 1].children.push(element)
-      }
-    }
-  }
-
-  panic("the reader closes the root element")
+  elements.parse(text) catch Malformed(flaw) { fail Garbled { reason: flaw.message } }
 }
 
-fn Element.is_a(self, property: Property) -> Bool { property.is_named(@tag.uri, @tag.name) }
-
-fn Element.is_wrapper(self) -> Bool {
-  @tag.uri == meta_namespace or (@tag.uri == rdf_namespace and @tag.name is "RDF" | "Description")
+fn is_wrapper(name: Name) -> Bool {
+  name.namespace == meta_namespace
+    or (name.namespace == rdf_namespace and name.local is "RDF" | "Description")
 }
 
 // A property that's inside another one is about something else, such as a face or a source file.
-fn Element.values(self, property: Property) -> List<Text> {
-  if @is_a(property) { return [@default_text()] }
-  if not @is_wrapper() { return [] }
+fn values(element: Element, property: Property) -> List<Text> {
+  if element.name == property.full_name() { return [default_text(element)] }
+  if not is_wrapper(element.name) { return [] }
 
-  attributes = @tag.attributes.filter(attribute => property.is_named(attribute.uri, attribute.name))
-  attributes.map(attribute => attribute.value) + @children.flat_map(child => child.values(property))
+  var found = element.children.flat_map(child => values(child, property))
+  if element.attributes.get(property.full_name()) is some(value) { found.push(value) }
+  found
 }
 
 // The element's text, or if it has a list of languages, the x-default entry or else the first.
-fn Element.default_text(self) -> Text {
-  list = @children.first() else return @text
-  entry = list.children.first_where(item => item.is_default()) else list.children.first()
+fn default_text(element: Element) -> Text {
+  list = element.children.first() else return element.text
+  entry = list.children.first_where(item => is_default(item)) else list.children.first()
   entry?.text else ""
 }
 
-fn Element.is_default(self) -> Bool {
-  @tag.attributes.any(
-    attribute => attribute.uri == xml_namespace
-      and attribute.name == "lang"
-      and attribute.value.equals_no_case_ascii("x-default")
-  )
+fn is_default(item: Element) -> Bool {
+  item.attributes.get(Name { namespace: xml_namespace, local: "lang" }) is some(language)
+    and language.equals_no_case_ascii("x-default")
 }
