@@ -1,8 +1,8 @@
 # Notes
 
 ## Open questions
-- **Does a reject take back a sent picture whose line can't be understood?** The ticket says that such a line outranks all XMP, and also that a rejected picture is taken back. A withdrawal can't be undone, so the picture is held and reported, and the reject counts once the line is mended or deleted.
-- **Is a different picture with no stars reported when it takes a sent one's name?** With `--xmp` it isn't, unless a line or a sidecar has the name too. It's passed over, and the sent picture goes on as if its file had gone. One that's picked or rejected is reported, and holds the sent one.
+- **May a rush pass another play's first preview?** The ticket says that a rushed picture goes next, but it doesn't name rule 4, so that rule stands. A rushed second picture waits for other plays' first previews, and a rushed alternative or full size waits until every play has a preview, even one that the desk keeps failing on.
+- **Is `a.jpg 5 Goalb.jpg rush` a caption, or a rush that has lost its line break?** It used to be a caption, and with no `rush` line nothing may change. But a rush mustn't change a caption either, so a line that ends in a second file name and `rush` is reported as two lines run together.
 
 ## Rules that must always hold
 1. A picture is published once, however often the connection or the laptop fails.
@@ -15,6 +15,8 @@
 8. While the record is kept, retagging never gets a picture published twice, or brings back a withdrawn one.
 9. A picture is never offered while it's rejected, and a sent one that I reject is taken back.
 10. Without `--xmp`, no stars or captions come from XMP.
+11. A rush changes only the order. Editors end up with the same pictures and captions.
+12. With no `rush` line, nothing is rushed, and the order is the usual one.
 
 ## Other rules
 - The desk's protocol is DESK.md, so another desk needs an adapter.
@@ -22,7 +24,7 @@
 - Once the call to publish has left, the desk decides. If the cancellation gets there first, the picture never appears. Otherwise it's withdrawn by a notice.
 - Every withdrawn picture whose contents are known is put to the desk until it answers. So is each retagged version under a `withdraw` line, unless this record offered the picture and found it new to the desk. One that this record never offered goes after other withdrawals, and before corrections. If an earlier build recorded it and its line or file has gone, it's named by its SHA-256.
 - A first preview isn't waiting if its caption has a shirt that can't be named, its file is incomplete or the desk refuses it. That's reported, and it doesn't hold up other pictures.
-- Every play with a picture that has enough stars is a key play. More stars go first, and then the picture that was picked earlier, but a preview that's under way is finished first.
+- Every play with a picture that has enough stars is a key play. Apart from rushes, more stars go first, and then the picture that was picked earlier, but a preview that's under way is finished first.
 - If a play's picture is withdrawn, its next best goes after other plays' first previews, and before any alternative.
 - A picture joins the play of the picked picture that's nearest in time. Plays are numbered as they're found, and never merged. A picture with no Exif time is a play of its own, and two cameras' clocks aren't reconciled.
 - File names in ratings.txt ignore ASCII capitals, and end in .jpg or .jpeg. Subfolders, and links that leave the folder, aren't read.
@@ -31,7 +33,7 @@
 - A line that names no picture is reported and skipped. One that names a picture but can't be understood holds that picture back, including its corrections and full size. If either kind has the word withdraw, it holds back each picture above whose name is anywhere in it.
 - A caption can't be understood if its first word is "withdraw", in any capitals and whatever punctuation follows, or if it's just "withdrawn".
 - A roster row with a number and no name is reported, even if no caption uses it. Its shirt can't be named, and still counts when `#9` could be either side's.
-- A line with a second file name and then stars or `withdraw` is reported as two lines run together, and holds back both pictures. A withdrawal at its start still counts.
+- A line with a second file name and then stars, `withdraw` or a final `rush` is reported as two lines run together, and holds back both pictures. A withdrawal at its start still counts.
 - Until the desk is asked to publish a picture, it follows its file and its line, so it can be edited, renamed, deleted or marked down. Retagging keeps its play and its place. If it had started, any other edit or a new name begins it afresh. Otherwise it stays on hold, and the next picture of its play counts as a second one.
 - After that, only `withdraw` or a reject takes it back. Deleting its line puts it on hold, unless XMP gives it stars, and editing or deleting its file changes nothing. If the file comes to have another time, or another picture and no time, or a second file has its name in other capitals, the picture is held, since the name has been used again.
 - A caption that stood while the name was used again stays held once the new file has gone, until it's reworded or is the one that editors have. A new caption also waits while the sent picture's file is incomplete or can't be read.
@@ -53,9 +55,19 @@
 - A picture that can't be made smaller is its own preview, and so is a progressive JPEG under 2,880 pixels. A larger progressive one gets a preview of one eighth of its size.
 - Only one `send` runs in a folder at a time. A folder's record is for one desk, so changing DESK_URL doesn't send anything again.
 
+With a `rush` line:
+- A rushed picture's preview and then its full size go as soon as rule 4 allows, after corrections and withdrawals. Meanwhile, plays that have no preview get one in the usual order, rushed pictures first. So a later rush's preview may pass an earlier rush that's waiting.
+- A rush interrupts its own play's first preview, which still counts as waiting until the play has a preview.
+- A rush goes by name, so rushing a copy doesn't rush the picture, and is reported.
+- A rush for a picture that's on hold is reported along with the hold, unless editors have the full size. One for a withdrawn picture is reported even if they had it.
+- A `rush` line isn't "its line" or "a line" in the other rules. So it doesn't end the wait after a refusal or a stall, and other pictures pass a rushed one meanwhile.
+- `status` shows "correction (rush)" if a rushed picture's full size is behind its own correction. It doesn't mark a picture that's on hold or withdrawn.
+
 With `--xmp`:
 - A file or a sidecar that can't be read is reported, since it may have stars.
 - Stars and caption each come from the first of ratings.txt, a.jpg.xmp, a.xmp and the file that has them. A `withdraw` line, or one that can't be understood, outranks all XMP.
+- A sent picture that's rejected while its line can't be understood is held and reported. The reject counts once the line is mended or deleted.
+- A different picture that takes a sent one's name is passed over if it's neither picked nor rejected, and the sent picture goes on as if its file had gone. If it is either, or a line or a sidecar has the name too, it's reported, and holds the sent one.
 - A sent picture keeps the last stars and the last caption that XMP gave it, each by itself. So emptying a caption doesn't take it away, but deleting a sidecar uncovers what's in the file.
 - A changed or deleted sidecar counts once it has stood for half a second. Only its own picture waits for that, and `--once` doesn't end meanwhile.
 - XMP can't be understood if it isn't well-formed XML in UTF-8, it has a document type or nests over 256 deep, its rating isn't a whole number from -1 to 5, it gives two different ratings or captions, or two sidecars have one name apart from capitals. That holds the picture even if an earlier place has stars and a caption, unless that place is a line.
