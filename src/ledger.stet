@@ -276,4 +276,8 @@ pub fn Ledger.note_xmp(edit self, at: Size, tags: Tags, is_reject_disputed: Bool
   @pictures[at].note_xmp(tags, is_reject_disputed)
 }
 
+pub fn Ledger.set_rush_lines(edit self, lines: Map<Text, Int>) {
+  for edit picture in @pictures { picture.set_rush_line(lines.get(name_of(picture.file))) }
+}
+
 pub fn Ledger.record(edit self, at: Size, event: Event) { @pictures[at].record(event) }

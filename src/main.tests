@@ -1794,6 +1794,94 @@ test "the status list can be read during an upload" {
   })
 }
 
+// ## When an editor phones for a picture
+
+test "a rush is a line and not an option, and picks nothing by itself" {
+  scenarios.run(main, autostart: false, () => {
+    for lines in ["a.jpg rush\n", "a.jpg 5 goal\nA.JPG Rush\nb.jpg rush now\n"] {
+      rate(lines)
+      expect run_command("status match")
+        == CommandResult { stdout: "No pictures have been picked yet.\n" }
+    }
+
+    rate("a.jpg rush\na.jpg 3 goal\n")
+    expect send_once() == CommandResult { exit_code: 2, stderr: "sideline: DESK_URL isn't set\n" }
+    rate("a.jpg 5 goal\n")
+    refused = run_command("send match --once --rush")
+    expect refused.exit_code == 2 and refused.stdout == "" and refused.stderr.contains("rush")
+  })
+}
+
+test "a rush leaves XMP in charge, and is reported if its picture isn't to be sent" {
+  with_xmp(() => {
+    save("a.jpg", 0, 4, "one")
+    save("b.jpg", 2, 2)
+    save("c.jpg", 4, -1)
+    save("d.jpg", 6, 5)
+    rate("d.jpg withdraw\na.jpg rush\nb.jpg rush\nc.jpg rush\nd.jpg rush")
+    run = send_xmp()
+    expect Peers.feed == ["a.jpg in play 1: one", "a.jpg full size"]
+    expect run.exit_code == 1 and run.stderr == """
+      sideline: b.jpg: line 3 of ratings.txt can't rush it, since it isn't picked or is on hold
+      sideline: c.jpg: line 4 of ratings.txt can't rush it, since it's rejected
+      sideline: d.jpg: line 5 of ratings.txt can't rush it, since it's withdrawn
+
+      """
+
+    save("a.jpg", 0, 4, "two")
+    expect send_xmp().exit_code == 1 and Peers.feed[2..] == ["a.jpg notice 1: two"]
+  })
+}
+
+test "a rush doesn't pick a picture, or lift a hold" {
+  at_a_match(() => {
+    (line, reports) =
+      each(("", 1), ("goal1.jpg 2", 1), ("goal1.jpg 5 #h8 scores", 2), ("goal1.jpg five", 2))
+    rate("{line}\ngoal1.jpg rush")
+    since = checkpoint()
+    run = send_once()
+    expect run.exit_code == 1 and names_reported(run) == List.filled(reports, "goal1.jpg")
+    expect since.outgoing_calls("").is_empty()
+  })
+}
+
+test "a rush needs no attention once editors have the full size, until it's withdrawn" {
+  at_a_match(() => {
+    publish_goal()
+    since = checkpoint()
+    rate("goal1.jpg {each(5, 1)} Goal\ngoal1.jpg rush")
+    expect send_once() == CommandResult {}
+    rate("goal1.jpg rush")
+    expect send_once().stderr
+      == "sideline: goal1.jpg: its line has gone from ratings.txt, but that doesn't withdraw it\n"
+    expect since.outgoing_calls("").is_empty()
+
+    report = "sideline: goal1.jpg: line 1 of ratings.txt can't rush it, since it's withdrawn\n"
+    rate("goal1.jpg rush\ngoal1.jpg withdraw")
+    expect send_once()
+      == CommandResult { exit_code: 1, stdout: "goal1.jpg: notice 1, withdrawn\n", stderr: report }
+  })
+}
+
+test "a rush is reported if only the desk remembers its picture's withdrawal" {
+  at_a_match(() => {
+    rate("goal1.jpg withdraw")
+    expect send_once().exit_code == 0
+    lose_record()
+    rate("goal1.jpg 5 Goal\ngoal1.jpg rush")
+    run = send_once()
+    expect run.exit_code == 1 and run.stderr.contains("can't rush it, since it's withdrawn")
+  })
+}
+
+test "a rush under a copy's name is reported" {
+  at_a_match(() => {
+    write_file("match/copy.jpg", camera_file(0))
+    rate("goal1.jpg 5 Goal\ncopy.jpg rush")
+    expect names_reported(send_once()) == ["copy.jpg"]
+  })
+}
+
 // ## Whatever fails
 // The fake desk also checks, at every call, that nothing is published twice or numbered out of
 // turn.

@@ -6,6 +6,7 @@ import ./picture { Picture }
 import ./ratings { Pick, Rating, Stars, name_of }
 import ./rejects
 import ./retagging
+import ./rushes
 import ./xmp { Tags }
 
 // Brings the ledger up to date, and returns what the photographer has to put right.
@@ -37,7 +38,9 @@ pub fn apply(edit ledger: Ledger, look: Look, policy: Policy) -> List<Text> {
     ledger.note_xmp(at, tags_to_keep(look, picture), rejects.is_disputed(look, picture))
   }
 
-  problems + rejects.hold(edit ledger, look)
+  held = rejects.hold(edit ledger, look)
+  ledger.set_rush_lines(look.ratings.rush_lines)
+  problems + held + rushes.problems(look, ledger.pictures)
 }
 
 fn merge(look: Look, pictures: [Picture], policy: Policy) -> Look {

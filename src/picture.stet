@@ -65,6 +65,8 @@ pub type Picture {
   pub readonly last_tags: Tags = Tags {},
   // Its sidecar has said reject ever since another picture had its name.
   pub readonly is_reject_disputed: Bool = false,
+  // Its first `rush` line's number. That changes only the order, so it isn't part of the wish.
+  pub readonly rush_line: Int? = none,
 }
   claim @play != no_play or @wish is :withdraw
   claim @stage is not :waiting or not @failed_as_first
@@ -236,6 +238,8 @@ pub fn Picture.note_xmp(edit self, tags: Tags, is_reject_disputed: Bool) {
   @last_tags = tags
   @is_reject_disputed = is_reject_disputed
 }
+
+pub fn Picture.set_rush_line(edit self, line: Int?) { @rush_line = line }
 
 pub fn Picture.allows(self, event: Event) -> Bool {
   match event {

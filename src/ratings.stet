@@ -2,6 +2,7 @@
 //
 //     IMG_0412.jpg 5 #h9 scores past #a1
 //     IMG_0398.jpg withdraw
+//     IMG_0412.jpg rush
 //
 // A mistake in one line affects only the pictures that it names.
 import unicode
@@ -19,6 +20,7 @@ pub data Ratings {
   run_on_lines: List<Int> = [],
   lines_after_withdrawal: Map<Text, Int> = Map(),  // This has the last one for each name.
   holds: List<(Text, Int)> = [],  // Each mistaken line that holds back the pictures it mentions.
+  rush_lines: Map<Text, Int> = Map(),  // This has the first one for each name.
 }
 
 // Cameras write .JPG and people type .jpg, so a picture's name ignores case.
@@ -45,6 +47,11 @@ pub fn parse(contents: [u8]) -> Ratings {
     }
 
     name = name_of(file)
+    if means_rush(rest) {
+      if not ratings.rush_lines.has(name) { ratings.rush_lines[name] = line_number }
+      continue
+    }
+
     runs_on = has_another_line(rest)
     if runs_on { ratings.run_on_lines.push(line_number) }
 
@@ -121,6 +128,8 @@ fn cut_word(text: Str) -> (Str, Str) {
   end = text.find_in(blank) else text.size
   (text[..end], text[end..].trim_start())
 }
+
+fn means_rush(text: Str) -> Bool { text.equals_no_case_ascii("rush") }
 
 fn means_withdraw(text: Str) -> Bool { text.lower_ascii() is "withdraw" | "withdrawn" }
 

@@ -146,3 +146,30 @@ test "a picture's rating comes from its own lines" (lines: List<(Spelling, Line)
     }
   }
 }
+
+test "a rush is that one word in any capitals, and its first line counts" {
+  ratings = parse("b.jpg rush\nA.JPG\tRush \r\nb.jpg RUSH")
+  expect ratings == Ratings { rush_lines: Map.of_pairs([("b.jpg", 1), ("a.jpg", 2)]) }
+}
+
+test "rush after stars is a caption, and before another word is a mistake" {
+  expect parse("a.jpg 5 rush\nb.jpg rush now")
+    == Ratings { by_name: Map.of_pairs([("a.jpg", picked(5, "rush")), ("b.jpg", :unclear(2))]) }
+}
+
+table Ending          | text: Str {
+  stars               | " 4"
+  caption             | " 5 Goal"
+  mistake             | " five"
+  withdrawal          | " withdraw"
+  mistyped_withdrawal | ": withdraw"
+  rush                | " rush"
+}
+
+test "wherever a rush stands, the other lines mean what they would without it" (
+  lines: List<(Spelling, Ending)>,
+) {
+  written = lines.map(((spelling, ending)) => "{spelling.file}{ending.text}")
+  blanked = written.map(line => if line.ends_with("rush") { "" } else { line[..] })
+  expect Ratings { ..parse(written.join("\n")), rush_lines: Map() } == parse(blanked.join("\n"))
+}
