@@ -96,8 +96,9 @@ fn has_another_line(rest: Str) -> Bool {
   words = rest.words().list()
   for at in 1..words.size {
     next = words[at]
+    is_rush = at == words.size - 1 and means_rush(next)
     if is_jpeg_name(words[at - 1])
-        and (parse_stars(next) is not none or mentions_withdrawal(next)) {
+        and (parse_stars(next) is not none or mentions_withdrawal(next) or is_rush) {
       return true
     }
   }

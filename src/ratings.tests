@@ -157,6 +157,12 @@ test "rush after stars is a caption, and before another word is a mistake" {
     == Ratings { by_name: Map.of_pairs([("a.jpg", picked(5, "rush")), ("b.jpg", :unclear(2))]) }
 }
 
+test "a rush that runs on from another line doesn't become part of its caption" {
+  ratings = parse("b.jpg 3 Save\na.jpg 5 Goal{each("", " ", "\r")}b.jpg Rush")
+  expect ratings.run_on_lines == [2] and ratings.by_name["a.jpg"] == :unclear(2)
+  expect rating_of_a("a.jpg 5 Fans in b.jpg rush on") == picked(5, "Fans in b.jpg rush on")
+}
+
 table Ending          | text: Str {
   stars               | " 4"
   caption             | " 5 Goal"
