@@ -21,7 +21,7 @@ pub type Notice = correction(caption: Text) | withdrawal
 pub type Event =
   | started
   | found_new  // The desk lacks its preview, so it has never been published.
-  | failed_as_first
+  | stays_first
   | offered
   | published(caption: Text)
   | canceled
@@ -57,7 +57,7 @@ pub type Picture {
   pub readonly is_notice_unconfirmed: Bool = false,
   pub readonly has_full_size: Bool = false,
   // It got a 5xx as its play's first preview, and stays that even if another is tried meanwhile.
-  pub readonly failed_as_first: Bool = false,
+  pub readonly stays_first: Bool = false,
   // A record that was lost may have left notices at the desk. Earlier builds didn't look into that.
   may_have_past: Bool = false,
   wording: Wording? = none,
@@ -69,12 +69,12 @@ pub type Picture {
   pub readonly rush_line: Int? = none,
 }
   claim @play != no_play or @wish is :withdraw
-  claim @stage is not :waiting or not @failed_as_first
+  claim @stage is not :waiting or not @stays_first
   claim @stage is :published(_) or @notices.is_empty()
   claim every at in 0..@notices.size - 1 { @notices[at] is not :withdrawal }
   claim every method { @can_follow(old self) }
 
-pub Picture is Json
+pub Picture is Json { stays_first as "failed_as_first" }
 
 pub spec fn Picture.can_follow(self, earlier: Picture) -> Bool {
   @shot.id == earlier.shot.id
@@ -244,7 +244,7 @@ pub fn Picture.set_rush_line(edit self, line: Int?) { @rush_line = line }
 pub fn Picture.allows(self, event: Event) -> Bool {
   match event {
     :started => @stage is :waiting and @wish is :send(_)
-    :found_new | :failed_as_first | :offered => @stage is :started | :offered and @wish is :send(_)
+    :found_new | :stays_first | :offered => @stage is :started | :offered and @wish is :send(_)
     :published(_) | :canceled => @stage is :offered or @needs_cancellation()
     :notice_sent | :notice_confirmed(_) | :full_size_confirmed => @is_live()
   }
@@ -263,7 +263,7 @@ pub fn Picture.record(edit self, event: Event) {
   match event {
     :started => @stage = :started
     :found_new => @may_have_past = false
-    :failed_as_first => @failed_as_first = true
+    :stays_first => @stays_first = true
     :offered => @stage = :offered
     :published(caption) => @stage = :published(caption)
     :canceled => @stage = if @has_started() { :canceled } else { :ruled_out }
@@ -300,7 +300,7 @@ pub spec fn Picture.results_from(self, was: Picture, event: Event) -> Bool {
     :offered => :offered
     :published(caption) => :published(caption)
     :canceled => if was.stage is :waiting { :ruled_out } else { :canceled }
-    :found_new | :failed_as_first | :notice_sent | :notice_confirmed(_) | :full_size_confirmed =>
+    :found_new | :stays_first | :notice_sent | :notice_confirmed(_) | :full_size_confirmed =>
       was.stage
   }
 
@@ -319,5 +319,5 @@ pub spec fn Picture.results_from(self, was: Picture, event: Event) -> Bool {
     and @notices == notices
     and @is_notice_unconfirmed == is_unconfirmed
     and @has_full_size == (was.has_full_size or event is :full_size_confirmed)
-    and @failed_as_first == (was.failed_as_first or event is :failed_as_first)
+    and @stays_first == (was.stays_first or event is :stays_first)
 }

@@ -184,7 +184,7 @@ fn preview_task(pictures: [Picture], picture: Picture) -> Task {
   has_forerunner = pictures.any(
     other => other.play == picture.play and other.has_started() and other.shot.id != picture.shot.id
   )
-  if has_forerunner and not picture.failed_as_first { :stand_in } else { :first_preview }
+  if has_forerunner and not picture.stays_first { :stand_in } else { :first_preview }
 }
 
 // ## The claims' terms
@@ -206,7 +206,7 @@ spec fn is_second(pictures: [Picture], at: Int) -> Bool {
       and (other.is_live()
         or (other.shot.id != pictures[at].shot.id
           and other.stage is not :waiting | :ruled_out
-          and not pictures[at].failed_as_first))
+          and not pictures[at].stays_first))
   }
 }
 

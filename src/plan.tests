@@ -80,7 +80,7 @@ test "a picture that's set aside doesn't hold up the others" {
 
 test "a resting first preview is passed by other first previews, and then by its own play" {
   pictures = [
-    picked("a1", 1, 5, [:started, :failed_as_first]),
+    picked("a1", 1, 5, [:started, :stays_first]),
     picked("a2", 1, 3),
     picked("b1", 2, 5),
     picked("b2", 2, 5),
@@ -91,7 +91,7 @@ test "a resting first preview is passed by other first previews, and then by its
 
 test "a play whose pictures are all resting still holds back another play's second picture" {
   pictures = [
-    picked("a1", 1, 5, [:started, :failed_as_first]),
+    picked("a1", 1, 5, [:started, :stays_first]),
     picked("a2", 1, 3, [:started]),
     withdrawn(live("b1", 2)),
     picked("b2", 2, 5),

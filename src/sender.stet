@@ -83,7 +83,7 @@ fn Sender.attempt(edit self, step: Step) -> Failure? {
     reason = match e {
       Trouble(:unavailable(why)) => return Failure { reason: why, is_server_error: false }
       Trouble(:server_error(why)) => {
-        if step.task is :first_preview { @store.record(step.at, :failed_as_first) }
+        if step.task is :first_preview { @store.record(step.at, :stays_first) }
         @stalls.add_error(picture, why, Clock.monotonic())
         return Failure { reason: why, is_server_error: true }
       }
