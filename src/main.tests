@@ -1882,6 +1882,66 @@ test "a rush under a copy's name is reported" {
   })
 }
 
+fn shoot(files: [(Str, u8)]) {
+  for (file, second) in files { write_file("match/{file}", camera_file(second)) }
+}
+
+test "a rushed picture's preview and full size go first, whatever its stars" {
+  with_a_desk(() => {
+    shoot([("a.jpg", 0), ("b.jpg", 2), ("c.jpg", 4)])
+    rate("c.jpg rush\na.jpg 5 rush\nb.jpg 4 two\nc.jpg 3 three")
+    expect send_once().exit_code == 0
+    expect Peers.feed == [
+      "c.jpg in play 1: three",
+      "c.jpg full size",
+      "a.jpg in play 1: rush",
+      "b.jpg in play 1: two",
+      "a.jpg full size",
+      "b.jpg full size",
+    ]
+
+    since = checkpoint()
+    expect send_once() == CommandResult {} and since.outgoing_calls("").is_empty()
+  })
+}
+
+test "rushes follow a correction, in the order of their first lines" {
+  with_a_desk(() => {
+    shoot([("a.jpg", 0), ("b.jpg", 60)])
+    sent = "a.jpg 5\nb.jpg 5\n"
+    rate(sent)
+    expect send_once().exit_code == 0
+
+    shoot([("c.jpg", 2), ("d.jpg", 62), ("e.jpg", 4)])
+    rate("{sent}c.jpg 5\nd.jpg 4\ne.jpg 3\ne.jpg rush\nD.JPG Rush\ne.jpg rush\na.jpg 5 new")
+    expect send_once().exit_code == 0
+    expect Peers.feed[4..] == [
+      "a.jpg notice 1: new",
+      "e.jpg in play 1: ",
+      "e.jpg full size",
+      "d.jpg in play 2: ",
+      "d.jpg full size",
+      "c.jpg in play 1: ",
+      "c.jpg full size",
+    ]
+  })
+}
+
+test "a rush doesn't pass another play's first preview, even one that keeps failing" {
+  at_a_match(() => {
+    rate("goal1.jpg 5 Goal\ngoal2.jpg 3 Joy\nsave.jpg 4 Save\ngoal2.jpg rush")
+    if each(false, true) {
+      Peers.broken.add((:publication, id_at(62)))
+      expect send_once().exit_code == 3 and Peers.feed == ["goal2.jpg in play 1: Joy"]
+      Peers.broken = Set()
+    }
+
+    expect send_once().exit_code == 0
+    expect Peers.feed[..3]
+      == ["goal2.jpg in play 1: Joy", "save.jpg in play 2: Save", "goal2.jpg full size"]
+  })
+}
+
 // ## Whatever fails
 // The fake desk also checks, at every call, that nothing is published twice or numbered out of
 // turn.

@@ -2,9 +2,9 @@
 // waits for a large file.
 import ./picture { Picture }
 
-// These are in order of urgency. A `precaution` cancels a picture that this record never offered. A
-// `stand_in` is the preview of a play that editors have nothing of, although another of its
-// pictures was started, as when that one was withdrawn.
+// Rushes aside, these are in order of urgency. A `precaution` cancels a picture that this record
+// never offered. A `stand_in` is the preview of a play that editors have nothing of, although
+// another of its pictures was started, as when that one was withdrawn.
 pub table Task  | is_preview: Bool {
   cancellation  | false
   withdrawal    | false
@@ -15,6 +15,8 @@ pub table Task  | is_preview: Bool {
   alternative   | true
   full_size     | false
 }
+
+fn Task.is_upload(self) -> Bool { @is_preview or self is :full_size }
 
 pub data Step { task: Task, at: Size }
 
@@ -63,9 +65,30 @@ pub fn next_step(pictures: [Picture], set_aside: Set<Text>, resting: Set<Text> =
     }
   }
 
+  // Only an earlier rush is uploaded ahead of a rushed picture, unless one of the last two rules
+  // keeps it back.
+  claim if result is some(step) and step.task.is_upload() {
+    every at, other in pictures {
+      if other.rush_line is some(line)
+          and awaits_upload(other, set_aside, resting)
+          and not is_kept_back(pictures, at, set_aside) {
+        pictures[step.at].rush_line is some(chosen) and chosen <= line
+      }
+    }
+  }
+
+  // Even then, the editor who phoned waits only for plays that have no picture.
+  claim if result is some(step) and step.task.is_upload() and is_covered(pictures, step.at) {
+    every other in pictures {
+      if other.rush_line is some(line) and awaits_upload(other, set_aside, resting) {
+        pictures[step.at].rush_line is some(chosen) and chosen <= line
+      }
+    }
+  }
+
   // Among pictures that need the same thing, one that's under way goes first, then the one with
-  // more stars, and then the one that was picked earlier.
-  claim if result is some(step) {
+  // more stars, and then the one that was picked earlier. Only a rushed upload can pass them.
+  claim if result is some(step) and not is_rushed(pictures, step) {
     every at in 0..pictures.size {
       if task_for(pictures, at, set_aside) == step.task
           and not is_delayed(pictures, at, set_aside, resting) {
@@ -74,9 +97,12 @@ pub fn next_step(pictures: [Picture], set_aside: Set<Text>, resting: Set<Text> =
     }
   }
 
-  // A picture never starts ahead of a better one of its play, so a first preview is the play's
-  // best.
-  claim if result is some(step) and step.task.is_preview and pictures[step.at].stage is :waiting {
+  // Unless it's rushed, a picture never starts ahead of a better one of its play, so a first
+  // preview is the play's best.
+  claim if result is some(step)
+      and step.task.is_preview
+      and pictures[step.at].stage is :waiting
+      and not is_rushed(pictures, step) {
     every other in pictures {
       if other.play == pictures[step.at].play
           and other.stage is :waiting
@@ -103,42 +129,43 @@ pub fn next_step(pictures: [Picture], set_aside: Set<Text>, resting: Set<Text> =
     }
   }
 
+  tasks = List.filled_by(pictures.size, at => task_for(pictures, at, set_aside))
   var best: Step? = none
   for at, picture in pictures {
     invariant if best is some(step) {
-      step.at < at and not is_delayed(pictures, step.at, set_aside, resting)
+      step.at < at and not has_to_wait(pictures, step.at, set_aside, resting)
     }
 
     invariant every earlier in 0..at {
       if task_for(pictures, earlier, set_aside) is some(task)
-          and not is_delayed(pictures, earlier, set_aside, resting) {
+          and not has_to_wait(pictures, earlier, set_aside, resting) {
         best is some(step)
-          and Int(step.task) <= Int(task)
-          and if task == step.task { not goes_before(pictures, earlier, step.at) }
+          and rank(step.task, pictures[step.at]) <= rank(task, pictures[earlier])
+          and if task == step.task and not is_rushed(pictures, step) {
+            not goes_before(pictures, earlier, step.at)
+          }
       }
     }
 
-    task = task_for(pictures, at, set_aside) else continue
+    task = tasks[at] else continue
     if best is some(step) and rank(step.task, pictures[step.at]) <= rank(task, picture) { continue }
-    if not must_wait(pictures, Step { task, at }, set_aside, resting) { best = Step { task, at } }
+    if not must_wait(pictures, tasks, at, resting) { best = Step { task, at } }
   }
 
   best
 }
 
-fn must_wait(pictures: [Picture], step: Step, set_aside: Set<Text>, resting: Set<Text>) -> Bool {
-  proved require step.at < pictures.size and task_for(pictures, step.at, set_aside) == step.task
-  claim result == is_delayed(pictures, step.at, set_aside, resting)
-
-  picture = pictures[step.at]
+// Ranks alone would cover every play first, but for the pictures that are resting or rushed.
+fn must_wait(pictures: [Picture], tasks: [Task?], at: Size, resting: Set<Text>) -> Bool {
+  picture = pictures[at]
   if resting.has(picture.shot.id) { return true }
 
-  for at, other in pictures {
-    if not resting.has(other.shot.id) { continue }
+  for other_at, other in pictures {
+    if picture.rush_line is none and not resting.has(other.shot.id) { continue }
 
-    is_ahead = match (task_for(pictures, at, set_aside), step.task) {
-      (some(:first_preview | :stand_in), :alternative | :full_size) => true
-      (some(:first_preview), :stand_in) => other.play != picture.play
+    is_ahead = match (tasks[other_at], tasks[at]) {
+      (some(:first_preview | :stand_in), some(:alternative | :full_size)) => true
+      (some(:first_preview), some(:stand_in)) => other.play != picture.play
       else => false
     }
 
@@ -148,11 +175,20 @@ fn must_wait(pictures: [Picture], step: Step, set_aside: Set<Text>, resting: Set
   false
 }
 
-// Within a task, a preview that's under way is finished first, and then more stars go first. A tie
-// goes to the picture that was picked earlier.
-fn rank(task: Task, picture: Picture) -> (Int, Bool, Int) {
+// Rushed uploads go in the order of their lines, after notices and before other uploads. Within a
+// task, a preview that's under way is finished first, and then more stars go first. A tie goes to
+// the picture that was picked earlier.
+fn rank(task: Task, picture: Picture) -> (Bool, Bool, Int, Int, Bool, Int) {
+  rush_line = if task.is_upload() { picture.rush_line } else { none }
   stars = if picture.wish is :send(pick) { pick.stars } else { 0 }
-  (Int(task), picture.stage is :waiting, -stars)
+  (
+    task.is_upload(),
+    rush_line is none,
+    rush_line else 0,
+    Int(task),
+    picture.stage is :waiting,
+    -stars,
+  )
 }
 
 pub fn task_for(pictures: [Picture], at: Size, set_aside: Set<Text>) -> Task? {
@@ -224,6 +260,39 @@ spec fn is_delayed(pictures: [Picture], at: Int, set_aside: Set<Text>, resting: 
       and not is_covered(pictures, other_at)
       and (is_covered(pictures, at) or not is_second(pictures, other_at))
   }
+}
+
+// It's a second picture or a full size, and another play's preview has to go first.
+spec fn is_kept_back(pictures: [Picture], at: Int, set_aside: Set<Text>) -> Bool {
+  is_second(pictures, at) and any other_at, other in pictures {
+    awaits_preview(other, set_aside)
+      and other.play != pictures[at].play
+      and not is_covered(pictures, other_at)
+      and (is_covered(pictures, at) or not is_second(pictures, other_at))
+  }
+}
+
+spec fn has_to_wait(
+  pictures: [Picture],
+  at: Int,
+  set_aside: Set<Text>,
+  resting: Set<Text>,
+) -> Bool {
+  picture = pictures.get(at) else return false
+  is_delayed(pictures, at, set_aside, resting)
+    or (picture.rush_line is not none
+      and not may_mislead(picture)
+      and is_kept_back(pictures, at, set_aside))
+}
+
+spec fn awaits_upload(picture: Picture, set_aside: Set<Text>, resting: Set<Text>) -> Bool {
+  (awaits_preview(picture, set_aside) or lacks_full_size(picture))
+    and not set_aside.has(picture.shot.id)
+    and not resting.has(picture.shot.id)
+}
+
+spec fn is_rushed(pictures: [Picture], step: Step) -> Bool {
+  step.task.is_upload() and pictures.get(step.at)?.rush_line is not none
 }
 
 spec fn stars_of(picture: Picture) -> Int {

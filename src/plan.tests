@@ -16,6 +16,11 @@ fn withdrawn(take picture: Picture) -> Picture {
   picture
 }
 
+fn rushed(line: Int, take picture: Picture) -> Picture {
+  picture.set_rush_line(line)
+  picture
+}
+
 // Carries out every step, as a desk that never fails would, and lists them.
 fn order(take pictures: List<Picture>, set_aside: [Text] = [], resting: [Text] = []) -> Text {
   var done = List<Text>()
@@ -97,4 +102,42 @@ test "a play whose pictures are all resting still holds back another play's seco
     picked("b2", 2, 5),
   ]
   expect order(pictures, resting: ["a1", "a2"]) == "withdrawal b1"
+}
+
+test "rushed pictures go one after another, once the notices have gone" {
+  var recaptioned = live("a1", 1)
+  recaptioned.set_wish(:send(Pick { stars: 5, caption: "Own goal" }))
+  pictures = [
+    recaptioned,
+    picked("a2", 1, 5, [:started]),
+    rushed(2, picked("a3", 1, 4)),
+    rushed(1, picked("a4", 1, 3)),
+    withdrawn(live("b", 2)),
+  ]
+  expect order(pictures)
+    == "withdrawal b, correction a1, alternative a4, full_size a4, alternative a3, full_size a3, "
+      + "alternative a2, full_size a1, full_size a2"
+}
+
+test "a rushed picture can be its play's first, but its full size waits for the other plays" {
+  expect order([picked("a1", 1, 5), rushed(1, picked("a2", 1, 3)), picked("b", 2, 5, [:started])])
+    .starts_with("first_preview a2, first_preview b, full_size a2, alternative a1")
+}
+
+test "a rushed alternative waits for each play's preview, of which a later rush's goes first" {
+  pictures = [
+    live("a1", 1),
+    rushed(1, picked("a2", 1, 3)),
+    picked("b", 2, 5),
+    rushed(2, picked("c", 3, 3)),
+  ]
+  expect order(pictures)
+    .starts_with("first_preview c, first_preview b, alternative a2, full_size a2, full_size c")
+  expect order(pictures, resting: ["b"]) == "first_preview c"
+}
+
+test "a rushed picture that's resting or set aside doesn't hold up the others" {
+  pictures = [rushed(1, live("a", 1)), live("b", 2)]
+  expect order(pictures, resting: ["a"]) == "full_size b"
+  expect order(pictures, set_aside: ["a"]) == "full_size b"
 }
