@@ -1942,6 +1942,36 @@ test "a rush doesn't pass another play's first preview, even one that keeps fail
   })
 }
 
+test "a first preview that its own play's rush interrupts still holds back other second pictures" {
+  at_a_match(() => {
+    rate("save.jpg 5 Save")
+    expect send_once().exit_code == 0
+    set_peer("desk", :down)
+    rate("save.jpg 5 Save\ngoal1.jpg 5 Goal")
+    expect send_once().exit_code == 3
+
+    set_peer("desk", :ok)
+    shoot([("save2.jpg", 64)])
+    rate("""
+      save.jpg withdraw
+      goal1.jpg 5 Goal
+      save2.jpg 3 Dive
+      goal2.jpg 3 Joy
+      save2.jpg rush
+      goal2.jpg rush
+      """)
+    expect send_once().exit_code == 0
+    expect Peers.feed[3..] == [
+      "goal2.jpg in play 2: Joy",
+      "save2.jpg in play 1: Dive",
+      "save2.jpg full size",
+      "goal2.jpg full size",
+      "goal1.jpg in play 2: Goal",
+      "goal1.jpg full size",
+    ]
+  })
+}
+
 // ## Whatever fails
 // The fake desk also checks, at every call, that nothing is published twice or numbered out of
 // turn.

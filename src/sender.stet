@@ -247,7 +247,23 @@ fn Sender.start(edit self, at: Size, picture: Picture) {
   original = @folder.read_picture(picture) else return
   @store.keep(picture, :preview, preview.make(original))
   @store.keep(picture, :full_size, original)
-  if picture.stage is :waiting { @store.record(at, :started) }
+  if picture.stage is not :waiting { return }
+
+  if picture.rush_line is not none { @keep_first_preview(picture.play) }
+  @store.record(at, :started)
+}
+
+// Once a rushed picture had started beside it, a play's first preview would count as a second
+// picture, and other plays' second pictures could pass them both.
+fn Sender.keep_first_preview(edit self, play: Int) {
+  for at in 0..@store.ledger.pictures.size {
+    pictures = @store.ledger.pictures
+    if pictures[at].play == play
+        and pictures[at].has_started()
+        and plan.task_for(pictures, at, Set()) is some(:first_preview) {
+      @store.record(at, :stays_first)
+    }
+  }
 }
 
 fn Sender.upload(edit self, at: Size, picture: Picture, version: Version) -> Advance {
