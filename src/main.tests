@@ -1972,6 +1972,60 @@ test "a first preview that its own play's rush interrupts still holds back other
   })
 }
 
+fn still_to_send() -> List<Text> { status_rows().map(row => "{row[1]} {row[4]}") }
+
+test "a rush shows in the status list until it's deleted, and what it interrupts resumes" {
+  with_a_desk(() => {
+    write_file("match/a.jpg", camera_file(0, padding: 200_000))
+    shoot([("b.jpg", 60)])
+    lines = "a.jpg 5\nb.jpg 3\n"
+    rate(lines)
+    set_peer("desk", :slow(3s))
+    _ = start_command("send match")
+    expect becomes_true(2m, () => Peers.bytes_sent > 50_000)
+    set_peer("desk", :down)
+
+    rate("{lines}b.jpg rush")
+    wait(10s)
+    expect still_to_send() == ["a.jpg full size", "b.jpg full size (rush)"]
+    var order: List<Text> = ["b.jpg full size", "a.jpg full size"]
+    if each(false, true) {
+      rate(lines)
+      wait(10s)
+      order.reverse()
+      expect still_to_send() == order
+    }
+
+    set_peer("desk", :ok)
+    editors_see(order[1])
+    expect Peers.feed[2..] == order
+    expect Peers.bytes_sent == Peers.uploads.values().sum(bytes => bytes.size)
+  })
+}
+
+test "the status list marks a rush only while there's a preview or a full size to send" {
+  at_a_match(() => {
+    publish_goal()
+    Peers.takes_full_sizes = false
+    rate("goal1.jpg 5 Goal\nsave.jpg 3 Save")
+    expect send_once().exit_code == 1
+
+    set_peer("desk", :down)
+    shoot([("card.jpg", 130)])
+    (line, shown) =
+      each(("3 Dive", "correction (rush)"), ("five", "(on hold)"), ("withdraw", "withdrawal"))
+    rushes = ["goal1", "goal2", "save", "card"].map(name => "{name}.jpg rush\n").join("")
+    rate("{rushes}goal1.jpg 5 Own goal\ngoal2.jpg 4\nsave.jpg {line}\ncard.jpg 3")
+    expect send_once().exit_code == 3
+    expect still_to_send() == [
+      "goal1.jpg correction",
+      "goal2.jpg alternative (rush)",
+      "save.jpg {shown}",
+      "card.jpg first preview (rush)",
+    ]
+  })
+}
+
 // ## Whatever fails
 // The fake desk also checks, at every call, that nothing is published twice or numbered out of
 // turn.

@@ -50,7 +50,9 @@ fn row(pictures: [Picture], at: Size) -> List<Text> {
   claim result[5] == (shown.live_caption() else "-")
 
   picture = pictures[at]
-  next = match (plan.task_for(pictures, at, Set()), picture.wish) {
+  next: Text = match (plan.task_for(pictures, at, Set()), picture.wish) {
+    (some(task), :send(_)) if picture.rush_line is not none and not picture.has_full_size =>
+      "{next_label(task)} (rush)"
     (some(task), _) => next_label(task)
     (none, :hold | :disputed(_)) => "(on hold)"
     (none, :withdraw) => "(withdrawn)"
