@@ -2026,6 +2026,45 @@ test "the status list marks a rush only while there's a preview or a full size t
   })
 }
 
+// What editors see from a sound desk, by the ticket and rule 4. `picks` has the best first.
+fn feed_with_rushes(picks: [Frame], rushed: [Frame]) -> List<Text> {
+  var previews = List<Frame>(), full_sizes = List<Frame>(), feed = List<Text>()
+  while full_sizes.size < picks.size {
+    urgent = rushed.filter(frame => picks.has(frame) and not full_sizes.has(frame))
+    uncovered = (urgent + picks).filter(frame => previews.all(other => other.play != frame.play))
+    alternatives = picks.filter(frame => not previews.has(frame))
+    next = (uncovered + urgent + alternatives + picks.filter(frame => not full_sizes.has(frame)))[0]
+    if previews.has(next) {
+      full_sizes.push(next)
+      feed.push("{next.name}.jpg full size")
+    } else {
+      previews.push(next)
+      number = Set.of(picks.map(frame => frame.play)).count(play => play <= next.play)
+      feed.push("{next.name}.jpg in play {number}: Goal")
+    }
+  }
+
+  feed
+}
+
+test "whichever pictures are rushed, editors get the same ones, and only the order changes" (
+  stars: [Grade; 5],
+  toggled: List<Frame>,
+) {
+  with_a_desk(() => {
+    var photographer = Photographer {}
+    for frame in Frame.all { photographer.make(:rate(frame, stars[Int(frame)], :goal)) }
+    for frame in toggled { photographer.make(:rush_or_unrush(frame)) }
+
+    picks =
+      Frame.all.filter(frame => photographer.is_ready(frame)).sorted_by(frame => -stars[Int(frame)])
+    expect send_once().exit_code
+      == if photographer.rushed.all(frame => picks.has(frame)) { 0 } else { 1 }
+    expect Peers.feed == feed_with_rushes(picks, photographer.rushed)
+    expect Peers.feed.sorted() == feed_with_rushes(picks, []).sorted()
+  })
+}
+
 // ## Whatever fails
 // The fake desk also checks, at every call, that nothing is published twice or numbered out of
 // turn.
@@ -2186,19 +2225,27 @@ fn expect_up_to_date(photographer: Photographer) {
 
 // The names whose lines can't be carried out, once everything else has been sent.
 fn names_to_report(photographer: Photographer) -> List<Text> {
-  listed = rows_of(run_command("status match").stdout).map(row => row[1])
+  rows = status_rows()
+  listed = rows.map(row => row[1])
   rated_too_late = Frame.all
     .filter(frame => photographer.has_rated_after_withdrawing(frame))
     .flat_map(frame => photographer.names(frame))
-  rated_too_late + Frame.all.flat_map(frame => photographer.names(frame).filter(name => {
-    if photographer.withdrawn.has(frame) {
-      not photographer.has_file(frame, name) and not listed.has(name)
-    } else if published_as(name) is not none {
-      photographer.caption(frame) is none
-    } else {
-      photographer.has_enough_stars(frame)
-    }
+  rushed_in_vain = photographer.rushed.flat_map(frame => photographer.names(frame).filter(name => {
+    is_delivered = rows.any(row => row[1] == name and row[2] == "full size")
+    photographer.withdrawn.has(frame) or not is_delivered
   }))
+
+  rated_too_late
+    + rushed_in_vain
+    + Frame.all.flat_map(frame => photographer.names(frame).filter(name => {
+      if photographer.withdrawn.has(frame) {
+        not photographer.has_file(frame, name) and not listed.has(name)
+      } else if published_as(name) is not none {
+        photographer.caption(frame) is none
+      } else {
+        photographer.has_enough_stars(frame)
+      }
+    }))
 }
 
 fn expect_fair_match(at_kickoff: [(Frame, Grade, Caption)], acts: [Act]) {

@@ -33,6 +33,7 @@ pub type Change =
   | rename(Frame)
   | delete_or_restore(Frame)
   | roster(Squad)
+  | rush_or_unrush(Frame)
 
 // A frame has two names, and `rename` swaps them. Once it has had both, it has lines under both.
 pub data File { edits: Size = 0, renames: Size = 0, is_deleted: Bool = false }
@@ -42,6 +43,7 @@ pub data Photographer {
   lines: List<(Frame, Text)> = [],
   ratings: Map<Frame, (Grade, Caption)> = Map(),
   withdrawn: Set<Frame> = Set(),
+  rushed: List<Frame> = [],
   squad: Squad = :first,
 }
 
@@ -59,6 +61,8 @@ pub fn Photographer.make(edit self, change: Change) {
     :rename(frame) => @files[frame].renames += 1
     :delete_or_restore(frame) => @files[frame].is_deleted = not @files[frame].is_deleted
     :roster(squad) => @squad = squad
+    :rush_or_unrush(frame) if @rushed.has(frame) => @rushed.retain(other => other != frame)
+    :rush_or_unrush(frame) => @rushed.push(frame)
   }
 
   @write_folder()
@@ -76,7 +80,9 @@ pub fn Photographer.write_folder(self) {
     }
   }
 
-  lines = @lines.flat_map(((frame, rest)) => @names(frame).map(name => "{name} {rest}\n"))
+  rushes: List<(Frame, Text)> = @rushed.map(frame => (frame, "rush"))
+  lines =
+    (@lines + rushes).flat_map(((frame, rest)) => @names(frame).map(name => "{name} {rest}\n"))
   update("ratings.txt", lines.join(""))
   update("roster.csv", "side,number,name,team\n{@squad.rows}\n")
 }

@@ -100,8 +100,10 @@ fn Referee.foul(self, call: Call, photographer: Photographer) -> Str? {
   }
 
   waiting = Frame.all.filter(frame => photographer.is_ready(frame) and not @offered.has(frame))
+  is_rushed = photographer.rushed.has(call.frame)
   match call.purpose {
-    :full_size if not waiting.all(frame => @may_be_passed(frame)) => "a preview is waiting"
+    :full_size if not waiting.all(frame => @may_be_passed(frame, is_rushed)) =>
+      "a preview is waiting"
     :upload_preview | :publish if waiting.any(frame => @jumps_ahead_of(call.frame, frame.play)) => {
       "it's a second picture, and another play's first preview is waiting"
     }
@@ -112,9 +114,9 @@ fn Referee.foul(self, call: Call, photographer: Photographer) -> Str? {
 // The referee doesn't see the answers, so any three calls may have got a 5xx.
 fn Referee.may_have_stalled(self, frame: Frame) -> Bool { (@preview_calls.get(frame) else 0) >= 3 }
 
-// A full size may pass a stalled preview only if that's an alternative.
-fn Referee.may_be_passed(self, frame: Frame) -> Bool {
-  @may_have_stalled(frame) and @offered.any(other => other.play == frame.play)
+// Even if it's rushed or the preview has stalled, a full size may pass only an alternative.
+fn Referee.may_be_passed(self, frame: Frame, is_by_rush: Bool) -> Bool {
+  (is_by_rush or @may_have_stalled(frame)) and @offered.any(other => other.play == frame.play)
 }
 
 fn Referee.jumps_ahead_of(self, frame: Frame, play: Int) -> Bool {
