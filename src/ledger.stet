@@ -277,6 +277,12 @@ pub fn Ledger.note_xmp(edit self, at: Size, tags: Tags, is_reject_disputed: Bool
 }
 
 pub fn Ledger.set_rush_lines(edit self, lines: Map<Text, Int>) {
+  // A rush picks nothing, lifts no hold or withdrawal, and changes no stars or caption.
+  claim @has_withdrawals_of(old self)
+  claim @pictures.size == (old @pictures).size and every at, was in old @pictures {
+    @pictures[at] == was.with_rush_line(lines.get(name_of(was.file)))
+  }
+
   for edit picture in @pictures { picture.set_rush_line(lines.get(name_of(picture.file))) }
 }
 

@@ -18,6 +18,11 @@ pub fn apply(edit ledger: Ledger, look: Look, policy: Policy) -> List<Text> {
     if picture.wish is :send(_) { not rejects.covers(look, picture) }
   }
 
+  // A picture is rushed just while its name has a `rush` line.
+  claim every picture in ledger.pictures {
+    picture.rush_line == look.ratings.rush_lines.get(name_of(picture.file))
+  }
+
   claim rejects.take_back called
   claim before rejects.take_back(_, given) { identical(given, look) }
   claim intake.apply called

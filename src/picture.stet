@@ -101,6 +101,10 @@ pub spec fn Picture.differs_only_in_wish(self, other: Picture) -> Bool {
   self == Picture { ..other, wish: @wish }
 }
 
+pub spec fn Picture.with_rush_line(self, line: Int?) -> Picture {
+  Picture { ..self, rush_line: line }
+}
+
 pub spec fn Picture.is_unsent(self) -> Bool {
   @stage is :waiting and not @is_notice_unconfirmed and not @has_full_size
 }

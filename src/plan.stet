@@ -52,7 +52,8 @@ pub fn next_step(pictures: [Picture], set_aside: Set<Text>, resting: Set<Text> =
     every at, other in pictures {
       if awaits_preview(other, set_aside) {
         is_second(pictures, at)
-          or (other.play == pictures[step.at].play and resting.has(other.shot.id))
+          or (other.play == pictures[step.at].play
+            and (resting.has(other.shot.id) or is_rushed(pictures, step)))
       }
     }
   }
@@ -149,14 +150,26 @@ pub fn next_step(pictures: [Picture], set_aside: Set<Text>, resting: Set<Text> =
 
     task = tasks[at] else continue
     if best is some(step) and rank(step.task, pictures[step.at]) <= rank(task, picture) { continue }
-    if not must_wait(pictures, tasks, at, resting) { best = Step { task, at } }
+    if not must_wait(pictures, tasks, at, proof_only(set_aside), resting) {
+      best = Step { task, at }
+    }
   }
 
   best
 }
 
 // Ranks alone would cover every play first, but for the pictures that are resting or rushed.
-fn must_wait(pictures: [Picture], tasks: [Task?], at: Size, resting: Set<Text>) -> Bool {
+fn must_wait(
+  pictures: [Picture],
+  tasks: [Task?],
+  at: Size,
+  set_aside: ProofOnly<Set<Text>>,
+  resting: Set<Text>,
+) -> Bool {
+  proved require at < pictures.size and tasks.size == pictures.size and tasks[at] is not none
+  proved require every other_at, task in tasks { task == task_for(pictures, other_at, set_aside) }
+  claim result == has_to_wait(pictures, at, set_aside, resting)
+
   picture = pictures[at]
   if resting.has(picture.shot.id) { return true }
 
