@@ -1,6 +1,6 @@
 # Sideline Photo Filing
 
-`sideline` sends a photographer's best pictures to a picture desk over a weak connection. Corrections and withdrawals go first, then one preview for each play, then alternatives, and then full sizes. Uploads resume where they broke off, and it's safe to stop the command at any moment.
+`sideline` sends a photographer's best pictures to a picture desk over a weak connection. Corrections and withdrawals go first, then one preview for each play, then alternatives, and then full sizes, unless you rush one. Uploads resume where they broke off, and it's safe to stop the command at any moment.
 
 ## Trying it
 Build it with `stet release -o out/sideline`. Then start the stand-in desk, which prints what editors see, with `python3 demo/desk.py 8080`, and in another terminal:
@@ -39,9 +39,26 @@ A file with no stars is passed over. XMP that can't be understood is reported, a
 
 With or without `--xmp`, two files are the same picture if they differ only in their XMP, IPTC and Exif blocks, and have the same time taken, or both have none. So a retagged copy isn't sent again, and withdrawing it withdraws the picture.
 
+## When an editor phones for a picture
+Add a `rush` line, in any capitals, above or below the picture's rating:
+
+    echo 'IMG_0412.jpg rush' >> match/ratings.txt
+
+Whatever editors still lack of it jumps the queue, its preview and then its full size, whatever its stars. An upload that it interrupts resumes later. Once `send` has seen the line, `status` shows:
+
+    Play  Picture       Editors have  Notices  To send           Their caption
+    1     IMG_0398.JPG  preview       0        full size         The opening goal
+    2     IMG_0412.JPG  preview       0        full size (rush)  The red card
+
+- **Corrections and withdrawals still go first, and so does one preview for each play.** A rushed picture can be the first of those previews. But as a second picture of its play it waits for other plays' first previews, and as an alternative or a full size it waits until every play has a preview.
+- Several rushed pictures go one after another, in the order of their first `rush` lines.
+- The line leaves the picture's stars and caption alone, whether they come from a line or from XMP. Deleting it ends the rush, and it can stay once editors have the full size.
+- A rush doesn't pick a picture, or lift a hold. If the picture isn't picked, or is held, rejected or withdrawn, the rush is reported and sends nothing.
+- `a.jpg 5 rush` is a caption, and `a.jpg rush now` can't be understood, so it holds the picture back.
+
 ## The folder
 - **Pictures** are JPEG files. One that was taken within 10 s (`--gap`) of a picture that's already picked joins its play. The command makes the previews, usually 720 to 1,400 pixels on their long side.
-- **ratings.txt** has lines of `FILE STARS CAPTION`. A picture is sent if it has at least 3 stars out of 5 (`--min-stars`). To correct a caption, edit its line or add a later one. To take a picture back for good, write `FILE withdraw`.
+- **ratings.txt** has lines of `FILE STARS CAPTION`. A picture is sent if it has at least 3 stars out of 5 (`--min-stars`). To correct a caption, edit its line or add a later one. To take a picture back for good, write `FILE withdraw`, and to hurry one, `FILE rush`.
 - **roster.csv** names the players. In a caption, `#h9` is side h's number 9, and `#9` will do if only one side has it. Write `##` for a plain # before a number.
 - **.sideline/** is the command's record of what it has sent. Keep it for as long as you may need to correct a picture.
 
@@ -91,15 +108,17 @@ Here a line includes what XMP stands in for, and contents are the same however t
 - A listed picture has its line's stars and caption, unless it's withdrawn or on hold. It's on hold just when it's rejected, its line is missing or unclear, its XMP holds it back, a shirt can't be named, or:
   - before the desk is asked to publish it, its file is missing or unusable or it has too few stars
   - after that, another picture has its file's name, or its caption is new to editors and in doubt. A caption is in doubt while the file is unusable, or if the line had it while another picture had the name.
+- A listed picture is rushed just while its name has a `rush` line, and recording that changes nothing else. That the line leaves other lines and XMP alone, that editors end up with the same pictures and captions, and reporting a rush that can send nothing, are only tested.
 - Each shirt in a caption becomes the one roster row that matches it, and the caption is refused if there's none or more than one, or the row has no name.
 - A picture joins a play only if it's within the gap of one of its pictures, and otherwise starts a new one. That it joins the nearest is only tested.
 
 **What's sent next**
 - No second picture of a play is chosen while another play's first preview is waiting. No alternative or full size is chosen while a play that has a picture to send has none published. Both hold even if the waiting picture is resting, as it does after 5xx answers and while its XMP is being saved.
 - No upload is chosen while a correction or a withdrawal is owed, and something is chosen whenever anything is owed. This rule and the next leave out a resting picture, and the second pictures and full sizes that wait for it.
-- Among pictures that need the same thing, one that's under way goes first, then more stars, and then the one that was listed first. So a picture never starts ahead of a better one that's waiting in its play.
+- Among pictures that need the same thing, one that's under way goes first, then more stars, and then the one that was listed first. So a picture never starts ahead of a better one that's waiting in its play. Only a rushed picture's upload is exempt.
+- Nothing but an earlier rush is uploaded ahead of a rushed picture that isn't resting, unless the first rule here keeps it back. Even then, the only other uploads are previews of plays that editors have nothing of.
 - All of these rules leave out pictures that are on hold or set aside. A picture is set aside only after a step of its own has failed, and not because of an outage or a 5xx. That lasts for at most a minute, or the rest of a `--once` run, and only while the same is asked for it. Reading the clock is only tested.
-- Only a 5xx to a picture's own call counts toward resting it. Counting to three, how long it rests, and marking it as its play's first so that it stays so when another is tried, are only tested.
+- Only a 5xx to a picture's own call counts toward resting it. Counting to three and how long it rests are only tested. So is marking a first preview that fails or that a rush interrupts, so that it stays its play's first when another is tried.
 - Each step is chosen after a fresh look at the folder, and makes at most one call. That the command keeps taking steps until the work is done is only tested.
 
 **Calls and the record**
@@ -108,7 +127,7 @@ Here a line includes what XMP stands in for, and contents are the same however t
 - A notice has the latest caption or the withdrawal, and the number after the last confirmed one. Confirmed notices keep their numbers, and none follows a withdrawal.
 - A caption is given up only after the desk has confirmed two notices with other words. That corrections do stop then, and that a lost record's notices aren't mistaken for this, is only tested.
 - A publication, a cancellation, a notice or a full size is recorded as confirmed only when the desk has just said so of that picture. A change to the record counts only once it's been saved.
-- A picture's row in the status list has what's recorded as confirmed: what editors have, the count of notices, and the caption that those notices leave them with. The words for what they have, the list's layout and its count of plays are only tested.
+- A picture's row in the status list has what's recorded as confirmed: what editors have, the count of notices, and the caption that those notices leave them with. The words for what they have, what's to send, the list's layout and its count of plays are only tested.
 
 **Checked as it runs:** each step in a picture's record, so that one can't skip from waiting to published, and the record's own rules when it's read from the disk.
 
@@ -119,4 +138,4 @@ Here a line includes what XMP stands in for, and contents are the same however t
 - That the saved record survives a kill or a power cut, and that two runs keep out of each other's way.
 - The outcome at the desk, which depends on its following DESK.md.
 
-The tests run whole matches against a fake desk, with lost and late calls, 5xx answers for some pictures, changed captions, lost records, kills, power cuts, a failing disk and two runs at once. In the drawn matches, the photographer also rates, withdraws, edits, renames and deletes pictures and changes the roster. Each call there is judged by the folder as it then stood, and the status list is compared with the desk after each power cut and at the end. Other drawn matches retag, copy and reject two pictures under three names.
+The tests run whole matches against a fake desk, with lost and late calls, 5xx answers for some pictures, changed captions, lost records, kills, power cuts, a failing disk and two runs at once. In the drawn matches, the photographer also rates, rushes, withdraws, edits, renames and deletes pictures and changes the roster. Each call there is judged by the folder as it then stood, and the status list is compared with the desk after each power cut and at the end. Other drawn matches retag, copy and reject two pictures under three names.
