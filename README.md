@@ -90,40 +90,49 @@ Whatever editors still lack of it jumps the queue, its preview and then its full
 **A changed DESK_URL.** A folder's record is for one desk, and doesn't notice a change. Nothing is sent again. Later notices go to the new desk, which hasn't got those pictures, and the old desk's editors keep what they have. To file with a second desk, use a copy of the folder without .sideline.
 
 ## What's proved, and what's only tested
-The proofs begin with the ratings, XMP, roster and files as the command has read them, and end with the calls that it makes and the record that it saves.
+The proofs begin with the ratings, XMP, roster and files as the command has read them, and end with the calls that it makes and the record that it saves. That you're told of a problem is only tested.
 
-**XMP and retagging**
-- No picture is wanted, and so none is offered, while its name or a whole copy of it has a reject. A copy's reject doesn't count if that copy's line can't be understood. Choosing which rejects to read as possible copies is only tested.
-- A reject withdraws every sent picture that it's about, unless it's in doubt: the line can't be understood, the XMP is still being saved, the file is unusable, or another picture has or had the name. It withdraws only that picture and any with its name, its contents or those of the edit under its name. Remembering that another picture had the name is only tested.
-- A pick isn't added to the record if it's the same picture as one that's there or was withdrawn. Telling from their bytes that two files are the same picture, and recognizing an earlier build's pictures, are only tested.
-- XMP never makes or hides a `withdraw` line, or hides one that can't be understood. A folder that's opened without XMP gives none, and its lines are then used as they are. That `--xmp` decides this is only tested.
+Here a picture is *listed* once it's in the record, and *sent* once the desk has been asked to publish it. A *copy* is the same picture under another name, however it's tagged. Telling from their bytes that two files are the same picture is only tested.
 
-**From the folder to the record**
+**Rejects and XMP**
 
-Here a line includes what XMP stands in for, and contents are the same however they're tagged. Turning XMP into lines, and keeping a sent picture's last tags, are only tested.
-- Every withdrawal in the ratings is recorded, by name and, if its file can be read, by contents. Each withdrawn version of a file belongs to a picture in the record, unless this record was the first to offer that picture in another version. It's owed a withdrawal until the desk has canceled it or confirmed its notice. A withdrawal that finds neither a listed picture nor a whole file is reported.
-- A withdrawal covers whatever file has its name, except a picture from another time that gets the name after a listed one was withdrawn. Lines withdraw nothing else.
-- A withdrawn picture doesn't come back under its name or with its contents. If the withdrawal was recorded by contents, another picked file with them can't be sent by saving it again.
-- A pick with enough stars, a whole file and a caption that can be expanded is listed, unless it's withdrawn, it's a copy of a listed picture or its name has already been sent.
+A reject counts only if it's in the first of a.jpg.xmp, a.xmp and the file itself that has stars, and can be understood. Working that out, and finding the rejected copies in the folder, are only tested.
+- A picture isn't sent while it or a whole copy of it is rejected. A copy's reject doesn't count if that copy's line can't be understood.
+- Rejecting a sent picture or its copy withdraws it, unless the reject is in doubt: the line can't be understood, the XMP is still being saved, the file is unusable, or another picture has or had the name. Remembering that another had the name is only tested.
+- Such a reject also covers the picture's name, its copies, and any edit that's under its name. Rejects withdraw nothing else.
+- XMP never makes or hides a `withdraw` line, or hides a line that can't be understood.
+- When XMP isn't read, the lines are used as they are. That `--xmp` decides this is only tested.
+
+**Picks and withdrawals**
+
+From here on, a line includes the stars and caption that XMP gives. Turning XMP into lines, and keeping a sent picture's last stars and caption, are only tested.
+- Every withdrawal is recorded by name and, if its file can be read, by contents. It stays owed until the desk has canceled the picture or confirmed the notice.
+- The desk is asked about each withdrawn version of a file, unless this record sent another version and found it new to the desk. That finding is only tested, and can be wrong after a lost record (bug 1 in [REVIEWS.md](REVIEWS.md)).
+- A `withdraw` line covers the picture with its name, and its copies. It spares a picture from another time that gets the name after a listed one was withdrawn. Lines withdraw nothing else.
+- A withdrawn picture doesn't come back under its name or as a copy. If it was withdrawn by contents, saving a picked copy again doesn't get it sent.
+- A pick is listed if it has enough stars, a whole file and shirts that can be named, unless it's withdrawn or its name has already been sent. But a copy of a listed picture is never added. Recognizing an earlier build's pictures is only tested.
 - A listed picture has its line's stars and caption, unless it's withdrawn or on hold. It's on hold just when it's rejected, its line is missing or unclear, its XMP holds it back, a shirt can't be named, or:
-  - before the desk is asked to publish it, its file is missing or unusable or it has too few stars
+  - before it's sent, its file is missing or unusable or it has too few stars
   - after that, another picture has its file's name, or its caption is new to editors and in doubt. A caption is in doubt while the file is unusable, or if the line had it while another picture had the name.
-- A listed picture is rushed just while its name has a `rush` line, and recording that changes nothing else. That the line leaves other lines and XMP alone, that editors end up with the same pictures and captions, and reporting a rush that can send nothing, are only tested.
-- Each shirt in a caption becomes the one roster row that matches it, and the caption is refused if there's none or more than one, or the row has no name.
+- A listed picture is rushed just while its name has a `rush` line, and recording that changes nothing else. That the line leaves other lines and XMP alone, and that editors end up with the same pictures and captions, are only tested.
+- Each shirt in a caption becomes the one roster row that matches it, and the caption is refused if there's none or more than one, or the row has no name. Only ASCII letters and digits after a # are taken for a shirt.
 - A picture joins a play only if it's within the gap of one of its pictures, and otherwise starts a new one. That it joins the nearest is only tested.
 
-**What's sent next**
-- No second picture of a play is chosen while another play's first preview is waiting. No alternative or full size is chosen while a play that has a picture to send has none published. Both hold even if the waiting picture is resting, as it does after 5xx answers and while its XMP is being saved.
-- No upload is chosen while a correction or a withdrawal is owed, and something is chosen whenever anything is owed. This rule and the next leave out a resting picture, and the second pictures and full sizes that wait for it.
+**What goes next**
+
+These rules leave out pictures that are on hold or *set aside*, as one is when the desk refuses it. A picture *rests* for a few seconds after repeated 5xx answers, or while its XMP is being saved. Others may pass it then, but the first two rules still count it as waiting.
+- No alternative or full size goes while a play that has a picture to send has none published.
+- No second picture of a play goes while another play's first preview is waiting. But once two pictures of a play have started, both count as second pictures, unless one was marked as the first. Marking is only tested, and is missed while XMP is being saved (bug 3 in REVIEWS.md).
+- Nothing is uploaded while a correction or a withdrawal is owed.
 - Among pictures that need the same thing, one that's under way goes first, then more stars, and then the one that was listed first. So a picture never starts ahead of a better one that's waiting in its play. Only a rushed picture's upload is exempt.
-- Nothing but an earlier rush is uploaded ahead of a rushed picture that isn't resting, unless the first rule here keeps it back. Even then, the only other uploads are previews of plays that editors have nothing of.
-- All of these rules leave out pictures that are on hold or set aside. A picture is set aside only after a step of its own has failed, and not because of an outage or a 5xx. That lasts for at most a minute, or the rest of a `--once` run, and only while the same is asked for it. Reading the clock is only tested.
-- Only a 5xx to a picture's own call counts toward resting it. Counting to three and how long it rests are only tested. So is marking a first preview that fails or that a rush interrupts, so that it stays its play's first when another is tried.
-- Each step is chosen after a fresh look at the folder, and makes at most one call. That the command keeps taking steps until the work is done is only tested.
+- Only an earlier rush is uploaded ahead of a rushed picture, unless the first two rules keep it back. Even then, the only other uploads are previews of plays that editors have nothing of.
+- There's a next step whenever anything is owed that needn't wait for a resting picture. It's chosen after a fresh look at the folder, and makes at most one call. That the command keeps taking steps until the work is done is only tested.
+- A picture is set aside only after a step of its own has failed, and not because of an outage or a 5xx. That lasts for at most a minute, or the rest of a `--once` run, and ends if you ask for something else. Reading the clock is only tested.
+- A 5xx counts only against the picture whose call got it. Counting to three, and how long a picture rests, are only tested.
 
 **Calls and the record**
 - No picture is listed twice. The desk is never asked to publish one that's recorded as published or withdrawn, and neither fact is ever forgotten.
-- Once the desk has been asked to publish a picture, it keeps its play, its file name and the version of its file, and a delivered full size stays delivered.
+- A sent picture keeps its play, its file name and the version of its file, and a delivered full size stays delivered.
 - A notice has the latest caption or the withdrawal, and the number after the last confirmed one. Confirmed notices keep their numbers, and none follows a withdrawal.
 - A caption is given up only after the desk has confirmed two notices with other words. That corrections do stop then, and that a lost record's notices aren't mistaken for this, is only tested.
 - A publication, a cancellation, a notice or a full size is recorded as confirmed only when the desk has just said so of that picture. A change to the record counts only once it's been saved.
@@ -132,7 +141,7 @@ Here a line includes what XMP stands in for, and contents are the same however t
 **Checked as it runs:** each step in a picture's record, so that one can't skip from waiting to published, and the record's own rules when it's read from the disk.
 
 **Only tested**
-- Reading the folder, ratings.txt, roster.csv, XMP, camera times and JPEG files, making previews, resuming uploads and keeping up their speed, and reporting other mistakes.
+- Reading the folder, ratings.txt, roster.csv, XMP, camera times and JPEG files, making previews, and resuming uploads and keeping up their speed.
 - Waiting for a sidecar to settle, and that a new pick among 3,000 unrated 10 MB pictures reaches a fast desk within 5 s.
 - Writing calls and reading their answers, which includes telling a refusal from a 5xx or a bad connection, and how often a failing desk is called.
 - That the saved record survives a kill or a power cut, and that two runs keep out of each other's way.
