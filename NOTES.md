@@ -1,8 +1,7 @@
 # Notes
 
 ## Open questions
-- **May a rush pass another play's first preview?** The ticket says that a rushed picture goes next, but it doesn't name rule 4, so that rule stands. A rushed second picture waits for other plays' first previews, and a rushed alternative or full size waits until every play has a preview, even one that the desk keeps failing on.
-- **Is `a.jpg 5 Goalb.jpg rush` a caption, or a rush that has lost its line break?** It used to be a caption, and with no `rush` line nothing may change. But a rush mustn't change a caption either, so a line that ends in a second file name and `rush` is reported as two lines run together.
+None.
 
 ## Rules that must always hold
 1. A picture is published once, however often the connection or the laptop fails.
@@ -17,6 +16,8 @@
 10. Without `--xmp`, no stars or captions come from XMP.
 11. A rush changes only the order. Editors end up with the same pictures and captions.
 12. With no `rush` line, nothing is rushed, and the order is the usual one.
+13. A -1 that `send --xmp` has read in a picked or sent picture's file or sidecar is obeyed or reported.
+14. A doubt about what I meant holds a picture, and never withdraws it.
 
 ## Other rules
 - The desk's protocol is DESK.md, so another desk needs an adapter.
@@ -56,6 +57,8 @@
 - Only one `send` runs in a folder at a time. A folder's record is for one desk, so changing DESK_URL doesn't send anything again.
 
 With a `rush` line:
+- A rush never passes rule 4. A rushed second picture waits for other plays' first previews, and a rushed alternative or full size waits until every play has a preview, even one that the desk keeps failing on.
+- A line that ends in a second file name and `rush`, like `a.jpg 5 Goalb.jpg rush`, is two lines run together, and not a caption.
 - A rushed picture's preview and then its full size go as soon as rule 4 allows, after corrections and withdrawals. Meanwhile, plays that have no preview get one in the usual order, rushed pictures first. So a later rush's preview may pass an earlier rush that's waiting.
 - A rush interrupts its own play's first preview, which still counts as waiting until the play has a preview.
 - A rush goes by name, so rushing a copy doesn't rush the picture, and is reported.

@@ -35,6 +35,8 @@ With `--xmp`, `send` also takes picks from the XMP of every JPEG in the folder, 
 - **To take it back for good,** reject it, or a copy of it. If the desk hasn't been asked to publish it yet, a reject only keeps it from going, even if a line picks it, and you can change your mind.
 - **To overrule the XMP,** write a line. For a.jpg, the stars and the caption each come from the first of ratings.txt, a.jpg.xmp, a.xmp and the file itself that has them.
 
+Only a rating of -1 is a reject. A browser's reject flag, such as `xmpDM:pick`, isn't one.
+
 A file with no stars is passed over. XMP that can't be understood is reported, and holds back its picture until you mend it or write a line with stars and a caption. A sent picture keeps its last stars and caption if its XMP or its file goes.
 
 With or without `--xmp`, two files are the same picture if they differ only in their XMP, IPTC and Exif blocks, and have the same time taken, or both have none. So a retagged copy isn't sent again, and withdrawing it withdraws the picture.

@@ -234,6 +234,30 @@ test "a run that can't start exits with 2" {
   })
 }
 
+test "without a desk, no slip in the folder is reported" {
+  scenarios.run(main, autostart: false, () => {
+    (home, away) = each(("9\u{a0}", "9"), ("9 (c)", "09"))
+    write_file(
+      "match/roster.csv",
+      "side,number,name,team\nh,{home},Ada,Rovers\na,{away},Mei,United\n",
+    )
+    write_file("match/a.jpg.xmp", tags(5))
+    write_file("match/a.xmp", tags(-1))
+    rate(
+      each(
+        "a.jpg 5 one\nb.jpg 5 two\na.jpg withdraw b.jpg\nb withdraw\n",
+        "a.jpg 5 #9 scores\n",
+        "a.jpg withdraw b.jpg\n",
+      )
+    )
+
+    expect run_command("status match")
+      == CommandResult { stdout: "No pictures have been picked yet.\n" }
+    no_desk = CommandResult { exit_code: 2, stderr: "sideline: DESK_URL isn't set\n" }
+    expect send_once() == no_desk and send_xmp() == no_desk
+  })
+}
+
 // ## Slips
 
 fn names_reported(run: CommandResult) -> List<Text> {
@@ -952,6 +976,15 @@ test "a sidecar's reject counts even if the file's own XMP can't be understood" 
     save("a.jpg", 0, 7)
     write_file("match/a.xmp", tags(-1))
     expect send_xmp().stdout == "a.jpg: notice 1, withdrawn\n"
+  })
+}
+
+test "a browser's flag isn't a reject" {
+  with_xmp(() => {
+    publish_preview("Goal")
+    flag = "xmlns:xmpDM='http://ns.adobe.com/xmp/1.0/DynamicMedia/' xmpDM:pick='-1'"
+    write_file("match/a.xmp", packet(flag))
+    expect send_xmp() == CommandResult { stdout: "a.jpg: full size delivered\n" }
   })
 }
 
