@@ -290,6 +290,26 @@ test "a roster row with no name is reported, and the other rows still work" {
   })
 }
 
+test "a number that both sides have isn't named, however the roster writes it" {
+  with_a_desk(() => {
+    shoot([("a.jpg", 0), ("b.jpg", 60), ("c.jpg", 120)])
+    rows = "side,number,name,team\nh,09,Ada,Rovers\na,9,Mei,United\nh,0,Bo,Rovers\na,00,Cy,United"
+    lines = "a.jpg 5 #9 scores\nb.jpg 5 #a9 and #h09\nc.jpg 5 #0 and #00"
+    rate(lines)
+    for number in ["09", "#9", "9 (c)", "9\u{a0}"] {
+      write_file("match/roster.csv", rows.replace("09", number))
+      run = send_once()
+      expect run.exit_code == 1 and run.stderr.contains("a.jpg: the roster has more than one #9\n")
+      expect Peers.items.values().map(item => item.caption)
+        == ["Mei (United #9) and Ada (Rovers #09)", "Bo (Rovers #0) and Cy (United #00)"]
+    }
+
+    rate("{lines}\na.jpg 5 #h9")
+    _ = send_once()
+    expect published_as("a.jpg")?.caption == "Ada (Rovers #9)"
+  })
+}
+
 test "a folder with no ratings.txt is reported, and an empty one isn't" {
   at_a_match(() => {
     expect send_once()
