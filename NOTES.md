@@ -33,6 +33,8 @@ None.
 - A change to ratings.txt or roster.csv counts once it has stood for half a second. A change to the roster corrects the captions that it affects.
 - A line that names no picture is reported and skipped. One that names a picture but can't be understood holds that picture back, including its corrections and full size. If either kind has the word withdraw, it holds back each picture above whose name is anywhere in it.
 - A caption can't be understood if its first word is "withdraw", in any capitals and whatever punctuation follows, or if it's just "withdrawn".
+- Every kind of space around a roster cell is ignored, even one with no width.
+- A shirt that's only digits is refused as "more than one" if two rows have that number once leading zeros and everything but digits are dropped. 0 and 00 are different shirts. To be named, a shirt still has to be written as its row is, so `#9` and `#h9` don't find `h,09`.
 - A roster row with a number and no name is reported, even if no caption uses it. Its shirt can't be named, and still counts when `#9` could be either side's.
 - A line with a second file name and then stars, `withdraw` or a final `rush` is reported as two lines run together, and holds back both pictures. A withdrawal at its start still counts.
 - Until the desk is asked to publish a picture, it follows its file and its line, so it can be edited, renamed, deleted or marked down. Retagging keeps its play and its place. If it had started, any other edit or a new name begins it afresh. Otherwise it stays on hold, and the next picture of its play counts as a second one.

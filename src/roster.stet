@@ -4,8 +4,11 @@ import unicode
 
 // `side` is the letters that a caption puts before the number, such as the h in #h9. A number is
 // text, because 0 and 00 are different shirts.
-data Player { side: Text, number: Text, name: Text, team: Text }
-Player is csv.Csv
+data Row { side: Text, number: Text, name: Text, team: Text }
+Row is csv.Csv
+
+// `plain_number` is 9 whether the row has 9, 09, #9 or 9 (c).
+data Player { side: Text, number: Text, plain_number: Text, name: Text, team: Text }
 
 pub type Roster { players: List<Player> = [] }
 
@@ -24,8 +27,43 @@ pub BadShirt is Shown {
 pub fn Roster.empty() -> Roster { Roster {} }
 
 pub fn parse(text: Str) -> Roster {
-  Roster { players: csv.decode<Player>(text, ',', csv.RecordOptions { trim_cells: true }) }
+  players = csv.decode<Row>(trim_outside_quotes(text), ',').map(row => Player {
+    side: trim(row.side),
+    number: trim(row.number),
+    plain_number: plain_number(row.number),
+    name: trim(row.name),
+    team: trim(row.team),
+  })
+
+  Roster { players }
 }
+
+// Pasting a team sheet can leave any kind of space, even one that has no width.
+fn trim(cell: Str) -> Str {
+  unicode.trim_where(
+    cell,
+    char => char.is_space() or char is '\u{180e}' | '\u{200b}' | '\u{2060}' | '\u{feff}',
+  )
+}
+
+// The CSV reader would refuse a space beside a column's name or a quoted cell.
+fn trim_outside_quotes(text: Str) -> Text {
+  var parts = text.split('"').map(part => copy part)
+  for at in 0..parts.size by 2 {
+    lines = parts[at].split('\n').map(line => line.split(',').map(cell => trim(cell)).join(","))
+    parts[at] = lines.join("\n")
+  }
+
+  parts.join("\"")
+}
+
+fn plain_number(number: Str) -> Text {
+  digits = number.char_list().filter_map(char => "{try unicode.digit_value(char)}").join("")
+  digits[leading_zeros(digits)..]
+}
+
+// 0 and 00 have none.
+fn leading_zeros(number: [u8]) -> Size { number.find_where(byte => byte != '0') else 0 }
 
 fn Player.has_name(self) -> Bool { not unicode.trim(@name).is_empty() }
 
@@ -42,17 +80,25 @@ fn Player.wears(self, shirt: Str) -> Bool {
   shirt == @number or shirt.equals_no_case_ascii("{@side}{@number}")
 }
 
+// Whether two rows have this number, however they write it. A shirt with letters is no row's
+// number.
+fn Roster.is_shared(self, shirt: [u8]) -> Bool {
+  @players.count(player => player.plain_number.bytes == shirt[leading_zeros(shirt)..]) > 1
+}
+
 fn Roster.wearer(self, shirt: Str) -> Player {
-  // A shirt is given a name only if exactly one player wears it.
+  // A shirt is given a name only if exactly one player wears it, and no other has its number.
   claim succeeds
-    == (@players.filter(player => is_worn_by(shirt, player)) is [only] and only.has_name())
+    == (@players.filter(player => is_worn_by(shirt, player)) is [only]
+      and only.has_name()
+      and not @is_shared(shirt))
   claim if succeeds { is_worn_by(shirt, result) and @players.has(result) }
 
   // No caption has a blank where a name should be.
   claim if succeeds { not unicode.trim(result.name).is_empty() }
 
   wearers = @players.filter(player => player.wears(shirt))
-  if wearers.size > 1 { fail BadShirt.ambiguous(shirt) }
+  if wearers.size > 1 or @is_shared(shirt) { fail BadShirt.ambiguous(shirt) }
   wearer = wearers.first() else fail BadShirt.unknown(shirt)
   if not wearer.has_name() { fail BadShirt.nameless(shirt) }
   wearer
@@ -100,7 +146,7 @@ spec fn is_worn_by(shirt: [u8], player: Player) -> Bool {
 }
 
 // What a caption says once its shirts are named, or none if one isn't worn by exactly one player,
-// or that player has no name.
+// that player has no name, or it's a number that two rows have.
 pub spec fn Roster.expansion(self, caption: [u8]) -> [u8]? {
   decreases caption.size
 
@@ -113,7 +159,7 @@ pub spec fn Roster.expansion(self, caption: [u8]) -> [u8]? {
   }
 
   [player] = @players.filter(player => is_worn_by(word, player)) else return none
-  if not player.has_name() { return none }
+  if not player.has_name() or @is_shared(word) { return none }
 
   named = player.name.bytes + " (" + player.team.bytes + " #" + player.number.bytes + ")"
   before + named + try @expansion(after[word.size..])
