@@ -275,6 +275,22 @@ test "a caption that begins with withdraw isn't published" {
   })
 }
 
+test "a picture isn't published if I withdraw it after another, or leave off its .jpg" {
+  with_a_desk(() => {
+    shoot([("a.jpg", 0), ("b.jpg", 60), ("c.jpg", 120), ("d.jpg", 180)])
+    picks = "a.jpg 5\nb.jpg 5\nc.jpg 5\nd.jpg 5\n"
+    rate("{picks}a.jpg withdraw b.jpg\nC withdraw")
+    run = send_once()
+    expect Peers.items.values().map(item => item.file) == ["d.jpg"] and Peers.canceled.size == 1
+    expect run.exit_code == 1
+    expect [5, 6].all(line => run.stderr.contains("sideline: ratings.txt: line {line} "))
+
+    rate("{picks}a.jpg withdraw wrong player")
+    expect send_once().exit_code == 0
+    expect Peers.items.values().map(item => item.file) == ["d.jpg", "b.jpg", "c.jpg"]
+  })
+}
+
 test "a roster row with no name is reported, and the other rows still work" {
   at_a_match(() => {
     write_file("match/roster.csv", teams.replace("Ada", ""))
