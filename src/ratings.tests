@@ -90,6 +90,50 @@ table Mark   | text: Str {
   ellipsis   | "…"
 }
 
+// The names that the line stops, of some that are picked above it or by XMP.
+fn stopped_by(line: Str, names: [Text]) -> List<Text> {
+  picks = if each(true, false) { names.map(name => "{name} 5\n").join("") } else { "" }
+  var ratings = parse(picks + line)
+  for name in names { ratings.hold_if_mentioned(name) }
+
+  names.filter(name => ratings.by_name.get(name) is some(:withdraw | :unclear(_)))
+}
+
+test "a withdrawal stops just the pictures that it names, and withdraws only its first" (
+  mentions: List<(Mark, Bool)>,
+  is_in_capitals: Bool,
+) {
+  names: List<Text> = ["goal.jpg", "img_1.jpg", "img_12.jpeg", "red card.jpg", "é.jpg", "12.jpg"]
+  named = names[1..min(mentions.size + 1, names.size - 1)]
+  var rest = ""
+  for at, name in named {
+    (mark, is_whole) = mentions[at]
+    rest.add(mark.text + if is_whole { name[..] } else { name.cut('.').0 })
+  }
+
+  if is_in_capitals { rest = rest.upper_ascii() }
+  expect stopped_by(each("withdraw {rest}", "{rest}, withdraw"), names) == named
+
+  line = "goal.jpg withdraw {rest} and late.jpg"
+  expect stopped_by(line, names) == names[..named.size + 1]
+  expect parse(line).by_name.count((_, rating) => rating is :withdraw) == 1
+}
+
+test "a withdrawal's reason holds back nothing, unless it names another JPEG" {
+  reason = each("wrong player", "a mistake", "GOAL.JPG is a wrong one", "(goal.jpg)")
+  expect stopped_by("goal.jpg withdraw {reason}", ["a.jpg", "goal.jpg", "wrong.jpg"])
+    == ["goal.jpg"]
+}
+
+test "a withdrawal holds back another picture whose name ends with its own" {
+  other = each("ba.jpg", "b-a.jpg", "copy of a.jpg")
+  expect stopped_by("a.jpg withdraw {other}", ["a.jpg", other]).size == 2
+}
+
+test "only a line with the word withdraw holds a picture by part of its name" {
+  expect stopped_by(each("b rush", "a.jpg five b", "a.jpg 5 b c.jpg 4"), ["b.jpg"]) == []
+}
+
 test "however it's written, a caption's first word can't be withdraw" (
   capitals: [Bool; 8],
   marks: List<Mark>,
