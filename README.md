@@ -60,7 +60,7 @@ Whatever editors still lack of it jumps the queue, its preview and then its full
 
 ## The folder
 - **Pictures** are JPEG files. One that was taken within 10 s (`--gap`) of a picture that's already picked joins its play. The command makes the previews, usually 720 to 1,400 pixels on their long side.
-- **ratings.txt** has lines of `FILE STARS CAPTION`. A picture is sent if it has at least 3 stars out of 5 (`--min-stars`). To correct a caption, edit its line or add a later one. To take a picture back for good, write `FILE withdraw`, and to hurry one, `FILE rush`.
+- **ratings.txt** has lines of `FILE STARS CAPTION`. A picture is sent if it has at least 3 stars out of 5 (`--min-stars`). To correct a caption, edit its line or add a later one. To take a picture back for good, write `FILE withdraw`, and to hurry one, `FILE rush`. Give each withdrawal its own line: `a.jpg withdraw b.jpg` and `b withdraw` are reported, and only hold b.jpg back.
 - **roster.csv** names the players. In a caption, `#h9` is side h's number 9, and `#9` will do if only one side has it. Write `##` for a plain # before a number.
 - **.sideline/** is the command's record of what it has sent. Keep it for as long as you may need to correct a picture.
 

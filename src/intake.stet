@@ -158,6 +158,12 @@ fn Look.slips(self) -> List<Text> {
     problems.push("ratings.txt: line {line} looks like two lines run together")
   }
 
+  for line in @ratings.crowded_lines {
+    problems.push(
+      "ratings.txt: line {line} withdraws only its first picture, so give each its own line"
+    )
+  }
+
   for name, line in @ratings.lines_after_withdrawal {
     problems.push("{name}: line {line} of ratings.txt can't undo its withdrawal")
   }

@@ -14,12 +14,27 @@ pub data Pick { stars: Stars, caption: Text }
 // Only XMP makes a rating `held`.
 pub type Rating = pick(Pick) | withdraw | unclear(line_number: Int) | held(reason: Text)
 
+// A line that holds back the pictures that it mentions. `text` is in small letters.
+pub data Hold { text: Text, line_number: Int, reach: Reach }
+
+// A stem is a name without its .jpg or .jpeg.
+pub type Reach = names | names_and_stems | names_longer_than(Size)
+
+fn Hold.mentions(self, name: Str) -> Bool {
+  match @reach {
+    :names => @text.contains(name)
+    :names_and_stems => @text.contains(name) or has_word(@text, name.cut_last('.').0)
+    :names_longer_than(size) => @text.contains(name) and name.size > size
+  }
+}
+
 pub data Ratings {
   by_name: Map<Text, Rating> = Map(),  // The keys come from `name_of`.
   nameless_lines: List<Int> = [],
   run_on_lines: List<Int> = [],
+  crowded_lines: List<Int> = [],  // These are `withdraw` lines that go on to name another JPEG.
   lines_after_withdrawal: Map<Text, Int> = Map(),  // This has the last one for each name.
-  holds: List<(Text, Int)> = [],  // Each mistaken line that holds back the pictures it mentions.
+  holds: List<Hold> = [],
   rush_lines: Map<Text, Int> = Map(),  // This has the first one for each name.
 }
 
@@ -40,9 +55,10 @@ pub fn parse(contents: [u8]) -> Ratings {
 
     line_number = index + 1
     text = line.utf8_lossy()
+    reach: Reach = if mentions_withdrawal(text) { :names_and_stems } else { :names }
     (file, rest) = cut_file_name(text.trim()) else {
       ratings.nameless_lines.push(line_number)
-      if mentions_withdrawal(text) { ratings.hold_named(text, line_number) }
+      if mentions_withdrawal(text) { ratings.hold_named(text, line_number, reach) }
       continue
     }
 
@@ -59,7 +75,17 @@ pub fn parse(contents: [u8]) -> Ratings {
     rating = parse_rating(rest, is_garbled) else :unclear(line_number)
     if runs_on or (rating is :unclear(_) and mentions_withdrawal(text)) {
       // An unknown name may have a known one in it, as in "withdraw a.jpg".
-      ratings.hold_named(if ratings.by_name.has(name) { rest } else { text[..] }, line_number)
+      ratings.hold_named(
+        if ratings.by_name.has(name) { rest } else { text[..] },
+        line_number,
+        reach,
+      )
+    } else if rating is :withdraw and names_another_jpeg(rest, name) {
+      ratings.crowded_lines.push(line_number)
+      ratings.hold_named(rest, line_number, reach)
+    } else if rating is :withdraw and name_of(rest).contains(name) {
+      // Its own name may be the end of another, as in "copy of a.jpg".
+      ratings.hold_named(rest, line_number, :names_longer_than(name.size))
     }
 
     if rating is not :withdraw and ratings.by_name.get(name) is some(:withdraw) {
@@ -73,22 +99,51 @@ pub fn parse(contents: [u8]) -> Ratings {
   ratings
 }
 
-// Holds back each picture that's been picked so far and whose name is anywhere in the text.
-fn Ratings.hold_named(edit self, text: Str, line_number: Int) {
-  lower = name_of(text)
+// Holds back each picture that's been picked so far and that the text mentions.
+fn Ratings.hold_named(edit self, text: Str, line_number: Int, reach: Reach) {
+  hold = Hold { text: name_of(text), line_number, reach }
   for name, edit rating in @by_name {
-    if rating is :pick(_) and lower.contains(name) { rating = :unclear(line_number) }
+    if rating is :pick(_) and hold.mentions(name) { rating = :unclear(line_number) }
   }
 
-  @holds.push((lower, line_number))
+  @holds.push(hold)
 }
 
 // XMP counts as coming before every line, so a mistyped withdrawal holds back its picks too.
 pub fn Ratings.hold_if_mentioned(edit self, name: Str) {
   if @by_name.has(name) { return }
 
-  (_, line_number) = @holds.last_where(((text, _)) => text.contains(name)) else return
-  @by_name[name] = :unclear(line_number)
+  hold = @holds.last_where(line => line.mentions(name)) else return
+  @by_name[name] = :unclear(hold.line_number)
+}
+
+fn has_word(text: Str, word: Str) -> Bool {
+  if word.is_empty() or not text.contains(word) { return false }
+
+  var is_in_word = false
+  for (at, char) in unicode.char_indices(text) {
+    if not is_in_word and text[at..].strip_prefix(word) is some(rest) {
+      (next, _) = rest.decode_char(0) else return true
+      if not is_word_char(next) { return true }
+    }
+
+    is_in_word = is_word_char(char)
+  }
+
+  false
+}
+
+fn is_word_char(char: Char) -> Bool {
+  unicode.is_letter(char) or unicode.is_digit(char) or char == '_'
+}
+
+fn names_another_jpeg(text: Str, own_name: Str) -> Bool {
+  lower = name_of(text)
+  gaps = lower.split_text(own_name).list()
+  gaps.any(gap => gap.contains(".jpg") or gap.contains(".jpeg"))
+    or gaps[..gaps.size - 1].any(
+      gap => gap.char_list().last() is some(char) and (is_word_char(char) or char == '-')
+    )
 }
 
 // A line that's added to a file with no final line break becomes the end of the one before.

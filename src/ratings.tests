@@ -49,7 +49,7 @@ test "lines that run together are listed, and a withdrawal at their start still 
 
 test "a line that only mentions another picture doesn't hold it" {
   line =
-    each("ba.jpg withdraw use a.jpg instead", "ba.jpg 4 Withdrawn after a.jpg", "ba.jpg 5 withdraw")
+    each("ba.jpg withdraw ba.jpg is blurred", "ba.jpg 4 Withdrawn after a.jpg", "ba.jpg 5 withdraw")
   expect rating_of_a("a.jpg 5 Goal\nba.jpg 3\n{line}") == picked(5, "Goal")
 }
 
@@ -117,12 +117,14 @@ test "a withdrawal stops just the pictures that it names, and withdraws only its
   line = "goal.jpg withdraw {rest} and late.jpg"
   expect stopped_by(line, names) == names[..named.size + 1]
   expect parse(line).by_name.count((_, rating) => rating is :withdraw) == 1
+  expect parse(line).crowded_lines == [1]
 }
 
 test "a withdrawal's reason holds back nothing, unless it names another JPEG" {
   reason = each("wrong player", "a mistake", "GOAL.JPG is a wrong one", "(goal.jpg)")
   expect stopped_by("goal.jpg withdraw {reason}", ["a.jpg", "goal.jpg", "wrong.jpg"])
     == ["goal.jpg"]
+  expect parse("goal.jpg withdraw {reason}").crowded_lines == []
 }
 
 test "a withdrawal holds back another picture whose name ends with its own" {
