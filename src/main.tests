@@ -1015,6 +1015,44 @@ test "a sidecar's reject counts even if the file's own XMP can't be understood" 
   })
 }
 
+test "a reject behind another place's stars holds a picked or sent picture, and is reported" {
+  with_xmp(() => {
+    shoot([("a.jpg", 0)])
+    write_file("match/a.xmp", tags(5, "one"))
+    expect send_xmp().exit_code == 0
+
+    save("a.jpg", 0, -1)
+    shoot([("b.jpg", 60)])
+    write_file("match/b.jpg.xmp", tags(0))
+    write_file("match/b.xmp", tags(-1))
+    rate("b.jpg 5 two")
+    save("c.jpg", 120, -1)
+    write_file("match/c.xmp", tags(0))
+    expect send_xmp() == CommandResult {
+      exit_code: 1,
+      stderr: "sideline: b.jpg: b.jpg.xmp has 0 stars but b.xmp has a reject, so make them agree\n"
+        + "sideline: a.jpg: a.xmp has 5 stars but a.jpg has a reject, so make them agree\n",
+    }
+
+    for file in ["a.xmp", "b.xmp"] { remove_file("match/{file}") }
+    expect send_xmp().exit_code == 0
+    expect Peers.feed[2..]
+      == ["a.jpg notice 1: withdrawn", "b.jpg in play 2: two", "b.jpg full size"]
+  })
+}
+
+test "a sent picture's reject isn't hidden by a file that has its name in other capitals" {
+  with_xmp(() => {
+    publish_preview("Goal")
+    save("A.JPG", 60, each(none, some(0), 2, 5))
+    save("a.jpg", 0, -1)
+    expect send_xmp() == CommandResult {
+      exit_code: 1,
+      stderr: "sideline: a.jpg: two files have this name, apart from capitals, so rename the new one\n",
+    }
+  })
+}
+
 test "a browser's flag isn't a reject" {
   with_xmp(() => {
     publish_preview("Goal")
