@@ -1053,6 +1053,54 @@ test "a sent picture's reject isn't hidden by a file that has its name in other 
   })
 }
 
+type Garbling = bare_ampersand | second_rating
+
+fn garbled(stars: Int?, garbling: Garbling?) -> Text {
+  match garbling {
+    none => tags(stars)
+    some(:bare_ampersand) => tags(stars, "&")
+    some(:second_rating) =>
+      tags(stars else 3).replace("</rdf:D", "<xmp:Rating>4</xmp:Rating></rdf:D")
+  }
+}
+
+test "wherever a picture has a -1, it's obeyed or reported, and only a first one withdraws" (
+  places: [Stamping; 3],
+  flaw: (u8, Garbling)?,
+) {
+  set_time_limit(120s)
+  with_xmp(() => {
+    (is_sent, line) = (each(false, true), each("", "a.jpg 5 Goal"))
+    if is_sent { publish_preview("Goal") } else { save("a.jpg", 0, 5, "Goal") }
+    seen = Peers.feed.size
+
+    stem = each("a", "copy")
+    flawed = flaw.map(((number, _)) => Int(number % 3))
+    packets = List.filled_by(
+      3,
+      at => garbled(stars_for(places[at]), if flawed == at { flaw?.1 } else { none }),
+    )
+    write_file("match/{stem}.jpg.xmp", packets[0])
+    write_file("match/{stem}.xmp", packets[1])
+    write_file("match/{stem}.jpg", with_block(camera_file(0), :xmp, packets[2]))
+    rate(line)
+
+    run = send_xmp()
+    news = Peers.feed[seen..]
+    first = places.find_where(place => place is not :unrated) else 0
+    if places[first] is :rejected and first < (flawed else 3) {
+      expect news.join("") == if is_sent { "a.jpg notice 1: withdrawn" } else { "" }
+    } else if places.has(:rejected) {
+      is_picked = not line.is_empty() or stem == "copy" or places[first] is :picked
+      expect news.is_empty()
+      expect run.exit_code == if is_sent or is_picked or flaw is not none { 1 } else { 0 }
+    } else {
+      expect not news.has("a.jpg notice 1: withdrawn")
+      if not line.is_empty() { expect news.has("a.jpg full size") }
+    }
+  })
+}
+
 test "a browser's flag isn't a reject" {
   with_xmp(() => {
     publish_preview("Goal")
@@ -2514,7 +2562,9 @@ fn Browser.item(self, subject: Subject) -> Item? {
 
 fn Browser.expect_fair_run(self, earlier: Item?, subject: Subject, since: Checkpoint, is_up: Bool) {
   rejects = @slots_with(subject, :rejected)
-  if not rejects.is_empty() {
+  may_be_rejected =
+    not rejects.is_empty() or @files.any((_, file) => file == (subject, Stamping.rejected))
+  if may_be_rejected {
     for id, version in @versions {
       offers = since.outgoing_calls("PUT /pictures/{id}").filter(call => call.contains("preview"))
       expect version != subject or offers.is_empty()
@@ -2522,9 +2572,9 @@ fn Browser.expect_fair_run(self, earlier: Item?, subject: Subject, since: Checkp
   }
 
   item = @item(subject) else {
-    // Unless it's rejected, a pick goes out if it has a name that no other picture has had.
+    // Unless it may be rejected, a pick goes out if it has a name that no other picture has had.
     expect not is_up
-      or not rejects.is_empty()
+      or may_be_rejected
       or @slots_with(subject, :picked).all(slot => @doubtful.has(slot))
     return
   }
