@@ -72,14 +72,15 @@ With a `rush` line:
 With `--xmp`:
 - A file or a sidecar that can't be read is reported, since it may have stars.
 - Stars and caption each come from the first of ratings.txt, a.jpg.xmp, a.xmp and the file that has them. A `withdraw` line, or one that can't be understood, outranks all XMP.
+- If the first place with stars gives 0 to 5 and a later one gives -1, a picked or sent picture is held and both places are reported, even if a line gives it stars and a caption. That withdraws nothing. Any other picture is passed over in silence.
 - A sent picture that's rejected while its line can't be understood is held and reported. The reject counts once the line is mended or deleted.
 - A different picture that takes a sent one's name is passed over if it's neither picked nor rejected, and the sent picture goes on as if its file had gone. If it is either, or a line or a sidecar has the name too, it's reported, and holds the sent one.
 - A sent picture keeps the last stars and the last caption that XMP gave it, each by itself. So emptying a caption doesn't take it away, but deleting a sidecar uncovers what's in the file.
 - A changed or deleted sidecar counts once it has stood for half a second. Only its own picture waits for that, and `--once` doesn't end meanwhile.
 - XMP can't be understood if it isn't well-formed XML in UTF-8, it has a document type or nests over 256 deep, its rating isn't a whole number from -1 to 5, it gives two different ratings or captions, or two sidecars have one name apart from capitals. That holds the picture even if an earlier place has stars and a caption, unless that place is a line.
-- Even such a line doesn't send a picture that may be rejected, because a place can't be read, or the one that can't be understood comes before a -1. That's reported, and withdraws nothing.
+- Even such a line doesn't send a picture that may be rejected, because a place can't be read, or the one that can't be understood has a rating of -1 in it or comes before one. That's reported, and withdraws nothing.
 - A mistaken line that holds back the pictures above it also holds back those that only XMP picks.
 - A caption from XMP that begins with "withdraw" holds its picture, as it does in a line.
-- Rejecting a copy rejects the picture. If it's been offered, it's withdrawn. Otherwise it's held, and its pick is reported.
+- Rejecting a copy rejects the picture. If it's been offered, it's withdrawn. Otherwise it's held, and its pick is reported. A copy's -1 that doesn't count, because of earlier stars, bad XMP or a line that can't be understood, holds the picture and is reported.
 - Rejecting an edit that has a sent picture's name and time withdraws that picture. While the file is incomplete, the reject waits, and that's reported.
-- A sidecar's reject that stood while another picture had a sent one's name never withdraws the sent one. It holds it, and is reported, until the sidecar stops rejecting.
+- A sidecar's reject that stood while another picture had a sent one's name never withdraws the sent one. It holds it, and is reported, until its sidecars have no -1.

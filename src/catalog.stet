@@ -11,16 +11,40 @@ import ./xmp { Garbled, Tags }
 
 // What one or more places say. A place with a flaw gives no tags, so it may hide a reject: its own
 // if it can't be read at all, or else a later place's.
-pub data Reading { tags: Tags = Tags {}, flaw: Text? = none, may_be_reject: Bool = false }
+pub data Reading {
+  tags: Tags = Tags {},
+  flaw: Text? = none,
+  may_be_reject: Bool = false,
+  stars_in: Text? = none,   // The file that the stars come from.
+  reject_in: Text? = none,  // The first file that has a -1, even behind other stars or with a flaw.
+}
 
 pub fn Reading.is_reject(self) -> Bool { @tags.stars == -1 }
+
+pub fn Reading.mentions_reject(self) -> Bool { @is_reject() or @reject_in is not none }
+
+// Why a -1 doesn't count as a reject, if there's one that doesn't.
+pub fn Reading.conflict(self) -> Text? {
+  rejecter = try @reject_in
+  stars = @tags.stars else return @flaw
+  if stars == -1 { return none }
+
+  "{try @stars_in} has {stars.with_noun("star", "stars")} but {rejecter} has a reject, so make them agree"
+}
 
 pub fn Reading.over(self, later: Reading) -> Reading {
   may_be_reject = @may_be_reject
     or (@tags.stars is none and (later.may_be_reject or (@flaw is not none and later.is_reject())))
-  if @flaw is not none { return Reading { ..self, may_be_reject } }
+  reject_in = @reject_in else later.reject_in
+  if @flaw is not none { return Reading { ..self, may_be_reject, reject_in } }
 
-  Reading { tags: @tags.over(later.tags), flaw: later.flaw, may_be_reject }
+  Reading {
+    tags: @tags.over(later.tags),
+    flaw: later.flaw,
+    may_be_reject,
+    stars_in: @stars_in else later.stars_in,
+    reject_in,
+  }
 }
 
 pub data Entry { file: Text, taken: Moment?, sidecars: Reading, embedded: Reading }
@@ -191,11 +215,13 @@ fn Catalog.read_sidecars(edit self, sidecars: [Listed]) -> Reading {
 }
 
 // Two files with one name can't be sent. The better one speaks for both, so that a pick is
-// reported.
+// reported, but it doesn't hide the other's reject.
 fn Catalog.read_head(edit self, pictures: [Listed]) -> Head {
   heads = pictures.map(picture => @read_file(picture))
-  heads.max_by(head => (head.reading.flaw is not none, head.reading.tags.stars else -2))
+  var best = heads.max_by(head => (head.reading.flaw is not none, head.reading.tags.stars else -2))
     else Head {}
+  best.reading.reject_in = heads.filter_map(head => head.reading.reject_in).first()
+  best
 }
 
 fn Catalog.read_file(edit self, listed: Listed) -> Head {
@@ -220,15 +246,25 @@ fn Catalog.parse_file(self, file: Str) -> Head {
   segments = bodies.map(body => Segment { marker: jpeg.exif_marker, body, coded: [] })
   var reading = Reading {}
   for segment in segments {
-    reading = reading.over(parse(segment.contents_as(:xmp) else continue, "its XMP"))
+    reading = reading.over(parse(segment.contents_as(:xmp) else continue, file))
   }
 
   Head { reading, taken: exif.time_taken(segments) }
 }
 
-fn parse(packet: [u8], place: Str) -> Reading {
-  Reading { tags: xmp.parse(packet) } catch Garbled(garbled) {
-    Reading { flaw: "{place} can't be understood: {garbled.reason}" }
+fn parse(packet: [u8], file: Str) -> Reading {
+  tags = xmp.parse(packet) catch Garbled(garbled) {
+    place = if is_jpeg_name(file) { "its XMP" } else { file }
+    return Reading {
+      flaw: "{place} can't be understood: {garbled.reason}",
+      reject_in: if xmp.seems_to_reject(packet) { file } else { none },
+    }
+  }
+
+  Reading {
+    tags,
+    stars_in: if tags.stars is not none { file } else { none },
+    reject_in: if tags.stars == -1 { file } else { none },
   }
 }
 

@@ -10,20 +10,25 @@ fn readings() -> Map<Text, Reading> {
   Map.of(catalog.read().entry_list(), entry => (entry.key, entry.value.reading()))
 }
 
+fn five_stars_in(file: Str) -> Reading { Reading { tags: Tags { stars: 5 }, stars_in: file } }
+
 test "stars and caption each come from the first place that has them" (
   places: [(xmp.Mark?, Bool); 3],
 ) {
   captions: List<Text?> = List.filled_by(3, at => if places[at].1 { "Place {at}" } else { none })
   packets = List.filled_by(3, at => tags(places[at].0, captions[at]))
-  drop("a.JPG.Xmp", packets[0])
-  drop("A.XMP", packets[1])
-  drop("A.jpg", with_block(camera_file(0), :xmp, packets[2]))
+  files: List<Text> = ["a.JPG.Xmp", "A.XMP", "A.jpg"]
+  drop(files[0], packets[0])
+  drop(files[1], packets[1])
+  drop(files[2], with_block(camera_file(0), :xmp, packets[2]))
 
   expect (readings().get("a.jpg") else Reading {}) == Reading {
     tags: Tags {
       stars: places.filter_map(place => place.0).first(),
       caption: captions.filter_map(caption => caption).first(),
     },
+    stars_in: places.find_where(place => place.0 is not none).map(at => files[at]),
+    reject_in: places.find_where(place => place.0 == -1).map(at => files[at]),
   }
 }
 
@@ -38,7 +43,7 @@ test "a flaw in any place is the picture's, and no other's" {
 
   drop(file, contents)
   expect readings()["a.jpg"].flaw is not none
-  expect readings()["b.jpg"] == Reading { tags: Tags { stars: 5 } }
+  expect readings()["b.jpg"] == five_stars_in("b.jpg")
 }
 
 test "a sidecar that can't be read may be a reject" {
@@ -53,8 +58,7 @@ test "a file that's cut off has stars once its XMP is whole, and never a flaw" {
   end = file.size - camera_file(0).size + 2
   for size in 0..file.size {
     drop("a.jpg", file[..size])
-    expect readings().values()
-      == if size < end { [] } else { [Reading { tags: Tags { stars: 5 } }] }
+    expect readings().values() == if size < end { [] } else { [five_stars_in("a.jpg")] }
   }
 }
 
@@ -62,7 +66,7 @@ test "XMP is found past other blocks and padding" {
   file = tagged(camera_file(0), 5)
   padded = concat([file[..2], List.filled(each(1, 254, 255, 256, 1000), u8(0xff)), file[2..]])
   drop("a.jpeg", with_block(with_block(padded, :extended_xmp, "<"), :iptc, "x".repeat(60_000)))
-  expect readings()["a.jpeg"] == Reading { tags: Tags { stars: 5 } }
+  expect readings()["a.jpeg"] == five_stars_in("a.jpeg")
 }
 
 test "other files and folders say nothing" {

@@ -154,7 +154,7 @@ fn rejects_to_read(
 
   var names = Set<Text>()
   for name, entry in xmp {
-    if entry.reading().is_reject() and times.has(entry.taken) { names.add(name) }
+    if entry.reading().mentions_reject() and times.has(entry.taken) { names.add(name) }
   }
 
   names

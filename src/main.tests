@@ -908,6 +908,7 @@ test "a reject before the offer costs no call, and can be undone" {
       }
 
     expect since.outgoing_calls("").is_empty()
+    save(file, 0, 5, "Goal")
     write_file("match/{file}.xmp", tags(if file == "a.jpg" { 4 } else { 0 }, "Goal"))
     expect send_xmp().exit_code == 0 and Peers.feed == ["a.jpg in play 1: Goal", "a.jpg full size"]
   })
@@ -970,6 +971,29 @@ test "rejecting another picture that has a sent one's name doesn't withdraw it, 
     expect send_xmp() == CommandResult { stdout: "a.jpg: full size delivered\n" }
     reject("a.jpg", 0, has_sidecar)
     expect send_xmp() == CommandResult { stdout: "a.jpg: notice 1, withdrawn\n" }
+  })
+}
+
+test "another picture's reject stays in doubt when the stars that were over it go" {
+  with_xmp(() => {
+    publish_preview("Goal")
+    shoot([("a.jpg", 130)])
+    write_file("match/a.jpg.xmp", tags(0))
+    write_file("match/a.xmp", tags(-1))
+    expect send_xmp().exit_code == 1
+
+    for file in ["a.jpg", "a.jpg.xmp"] { remove_file("match/{file}") }
+    run = send_xmp()
+    expect run.stdout == "" and run.stderr.contains("its reject may be another picture's")
+  })
+}
+
+test "a rejected copy holds its picture even while the copy's line can't be understood" {
+  with_xmp(() => {
+    save("a.jpg", 0, 5)
+    save("b.jpg", 0, -1)
+    rate(each("b.jpg five", "b withdraw"))
+    expect names_reported(send_xmp()).has("a.jpg") and Peers.feed == []
   })
 }
 
@@ -1114,7 +1138,7 @@ test "a browser's flag isn't a reject" {
 
 test "a sidecar that's half saved, or that doesn't stand for half a second, never counts" {
   with_xmp(() => {
-    save("a.jpg", 0, -1, "Camera")
+    save("a.jpg", 0, 0, "Camera")
     write_file("match/a.xmp", tags(5, "Goal"))
     process = start_command("send match --xmp")
     editors_see("a.jpg full size")
@@ -1130,6 +1154,22 @@ test "a sidecar that's half saved, or that doesn't stand for half a second, neve
     write_file("match/a.xmp", tags(5, "Own goal"))
     wait(2500ms)
     expect Peers.feed[2..] == ["a.jpg notice 1: Own goal"] and process.stderr() == ""
+  })
+}
+
+test "a sidecar that's gone for a moment doesn't uncover the file's reject" {
+  with_xmp(() => {
+    publish_preview("Goal")
+    write_file("match/a.xmp", tags(5))
+    save("a.jpg", 0, -1)
+    _ = start_command("send match --xmp")
+
+    wait(2s + 100ms * each(0..10))
+    remove_file("match/a.xmp")
+    wait(400ms)
+    write_file("match/a.xmp", tags(5))
+    wait(5s)
+    expect Peers.feed == ["a.jpg in play 1: Goal"]
   })
 }
 

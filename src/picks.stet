@@ -13,7 +13,7 @@ import ./xmp { Tags }
 pub fn apply(edit ledger: Ledger, look: Look, policy: Policy) -> List<Text> {
   claim ledger.can_follow(old ledger)
 
-  // Only a wanted picture is ever offered, and none that's rejected is left wanted.
+  // Only a wanted picture is ever offered, and none that has a -1 anywhere is left wanted.
   claim every picture in ledger.pictures {
     if picture.wish is :send(_) { not rejects.covers(look, picture) }
   }
@@ -89,6 +89,8 @@ fn merge(look: Look, pictures: [Picture], policy: Policy) -> Look {
       }
     }
 
+    // A sent picture's conflict is left to `rejects.hold`, and a file's own flaw is reported first.
+    if sent_by_name.has(name) or look.shot_named(name) is none { reading.reject_in = none }
     merged.ratings.by_name[name] = rating_for(line, reading, policy) else continue
   }
 
@@ -99,8 +101,8 @@ fn merge(look: Look, pictures: [Picture], policy: Policy) -> Look {
 fn is_passed_over(entry: Entry, policy: Policy) -> Bool {
   entry.sidecars == Reading {}
     and entry.embedded.flaw is none
-    and (entry.embedded.tags.stars is none
-      or (entry.embedded.tags.stars is some(stars) and 0 <= stars < policy.min_stars))
+    and not entry.embedded.mentions_reject()
+    and not (entry.embedded.tags.stars is some(stars) and stars >= policy.min_stars)
 }
 
 // Returns none if the line, or the lack of one, stands.
@@ -111,13 +113,15 @@ fn rating_for(line: Rating?, reading: Reading, policy: Policy) -> Rating? {
   if line is some(:withdraw | :unclear(_)) { return none }
 
   typed: Pick? = if line is some(:pick(pick)) { pick } else { none }
+  is_picked = (typed?.stars else reading.tags.stars) is some(given) and given >= policy.min_stars
+  if is_picked and reading.conflict() is some(conflict) { return :held(conflict) }
+
   is_whole_line = typed is some(pick) and not pick.caption.is_empty()
   if reading.flaw is some(flaw) and (reading.may_be_reject or not is_whole_line) {
     return :held(flaw)
   }
 
   if reading.is_reject() {
-    is_picked = typed is some(pick) and pick.stars >= policy.min_stars
     return if is_picked { :held("it's rejected, so its line can't send it") } else { none }
   }
 
@@ -139,7 +143,7 @@ fn tags_to_keep(look: Look, picture: Picture) -> Tags {
   if not picture.was_offered() { return reading.tags }
 
   is_in_doubt = reading.flaw is not none
-    or reading.is_reject()
+    or reading.mentions_reject()
     or look.changing.has(name)
     or look.has_rival(picture)
     or look.files.get(name) is some(:unusable(_))

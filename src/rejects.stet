@@ -1,4 +1,5 @@
-// A reject takes back a picture that's been sent, and only holds one that hasn't.
+// A reject takes back a picture that's been sent, and only holds one that hasn't. A -1 that's in
+// doubt only holds either.
 import ./intake { Found, Look }
 import ./ledger { Ledger }
 import ./picture { Picture, Shot }
@@ -11,21 +12,27 @@ fn is_rejected(look: Look, name: Str) -> Bool {
     and look.ratings.by_name.get(name) is not some(:unclear(_))
 }
 
-fn rejected_files(look: Look) -> List<Found> {
+fn is_marked(look: Look, name: Str) -> Bool {
+  look.xmp.get(name) is some(entry) and entry.reading().mentions_reject()
+}
+
+// The whole files that have a -1, whether or not it counts as a reject.
+fn marked_files(look: Look) -> List<Found> {
   claim every found in result {
-    look.files.get(name_of(found.file)) == :whole(found) and has_reject(look, name_of(found.file))
+    look.files.get(name_of(found.file)) == :whole(found)
+      and has_minus_one(look, name_of(found.file))
   }
 
   claim every name, file in look.files {
-    if file is :whole(found) and has_reject(look, name) { result.has(found) }
+    if file is :whole(found) and has_minus_one(look, name) { result.has(found) }
   }
 
-  var rejected = List<Found>()
+  var marked = List<Found>()
   for name, file in look.files {
-    if file is :whole(found) and is_rejected(look, name) { rejected.push(found) }
+    if file is :whole(found) and is_marked(look, name) { marked.push(found) }
   }
 
-  rejected
+  marked
 }
 
 fn is_settled(look: Look, file: Str) -> Bool { not look.changing.has(name_of(file)) }
@@ -52,7 +59,7 @@ fn doubt(look: Look, picture: Picture) -> Text? {
 pub fn is_disputed(look: Look, picture: Picture) -> Bool {
   entry = look.xmp.get(name_of(picture.file)) else return picture.is_reject_disputed
   (picture.is_reject_disputed or (picture.was_offered() and look.has_rival(picture)))
-    and (entry.sidecars.is_reject()
+    and (entry.sidecars.mentions_reject()
       or entry.sidecars.flaw is not none
       or not is_settled(look, picture.file))
 }
@@ -98,7 +105,7 @@ fn find_withdrawals(look: Look, pictures: [Picture]) -> List<(Text, Shot)> {
     any sent in pictures { recalls(look, sent) and is_for(look, withdrawal, sent) }
   }
 
-  rejected = rejected_files(look)
+  marked = marked_files(look)
   var withdrawals = List<(Text, Shot)>()
   for done, picture in pictures {
     invariant every at in 0..done {
@@ -120,15 +127,18 @@ fn find_withdrawals(look: Look, pictures: [Picture]) -> List<(Text, Shot)> {
       withdrawals.push((name, shot))
     }
 
-    if is_own or rejected.any(found => is_copy(found, picture) and is_settled(look, found.file)) {
-      withdrawals.push((name, picture.shot))
-    }
+    has_rejected_copy = marked.any(
+      found => is_copy(found, picture)
+        and is_rejected(look, name_of(found.file))
+        and is_settled(look, found.file)
+    )
+    if is_own or has_rejected_copy { withdrawals.push((name, picture.shot)) }
   }
 
   withdrawals
 }
 
-// Holds each picture that's still wanted although it's rejected, and returns why.
+// Holds each picture that's still wanted although it or a copy has a -1, and returns why.
 pub fn hold(edit ledger: Ledger, look: Look) -> List<Text> {
   claim ledger.can_follow(old ledger)
   claim ledger.pictures.size == (old ledger).pictures.size
@@ -138,7 +148,7 @@ pub fn hold(edit ledger: Ledger, look: Look) -> List<Text> {
           == if was.wish is :send(_) and covers(look, was) { :hold } else { was.wish }
     }
 
-  rejected = rejected_files(look)
+  marked = marked_files(look)
   var problems = List<Text>()
   for at in 0..ledger.pictures.size {
     invariant ledger.pictures.size == (old ledger).pictures.size
@@ -151,18 +161,24 @@ pub fn hold(edit ledger: Ledger, look: Look) -> List<Text> {
     picture = ledger.pictures[at]
     if picture.wish is not :send(_) { continue }
 
-    reason = if is_rejected(look, name_of(picture.file)) {
-      doubt(look, picture) else "it's rejected"
-    } else {
-      twin = rejected.first_where(found => is_copy(found, picture)) else continue
-      "it's the same picture as {twin.file}, which is rejected"
-    }
-
+    reason = objection(look, picture, marked) else continue
     problems.push("{picture.file}: {reason}")
     ledger.set_wish(at, :hold)
   }
 
   problems
+}
+
+fn objection(look: Look, picture: Picture, marked: [Found]) -> Text? {
+  name = name_of(picture.file)
+  if is_marked(look, name) {
+    return doubt(look, picture) else look.xmp[name].reading().conflict() else "it's rejected"
+  }
+
+  twin = try marked.first_where(found => is_copy(found, picture))
+  conflict = look.xmp.get(name_of(twin.file))?.reading().conflict()
+  "it's the same picture as {twin.file}, "
+    + (conflict.map(why => "and {why}") else "which is rejected")
 }
 
 // ## The claims' terms
@@ -173,10 +189,17 @@ spec fn has_reject(look: Look, name: Text) -> Bool {
     and look.ratings.by_name.get(name) is not some(:unclear(_))
 }
 
-// The picture's name has a reject, or a file with the same picture has one.
+spec fn has_minus_one(look: Look, name: Text) -> Bool {
+  entry = look.xmp.get(name) else return false
+  entry.reading().tags.stars == -1
+    or entry.sidecars.reject_in is not none
+    or entry.embedded.reject_in is not none
+}
+
+// The picture's name has a -1 in any place, or a file with the same picture has one.
 pub spec fn covers(look: Look, picture: Picture) -> Bool {
-  has_reject(look, name_of(picture.file)) or any name, file in look.files {
-    file is :whole(found) and found.shot.is_same_picture(picture.shot) and has_reject(look, name)
+  has_minus_one(look, name_of(picture.file)) or any name, file in look.files {
+    file is :whole(found) and found.shot.is_same_picture(picture.shot) and has_minus_one(look, name)
   }
 }
 

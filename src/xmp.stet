@@ -42,6 +42,18 @@ pub fn parse(packet: [u8]) -> Tags {
   }
 }
 
+const before_value = ascii_set("='\"> \t\r\n")
+const number_bytes = ascii_set("-.0123456789")
+
+// Whether a packet that can't be understood still has a rating of -1 in it.
+pub fn seems_to_reject(packet: [u8]) -> Bool {
+  text = packet.utf8_lossy()
+  text.split_text(Property.rating.local_name).any(rest => {
+    value = rest[rest.skip(0, before_value)..]
+    value[..value.skip(0, number_bytes)].to_float() == -1.0
+  })
+}
+
 fn parse_mark(text: Str) -> Mark {
   if text.trim().to_float() is some(number)
       and number == number.floor()

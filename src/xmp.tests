@@ -75,3 +75,10 @@ test "damage doesn't cause a panic" (position: u16, byte: u8) {
   damaged[position % damaged.size] = byte
   _ = parse(damaged) catch Garbled(_) { Tags {} }
 }
+
+test "a rating of -1 is noticed in a packet that can't be understood, and nothing else is" {
+  (value, is_reject) =
+    each(("-1", true), (" -1.0 ", true), ("1", false), ("-10", false), ("é", false))
+  written = each("xmp:Rating=\"{value}\"", "xap:Rating = '{value}'", "<xmp:Rating>\n{value}<")
+  expect seems_to_reject("<a xmpDM:pick='-1' {written} &") == is_reject
+}
