@@ -1189,6 +1189,33 @@ test "a sidecar that keeps changing delays only its own picture, and --once wait
   })
 }
 
+// How long a watching run takes to send three new picks, while `tag` is called every 100 ms.
+fn time_to_send(first_second: u8, tag: fn(Int)) -> Duration {
+  files = List.filled_by(3, at => "pick{first_second + at}.jpg")
+  for at, file in files { save(file, first_second + u8(at), 5) }
+
+  _ = start_command("send match --xmp")
+  var ticks = 0
+  while ticks < 300 and not files.all(file => Peers.feed.has("{file} full size")) {
+    tag(ticks)
+    wait(100ms)
+    ticks += 1
+  }
+
+  kill()
+  100ms * ticks
+}
+
+test "tagging unrated pictures doesn't slow the picks" {
+  with_xmp(() => {
+    for at in 0..50 { write_file("match/{at}.jpg", camera_file(u8(100 + at))) }
+    quiet = time_to_send(0, _ => {})
+    busy =
+      time_to_send(60, tick => if tick % 3 == 0 { write_file("match/{tick / 3}.xmp", tags(0)) })
+    expect busy <= quiet + 1s
+  })
+}
+
 test "a picture that's rejected while its preview is uploading is never offered" {
   with_xmp(() => {
     save("a.jpg", 0, 5, "Goal")
