@@ -1216,6 +1216,36 @@ test "tagging unrated pictures doesn't slow the picks" {
   })
 }
 
+type Bystander = unrated | sent | missing
+type Touch = no_stars | caption | reject | half_saved | deleted
+
+fn touch(bystander: Bystander, how: Touch) {
+  path = "match/{bystander.name}.xmp"
+  match how {
+    :no_stars => write_file(path, tags(0))
+    :caption => write_file(path, tags(none, "Goal"))
+    :reject => write_file(path, tags(-1))
+    :half_saved => write_file(path, tags(5)[..150])
+    :deleted => remove_file(path)
+  }
+}
+
+test "whatever happens to other pictures' sidecars, picks go as fast as in a quiet folder" (
+  touches: [(Bystander, Touch)?; 8],
+) {
+  set_time_limit(120s)
+  with_xmp(() => {
+    shoot([("unrated.jpg", 200)])
+    save("sent.jpg", 250, 5, "Goal")
+    expect send_xmp().exit_code == 0
+
+    quiet = time_to_send(0, _ => {})
+    busy =
+      time_to_send(60, tick => if touches[tick % 8] is some((whose, how)) { touch(whose, how) })
+    expect busy <= quiet + 1s
+  })
+}
+
 test "a picture that's rejected while its preview is uploading is never offered" {
   with_xmp(() => {
     save("a.jpg", 0, 5, "Goal")
