@@ -47,7 +47,13 @@ pub fn Reading.over(self, later: Reading) -> Reading {
   }
 }
 
-pub data Entry { file: Text, taken: Moment?, sidecars: Reading, embedded: Reading }
+pub data Entry {
+  file: Text,
+  taken: Moment?,
+  sidecars: Reading,
+  embedded: Reading,
+  is_being_rejected: Bool,  // A sidecar that hasn't settled yet has a -1.
+}
 
 pub fn Entry.reading(self) -> Reading { @sidecars.over(@embedded) }
 
@@ -73,14 +79,15 @@ data Head { reading: Reading = Reading {}, taken: Moment? = none }
 // isn't taken for a change of mind.
 pub const settling_time = 500ms
 
-// A picture's sidecars as they last stood for the settling time.
-data Settled { files: List<Listed>, reading: Reading }
+// A picture's sidecars, and when they were first seen like this.
+data Sidecars { files: List<Listed>, reading: Reading, since: MonotonicTime }
 
 // `listing` and `groups` are as the latest `read` found them.
 pub type Catalog {
   path: Path,
   known: Map<Text, (Stamp, Head)> = Map(),
-  settled: Map<Text, Settled> = Map(),
+  settled: Map<Text, Sidecars> = Map(),  // These are the last to have stood for the settling time.
+  unsettled: Map<Text, Sidecars> = Map(),
   listing: List<Text> = [],
   groups: Map<Text, Group> = Map(),
 }
@@ -88,9 +95,15 @@ pub type Catalog {
 pub fn Catalog.new(path: Path) -> Catalog { Catalog { path } }
 
 // Returns the pictures that have anything to say, by name. Each name in `sent` has an entry, even
-// if its file has gone.
-pub fn Catalog.read(edit self, sent: Set<Text> = Set()) -> Map<Text, Entry> {
-  groups = @list_settled(sent)
+// if its file has gone. With `can_wait`, this waits once for any sidecars that have changed.
+// Otherwise they count at a later read.
+pub fn Catalog.read(edit self, sent: Set<Text> = Set(), can_wait: Bool = true) -> Map<Text, Entry> {
+  var groups = @list_and_settle(sent)
+  if can_wait and not @unsettled.is_empty() {
+    _ = tasks.sleep(settling_time)
+    groups = @list_and_settle(sent)
+  }
+
   var entries = Map<Text, Entry>()
   for name, group in groups {
     // A sidecar that couldn't be read is tried again.
@@ -105,30 +118,42 @@ pub fn Catalog.read(edit self, sent: Set<Text> = Set()) -> Map<Text, Entry> {
       taken: head.taken,
       sidecars: @settled.get(name)?.reading else Reading {},
       embedded: head.reading,
+      is_being_rejected: @unsettled.get(name) is some(saved) and saved.reading.mentions_reject(),
     }
 
-    if entry.reading() != Reading {} or sent.has(name) { entries[name] = entry }
+    if entry.reading() != Reading {} or entry.is_being_rejected or sent.has(name) {
+      entries[name] = entry
+    }
   }
 
   @groups = groups
   entries
 }
 
-// Waits just once for the sidecars that have changed, so one that keeps changing delays no others.
-fn Catalog.list_settled(edit self, sent: Set<Text>) -> Map<Text, Group> {
-  earlier = @list(sent)
-  var changed = Map<Text, Settled>()
-  for name, group in earlier {
+fn Catalog.list_and_settle(edit self, sent: Set<Text>) -> Map<Text, Group> {
+  listed_at = Clock.monotonic()
+  @listing = io.list_names(@path)
+  groups = @group(@listing, sent)
+
+  earlier = replace(edit @unsettled, Map())
+  for name, group in groups {
     if @is_settled(name, group) { continue }
-    changed[name] = Settled { files: group.sidecars, reading: @read_sidecars(group.sidecars) }
-  }
 
-  if changed.is_empty() { return earlier }
+    sidecars = if earlier.get(name) is some(seen) and seen.files == group.sidecars {
+      copy seen
+    } else {
+      Sidecars {
+        files: group.sidecars,
+        reading: @read_sidecars(group.sidecars),
+        since: Clock.monotonic(),
+      }
+    }
 
-  _ = tasks.sleep(settling_time)
-  groups = @list(sent)
-  for name, sidecars in changed {
-    if groups.get(name)?.sidecars == sidecars.files { @settled[name] = sidecars }
+    if listed_at - sidecars.since >= settling_time {
+      @settled[name] = sidecars
+    } else {
+      @unsettled[name] = sidecars
+    }
   }
 
   groups
@@ -162,11 +187,6 @@ pub fn Catalog.find_changing(self, in_use: Set<Text>) -> Set<Text>? {
   }
 
   changing
-}
-
-fn Catalog.list(edit self, sent: Set<Text>) -> Map<Text, Group> {
-  @listing = io.list_names(@path)
-  @group(@listing, sent)
 }
 
 // Makes a group for each JPEG, and for each of `names`.

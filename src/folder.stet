@@ -30,8 +30,13 @@ pub fn Folder.new(path: Path, reads_xmp: Bool = false) -> Folder {
 // Reading new pictures can be slow, so the ratings are checked again afterward. That way the result
 // has every withdrawal that was saved before it returned, and marks each picture that may have been
 // rejected meanwhile. A picture with too few stars isn't read, unless one of `pictures` has its
-// name.
-pub fn Folder.look(edit self, min_stars: Stars = 0, pictures: [Picture] = []) -> Look {
+// name. Without `can_wait`, a picture whose sidecar has just changed is only marked.
+pub fn Folder.look(
+  edit self,
+  min_stars: Stars = 0,
+  pictures: [Picture] = [],
+  can_wait: Bool = true,
+) -> Look {
   claim (@catalog is none) == ((old @catalog) is none)
   claim if succeeds and @catalog is none { result.xmp.is_empty() }
 
@@ -40,7 +45,7 @@ pub fn Folder.look(edit self, min_stars: Stars = 0, pictures: [Picture] = []) ->
     if texts != @settled { _ = tasks.sleep(settling_time) }
 
     var rated = ratings.parse(texts.ratings else [])
-    xmp = @read_xmp(pictures)
+    xmp = @read_xmp(pictures, can_wait)
     for name, _ in xmp { rated.hold_if_mentioned(name) }
 
     wanted = names_to_read(rated, xmp, min_stars, pictures)
@@ -55,7 +60,7 @@ pub fn Folder.look(edit self, min_stars: Stars = 0, pictures: [Picture] = []) ->
       for name, file in @inspect_named(@list_named(rejected)) { files[name] = file }
     }
 
-    changing = @find_changing(files) else continue
+    changing = @find_changing(xmp, files) else continue
     if @read_texts() != texts { continue }
 
     @settled = texts
@@ -95,15 +100,29 @@ fn Folder.read_texts(self) -> Texts {
   }
 }
 
-fn Folder.read_xmp(edit self, pictures: [Picture]) -> Map<Text, Entry> {
+fn Folder.read_xmp(edit self, pictures: [Picture], can_wait: Bool) -> Map<Text, Entry> {
   edit catalog = @catalog else return Map()
   sent = pictures.filter(picture => picture.is_sent()).map(picture => name_of(picture.file))
-  catalog.read(Set.of(sent))
+  catalog.read(Set.of(sent), can_wait)
 }
 
-fn Folder.find_changing(self, files: Map<Text, File>) -> Set<Text>? {
+fn Folder.find_changing(self, xmp: Map<Text, Entry>, files: Map<Text, File>) -> Set<Text>? {
   catalog = @catalog else return Set<Text>()
-  catalog.find_changing(Set.of(files.keys().filter(name => files[name] is :whole(_))))
+  var changing =
+    try catalog.find_changing(Set.of(files.keys().filter(name => files[name] is :whole(_))))
+
+  // A copy's reject will be the picture's too, once it has settled.
+  for name, file in files {
+    if file is :whole(rejected) and xmp.get(name)?.is_being_rejected == true {
+      for other, twin in files {
+        if twin is :whole(found) and found.shot.is_same_picture(rejected.shot) {
+          changing.add(other)
+        }
+      }
+    }
+  }
+
+  changing
 }
 
 fn read_if_there(path: Path) -> List<u8>? {
@@ -154,7 +173,8 @@ fn rejects_to_read(
 
   var names = Set<Text>()
   for name, entry in xmp {
-    if entry.reading().mentions_reject() and times.has(entry.taken) { names.add(name) }
+    is_marked = entry.reading().mentions_reject() or entry.is_being_rejected
+    if is_marked and times.has(entry.taken) { names.add(name) }
   }
 
   names

@@ -1266,6 +1266,22 @@ test "a picture that's rejected while its preview is uploading is never offered"
   })
 }
 
+test "a picture isn't offered while its copy's reject is settling" {
+  with_xmp(() => {
+    save("a.jpg", 0, 5, "Goal")
+    shoot([("copy.jpg", 0)])
+    set_peer("desk", :slow(3s))
+    since = checkpoint()
+    _ = start_command("send match --xmp")
+    expect becomes_true(1m, () => not since.outgoing_calls("PUT /uploads").is_empty())
+
+    wait(2500ms)
+    write_file("match/copy.xmp", tags(-1))
+    wait(1m)
+    expect since.outgoing_calls("PUT /pictures").is_empty()
+  })
+}
+
 // ## While the connection comes and goes
 
 fn editors_see(line: Str) { expect becomes_true(2m, () => Peers.feed.has(line)) }

@@ -36,6 +36,7 @@ pub type Sender {
   problems: List<Text> = [],
   changing: Set<Text> = Set(),  // The names whose XMP was being saved at the latest look.
   is_outage_reported: Bool = false,
+  is_idle: Bool = true,  // The last round found nothing to send, so a look can afford to wait.
 }
 
 // A call that's worth making again soon.
@@ -49,7 +50,9 @@ pub fn Sender.new(path: Path, take desk: Desk, policy: Policy) -> Sender {
 pub fn Sender.run(edit self, is_once: Bool) -> Ending {
   @store.save_problems(@problems)
   loop {
-    step = @next_step(is_once) else {
+    next = @next_step(is_once)
+    @is_idle = next is none
+    step = next else {
       if is_once and not @changing.is_empty() { continue }
 
       @store.tidy()
@@ -144,7 +147,7 @@ fn Sender.next_step(edit self, is_once: Bool) -> Step? {
   }
 
   policy = @policy
-  look = @folder.look(policy.min_stars, @store.ledger.pictures)
+  look = @folder.look(policy.min_stars, @store.ledger.pictures, can_wait: @is_idle)
   mistakes = @store.change((edit ledger) => picks.apply(edit ledger, look, policy))
   @changing = look.changing
   @setbacks.end_outdated(@store.ledger.pictures)
