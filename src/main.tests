@@ -1282,6 +1282,29 @@ test "a picture isn't offered while its copy's reject is settling" {
   })
 }
 
+test "a first preview whose sidecar is being saved still holds back other second pictures" {
+  with_xmp(() => {
+    shoot([("a.jpg", 0), ("b.jpg", 2), ("c.jpg", 60), ("d.jpg", 62)])
+    for lines in ["c.jpg 5", "c.jpg withdraw"] {
+      rate(lines)
+      expect send_xmp().exit_code == 0
+    }
+
+    set_peer("desk", :down)
+    rate("a.jpg 5\nb.jpg 4\nd.jpg {each("5", "3\nd.jpg rush")}")
+    _ = start_command("send match --xmp")
+    wait(2s)
+    for tick in 0..100 {
+      if tick == 35 { set_peer("desk", :ok) }
+      write_file("match/a.xmp", tags(5))
+      wait(200ms)
+    }
+
+    editors_see("d.jpg full size")
+    expect Peers.feed[3..5] == ["b.jpg in play 2: ", "d.jpg in play 1: "]
+  })
+}
+
 // ## While the connection comes and goes
 
 fn editors_see(line: Str) { expect becomes_true(2m, () => Peers.feed.has(line)) }
