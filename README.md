@@ -124,7 +124,7 @@ From here on, a line includes the stars and caption that XMP gives. Turning XMP 
 
 These rules leave out pictures that are on hold or *set aside*, as one is when the desk refuses it. A picture *rests* for a few seconds after repeated 5xx answers, or while its XMP is being saved. Others may pass it then, but the first two rules still count it as waiting.
 - No alternative or full size goes while a play that has a picture to send has none published.
-- No second picture of a play goes while another play's first preview is waiting. But once two pictures of a play have started, both count as second pictures, unless one was marked as the first. Marking is only tested, and is missed while XMP is being saved (bug 3 in REVIEWS.md).
+- No second picture of a play goes while another play's first preview is waiting. But once two pictures of a play have started, both count as second pictures, unless one was marked as the first. Marking is only tested.
 - Nothing is uploaded while a correction or a withdrawal is owed.
 - Among pictures that need the same thing, one that's under way goes first, then more stars, and then the one that was listed first. So a picture never starts ahead of a better one that's waiting in its play. Only a rushed picture's upload is exempt.
 - Only an earlier rush is uploaded ahead of a rushed picture, unless the first two rules keep it back. Even then, the only other uploads are previews of plays that editors have nothing of.

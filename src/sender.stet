@@ -252,16 +252,17 @@ fn Sender.start(edit self, at: Size, picture: Picture) {
   @store.keep(picture, :full_size, original)
   if picture.stage is not :waiting { return }
 
-  if picture.rush_line is not none { @keep_first_preview(picture.play) }
+  @keep_first_preview(picture)
   @store.record(at, :started)
 }
 
-// Once a rushed picture had started beside it, a play's first preview would count as a second
-// picture, and other plays' second pictures could pass them both.
-fn Sender.keep_first_preview(edit self, play: Int) {
+// A play's first preview is passed by a rush, or while its XMP is being saved. Once another had
+// started beside it, it would count as a second picture, and other plays' could pass them both.
+fn Sender.keep_first_preview(edit self, passing: Picture) {
   for at in 0..@store.ledger.pictures.size {
     pictures = @store.ledger.pictures
-    if pictures[at].play == play
+    if pictures[at].play == passing.play
+        and (passing.rush_line is not none or @changing.has(name_of(pictures[at].file)))
         and pictures[at].has_started()
         and plan.task_for(pictures, at, Set()) is some(:first_preview) {
       @store.record(at, :stays_first)
