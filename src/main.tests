@@ -1457,6 +1457,42 @@ test "only one run sends from a folder at a time" {
   })
 }
 
+// ## When rejects are cleared out
+
+fn watch_sent_picture() -> HostProcess {
+  save("a.jpg", 0, 5, "Goal")
+  process = start_command("send match --xmp")
+  editors_see("a.jpg full size")
+  process
+}
+
+fn clear_out(file: Str) {
+  for suffix in ["", ".xmp"] { remove_file("match/{file}{suffix}") }
+}
+
+test "a reject counts although it's deleted before the desk is back" {
+  with_xmp(() => {
+    _ = watch_sent_picture()
+    (response, outage): (PeerResponse, Duration) =
+      each((:stall, 3s), (:down, 15s), (:down, 18500ms))
+    set_peer("desk", response)
+    save("b.jpg", 60, 5)
+    wait(outage)
+
+    if each(false, true) { write_file("match/a.xmp", tags(-1)) } else { save("a.jpg", 0, -1) }
+    wait(4s)
+    for file in ["a.jpg", "a.xmp"] { remove_file("match/{file}") }
+    if each(false, true) {
+      kill()
+      _ = start_command("send match --xmp")
+    }
+
+    set_peer("desk", :ok)
+    editors_see("b.jpg full size")
+    expect Peers.feed[2..] == ["a.jpg notice 1: withdrawn", "b.jpg in play 2: ", "b.jpg full size"]
+  })
+}
+
 // ## When the record is lost
 
 fn lose_record() { remove_file("match/.sideline/ledger.json") }
