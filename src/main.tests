@@ -1493,6 +1493,83 @@ test "a reject counts although it's deleted before the desk is back" {
   })
 }
 
+type Signal = good | hanging | down | erring | crawling | losing_answers
+
+table response_for(signal: Signal) -> PeerResponse {
+  :good           => :ok
+  :hanging        => :stall
+  :down           => :down
+  :erring         => :status(503)
+  :crawling       => :slow(9s)
+  :losing_answers => :late(1ms)
+}
+
+// The call that's the first to meet the trouble.
+table Reached | path: Str {
+  any_call    | "/"
+  offer       | "/pictures"
+}
+
+test "whatever the connection does, a reject that stands for 3 s counts" (
+  reached: Reached?,
+  tenths_of_a_second: u8,
+  is_through_copy: Bool,
+  has_sidecar: Bool,
+  is_killed_at_once: Bool,
+) {
+  set_time_limit(120s)
+  with_xmp(() => {
+    if reached is none { publish_preview("Goal") }
+    save("a.jpg", 0, 5, "Own goal")
+    save("b.jpg", 60, 4)
+    behavior = Behavior { path: reached?.path else "/", response: response_for(each(Signal.all)) }
+    set_peer_behavior("desk", behavior, optional: true)
+    process = start_command("send match --xmp")
+    wait(100ms * tenths_of_a_second)
+
+    file = if is_through_copy { "copy.jpg" } else { "a.jpg" }
+    reject(file, 0, has_sidecar)
+    wait(3s)
+    for name in [file, "a.jpg"] { clear_out(name) }
+    if not is_killed_at_once { wait(30s) }
+    expect process.exit_code() is none
+    kill()
+
+    set_peer("desk", :ok)
+    expect send_xmp().exit_code == 0
+    wait(10s)  // Any late call has arrived by now.
+    expect Peers.items.values().filter(item => not item.is_withdrawn).map(item => item.file)
+      == ["b.jpg"]
+  })
+}
+
+test "a reject that's in doubt during an outage is reported once, and withdraws nothing" {
+  with_xmp(() => {
+    process = watch_sent_picture()
+    set_peer("desk", each(:stall, :down))
+    save("b.jpg", 60, 5)
+    wait(8500ms)
+
+    doubt = each("earlier stars", "another picture", "incomplete", "unclear line")
+    if doubt == "unclear line" { rate("a.jpg five") }
+    if doubt == "earlier stars" { write_file("match/a.jpg.xmp", tags(5)) }
+    match doubt {
+      "another picture" => reject("a.jpg", 130, has_sidecar: true)
+      "incomplete" => write_file("match/a.jpg", tagged(camera_file(0)[..100], -1))
+      else => save("a.jpg", 0, -1)
+    }
+
+    wait(3s)
+    remove_file("match/a.jpg")
+    expect process.stderr().count("sideline: a.jpg: ") == 1
+
+    wait(3s)
+    set_peer("desk", :ok)
+    editors_see("b.jpg full size")
+    expect published_as("a.jpg")?.notices.size == 0
+  })
+}
+
 // ## When the record is lost
 
 fn lose_record() { remove_file("match/.sideline/ledger.json") }
