@@ -76,6 +76,7 @@ With `--xmp`:
 - A sent picture that's rejected while its line can't be understood is held and reported. The reject counts once the line is mended or deleted.
 - A different picture that takes a sent one's name is passed over if it's neither picked nor rejected, and the sent picture goes on as if its file had gone. If it is either, or a line or a sidecar has the name too, it's reported, and holds the sent one.
 - A sent picture keeps the last stars and the last caption that XMP gave it, each by itself. So emptying a caption doesn't take it away, but deleting a sidecar uncovers what's in the file.
+- A sent picture's reject counts once it has stood for 3 s while `send` is running, whatever the connection is doing, and even if its files are then deleted. One that's in doubt is reported by then, and holds the picture only while it stands.
 - A changed or deleted sidecar counts once it has stood for half a second. Only its own picture waits for that, and its copies if it has a -1, though a first preview still counts as waiting. A run that's starting or has nothing to send waits the half second once, and `--once` doesn't end meanwhile.
 - XMP can't be understood if it isn't well-formed XML in UTF-8, it has a document type or nests over 256 deep, its rating isn't a whole number from -1 to 5, it gives two different ratings or captions, or two sidecars have one name apart from capitals. That holds the picture even if an earlier place has stars and a caption, unless that place is a line.
 - Even such a line doesn't send a picture that may be rejected, because a place can't be read, or the one that can't be understood has a rating of -1 in it or comes before one. That's reported, and withdraws nothing.

@@ -70,6 +70,7 @@ Whatever editors still lack of it jumps the queue, its preview and then its full
 
 ## Limits
 **XMP.**
+- A reject that has stood for 3 s while `send` is watching counts, even during an outage, so you can then delete its files. A briefer reject, or one that no run sees, can be missed. Saving its file again starts the 3 s again.
 - A line hides later XMP changes to whatever it gives, except a reject. To go back to the picture's own stars and caption, delete its lines.
 - The full size is the file as it stood when the desk was first asked to publish it, so it keeps its old embedded caption. Editors get the new one only as a notice.
 - Use `--xmp` on every run for a folder. Without it, a reject isn't seen, a sent picture with no line is held, and a line with no caption gives an empty one.

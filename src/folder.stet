@@ -18,6 +18,7 @@ pub type Folder {
   path: Path,
   catalog: Catalog?,  // This is none without --xmp.
   settled: Texts = Texts {},
+  latest: Texts = Texts {},  // These are as the last look or glance found them.
   inspected: Map<Text, (Stamp, File)> = Map(),
 }
 
@@ -44,10 +45,8 @@ pub fn Folder.look(
     texts = @read_texts()
     if texts != @settled { _ = tasks.sleep(settling_time) }
 
-    var rated = ratings.parse(texts.ratings else [])
     xmp = @read_xmp(pictures, can_wait)
-    for name, _ in xmp { rated.hold_if_mentioned(name) }
-
+    rated = parse_ratings(texts, xmp)
     wanted = names_to_read(rated, xmp, min_stars, pictures)
     named = @list_named(wanted)
     var files = @inspect_named(named)
@@ -64,6 +63,7 @@ pub fn Folder.look(
     if @read_texts() != texts { continue }
 
     @settled = texts
+    @latest = texts
     var look = Look {
       ratings: rated,
       lacks_ratings_file: texts.ratings is none and @catalog is none,
@@ -83,6 +83,37 @@ pub fn Folder.look(
 
     return look
   }
+}
+
+// A quick look that's good only for judging rejects. It never waits, and reads only the pictures
+// that have a -1. It's none without --xmp, or if a picture may have been renamed meanwhile.
+pub fn Folder.glance(edit self, pictures: [Picture]) -> Look? {
+  if @catalog is none { return none }
+
+  xmp = @read_xmp(pictures, can_wait: false)
+  var marked = rejects_to_read(xmp, Map(), pictures)
+  for picture in pictures {
+    name = name_of(picture.file)
+    if xmp.get(name) is some(entry) and is_marked(entry) { marked.add(name) }
+  }
+
+  files = @inspect_named(@list_named(marked))
+  changing = try @find_changing(xmp, files)
+
+  // ratings.txt may be half saved, so a line isn't taken to be mended the first time it's seen so.
+  texts = @read_texts()
+  var rated = parse_ratings(texts, xmp)
+  for name, rating in parse_ratings(replace(edit @latest, texts), xmp).by_name {
+    if rating is :unclear(_) { rated.by_name[name] = rating }
+  }
+
+  Look { ratings: rated, roster: Roster.empty(), files, xmp, changing }
+}
+
+fn parse_ratings(texts: Texts, xmp: Map<Text, Entry>) -> Ratings {
+  var rated = ratings.parse(texts.ratings else [])
+  for name, _ in xmp { rated.hold_if_mentioned(name) }
+  rated
 }
 
 data NotUtf8 {}
@@ -173,12 +204,13 @@ fn rejects_to_read(
 
   var names = Set<Text>()
   for name, entry in xmp {
-    is_marked = entry.reading().mentions_reject() or entry.is_being_rejected
-    if is_marked and times.has(entry.taken) { names.add(name) }
+    if is_marked(entry) and times.has(entry.taken) { names.add(name) }
   }
 
   names
 }
+
+fn is_marked(entry: Entry) -> Bool { entry.reading().mentions_reject() or entry.is_being_rejected }
 
 fn Folder.list_named(self, names: Set<Text>) -> List<Text> {
   io.list_names(@path).filter(file => names.has(name_of(file)))

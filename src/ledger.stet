@@ -91,6 +91,16 @@ pub spec fn Ledger.has_withdrawals_of(self, other: Ledger) -> Bool {
     and @withdrawn_fingerprints == other.withdrawn_fingerprints
 }
 
+// Each picture is in the same place, and has got just as far with the desk.
+pub spec fn Ledger.has_progress_of(self, other: Ledger) -> Bool {
+  @pictures.size == other.pictures.size and every at, was in other.pictures {
+    @pictures[at].shot == was.shot
+      and @pictures[at].stage == was.stage
+      and @pictures[at].notices == was.notices
+      and @pictures[at].has_full_size == was.has_full_size
+  }
+}
+
 // A picture that was withdrawn through a copy has its own name, which isn't in `withdrawn_names`.
 fn Ledger.is_withdrawn(self, file: Str, shot: Shot) -> Bool {
   name = name_of(file)
@@ -274,6 +284,10 @@ pub fn Ledger.set_wish(edit self, at: Size, wish: Wish) { @pictures[at].set_wish
 
 pub fn Ledger.note_xmp(edit self, at: Size, tags: Tags, is_reject_disputed: Bool) {
   @pictures[at].note_xmp(tags, is_reject_disputed)
+}
+
+pub fn Ledger.note_disputes(edit self, is_disputed: fn(Picture) -> Bool) {
+  for edit picture in @pictures { picture.note_xmp(picture.last_tags, is_disputed(picture)) }
 }
 
 pub fn Ledger.set_rush_lines(edit self, lines: Map<Text, Int>) {

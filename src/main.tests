@@ -1493,12 +1493,12 @@ test "a reject counts although it's deleted before the desk is back" {
   })
 }
 
-type Signal = good | hanging | down | erring | crawling | losing_answers
+type Signal = good | hanging | dropping | erring | crawling | losing_answers
 
 table response_for(signal: Signal) -> PeerResponse {
   :good           => :ok
   :hanging        => :stall
-  :down           => :down
+  :dropping       => :drop
   :erring         => :status(503)
   :crawling       => :slow(9s)
   :losing_answers => :late(1ms)
@@ -1567,6 +1567,50 @@ test "a reject that's in doubt during an outage is reported once, and withdraws 
     set_peer("desk", :ok)
     editors_see("b.jpg full size")
     expect published_as("a.jpg")?.notices.size == 0
+  })
+}
+
+test "a reject that's saved in a file and in its sidecar during a call isn't reported" {
+  with_xmp(() => {
+    write_file("match/a.xmp", tags(5))
+    process = watch_sent_picture()
+    set_peer("desk", :slow(9s))
+    save("b.jpg", 60, 5)
+    wait(2s + 100ms * each(0..5))
+
+    save("a.jpg", 0, -1)
+    write_file("match/a.xmp", tags(-1))
+    editors_see("a.jpg notice 1: withdrawn")
+    expect process.stderr() == ""
+  })
+}
+
+test "an offered picture can be rejected while the desk is asked again about its preview" {
+  at_a_match(() => {
+    offer_goal(:drop)
+    Peers.uploads = Map()
+    if each(false, true) { break_desk(:preview_question, 0) }
+    set_peer("desk", :slow(9s))
+    process = start_command("send match --xmp")
+    wait(2s)
+
+    reject("goal1.jpg", 0, has_sidecar: false)
+    wait(30s)
+    expect process.exit_code() is none and Peers.canceled.has(id_at(0))
+  })
+}
+
+test "watching for rejects leaves the calls' timeouts and pace alone" {
+  at_a_match(() => {
+    rate("goal1.jpg 5 Goal")
+    (response, seconds_per_call): (PeerResponse, Int) = each((:stall, 20), (:status(429), 0))
+    set_peer("desk", response)
+    since = checkpoint()
+    expect send_xmp().exit_code == 3
+
+    calls = since.outgoing_calls("")
+    expect List.filled_by(8, at => (calls[at + 1].at - calls[at].at + 100) / 200)
+      == [1, 1, 2, 3, 5, 5, 5, 5].map(delay => (seconds_per_call + delay) * 5)
   })
 }
 

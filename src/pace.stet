@@ -1,5 +1,4 @@
 // How soon to call the desk again after a failure, whichever picture the next call is for.
-import tasks
 
 // How long to wait after each failure in a row. A run that keeps watching repeats the last one.
 const retry_delays: [Duration] = [1s, 1s, 2s, 3s, 5s, 5s, 5s, 5s]
@@ -19,17 +18,18 @@ pub fn Pace.reset(edit self) {
   @unanswered = 0
 }
 
-// A stalled picture is expected to fail, so that delays nothing if the call before it was answered.
-pub fn Pace.wait_to_retry(edit self, is_expected: Bool) {
+// Returns how long to wait. A stalled picture is expected to fail, so that delays nothing if the
+// call before it was answered.
+pub fn Pace.note_failure(edit self, is_expected: Bool) -> Duration {
   @last_delay = if is_expected and @unanswered == 0 {
     0s
   } else {
     retry_delays[min(@failures, retry_delays.size - 1)]
   }
 
-  _ = tasks.sleep(@last_delay)
   @failures += 1
   @unanswered += 1
+  @last_delay
 }
 
 // Whether a single run gives up if its next call fails.

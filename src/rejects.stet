@@ -169,9 +169,41 @@ pub fn hold(edit ledger: Ledger, look: Look) -> List<Text> {
   problems
 }
 
+// Records the rejects, so that they outlast their files, and returns those that are in doubt. Every
+// picture keeps its place, so this is safe while a call about one is under way.
+pub fn remember(edit ledger: Ledger, look: Look) -> List<Text> {
+  claim ledger.can_follow(old ledger) and ledger.has_progress_of(old ledger)
+  claim every at, was in old ledger.pictures {
+    if recalls(look, was) { ledger.pictures[at].wish is :withdraw }
+  }
+
+  claim every at, was in old ledger.pictures {
+    ledger.pictures[at].wish == was.wish
+      or any sent in old ledger.pictures { recalls(look, sent) and shares_fate(look, sent, was) }
+  }
+
+  take_back(edit ledger, look)
+  marked = marked_files(look)
+  var problems = List<Text>()
+  for picture in ledger.pictures {
+    is_obeyed = picture.wish is not :send(_)
+      or (not picture.was_offered() and is_rejected(look, name_of(picture.file)))
+    if not is_obeyed and objection(look, picture, marked) is some(reason) {
+      problems.push("{picture.file}: {reason}")
+    }
+  }
+
+  ledger.note_disputes(picture => is_disputed(look, picture))
+  problems
+}
+
 fn objection(look: Look, picture: Picture, marked: [Found]) -> Text? {
   name = name_of(picture.file)
   if is_marked(look, name) {
+    if look.ratings.by_name.get(name) is some(:unclear(line)) {
+      return "its reject has to wait, since line {line} of ratings.txt can't be understood"
+    }
+
     return doubt(look, picture) else look.xmp[name].reading().conflict() else "it's rejected"
   }
 

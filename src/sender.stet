@@ -1,5 +1,6 @@
 // Works in rounds. Each one looks at the folder, chooses the most urgent step, and makes at most
-// one call to the desk, so no call is based on older ratings than it has to be.
+// one call to the desk, so no call is based on older ratings than it has to be. Rejects are also
+// watched for during calls and between tries, since their files may be gone by the next round.
 import io
 import printf
 import system
@@ -11,16 +12,18 @@ import ./intake { Policy }
 import ./jpeg
 import ./pace { Pace }
 import ./picks
-import ./picture { Picture }
+import ./picture { Event, Picture }
 import ./plan { Step }
 import ./preview
 import ./ratings { name_of }
+import ./rejects
 import ./setbacks { Setbacks }
 import ./stalls { Stalls }
 import ./store { Store, Version }
 import ./uploads { Advance, Uploads }
 
 const idle_time = 1s
+const time_between_glances = 500ms
 
 pub type Ending = all_sent | needs_attention | desk_unavailable
 
@@ -41,6 +44,8 @@ pub type Sender {
 
 // A call that's worth making again soon.
 data Failure { reason: Text, is_server_error: Bool }
+
+type Outcome<T, E> = done(T) | failed(E)
 
 pub fn Sender.new(path: Path, take desk: Desk, policy: Policy) -> Sender {
   Sender { folder: Folder(path, policy.reads_xmp), store: Store.open(path), desk, policy }
@@ -71,7 +76,8 @@ pub fn Sender.run(edit self, is_once: Bool) -> Ending {
 
     // A few failing pictures can use up the tries, so the last one asks if it's the whole desk.
     if is_once and @pace.is_on_last_try() and failure.is_server_error and @has_unstalled_work() {
-      if @desk.outage() is some(reason) { return give_up(reason) }
+      desk = copy @desk
+      if @while_watching(() => desk.outage()) is some(reason) { return give_up(reason) }
       @pace.reset()
     }
   }
@@ -86,7 +92,7 @@ fn Sender.attempt(edit self, step: Step) -> Failure? {
     reason = match e {
       Trouble(:unavailable(why)) => return Failure { reason: why, is_server_error: false }
       Trouble(:server_error(why)) => {
-        if step.task is :first_preview { @store.record(step.at, :stays_first) }
+        if step.task is :first_preview { @record_if_wanted(step.at, :stays_first) }
         @stalls.add_error(picture, why, Clock.monotonic())
         return Failure { reason: why, is_server_error: true }
       }
@@ -113,7 +119,65 @@ fn Sender.wait_to_retry(edit self, step: Step, reason: Str) {
     @is_outage_reported = true
   }
 
-  @pace.wait_to_retry(is_expected)
+  delay = @pace.note_failure(is_expected)
+  _ = @while_watching(() => tasks.sleep(delay))
+}
+
+fn Sender.call<T: Owned>(edit self, request: concurrent fn(Desk) -> T fails Trouble) -> T {
+  desk = copy @desk
+  value_of(@while_watching(() => outcome_of(() => request(desk))))
+}
+
+fn outcome_of<T: Owned, E: Owned>(work: fn() -> T fails E) -> Outcome<T, E> {
+  :done(work()) catch e { :failed(e) }
+}
+
+fn value_of<T: Owned, E: Owned>(take outcome: Outcome<T, E>) -> T fails E {
+  match take outcome {
+    :done(value) => value
+    :failed(e) => fail e
+  }
+}
+
+fn Sender.while_watching<T: Owned>(edit self, wait: concurrent fn() -> T) -> T {
+  claim @store.ledger.has_progress_of((old @store).ledger)
+
+  (failure, value) = tasks.race(() => @watch(), wait)
+  if failure is some(error) { fail error }
+  prove @store.ledger.has_progress_of((old @store).ledger)
+  value
+}
+
+// Runs until it's canceled, or until what it has seen can't be saved.
+fn Sender.watch(edit self) -> io.Error? {
+  claim @store.ledger.has_progress_of((old @store).ledger)
+
+  var earlier = List<Text>()
+  while tasks.sleep(time_between_glances) is :woke {
+    tasks.uncanceled(forever, () => {
+      // A doubt that's seen only once may come from a browser that's saving two files in turn.
+      doubts = @remember_rejects()
+      @report(@problems + doubts.filter(doubt => earlier.has(doubt) and not @problems.has(doubt)))
+      earlier = doubts
+    }) catch error {
+      return error
+    }
+  }
+
+  none
+}
+
+fn Sender.remember_rejects(edit self) -> List<Text> {
+  claim @store.ledger.has_progress_of((old @store).ledger)
+
+  // If the folder still can't be read at the next round, that ends the run.
+  look = (@folder.glance(@store.ledger.pictures) catch io.Error(_) { none }) else return []
+  @store.change((edit ledger) => rejects.remember(edit ledger, look))
+}
+
+// A reject may have withdrawn the picture during its call.
+fn Sender.record_if_wanted(edit self, at: Size, event: Event) {
+  if @store.ledger.pictures[at].wish is :send(_) { @store.record(at, event) }
 }
 
 fn Sender.has_unstalled_work(self) -> Bool {
@@ -209,7 +273,7 @@ fn Sender.perform(edit self, step: Step, picture: Picture) {
   proved require @store.ledger.pictures.get(step.at) == picture
 
   match step.task {
-    :cancellation | :precaution => @settle(step.at, @desk.cancel(picture))
+    :cancellation | :precaution => @cancel(step.at, picture)
     :withdrawal | :correction => @notify(step.at, picture)
     :first_preview | :stand_in | :alternative => {
       // A picture that's been retagged since it started has a new id, and no copies under that.
@@ -273,16 +337,37 @@ fn Sender.keep_first_preview(edit self, passing: Picture) {
 fn Sender.upload(edit self, at: Size, picture: Picture, version: Version) -> Advance {
   name = "{version.name} {picture.shot.id}"
   reached = @uploads.furthest(name)
-  advance = @uploads.advance(@desk, name, @store.outbox_path(picture, version))
+
+  // The call runs in a task of its own, which can change only a copy.
+  (desk, earlier, path) = (copy @desk, copy @uploads, @store.outbox_path(picture, version))
+  (outcome, later) = @while_watching(() => {
+    var uploads = earlier
+    (outcome_of(() => uploads.advance(desk, name, path)), uploads)
+  })
+
+  @uploads = later
+  advance = value_of(outcome)
   if @uploads.furthest(name) > reached { @stalls.clear(picture.shot.id) }
-  if version is :preview and @uploads.was_lacking(name) { @store.record(at, :found_new) }
+  if version is :preview and @uploads.was_lacking(name) { @record_if_wanted(at, :found_new) }
   advance
 }
 
 fn Sender.offer(edit self, at: Size, picture: Picture, upload: Upload) {
+  proved require @store.ledger.pictures.get(at)?.shot == picture.shot
+
   :send(pick) = picture.wish else panic("only a wanted picture is planned")
   @store.record(at, :offered)
-  @settle(at, @desk.publish(picture, pick.caption, upload))
+  standing = @call(desk => desk.publish(picture, pick.caption, upload))
+  prove @store.ledger.pictures[at].shot == picture.shot
+  @settle(at, standing)
+}
+
+fn Sender.cancel(edit self, at: Size, picture: Picture) {
+  proved require @store.ledger.pictures.get(at) == picture
+
+  standing = @call(desk => desk.cancel(picture))
+  prove @store.ledger.pictures[at].shot == picture.shot
+  @settle(at, standing)
 }
 
 fn Sender.settle(edit self, at: Size, standing: Standing) {
@@ -316,9 +401,13 @@ fn Sender.settle(edit self, at: Size, standing: Standing) {
 }
 
 fn Sender.notify(edit self, at: Size, picture: Picture) {
+  proved require @store.ledger.pictures.get(at) == picture
+
   (number, notice) = picture.owed_notice() else panic("a notice is planned only if it's owed")
   @store.record(at, :notice_sent)
-  confirmed = @desk.notify(picture, number, notice)
+  confirmed = @call(desk => desk.notify(picture, number, notice))
+  prove @store.ledger.pictures[at].shot == picture.shot
+    and @store.ledger.pictures[at].notices == picture.notices
   @store.record(at, :notice_confirmed(confirmed))
   tell(picture, match confirmed {
     :correction(_) => "notice {number}, a correction"
@@ -327,7 +416,7 @@ fn Sender.notify(edit self, at: Size, picture: Picture) {
 }
 
 fn Sender.attach_full_size(edit self, at: Size, picture: Picture) {
-  @desk.attach_full_size(picture)
+  @call(desk => desk.attach_full_size(picture))
   @store.record(at, :full_size_confirmed)
   tell(picture, "full size delivered")
 }
