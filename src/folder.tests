@@ -160,3 +160,21 @@ test "whenever a picture is rejected during a look, the look says so or marks it
     ),
   )
 }
+
+test "whenever another picture is deleted, a glance still sees a reject" {
+  drop("a.jpg", tagged(camera_file(0), -1))
+  drop("b.jpg", tagged(camera_file(0, padding: 1), -1))
+  picked = Picture("a.jpg", shot_of(camera_file(0)), 1, ratings.Pick { stars: 5, caption: "" })
+  var folder = Folder("match", reads_xmp: true)
+
+  (glance, _) = simulate(
+    only: [],
+    () => tasks.all(() => folder.glance([picked]), () => io.remove("match/b.jpg")),
+  )
+  look = glance else panic("the glance saw nothing")
+  expect look.xmp["a.jpg"].reading().is_reject() and not look.changing.has("a.jpg")
+
+  // Without its file, there's no telling which picture the other reject was about.
+  expect look.xmp.get("b.jpg")?.embedded.flaw is none
+  expect not look.xmp.has("b.jpg") or look.files.has("b.jpg") or look.changing.has("b.jpg")
+}

@@ -1543,6 +1543,21 @@ test "whatever the connection does, a reject that stands for 3 s counts" (
   })
 }
 
+test "a reject that stands for 3 s counts, however often ratings.txt is saved meanwhile" {
+  with_xmp(() => {
+    _ = watch_sent_picture()
+    (period, has_sidecar) = (each(1, 3, 7), each(false, true))
+    for tick in 0..60 {
+      if tick % period == 0 { rate("{tick}.jpg 1") }
+      if tick == 20 { reject("a.jpg", 0, has_sidecar) }
+      if tick == 50 { clear_out("a.jpg") }
+      wait(100ms)
+    }
+
+    editors_see("a.jpg notice 1: withdrawn")
+  })
+}
+
 test "a reject that's in doubt during an outage is reported once, and withdraws nothing" {
   with_xmp(() => {
     process = watch_sent_picture()
