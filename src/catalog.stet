@@ -167,16 +167,16 @@ fn Catalog.is_settled(self, name: Str, group: Group) -> Bool {
   }
 }
 
-// Returns the names whose sidecars haven't settled, and those of `in_use` whose files have changed
-// since `read`. Returns none if a picture has gone since then, as it may have a new name.
+// Returns the names whose sidecars haven't settled or whose pictures have gone since `read`, and
+// those of `in_use` whose files have changed. Returns none if a picture may have been renamed.
 pub fn Catalog.find_changing(self, in_use: Set<Text>) -> Set<Text>? {
   listing = io.list_names(@path)
+  var changing = Set<Text>()
   if listing != @listing {
-    present = Set.of(listing)
-    if @listing.any(file => is_jpeg_name(file) and not present.has(file)) { return none }
+    changing = names_only_in(@listing, listing)
+    if not changing.is_empty() and not names_only_in(listing, @listing).is_empty() { return none }
   }
 
-  var changing = Set<Text>()
   for name, group in @groups {
     if not @is_settled(name, group) { changing.add(name) }
   }
@@ -187,6 +187,13 @@ pub fn Catalog.find_changing(self, in_use: Set<Text>) -> Set<Text>? {
   }
 
   changing
+}
+
+fn names_only_in(listing: [Text], other: [Text]) -> Set<Text> {
+  shared = Set.of(other)
+  Set.of(
+    listing.filter(file => is_jpeg_name(file) and not shared.has(file)).map(file => name_of(file))
+  )
 }
 
 // Makes a group for each JPEG, and for each of `names`.
@@ -249,6 +256,8 @@ fn Catalog.read_file(edit self, listed: Listed) -> Head {
 
   // One hiccup of a card reader shouldn't cost a picture its place in the queue.
   head = (@parse_file(listed.file) catch io.Error(_) { @parse_file(listed.file) }) catch e {
+    if e.reason is :missing and is_jpeg_name(listed.file) { return Head {} }
+
     place = if is_jpeg_name(listed.file) { "the file" } else { listed.file[..] }
     reading = Reading { flaw: "{place} can't be read: {e.reason}", may_be_reject: true }
     return Head { reading }

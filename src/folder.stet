@@ -12,6 +12,8 @@ import ./picture { Picture, Shot }
 import ./ratings { Ratings, Stars, name_of }
 import ./roster { Roster }
 
+const longest_read = 1s
+
 data Texts { ratings: List<u8>? = none, roster: List<u8> = [] }
 
 pub type Folder {
@@ -32,61 +34,60 @@ pub fn Folder.new(path: Path, reads_xmp: Bool = false) -> Folder {
 // has every withdrawal that was saved before it returned, and marks each picture that may have been
 // rejected meanwhile. A picture with too few stars isn't read, unless one of `pictures` has its
 // name. Without `can_wait`, a picture whose sidecar has just changed is only marked.
+//
+// Returns none if the folder changed too much meanwhile, or if there's still more to read.
 pub fn Folder.look(
   edit self,
   min_stars: Stars = 0,
   pictures: [Picture] = [],
   can_wait: Bool = true,
-) -> Look {
+) -> Look? {
   claim (@catalog is none) == ((old @catalog) is none)
-  claim if succeeds and @catalog is none { result.xmp.is_empty() }
+  claim if succeeds and @catalog is none and result is some(seen) { seen.xmp.is_empty() }
 
-  loop {
-    texts = @read_texts()
-    if texts != @settled { _ = tasks.sleep(settling_time) }
-
-    xmp = @read_xmp(pictures, can_wait)
-    rated = parse_ratings(texts, xmp)
-    wanted = names_to_read(rated, xmp, min_stars, pictures)
-    named = @list_named(wanted)
-    var files = @inspect_named(named)
-
-    // A file that was renamed after the listing would be seen under neither name.
-    if files.any((_, file) => file is :unusable(_)) and @list_named(wanted) != named { continue }
-
-    rejected = rejects_to_read(xmp, files, pictures)
-    if not rejected.is_empty() {
-      for name, file in @inspect_named(@list_named(rejected)) { files[name] = file }
-    }
-
-    changing = @find_changing(xmp, files) else continue
-    if @read_texts() != texts { continue }
-
+  texts = @read_texts()
+  if texts != @settled {
+    _ = tasks.sleep(settling_time)
+    if @read_texts() != texts { return none }
     @settled = texts
-    @latest = texts
-    var look = Look {
-      ratings: rated,
-      lacks_ratings_file: texts.ratings is none and @catalog is none,
-      roster: Roster.empty(),
-      files,
-      xmp,
-      changing,
-    }
-
-    if not texts.roster.is_empty() {
-      {
-        look.roster = parse_roster(texts.roster)
-      } catch e {
-        look.roster_problem = "roster.csv: {e}"
-      }
-    }
-
-    return look
   }
+
+  @latest = texts
+  xmp = @read_xmp(pictures, can_wait)
+  rated = parse_ratings(texts, xmp)
+  wanted = names_to_read(rated, xmp, min_stars, pictures)
+  named = @list_named(wanted)
+  var files = try @inspect_named(named)
+
+  // A file that was renamed after the listing would be seen under neither name.
+  if files.any((_, file) => file is :unusable(_)) and @list_named(wanted) != named { return none }
+
+  rejected = rejects_to_read(xmp, files, pictures)
+  if not rejected.is_empty() {
+    for name, file in try @inspect_named(@list_named(rejected)) { files[name] = file }
+  }
+
+  changing = try @find_changing(xmp, files)
+  if @read_texts() != texts { return none }
+
+  var look = Look {
+    ratings: rated,
+    lacks_ratings_file: texts.ratings is none and @catalog is none,
+    roster: Roster.empty(),
+    files,
+    xmp,
+    changing,
+  }
+
+  if not texts.roster.is_empty() {
+    { look.roster = parse_roster(texts.roster) } catch e { look.roster_problem = "roster.csv: {e}" }
+  }
+
+  look
 }
 
 // A quick look that's good only for judging rejects. It never waits, and reads only the pictures
-// that have a -1. It's none without --xmp, or if a picture may have been renamed meanwhile.
+// that have a -1. It's none without --xmp, or if it has to be tried again.
 pub fn Folder.glance(edit self, pictures: [Picture]) -> Look? {
   if @catalog is none { return none }
 
@@ -97,7 +98,7 @@ pub fn Folder.glance(edit self, pictures: [Picture]) -> Look? {
     if xmp.get(name) is some(entry) and is_marked(entry) { marked.add(name) }
   }
 
-  files = @inspect_named(@list_named(marked))
+  files = try @inspect_named(@list_named(marked))
   changing = try @find_changing(xmp, files)
 
   // ratings.txt may be half saved, so a line isn't taken to be mended the first time it's seen so.
@@ -216,15 +217,22 @@ fn Folder.list_named(self, names: Set<Text>) -> List<Text> {
   io.list_names(@path).filter(file => names.has(name_of(file)))
 }
 
-fn Folder.inspect_named(edit self, named: [Text]) -> Map<Text, File> {
+// Returns none if it has broken off a long read, so that rejects can be seen to. What it has read
+// is kept, so the next call gets further.
+fn Folder.inspect_named(edit self, named: [Text]) -> Map<Text, File>? {
+  began = Clock.monotonic()
   var files = Map<Text, File>()
   for file in named {
     name = name_of(file)
+    earlier = @inspected.get(file)?.0
     files[name] = if files.has(name) {
       :clash
     } else {
       @inspect_with_retry(file) catch e { :unusable("the file can't be read: {e.reason}") }
     }
+
+    was_read = @inspected.get(file)?.0 != earlier
+    if was_read and Clock.monotonic() - began > longest_read { return none }
   }
 
   files

@@ -6,6 +6,10 @@ with Fs, Disk, FileInfo, FileControl = FakeDisk.new()
 
 fn drop(name: Str, contents: [u8]) { Fs.write_file("match/{name}", contents) }
 
+fn Folder.whole_look(edit self, min_stars: Stars = 0) -> Look {
+  loop { return @look(min_stars) else continue }
+}
+
 test "a rated picture is identified, and others aren't read" {
   drop("ratings.txt", "a.jpg 5")
   drop("A.JPG", camera_file(75))
@@ -20,7 +24,8 @@ test "a rated picture is identified, and others aren't read" {
     fingerprint: "53d01cc4a03c7ddd1e38f4fa123a2ed475a0c0acb3e078a016add4a6d6e9ec5a",
   }
 
-  expect folder.look().files == Map.of_pairs([("a.jpg", File.whole(Found { file: "A.JPG", shot }))])
+  expect folder.whole_look().files
+    == Map.of_pairs([("a.jpg", File.whole(Found { file: "A.JPG", shot }))])
 }
 
 test "a picture isn't used until it has all been copied" {
@@ -28,11 +33,11 @@ test "a picture isn't used until it has all been copied" {
   drop("a.jpg", camera_file(0)[..100])
 
   var folder = Folder("match")
-  expect folder.look().files["a.jpg"]
+  expect folder.whole_look().files["a.jpg"]
     == :unusable("the file is incomplete, and may still be copying")
 
   drop("a.jpg", camera_file(0))
-  expect folder.look().files["a.jpg"] is :whole(_)
+  expect folder.whole_look().files["a.jpg"] is :whole(_)
 }
 
 test "a name that isn't one plain file is unusable" {
@@ -40,14 +45,14 @@ test "a name that isn't one plain file is unusable" {
   for name in ["a.jpg", "A.jpg", "b.jpg/inside"] { drop(name, camera_file(0)) }
 
   var folder = Folder("match")
-  expect folder.look().files.values() is [:clash, :unusable(_)]
+  expect folder.whole_look().files.values() is [:clash, :unusable(_)]
 }
 
 test "ratings that are half saved are never seen" {
   drop("ratings.txt", "a.jpg 5 Go")
   var folder = Folder("match")
   (look, _) = tasks.all(
-    () => folder.look(),
+    () => folder.whole_look(),
     () => {
       _ = tasks.sleep(400ms)
       drop("ratings.txt", "a.jpg 5 Goal")
@@ -61,11 +66,11 @@ test "whenever a picture is renamed, a look finds it under one of its names" {
   drop("ratings.txt", "a.jpg 5\nb.jpg 5")
   drop("a.jpg", camera_file(0))
   var folder = Folder("match")
-  _ = folder.look()
+  _ = folder.whole_look()
 
   (look, _) = simulate(
     only: [],
-    () => tasks.all(() => folder.look(), () => io.rename("match/a.jpg", "match/b.jpg")),
+    () => tasks.all(() => folder.whole_look(), () => io.rename("match/a.jpg", "match/b.jpg")),
   )
   expect look.files.any((_, file) => file is :whole(_))
 }
@@ -74,7 +79,7 @@ test "a roster that can't be read is reported, and names nobody" {
   bad_row = each(concat(["h,8"]), concat(["h,8,In", [0xea], "s,Rovers"]))
   drop("roster.csv", concat(["side,number,name,team\nh,9,Ada,Rovers\n", bad_row]))
   var folder = Folder("match")
-  look = folder.look()
+  look = folder.whole_look()
   expect look.roster_problem is some(problem) and problem.starts_with("roster.csv: ")
   expect look.roster.expand("#h9") fails :unknown("h9")
 }
@@ -85,7 +90,7 @@ test "one failed read doesn't make a picture unusable" {
   FileInfo.stat.answer_next(:failed(:other))
 
   var folder = Folder("match")
-  expect folder.look().files["a.jpg"] is :whole(_)
+  expect folder.whole_look().files["a.jpg"] is :whole(_)
 }
 
 type Blocks = List<(Block, List<u8>)> where it.size <= 4
@@ -125,17 +130,17 @@ test "with --xmp, only picks are read whole, and rejects that may be copies of t
 
   drop("e.jpg", camera_file(0))
   var folder = Folder("match", reads_xmp: true)
-  expect folder.look(min_stars: 3).files.keys() == ["a.jpg", "d.jpg"]
+  expect folder.whole_look(min_stars: 3).files.keys() == ["a.jpg", "d.jpg"]
 }
 
 test "whenever a picture that XMP picks is renamed, a look finds it under one of its names" {
   drop("a.jpg", tagged(camera_file(0), 5))
   var folder = Folder("match", reads_xmp: true)
-  if each(false, true) { _ = folder.look() }
+  if each(false, true) { _ = folder.whole_look() }
 
   (look, _) = simulate(
     only: [],
-    () => tasks.all(() => folder.look(), () => io.rename("match/a.jpg", "match/b.jpg")),
+    () => tasks.all(() => folder.whole_look(), () => io.rename("match/a.jpg", "match/b.jpg")),
   )
   expect look.files.any((_, file) => file is :whole(_))
 }
@@ -148,7 +153,7 @@ test "whenever a picture is rejected during a look, the look says so or marks it
     only: [],
     () => tasks.all(
       () => {
-        look = folder.look()
+        look = folder.whole_look()
         if Fs.files.get("match/{file}") == rejected {
           expect look.changing.has("a.jpg") or look.xmp["a.jpg"].reading().is_reject()
         }

@@ -8,7 +8,7 @@ import tasks
 import web
 import ./desk { Desk, Standing, Trouble, Upload }
 import ./folder { Folder }
-import ./intake { Policy }
+import ./intake { Look, Policy }
 import ./jpeg
 import ./pace { Pace }
 import ./picks
@@ -37,6 +37,7 @@ pub type Sender {
   stalls: Stalls = Stalls.new(),
   pace: Pace = Pace.new(),
   problems: List<Text> = [],
+  doubts: List<Text> = [],      // The rejects that were in doubt at the latest glance.
   changing: Set<Text> = Set(),  // The names whose XMP was being saved at the latest look.
   is_outage_reported: Bool = false,
   is_idle: Bool = true,  // The last round found nothing to send, so a look can afford to wait.
@@ -152,27 +153,23 @@ fn Sender.while_watching<T: Owned>(edit self, wait: concurrent fn() -> T) -> T {
 fn Sender.watch(edit self) -> io.Error? {
   claim @store.ledger.has_progress_of((old @store).ledger)
 
-  var earlier = List<Text>()
   while tasks.sleep(time_between_glances) is :woke {
-    tasks.uncanceled(forever, () => {
-      // A doubt that's seen only once may come from a browser that's saving two files in turn.
-      doubts = @remember_rejects()
-      @report(@problems + doubts.filter(doubt => earlier.has(doubt) and not @problems.has(doubt)))
-      earlier = doubts
-    }) catch error {
-      return error
-    }
+    tasks.uncanceled(forever, () => @glance()) catch error { return error }
   }
 
   none
 }
 
-fn Sender.remember_rejects(edit self) -> List<Text> {
+fn Sender.glance(edit self) {
   claim @store.ledger.has_progress_of((old @store).ledger)
 
-  // If the folder still can't be read at the next round, that ends the run.
-  look = (@folder.glance(@store.ledger.pictures) catch io.Error(_) { none }) else return []
-  @store.change((edit ledger) => rejects.remember(edit ledger, look))
+  // If the folder still can't be read at the next look, that ends the run.
+  look = (@folder.glance(@store.ledger.pictures) catch io.Error(_) { none }) else return
+  doubts = @store.change((edit ledger) => rejects.remember(edit ledger, look))
+
+  // A doubt that's seen only once may come from a browser that's saving two files in turn.
+  @report(@problems + doubts.filter(doubt => @doubts.has(doubt) and not @problems.has(doubt)))
+  @doubts = doubts
 }
 
 // A reject may have withdrawn the picture during its call.
@@ -192,7 +189,10 @@ fn give_up(reason: Str) -> Ending {
 
 fn Sender.next_step(edit self, is_once: Bool) -> Step? {
   // The step is the plan's choice, from a fresh look at the folder and the current setbacks.
-  claim before picks.apply(_, look, _) { last Folder.look returned seen and identical(seen, look) }
+  claim before picks.apply(_, look, _) {
+    last Folder.look returned some(seen) and identical(seen, look)
+  }
+
   claim before Setbacks.set_aside(_, _, now) { (now is none) == is_once }
   claim before plan.next_step(pictures, set_aside, _) {
     picks.apply returned _
@@ -205,13 +205,13 @@ fn Sender.next_step(edit self, is_once: Bool) -> Step? {
     last plan.next_step(pictures, _, resting) returned step
       and pictures == @store.ledger.pictures
       and resting == @resting()
-      and last Folder.look returned seen
+      and last Folder.look returned some(seen)
       and @changing == seen.changing
       and result == step
   }
 
   policy = @policy
-  look = @folder.look(policy.min_stars, @store.ledger.pictures, can_wait: @is_idle)
+  look = @look()
   mistakes = @store.change((edit ledger) => picks.apply(edit ledger, look, policy))
   @changing = look.changing
   @setbacks.end_outdated(@store.ledger.pictures)
@@ -225,6 +225,16 @@ fn Sender.next_step(edit self, is_once: Bool) -> Step? {
     @setbacks.set_aside(@store.ledger.pictures, now),
     @resting(),
   )
+}
+
+fn Sender.look(edit self) -> Look {
+  loop {
+    if @folder.look(@policy.min_stars, @store.ledger.pictures, can_wait: @is_idle) is some(look) {
+      return look
+    }
+
+    @glance()
+  }
 }
 
 // A picture whose XMP is being saved may be about to be rejected, so it waits as a stalled one
