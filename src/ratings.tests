@@ -132,6 +132,12 @@ test "a withdrawal holds back another picture whose name ends with its own" {
   expect stopped_by("a.jpg withdraw {other}", ["a.jpg", other]).size == 2
 }
 
+test "a list of pictures before withdraw holds them all" {
+  line = "a.jpg{each(", ", ",", "; ", "&", "+", "/")}b.jpg withdraw"
+  expect stopped_by(line, ["a.jpg", "b.jpg", "c.jpg"]) == ["a.jpg", "b.jpg"]
+  expect stopped_by("a.jpg.jpg withdraw", ["a.jpg"]) == []
+}
+
 test "only a line with the word withdraw holds a picture by part of its name" {
   expect stopped_by(each("b rush", "a.jpg five b", "a.jpg 5 b c.jpg 4"), ["b.jpg"]) == []
 }
