@@ -32,7 +32,7 @@ None.
 - A caption may be empty. A later line with no caption keeps the earlier one, even past a line that can't be understood.
 - A change to ratings.txt or roster.csv counts once it has stood for half a second. A change to the roster corrects the captions that it affects.
 - A line that names no picture is reported and skipped. One that names a picture but can't be understood holds that picture back, including its corrections and full size. If either kind has the word withdraw, it holds back each picture above whose name is anywhere in it, or is a whole word in it without .jpg or .jpeg. A word is made of letters, digits and `_`.
-- A `withdraw` line that goes on to name another JPEG withdraws only its first picture. It's reported, and holds back the others as a mistaken line does. Any other words after `withdraw` are a remark, even the picture's own name.
+- A `withdraw` line that goes on to name another JPEG withdraws only its first picture. It's reported, and holds back the others as a mistaken line does. Any other words after `withdraw` are a remark, even the picture's own name. A list before the word, as in `a.jpg, b.jpg withdraw`, is reported, and only holds them back.
 - A caption can't be understood if its first word is "withdraw", in any capitals and whatever punctuation follows, or if it's just "withdrawn".
 - Every kind of space around a roster cell is ignored, even one with no width.
 - A shirt that's only digits is refused as "more than one" if two rows have that number once leading zeros and everything but digits are dropped. 0 and 00 are different shirts. To be named, a shirt still has to be written as its row is, so `#9` and `#h9` don't find `h,09`.

@@ -80,6 +80,8 @@ pub fn parse(contents: [u8]) -> Ratings {
         line_number,
         reach,
       )
+    } else if rating is :withdraw and is_list_of_names(name) {
+      ratings.hold_named(text, line_number, reach)
     } else if rating is :withdraw and names_another_jpeg(rest, name) {
       ratings.crowded_lines.push(line_number)
       ratings.hold_named(rest, line_number, reach)
@@ -135,6 +137,12 @@ fn has_word(text: Str, word: Str) -> Bool {
 
 fn is_word_char(char: Char) -> Bool {
   unicode.is_letter(char) or unicode.is_digit(char) or char == '_'
+}
+
+const list_marks = ascii_set(",;&+/")
+
+fn is_list_of_names(name: Str) -> Bool {
+  name.split_in(list_marks).filter(part => is_jpeg_name(part)).size > 1
 }
 
 fn names_another_jpeg(text: Str, own_name: Str) -> Bool {
