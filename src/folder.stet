@@ -70,6 +70,7 @@ pub fn Folder.look(
   changing = try @find_changing(xmp, files)
   if @read_texts() != texts { return none }
 
+  // allow(slow-guard): It costs far less than looking the files up did.
   var look = Look {
     ratings: rated,
     lacks_ratings_file: texts.ratings is none and @catalog is none,

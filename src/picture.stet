@@ -56,8 +56,8 @@ pub type Picture {
   pub readonly notices: List<Notice> = [],
   pub readonly is_notice_unconfirmed: Bool = false,
   pub readonly has_full_size: Bool = false,
-  // As its play's first preview, it got a 5xx or was passed by a rush. It stays the first even if
-  // another is tried meanwhile.
+  // As its play's first preview, it got a 5xx or was passed. It stays the first even if another is
+  // tried meanwhile.
   pub readonly stays_first: Bool = false,
   // A record that was lost may have left notices at the desk. Earlier builds didn't look into that.
   may_have_past: Bool = false,

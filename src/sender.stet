@@ -46,8 +46,6 @@ pub type Sender {
 // A call that's worth making again soon.
 data Failure { reason: Text, is_server_error: Bool }
 
-type Outcome<T, E> = done(T) | failed(E)
-
 pub fn Sender.new(path: Path, take desk: Desk, policy: Policy) -> Sender {
   Sender { folder: Folder(path, policy.reads_xmp), store: Store.open(path), desk, policy }
 }
@@ -122,59 +120,6 @@ fn Sender.wait_to_retry(edit self, step: Step, reason: Str) {
 
   delay = @pace.note_failure(is_expected)
   _ = @while_watching(() => tasks.sleep(delay))
-}
-
-fn Sender.call<T: Owned>(edit self, request: concurrent fn(Desk) -> T fails Trouble) -> T {
-  desk = copy @desk
-  value_of(@while_watching(() => outcome_of(() => request(desk))))
-}
-
-fn outcome_of<T: Owned, E: Owned>(work: fn() -> T fails E) -> Outcome<T, E> {
-  :done(work()) catch e { :failed(e) }
-}
-
-fn value_of<T: Owned, E: Owned>(take outcome: Outcome<T, E>) -> T fails E {
-  match take outcome {
-    :done(value) => value
-    :failed(e) => fail e
-  }
-}
-
-fn Sender.while_watching<T: Owned>(edit self, wait: concurrent fn() -> T) -> T {
-  claim @store.ledger.has_progress_of((old @store).ledger)
-
-  (failure, value) = tasks.race(() => @watch(), wait)
-  if failure is some(error) { fail error }
-  prove @store.ledger.has_progress_of((old @store).ledger)
-  value
-}
-
-// Runs until it's canceled, or until what it has seen can't be saved.
-fn Sender.watch(edit self) -> io.Error? {
-  claim @store.ledger.has_progress_of((old @store).ledger)
-
-  while tasks.sleep(time_between_glances) is :woke {
-    tasks.uncanceled(forever, () => @glance()) catch error { return error }
-  }
-
-  none
-}
-
-fn Sender.glance(edit self) {
-  claim @store.ledger.has_progress_of((old @store).ledger)
-
-  // If the folder still can't be read at the next look, that ends the run.
-  look = (@folder.glance(@store.ledger.pictures) catch io.Error(_) { none }) else return
-  doubts = @store.change((edit ledger) => rejects.remember(edit ledger, look))
-
-  // A doubt that's seen only once may come from a browser that's saving two files in turn.
-  @report(@problems + doubts.filter(doubt => @doubts.has(doubt) and not @problems.has(doubt)))
-  @doubts = doubts
-}
-
-// A reject may have withdrawn the picture during its call.
-fn Sender.record_if_wanted(edit self, at: Size, event: Event) {
-  if @store.ledger.pictures[at].wish is :send(_) { @store.record(at, event) }
 }
 
 fn Sender.has_unstalled_work(self) -> Bool {
@@ -436,3 +381,61 @@ fn tell(picture: Picture, news: Str) {
 }
 
 fn warn(message: Str) { Log.line("sideline: {system.unquoted_line(message)}") }
+
+// ## Watching for rejects while waiting
+
+fn Sender.call<T: Owned>(edit self, request: concurrent fn(Desk) -> T fails Trouble) -> T {
+  desk = copy @desk
+  value_of(@while_watching(() => outcome_of(() => request(desk))))
+}
+
+// The sides of a race can't fail, so a call's failure comes back as a value.
+type Outcome<T, E> = done(T) | failed(E)
+
+fn outcome_of<T: Owned, E: Owned>(work: fn() -> T fails E) -> Outcome<T, E> {
+  :done(work()) catch e { :failed(e) }
+}
+
+fn value_of<T: Owned, E: Owned>(take outcome: Outcome<T, E>) -> T fails E {
+  match take outcome {
+    :done(value) => value
+    :failed(e) => fail e
+  }
+}
+
+fn Sender.while_watching<T: Owned>(edit self, wait: concurrent fn() -> T) -> T {
+  claim @store.ledger.has_progress_of((old @store).ledger)
+
+  (failure, value) = tasks.race(() => @watch(), wait)
+  if failure is some(error) { fail error }
+  prove @store.ledger.has_progress_of((old @store).ledger)
+  value
+}
+
+// Runs until it's canceled, or until what it has seen can't be saved.
+fn Sender.watch(edit self) -> io.Error? {
+  claim @store.ledger.has_progress_of((old @store).ledger)
+
+  while tasks.sleep(time_between_glances) is :woke {
+    tasks.uncanceled(forever, () => @glance()) catch error { return error }
+  }
+
+  none
+}
+
+fn Sender.glance(edit self) {
+  claim @store.ledger.has_progress_of((old @store).ledger)
+
+  // If the folder still can't be read at the next look, that ends the run.
+  look = (@folder.glance(@store.ledger.pictures) catch io.Error(_) { none }) else return
+  doubts = @store.change((edit ledger) => rejects.remember(edit ledger, look))
+
+  // A doubt that's seen only once may come from a browser that's saving two files in turn.
+  @report(@problems + doubts.filter(doubt => @doubts.has(doubt) and not @problems.has(doubt)))
+  @doubts = doubts
+}
+
+// A reject may have withdrawn the picture during its call.
+fn Sender.record_if_wanted(edit self, at: Size, event: Event) {
+  if @store.ledger.pictures[at].wish is :send(_) { @store.record(at, event) }
+}
