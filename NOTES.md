@@ -1,7 +1,9 @@
 # Notes
 
 ## Open questions
-None.
+- **May full sizes pass a first preview whose sidecar is being saved?** Only that picture should wait, but rule 4 stands, so other plays' second pictures and full sizes wait with it.
+- **Should a copy's hidden -1 hold the picture?** If copy.jpg has -1 and copy.xmp has 0, the copy is neither picked nor sent. But it's the same picture as the picked a.jpg, so a.jpg is held and reported, by rule 13.
+- **Is a sidecar's -1 "read" before it has stood for half a second?** It may be half saved, so its picture only waits. If it's gone by then, rule 13 doesn't apply, and nothing is reported.
 
 ## Rules that must always hold
 1. A picture is published once, however often the connection or the laptop fails.

@@ -35,9 +35,9 @@ With `--xmp`, `send` also takes picks from the XMP of every JPEG in the folder, 
 - **To take it back for good,** reject it, or a copy of it. If the desk hasn't been asked to publish it yet, a reject only keeps it from going, even if a line picks it, and you can change your mind.
 - **To overrule the XMP,** write a line. For a.jpg, the stars and the caption each come from the first of ratings.txt, a.jpg.xmp, a.xmp and the file itself that has them.
 
-Only a rating of -1 is a reject. A browser's reject flag, such as `xmpDM:pick`, isn't one.
+Only a rating of -1 is a reject. A browser's reject flag, such as `xmpDM:pick`, isn't one. If an earlier place gives a picked or sent picture stars and a later one gives it -1, the command doesn't guess which is newer. It holds the picture and reports both places until you make them agree, whatever its line says.
 
-A file with no stars is passed over. XMP that can't be understood is reported, and holds back its picture until you mend it or write a line with stars and a caption. A sent picture keeps its last stars and caption if its XMP or its file goes.
+A file with no stars is passed over. XMP that can't be understood is reported, and holds back its picture until you mend it or, if it has no -1, write a line with stars and a caption. A sent picture keeps its last stars and caption if its XMP or its file goes.
 
 With or without `--xmp`, two files are the same picture if they differ only in their XMP, IPTC and Exif blocks, and have the same time taken, or both have none. So a retagged copy isn't sent again, and withdrawing it withdraws the picture.
 
@@ -61,7 +61,7 @@ Whatever editors still lack of it jumps the queue, its preview and then its full
 ## The folder
 - **Pictures** are JPEG files. One that was taken within 10 s (`--gap`) of a picture that's already picked joins its play. The command makes the previews, usually 720 to 1,400 pixels on their long side.
 - **ratings.txt** has lines of `FILE STARS CAPTION`. A picture is sent if it has at least 3 stars out of 5 (`--min-stars`). To correct a caption, edit its line or add a later one. To take a picture back for good, write `FILE withdraw`, and to hurry one, `FILE rush`. Give each withdrawal its own line: `a.jpg withdraw b.jpg` and `b withdraw` are reported, and only hold b.jpg back.
-- **roster.csv** names the players. In a caption, `#h9` is side h's number 9, and `#9` will do if only one side has it. Write `##` for a plain # before a number.
+- **roster.csv** names the players. In a caption, `#h9` is side h's number 9, and `#9` will do if only one row has that number, counting `09`, `#9` and `9 (c)`. Write `##` for a plain # before a number.
 - **.sideline/** is the command's record of what it has sent. Keep it for as long as you may need to correct a picture.
 
 `send --once` exits with 0 if everything went, 1 if a picture, its XMP, a line, a roster row or (without `--xmp`) a missing ratings.txt needs attention, and 3 if the desk stayed out of reach or kept failing on a picture. It sends what it can in any case. Both commands exit with 2 for a bad option or setting, or trouble with the folder.
@@ -99,10 +99,11 @@ Here a picture is *listed* once it's in the record, and *sent* once the desk has
 
 **Rejects and XMP**
 
-A reject counts only if it's in the first of a.jpg.xmp, a.xmp and the file itself that has stars, and can be understood. Working that out, and finding the rejected copies in the folder, are only tested.
-- A picture isn't sent while it or a whole copy of it is rejected. A copy's reject doesn't count if that copy's line can't be understood.
+A reject counts only if it's in the first of a.jpg.xmp, a.xmp and the file itself that has stars, and can be understood. Working that out, noticing any other -1, and finding the rejected copies in the folder, are only tested.
+- A picture isn't sent while it or a whole copy of it has a -1 in any place, whether or not that counts as a reject.
 - Rejecting a sent picture or its copy withdraws it, unless the reject is in doubt: the line can't be understood, the XMP is still being saved, the file is unusable, or another picture has or had the name. Remembering that another had the name is only tested.
 - Such a reject also covers the picture's name, its copies, and any edit that's under its name. Rejects withdraw nothing else.
+- A reject that's seen during a call or between tries withdraws just the same pictures, and changes nothing that the desk has confirmed. That the command keeps watching then, and sees a reject within 3 s, is only tested.
 - XMP never makes or hides a `withdraw` line, or hides a line that can't be understood.
 - When XMP isn't read, the lines are used as they are. That `--xmp` decides this is only tested.
 
@@ -114,11 +115,11 @@ From here on, a line includes the stars and caption that XMP gives. Turning XMP 
 - A `withdraw` line covers the picture with its name, and its copies. It spares a picture from another time that gets the name after a listed one was withdrawn. Lines withdraw nothing else.
 - A withdrawn picture doesn't come back under its name or as a copy. If it was withdrawn by contents, saving a picked copy again doesn't get it sent.
 - A pick is listed if it has enough stars, a whole file and shirts that can be named, unless it's withdrawn or its name has already been sent. But a copy of a listed picture is never added. Recognizing an earlier build's pictures is only tested.
-- A listed picture has its line's stars and caption, unless it's withdrawn or on hold. It's on hold just when it's rejected, its line is missing or unclear, its XMP holds it back, a shirt can't be named, or:
+- A listed picture has its line's stars and caption, unless it's withdrawn or on hold. It's on hold just when it or a copy has a -1, its line is missing or unclear, its XMP holds it back, a shirt can't be named, or:
   - before it's sent, its file is missing or unusable or it has too few stars
   - after that, another picture has its file's name, or its caption is new to editors and in doubt. A caption is in doubt while the file is unusable, or if the line had it while another picture had the name.
 - A listed picture is rushed just while its name has a `rush` line, and recording that changes nothing else. That the line leaves other lines and XMP alone, and that editors end up with the same pictures and captions, are only tested.
-- Each shirt in a caption becomes the one roster row that matches it, and the caption is refused if there's none or more than one, or the row has no name. Only ASCII letters and digits after a # are taken for a shirt.
+- Each shirt in a caption becomes the one roster row that matches it, and the caption is refused if there's none or more than one, the row has no name, or it's a bare number that two rows have. Telling that `09` and `9 (c)` are one number is only tested. Only ASCII letters and digits after a # are taken for a shirt.
 - A picture joins a play only if it's within the gap of one of its pictures, and otherwise starts a new one. That it joins the nearest is only tested.
 
 **What goes next**
@@ -144,10 +145,11 @@ These rules leave out pictures that are on hold or *set aside*, as one is when t
 **Checked as it runs:** each step in a picture's record, so that one can't skip from waiting to published, and the record's own rules when it's read from the disk.
 
 **Only tested**
+- Which pictures a mistaken line holds back.
 - Reading the folder, ratings.txt, roster.csv, XMP, camera times and JPEG files, making previews, and resuming uploads and keeping up their speed.
-- Waiting for a sidecar to settle, and that a new pick among 3,000 unrated 10 MB pictures reaches a fast desk within 5 s.
+- Waiting for a sidecar to settle without slowing other pictures, and that a new pick among 3,000 unrated 10 MB pictures reaches a fast desk within 5 s.
 - Writing calls and reading their answers, which includes telling a refusal from a 5xx or a bad connection, and how often a failing desk is called.
 - That the saved record survives a kill or a power cut, and that two runs keep out of each other's way.
 - The outcome at the desk, which depends on its following DESK.md.
 
-The tests run whole matches against a fake desk, with lost and late calls, 5xx answers for some pictures, changed captions, lost records, kills, power cuts, a failing disk and two runs at once. In the drawn matches, the photographer also rates, rushes, withdraws, edits, renames and deletes pictures and changes the roster. Each call there is judged by the folder as it then stood, and the status list is compared with the desk after each power cut and at the end. Other drawn matches retag, copy and reject two pictures under three names.
+The tests run whole matches against a fake desk, with lost and late calls, 5xx answers for some pictures, changed captions, lost records, kills, power cuts, a failing disk and two runs at once. In the drawn matches, the photographer also rates, rushes, withdraws, edits, renames and deletes pictures and changes the roster. Each call there is judged by the folder as it then stood, and the status list is compared with the desk after each power cut and at the end. Other drawn matches retag, copy and reject two pictures under three names, and clear out rejects during outages.
