@@ -82,7 +82,12 @@ test "however two rows are written, digits alone name neither if they have one n
   shirt = each(away.digits, away.padded)
   roster = parse("side,number,name,team\nh,\"{written}\",Ada,Rovers\na,{shirt},Mei,United")
 
-  expect roster.expand("#a{shirt}") == "Mei (United #{shirt})"
+  if trim(written) == "a{shirt}" {
+    expect roster.expand("#a{shirt}") fails :ambiguous(_)
+  } else {
+    expect roster.expand("#a{shirt}") == "Mei (United #{shirt})"
+  }
+
   if home == away {
     expect roster.expand("#{shirt}") fails :ambiguous(_)
   } else {
