@@ -2489,7 +2489,7 @@ test "the status list marks a rush only while there's a preview or a full size t
   })
 }
 
-// What editors see from a sound desk, by the ticket and rule 4. `picks` has the best first.
+// What editors see from a sound desk, by rules 4 and 9 of NOTES.md. `picks` has the best first.
 fn feed_with_rushes(picks: [Frame], rushed: [Frame]) -> List<Text> {
   var previews = List<Frame>(), full_sizes = List<Frame>(), feed = List<Text>()
   while full_sizes.size < picks.size {
