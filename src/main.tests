@@ -1,40 +1,31 @@
 // These tests run the real main against a fake desk, on a simulated disk, network and clock.
 import tasks
 import server/scenarios {
-  Behavior, Checkpoint, CommandResult, HostProcess, PeerResponse, Peers, becomes_true, checkpoint,
+  Behavior, Checkpoint, CommandResult, PeerResponse, Peers, becomes_true, checkpoint,
   count_files_containing, kill, peer_address, power_loss, read_file, remove_file, run_command,
   set_peer, set_peer_behavior, start_command, wait, write_file,
 }
-import ./fake_desk { CallKind, Editing, FakeDesk, Item, Link }
+import ./fake_desk { Editing, FakeDesk, Item, Link }
 import ./folder
 import ./photographer { Caption, Change, Frame, Grade, Photographer }
-import ./preview
 import ./referee { Referee }
 import ./samples { camera_file, description, packet, tagged, tags, untimed_file, with_block }
+import ./scenes/actions {
+  Fault, Past, Stamping, at_a_match, break_desk, live_through, lose_record, offer_goal,
+  publish_goal, publish_preview, rate, retagged, save, send_captions, send_once, send_xmp, shoot,
+  stars_for, start_large_upload, teams, watch_sent_picture, with_xmp,
+}
+import ./scenes/observations {
+  editors_see, expect_honest_status, expect_up_to_date, id_at, items_of, names_reported,
+  preview_hash_at, published_as, rows_of, status_rows,
+}
 
 with scenarios, Peers = FakeDesk {}
 
-const teams = "side,number,name,team\nh,9,Ada,Rovers\na,1,Inês,United\n"
-
-fn with_a_desk(story: fn()) {
+pub fn with_a_desk(story: fn()) {
   settings: [Str] = ["DESK_URL={peer_address("desk")}", "DESK_TOKEN=placeholder-token"]
   scenarios.run(main, autostart: false, settings: settings, story)
 }
-
-// The goal has two pictures, and the save, a minute later, has one. Nothing is rated yet.
-fn at_a_match(story: fn()) {
-  with_a_desk(() => {
-    write_file("match/roster.csv", teams)
-    write_file("match/goal1.jpg", camera_file(0))
-    write_file("match/goal2.jpg", camera_file(2))
-    write_file("match/save.jpg", camera_file(62))
-    story()
-  })
-}
-
-fn rate(lines: Str) { write_file("match/ratings.txt", lines) }
-
-fn send_once() -> CommandResult { run_command("send match --once") }
 
 // ## On a good day
 
@@ -260,10 +251,6 @@ test "without a desk, no slip in the folder is reported" {
 
 // ## Slips
 
-fn names_reported(run: CommandResult) -> List<Text> {
-  run.stderr.lines().map(line => copy line.trim_prefix("sideline: ").cut(':').0).sorted()
-}
-
 test "a caption that begins with withdraw isn't published" {
   at_a_match(() => {
     rate("goal1.jpg 5 withdraw wrong player")
@@ -386,11 +373,6 @@ test "a rating after a withdrawal is reported along with other slips, for as lon
 
 // ## When a camera uses a name again
 
-fn publish_goal() {
-  rate("goal1.jpg 5 Goal")
-  expect send_once().exit_code == 0
-}
-
 test "renaming the new picture, as asked, doesn't give its caption to the old one" {
   at_a_match(() => {
     publish_goal()
@@ -476,8 +458,6 @@ test "a sent picture gets its own captions, and no other's" (mixups: List<Mixup>
 }
 
 // ## When a picture is retagged
-
-fn retagged(file: [u8], words: Str = "Rovers") -> List<u8> { with_block(file, :iptc, words) }
 
 test "a retagged copy isn't sent, and withdrawing it takes back the picture with one call" {
   at_a_match(() => {
@@ -604,22 +584,6 @@ test "without the record, putting back a retagged file's original lets it be wit
 }
 
 // ## Stars and captions from XMP
-
-fn with_xmp(story: fn()) {
-  with_a_desk(() => {
-    write_file(
-      "match/roster.csv",
-      "side,number,name,team\nh,9,Ada Okafor,Rovers\na,1,Mei Tan,United\n",
-    )
-    story()
-  })
-}
-
-fn save(file: Str, second: u8, stars: Int?, caption: Str? = none) {
-  write_file("match/{file}", tagged(camera_file(second), stars, caption))
-}
-
-fn send_xmp() -> CommandResult { run_command("send match --once --xmp") }
 
 test "--xmp belongs to send, which still needs a desk" {
   scenarios.run(main, autostart: false, () => {
@@ -751,14 +715,6 @@ test "a mistyped withdrawal holds back a picture that only XMP has picked" {
     run = send_xmp()
     expect Peers.feed == [] and run.stderr.contains("sideline: goal.jpg: line 1 ")
   })
-}
-
-// Publishes a.jpg with 5 stars and this caption. Its full size is still to go.
-fn publish_preview(caption: Str) {
-  save("a.jpg", 0, 5, caption)
-  Peers.takes_full_sizes = false
-  expect send_xmp().exit_code == 1 and Peers.feed.size == 1
-  Peers.takes_full_sizes = true
 }
 
 test "a sent picture keeps its stars and caption when its XMP or its file goes" {
@@ -1307,18 +1263,6 @@ test "a first preview whose sidecar is being saved still holds back other second
 
 // ## While the connection comes and goes
 
-fn editors_see(line: Str) { expect becomes_true(2m, () => Peers.feed.has(line)) }
-
-// Starts a run that keeps watching, and returns when a large goal1.jpg is partly at the desk.
-fn start_large_upload(size: Size = 200_000) -> HostProcess {
-  write_file("match/goal1.jpg", camera_file(0, padding: size))
-  rate("goal1.jpg 5 Goal")
-  set_peer("desk", :slow(3s))
-  process = start_command("send match")
-  expect becomes_true(2m, () => Peers.bytes_sent > 50_000)
-  process
-}
-
 test "a new play and a correction interrupt a full size" {
   at_a_match(() => {
     _ = start_large_upload()
@@ -1405,14 +1349,6 @@ test "a picture that's withdrawn while its preview is uploading never appears" {
   })
 }
 
-// Runs until goal1.jpg has been offered, and every try has met this fault.
-fn offer_goal(fault: PeerResponse) {
-  rate("goal1.jpg 5 Goal")
-  set_peer_behavior("desk", Behavior { path: "/pictures", response: fault })
-  expect send_once().exit_code == 3
-  set_peer("desk", :ok)
-}
-
 test "a withdrawal stops a publication that's still on its way" {
   at_a_match(() => {
     offer_goal(:late(2m))
@@ -1458,13 +1394,6 @@ test "only one run sends from a folder at a time" {
 }
 
 // ## When rejects are cleared out
-
-fn watch_sent_picture() -> HostProcess {
-  save("a.jpg", 0, 5, "Goal")
-  process = start_command("send match --xmp")
-  editors_see("a.jpg full size")
-  process
-}
 
 fn clear_out(file: Str) {
   for suffix in ["", ".xmp"] { remove_file("match/{file}{suffix}") }
@@ -1631,17 +1560,6 @@ test "watching for rejects leaves the calls' timeouts and pace alone" {
 
 // ## When the record is lost
 
-fn lose_record() { remove_file("match/.sideline/ledger.json") }
-
-fn send_captions(captions: [Str]) {
-  for caption in captions {
-    rate("goal1.jpg 5 {caption}")
-    expect send_once().exit_code == 0
-  }
-}
-
-fn status_rows() -> List<List<Text>> { rows_of(run_command("status match").stdout) }
-
 test "without the record, a withdrawal follows the notices that editors have" {
   at_a_match(() => {
     send_captions(["one", "two", "three"])
@@ -1704,31 +1622,6 @@ test "without the record, withdrawing an edited file says that the desk doesn't 
     write_file("match/goal1.jpg", camera_file(0))
     expect send_once().exit_code == 0 and Peers.feed.last() == "goal1.jpg notice 1: withdrawn"
   })
-}
-
-type Episode = caption_sent | run_in_outage | offer_unanswered | record_lost
-type Past = List<Episode> where it.size <= 6
-
-// Every run has a new caption for goal1.jpg.
-fn live_through(past: Past) {
-  for at, episode in past {
-    rate("goal1.jpg 5 Goal {at}")
-    match episode {
-      :caption_sent => {}
-      :run_in_outage => set_peer("desk", :down)
-      :offer_unanswered => {
-        set_peer_behavior("desk", Behavior { path: "/pictures", response: :late(1ms) })
-      }
-      :record_lost => {
-        lose_record()
-        continue
-      }
-    }
-
-    expect send_once().exit_code == if episode is :caption_sent { 0 } else { 3 }
-    wait(1s)
-    set_peer("desk", :ok)
-  }
 }
 
 test "whatever the record has missed, a withdrawn picture is taken back or never appears" (
@@ -1837,10 +1730,6 @@ test "a copy that's been deleted from the outbox doesn't stop other pictures" {
 
 // ## When the desk fails on some pictures
 
-fn id_at(second: u8) -> Text { folder.digest(camera_file(second)) }
-
-fn preview_hash_at(second: u8) -> Text { folder.digest(preview.make(camera_file(second))) }
-
 test "a first preview that keeps getting a 500 lets other plays pass, but no full size" {
   at_a_match(() => {
     write_file("match/card.jpg", camera_file(130))
@@ -1928,25 +1817,6 @@ test "sending again what the desk has lost isn't getting further" {
     Peers.loses_uploads_on_failing = true
     expect send_once().exit_code == 3 and Peers.feed == ["save.jpg in play 2: Save"]
   })
-}
-
-table Fault          | call: CallKind | stops_preview: Bool {
-  preview_question   | :question      | true
-  preview_piece      | :piece         | true
-  publication        | :publication   | true
-  full_size_question | :question      | false
-  full_size_piece    | :piece         | false
-  attachment         | :attachment    | false
-}
-
-fn break_desk(fault: Fault, second: u8) {
-  hash = if fault is :preview_question | :preview_piece {
-    preview_hash_at(second)
-  } else {
-    id_at(second)
-  }
-
-  Peers.broken.add((fault.call, hash))
 }
 
 fn reports_failing(run: CommandResult, file: Str) -> Bool {
@@ -2345,10 +2215,6 @@ test "a rush under a copy's name is reported" {
   })
 }
 
-fn shoot(files: [(Str, u8)]) {
-  for (file, second) in files { write_file("match/{file}", camera_file(second)) }
-}
-
 test "a rushed picture's preview and full size go first, whatever its stars" {
   with_a_desk(() => {
     shoot([("a.jpg", 0), ("b.jpg", 2), ("c.jpg", 4)])
@@ -2532,55 +2398,6 @@ test "whichever pictures are rushed, editors get the same ones, and only the ord
 // The fake desk also checks, at every call, that nothing is published twice or numbered out of
 // turn.
 
-// The cells of each picture's row in the status list. These tests' captions have no double spaces.
-fn rows_of(list: Str) -> List<List<Text>> {
-  list.lines()
-    .filter(line => line.get(0) is some('0'..='9'))
-    .map(
-      line => line.split_text("  ")
-        .filter(cell => not cell.is_empty())
-        .map(cell => copy cell.trim())
-    )
-}
-
-fn published_as(file: Str) -> Item? {
-  Peers.items.values().filter(item => item.file == file).first()
-}
-
-// Compares the whole list with what the desk has. No run may be sending.
-fn expect_honest_status() {
-  status = run_command("status match")
-  expect status.exit_code == 0
-  rows = rows_of(status.stdout)
-  for row in rows { expect_honest_row(row) }
-  for _, item in Peers.items { expect rows.count(row => row[1] == item.file) == 1 }
-
-  covered = Set.of(rows.filter(row => row[2] is "preview" | "full size").map(row => row[0]))
-  expect rows.is_empty() or status.stdout.contains("Editors have a picture of {covered.size} of ")
-}
-
-fn expect_honest_row(row: [Text]) {
-  [play, file, holding, notices, _, caption] = row else panic("a row has six cells")
-  if holding is "nothing" | "unconfirmed" {
-    expect notices == "0" and caption == "-"
-    expect holding == "unconfirmed" or published_as(file) is none
-    return
-  }
-
-  item = published_as(file) else panic("editors don't have {file}")
-  expect play == "{item.play}"
-
-  // The desk can be one notice ahead only if the list says so.
-  count = notices.trim_suffix(" +1?").to_int() else panic("it's a count")
-  expect item.notices.size == count or (item.notices.size == count + 1 and notices.ends_with("?"))
-  match holding {
-    "preview" => expect item.captions.get(count) == caption
-    "full size" => expect item.captions.get(count) == caption and item.has_full_size
-    "withdrawal" => expect item.is_withdrawn and notices == "{item.notices.size}" and caption == "-"
-    else => panic("{holding} isn't something that editors can have")
-  }
-}
-
 fn calls_about(second: u8, since: Checkpoint) -> Int {
   hashes = [id_at(second), preview_hash_at(second)]
   since.outgoing_calls("").count(call => hashes.any(hash => call.contains(hash)))
@@ -2653,38 +2470,6 @@ test "whatever fails, editors end up with the latest caption" {
 type Act = change(Change) | pause(tenths_of_a_second: u8) | connection(Connection) | power_cut
 
 type Connection = outage | server_errors | poor_signal | slow | back_for_a_while
-
-fn items_of(photographer: Photographer, frame: Frame) -> List<Item> {
-  Peers.items.values().filter(item => photographer.names(frame).has(item.file))
-}
-
-fn expect_up_to_date(photographer: Photographer) {
-  for frame in Frame.all {
-    items = items_of(photographer, frame)
-    for item in items {
-      expect item.is_withdrawn == photographer.withdrawn.has(frame)
-      if photographer.caption(frame) is some(caption) {
-        expect item.caption == caption and item.has_full_size
-      }
-    }
-
-    expect photographer.ratings.has(frame) or items.is_empty()
-
-    // Only a new edit under a new name is a new picture.
-    file = photographer.files[frame]
-    expect items.size <= if file.edits > 0 and file.renames > 0 { 2 } else { 1 }
-    if photographer.is_ready(frame) {
-      expect published_as(photographer.name(frame)) is not none
-        or Peers.items.has(folder.digest(photographer.contents(frame)))
-    }
-
-    for other in Frame.all {
-      for other_item in items_of(photographer, other) {
-        expect items.all(item => (item.play == other_item.play) == (frame.play == other.play))
-      }
-    }
-  }
-}
 
 // The names whose lines can't be carried out, once everything else has been sent.
 fn names_to_report(photographer: Photographer) -> List<Text> {
@@ -2796,14 +2581,6 @@ test "a picture keeps its turn if it's renamed while the folder is being read" {
 
 type Subject = timed | untimed
 type Slot = a | b | c
-type Stamping = unrated | rejected | weak | picked
-
-table stars_for(stamping: Stamping) -> Int? {
-  :unrated  => none
-  :rejected => -1
-  :weak     => 1
-  :picked   => 5
-}
 
 type Tagging =
   | save(Slot, Subject, Stamping)
