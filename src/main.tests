@@ -11,9 +11,9 @@ import ./photographer { Caption, Change, Frame, Grade, Photographer }
 import ./referee { Referee }
 import ./samples { camera_file, description, packet, tagged, tags, untimed_file, with_block }
 import ./scenes/actions {
-  Fault, Past, Stamping, at_a_match, break_desk, live_through, lose_record, offer_goal,
-  publish_goal, publish_preview, rate, retagged, save, send_captions, send_once, send_xmp, shoot,
-  stars_for, start_large_upload, teams, watch_sent_picture, with_xmp,
+  Fault, Past, Stamping, break_desk, live_through, lose_record, offer_goal, rate, retagged, save,
+  send_by_line, send_by_xmp_and_keep_watching, send_once, send_preview_by_xmp, send_xmp, shoot,
+  stars_for, start_large_upload, teams, with_a_roster, with_three_pictures,
 }
 import ./scenes/observations {
   editors_see, expect_honest_status, expect_up_to_date, id_at, items_of, names_reported,
@@ -30,7 +30,7 @@ pub fn with_a_desk(story: fn()) {
 // ## On a good day
 
 test "every play gets a preview before any alternative or full size" {
-  at_a_match(() => {
+  with_three_pictures(() => {
     rate("goal1.jpg 4 #h9 shoots\ngoal2.jpg 5 #h9 scores\nsave.jpg 3 #a1 saves")
     expect send_once() == CommandResult {
       stdout: """
@@ -59,7 +59,7 @@ test "every play gets a preview before any alternative or full size" {
 }
 
 test "a new caption, a mended roster and a withdrawal become numbered notices" {
-  at_a_match(() => {
+  with_three_pictures(() => {
     for lines in ["goal1.jpg 5 Goal", "goal1.jpg 5 #9 scores"] {
       rate(lines)
       expect send_once().exit_code == 0
@@ -78,7 +78,7 @@ test "a new caption, a mended roster and a withdrawal become numbered notices" {
 }
 
 test "a picture that was withdrawn through its copy doesn't come back when it's saved again" {
-  at_a_match(() => {
+  with_three_pictures(() => {
     rate("goal1.jpg 5 Goal")
     expect send_once().exit_code == 0
     write_file("match/copy.jpg", camera_file(0))
@@ -94,7 +94,7 @@ test "a picture that was withdrawn through its copy doesn't come back when it's 
 }
 
 test "a picture whose copy was withdrawn from the start isn't published when it's saved again" {
-  at_a_match(() => {
+  with_three_pictures(() => {
     write_file("match/copy.jpg", camera_file(0))
     rate("goal1.jpg 5 Goal\ncopy.jpg withdraw")
     refusal = CommandResult {
@@ -113,7 +113,7 @@ test "a picture whose copy was withdrawn from the start isn't published when it'
 }
 
 test "withdrawing a copy that can't be read is reported until it can be" {
-  at_a_match(() => {
+  with_three_pictures(() => {
     rate("goal1.jpg 5 Goal")
     expect send_once().exit_code == 0
     write_file("match/copy.jpg", camera_file(0)[..100])
@@ -134,7 +134,7 @@ test "withdrawing a copy that can't be read is reported until it can be" {
 }
 
 test "a new picture under a withdrawn name is reported, and can be sent under another" {
-  at_a_match(() => {
+  with_three_pictures(() => {
     for lines in ["goal1.jpg 5 Goal", "goal1.jpg withdraw"] {
       rate(lines)
       expect send_once().exit_code == 0
@@ -157,7 +157,7 @@ test "a new picture under a withdrawn name is reported, and can be sent under an
 }
 
 test "an old withdrawal doesn't take back another picture that's copied to its name" {
-  at_a_match(() => {
+  with_three_pictures(() => {
     for lines in ["goal1.jpg 5 Goal", "goal1.jpg withdraw"] {
       rate("{lines}\nsave.jpg 3 Save")
       expect send_once().exit_code == 0
@@ -169,7 +169,7 @@ test "an old withdrawal doesn't take back another picture that's copied to its n
 }
 
 test "the options choose the best pictures and the length of a play" {
-  at_a_match(() => {
+  with_three_pictures(() => {
     rate("goal1.jpg 2 A\ngoal2.jpg 1 B\nsave.jpg 2 C")
     expect run_command("send match --once --min-stars 2 --gap 62s").exit_code == 0
     expect Peers.items.values().map(item => "{item.file} {item.play}")
@@ -189,7 +189,7 @@ test "a gap that's shorter than usual is followed too" {
 }
 
 test "a mistake is reported once, and the other pictures go out" {
-  at_a_match(() => {
+  with_three_pictures(() => {
     rate("goal1.jpg 5 #h8 scores\nsave.jpg 3 Save")
     run = send_once()
     expect run.exit_code == 1 and run.stderr == "sideline: goal1.jpg: the roster has no #h8\n"
@@ -198,7 +198,7 @@ test "a mistake is reported once, and the other pictures go out" {
 }
 
 test "a picture isn't published if its withdrawal is mistyped, or runs on from another line" {
-  at_a_match(() => {
+  with_three_pictures(() => {
     // The last is what `echo >>` adds to a file that doesn't end in a line break.
     slip = each("\nwithdraw save.jpg", "\nsave.jpg: withdraw", "save.jpg withdraw")
     rate("save.jpg 3 Save\ngoal1.jpg 5 Goal{slip}")
@@ -209,7 +209,7 @@ test "a picture isn't published if its withdrawal is mistyped, or runs on from a
 }
 
 test "the token goes to the desk and nowhere else" {
-  at_a_match(() => {
+  with_three_pictures(() => {
     rate("goal1.jpg 5 Goal")
     since = checkpoint()
     expect send_once().exit_code == 0
@@ -252,7 +252,7 @@ test "without a desk, no slip in the folder is reported" {
 // ## Slips
 
 test "a caption that begins with withdraw isn't published" {
-  at_a_match(() => {
+  with_three_pictures(() => {
     rate("goal1.jpg 5 withdraw wrong player")
     expect send_once() == CommandResult {
       exit_code: 1,
@@ -279,7 +279,7 @@ test "a picture isn't published if I withdraw it after another, or leave off its
 }
 
 test "a roster row with no name is reported, and the other rows still work" {
-  at_a_match(() => {
+  with_three_pictures(() => {
     write_file("match/roster.csv", teams.replace("Ada", ""))
     rate("goal1.jpg 5 #h9 scores\nsave.jpg 3 #a1 saves")
     report = "sideline: roster.csv: #h9 has no name\n"
@@ -314,7 +314,7 @@ test "a number that both sides have isn't named, however the roster writes it" {
 }
 
 test "a folder with no ratings.txt is reported, and an empty one isn't" {
-  at_a_match(() => {
+  with_three_pictures(() => {
     expect send_once()
       == CommandResult { exit_code: 1, stderr: "sideline: ratings.txt: it isn't in the folder\n" }
     rate("")
@@ -334,7 +334,7 @@ type RatingsFiles = List<RatingsFile> where it.size <= 8
 test "a watching run reports ratings.txt just while it's missing, and keeps watching" (
   states: RatingsFiles,
 ) {
-  at_a_match(() => {
+  with_three_pictures(() => {
     _ = start_command("send match")
     for state in states {
       if state.contents is some(lines) { rate(lines) } else { remove_file("match/ratings.txt") }
@@ -374,8 +374,8 @@ test "a rating after a withdrawal is reported along with other slips, for as lon
 // ## When a camera uses a name again
 
 test "renaming the new picture, as asked, doesn't give its caption to the old one" {
-  at_a_match(() => {
-    publish_goal()
+  with_three_pictures(() => {
+    send_by_line()
     write_file("match/goal1.jpg", camera_file(130))
     rate("goal1.jpg 5 Red card")
     expect send_once().stderr.contains("rename the new one")
@@ -393,8 +393,8 @@ test "renaming the new picture, as asked, doesn't give its caption to the old on
 }
 
 test "a caption waits while it isn't known which picture has the name" {
-  at_a_match(() => {
-    publish_goal()
+  with_three_pictures(() => {
+    send_by_line()
     card = camera_file(130)
     (file, size) = each(("goal1.jpg", 100), ("GOAL1.JPG", card.size))
     write_file("match/{file}", card[..size])
@@ -410,8 +410,8 @@ type Arrival = whole | copying | in_capitals
 type Mixup = card(Arrival) | rename_card | edit_goal | recaption | mistype
 
 test "a sent picture gets its own captions, and no other's" (mixups: List<Mixup>) {
-  at_a_match(() => {
-    publish_goal()
+  with_three_pictures(() => {
+    send_by_line()
     var lines = "goal1.jpg 5 Goal", latest: Text? = "Goal", card_file: Str? = none
     for at, mixup in mixups {
       if mixup is :card(_) | :rename_card | :edit_goal and card_file.take() is some(file) {
@@ -460,8 +460,8 @@ test "a sent picture gets its own captions, and no other's" (mixups: List<Mixup>
 // ## When a picture is retagged
 
 test "a retagged copy isn't sent, and withdrawing it takes back the picture with one call" {
-  at_a_match(() => {
-    publish_goal()
+  with_three_pictures(() => {
+    send_by_line()
     write_file("match/copy.jpg", retagged(camera_file(0)))
     rate("goal1.jpg 5 Goal\ncopy.jpg 5 Again")
     expect send_once() == CommandResult {
@@ -477,8 +477,8 @@ test "a retagged copy isn't sent, and withdrawing it takes back the picture with
 }
 
 test "retagging and renaming doesn't bring back a withdrawn picture" {
-  at_a_match(() => {
-    if each(true, false) { publish_goal() }
+  with_three_pictures(() => {
+    if each(true, false) { send_by_line() }
     rate("goal1.jpg withdraw")
     expect send_once().exit_code == 0
 
@@ -492,9 +492,9 @@ test "retagging and renaming doesn't bring back a withdrawn picture" {
 }
 
 test "a retagged picture with no time isn't taken for another with its name" {
-  at_a_match(() => {
+  with_three_pictures(() => {
     write_file("match/goal1.jpg", untimed_file(0))
-    publish_goal()
+    send_by_line()
     write_file("match/goal1.jpg", retagged(untimed_file(0)))
     rate("goal1.jpg 5 Own goal")
     expect send_once() == CommandResult { stdout: "goal1.jpg: notice 1, a correction\n" }
@@ -502,7 +502,7 @@ test "a retagged picture with no time isn't taken for another with its name" {
 }
 
 test "a picture that's retagged before it's offered keeps its turn, and goes as it then stood" {
-  at_a_match(() => {
+  with_three_pictures(() => {
     rate("goal1.jpg 5 Goal\nsave.jpg 5 Save")
     set_peer("desk", :down)
     expect send_once().exit_code == 3
@@ -525,7 +525,7 @@ test "a picture that's retagged before it's offered keeps its turn, and goes as 
 }
 
 test "a picture that's retagged after it's offered goes as it stood then" {
-  at_a_match(() => {
+  with_three_pictures(() => {
     offer_goal(each(:drop, :late(1ms)))
     write_file("match/goal1.jpg", retagged(camera_file(0)))
     expect send_once().exit_code == 0
@@ -546,11 +546,11 @@ fn age_record() {
 }
 
 test "a picture in an earlier build's record isn't published again when it's retagged" {
-  at_a_match(() => {
+  with_three_pictures(() => {
     (has_time, is_seen_first) = each((true, true), (true, false), (false, true))
     original = if has_time { camera_file(0) } else { untimed_file(0) }
     write_file("match/goal1.jpg", original)
-    publish_goal()
+    send_by_line()
     is_withdrawn = each(false, true)
     if is_withdrawn {
       rate("goal1.jpg withdraw")
@@ -571,8 +571,8 @@ test "a picture in an earlier build's record isn't published again when it's ret
 }
 
 test "without the record, putting back a retagged file's original lets it be withdrawn" {
-  at_a_match(() => {
-    publish_goal()
+  with_three_pictures(() => {
+    send_by_line()
     lose_record()
     write_file("match/goal1.jpg", retagged(camera_file(0)))
     rate("goal1.jpg withdraw")
@@ -602,7 +602,7 @@ test "--xmp belongs to send, which still needs a desk" {
 }
 
 test "picks come from the pictures and their sidecars, but only with --xmp" {
-  with_xmp(() => {
+  with_a_roster(() => {
     save("a.jpg", 0, 3, "#h9 shoots")
     save("b.jpg", 2, 2, "#h9 scores &amp; celebrates")
     write_file(
@@ -621,9 +621,9 @@ test "picks come from the pictures and their sidecars, but only with --xmp" {
 
     expect send_xmp().exit_code == 0
     expect Peers.feed == [
-      "b.jpg in play 1: Ada Okafor (Rovers #9) scores & celebrates",
-      "c.jpg in play 2: Mei Tan (United #1) saves, twice",
-      "a.jpg in play 1: Ada Okafor (Rovers #9) shoots",
+      "b.jpg in play 1: Ada (Rovers #9) scores & celebrates",
+      "c.jpg in play 2: Inês (United #1) saves, twice",
+      "a.jpg in play 1: Ada (Rovers #9) shoots",
       "b.jpg full size",
       "c.jpg full size",
       "a.jpg full size",
@@ -633,7 +633,7 @@ test "picks come from the pictures and their sidecars, but only with --xmp" {
 }
 
 test "a new caption in the file is one correction, and a retagged copy is the same picture" {
-  with_xmp(() => {
+  with_a_roster(() => {
     write_file("match/a.jpg", tagged(untimed_file(0), 5, "one"))
     expect send_xmp().exit_code == 0
     write_file("match/a.jpg", retagged(tagged(untimed_file(0), 5, "two")))
@@ -650,7 +650,7 @@ test "a new caption in the file is one correction, and a retagged copy is the sa
 }
 
 test "bad XMP, a reject and a withdrawal each hold back just their own picture" {
-  with_xmp(() => {
+  with_a_roster(() => {
     save("a.jpg", 0, 5)
     write_file("match/a.xmp", tags(5)[..150])
     save("b.jpg", 50, 7)
@@ -673,7 +673,7 @@ test "bad XMP, a reject and a withdrawal each hold back just their own picture" 
 }
 
 test "an incomplete file is reported by its own name, but only if it's picked" {
-  with_xmp(() => {
+  with_a_roster(() => {
     stars: Int? = each(none, -1, 0, 2, 3)
     file = tagged(camera_file(0), stars, "Goal")
     write_file("match/IMG_1.JPG", file[..file.size - 10])
@@ -690,7 +690,7 @@ test "an incomplete file is reported by its own name, but only if it's picked" {
 }
 
 test "a line outranks XMP, and leaves to it just what it doesn't say" {
-  with_xmp(() => {
+  with_a_roster(() => {
     (line, stars, caption, sent, exit_code): (Str, Int, Str, Str?, Int) = each(
       ("a.jpg 3", 1, "Goal", "Goal", 0),
       ("a.jpg 3 Typed", 5, "withdraw", "Typed", 0),
@@ -709,7 +709,7 @@ test "a line outranks XMP, and leaves to it just what it doesn't say" {
 }
 
 test "a mistyped withdrawal holds back a picture that only XMP has picked" {
-  with_xmp(() => {
+  with_a_roster(() => {
     save("goal.jpg", 0, 5, "Goal")
     rate(each("withdraw goal.jpg", "goal.jpg: withdraw", "save.jpg 3 Savegoal.jpg withdraw"))
     run = send_xmp()
@@ -718,8 +718,8 @@ test "a mistyped withdrawal holds back a picture that only XMP has picked" {
 }
 
 test "a sent picture keeps its stars and caption when its XMP or its file goes" {
-  with_xmp(() => {
-    publish_preview("#h9 scores")
+  with_a_roster(() => {
+    send_preview_by_xmp("#h9 scores")
     match each("deleted", "stripped", "emptied", "cut off", "replaced") {
       "deleted" => remove_file("match/a.jpg")
       "stripped" => write_file("match/a.jpg", camera_file(0))
@@ -730,14 +730,14 @@ test "a sent picture keeps its stars and caption when its XMP or its file goes" 
 
     expect send_xmp() == CommandResult { stdout: "a.jpg: full size delivered\n" }
     write_file("match/a.jpg", camera_file(0))
-    write_file("match/roster.csv", teams)
+    write_file("match/roster.csv", teams.replace("Ada", "Adah"))
     expect send_xmp().exit_code == 0
-      and Peers.feed[2..] == ["a.jpg notice 1: Ada (Rovers #9) scores"]
+      and Peers.feed[2..] == ["a.jpg notice 1: Adah (Rovers #9) scores"]
   })
 }
 
 test "a sidecar's last caption outlasts it, even if a line hid it" {
-  with_xmp(() => {
+  with_a_roster(() => {
     write_file("match/a.jpg", camera_file(0))
     rate("a.jpg 5 Typed")
     for caption in ["one", "two"] {
@@ -752,7 +752,7 @@ test "a sidecar's last caption outlasts it, even if a line hid it" {
 }
 
 test "a picture that isn't sent yet keeps nothing when its XMP goes" {
-  with_xmp(() => {
+  with_a_roster(() => {
     save("a.jpg", 0, 5, "Goal")
     set_peer("desk", :down)
     expect send_xmp().exit_code == 3
@@ -766,8 +766,8 @@ test "a picture that isn't sent yet keeps nothing when its XMP goes" {
 }
 
 test "without --xmp, nothing comes from XMP or from what it once gave" {
-  with_xmp(() => {
-    publish_preview("one")
+  with_a_roster(() => {
+    send_preview_by_xmp("one")
     save("a.jpg", 0, each(5, -1, 7), "two")
     rate("")
     expect send_once() == CommandResult {
@@ -781,8 +781,8 @@ test "without --xmp, nothing comes from XMP or from what it once gave" {
 }
 
 test "a pick that takes a sent picture's name is reported, and never gives it its caption" {
-  with_xmp(() => {
-    publish_preview("Goal")
+  with_a_roster(() => {
+    send_preview_by_xmp("Goal")
     has_sidecar = each(false, true)
     save("a.jpg", 130, 5, if has_sidecar { none } else { "Card" })
     if has_sidecar { write_file("match/a.xmp", tags(none, "Card")) }
@@ -802,7 +802,7 @@ test "a pick that takes a sent picture's name is reported, and never gives it it
 }
 
 test "--min-stars applies to XMP, and never picks a file that has no rating" {
-  with_xmp(() => {
+  with_a_roster(() => {
     for at, stars in [none, some(-1), 0, 4] { save("{at}.jpg", u8(60 * at), stars) }
     (min_stars, sent) = each((0, "3.jpg 2.jpg"), (4, "3.jpg"), (5, ""))
     expect run_command("send match --once --xmp --min-stars {min_stars}").exit_code == 0
@@ -819,7 +819,7 @@ fn reject(file: Str, second: u8, has_sidecar: Bool) {
 }
 
 test "a caption follows the file and then the lines, until a reject withdraws it for good" {
-  with_xmp(() => {
+  with_a_roster(() => {
     save("a.jpg", 0, 5, "one")
     expect send_xmp().exit_code == 0
     since = checkpoint()
@@ -847,7 +847,7 @@ test "a caption follows the file and then the lines, until a reject withdraws it
 }
 
 test "a reject before the offer costs no call, and can be undone" {
-  with_xmp(() => {
+  with_a_roster(() => {
     save("a.jpg", 0, 5, "Goal")
     set_peer("desk", :down)
     expect send_xmp().exit_code == 3
@@ -871,7 +871,7 @@ test "a reject before the offer costs no call, and can be undone" {
 }
 
 test "a reject stops a publication that's still on its way, though a line picks it" {
-  at_a_match(() => {
+  with_three_pictures(() => {
     offer_goal(:late(2m))
     reject("goal1.jpg", 0, each(false, true))
     expect send_xmp() == CommandResult {
@@ -886,8 +886,8 @@ test "a reject stops a publication that's still on its way, though a line picks 
 }
 
 test "a reject reaches a sent picture through a copy, an edit or a sidecar that's left behind" {
-  with_xmp(() => {
-    publish_preview("Goal")
+  with_a_roster(() => {
+    send_preview_by_xmp("Goal")
     edited = camera_file(0, padding: 1)
     way = each("renamed", "edited", "deleted")
     remove_file("match/a.jpg")
@@ -904,8 +904,8 @@ test "a reject reaches a sent picture through a copy, an edit or a sidecar that'
 }
 
 test "rejecting another picture that has a sent one's name doesn't withdraw it, then or later" {
-  with_xmp(() => {
-    publish_preview("Goal")
+  with_a_roster(() => {
+    send_preview_by_xmp("Goal")
     has_sidecar = each(false, true)
     reject("a.jpg", 130, has_sidecar)
     run = send_xmp()
@@ -931,8 +931,8 @@ test "rejecting another picture that has a sent one's name doesn't withdraw it, 
 }
 
 test "another picture's reject stays in doubt when the stars that were over it go" {
-  with_xmp(() => {
-    publish_preview("Goal")
+  with_a_roster(() => {
+    send_preview_by_xmp("Goal")
     shoot([("a.jpg", 130)])
     write_file("match/a.jpg.xmp", tags(0))
     write_file("match/a.xmp", tags(-1))
@@ -945,7 +945,7 @@ test "another picture's reject stays in doubt when the stars that were over it g
 }
 
 test "a rejected copy holds its picture even while the copy's line can't be understood" {
-  with_xmp(() => {
+  with_a_roster(() => {
     save("a.jpg", 0, 5)
     save("b.jpg", 0, -1)
     rate(each("b.jpg five", "b withdraw"))
@@ -954,8 +954,8 @@ test "a rejected copy holds its picture even while the copy's line can't be unde
 }
 
 test "a new picture under a name that a reject withdrew is reported, and can be sent under another" {
-  with_xmp(() => {
-    publish_preview("Goal")
+  with_a_roster(() => {
+    send_preview_by_xmp("Goal")
     save("a.jpg", 0, -1)
     expect send_xmp().exit_code == 0
     save("a.jpg", 130, 5, "Card")
@@ -969,8 +969,8 @@ test "a new picture under a name that a reject withdrew is reported, and can be 
 }
 
 test "a reject that's in doubt holds a sent picture, and takes it back once it's clear" {
-  with_xmp(() => {
-    publish_preview("Goal")
+  with_a_roster(() => {
+    send_preview_by_xmp("Goal")
     file = tagged(camera_file(0), -1)
     doubt = each("incomplete", "garbled sidecar", "unclear line")
     write_file("match/a.jpg", file[..file.size - if doubt == "incomplete" { 10 } else { 0 }])
@@ -987,8 +987,8 @@ test "a reject that's in doubt holds a sent picture, and takes it back once it's
 }
 
 test "a sidecar's reject counts even if the file's own XMP can't be understood" {
-  with_xmp(() => {
-    publish_preview("Goal")
+  with_a_roster(() => {
+    send_preview_by_xmp("Goal")
     save("a.jpg", 0, 7)
     write_file("match/a.xmp", tags(-1))
     expect send_xmp().stdout == "a.jpg: notice 1, withdrawn\n"
@@ -996,7 +996,7 @@ test "a sidecar's reject counts even if the file's own XMP can't be understood" 
 }
 
 test "a reject behind another place's stars holds a picked or sent picture, and is reported" {
-  with_xmp(() => {
+  with_a_roster(() => {
     shoot([("a.jpg", 0)])
     write_file("match/a.xmp", tags(5, "one"))
     expect send_xmp().exit_code == 0
@@ -1022,8 +1022,8 @@ test "a reject behind another place's stars holds a picked or sent picture, and 
 }
 
 test "a sent picture's reject isn't hidden by a file that has its name in other capitals" {
-  with_xmp(() => {
-    publish_preview("Goal")
+  with_a_roster(() => {
+    send_preview_by_xmp("Goal")
     save("A.JPG", 60, each(none, some(0), 2, 5))
     save("a.jpg", 0, -1)
     expect send_xmp() == CommandResult {
@@ -1049,9 +1049,9 @@ test "wherever a picture has a -1, it's obeyed or reported, and only a first one
   flaw: (u8, Garbling)?,
 ) {
   set_time_limit(120s)
-  with_xmp(() => {
+  with_a_roster(() => {
     (is_sent, line) = (each(false, true), each("", "a.jpg 5 Goal"))
-    if is_sent { publish_preview("Goal") } else { save("a.jpg", 0, 5, "Goal") }
+    if is_sent { send_preview_by_xmp("Goal") } else { save("a.jpg", 0, 5, "Goal") }
     seen = Peers.feed.size
 
     stem = each("a", "copy")
@@ -1082,8 +1082,8 @@ test "wherever a picture has a -1, it's obeyed or reported, and only a first one
 }
 
 test "a browser's flag isn't a reject" {
-  with_xmp(() => {
-    publish_preview("Goal")
+  with_a_roster(() => {
+    send_preview_by_xmp("Goal")
     flag = "xmlns:xmpDM='http://ns.adobe.com/xmp/1.0/DynamicMedia/' xmpDM:pick='-1'"
     write_file("match/a.xmp", packet(flag))
     expect send_xmp() == CommandResult { stdout: "a.jpg: full size delivered\n" }
@@ -1093,7 +1093,7 @@ test "a browser's flag isn't a reject" {
 // ## While XMP is being saved
 
 test "a sidecar that's half saved, or that doesn't stand for half a second, never counts" {
-  with_xmp(() => {
+  with_a_roster(() => {
     save("a.jpg", 0, 0, "Camera")
     write_file("match/a.xmp", tags(5, "Goal"))
     process = start_command("send match --xmp")
@@ -1114,8 +1114,8 @@ test "a sidecar that's half saved, or that doesn't stand for half a second, neve
 }
 
 test "a sidecar that's gone for a moment doesn't uncover the file's reject" {
-  with_xmp(() => {
-    publish_preview("Goal")
+  with_a_roster(() => {
+    send_preview_by_xmp("Goal")
     write_file("match/a.xmp", tags(5))
     save("a.jpg", 0, -1)
     _ = start_command("send match --xmp")
@@ -1130,7 +1130,7 @@ test "a sidecar that's gone for a moment doesn't uncover the file's reject" {
 }
 
 test "a sidecar that keeps changing delays only its own picture, and --once waits for it" {
-  with_xmp(() => {
+  with_a_roster(() => {
     save("a.jpg", 0, 5, "Camera")
     save("b.jpg", 60, 3, "Save")
     write_file("match/a.xmp", tags(5))
@@ -1163,7 +1163,7 @@ fn time_to_send(first_second: u8, tag: fn(Int)) -> Duration {
 }
 
 test "tagging unrated pictures doesn't slow the picks" {
-  with_xmp(() => {
+  with_a_roster(() => {
     for at in 0..50 { write_file("match/{at}.jpg", camera_file(u8(100 + at))) }
     quiet = time_to_send(0, _ => {})
     busy =
@@ -1190,7 +1190,7 @@ test "whatever happens to other pictures' sidecars, picks go as fast as in a qui
   touches: [(Bystander, Touch)?; 8],
 ) {
   set_time_limit(120s)
-  with_xmp(() => {
+  with_a_roster(() => {
     shoot([("unrated.jpg", 200)])
     save("sent.jpg", 250, 5, "Goal")
     expect send_xmp().exit_code == 0
@@ -1203,7 +1203,7 @@ test "whatever happens to other pictures' sidecars, picks go as fast as in a qui
 }
 
 test "a picture that's rejected while its preview is uploading is never offered" {
-  with_xmp(() => {
+  with_a_roster(() => {
     save("a.jpg", 0, 5, "Goal")
     set_peer("desk", :slow(3s))
     since = checkpoint()
@@ -1223,7 +1223,7 @@ test "a picture that's rejected while its preview is uploading is never offered"
 }
 
 test "a picture isn't offered while its copy's reject is settling" {
-  with_xmp(() => {
+  with_a_roster(() => {
     save("a.jpg", 0, 5, "Goal")
     shoot([("copy.jpg", 0)])
     set_peer("desk", :slow(3s))
@@ -1239,7 +1239,7 @@ test "a picture isn't offered while its copy's reject is settling" {
 }
 
 test "a first preview whose sidecar is being saved still holds back other second pictures" {
-  with_xmp(() => {
+  with_a_roster(() => {
     shoot([("a.jpg", 0), ("b.jpg", 2), ("c.jpg", 60), ("d.jpg", 62)])
     for lines in ["c.jpg 5", "c.jpg withdraw"] {
       rate(lines)
@@ -1264,7 +1264,7 @@ test "a first preview whose sidecar is being saved still holds back other second
 // ## While the connection comes and goes
 
 test "a new play and a correction interrupt a full size" {
-  at_a_match(() => {
+  with_three_pictures(() => {
     _ = start_large_upload()
     rate("goal1.jpg 5 Own goal\ngoal2.jpg 5 Joy\nsave.jpg 3 Save")
     editors_see("goal1.jpg full size")
@@ -1278,7 +1278,7 @@ test "a new play and a correction interrupt a full size" {
 }
 
 test "an upload speeds up again after lost calls, though every call takes 3 s" {
-  at_a_match(() => {
+  with_three_pictures(() => {
     _ = start_large_upload(size: 1_000_000)
     for _ in 0..3 {
       set_peer("desk", :drop)
@@ -1297,7 +1297,7 @@ test "however the connection changes, an upload comes to make good use of it" (
   has_outage: Bool,
 ) {
   set_time_limit(120s)
-  at_a_match(() => {
+  with_three_pictures(() => {
     write_file("match/goal1.jpg", camera_file(0, padding: 2_000_000))
     rate("goal1.jpg 5 Goal")
     Peers.link = earlier
@@ -1321,7 +1321,7 @@ test "however the connection changes, an upload comes to make good use of it" (
 }
 
 test "an upload resumes after an outage and a power cut, even if its file has gone" {
-  at_a_match(() => {
+  with_three_pictures(() => {
     process = start_large_upload()
     set_peer("desk", :down)
     wait(1m)
@@ -1336,7 +1336,7 @@ test "an upload resumes after an outage and a power cut, even if its file has go
 }
 
 test "a picture that's withdrawn while its preview is uploading never appears" {
-  at_a_match(() => {
+  with_three_pictures(() => {
     rate("goal1.jpg 5 Goal\ngoal2.jpg 4 Joy")
     set_peer("desk", :slow(3s))
     since = checkpoint()
@@ -1350,7 +1350,7 @@ test "a picture that's withdrawn while its preview is uploading never appears" {
 }
 
 test "a withdrawal stops a publication that's still on its way" {
-  at_a_match(() => {
+  with_three_pictures(() => {
     offer_goal(:late(2m))
     rate("goal1.jpg withdraw")
     expect send_once() == CommandResult { stdout: "goal1.jpg: stopped before it was published\n" }
@@ -1360,7 +1360,7 @@ test "a withdrawal stops a publication that's still on its way" {
 }
 
 test "a withdrawal chases a publication whose answer was lost" {
-  at_a_match(() => {
+  with_three_pictures(() => {
     offer_goal(:late(1ms))
     rate("goal1.jpg withdraw")
     expect send_once().exit_code == 0
@@ -1369,7 +1369,7 @@ test "a withdrawal chases a publication whose answer was lost" {
 }
 
 test "a caption that changes during an outage is corrected only if the old one got through" {
-  at_a_match(() => {
+  with_three_pictures(() => {
     got_through = each(true, false)
     offer_goal(if got_through { :late(1ms) } else { :drop })
     rate("goal1.jpg 5 Own goal")
@@ -1381,7 +1381,7 @@ test "a caption that changes during an outage is corrected only if the old one g
 }
 
 test "only one run sends from a folder at a time" {
-  at_a_match(() => {
+  with_three_pictures(() => {
     rate("goal1.jpg 5 Goal")
     set_peer("desk", :slow(1s))
     runs = simulate(only: [], () => tasks.map_index(2, _ => send_once()))
@@ -1400,8 +1400,8 @@ fn clear_out(file: Str) {
 }
 
 test "a reject counts although it's deleted before the desk is back" {
-  with_xmp(() => {
-    _ = watch_sent_picture()
+  with_a_roster(() => {
+    _ = send_by_xmp_and_keep_watching()
     (response, outage): (PeerResponse, Duration) =
       each((:stall, 3s), (:down, 15s), (:down, 18500ms))
     set_peer("desk", response)
@@ -1447,8 +1447,8 @@ test "whatever the connection does, a reject that stands for 3 s counts" (
   is_killed_at_once: Bool,
 ) {
   set_time_limit(120s)
-  with_xmp(() => {
-    if reached is none { publish_preview("Goal") }
+  with_a_roster(() => {
+    if reached is none { send_preview_by_xmp("Goal") }
     save("a.jpg", 0, 5, "Own goal")
     save("b.jpg", 60, 4)
     behavior = Behavior { path: reached?.path else "/", response: response_for(each(Signal.all)) }
@@ -1473,8 +1473,8 @@ test "whatever the connection does, a reject that stands for 3 s counts" (
 }
 
 test "a reject that stands for 3 s counts, however often ratings.txt is saved meanwhile" {
-  with_xmp(() => {
-    _ = watch_sent_picture()
+  with_a_roster(() => {
+    _ = send_by_xmp_and_keep_watching()
     (period, has_sidecar) = (each(1, 3, 7), each(false, true))
     for tick in 0..60 {
       if tick % period == 0 { rate("{tick}.jpg 1") }
@@ -1488,8 +1488,8 @@ test "a reject that stands for 3 s counts, however often ratings.txt is saved me
 }
 
 test "a reject that's in doubt during an outage is reported once, and withdraws nothing" {
-  with_xmp(() => {
-    process = watch_sent_picture()
+  with_a_roster(() => {
+    process = send_by_xmp_and_keep_watching()
     set_peer("desk", each(:stall, :down))
     save("b.jpg", 60, 5)
     wait(8500ms)
@@ -1515,9 +1515,9 @@ test "a reject that's in doubt during an outage is reported once, and withdraws 
 }
 
 test "a reject that's saved in a file and in its sidecar during a call isn't reported" {
-  with_xmp(() => {
+  with_a_roster(() => {
     write_file("match/a.xmp", tags(5))
-    process = watch_sent_picture()
+    process = send_by_xmp_and_keep_watching()
     set_peer("desk", :slow(9s))
     save("b.jpg", 60, 5)
     wait(2s + 100ms * each(0..5))
@@ -1530,7 +1530,7 @@ test "a reject that's saved in a file and in its sidecar during a call isn't rep
 }
 
 test "an offered picture can be rejected while the desk is asked again about its preview" {
-  at_a_match(() => {
+  with_three_pictures(() => {
     offer_goal(:drop)
     Peers.uploads = Map()
     if each(false, true) { break_desk(:preview_question, 0) }
@@ -1545,7 +1545,7 @@ test "an offered picture can be rejected while the desk is asked again about its
 }
 
 test "watching for rejects leaves the calls' timeouts and pace alone" {
-  at_a_match(() => {
+  with_three_pictures(() => {
     rate("goal1.jpg 5 Goal")
     (response, seconds_per_call): (PeerResponse, Int) = each((:stall, 20), (:status(429), 0))
     set_peer("desk", response)
@@ -1561,8 +1561,8 @@ test "watching for rejects leaves the calls' timeouts and pace alone" {
 // ## When the record is lost
 
 test "without the record, a withdrawal follows the notices that editors have" {
-  at_a_match(() => {
-    send_captions(["one", "two", "three"])
+  with_three_pictures(() => {
+    send_by_line(["one", "two", "three"])
     seen = Peers.feed.size
     lose_record()
     rate("goal1.jpg 5 three\ngoal1.jpg withdraw")
@@ -1576,8 +1576,8 @@ test "without the record, a withdrawal follows the notices that editors have" {
 }
 
 test "a withdrawal that an earlier build only recorded is put to the desk, even without its line" {
-  at_a_match(() => {
-    publish_goal()
+  with_three_pictures(() => {
+    send_by_line()
     id = folder.digest(camera_file(0))
     write_file(
       "match/.sideline/ledger.json",
@@ -1593,7 +1593,7 @@ test "a withdrawal that an earlier build only recorded is put to the desk, even 
 }
 
 test "a picture that was only ever withdrawn is in no play, and has a row until the desk answers" {
-  at_a_match(() => {
+  with_three_pictures(() => {
     rate("goal1.jpg withdraw")
     set_peer("desk", :down)
     expect send_once().exit_code == 3
@@ -1612,8 +1612,8 @@ test "a picture that was only ever withdrawn is in no play, and has a row until 
 }
 
 test "without the record, withdrawing an edited file says that the desk doesn't know it" {
-  at_a_match(() => {
-    publish_goal()
+  with_three_pictures(() => {
+    send_by_line()
     lose_record()
     write_file("match/goal1.jpg", camera_file(0, padding: 1))
     rate("goal1.jpg withdraw")
@@ -1628,7 +1628,7 @@ test "whatever the record has missed, a withdrawn picture is taken back or never
   past: Past,
   is_through_copy: Bool,
 ) {
-  at_a_match(() => {
+  with_three_pictures(() => {
     live_through(past)
     expected = Peers.feed
       + Peers.items.values().map(item => "goal1.jpg notice {item.notices.size + 1}: withdrawn")
@@ -1648,7 +1648,7 @@ test "whatever the record has missed, a withdrawn picture is taken back or never
 // ## When one picture can't go
 
 test "a refused picture doesn't hold up the others" {
-  at_a_match(() => {
+  with_three_pictures(() => {
     Peers.banned_word = "Blimey"
     rate("goal1.jpg 5 Blimey\nsave.jpg 3 Save")
     run = send_once()
@@ -1660,7 +1660,7 @@ test "a refused picture doesn't hold up the others" {
 }
 
 test "a refused picture is tried again a minute later" {
-  at_a_match(() => {
+  with_three_pictures(() => {
     Peers.banned_word = "Blimey"
     rate("goal1.jpg 5 Blimey")
     since = checkpoint()
@@ -1674,7 +1674,7 @@ test "a refused picture is tried again a minute later" {
 }
 
 test "a refusal doesn't return when a caption is changed and then changed back" {
-  at_a_match(() => {
+  with_three_pictures(() => {
     Peers.banned_word = "Blimey"
     rate("goal1.jpg 5 Blimey")
     process = start_command("send match")
@@ -1693,7 +1693,7 @@ test "a refusal doesn't return when a caption is changed and then changed back" 
 }
 
 test "a refused correction leaves no gap, and doesn't delay a withdrawal" {
-  at_a_match(() => {
+  with_three_pictures(() => {
     Peers.banned_word = "Blimey"
     rate("goal1.jpg 5 Goal")
     process = start_command("send match")
@@ -1707,7 +1707,7 @@ test "a refused correction leaves no gap, and doesn't delay a withdrawal" {
 }
 
 test "a picture whose pixels are damaged gives way to the next best" {
-  at_a_match(() => {
+  with_three_pictures(() => {
     whole = camera_file(0)
     write_file("match/goal1.jpg", concat([whole[..whole.size - 3], [0xff, 0xd9]]))
     rate("goal1.jpg 5 Goal\ngoal2.jpg 4 Joy")
@@ -1718,7 +1718,7 @@ test "a picture whose pixels are damaged gives way to the next best" {
 }
 
 test "a copy that's been deleted from the outbox doesn't stop other pictures" {
-  at_a_match(() => {
+  with_three_pictures(() => {
     offer_goal(:drop)
     remove_file("match/.sideline/outbox/{folder.digest(camera_file(0))}.jpg")
     rate("goal1.jpg 5 Goal\nsave.jpg 3 Save")
@@ -1731,7 +1731,7 @@ test "a copy that's been deleted from the outbox doesn't stop other pictures" {
 // ## When the desk fails on some pictures
 
 test "a first preview that keeps getting a 500 lets other plays pass, but no full size" {
-  at_a_match(() => {
+  with_three_pictures(() => {
     write_file("match/card.jpg", camera_file(130))
     rate("goal1.jpg 5 Goal\nsave.jpg 4 Save\ncard.jpg 3 Card")
     Peers.broken.add((:publication, id_at(0)))
@@ -1753,7 +1753,7 @@ test "a first preview that keeps getting a 500 lets other plays pass, but no ful
 }
 
 test "a picture is passed after its third 500, and is then tried about every 5 s" {
-  at_a_match(() => {
+  with_three_pictures(() => {
     rate("goal1.jpg 5 Goal\nsave.jpg 4 Save")
     Peers.broken.add((:publication, id_at(0)))
     if each(false, true) { Peers.broken.add((:publication, id_at(62))) }
@@ -1777,7 +1777,7 @@ test "a picture is passed after its third 500, and is then tried about every 5 s
 }
 
 test "a failing withdrawal is still tried during a long upload, which goes on" {
-  at_a_match(() => {
+  with_three_pictures(() => {
     Peers.broken.add((:cancellation, id_at(62)))
     Peers.link = Link { round_trip_ms: 100, kb_per_second: 8 }
     write_file("match/goal1.jpg", camera_file(0, padding: 480_000))
@@ -1791,7 +1791,7 @@ test "a failing withdrawal is still tried during a long upload, which goes on" {
 }
 
 test "a lost connection lets nothing pass, and blames no picture" {
-  at_a_match(() => {
+  with_three_pictures(() => {
     rate("goal1.jpg 5 Goal\nsave.jpg 4 Save")
     response: PeerResponse = each(:drop, :stall, :status(429))
     set_peer_behavior("desk", Behavior { path: "/pictures/{id_at(0)}", response })
@@ -1801,7 +1801,7 @@ test "a lost connection lets nothing pass, and blames no picture" {
 }
 
 test "an upload that gets further isn't passed, though every piece gets a 500" {
-  at_a_match(() => {
+  with_three_pictures(() => {
     write_file("match/goal1.jpg", camera_file(0, padding: 46_000))
     rate("goal1.jpg 5 Goal")
     Peers.fails_after_keeping_pieces = true
@@ -1811,7 +1811,7 @@ test "an upload that gets further isn't passed, though every piece gets a 500" {
 }
 
 test "sending again what the desk has lost isn't getting further" {
-  at_a_match(() => {
+  with_three_pictures(() => {
     rate("goal1.jpg 5 Goal\nsave.jpg 4 Save")
     Peers.broken.add((:publication, id_at(0)))
     Peers.loses_uploads_on_failing = true
@@ -1925,7 +1925,7 @@ test "a desk that fails every call is called no more often than one that's out o
 // ## When the desk changes a caption
 
 test "a caption that the desk squeezes is corrected twice, and then reported" {
-  at_a_match(() => {
+  with_three_pictures(() => {
     Peers.editing = :squeezes_spaces
     rate("goal1.jpg 5 late  goal")
     report = "sideline: goal1.jpg: the desk keeps changing its caption, so reword it\n"
@@ -1979,7 +1979,7 @@ test "whatever the desk does to a wording, editors get it or I'm told, within tw
   editing: Editing,
   rewordings: Rewordings,
 ) {
-  at_a_match(() => {
+  with_three_pictures(() => {
     Peers.editing = editing
     var latest: Wording? = none, notices = 0, earlier_notices = 0
     for (wording, upsets) in rewordings {
@@ -2000,7 +2000,7 @@ test "whatever the desk does to a wording, editors get it or I'm told, within tw
 }
 
 test "corrections also stop for a picture that shares its preview with another" {
-  at_a_match(() => {
+  with_three_pictures(() => {
     Peers.editing = :adds_serial_number
     write_file("match/goal2.jpg", camera_file(0, padding: 1))
     rate("goal1.jpg 5 Goal\ngoal2.jpg 4 Joy")
@@ -2010,34 +2010,34 @@ test "corrections also stop for a picture that shares its preview with another" 
 }
 
 test "two equal notices from a lost record are reported, and a new wording gets past them" {
-  at_a_match(() => {
-    send_captions(["one", "two"])
+  with_three_pictures(() => {
+    send_by_line(["one", "two"])
     rate("goal1.jpg 5 three")
     set_peer("desk", :down)
     expect send_once().exit_code == 3
     set_peer("desk", :ok)
-    send_captions(["two"])
+    send_by_line(["two"])
 
     lose_record()
     rate("goal1.jpg 5 four")
     expect send_once().exit_code == 1
-    send_captions(["five"])
+    send_by_line(["five"])
     expect Peers.feed.last() == "goal1.jpg notice 3: five"
   })
 }
 
 test "the notices of a lost record aren't taken for the desk's changes" (past: Past) {
-  at_a_match(() => {
+  with_three_pictures(() => {
     live_through(past)
     lose_record()
-    send_captions(["Offside"])
+    send_by_line(["Offside"])
     item = Peers.items.values()[0]
     expect item.caption == "Offside" and item.captions.count(caption => caption == "Offside") == 1
   })
 }
 
 test "losing the record doesn't start a squeezed caption's corrections again" {
-  at_a_match(() => {
+  with_three_pictures(() => {
     Peers.editing = :squeezes_spaces
     rate("goal1.jpg 5 late  goal")
     for _ in 0..2 {
@@ -2050,7 +2050,7 @@ test "losing the record doesn't start a squeezed caption's corrections again" {
 // ## The status list
 
 test "the status list shows what editors have, and what they're still owed" {
-  at_a_match(() => {
+  with_three_pictures(() => {
     expect run_command("status match")
       == CommandResult { stdout: "No pictures have been picked yet.\n" }
     rate("goal1.jpg 5 #h9 scores\nsave.jpg 3 Save")
@@ -2082,14 +2082,14 @@ test "the status list shows what editors have, and what they're still owed" {
 }
 
 test "the status list doesn't guess whether a publication got through" {
-  at_a_match(() => {
+  with_three_pictures(() => {
     offer_goal(each(:drop, :late(1ms)))
     expect run_command("status match").stdout.contains("goal1.jpg  unconfirmed")
   })
 }
 
 test "the status list keeps the old caption until a notice is confirmed" {
-  at_a_match(() => {
+  with_three_pictures(() => {
     rate("goal1.jpg 5 Goal")
     expect send_once().exit_code == 0
     rate("goal1.jpg 5 Own goal")
@@ -2106,7 +2106,7 @@ test "the status list keeps the old caption until a notice is confirmed" {
 }
 
 test "the status list doesn't show a full size that the desk says it hasn't got" {
-  at_a_match(() => {
+  with_three_pictures(() => {
     Peers.takes_full_sizes = false
     rate("goal1.jpg 5 Goal")
     expect send_once() == CommandResult {
@@ -2120,7 +2120,7 @@ test "the status list doesn't show a full size that the desk says it hasn't got"
 }
 
 test "the status list can be read during an upload" {
-  at_a_match(() => {
+  with_three_pictures(() => {
     _ = start_large_upload()
     expect run_command("status match").stdout
       .contains("goal1.jpg  preview       0        full size")
@@ -2146,7 +2146,7 @@ test "a rush is a line and not an option, and picks nothing by itself" {
 }
 
 test "a rush leaves XMP in charge, and is reported if its picture isn't to be sent" {
-  with_xmp(() => {
+  with_a_roster(() => {
     save("a.jpg", 0, 4, "one")
     save("b.jpg", 2, 2)
     save("c.jpg", 4, -1)
@@ -2167,7 +2167,7 @@ test "a rush leaves XMP in charge, and is reported if its picture isn't to be se
 }
 
 test "a rush doesn't pick a picture, or lift a hold" {
-  at_a_match(() => {
+  with_three_pictures(() => {
     (line, reports) =
       each(("", 1), ("goal1.jpg 2", 1), ("goal1.jpg 5 #h8 scores", 2), ("goal1.jpg five", 2))
     rate("{line}\ngoal1.jpg rush")
@@ -2179,8 +2179,8 @@ test "a rush doesn't pick a picture, or lift a hold" {
 }
 
 test "a rush needs no attention once editors have the full size, until it's withdrawn" {
-  at_a_match(() => {
-    publish_goal()
+  with_three_pictures(() => {
+    send_by_line()
     since = checkpoint()
     rate("goal1.jpg {each(5, 1)} Goal\ngoal1.jpg rush")
     expect send_once() == CommandResult {}
@@ -2197,7 +2197,7 @@ test "a rush needs no attention once editors have the full size, until it's with
 }
 
 test "a rush is reported if only the desk remembers its picture's withdrawal" {
-  at_a_match(() => {
+  with_three_pictures(() => {
     rate("goal1.jpg withdraw")
     expect send_once().exit_code == 0
     lose_record()
@@ -2208,7 +2208,7 @@ test "a rush is reported if only the desk remembers its picture's withdrawal" {
 }
 
 test "a rush under a copy's name is reported" {
-  at_a_match(() => {
+  with_three_pictures(() => {
     write_file("match/copy.jpg", camera_file(0))
     rate("goal1.jpg 5 Goal\ncopy.jpg rush")
     expect names_reported(send_once()) == ["copy.jpg"]
@@ -2257,7 +2257,7 @@ test "rushes follow a correction, in the order of their first lines" {
 }
 
 test "a rush doesn't pass another play's first preview, even one that keeps failing" {
-  at_a_match(() => {
+  with_three_pictures(() => {
     rate("goal1.jpg 5 Goal\ngoal2.jpg 3 Joy\nsave.jpg 4 Save\ngoal2.jpg rush")
     if each(false, true) {
       Peers.broken.add((:publication, id_at(62)))
@@ -2272,7 +2272,7 @@ test "a rush doesn't pass another play's first preview, even one that keeps fail
 }
 
 test "a first preview that its own play's rush interrupts still holds back other second pictures" {
-  at_a_match(() => {
+  with_three_pictures(() => {
     rate("save.jpg 5 Save")
     expect send_once().exit_code == 0
     set_peer("desk", :down)
@@ -2333,8 +2333,8 @@ test "a rush shows in the status list until it's deleted, and what it interrupts
 }
 
 test "the status list marks a rush only while there's a preview or a full size to send" {
-  at_a_match(() => {
-    publish_goal()
+  with_three_pictures(() => {
+    send_by_line()
     Peers.takes_full_sizes = false
     rate("goal1.jpg 5 Goal\nsave.jpg 3 Save")
     expect send_once().exit_code == 1
@@ -2409,7 +2409,7 @@ fn lines_about(files: [Text], feed: [Text]) -> List<Text> {
 
 test "whatever fails, each picture is published once and in order" {
   set_time_limit(120s)
-  at_a_match(() => {
+  with_three_pictures(() => {
     rate("goal1.jpg 5 Goal\ngoal2.jpg 4 Joy\nsave.jpg 3 Save")
     since = checkpoint()
     _ = simulate(send_once)
@@ -2436,7 +2436,7 @@ test "whatever fails, each picture is published once and in order" {
 
 test "whatever fails, a withdrawn picture is either never shown or taken back" {
   set_time_limit(120s)
-  at_a_match(() => {
+  with_three_pictures(() => {
     rate("goal1.jpg 5 Goal")
     _ = simulate(send_once)
     was_shown = not Peers.feed.is_empty()
@@ -2450,7 +2450,7 @@ test "whatever fails, a withdrawn picture is either never shown or taken back" {
 
 test "whatever fails, editors end up with the latest caption" {
   set_time_limit(120s)
-  at_a_match(() => {
+  with_three_pictures(() => {
     rate("goal1.jpg 5 Goal")
     expect send_once().exit_code == 0
     rate("goal1.jpg 5 Own goal")
@@ -2674,7 +2674,7 @@ test "however pictures are retagged, each is published once, and withdrawn just 
   rounds: Taggings,
 ) {
   set_time_limit(120s)
-  with_xmp(() => {
+  with_a_roster(() => {
     var browser = Browser {}, ever_rejected = Set<Subject>()
     for taggings in rounds {
       earlier = Subject.all.map(subject => browser.item(subject))

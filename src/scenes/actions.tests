@@ -12,33 +12,29 @@ with scenarios, Peers = FakeDesk {}
 
 pub const teams = "side,number,name,team\nh,9,Ada,Rovers\na,1,Inês,United\n"
 
-// The goal has two pictures, and the save, a minute later, has one. Nothing is rated yet.
-pub fn at_a_match(story: fn()) {
+pub fn with_a_roster(story: fn()) {
   with_a_desk(() => {
     write_file("match/roster.csv", teams)
-    write_file("match/goal1.jpg", camera_file(0))
-    write_file("match/goal2.jpg", camera_file(2))
-    write_file("match/save.jpg", camera_file(62))
     story()
   })
 }
 
-pub fn with_xmp(story: fn()) {
-  with_a_desk(() => {
-    write_file(
-      "match/roster.csv",
-      "side,number,name,team\nh,9,Ada Okafor,Rovers\na,1,Mei Tan,United\n",
-    )
+// The goal has two pictures, and the save, a minute later, has one. Nothing is rated yet.
+pub fn with_three_pictures(story: fn()) {
+  with_a_roster(() => {
+    shoot([("goal1.jpg", 0), ("goal2.jpg", 2), ("save.jpg", 62)])
     story()
   })
 }
 
 // ## The folder
 
+// Each file is its name and the second when it was taken.
 pub fn shoot(files: [(Str, u8)]) {
   for (file, second) in files { write_file("match/{file}", camera_file(second)) }
 }
 
+// Writes a picture with these stars and this caption in its own XMP.
 pub fn save(file: Str, second: u8, stars: Int?, caption: Str? = none) {
   write_file("match/{file}", tagged(camera_file(second), stars, caption))
 }
@@ -49,6 +45,7 @@ pub fn retagged(file: [u8], words: Str = "Rovers") -> List<u8> { with_block(file
 
 pub fn lose_record() { remove_file("match/.sideline/ledger.json") }
 
+// The stars that one place gives a picture.
 pub type Stamping = unrated | rejected | weak | picked
 
 pub table stars_for(stamping: Stamping) -> Int? {
@@ -64,20 +61,24 @@ pub fn send_once() -> CommandResult { run_command("send match --once") }
 
 pub fn send_xmp() -> CommandResult { run_command("send match --once --xmp") }
 
-pub fn publish_goal() {
-  rate("goal1.jpg 5 Goal")
-  expect send_once().exit_code == 0
+// Gives goal1.jpg each caption in turn, and runs until editors have everything.
+pub fn send_by_line(captions: [Str] = ["Goal"]) {
+  for caption in captions {
+    rate("goal1.jpg 5 {caption}")
+    expect send_once().exit_code == 0
+  }
 }
 
-// Publishes a.jpg with 5 stars and this caption. Its full size is still to go.
-pub fn publish_preview(caption: Str) {
+// Saves a.jpg with 5 stars and this caption, and leaves its full size still to go.
+pub fn send_preview_by_xmp(caption: Str) {
   save("a.jpg", 0, 5, caption)
   Peers.takes_full_sizes = false
   expect send_xmp().exit_code == 1 and Peers.feed.size == 1
   Peers.takes_full_sizes = true
 }
 
-pub fn watch_sent_picture() -> HostProcess {
+// Saves a.jpg with 5 stars, and returns the run once editors have everything.
+pub fn send_by_xmp_and_keep_watching() -> HostProcess {
   save("a.jpg", 0, 5, "Goal")
   process = start_command("send match --xmp")
   editors_see("a.jpg full size")
@@ -127,15 +128,9 @@ pub fn live_through(past: Past) {
   }
 }
 
-pub fn send_captions(captions: [Str]) {
-  for caption in captions {
-    rate("goal1.jpg 5 {caption}")
-    expect send_once().exit_code == 0
-  }
-}
-
 // ## The desk
 
+// A call about one picture that gets a 500 every time.
 pub table Fault      | call: CallKind | stops_preview: Bool {
   preview_question   | :question      | true
   preview_piece      | :piece         | true
