@@ -168,26 +168,6 @@ test "an old withdrawal doesn't take back another picture that's copied to its n
   })
 }
 
-test "the options choose the best pictures and the length of a play" {
-  with_three_pictures(() => {
-    rate("goal1.jpg 2 A\ngoal2.jpg 1 B\nsave.jpg 2 C")
-    expect run_command("send match --once --min-stars 2 --gap 62s").exit_code == 0
-    expect Peers.items.values().map(item => "{item.file} {item.play}")
-      == ["goal1.jpg 1", "save.jpg 1"]
-  })
-}
-
-test "a gap that's shorter than usual is followed too" {
-  with_a_desk(() => {
-    for second in [0, 3, 7] { write_file("match/{second}.jpg", camera_file(u8(second))) }
-    rate("0.jpg 5\n3.jpg 5\n7.jpg 5")
-    (gap, plays) = each(("0s", "1 2 3"), ("3s", "1 1 2"), ("4s", "1 1 1"))
-    expect run_command("send match --once --gap {gap}").exit_code == 0
-    expect Peers.items.values().sorted_by(item => item.file).map(item => "{item.play}").join(" ")
-      == plays
-  })
-}
-
 test "a mistake is reported once, and the other pictures go out" {
   with_three_pictures(() => {
     rate("goal1.jpg 5 #h8 scores\nsave.jpg 3 Save")
@@ -208,6 +188,78 @@ test "a picture isn't published if its withdrawal is mistyped, or runs on from a
   })
 }
 
+// ## The command line
+
+fn without_a_desk(story: fn()) { scenarios.run(main, autostart: false, story) }
+
+test "without a desk, send exits with 2, and nothing in the folder is picked or reported" {
+  without_a_desk(() => {
+    lines: Str? = each(
+      none,
+      "",
+      "a.jpg 4\n",
+      "a.jpg 5 #9 scores\n",
+      "a.jpg withdraw b.jpg\n",
+      "a.jpg 5 one\nb.jpg 5 two\na.jpg withdraw b.jpg\nb withdraw\n",
+      "a.jpg rush\n",
+      "a.jpg rush\na.jpg 3 goal\n",
+      "a.jpg 5 goal\nA.JPG Rush\nb.jpg rush now\n",
+    )
+    if lines is some(text) { rate(text) }
+
+    (home, away) = each(("9\u{a0}", "9"), ("9 (c)", "09"))
+    write_file(
+      "match/roster.csv",
+      "side,number,name,team\nh,{home},Ada,Rovers\na,{away},Mei,United\n",
+    )
+    write_file("match/a.jpg.xmp", tags(5))
+    write_file("match/a.xmp", tags(each(5, -1)))
+    write_file("match/b.jpg.xmp", tags(5)[..150])
+
+    for options in ["--once", "--once --xmp", "--xmp --min-stars 4 --gap 3s --once"] {
+      expect run_command("status match")
+        == CommandResult { stdout: "No pictures have been picked yet.\n" }
+      expect run_command("send match {options}")
+        == CommandResult { exit_code: 2, stderr: "sideline: DESK_URL isn't set\n" }
+    }
+  })
+}
+
+test "a bad option is refused by name, with exit code 2" {
+  without_a_desk(() => {
+    rate("a.jpg 5 goal\n")
+    (command, option) = each(
+      ("send match --once --min-stars 6", "min-stars"),
+      ("send match --once --gap=-1s", "gap"),
+      ("send match --once --rush", "rush"),
+      ("status match --xmp", "xmp"),
+    )
+
+    refused = run_command(command)
+    expect refused.exit_code == 2 and refused.stdout == "" and refused.stderr.contains(option)
+  })
+}
+
+test "the options choose the best pictures and the length of a play" {
+  with_three_pictures(() => {
+    rate("goal1.jpg 2 A\ngoal2.jpg 1 B\nsave.jpg 2 C")
+    expect run_command("send match --once --min-stars 2 --gap 62s").exit_code == 0
+    expect Peers.items.values().map(item => "{item.file} {item.play}")
+      == ["goal1.jpg 1", "save.jpg 1"]
+  })
+}
+
+test "a gap that's shorter than usual is followed too" {
+  with_a_desk(() => {
+    for second in [0, 3, 7] { write_file("match/{second}.jpg", camera_file(u8(second))) }
+    rate("0.jpg 5\n3.jpg 5\n7.jpg 5")
+    (gap, plays) = each(("0s", "1 2 3"), ("3s", "1 1 2"), ("4s", "1 1 1"))
+    expect run_command("send match --once --gap {gap}").exit_code == 0
+    expect Peers.items.values().sorted_by(item => item.file).map(item => "{item.play}").join(" ")
+      == plays
+  })
+}
+
 test "the token goes to the desk and nowhere else" {
   with_three_pictures(() => {
     rate("goal1.jpg 5 Goal")
@@ -215,37 +267,6 @@ test "the token goes to the desk and nowhere else" {
     expect send_once().exit_code == 0
     expect since.places_reached("placeholder-token") == [:peer("desk")]
     expect count_files_containing("placeholder-token") == 0
-  })
-}
-
-test "a run that can't start exits with 2" {
-  scenarios.run(main, autostart: false, files: [("match/ratings.txt", "")], () => {
-    expect send_once() == CommandResult { exit_code: 2, stderr: "sideline: DESK_URL isn't set\n" }
-    expect run_command("send match --once {each("--min-stars 6", "--gap=-1s")}").exit_code == 2
-  })
-}
-
-test "without a desk, no slip in the folder is reported" {
-  scenarios.run(main, autostart: false, () => {
-    (home, away) = each(("9\u{a0}", "9"), ("9 (c)", "09"))
-    write_file(
-      "match/roster.csv",
-      "side,number,name,team\nh,{home},Ada,Rovers\na,{away},Mei,United\n",
-    )
-    write_file("match/a.jpg.xmp", tags(5))
-    write_file("match/a.xmp", tags(-1))
-    rate(
-      each(
-        "a.jpg 5 one\nb.jpg 5 two\na.jpg withdraw b.jpg\nb withdraw\n",
-        "a.jpg 5 #9 scores\n",
-        "a.jpg withdraw b.jpg\n",
-      )
-    )
-
-    expect run_command("status match")
-      == CommandResult { stdout: "No pictures have been picked yet.\n" }
-    no_desk = CommandResult { exit_code: 2, stderr: "sideline: DESK_URL isn't set\n" }
-    expect send_once() == no_desk and send_xmp() == no_desk
   })
 }
 
@@ -584,22 +605,6 @@ test "without the record, putting back a retagged file's original lets it be wit
 }
 
 // ## Stars and captions from XMP
-
-test "--xmp belongs to send, which still needs a desk" {
-  scenarios.run(main, autostart: false, () => {
-    write_file("match/a.xmp", tags(5))
-    write_file("match/b.jpg.xmp", tags(5)[..150])
-    no_desk = CommandResult { exit_code: 2, stderr: "sideline: DESK_URL isn't set\n" }
-    expect send_xmp() == no_desk
-    expect run_command("status match")
-      == CommandResult { stdout: "No pictures have been picked yet.\n" }
-    refused = run_command("status match --xmp")
-    expect refused.exit_code == 2 and refused.stdout == "" and refused.stderr.contains("xmp")
-
-    rate("a.jpg 4\n")
-    expect run_command("send match --xmp --min-stars 4 --gap 3s --once") == no_desk
-  })
-}
 
 test "picks come from the pictures and their sidecars, but only with --xmp" {
   with_a_roster(() => {
@@ -2128,22 +2133,6 @@ test "the status list can be read during an upload" {
 }
 
 // ## When an editor phones for a picture
-
-test "a rush is a line and not an option, and picks nothing by itself" {
-  scenarios.run(main, autostart: false, () => {
-    for lines in ["a.jpg rush\n", "a.jpg 5 goal\nA.JPG Rush\nb.jpg rush now\n"] {
-      rate(lines)
-      expect run_command("status match")
-        == CommandResult { stdout: "No pictures have been picked yet.\n" }
-    }
-
-    rate("a.jpg rush\na.jpg 3 goal\n")
-    expect send_once() == CommandResult { exit_code: 2, stderr: "sideline: DESK_URL isn't set\n" }
-    rate("a.jpg 5 goal\n")
-    refused = run_command("send match --once --rush")
-    expect refused.exit_code == 2 and refused.stdout == "" and refused.stderr.contains("rush")
-  })
-}
 
 test "a rush leaves XMP in charge, and is reported if its picture isn't to be sent" {
   with_a_roster(() => {
