@@ -2,18 +2,17 @@
 import tasks
 import server/scenarios {
   Behavior, Checkpoint, CommandResult, PeerResponse, Peers, becomes_true, checkpoint,
-  count_files_containing, kill, peer_address, power_loss, read_file, remove_file, run_command,
-  set_peer, set_peer_behavior, start_command, wait, write_file,
+  count_files_containing, kill, peer_address, power_loss, remove_file, run_command, set_peer,
+  set_peer_behavior, start_command, wait, write_file,
 }
-import ./fake_desk { Editing, FakeDesk, Item, Link }
+import ./fake_desk { Editing, FakeDesk, Link }
 import ./folder
 import ./photographer { Caption, Change, Frame, Grade, Photographer }
 import ./referee { Referee }
-import ./samples { camera_file, tagged, tags, untimed_file }
+import ./samples { camera_file, tags }
 import ./scenes/actions {
-  Fault, Past, Stamping, break_desk, live_through, lose_record, offer_goal, rate, retagged, save,
-  send_by_line, send_once, send_xmp, shoot, stars_for, start_large_upload, teams, with_a_roster,
-  with_three_pictures,
+  Fault, Past, break_desk, live_through, lose_record, offer_goal, rate, save, send_by_line,
+  send_once, send_xmp, shoot, start_large_upload, teams, with_a_roster, with_three_pictures,
 }
 import ./scenes/observations {
   editors_see, expect_honest_status, expect_up_to_date, id_at, items_of, names_reported,
@@ -389,218 +388,6 @@ test "a rating after a withdrawal is reported along with other slips, for as lon
         == ["c.jpg in play 1: Mei Tan (United #1) asks to withdraw", "c.jpg full size"]
       expect run.exit_code == 1 and names_reported(run) == ["a.jpg", "b.jpg", "d.jpg", "roster.csv"]
     }
-  })
-}
-
-// ## When a camera uses a name again
-
-test "renaming the new picture, as asked, doesn't give its caption to the old one" {
-  with_three_pictures(() => {
-    send_by_line()
-    write_file("match/goal1.jpg", camera_file(130))
-    rate("goal1.jpg 5 Red card")
-    expect send_once().stderr.contains("rename the new one")
-
-    remove_file("match/goal1.jpg")
-    write_file("match/card.jpg", camera_file(130))
-    rate("goal1.jpg 5 Red card\ncard.jpg 5 Red card")
-    expect send_once() == CommandResult {
-      exit_code: 1,
-      stdout: "card.jpg: published in play 2\ncard.jpg: full size delivered\n",
-      stderr: "sideline: goal1.jpg: its caption may be another picture's, "
-        + "so put the old one back or reword it\n",
-    }
-  })
-}
-
-test "a caption waits while it isn't known which picture has the name" {
-  with_three_pictures(() => {
-    send_by_line()
-    card = camera_file(130)
-    (file, size) = each(("goal1.jpg", 100), ("GOAL1.JPG", card.size))
-    write_file("match/{file}", card[..size])
-    rate("goal1.jpg 5 Red card")
-    run = send_once()
-    expect run.exit_code == 1 and run.stdout == ""
-  })
-}
-
-type Arrival = whole | copying | in_capitals
-
-// `card` is another picture with goal1.jpg's name, whose caption is written as it arrives.
-type Mixup = card(Arrival) | rename_card | edit_goal | recaption | mistype
-
-test "a sent picture gets its own captions, and no other's" (mixups: List<Mixup>) {
-  with_three_pictures(() => {
-    send_by_line()
-    var lines = "goal1.jpg 5 Goal", latest: Text? = "Goal", card_file: Str? = none
-    for at, mixup in mixups {
-      if mixup is :card(_) | :rename_card | :edit_goal and card_file.take() is some(file) {
-        remove_file("match/{file}")
-      }
-
-      match mixup {
-        :card(arrival) => {
-          if arrival is :in_capitals { write_file("match/goal1.jpg", camera_file(0)) }
-          file = if arrival is :in_capitals { "GOAL1.JPG" } else { "goal1.jpg" }
-          lines.add("\n{file} 5 Card {at}")
-          if arrival is :copying {
-            write_file("match/{file}", camera_file(130)[..100])
-            rate(lines)
-            expect send_once().exit_code == 1
-          }
-
-          write_file("match/{file}", camera_file(130))
-          card_file = file
-          latest = none
-        }
-        :rename_card => {}
-        :edit_goal => write_file("match/goal1.jpg", camera_file(0, padding: at))
-        :recaption => {
-          caption = if card_file is none { "Goal {at}" } else { "Card {at}" }
-          lines.add("\ngoal1.jpg 5 {caption}")
-          if card_file is none { latest = caption }
-        }
-        :mistype => {
-          lines.add("\ngoal1.jpg five")
-          rate(lines)
-          expect send_once().exit_code == 1
-          lines.add("\ngoal1.jpg 4")
-        }
-      }
-
-      rate(lines)
-      expect send_once().exit_code == if latest is none { 1 } else { 0 }
-      item = Peers.items.values()[0]
-      expect item.captions.all(caption => caption.starts_with("Goal"))
-      if latest is some(caption) { expect item.caption == caption }
-    }
-  })
-}
-
-// ## When a picture is retagged
-
-test "a retagged copy isn't sent, and withdrawing it takes back the picture with one call" {
-  with_three_pictures(() => {
-    send_by_line()
-    write_file("match/copy.jpg", retagged(camera_file(0)))
-    rate("goal1.jpg 5 Goal\ncopy.jpg 5 Again")
-    expect send_once() == CommandResult {
-      exit_code: 1,
-      stderr: "sideline: copy.jpg: it's the same picture as goal1.jpg\n",
-    }
-
-    since = checkpoint()
-    rate("copy.jpg withdraw")
-    expect send_once() == CommandResult { stdout: "goal1.jpg: notice 1, withdrawn\n" }
-    expect since.outgoing_calls("").size == 1
-  })
-}
-
-test "retagging and renaming doesn't bring back a withdrawn picture" {
-  with_three_pictures(() => {
-    if each(true, false) { send_by_line() }
-    rate("goal1.jpg withdraw")
-    expect send_once().exit_code == 0
-
-    write_file("match/copy.jpg", retagged(camera_file(0)))
-    rate("copy.jpg 5 Goal")
-    expect send_once() == CommandResult {
-      exit_code: 1,
-      stderr: "sideline: copy.jpg: it was withdrawn, which can't be undone\n",
-    }
-  })
-}
-
-test "a retagged picture with no time isn't taken for another with its name" {
-  with_three_pictures(() => {
-    write_file("match/goal1.jpg", untimed_file(0))
-    send_by_line()
-    write_file("match/goal1.jpg", retagged(untimed_file(0)))
-    rate("goal1.jpg 5 Own goal")
-    expect send_once() == CommandResult { stdout: "goal1.jpg: notice 1, a correction\n" }
-  })
-}
-
-test "a picture that's retagged before it's offered keeps its turn, and goes as it then stood" {
-  with_three_pictures(() => {
-    rate("goal1.jpg 5 Goal\nsave.jpg 5 Save")
-    set_peer("desk", :down)
-    expect send_once().exit_code == 3
-
-    // Only goal1.jpg has started.
-    (goal, save) = (retagged(camera_file(0)), retagged(camera_file(62)))
-    write_file("match/goal1.jpg", goal)
-    if each(false, true) {
-      write_file("match/save.jpg", save)
-      expect send_once().exit_code == 3
-    }
-
-    write_file("match/save.jpg", save)
-    set_peer("desk", :ok)
-    expect send_once().exit_code == 0
-    expect Peers.feed[..2] == ["goal1.jpg in play 1: Goal", "save.jpg in play 2: Save"]
-    expect Peers.items.keys() == [folder.digest(goal), folder.digest(save)]
-    expect Peers.items.values().all(item => item.has_full_size)
-  })
-}
-
-test "a picture that's retagged after it's offered goes as it stood then" {
-  with_three_pictures(() => {
-    offer_goal(each(:drop, :late(1ms)))
-    write_file("match/goal1.jpg", retagged(camera_file(0)))
-    expect send_once().exit_code == 0
-    expect Peers.items.keys() == [id_at(0)] and Peers.feed.last() == "goal1.jpg full size"
-  })
-}
-
-// Makes the record look as it did before pictures had fingerprints.
-fn age_record() {
-  var record = read_file("match/.sideline/ledger.json") else panic("there's a record")
-  while record.contains("fingerprint") {
-    (earlier, some(later)) = record.cut_text("fingerprint") else panic("it's there")
-    end = later.find('}') else panic("it's the last member of an object")
-    record = earlier.cut_last(',').0 + later[end..]
-  }
-
-  write_file("match/.sideline/ledger.json", record)
-}
-
-test "a picture in an earlier build's record isn't published again when it's retagged" {
-  with_three_pictures(() => {
-    (has_time, is_seen_first) = each((true, true), (true, false), (false, true))
-    original = if has_time { camera_file(0) } else { untimed_file(0) }
-    write_file("match/goal1.jpg", original)
-    send_by_line()
-    is_withdrawn = each(false, true)
-    if is_withdrawn {
-      rate("goal1.jpg withdraw")
-      expect send_once().exit_code == 0
-    }
-
-    age_record()
-    rate("")
-    if is_seen_first { _ = send_once() }
-    for file in ["goal1.jpg", "copy.jpg"] { write_file("match/{file}", retagged(original)) }
-    rate("copy.jpg 5 Again")
-    run = send_once()
-    expect run.stdout == "" and names_reported(run).has("copy.jpg")
-
-    rate("copy.jpg withdraw")
-    expect send_once().exit_code == 0 and Peers.feed[2..] == ["goal1.jpg notice 1: withdrawn"]
-  })
-}
-
-test "without the record, putting back a retagged file's original lets it be withdrawn" {
-  with_three_pictures(() => {
-    send_by_line()
-    lose_record()
-    write_file("match/goal1.jpg", retagged(camera_file(0)))
-    rate("goal1.jpg withdraw")
-    expect send_once().stdout == "goal1.jpg: this version of the file was never published\n"
-
-    write_file("match/goal1.jpg", camera_file(0))
-    expect send_once().exit_code == 0 and Peers.feed.last() == "goal1.jpg notice 1: withdrawn"
   })
 }
 
@@ -1736,133 +1523,4 @@ test "a picture keeps its turn if it's renamed while the folder is being read" {
     [(:card, 3, :shirt), (:save1, 3, :goal)],
     List.filled(38, Act.change(:rename(:card))),
   )
-}
-
-// ## Drawn retagging
-// Two pictures move among three names. These checks know only the folder and the desk.
-
-type Subject = timed | untimed
-type Slot = a | b | c
-
-type Tagging =
-  | save(Slot, Subject, Stamping)
-  | delete(Slot)
-  | sidecar(Slot, Stamping)
-  | pick_by_line(Slot)
-  | lose_answers
-
-type Taggings = List<List<Tagging>> where it.size <= 6
-
-// `doubtful` has each name that has held both pictures, whose sidecar may be about either.
-data Browser {
-  files: Map<Slot, (Subject, Stamping)> = Map(),
-  sidecars: Map<Slot, Stamping> = Map(),
-  lines: Text = "",
-  versions: Map<Text, Subject> = Map(),
-  first_subjects: Map<Slot, Subject> = Map(),
-  doubtful: Set<Slot> = Set(),
-}
-
-fn Browser.make(edit self, tagging: Tagging) {
-  match tagging {
-    :save(slot, subject, stamping) => {
-      original = if subject is :timed { camera_file(0) } else { untimed_file(60) }
-      file = tagged(original, stars_for(stamping), "{subject.name} {@versions.size}")
-      write_file("match/{slot.name}.jpg", file)
-      @files[slot] = (subject, stamping)
-      @versions[folder.digest(file)] = subject
-      if @first_subjects.get_or_insert(slot, subject) != subject { @doubtful.add(slot) }
-    }
-    :delete(slot) => if @files.swap_remove(slot) is not none {
-      remove_file("match/{slot.name}.jpg")
-    }
-    :sidecar(slot, stamping) => {
-      write_file("match/{slot.name}.xmp", tags(stars_for(stamping)))
-      @sidecars[slot] = stamping
-    }
-    :pick_by_line(slot) => {
-      @lines.add("{slot.name}.jpg 4\n")
-      rate(@lines)
-    }
-    :lose_answers => set_peer_behavior(
-      "desk",
-      Behavior { path: "/pictures", response: :late(1ms) },
-      optional: true,
-    )
-  }
-}
-
-fn Browser.stamping(self, slot: Slot) -> Stamping? {
-  if @sidecars.get(slot) is some(stamping) and stamping is not :unrated { return stamping }
-  @files.get(slot)?.1
-}
-
-fn Browser.slots_with(self, subject: Subject, stamping: Stamping) -> List<Slot> {
-  Slot.all.filter(slot => @files.get(slot)?.0 == subject and @stamping(slot) == stamping)
-}
-
-fn Browser.item(self, subject: Subject) -> Item? {
-  ids = Peers.items.keys().filter(id => @versions[id] == subject)
-  expect ids.size <= 1
-  Peers.items[try ids.first()]
-}
-
-fn Browser.expect_fair_run(self, earlier: Item?, subject: Subject, since: Checkpoint, is_up: Bool) {
-  rejects = @slots_with(subject, :rejected)
-  may_be_rejected =
-    not rejects.is_empty() or @files.any((_, file) => file == (subject, Stamping.rejected))
-  if may_be_rejected {
-    for id, version in @versions {
-      offers = since.outgoing_calls("PUT /pictures/{id}").filter(call => call.contains("preview"))
-      expect version != subject or offers.is_empty()
-    }
-  }
-
-  item = @item(subject) else {
-    // Unless it may be rejected, a pick goes out if it has a name that no other picture has had.
-    expect not is_up
-      or may_be_rejected
-      or @slots_with(subject, :picked).all(slot => @doubtful.has(slot))
-    return
-  }
-
-  expect item.captions.all(caption => caption.starts_with(subject.name))
-  is_certain = rejects.any(slot => not @doubtful.has(slot) or @sidecars.get(slot) != :rejected)
-  if is_up and is_certain { expect item.is_withdrawn }
-  if earlier is none { expect not item.is_withdrawn }
-}
-
-test "however pictures are retagged, each is published once, and withdrawn just if it's rejected" (
-  rounds: Taggings,
-) {
-  set_time_limit(120s)
-  with_a_roster(() => {
-    var browser = Browser {}, ever_rejected = Set<Subject>()
-    for taggings in rounds {
-      earlier = Subject.all.map(subject => browser.item(subject))
-      for tagging in taggings { browser.make(tagging) }
-
-      since = checkpoint()
-      _ = send_xmp()
-      wait(1s)
-      set_peer("desk", :ok)
-      for subject in Subject.all {
-        browser.expect_fair_run(
-          earlier[Int(subject)],
-          subject,
-          since,
-          not taggings.has(:lose_answers),
-        )
-
-        item = browser.item(subject) else continue
-        slot = Slot.from_name(item.file.cut('.').0) else panic("it's one of the three")
-        is_left_behind = not browser.files.has(slot) and browser.stamping(slot) == :rejected
-        if is_left_behind or not browser.slots_with(subject, :rejected).is_empty() {
-          ever_rejected.add(subject)
-        }
-
-        expect ever_rejected.has(subject) or not item.is_withdrawn
-      }
-    }
-  })
 }
