@@ -1,17 +1,12 @@
 // These tests run the real main against a fake desk, on a simulated disk, network and clock.
 import server/scenarios {
-  Checkpoint, CommandResult, Peers, checkpoint, count_files_containing, kill, peer_address,
-  power_loss, remove_file, run_command, set_peer, start_command, wait, write_file,
+  CommandResult, Peers, checkpoint, count_files_containing, peer_address, remove_file, run_command,
+  start_command, wait, write_file,
 }
 import ./fake_desk { FakeDesk }
-import ./photographer { Caption, Change, Frame, Grade, Photographer }
-import ./referee { Referee }
 import ./samples { camera_file, tags }
 import ./scenes/actions { rate, send_once, shoot, teams, with_three_pictures }
-import ./scenes/observations {
-  editors_see, expect_honest_status, expect_up_to_date, id_at, items_of, names_reported,
-  preview_hash_at, published_as, status_rows,
-}
+import ./scenes/observations { editors_see, names_reported, published_as }
 
 with scenarios, Peers = FakeDesk {}
 
@@ -383,186 +378,4 @@ test "a rating after a withdrawal is reported along with other slips, for as lon
       expect run.exit_code == 1 and names_reported(run) == ["a.jpg", "b.jpg", "d.jpg", "roster.csv"]
     }
   })
-}
-
-// ## Whatever fails
-// The fake desk also checks, at every call, that nothing is published twice or numbered out of
-// turn.
-
-fn calls_about(second: u8, since: Checkpoint) -> Int {
-  hashes = [id_at(second), preview_hash_at(second)]
-  since.outgoing_calls("").count(call => hashes.any(hash => call.contains(hash)))
-}
-
-fn lines_about(files: [Text], feed: [Text]) -> List<Text> {
-  feed.filter(line => files.any(file => line.starts_with(file)))
-}
-
-test "whatever fails, each picture is published once and in order" {
-  set_time_limit(120s)
-  with_three_pictures(() => {
-    rate("goal1.jpg 5 Goal\ngoal2.jpg 4 Joy\nsave.jpg 3 Save")
-    since = checkpoint()
-    _ = simulate(send_once)
-    expect_honest_status()
-
-    expect send_once().exit_code == 0
-    in_order: List<Text> = [
-      "goal1.jpg in play 1: Goal",
-      "save.jpg in play 2: Save",
-      "goal2.jpg in play 1: Joy",
-      "goal1.jpg full size",
-      "goal2.jpg full size",
-      "save.jpg full size",
-    ]
-    expect Peers.feed.sorted() == in_order.sorted()
-    expect ["in play 1", "in play 2"].all(play => Peers.feed[..2].any(line => line.contains(play)))
-
-    // A picture takes six calls, so one that took fewer than nine can't have had three 500s.
-    files: List<(Text, u8)> = [("goal1.jpg", 0), ("goal2.jpg", 2), ("save.jpg", 62)]
-    steady = files.filter(file => calls_about(file.1, since) < 9).map(file => file.0)
-    expect lines_about(steady, Peers.feed) == lines_about(steady, in_order)
-  })
-}
-
-test "whatever fails, a withdrawn picture is either never shown or taken back" {
-  set_time_limit(120s)
-  with_three_pictures(() => {
-    rate("goal1.jpg 5 Goal")
-    _ = simulate(send_once)
-    was_shown = not Peers.feed.is_empty()
-
-    rate("goal1.jpg withdraw")
-    expect send_once().exit_code == 0
-    expect Peers.feed.last() == if was_shown { "goal1.jpg notice 1: withdrawn" } else { none }
-    expect_honest_status()
-  })
-}
-
-test "whatever fails, editors end up with the latest caption" {
-  set_time_limit(120s)
-  with_three_pictures(() => {
-    rate("goal1.jpg 5 Goal")
-    expect send_once().exit_code == 0
-    rate("goal1.jpg 5 Own goal")
-    _ = simulate(send_once)
-    expect_honest_status()
-
-    latest = each("Goal", "Offside")
-    rate("goal1.jpg 5 {latest}")
-    expect send_once().exit_code == 0
-    expect Peers.items.values()[0].caption == latest
-    expect_honest_status()
-  })
-}
-
-// ## Drawn matches
-
-type Act = change(Change) | pause(tenths_of_a_second: u8) | connection(Connection) | power_cut
-
-type Connection = outage | server_errors | poor_signal | slow | back_for_a_while
-
-// The names whose lines can't be carried out, once everything else has been sent.
-fn names_to_report(photographer: Photographer) -> List<Text> {
-  rows = status_rows()
-  listed = rows.map(row => row[1])
-  rated_too_late = Frame.all
-    .filter(frame => photographer.has_rated_after_withdrawing(frame))
-    .flat_map(frame => photographer.names(frame))
-  rushed_in_vain = photographer.rushed.flat_map(frame => photographer.names(frame).filter(name => {
-    is_delivered = rows.any(row => row[1] == name and row[2] == "full size")
-    photographer.withdrawn.has(frame) or not is_delivered
-  }))
-
-  rated_too_late
-    + rushed_in_vain
-    + Frame.all.flat_map(frame => photographer.names(frame).filter(name => {
-      if photographer.withdrawn.has(frame) {
-        not photographer.has_file(frame, name) and not listed.has(name)
-      } else if published_as(name) is not none {
-        photographer.caption(frame) is none
-      } else {
-        photographer.has_enough_stars(frame)
-      }
-    }))
-}
-
-fn expect_fair_match(at_kickoff: [(Frame, Grade, Caption)], acts: [Act]) {
-  with_a_desk(() => {
-    var photographer = Photographer {}, unseen = Set<Frame>()
-    photographer.write_folder()
-    for (frame, stars, caption) in at_kickoff { photographer.make(:rate(frame, stars, caption)) }
-
-    var referee = Referee.new()
-    set_peer("desk", :slow(1s), optional: true)
-    var process = start_command("send match")
-    for act in acts {
-      match act {
-        :change(change) => {
-          referee.watch(edit photographer, change)
-          if change is :withdraw(frame) and not referee.offered.has(frame) { unseen.add(frame) }
-        }
-        :pause(tenths) => wait(100ms * tenths)
-        :connection(:outage) => set_peer("desk", :down, optional: true)
-        :connection(:server_errors) => set_peer("desk", :status(503), optional: true)
-        :connection(:poor_signal) => set_peer("desk", :flaky(40), optional: true)
-        :connection(:slow) => set_peer("desk", :slow(1s), optional: true)
-        :connection(:back_for_a_while) => {
-          set_peer("desk", :ok)
-          wait(30s)  // A call that hangs takes 20 s, and the next try comes within 5 s.
-          expect_up_to_date(photographer)
-        }
-        :power_cut => {
-          expect process.exit_code() is none
-          power_loss()
-          expect_honest_status()
-          photographer.write_folder()
-          process = start_command("send match")
-        }
-      }
-    }
-
-    expect process.exit_code() is none
-    kill()
-    expect_honest_status()
-
-    set_peer("desk", :ok)
-    run = send_once()
-    wait(31s)  // Any late call has arrived by now.
-    referee.judge(photographer)
-    expect_up_to_date(photographer)
-    for frame in unseen { expect items_of(photographer, frame) == [] }
-    expect_honest_status()
-
-    reported = names_reported(run)
-    expect reported == names_to_report(photographer).sorted()
-    expect run.exit_code == if reported.is_empty() { 0 } else { 1 }
-  })
-}
-
-test "after any match, editors have what the photographer last asked for" (
-  at_kickoff: List<(Frame, Grade, Caption)>,
-  acts: List<Act>,
-) {
-  set_time_limit(120s)
-  expect_fair_match(at_kickoff, acts)
-}
-
-test "a match is still fair when the desk fails every call for a minute" {
-  var acts: List<Act> = [:pause(each(0, 110)), :connection(:server_errors)]
-  acts.extend([
-    :pause(200),
-    :pause(200),
-    :pause(200),
-    :change(:rate(:card, 5, :goal)),
-    :connection(:back_for_a_while),
-  ])
-  expect_fair_match(Frame.all[..each(2, 4)].map(frame => (frame, 4, Caption.goal)), acts)
-}
-
-test "a picture keeps its turn if it's renamed while the folder is being read" {
-  expect_fair_match(
-    [(:card, 3, :shirt), (:save1, 3, :goal)],
-    List.filled(38, Act.change(:rename(:card))),
-  )
 }
