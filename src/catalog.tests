@@ -1,9 +1,8 @@
 import system { FakeDisk }
+import ./fake_folder { drop }
 import ./samples { camera_file, tagged, tags, with_block }
 
 with Fs, Disk, FileInfo, FileControl = FakeDisk.new()
-
-fn drop(name: Str, contents: [u8]) { Fs.write_file("match/{name}", contents) }
 
 fn readings() -> Map<Text, Reading> {
   var catalog = Catalog("match")

@@ -1,10 +1,9 @@
 import system { FakeDisk }
 import time
+import ./fake_folder { drop }
 import ./samples { camera_file, tagged, tags, untimed_file, with_block }
 
 with Fs, Disk, FileInfo, FileControl = FakeDisk.new()
-
-fn drop(name: Str, contents: [u8]) { Fs.write_file("match/{name}", contents) }
 
 fn Folder.whole_look(edit self, min_stars: Stars = 0) -> Look {
   loop { return @look(min_stars) else continue }

@@ -1,4 +1,5 @@
 import system { FakeDisk }
+import ./fake_folder { drop }
 import ./ratings { Stars }
 import ./samples { camera_file }
 
@@ -8,8 +9,8 @@ const files: List<Text> = ["a.jpg", "b.jpg", "c.jpg"]
 
 // Starts a run with these ratings, and returns the pictures that it reads before its first step.
 fn read_on_starting(lines: Str, min_stars: Stars = 3) -> List<Text> {
-  for at, file in files { Fs.write_file("match/{file}", camera_file(u8(at))) }
-  Fs.write_file("match/ratings.txt", lines)
+  for at, file in files { drop(file, camera_file(u8(at))) }
+  drop("ratings.txt", lines)
 
   earlier = Fs.read.calls.size
   var sender = Sender("match", Desk("https://desk.example", none), Policy { min_stars, gap: 10s })
