@@ -14,7 +14,7 @@ pub fn with_a_desk(story: fn()) {
   scenarios.run(main, autostart: false, settings: settings, story)
 }
 
-fn without_a_desk(story: fn()) { scenarios.run(main, autostart: false, story) }
+pub fn without_a_desk(story: fn()) { scenarios.run(main, autostart: false, story) }
 
 test "without a desk, send exits with 2, and nothing in the folder is picked or reported" {
   without_a_desk(() => {
@@ -61,6 +61,14 @@ test "a bad option is refused by name, with exit code 2" {
 
     refused = run_command(command)
     expect refused.exit_code == 2 and refused.stdout == "" and refused.stderr.contains(option)
+  })
+}
+
+test "a mistyped folder is refused by name" {
+  without_a_desk(() => {
+    rate("a.jpg 5 goal\n")
+    run = run_command("status mtach")
+    expect run.exit_code == 2 and run.stdout == "" and run.stderr.contains("mtach")
   })
 }
 

@@ -4,6 +4,7 @@ import server/scenarios {
   set_peer, set_peer_behavior, start_command, wait, write_file,
 }
 import ../fake_desk { FakeDesk }
+import ../main { with_a_desk }
 import ../samples { camera_file, packet, tagged, tags, with_block }
 import ./actions {
   Stamping, break_desk, offer_goal, rate, save, send_by_xmp_and_keep_watching, send_preview_by_xmp,
@@ -242,6 +243,50 @@ test "a sent picture's reject isn't hidden by a file that has its name in other 
       exit_code: 1,
       stderr: "sideline: a.jpg: two files have this name, apart from capitals, so rename the new one\n",
     }
+  })
+}
+
+test "a copy's -1 behind other stars holds the picture until the copy goes" {
+  with_a_desk(() => {
+    save("a.jpg", 0, 5, "one")
+    save("b.jpg", 60, 4, "two")
+    save("copy.jpg", 0, -1, "one")
+    write_file("match/copy.xmp", tags(0))
+    run = send_xmp()
+    expect Peers.feed == ["b.jpg in play 2: two", "b.jpg full size"] and run.exit_code == 1
+    expect run.stderr
+      == "sideline: a.jpg: it's the same picture as copy.jpg, "
+        + "and copy.xmp has 0 stars but copy.jpg has a reject, so make them agree\n"
+
+    remove_file("match/copy.jpg")
+    expect send_xmp().exit_code == 0
+    expect Peers.feed[2..] == ["a.jpg in play 1: one", "a.jpg full size"]
+  })
+}
+
+test "a -1 in a sidecar that can't be understood holds a correction, and withdraws once mended" {
+  with_a_desk(() => {
+    save("a.jpg", 0, 5, "one")
+    expect send_xmp().exit_code == 0
+
+    rate("a.jpg 5 two")
+    write_file("match/a.xmp", tags(-1, "this & that"))
+    since = checkpoint()
+    run = send_xmp()
+    expect run.exit_code == 1 and run.stderr.contains("a.xmp can't be understood")
+    expect since.outgoing_calls("").is_empty()
+
+    write_file("match/a.xmp", tags(-1, "this that"))
+    expect send_xmp() == CommandResult {
+      exit_code: 1,
+      stdout: "a.jpg: notice 1, withdrawn\n",
+      stderr: "sideline: a.jpg: it's rejected, so its line can't send it\n",
+    }
+
+    rate("")
+    mended = checkpoint()
+    expect send_xmp() == CommandResult {} and mended.outgoing_calls("").is_empty()
+    expect Peers.feed[2..] == ["a.jpg notice 1: withdrawn"]
   })
 }
 

@@ -57,6 +57,21 @@ test "a picture isn't published if I withdraw it after another, or leave off its
   })
 }
 
+test "a withdrawal holds back a picture whose name ends with its own, but a remark doesn't" {
+  with_a_desk(() => {
+    shoot([("a.jpg", 0), ("copy of a.jpg", 60), ("c.jpg", 120)])
+    picks = "a.jpg 5\ncopy of a.jpg 5\nc.jpg 5\n"
+    rate("{picks}a.jpg withdraw copy of a.jpg")
+    run = send_once()
+    expect Peers.items.values().map(item => item.file) == ["c.jpg"]
+    expect run.exit_code == 1 and names_reported(run) == ["copy of a.jpg"]
+
+    rate("{picks}a.jpg withdraw see a.jpg")
+    expect send_once().exit_code == 0
+    expect Peers.items.values().map(item => item.file) == ["c.jpg", "copy of a.jpg"]
+  })
+}
+
 test "a roster row with no name is reported, and the other rows still work" {
   with_three_pictures(() => {
     write_file("match/roster.csv", teams.replace("Ada", ""))
