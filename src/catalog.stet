@@ -7,55 +7,28 @@ import tasks
 import ./exif
 import ./jpeg { Segment }
 import ./ratings { is_jpeg_name, name_of }
-import ./xmp { Garbled, Tags }
-
-// What one or more places say. A place with a flaw gives no tags, so it may hide a reject: its own
-// if it can't be read at all, or else a later place's.
-pub data Reading {
-  tags: Tags = Tags {},
-  flaw: Text? = none,
-  may_be_reject: Bool = false,
-  stars_in: Text? = none,   // The file that the stars come from.
-  reject_in: Text? = none,  // The first file that has a -1, even behind other stars or with a flaw.
-}
-
-pub fn Reading.is_reject(self) -> Bool { @tags.stars == -1 }
-
-pub fn Reading.mentions_reject(self) -> Bool { @is_reject() or @reject_in is not none }
-
-// Why a -1 doesn't count as a reject, if there's one that doesn't.
-pub fn Reading.conflict(self) -> Text? {
-  rejecter = try @reject_in
-  stars = @tags.stars else return @flaw
-  if stars == -1 { return none }
-
-  "{try @stars_in} has {stars.with_noun("star", "stars")} but {rejecter} has a reject, so make them agree"
-}
-
-pub fn Reading.over(self, later: Reading) -> Reading {
-  may_be_reject = @may_be_reject
-    or (@tags.stars is none and (later.may_be_reject or (@flaw is not none and later.is_reject())))
-  reject_in = @reject_in else later.reject_in
-  if @flaw is not none { return Reading { ..self, may_be_reject, reject_in } }
-
-  Reading {
-    tags: @tags.over(later.tags),
-    flaw: later.flaw,
-    may_be_reject,
-    stars_in: @stars_in else later.stars_in,
-    reject_in,
-  }
-}
+import ./reading { Reading, Reject }
+import ./xmp { Garbled }
 
 pub data Entry {
   file: Text,
   taken: Moment?,
   sidecars: Reading,
   embedded: Reading,
-  is_being_rejected: Bool,  // A sidecar that hasn't settled yet has a -1.
+  unsettled: Reject,  // This is from sidecars that have just changed, and may be half saved.
 }
 
 pub fn Entry.reading(self) -> Reading { @sidecars.over(@embedded) }
+
+pub fn Entry.has_settled_minus_one(self) -> Bool {
+  @sidecars.has_minus_one() or @embedded.has_minus_one()
+}
+
+pub fn Entry.has_unsettled_minus_one(self) -> Bool { @unsettled.file() is not none }
+
+pub fn Entry.has_any_minus_one(self) -> Bool {
+  @has_settled_minus_one() or @has_unsettled_minus_one()
+}
 
 // A browser may rewrite a file and keep its size and its time, but not `changed`.
 pub data Stamp { size: Int, inode: Int, modified: FileTime, changed: FileTime }
@@ -107,7 +80,7 @@ pub fn Catalog.read(edit self, sent: Set<Text> = Set(), can_wait: Bool = true) -
   var entries = Map<Text, Entry>()
   for name, group in groups {
     // A sidecar that couldn't be read is tried again.
-    if @is_settled(name, group) and @settled.get(name)?.reading.may_be_reject == true {
+    if @is_settled(name, group) and @settled.get(name)?.reading.reject is some(:possible(_)) {
       reading = @read_sidecars(group.sidecars)
       @settled[name].reading = reading
     }
@@ -118,10 +91,10 @@ pub fn Catalog.read(edit self, sent: Set<Text> = Set(), can_wait: Bool = true) -
       taken: head.taken,
       sidecars: @settled.get(name)?.reading else Reading {},
       embedded: head.reading,
-      is_being_rejected: @unsettled.get(name) is some(saved) and saved.reading.mentions_reject(),
+      unsettled: @unsettled.get(name)?.reading.reject else :absent,
     }
 
-    if entry.reading() != Reading {} or entry.is_being_rejected or sent.has(name) {
+    if entry.reading() != Reading {} or entry.has_unsettled_minus_one() or sent.has(name) {
       entries[name] = entry
     }
   }
@@ -245,9 +218,11 @@ fn Catalog.read_sidecars(edit self, sidecars: [Listed]) -> Reading {
 // reported, but it doesn't hide the other's reject.
 fn Catalog.read_head(edit self, pictures: [Listed]) -> Head {
   heads = pictures.map(picture => @read_file(picture))
-  var best = heads.max_by(head => (head.reading.flaw is not none, head.reading.tags.stars else -2))
-    else Head {}
-  best.reading.reject_in = heads.filter_map(head => head.reading.reject_in).first()
+  var best = heads.max_by(
+    head => (head.reading.flaw is not none, head.reading.tags().stars else -2)
+  ) else Head {}
+  rejecter = heads.filter_map(head => head.reading.reject.file()).first()
+  best.reading.reject = best.reading.reject.first_in(rejecter)
   best
 }
 
@@ -259,7 +234,7 @@ fn Catalog.read_file(edit self, listed: Listed) -> Head {
     if e.reason is :missing and is_jpeg_name(listed.file) { return Head {} }
 
     place = if is_jpeg_name(listed.file) { "the file" } else { listed.file[..] }
-    reading = Reading { flaw: "{place} can't be read: {e.reason}", may_be_reject: true }
+    reading = Reading { flaw: "{place} can't be read: {e.reason}", reject: :possible(none) }
     return Head { reading }
   }
 
@@ -286,15 +261,11 @@ fn parse(packet: [u8], file: Str) -> Reading {
     place = if is_jpeg_name(file) { "its XMP" } else { file }
     return Reading {
       flaw: "{place} can't be understood: {garbled.reason}",
-      reject_in: if xmp.seems_to_reject(packet) { file } else { none },
+      reject: if xmp.seems_to_reject(packet) { :hidden(file) } else { :absent },
     }
   }
 
-  Reading {
-    tags,
-    stars_in: if tags.stars is not none { file } else { none },
-    reject_in: if tags.stars == -1 { file } else { none },
-  }
+  Reading.of(tags, file)
 }
 
 // The bodies of the Exif and XMP segments, which come before the pixels. If the file is cut off or

@@ -1,5 +1,6 @@
 import system { FakeDisk }
 import ./fake_folder { drop }
+import ./reading { Starred }
 import ./samples { camera_file, tagged, tags, with_block }
 
 with Fs, Disk, FileInfo, FileControl = FakeDisk.new()
@@ -9,7 +10,7 @@ fn readings() -> Map<Text, Reading> {
   Map.of(catalog.read().entry_list(), entry => (entry.key, entry.value.reading()))
 }
 
-fn five_stars_in(file: Str) -> Reading { Reading { tags: Tags { stars: 5 }, stars_in: file } }
+fn five_stars_in(file: Str) -> Reading { Reading { starred: Starred { stars: 5, file } } }
 
 test "stars and caption each come from the first place that has them" (
   places: [(xmp.Mark?, Bool); 3],
@@ -21,13 +22,19 @@ test "stars and caption each come from the first place that has them" (
   drop(files[1], packets[1])
   drop(files[2], with_block(camera_file(0), :xmp, packets[2]))
 
+  rated = places.find_where(place => place.0 is not none)
+  rejected = places.find_where(place => place.0 == -1)
   expect (readings().get("a.jpg") else Reading {}) == Reading {
-    tags: Tags {
-      stars: places.filter_map(place => place.0).first(),
-      caption: captions.filter_map(caption => caption).first(),
+    starred: if rated is some(at) and places[at].0 is some(mark) and mark >= 0 {
+      Starred { stars: mark, file: files[at] }
+    } else {
+      none
     },
-    stars_in: places.find_where(place => place.0 is not none).map(at => files[at]),
-    reject_in: places.find_where(place => place.0 == -1).map(at => files[at]),
+    caption: captions.filter_map(caption => caption).first(),
+    reject: match rejected {
+      none => :absent
+      some(at) => if rated == at { :counts(files[at]) } else { :hidden(files[at]) }
+    },
   }
 }
 
@@ -49,7 +56,15 @@ test "a sidecar that can't be read may be a reject" {
   drop("a.jpg", tagged(camera_file(0), 5))
   drop("a.xmp", tags(4))
   Fs.denied = ["match/a.xmp"]
-  expect readings()["a.jpg"] is Reading { flaw: some(_), may_be_reject: true, .. }
+  expect readings()["a.jpg"] is Reading { flaw: some(_), reject: :possible(none), .. }
+}
+
+test "a -1 is only possible behind XMP that can't be understood, and is hidden inside it" {
+  (in_sidecar, in_file, reject): (Int, Int, Reject) =
+    each((4, -1, :possible("a.jpg")), (-1, -1, :possible("a.xmp")), (-1, 5, :hidden("a.xmp")))
+  drop("a.xmp", tags(in_sidecar, "&"))
+  drop("a.jpg", tagged(camera_file(0), in_file))
+  expect readings()["a.jpg"].reject == reject
 }
 
 test "a file that's cut off has stars once its XMP is whole, and never a flaw" {
@@ -84,5 +99,5 @@ test "a file is read again when it has changed, and only then" {
   expect reads > 0 and catalog.read().size == 1 and Disk.read_at.calls.size == reads
 
   drop("a.jpg", tagged(camera_file(0), 4))
-  expect catalog.read()["a.jpg"].embedded.tags.stars == 4
+  expect catalog.read()["a.jpg"].embedded.starred?.stars == 4
 }

@@ -96,7 +96,7 @@ pub fn Folder.glance(edit self, pictures: [Picture]) -> Look? {
   var marked = rejects_to_read(xmp, Map(), pictures)
   for picture in pictures {
     name = name_of(picture.file)
-    if xmp.get(name) is some(entry) and is_marked(entry) { marked.add(name) }
+    if xmp.get(name) is some(entry) and entry.has_any_minus_one() { marked.add(name) }
   }
 
   files = try @inspect_named(@list_named(marked))
@@ -146,7 +146,7 @@ fn Folder.find_changing(self, xmp: Map<Text, Entry>, files: Map<Text, File>) -> 
 
   // A copy's reject will be the picture's too, once it has settled.
   for name, file in files {
-    if file is :whole(rejected) and xmp.get(name)?.is_being_rejected == true {
+    if file is :whole(rejected) and xmp.get(name)?.has_unsettled_minus_one() == true {
       for other, twin in files {
         if twin is :whole(found) and found.shot.is_same_picture(rejected.shot) {
           changing.add(other)
@@ -175,8 +175,7 @@ fn names_to_read(
   }
 
   for name, entry in xmp {
-    is_picked = entry.reading().tags.stars is some(stars) and stars >= min_stars
-    if is_picked and not rated.by_name.has(name) { names.add(name) }
+    if entry.reading().has_stars(min_stars) and not rated.by_name.has(name) { names.add(name) }
   }
 
   for picture in pictures {
@@ -206,13 +205,11 @@ fn rejects_to_read(
 
   var names = Set<Text>()
   for name, entry in xmp {
-    if is_marked(entry) and times.has(entry.taken) { names.add(name) }
+    if entry.has_any_minus_one() and times.has(entry.taken) { names.add(name) }
   }
 
   names
 }
-
-fn is_marked(entry: Entry) -> Bool { entry.reading().mentions_reject() or entry.is_being_rejected }
 
 fn Folder.list_named(self, names: Set<Text>) -> List<Text> {
   io.list_names(@path).filter(file => names.has(name_of(file)))

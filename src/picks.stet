@@ -1,9 +1,10 @@
 // Turns what XMP says into ratings, so that from there on all is as for a line of ratings.txt.
-import ./catalog { Entry, Reading }
+import ./catalog { Entry }
 import ./intake { Look, Policy }
 import ./ledger { Ledger }
 import ./picture { Picture }
 import ./ratings { Pick, Rating, Stars, name_of }
+import ./reading { Reading }
 import ./rejects
 import ./retagging
 import ./rushes
@@ -73,25 +74,21 @@ fn merge(look: Look, pictures: [Picture], policy: Policy) -> Look {
   var merged = copy look
   for name, entry in look.xmp {
     line = look.ratings.by_name.get(name)
-    var reading = entry.reading()
-    if sent_by_name.get(name) is some(sent) {
-      if not look.has_rival(sent) {
-        // A reject that hasn't taken the picture back is in doubt, and is left to `rejects.hold`.
-        if reading.is_reject() { reading.tags.stars = 0 }
-        reading.tags = reading.tags.over(sent.last_tags)
-      } else if line is none and is_passed_over(entry, policy) {
+    if line is some(:withdraw | :unclear(_)) { continue }
+
+    typed: Pick? = if line is some(:pick(pick)) { pick } else { none }
+    rating = match sent_by_name.get(name) {
+      none => rate_unsent(typed, entry.reading(), look.shot_named(name) is not none, policy)
+      some(sent) if not look.has_rival(sent) => rate_sent(typed, entry.reading(), sent.last_tags)
+      some(sent) if line is none and is_passed_over(entry, policy) => {
         // allow(slow-guard): A name is seldom used twice.
         _ = merged.files.swap_remove(name)
-        reading = Reading { tags: sent.last_tags }
-      } else {
-        // With stars, the name's second use is reported, and its caption is disputed.
-        reading.tags.stars = 0
+        rate_sent(none, Reading {}, sent.last_tags)
       }
+      some(_) => rate_in_doubt(typed, entry.reading(), entry.reading().caption)
     }
 
-    // A sent picture's conflict is left to `rejects.hold`, and a file's own flaw is reported first.
-    if sent_by_name.has(name) or look.shot_named(name) is none { reading.reject_in = none }
-    merged.ratings.by_name[name] = rating_for(line, reading, policy) else continue
+    merged.ratings.by_name[name] = rating else continue
   }
 
   merged
@@ -101,34 +98,52 @@ fn merge(look: Look, pictures: [Picture], policy: Policy) -> Look {
 fn is_passed_over(entry: Entry, policy: Policy) -> Bool {
   entry.sidecars == Reading {}
     and entry.embedded.flaw is none
-    and not entry.embedded.mentions_reject()
-    and not (entry.embedded.tags.stars is some(stars) and stars >= policy.min_stars)
+    and not entry.embedded.has_minus_one()
+    and not entry.embedded.has_stars(policy.min_stars)
 }
 
-// Returns none if the line, or the lack of one, stands.
-fn rating_for(line: Rating?, reading: Reading, policy: Policy) -> Rating? {
+// ## One name's rating
+// `typed` is from the name's line. Each of these returns none if that line, or the lack of one,
+// stands.
+
+fn rate_unsent(typed: Pick?, reading: Reading, has_whole_file: Bool, policy: Policy) -> Rating? {
+  is_picked =
+    (typed?.stars else reading.starred?.stars) is some(stars) and stars >= policy.min_stars
+  if is_picked and rejects.stops_pick(reading, is_whole(typed), has_whole_file) is some(reason) {
+    return :held(reason)
+  }
+
+  if reading.blocking_flaw(is_whole(typed)) is some(flaw) { return :held(flaw) }
+  if reading.is_reject() { return none }
+
+  fill_in(typed, reading.tags())
+}
+
+// What a -1 does to a sent picture is left to rejects.stet. Any reject that's left is in doubt.
+fn rate_sent(typed: Pick?, reading: Reading, last_tags: Tags) -> Rating? {
+  tags = reading.tags().over(last_tags)
+  if reading.is_reject() { return rate_in_doubt(typed, reading, tags.caption) }
+  if reading.blocking_flaw(is_whole(typed)) is some(flaw) { return :held(flaw) }
+
+  fill_in(typed, tags)
+}
+
+// A later step holds a sent picture that's in doubt, and says why. It needs some rating, or it
+// would be reported as having lost its line, but its stars decide nothing.
+fn rate_in_doubt(typed: Pick?, reading: Reading, caption: Text?) -> Rating? {
+  if reading.blocking_flaw(is_whole(typed)) is some(flaw) { return :held(flaw) }
+
+  fill_in(typed, Tags { stars: 0, caption })
+}
+
+// XMP gives just what the line leaves out.
+fn fill_in(typed: Pick?, tags: Tags) -> Rating? {
   claim result is not some(:withdraw)
-  claim if line is some(:withdraw | :unclear(_)) { result is none }
 
-  if line is some(:withdraw | :unclear(_)) { return none }
+  if is_whole(typed) { return none }
 
-  typed: Pick? = if line is some(:pick(pick)) { pick } else { none }
-  is_picked = (typed?.stars else reading.tags.stars) is some(given) and given >= policy.min_stars
-  if is_picked and reading.conflict() is some(conflict) { return :held(conflict) }
-
-  is_whole_line = typed is some(pick) and not pick.caption.is_empty()
-  if reading.flaw is some(flaw) and (reading.may_be_reject or not is_whole_line) {
-    return :held(flaw)
-  }
-
-  if reading.is_reject() {
-    return if is_picked { :held("it's rejected, so its line can't send it") } else { none }
-  }
-
-  if is_whole_line { return none }
-
-  stars = try (typed?.stars else Stars.of(try reading.tags.stars))
-  caption = reading.tags.caption else ""
+  stars = try (typed?.stars else Stars.of(try tags.stars))
+  caption = tags.caption else ""
   if ratings.reads_as_withdrawal(caption) {
     return :held("its caption begins with withdraw, so reword it or reject the picture")
   }
@@ -136,17 +151,19 @@ fn rating_for(line: Rating?, reading: Reading, policy: Policy) -> Rating? {
   :pick(Pick { stars, caption })
 }
 
+fn is_whole(typed: Pick?) -> Bool { typed is some(pick) and not pick.caption.is_empty() }
+
 // Once a picture is sent, it takes only tags that are known to be its own, and never loses one.
 fn tags_to_keep(look: Look, picture: Picture) -> Tags {
   name = name_of(picture.file)
   reading = look.xmp.get(name)?.reading() else Reading {}
-  if not picture.was_offered() { return reading.tags }
+  if not picture.was_offered() { return reading.tags() }
 
   is_in_doubt = reading.flaw is not none
-    or reading.mentions_reject()
+    or reading.has_minus_one()
     or look.changing.has(name)
     or look.has_rival(picture)
     or look.files.get(name) is some(:unusable(_))
-    or (reading.tags.caption is some(caption) and picture.disputed_captions().has(caption))
-  if is_in_doubt { picture.last_tags } else { reading.tags.over(picture.last_tags) }
+    or (reading.caption is some(caption) and picture.disputed_captions().has(caption))
+  if is_in_doubt { picture.last_tags } else { reading.tags().over(picture.last_tags) }
 }

@@ -4,6 +4,7 @@ import ./intake { Found, Look }
 import ./ledger { Ledger }
 import ./picture { Picture, Shot }
 import ./ratings { name_of }
+import ./reading { Reading }
 
 // A line that can't be understood outranks all XMP.
 fn is_rejected(look: Look, name: Str) -> Bool {
@@ -13,7 +14,7 @@ fn is_rejected(look: Look, name: Str) -> Bool {
 }
 
 fn is_marked(look: Look, name: Str) -> Bool {
-  look.xmp.get(name) is some(entry) and entry.reading().mentions_reject()
+  look.xmp.get(name) is some(entry) and entry.has_settled_minus_one()
 }
 
 // The whole files that have a -1, whether or not it counts as a reject.
@@ -59,7 +60,7 @@ fn doubt(look: Look, picture: Picture) -> Text? {
 pub fn is_disputed(look: Look, picture: Picture) -> Bool {
   entry = look.xmp.get(name_of(picture.file)) else return picture.is_reject_disputed
   (picture.is_reject_disputed or (picture.was_offered() and look.has_rival(picture)))
-    and (entry.sidecars.mentions_reject()
+    and (entry.sidecars.has_minus_one()
       or entry.sidecars.flaw is not none
       or not is_settled(look, picture.file))
 }
@@ -197,6 +198,16 @@ pub fn remember(edit ledger: Ledger, look: Look) -> List<Text> {
   problems
 }
 
+// Why a -1 stops a pick that hasn't been sent, if it does. Any flaw that the photographer has to
+// mend first is reported first.
+pub fn stops_pick(reading: Reading, has_whole_line: Bool, has_whole_file: Bool) -> Text? {
+  if reading.is_reject() {
+    return reading.blocking_flaw(has_whole_line) else "it's rejected, so its line can't send it"
+  }
+
+  if has_whole_file { reading.conflict() } else { none }
+}
+
 fn objection(look: Look, picture: Picture, marked: [Found]) -> Text? {
   name = name_of(picture.file)
   if is_marked(look, name) {
@@ -217,15 +228,15 @@ fn objection(look: Look, picture: Picture, marked: [Found]) -> Text? {
 
 spec fn has_reject(look: Look, name: Text) -> Bool {
   look.xmp.get(name) is some(entry)
-    and entry.reading().tags.stars == -1
+    and entry.reading().reject is :counts(_)
     and look.ratings.by_name.get(name) is not some(:unclear(_))
 }
 
 spec fn has_minus_one(look: Look, name: Text) -> Bool {
   entry = look.xmp.get(name) else return false
-  entry.reading().tags.stars == -1
-    or entry.sidecars.reject_in is not none
-    or entry.embedded.reject_in is not none
+  entry.reading().reject is :counts(_)
+    or entry.sidecars.reject is :counts(_) | :hidden(_) | :possible(some(_))
+    or entry.embedded.reject is :counts(_) | :hidden(_) | :possible(some(_))
 }
 
 // The picture's name has a -1 in any place, or a file with the same picture has one.
