@@ -1,10 +1,81 @@
-// A reject takes back a picture that's been sent, and only holds one that hasn't. A -1 that's in
-// doubt only holds either.
+// Decides what a -1 does, and carries that out:
+// - It *withdraws* a sent picture, if it counts as a reject and is surely about that picture.
+// - It *waits* while it can't be judged yet, and its picture is held meanwhile.
+// - Any other -1 *holds* its picture for as long as it stands.
+//
+// A -1 in a sidecar that hasn't settled is too new for any of these. Its picture and any copies are
+// in `Look.changing`, so they only rest.
 import ./intake { Found, Look }
 import ./ledger { Ledger }
 import ./picture { Picture, Shot }
 import ./ratings { name_of }
 import ./reading { Reading }
+
+// ## What a -1 does
+
+type Effect = withdraws | waits(since: Text) | holds(reason: Text)
+
+fn Effect.message(self) -> Text {
+  match self {
+    :withdraws => "it's rejected"
+    :waits(since) => "its reject has to wait, since {since}"
+    :holds(reason) => reason
+  }
+}
+
+// What the -1s under a listed picture's name and in its copies do to it, if there are any.
+fn effect(look: Look, picture: Picture, marked: [Found]) -> Effect? {
+  if picture.is_sent()
+      and marked.any(found => is_copy(found, picture) and is_settled_reject(look, found.file)) {
+    return :withdraws
+  }
+
+  if own_effect(look, picture) is some(own) { return own }
+
+  twin = try marked.first_where(found => is_copy(found, picture))
+  conflict = look.xmp.get(name_of(twin.file))?.reading().conflict()
+  why = conflict.map(reason => "and {reason}") else "which is rejected"
+  :holds("it's the same picture as {twin.file}, {why}")
+}
+
+fn own_effect(look: Look, picture: Picture) -> Effect? {
+  name = name_of(picture.file)
+  entry = try look.xmp.get(name)
+  if not entry.has_settled_minus_one() { return none }
+
+  if look.ratings.by_name.get(name) is some(:unclear(line)) {
+    return :waits("line {line} of ratings.txt can't be understood")
+  }
+
+  if look.files.get(name) is some(:unusable(reason)) { return :waits(reason) }
+  if look.changing.has(name) { return :waits("it's being saved") }
+  if look.has_rival(picture) or is_disputed(look, picture) {
+    return :holds("its reject may be another picture's, so clear it or write withdraw")
+  }
+
+  reading = entry.reading()
+  if reading.is_reject() and picture.is_sent() { return :withdraws }
+  :holds(reading.conflict() else "it's rejected")
+}
+
+// Why a -1 stops a pick that hasn't been sent, if it does. Any flaw that the photographer has to
+// mend first is reported first.
+pub fn stops_pick(reading: Reading, has_whole_line: Bool, has_whole_file: Bool) -> Text? {
+  if reading.is_reject() {
+    return reading.blocking_flaw(has_whole_line) else "it's rejected, so its line can't send it"
+  }
+
+  if has_whole_file { reading.conflict() } else { none }
+}
+
+// A sidecar's reject that stood while another picture had the name outlasts that picture's file.
+pub fn is_disputed(look: Look, picture: Picture) -> Bool {
+  entry = look.xmp.get(name_of(picture.file)) else return picture.is_reject_disputed
+  (picture.is_reject_disputed or (picture.was_offered() and look.has_rival(picture)))
+    and (entry.sidecars.has_minus_one()
+      or entry.sidecars.flaw is not none
+      or look.changing.has(name_of(picture.file)))
+}
 
 // A line that can't be understood outranks all XMP.
 fn is_rejected(look: Look, name: Str) -> Bool {
@@ -13,12 +84,16 @@ fn is_rejected(look: Look, name: Str) -> Bool {
     and look.ratings.by_name.get(name) is not some(:unclear(_))
 }
 
-fn is_marked(look: Look, name: Str) -> Bool {
-  look.xmp.get(name) is some(entry) and entry.has_settled_minus_one()
+fn is_settled_reject(look: Look, file: Str) -> Bool {
+  is_rejected(look, name_of(file)) and not look.changing.has(name_of(file))
+}
+
+fn is_copy(found: Found, picture: Picture) -> Bool {
+  found.shot.is_same_picture(picture.shot) and name_of(found.file) != name_of(picture.file)
 }
 
 // The whole files that have a -1, whether or not it counts as a reject.
-fn marked_files(look: Look) -> List<Found> {
+fn files_with_minus_one(look: Look) -> List<Found> {
   claim every found in result {
     look.files.get(name_of(found.file)) == :whole(found)
       and has_minus_one(look, name_of(found.file))
@@ -30,40 +105,17 @@ fn marked_files(look: Look) -> List<Found> {
 
   var marked = List<Found>()
   for name, file in look.files {
-    if file is :whole(found) and is_marked(look, name) { marked.push(found) }
+    if file is :whole(found)
+        and look.xmp.get(name) is some(entry)
+        and entry.has_settled_minus_one() {
+      marked.push(found)
+    }
   }
 
   marked
 }
 
-fn is_settled(look: Look, file: Str) -> Bool { not look.changing.has(name_of(file)) }
-
-fn is_copy(found: Found, picture: Picture) -> Bool {
-  found.shot.is_same_picture(picture.shot) and name_of(found.file) != name_of(picture.file)
-}
-
-// Why a reject under a sent picture's name may be about another picture, if it may.
-fn doubt(look: Look, picture: Picture) -> Text? {
-  if look.files.get(name_of(picture.file)) is some(:unusable(reason)) {
-    return "its reject has to wait, since {reason}"
-  }
-
-  if not is_settled(look, picture.file) { return "its reject has to wait, since it's being saved" }
-  if look.has_rival(picture) or is_disputed(look, picture) {
-    return "its reject may be another picture's, so clear it or write withdraw"
-  }
-
-  none
-}
-
-// A sidecar's reject that stood while another picture had the name outlasts that picture's file.
-pub fn is_disputed(look: Look, picture: Picture) -> Bool {
-  entry = look.xmp.get(name_of(picture.file)) else return picture.is_reject_disputed
-  (picture.is_reject_disputed or (picture.was_offered() and look.has_rival(picture)))
-    and (entry.sidecars.has_minus_one()
-      or entry.sidecars.flaw is not none
-      or not is_settled(look, picture.file))
-}
+// ## Carrying it out
 
 pub fn take_back(edit ledger: Ledger, look: Look) {
   claim ledger.can_follow(old ledger)
@@ -106,7 +158,7 @@ fn find_withdrawals(look: Look, pictures: [Picture]) -> List<(Text, Shot)> {
     any sent in pictures { recalls(look, sent) and is_for(look, withdrawal, sent) }
   }
 
-  marked = marked_files(look)
+  marked = files_with_minus_one(look)
   var withdrawals = List<(Text, Shot)>()
   for done, picture in pictures {
     invariant every at in 0..done {
@@ -119,21 +171,17 @@ fn find_withdrawals(look: Look, pictures: [Picture]) -> List<(Text, Shot)> {
       any sent in pictures { recalls(look, sent) and is_for(look, withdrawal, sent) }
     }
 
-    if not picture.is_sent() { continue }
+    if not picture.is_sent() or effect(look, picture, marked) is not some(:withdraws) { continue }
 
     // As with a line, an edit that's under the picture's name is withdrawn along with it.
     name = name_of(picture.file)
-    is_own = is_rejected(look, name) and doubt(look, picture) is none
-    if is_own and look.shot_named(name) is some(shot) and not shot.is_same_picture(picture.shot) {
+    if own_effect(look, picture) is some(:withdraws)
+        and look.shot_named(name) is some(shot)
+        and not shot.is_same_picture(picture.shot) {
       withdrawals.push((name, shot))
     }
 
-    has_rejected_copy = marked.any(
-      found => is_copy(found, picture)
-        and is_rejected(look, name_of(found.file))
-        and is_settled(look, found.file)
-    )
-    if is_own or has_rejected_copy { withdrawals.push((name, picture.shot)) }
+    withdrawals.push((name, picture.shot))
   }
 
   withdrawals
@@ -149,7 +197,7 @@ pub fn hold(edit ledger: Ledger, look: Look) -> List<Text> {
           == if was.wish is :send(_) and covers(look, was) { :hold } else { was.wish }
     }
 
-  marked = marked_files(look)
+  marked = files_with_minus_one(look)
   var problems = List<Text>()
   for at in 0..ledger.pictures.size {
     invariant ledger.pictures.size == (old ledger).pictures.size
@@ -162,8 +210,8 @@ pub fn hold(edit ledger: Ledger, look: Look) -> List<Text> {
     picture = ledger.pictures[at]
     if picture.wish is not :send(_) { continue }
 
-    reason = objection(look, picture, marked) else continue
-    problems.push("{picture.file}: {reason}")
+    stop = effect(look, picture, marked) else continue
+    problems.push("{picture.file}: {stop.message()}")
     ledger.set_wish(at, :hold)
   }
 
@@ -184,44 +232,18 @@ pub fn remember(edit ledger: Ledger, look: Look) -> List<Text> {
   }
 
   take_back(edit ledger, look)
-  marked = marked_files(look)
+  marked = files_with_minus_one(look)
   var problems = List<Text>()
   for picture in ledger.pictures {
     is_obeyed = picture.wish is not :send(_)
       or (not picture.was_offered() and is_rejected(look, name_of(picture.file)))
-    if not is_obeyed and objection(look, picture, marked) is some(reason) {
-      problems.push("{picture.file}: {reason}")
+    if not is_obeyed and effect(look, picture, marked) is some(stop) {
+      problems.push("{picture.file}: {stop.message()}")
     }
   }
 
   ledger.note_disputes(picture => is_disputed(look, picture))
   problems
-}
-
-// Why a -1 stops a pick that hasn't been sent, if it does. Any flaw that the photographer has to
-// mend first is reported first.
-pub fn stops_pick(reading: Reading, has_whole_line: Bool, has_whole_file: Bool) -> Text? {
-  if reading.is_reject() {
-    return reading.blocking_flaw(has_whole_line) else "it's rejected, so its line can't send it"
-  }
-
-  if has_whole_file { reading.conflict() } else { none }
-}
-
-fn objection(look: Look, picture: Picture, marked: [Found]) -> Text? {
-  name = name_of(picture.file)
-  if is_marked(look, name) {
-    if look.ratings.by_name.get(name) is some(:unclear(line)) {
-      return "its reject has to wait, since line {line} of ratings.txt can't be understood"
-    }
-
-    return doubt(look, picture) else look.xmp[name].reading().conflict() else "it's rejected"
-  }
-
-  twin = try marked.first_where(found => is_copy(found, picture))
-  conflict = look.xmp.get(name_of(twin.file))?.reading().conflict()
-  "it's the same picture as {twin.file}, "
-    + (conflict.map(why => "and {why}") else "which is rejected")
 }
 
 // ## The claims' terms
