@@ -2,14 +2,14 @@
 // one call to the desk, so no call is based on older ratings than it has to be. Rejects are also
 // watched for during calls and between tries, since their files may be gone by the next round.
 import io
-import printf
-import system
 import tasks
 import web
 import ./desk { Desk, Standing, Trouble, Upload }
 import ./folder { Folder }
 import ./intake { Look, Policy }
 import ./jpeg
+import ./messages { warn }
+import ./outcome { outcome_of, value_of }
 import ./pace { Pace }
 import ./picks
 import ./picture { Event, Picture }
@@ -215,11 +215,7 @@ fn Sender.desk_problems(self) -> List<Text> {
 fn Sender.report(edit self, take problems: List<Text>) {
   if problems == @problems { return }
 
-  known = Set.of(@problems)
-  for problem in problems {
-    if not known.has(problem) { warn(problem) }
-  }
-
+  messages.warn_of_new(problems, earlier: @problems)
   @store.save_problems(problems)
   @problems = problems
 }
@@ -327,32 +323,12 @@ fn Sender.cancel(edit self, at: Size, picture: Picture) {
 
 fn Sender.settle(edit self, at: Size, standing: Standing) {
   picture = copy @store.ledger.pictures[at]
-  match standing {
-    :published(answer) => {
-      @store.record(at, :published(answer.caption))
-      tell(
-        picture,
-        if picture.was_offered() {
-          "published in play {picture.play}"
-        } else {
-          "published before this record began"
-        },
-      )
-    }
-    :canceled => {
-      @store.record(at, :canceled)
+  @store.record(at, match standing {
+    :published(answer) => :published(answer.caption)
+    :canceled => :canceled
+  })
 
-      // If the record was lost, editors may have the picture as it was before an edit.
-      tell(
-        picture,
-        if picture.was_offered() {
-          "stopped before it was published"
-        } else {
-          "this version of the file was never published"
-        },
-      )
-    }
-  }
+  messages.tell_standing(picture, standing)
 }
 
 fn Sender.notify(edit self, at: Size, picture: Picture) {
@@ -364,43 +340,20 @@ fn Sender.notify(edit self, at: Size, picture: Picture) {
   prove @store.ledger.pictures[at].shot == picture.shot
     and @store.ledger.pictures[at].notices == picture.notices
   @store.record(at, :notice_confirmed(confirmed))
-  tell(picture, match confirmed {
-    :correction(_) => "notice {number}, a correction"
-    :withdrawal => "notice {number}, withdrawn"
-  })
+  messages.tell_notice(picture, number, confirmed)
 }
 
 fn Sender.attach_full_size(edit self, at: Size, picture: Picture) {
   @call(desk => desk.attach_full_size(picture))
   @store.record(at, :full_size_confirmed)
-  tell(picture, "full size delivered")
+  messages.tell_full_size(picture)
 }
-
-fn tell(picture: Picture, news: Str) {
-  Console.print(printf.replace_control_chars("{picture.file}: {news}"))
-}
-
-fn warn(message: Str) { Log.line("sideline: {system.unquoted_line(message)}") }
 
 // ## Watching for rejects while waiting
 
 fn Sender.call<T: Owned>(edit self, request: concurrent fn(Desk) -> T fails Trouble) -> T {
   desk = copy @desk
   value_of(@while_watching(() => outcome_of(() => request(desk))))
-}
-
-// The sides of a race can't fail, so a call's failure comes back as a value.
-type Outcome<T, E> = done(T) | failed(E)
-
-fn outcome_of<T: Owned, E: Owned>(work: fn() -> T fails E) -> Outcome<T, E> {
-  :done(work()) catch e { :failed(e) }
-}
-
-fn value_of<T: Owned, E: Owned>(take outcome: Outcome<T, E>) -> T fails E {
-  match take outcome {
-    :done(value) => value
-    :failed(e) => fail e
-  }
 }
 
 fn Sender.while_watching<T: Owned>(edit self, wait: concurrent fn() -> T) -> T {
