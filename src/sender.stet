@@ -10,15 +10,14 @@ import ./intake { Look, Policy }
 import ./jpeg
 import ./messages { warn }
 import ./outcome { outcome_of, value_of }
-import ./pace { Pace }
 import ./picks
 import ./picture { Event, Picture }
 import ./plan { Step }
 import ./preview
 import ./ratings { name_of }
 import ./rejects
+import ./retries { Retries }
 import ./setbacks { Setbacks }
-import ./stalls { Stalls }
 import ./store { Store, Version }
 import ./uploads { Advance, Uploads }
 
@@ -33,13 +32,10 @@ pub type Sender {
   desk: Desk,
   policy: Policy,
   uploads: Uploads = Uploads.new(),
-  setbacks: Setbacks = Setbacks.new(),
-  stalls: Stalls = Stalls.new(),
-  pace: Pace = Pace.new(),
+  retries: Retries = Retries.new(),
   problems: List<Text> = [],
-  doubts: List<Text> = [],      // The rejects that were in doubt at the latest glance.
+  doubts: List<Text> = [],  // The rejects that were in doubt at the latest glance.
   changing: Set<Text> = Set(),  // The names whose XMP was being saved at the latest look.
-  is_outage_reported: Bool = false,
   is_idle: Bool = true,  // The last round found nothing to send, so a look can afford to wait.
 }
 
@@ -60,24 +56,27 @@ pub fn Sender.run(edit self, is_once: Bool) -> Ending {
       if is_once and not @changing.is_empty() { continue }
 
       @store.tidy()
-      if is_once and @stalls.resting.is_empty() {
+      if is_once and @retries.stalls.sleeping.is_empty() {
         return if @problems.is_empty() { :all_sent } else { :needs_attention }
       }
 
-      if is_once and not @pace.looks_like_outage() { return :desk_unavailable }
-      if not @stalls.wake(Clock.monotonic()) { _ = tasks.sleep(idle_time) }
+      if is_once and not @retries.pace.looks_like_outage() { return :desk_unavailable }
+      if not @retries.wake_stalled() { _ = tasks.sleep(idle_time) }
       continue
     }
 
     failure = @attempt(step) else continue
-    if is_once and @pace.is_on_last_try() { return give_up(failure.reason) }
+    if is_once and @retries.pace.is_on_last_try() { return give_up(failure.reason) }
     @wait_to_retry(step, failure.reason)
 
     // A few failing pictures can use up the tries, so the last one asks if it's the whole desk.
-    if is_once and @pace.is_on_last_try() and failure.is_server_error and @has_unstalled_work() {
+    if is_once
+        and @retries.pace.is_on_last_try()
+        and failure.is_server_error
+        and @has_unstalled_work() {
       desk = copy @desk
       if @while_watching(() => desk.outage()) is some(reason) { return give_up(reason) }
-      @pace.reset()
+      @retries.renew_tries()
     }
   }
 }
@@ -92,7 +91,7 @@ fn Sender.attempt(edit self, step: Step) -> Failure? {
       Trouble(:unavailable(why)) => return Failure { reason: why, is_server_error: false }
       Trouble(:server_error(why)) => {
         if step.task is :first_preview { @record_if_wanted(step.at, :stays_first) }
-        @stalls.add_error(picture, why, Clock.monotonic())
+        @retries.note_server_error(picture, why)
         return Failure { reason: why, is_server_error: true }
       }
       Trouble(:refused(why)) => "the desk refused it: {why}"
@@ -104,27 +103,21 @@ fn Sender.attempt(edit self, step: Step) -> Failure? {
       }
     }
 
-    @stalls.clear(picture.shot.id)
-    @setbacks.add(picture, reason, Clock.monotonic())
+    @retries.note_setback(picture, reason)
   }
 
   none
 }
 
 fn Sender.wait_to_retry(edit self, step: Step, reason: Str) {
-  is_expected = @stalls.resting.has(@store.ledger.pictures[step.at].shot.id)
-  if not is_expected and not @is_outage_reported {
-    warn("the desk is unavailable, trying again: {reason}")
-    @is_outage_reported = true
-  }
-
-  delay = @pace.note_failure(is_expected)
+  delay = @retries.note_failed_call(@store.ledger.pictures[step.at], reason)
   _ = @while_watching(() => tasks.sleep(delay))
 }
 
 fn Sender.has_unstalled_work(self) -> Bool {
   pictures = @store.ledger.pictures
-  plan.next_step(pictures, @setbacks.set_aside(pictures, none), @stalls.ids()) is not none
+  plan.next_step(pictures, @retries.setbacks.set_aside(pictures, none), @retries.stalls.ids())
+    is not none
 }
 
 fn give_up(reason: Str) -> Ending {
@@ -159,15 +152,14 @@ fn Sender.next_step(edit self, is_once: Bool) -> Step? {
   look = @look()
   mistakes = @store.change((edit ledger) => picks.apply(edit ledger, look, policy))
   @changing = look.changing
-  @setbacks.end_outdated(@store.ledger.pictures)
-  @stalls.end_outdated(@store.ledger.pictures)
-  @report(mistakes + @desk_problems())
+  @retries.end_outdated(@store.ledger.pictures)
+  @report(mistakes + @retries.problems(@store.ledger.pictures))
 
   // A single run doesn't retry a refusal, or it might never end.
   now: MonotonicTime? = if is_once { none } else { Clock.monotonic() }
   plan.next_step(
     @store.ledger.pictures,
-    @setbacks.set_aside(@store.ledger.pictures, now),
+    @retries.setbacks.set_aside(@store.ledger.pictures, now),
     @resting(),
   )
 }
@@ -182,19 +174,19 @@ fn Sender.look(edit self) -> Look {
   }
 }
 
-// A picture whose XMP is being saved may be about to be rejected, so it waits as a stalled one
-// does.
+// The ids of the pictures that wait without losing their turn: stalled ones that are sleeping, and
+// those whose XMP is being saved, since they may be about to be rejected.
 fn Sender.resting(self) -> Set<Text> {
   claim every id: Text {
     result.has(id)
-      == (@stalls.resting.has(id) or any picture in @store.ledger.pictures {
+      == (@retries.stalls.sleeping.has(id) or any picture in @store.ledger.pictures {
         picture.shot.id == id
           and picture.wish is not :withdraw
           and @changing.has(name_of(picture.file))
       })
   }
 
-  var ids = copy @stalls.resting
+  var ids = copy @retries.stalls.sleeping
   for picture in @store.ledger.pictures {
     if picture.wish is not :withdraw and @changing.has(name_of(picture.file)) {
       ids.add(picture.shot.id)
@@ -202,14 +194,6 @@ fn Sender.resting(self) -> Set<Text> {
   }
 
   ids
-}
-
-fn Sender.desk_problems(self) -> List<Text> {
-  pictures = @store.ledger.pictures
-  overruled = pictures
-    .filter(picture => picture.is_overruled())
-    .map(picture => "{picture.file}: the desk keeps changing its caption, so reword it")
-  @setbacks.problems(pictures) + @stalls.problems(pictures) + overruled
 }
 
 fn Sender.report(edit self, take problems: List<Text>) {
@@ -234,31 +218,20 @@ fn Sender.perform(edit self, step: Step, picture: Picture) {
       }
 
       match @upload(step.at, picture, :preview) {
-        :asked => return @pace.note_answer()
-        :sent_piece => return @note_success(picture)
+        :asked => return @retries.note_answer()
+        :sent_piece => return @retries.note_success(picture)
         :complete(upload) => @offer(step.at, picture, upload)
       }
     }
     :full_size => match @upload(step.at, picture, :full_size) {
-      :asked => return @pace.note_answer()
-      :sent_piece => return @note_success(picture)
+      :asked => return @retries.note_answer()
+      :sent_piece => return @retries.note_success(picture)
       :complete(_) => @attach_full_size(step.at, picture)
     }
   }
 
-  @stalls.clear(picture.shot.id)
-  @note_success(picture)
-}
-
-// The desk has taken something.
-fn Sender.note_success(edit self, picture: Picture) {
-  @setbacks.clear(picture)
-  if @is_outage_reported { warn("the desk is back") }
-  @is_outage_reported = false
-  @pace.reset()
-
-  // While there's other work, stalled pictures wake only here, so they can't take all of the time.
-  _ = @stalls.wake(Clock.monotonic(), time_lost: @pace.last_delay)
+  @retries.note_progress(picture)
+  @retries.note_success(picture)
 }
 
 fn Sender.start(edit self, at: Size, picture: Picture) {
@@ -298,7 +271,7 @@ fn Sender.upload(edit self, at: Size, picture: Picture, version: Version) -> Adv
 
   @uploads = later
   advance = value_of(outcome)
-  if @uploads.furthest(name) > reached { @stalls.clear(picture.shot.id) }
+  if @uploads.furthest(name) > reached { @retries.note_progress(picture) }
   if version is :preview and @uploads.was_lacking(name) { @record_if_wanted(at, :found_new) }
   advance
 }

@@ -1,17 +1,17 @@
-// Pictures that the desk keeps answering with a 5xx. A stalled picture rests after each try, so
+// Pictures that the desk keeps answering with a 5xx. A stalled picture sleeps after each try, so
 // that other work can pass. They all wake together, so each has its turn before any has another.
 import ./picture { Picture, Wish }
 
 const errors_to_stall = 3
-const rest_time = 5s
+const sleep_time = 5s
 
 // The 5xx answers since a picture last got any further.
 data Errors { wish: Wish, count: Size = 0, reason: Text = "" }
 
 pub type Stalls {
   by_id: Map<Text, Errors> = Map(),
-  pub readonly resting: Set<Text> = Set(),
-  rest_began: MonotonicTime? = none,
+  pub readonly sleeping: Set<Text> = Set(),
+  sleep_began: MonotonicTime? = none,
 }
 
 pub fn Stalls.new() -> Stalls { Stalls {} }
@@ -26,18 +26,18 @@ pub fn Stalls.add_error(edit self, picture: Picture, reason: Str, now: Monotonic
   }
 
   if errors.count == errors_to_stall {
-    @resting.add(picture.shot.id)
-    @rest_began = now
+    @sleeping.add(picture.shot.id)
+    @sleep_began = now
   }
 }
 
 pub fn Stalls.clear(edit self, id: Str) {
   _ = @by_id.swap_remove(id)
-  _ = @resting.swap_remove(id)
+  _ = @sleeping.swap_remove(id)
 }
 
 // The count starts again when the photographer asks for something else, so a withdrawal never waits
-// for its own picture to rest.
+// for its own picture to wake.
 pub fn Stalls.end_outdated(edit self, pictures: [Picture]) {
   for id, errors in copy @by_id {
     if not pictures.any(picture => picture.shot.id == id and picture.wish == errors.wish) {
@@ -46,17 +46,17 @@ pub fn Stalls.end_outdated(edit self, pictures: [Picture]) {
   }
 }
 
-// Ends the rest if it's been long enough, not counting `time_lost`, and returns whether it did.
+// Wakes them if it's been long enough, not counting `time_lost`, and returns whether it did.
 pub fn Stalls.wake(edit self, now: MonotonicTime, time_lost: Duration = 0s) -> Bool {
-  began = @rest_began else return false
-  if now - began - time_lost < rest_time { return false }
+  began = @sleep_began else return false
+  if now - began - time_lost < sleep_time { return false }
 
-  @resting = Set()
-  @rest_began = none
+  @sleeping = Set()
+  @sleep_began = none
   true
 }
 
-// The ids of the stalled pictures, whether they're resting or awake.
+// The ids of the stalled pictures, whether they're sleeping or awake.
 pub fn Stalls.ids(self) -> Set<Text> {
   Set.of(@by_id.keys().filter(id => @by_id[id].count == errors_to_stall))
 }
