@@ -123,7 +123,9 @@ fn send(folder: Path, options: Send) -> u8 {
   var sender = Sender(folder, configured_desk(), policy)
 
   // The client would otherwise log every call that fails.
-  with Http = client.new_pool(quiet: true) { exit_code(sender.run(options.once)) }
+  with Http = client.new_pool(quiet: true) {
+    if options.once { exit_code(sender.run_once()) } else { sender.run_forever() }
+  }
 }
 
 fn print_status(folder: Path) -> u8 {

@@ -1,5 +1,6 @@
 // Works in rounds. Each one looks at the folder, chooses the most urgent step, and makes at most
-// one call to the desk, so no call is based on older ratings than it has to be.
+// one call to the desk, so no call is based on older ratings than it has to be. A run can be killed
+// at any moment without harm.
 part sender_steps, sender_watch
 
 import io
@@ -24,8 +25,6 @@ import ./uploads { Advance, Uploads }
 
 const idle_time = 1s
 
-pub type Ending = all_sent | needs_attention | desk_unavailable
-
 pub type Sender {
   folder: Folder,
   store: Store,
@@ -40,47 +39,64 @@ pub type Sender {
 }
 
 pub fn Sender.new(path: Path, take desk: Desk, policy: Policy) -> Sender {
-  Sender { folder: Folder(path, policy.reads_xmp), store: Store.open(path), desk, policy }
+  store = Store.open(path)
+  store.save_problems([])
+  Sender { folder: Folder(path, policy.reads_xmp), store, desk, policy }
 }
 
-// This returns only if `is_once` is set. A run can be killed at any moment without harm.
-pub fn Sender.run(edit self, is_once: Bool) -> Ending {
-  @store.save_problems(@problems)
+// ## A run that keeps going
+
+pub fn Sender.run_forever(edit self) -> never {
   loop {
-    next = @next_step(is_once)
-    @is_idle = next is none
-    step = next else {
-      if is_once and not @changing.is_empty() { continue }
-
+    if @next_step(is_once: false) is some(step) {
+      if @attempt(step) is some(failure) { @wait_to_retry(step, failure.reason) }
+    } else {
       @store.tidy()
-      if is_once and @retries.stalls.sleeping.is_empty() {
-        return if @problems.is_empty() { :all_sent } else { :needs_attention }
-      }
-
-      if is_once and not @retries.pace.looks_like_outage() { return :desk_unavailable }
-      if not @retries.wake_stalled() { _ = tasks.sleep(idle_time) }
-      continue
-    }
-
-    failure = @attempt(step) else continue
-    if is_once and @retries.pace.is_on_last_try() { return give_up(failure.reason) }
-    @wait_to_retry(step, failure.reason)
-
-    // A few failing pictures can use up the tries, so the last one asks if it's the whole desk.
-    if is_once
-        and @retries.pace.is_on_last_try()
-        and failure.is_server_error
-        and @has_unstalled_work() {
-      desk = copy @desk
-      if @while_watching(() => desk.outage()) is some(reason) { return give_up(reason) }
-      @retries.renew_tries()
+      @wait_for_work()
     }
   }
 }
 
-fn Sender.wait_to_retry(edit self, step: Step, reason: Str) {
-  delay = @retries.note_failed_call(@store.ledger.pictures[step.at], reason)
-  _ = @while_watching(() => tasks.sleep(delay))
+// ## A single run
+// It ends when it's out of steps or out of tries.
+
+pub type Ending = all_sent | needs_attention | desk_unavailable
+
+pub fn Sender.run_once(edit self) -> Ending {
+  loop {
+    if @next_step(is_once: true) is some(step) {
+      failure = @attempt(step) else continue
+      if @retry_or_give_up(step, failure) is some(ending) { return ending }
+    } else if @changing.is_empty() {  // Otherwise the next look waits for the XMP to settle.
+      @store.tidy()
+      if @ending_without_steps() is some(ending) { return ending }
+      @wait_for_work()
+    }
+  }
+}
+
+// Returns none if the stalled pictures are worth another try, since the whole desk may be out.
+fn Sender.ending_without_steps(self) -> Ending? {
+  if @retries.stalls.sleeping.is_empty() {
+    return if @problems.is_empty() { :all_sent } else { :needs_attention }
+  }
+
+  if @retries.pace.looks_like_outage() { none } else { :desk_unavailable }
+}
+
+// Returns none once it's time for the next try.
+fn Sender.retry_or_give_up(edit self, step: Step, failure: Failure) -> Ending? {
+  if @retries.pace.is_on_last_try() { return give_up(failure.reason) }
+  @wait_to_retry(step, failure.reason)
+
+  // A few failing pictures can use up the tries, so the last one asks if it's the whole desk.
+  if @retries.pace.is_on_last_try() and failure.is_server_error and @has_unstalled_work() {
+    desk = copy @desk
+    if @while_watching(() => desk.outage()) is some(reason) { return give_up(reason) }
+    @retries.renew_tries()
+  }
+
+  none
 }
 
 fn Sender.has_unstalled_work(self) -> Bool {
@@ -92,6 +108,17 @@ fn Sender.has_unstalled_work(self) -> Bool {
 fn give_up(reason: Str) -> Ending {
   warn("gave up on the desk for now: {reason}")
   :desk_unavailable
+}
+
+// ## A round
+
+fn Sender.wait_to_retry(edit self, step: Step, reason: Str) {
+  delay = @retries.note_failed_call(@store.ledger.pictures[step.at], reason)
+  _ = @while_watching(() => tasks.sleep(delay))
+}
+
+fn Sender.wait_for_work(edit self) {
+  if not @retries.wake_stalled() { _ = tasks.sleep(idle_time) }
 }
 
 fn Sender.next_step(edit self, is_once: Bool) -> Step? {
@@ -126,11 +153,14 @@ fn Sender.next_step(edit self, is_once: Bool) -> Step? {
 
   // A single run doesn't retry a refusal, or it might never end.
   now: MonotonicTime? = if is_once { none } else { Clock.monotonic() }
-  plan.next_step(
+  next = plan.next_step(
     @store.ledger.pictures,
     @retries.setbacks.set_aside(@store.ledger.pictures, now),
     @resting(),
   )
+
+  @is_idle = next is none
+  next
 }
 
 fn Sender.look(edit self) -> Look {
