@@ -144,7 +144,7 @@ fn fill_in(typed: Pick?, tags: Tags) -> Rating? {
 
   stars = try (typed?.stars else Stars.of(try tags.stars))
   caption = tags.caption else ""
-  if ratings.reads_as_withdrawal(caption) {
+  if ratings.is_misplaced_withdrawal(caption) {
     return :held("its caption begins with withdraw, so reword it or reject the picture")
   }
 

@@ -55,15 +55,15 @@ pub fn parse(contents: [u8]) -> Ratings {
 
     line_number = index + 1
     text = line.utf8_lossy()
-    reach: Reach = if mentions_withdrawal(text) { :names_and_stems } else { :names }
+    reach: Reach = if has_withdraw_anywhere(text) { :names_and_stems } else { :names }
     (file, rest) = cut_file_name(text.trim()) else {
       ratings.nameless_lines.push(line_number)
-      if mentions_withdrawal(text) { ratings.hold_named(text, line_number, reach) }
+      if has_withdraw_anywhere(text) { ratings.hold_named(text, line_number, reach) }
       continue
     }
 
     name = name_of(file)
-    if means_rush(rest) {
+    if is_rush_keyword(rest) {
       if not ratings.rush_lines.has(name) { ratings.rush_lines[name] = line_number }
       continue
     }
@@ -73,7 +73,7 @@ pub fn parse(contents: [u8]) -> Ratings {
 
     is_garbled = runs_on or line.utf8() is none
     rating = parse_rating(rest, is_garbled) else :unclear(line_number)
-    if runs_on or (rating is :unclear(_) and mentions_withdrawal(text)) {
+    if runs_on or (rating is :unclear(_) and has_withdraw_anywhere(text)) {
       // An unknown name may have a known one in it, as in "withdraw a.jpg".
       ratings.hold_named(
         if ratings.by_name.has(name) { rest } else { text[..] },
@@ -159,9 +159,9 @@ fn has_another_line(rest: Str) -> Bool {
   words = rest.words().list()
   for at in 1..words.size {
     next = words[at]
-    is_rush = at == words.size - 1 and means_rush(next)
+    is_rush = at == words.size - 1 and is_rush_keyword(next)
     if is_jpeg_name(words[at - 1])
-        and (parse_stars(next) is not none or mentions_withdrawal(next) or is_rush) {
+        and (parse_stars(next) is not none or has_withdraw_anywhere(next) or is_rush) {
       return true
     }
   }
@@ -193,31 +193,32 @@ fn cut_word(text: Str) -> (Str, Str) {
   (text[..end], text[end..].trim_start())
 }
 
-fn means_rush(text: Str) -> Bool { text.equals_no_case_ascii("rush") }
+fn is_rush_keyword(text: Str) -> Bool { text.equals_no_case_ascii("rush") }
 
-fn means_withdraw(text: Str) -> Bool { text.lower_ascii() is "withdraw" | "withdrawn" }
+// After a file's name, this is what withdraws it.
+fn is_withdraw_keyword(word: Str) -> Bool { word.lower_ascii() is "withdraw" | "withdrawn" }
 
-fn begins_with_withdraw(caption: Str) -> Bool {
+// Someone who writes "5 withdraw" doesn't want the picture published with that caption.
+pub fn is_misplaced_withdrawal(caption: Str) -> Bool {
+  if is_withdraw_keyword(caption) { return true }
+
+  // A longer word, as in "Withdrawn after a foul", begins an ordinary caption.
   lower = caption.lower_ascii()
   rest = lower.strip_prefix("withdraw") else return false
   (next, _) = rest.decode_char(0) else return true
   not unicode.is_letter(next) and not unicode.is_digit(next)
 }
 
-// Someone who writes "5 withdraw" doesn't want the picture published with that caption.
-pub fn reads_as_withdrawal(caption: Str) -> Bool {
-  means_withdraw(caption) or begins_with_withdraw(caption)
-}
-
-fn mentions_withdrawal(text: Str) -> Bool { text.lower_ascii().contains("withdraw") }
+// A line that can't be understood may be a mistyped withdrawal if it has these letters.
+fn has_withdraw_anywhere(text: Str) -> Bool { text.lower_ascii().contains("withdraw") }
 
 fn parse_stars(word: Str) -> Stars? { Stars.of(try word.parse_digits(10)) }
 
 fn parse_rating(text: Str, is_garbled: Bool) -> Rating? {
   (word, caption) = cut_word(text)
-  if means_withdraw(word) { return :withdraw }
+  if is_withdraw_keyword(word) { return :withdraw }
 
-  if is_garbled or reads_as_withdrawal(caption) { return none }
+  if is_garbled or is_misplaced_withdrawal(caption) { return none }
 
   :pick(Pick { stars: try parse_stars(word), caption })
 }
