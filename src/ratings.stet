@@ -6,6 +6,7 @@
 //
 // A mistake in one line affects only the pictures that it names.
 import unicode
+import ./slips { Slip, Suspect }
 
 pub type Stars = Int where 0 <= it <= 5
 
@@ -14,27 +15,13 @@ pub data Pick { stars: Stars, caption: Text }
 // Only XMP makes a rating `held`.
 pub type Rating = pick(Pick) | withdraw | unclear(line_number: Int) | held(reason: Text)
 
-// A line that holds back the pictures that it mentions. `text` is in small letters.
-pub data Hold { text: Text, line_number: Int, reach: Reach }
-
-// A stem is a name without its .jpg or .jpeg.
-pub type Reach = names | names_and_stems | names_longer_than(Size)
-
-fn Hold.mentions(self, name: Str) -> Bool {
-  match @reach {
-    :names => @text.contains(name)
-    :names_and_stems => @text.contains(name) or has_word(@text, name.cut_last('.').0)
-    :names_longer_than(size) => @text.contains(name) and name.size > size
-  }
-}
-
 pub data Ratings {
   by_name: Map<Text, Rating> = Map(),  // The keys come from `name_of`.
   nameless_lines: List<Int> = [],
   run_on_lines: List<Int> = [],
   crowded_lines: List<Int> = [],  // These are `withdraw` lines that go on to name another JPEG.
   lines_after_withdrawal: Map<Text, Int> = Map(),  // This has the last one for each name.
-  holds: List<Hold> = [],
+  suspects: List<Suspect> = [],
   rush_lines: Map<Text, Int> = Map(),  // This has the first one for each name.
 }
 
@@ -47,51 +34,36 @@ pub fn name_of(file: Str) -> Text {
   file.lower_ascii()
 }
 
+// A line that names a picture. `rest` is what follows the name.
+pub data NamedLine { number: Int, text: Str, name: Str, rest: Str, runs_on: Bool }
+
 pub fn parse(contents: [u8]) -> Ratings {
   var ratings = Ratings {}, captions = Map<Text, Text>()
   without_mark = contents.strip_prefix("\u{feff}") else contents
-  for index, line in without_mark.split('\n').list() {
-    if line.trim().is_empty() { continue }
+  for index, written in without_mark.split('\n').list() {
+    if written.trim().is_empty() { continue }
 
-    line_number = index + 1
-    text = line.utf8_lossy()
-    reach: Reach = if has_withdraw_anywhere(text) { :names_and_stems } else { :names }
+    number = index + 1
+    text = written.utf8_lossy()
     (file, rest) = cut_file_name(text.trim()) else {
-      ratings.nameless_lines.push(line_number)
-      if has_withdraw_anywhere(text) { ratings.hold_named(text, line_number, reach) }
+      ratings.nameless_lines.push(number)
+      if slips.suspect_in_nameless(text, number) is some(suspect) { ratings.hold_back(suspect) }
       continue
     }
 
     name = name_of(file)
     if is_rush_keyword(rest) {
-      if not ratings.rush_lines.has(name) { ratings.rush_lines[name] = line_number }
+      if not ratings.rush_lines.has(name) { ratings.rush_lines[name] = number }
       continue
     }
 
-    runs_on = has_another_line(rest)
-    if runs_on { ratings.run_on_lines.push(line_number) }
-
-    is_garbled = runs_on or line.utf8() is none
-    rating = parse_rating(rest, is_garbled) else :unclear(line_number)
-    if runs_on or (rating is :unclear(_) and has_withdraw_anywhere(text)) {
-      // An unknown name may have a known one in it, as in "withdraw a.jpg".
-      ratings.hold_named(
-        if ratings.by_name.has(name) { rest } else { text[..] },
-        line_number,
-        reach,
-      )
-    } else if rating is :withdraw and is_list_of_names(name) {
-      ratings.hold_named(text, line_number, reach)
-    } else if rating is :withdraw and names_another_jpeg(rest, name) {
-      ratings.crowded_lines.push(line_number)
-      ratings.hold_named(rest, line_number, reach)
-    } else if rating is :withdraw and name_of(rest).contains(name) {
-      // Its own name may be the end of another, as in "copy of a.jpg".
-      ratings.hold_named(rest, line_number, :names_longer_than(name.size))
-    }
+    line = NamedLine { number, text, name, rest, runs_on: has_another_line(rest) }
+    is_garbled = line.runs_on or written.utf8() is none
+    rating = parse_rating(rest, is_garbled) else :unclear(number)
+    if slips.find(line, rating) is some(slip) { ratings.note_slip(slip, line) }
 
     if rating is not :withdraw and ratings.by_name.get(name) is some(:withdraw) {
-      ratings.lines_after_withdrawal[name] = line_number
+      ratings.lines_after_withdrawal[name] = number
     }
 
     if rating is :pick(pick) and not pick.caption.is_empty() { captions[name] = pick.caption }
@@ -101,57 +73,27 @@ pub fn parse(contents: [u8]) -> Ratings {
   ratings
 }
 
-// Holds back each picture that's been picked so far and that the text mentions.
-fn Ratings.hold_named(edit self, text: Str, line_number: Int, reach: Reach) {
-  hold = Hold { text: name_of(text), line_number, reach }
+fn Ratings.note_slip(edit self, slip: Slip, line: NamedLine) {
+  if slip is :run_on { @run_on_lines.push(line.number) }
+  if slip is :list_after_withdraw { @crowded_lines.push(line.number) }
+  @hold_back(slip.suspect(line, is_name_known: @by_name.has(line.name)))
+}
+
+// Holds back each picture that's been picked so far and that the suspect mentions.
+fn Ratings.hold_back(edit self, take suspect: Suspect) {
   for name, edit rating in @by_name {
-    if rating is :pick(_) and hold.mentions(name) { rating = :unclear(line_number) }
+    if rating is :pick(_) and suspect.mentions(name) { rating = :unclear(suspect.line_number) }
   }
 
-  @holds.push(hold)
+  @suspects.push(suspect)
 }
 
 // XMP counts as coming before every line, so a mistyped withdrawal holds back its picks too.
 pub fn Ratings.hold_if_mentioned(edit self, name: Str) {
   if @by_name.has(name) { return }
 
-  hold = @holds.last_where(line => line.mentions(name)) else return
-  @by_name[name] = :unclear(hold.line_number)
-}
-
-fn has_word(text: Str, word: Str) -> Bool {
-  if word.is_empty() or not text.contains(word) { return false }
-
-  var is_in_word = false
-  for (at, char) in unicode.char_indices(text) {
-    if not is_in_word and text[at..].strip_prefix(word) is some(rest) {
-      (next, _) = rest.decode_char(0) else return true
-      if not is_word_char(next) { return true }
-    }
-
-    is_in_word = is_word_char(char)
-  }
-
-  false
-}
-
-fn is_word_char(char: Char) -> Bool {
-  unicode.is_letter(char) or unicode.is_digit(char) or char == '_'
-}
-
-const list_marks = ascii_set(",;&+/")
-
-fn is_list_of_names(name: Str) -> Bool {
-  name.split_in(list_marks).filter(part => is_jpeg_name(part)).size > 1
-}
-
-fn names_another_jpeg(text: Str, own_name: Str) -> Bool {
-  lower = name_of(text)
-  gaps = lower.split_text(own_name).list()
-  gaps.any(gap => gap.contains(".jpg") or gap.contains(".jpeg"))
-    or gaps[..gaps.size - 1].any(
-      gap => gap.char_list().last() is some(char) and (is_word_char(char) or char == '-')
-    )
+  suspect = @suspects.last_where(line => line.mentions(name)) else return
+  @by_name[name] = :unclear(suspect.line_number)
 }
 
 // A line that's added to a file with no final line break becomes the end of the one before.
@@ -210,7 +152,7 @@ pub fn is_misplaced_withdrawal(caption: Str) -> Bool {
 }
 
 // A line that can't be understood may be a mistyped withdrawal if it has these letters.
-fn has_withdraw_anywhere(text: Str) -> Bool { text.lower_ascii().contains("withdraw") }
+pub fn has_withdraw_anywhere(text: Str) -> Bool { text.lower_ascii().contains("withdraw") }
 
 fn parse_stars(word: Str) -> Stars? { Stars.of(try word.parse_digits(10)) }
 
