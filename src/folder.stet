@@ -6,8 +6,8 @@ import sha256
 import tasks
 import ./catalog { Catalog, Entry, Stamp, settling_time }
 import ./exif
-import ./intake { File, Found, Look }
 import ./jpeg { Block, Segment }
+import ./look { File, Found, Look }
 import ./picture { Picture, Shot }
 import ./ratings { Ratings, Stars, name_of }
 import ./roster { Roster }

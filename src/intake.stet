@@ -1,38 +1,10 @@
 // Brings the ledger up to date with what's in the photographer's folder.
-import ./catalog { Entry }
 import ./ledger { Ledger, Refusal }
-import ./picture { Picture, Shot, Wish }
-import ./ratings { Pick, Ratings, Stars, name_of }
-import ./roster { Roster }
+import ./look { Found, Look }
+import ./picture { Picture, Wish }
+import ./ratings { Pick, Stars, name_of }
 
 pub data Policy { min_stars: Stars, gap: Duration, reads_xmp: Bool = false }
-
-pub data Found { file: Text, shot: Shot }
-pub type File = whole(Found) | unusable(reason: Text) | clash
-
-fn File.flaw(self) -> Text? {
-  match self {
-    :whole(_) => none
-    :unusable(reason) => reason
-    :clash => "two files have this name, apart from capitals"
-  }
-}
-
-// The folder at one moment. `files` has those that the ratings name, with the same keys, apart from
-// any that have too few stars and aren't in the ledger. It also has those that the ledger or XMP
-// calls for. `xmp` has the same keys too, and is empty without --xmp.
-pub data Look {
-  ratings: Ratings,
-  lacks_ratings_file: Bool = false,
-  roster: Roster,
-  roster_problem: Text? = none,
-  files: Map<Text, File>,
-  xmp: Map<Text, Entry> = Map(),
-  changing: Set<Text> = Set(),  // These names' XMP is being saved, so `xmp` may be out of date.
-}
-  where every name, file in files {
-    if file is :whole(found) { name_of(found.file) == name }
-  }
 
 const withdrawn_namesake = "another picture was withdrawn under this name, so rename the new one"
 
@@ -43,25 +15,25 @@ pub fn apply(edit ledger: Ledger, look: Look, policy: Policy) -> List<Text> {
   // Each withdrawal in the ratings is recorded, by name and by contents. The only other names that
   // are barred are those of files with such contents.
   claim every id: Text {
-    ledger.bars_id(id) == ((old ledger).bars_id(id) or look.withdraws_id(id, old ledger))
+    ledger.bars_id(id) == ((old ledger).bars_id(id) or withdraws_id(look, id, old ledger))
   }
 
   claim every fingerprint: Text {
     ledger.bars_fingerprint(fingerprint)
       == ((old ledger).bars_fingerprint(fingerprint)
-        or look.withdraws_fingerprint(fingerprint, old ledger))
+        or withdraws_fingerprint(look, fingerprint, old ledger))
   }
 
   claim every name: Text {
     ledger.bars_name(name)
       == ((old ledger).bars_name(name)
-        or look.withdraws_name(name)
-        or look.has_unlisted_copy(name, ledger))
+        or withdraws_name(look, name)
+        or has_unlisted_copy(look, name, ledger))
   }
 
   claim every picture in ledger.pictures {
     (picture.wish is :withdraw)
-      == (look.withdraws(picture, old ledger)
+      == (withdraws(look, picture, old ledger)
         or (old ledger).bars(picture.shot)
         or any was in old ledger.pictures {
           was.shot.id == picture.shot.id and was.wish is :withdraw
@@ -83,36 +55,36 @@ pub fn apply(edit ledger: Ledger, look: Look, policy: Policy) -> List<Text> {
   }
 
   // Unless a problem is reported, every withdrawal has found the picture that it names.
-  claim if result.is_empty() { look.finds_each_withdrawal(old ledger) }
+  claim if result.is_empty() { finds_each_withdrawal(look, old ledger) }
 
   // A picture is held only for a reason, and otherwise has its line's stars and caption.
-  claim every picture in ledger.pictures { look.explains_wish(picture, policy) }
+  claim every picture in ledger.pictures { explains_wish(look, picture, policy) }
 
   // A caption that may be another picture's isn't sent later, once that one has gone.
   claim every was in old ledger.pictures {
     if was.was_offered() {
       any now in ledger.pictures {
-        now.differs_only_in_wish(was) and look.keeps_dispute(was, now)
+        now.differs_only_in_wish(was) and keeps_dispute(look, was, now)
       }
     }
   }
 
   // Every sound pick is admitted, unless it's withdrawn, a copy or under a name that has been sent.
   claim every name, file in look.files {
-    if file is :whole(found) and look.picks(name, policy) { accounts_for(ledger, found) }
+    if file is :whole(found) and is_picked(look, name, policy) { accounts_for(ledger, found) }
   }
 
   // A picture that has started stays listed until it begins afresh. Unless it has been offered, no
   // other is kept on hold, where it could block its own new name.
   claim every was in old ledger.pictures {
-    if was.stage is :started and not look.replaces(was) {
+    if was.stage is :started and not replaces(look, was) {
       any now in ledger.pictures { now.differs_only_in_wish(was) }
     }
   }
 
   claim every picture in ledger.pictures {
     if picture.wish is :hold and not picture.was_offered() {
-      picture.stage is :started and not look.replaces(picture)
+      picture.stage is :started and not replaces(look, picture)
     }
   }
 
@@ -128,71 +100,72 @@ pub fn apply(edit ledger: Ledger, look: Look, policy: Policy) -> List<Text> {
     now.is_unsent() or any was in old ledger.pictures { now.differs_only_in_wish(was) }
   }
 
-  var problems = look.slips()
+  var problems = written_mistakes(look)
   withdraw_marked(edit ledger, look, edit problems)
 
   // A picture that has started is kept, on hold, so that the next of its play counts as a second.
   ledger.drop_unless(
-    picture => look.still_picks(picture, policy)
-      or (picture.stage is :started and not look.supersedes(picture))
+    picture => still_picks(look, picture, policy)
+      or (picture.stage is :started and not supersedes(look, picture))
   )
-  prove look.only_changes_wishes(old ledger, ledger)
+  prove only_changes_wishes(look, old ledger, ledger)
   update_wishes(edit ledger, look, policy, edit problems)
-  prove look.only_changes_wishes(old ledger, ledger)
+  prove only_changes_wishes(look, old ledger, ledger)
   prove every picture in ledger.pictures {
     if picture.wish is :hold and not picture.was_offered() {
-      picture.stage is :started and not look.replaces(picture)
+      picture.stage is :started and not replaces(look, picture)
     }
   }
 
   admit_new(edit ledger, look, policy, edit problems)
   bar_copies(edit ledger, look)
-  ledger.add_unpicked(id => look.withdrawn_file(id) else id)
+  ledger.add_unpicked(id => withdrawn_file(look, id) else id)
   problems
 }
 
 // The mistakes that show in ratings.txt and roster.csv by themselves.
-fn Look.slips(self) -> List<Text> {
-  var problems = @ratings.nameless_lines.map(line => "ratings.txt: line {line} names no .jpg file")
-  for line in @ratings.run_on_lines {
+fn written_mistakes(look: Look) -> List<Text> {
+  var problems =
+    look.ratings.nameless_lines.map(line => "ratings.txt: line {line} names no .jpg file")
+  for line in look.ratings.run_on_lines {
     problems.push("ratings.txt: line {line} looks like two lines run together")
   }
 
-  for line in @ratings.crowded_lines {
+  for line in look.ratings.crowded_lines {
     problems.push(
       "ratings.txt: line {line} withdraws only its first picture, so give each its own line"
     )
   }
 
-  for name, line in @ratings.lines_after_withdrawal {
+  for name, line in look.ratings.lines_after_withdrawal {
     problems.push("{name}: line {line} of ratings.txt can't undo its withdrawal")
   }
 
-  if @lacks_ratings_file { problems.push("ratings.txt: it isn't in the folder") }
-  if @roster_problem is some(problem) { problems.push(problem) }
-  for shirt in @roster.nameless_shirts() { problems.push("roster.csv: #{shirt} has no name") }
+  if look.lacks_ratings_file { problems.push("ratings.txt: it isn't in the folder") }
+  if look.roster_problem is some(problem) { problems.push(problem) }
+  for shirt in look.roster.nameless_shirts() { problems.push("roster.csv: #{shirt} has no name") }
   problems
 }
 
 fn withdraw_marked(edit ledger: Ledger, look: Look, edit problems: List<Text>) {
   claim records_withdrawals(old ledger, ledger, look)
-  claim if problems.is_empty() { look.finds_each_withdrawal(old ledger) }
+  claim if problems.is_empty() { finds_each_withdrawal(look, old ledger) }
   claim ledger.pictures.size == (old ledger).pictures.size
     and every at, was in old ledger.pictures {
       ledger.pictures[at].differs_only_in_wish(was)
         and ledger.pictures[at].wish
-          == if look.withdraws(was, old ledger) { :withdraw } else { was.wish }
+          == if withdraws(look, was, old ledger) { :withdraw } else { was.wish }
     }
 
   for name, rating in look.ratings.by_name {
     invariant every other: Text {
       ledger.bars_name(other)
-        == ((old ledger).bars_name(other) or (look.withdraws_name(other) and not _rest.has(other)))
+        == ((old ledger).bars_name(other) or (withdraws_name(look, other) and not _rest.has(other)))
     }
 
     invariant every id: Text {
       if ledger.bars_id(id) {
-        (old ledger).bars_id(id) or look.withdraws_id(id, old ledger)
+        (old ledger).bars_id(id) or withdraws_id(look, id, old ledger)
       }
     }
 
@@ -203,7 +176,7 @@ fn withdraw_marked(edit ledger: Ledger, look: Look, edit problems: List<Text>) {
     invariant every fingerprint: Text {
       if ledger.bars_fingerprint(fingerprint) {
         (old ledger).bars_fingerprint(fingerprint)
-          or look.withdraws_fingerprint(fingerprint, old ledger)
+          or withdraws_fingerprint(look, fingerprint, old ledger)
       }
     }
 
@@ -212,7 +185,7 @@ fn withdraw_marked(edit ledger: Ledger, look: Look, edit problems: List<Text>) {
     }
 
     invariant every other, file in look.files {
-      if look.withdraws_name(other)
+      if withdraws_name(look, other)
           and not _rest.has(other)
           and file is :whole(found)
           and not (old ledger).withdrew_another(other, found.shot) {
@@ -225,7 +198,7 @@ fn withdraw_marked(edit ledger: Ledger, look: Look, edit problems: List<Text>) {
       and every at, was in old ledger.pictures {
         ledger.pictures[at].differs_only_in_wish(was)
           and (ledger.pictures[at].wish == was.wish
-            or (ledger.pictures[at].wish is :withdraw and look.withdraws(was, old ledger)))
+            or (ledger.pictures[at].wish is :withdraw and withdraws(look, was, old ledger)))
       }
 
     invariant if problems.is_empty() {
@@ -271,7 +244,8 @@ fn bar_copies(edit ledger: Ledger, look: Look) {
   }
 
   claim every name: Text {
-    ledger.bars_name(name) == ((old ledger).bars_name(name) or look.has_unlisted_copy(name, ledger))
+    ledger.bars_name(name)
+      == ((old ledger).bars_name(name) or has_unlisted_copy(look, name, ledger))
   }
 
   for name, file in look.files {
@@ -284,52 +258,54 @@ fn bar_copies(edit ledger: Ledger, look: Look) {
 fn update_wishes(edit ledger: Ledger, look: Look, policy: Policy, edit problems: List<Text>) {
   claim ledger.has_withdrawals_of(old ledger)
   claim ledger.pictures.size == (old ledger).pictures.size
-    and every at, was in old ledger.pictures { look.updates_wish(was, ledger.pictures[at], policy) }
+    and every at, was in old ledger.pictures {
+      updates_wish(look, was, ledger.pictures[at], policy)
+    }
 
   for at in 0..ledger.pictures.size {
     invariant ledger.pictures.size == (old ledger).pictures.size
       and every other, was in old ledger.pictures {
         now = ledger.pictures[other]
-        if other < at { look.updates_wish(was, now, policy) } else { now == was }
+        if other < at { updates_wish(look, was, now, policy) } else { now == was }
       }
 
     if ledger.pictures[at].wish is :withdraw { continue }
 
-    ledger.set_wish(at, look.wish_for(ledger.pictures[at], policy, edit problems))
+    ledger.set_wish(at, wish_for(look, ledger.pictures[at], policy, edit problems))
   }
 }
 
-fn Look.wish_for(self, picture: Picture, policy: Policy, edit problems: List<Text>) -> Wish {
+fn wish_for(look: Look, picture: Picture, policy: Policy, edit problems: List<Text>) -> Wish {
   proved require picture.wish is not :withdraw
   claim every now: Picture {
     if now.differs_only_in_wish(picture) and now.wish == result {
-      @updates_wish(picture, now, policy)
+      updates_wish(look, picture, now, policy)
     }
   }
 
   name = name_of(picture.file)
   {
-    if picture.was_offered() { return :send(@pick_for(picture)) }
+    if picture.was_offered() { return :send(pick_for(look, picture)) }
 
     // If there's a mistake behind a hold here, `admit_new` reports it.
-    if @still_picks(picture, policy) { :send(@pick(name)) } else { :hold }
+    if still_picks(look, picture, policy) { :send(sound_pick(look, name)) } else { :hold }
   } catch Held(held) {
     problems.push("{picture.file}: {held.reason}")
-    @hold_for(picture)
+    hold_for(look, picture)
   }
 }
 
 fn admit_new(edit ledger: Ledger, look: Look, policy: Policy, edit problems: List<Text>) {
-  proved require every picture in ledger.pictures { look.explains_wish(picture, policy) }
+  proved require every picture in ledger.pictures { explains_wish(look, picture, policy) }
   claim ledger.has_withdrawals_of(old ledger)
   claim (old ledger).pictures.is_prefix_of(ledger.pictures)
   claim every at in (old ledger).pictures.size..ledger.pictures.size {
     added = ledger.pictures[at]
-    added.is_unsent() and added.wish is :send(_) and look.explains_wish(added, policy)
+    added.is_unsent() and added.wish is :send(_) and explains_wish(look, added, policy)
   }
 
   claim every name, file in look.files {
-    if file is :whole(found) and look.picks(name, policy) { accounts_for(ledger, found) }
+    if file is :whole(found) and is_picked(look, name, policy) { accounts_for(ledger, found) }
   }
 
   arrivals = find_arrivals(ledger, look, policy, edit problems)
@@ -357,10 +333,10 @@ fn find_arrivals(
   policy: Policy,
   edit problems: List<Text>,
 ) -> List<(Found, Pick)> {
-  proved require every picture in ledger.pictures { look.explains_wish(picture, policy) }
-  claim every arrival in result { look.offers(arrival.0, arrival.1, policy) }
+  proved require every picture in ledger.pictures { explains_wish(look, picture, policy) }
+  claim every arrival in result { offers(look, arrival.0, arrival.1, policy) }
   claim every name, file in look.files {
-    if file is :whole(found) and look.picks(name, policy) {
+    if file is :whole(found) and is_picked(look, name, policy) {
       accounts_for(ledger, found) or any arrival in result { arrival.0 == found }
     }
   }
@@ -376,9 +352,9 @@ fn find_arrivals(
 
   var arrivals = List<(Found, Pick)>()
   for name, rating in look.ratings.by_name {
-    invariant every arrival in arrivals { look.offers(arrival.0, arrival.1, policy) }
+    invariant every arrival in arrivals { offers(look, arrival.0, arrival.1, policy) }
     invariant every other, file in look.files {
-      if file is :whole(found) and look.picks(other, policy) and not _rest.has(other) {
+      if file is :whole(found) and is_picked(look, other, policy) and not _rest.has(other) {
         known.has(other) or any arrival in arrivals { arrival.0 == found }
       }
     }
@@ -392,7 +368,7 @@ fn find_arrivals(
       continue
     }
 
-    arrivals.push((look.found(name), look.pick(name))) catch Held(held) {
+    arrivals.push((whole_file(look, name), sound_pick(look, name))) catch Held(held) {
       problems.push("{shown}: {held.reason}")
     }
   }
@@ -403,11 +379,11 @@ fn find_arrivals(
 }
 
 // This is none if an earlier build recorded the withdrawal, and its line or its file has gone.
-fn Look.withdrawn_file(self, id: Str) -> Text? {
-  for name, file in @files {
+fn withdrawn_file(look: Look, id: Str) -> Text? {
+  for name, file in look.files {
     if file is :whole(found)
         and found.shot.id == id
-        and @ratings.by_name.get(name) is some(:withdraw) {
+        and look.ratings.by_name.get(name) is some(:withdraw) {
       return found.file
     }
   }
@@ -415,23 +391,19 @@ fn Look.withdrawn_file(self, id: Str) -> Text? {
   none
 }
 
-pub fn Look.shot_named(self, name: Str) -> Shot? {
-  if @files.get(name) is some(:whole(found)) { found.shot } else { none }
-}
-
-fn Look.found(self, name: Str) -> Found {
-  if @files.get(name) is some(:whole(found)) { return found }
-  fail Held { reason: @files.get(name)?.flaw() else "the file isn't in the folder" }
+fn whole_file(look: Look, name: Str) -> Found {
+  if look.files.get(name) is some(:whole(found)) { return found }
+  fail Held { reason: look.files.get(name)?.flaw() else "the file isn't in the folder" }
 }
 
 // The rating of a picture that isn't withdrawn, with its caption expanded.
-fn Look.pick(self, name: Str) -> Pick {
-  claim succeeds == @has_sound_line(name)
-  claim if succeeds { @asks_for(name, result) }
+fn sound_pick(look: Look, name: Str) -> Pick {
+  claim succeeds == has_sound_line(look, name)
+  claim if succeeds { asks_for(look, name, result) }
 
-  match @ratings.by_name.get(name) {
+  match look.ratings.by_name.get(name) {
     some(:pick(pick)) => {
-      caption = @roster.expand(pick.caption) catch e { fail Held { reason: "{e}" } }
+      caption = look.roster.expand(pick.caption) catch e { fail Held { reason: "{e}" } }
       Pick { ..pick, caption }
     }
     some(:unclear(line)) => {
@@ -446,24 +418,24 @@ fn Look.pick(self, name: Str) -> Pick {
 }
 
 // A camera may use a name twice, and the new picture's caption mustn't go to the old one.
-fn Look.pick_for(self, picture: Picture) -> Pick {
-  claim succeeds == @speaks_for(picture)
-  claim if succeeds { @asks_for(name_of(picture.file), result) }
+fn pick_for(look: Look, picture: Picture) -> Pick {
+  claim succeeds == speaks_for(look, picture)
+  claim if succeeds { asks_for(look, name_of(picture.file), result) }
 
   name = name_of(picture.file)
-  if @has_rival(picture) {
-    reason = @files[name].flaw() else "another picture was sent under this name"
+  if look.has_rival(picture) {
+    reason = look.files[name].flaw() else "another picture was sent under this name"
     fail Held { reason: "{reason}, so rename the new one" }
   }
 
-  pick = @pick(name)
+  pick = sound_pick(look, name)
   if pick.caption == picture.live_caption() { return pick }
 
-  if @files.get(name) is some(:unusable(reason)) {
+  if look.files.get(name) is some(:unusable(reason)) {
     fail Held { reason: "its caption has to wait, since {reason}" }
   }
 
-  if @written_caption(picture) is some(written) and picture.disputed_captions().has(written) {
+  if written_caption(look, picture) is some(written) and picture.disputed_captions().has(written) {
     fail Held {
       reason: "its caption may be another picture's, so put the old one back or reword it",
     }
@@ -472,215 +444,200 @@ fn Look.pick_for(self, picture: Picture) -> Pick {
   pick
 }
 
-fn Look.hold_for(self, picture: Picture) -> Wish {
+fn hold_for(look: Look, picture: Picture) -> Wish {
   var captions = picture.disputed_captions()
-  if @has_rival(picture) and @written_caption(picture) is some(written) {
+  if look.has_rival(picture) and written_caption(look, picture) is some(written) {
     captions.push_unique(written)
   }
 
   if captions.is_empty() { :hold } else { :disputed(captions) }
 }
 
-// Whether another picture has this one's name. A file that has only been edited still has its time.
-pub fn Look.has_rival(self, picture: Picture) -> Bool {
-  claim result == @reuses_name_of(picture)
-
-  match @files.get(name_of(picture.file)) {
-    some(:whole(found)) => not found.shot.is_same_picture(picture.shot)
-      and (found.shot.taken is none or found.shot.taken != picture.shot.taken)
-    some(:clash) => true
-    some(:unusable(_)) | none => false
-  }
-}
-
-fn Look.written_caption(self, picture: Picture) -> Text? {
-  some(:pick(line)) = @ratings.by_name.get(name_of(picture.file)) else return none
+fn written_caption(look: Look, picture: Picture) -> Text? {
+  some(:pick(line)) = look.ratings.by_name.get(name_of(picture.file)) else return none
   line.caption
 }
 
-fn Look.still_picks(self, picture: Picture, policy: Policy) -> Bool {
-  claim result == (@has_file_of(picture) and @picks(name_of(picture.file), policy))
+fn still_picks(look: Look, picture: Picture, policy: Policy) -> Bool {
+  claim result == (has_file_of(look, picture) and is_picked(look, name_of(picture.file), policy))
 
   name = name_of(picture.file)
-  (@found(name) == Found { file: picture.file, shot: picture.shot }
-      and @pick(name).stars >= policy.min_stars) catch Held(_) {
+  (whole_file(look, name) == Found { file: picture.file, shot: picture.shot }
+      and sound_pick(look, name).stars >= policy.min_stars) catch Held(_) {
     false
   }
 }
 
 // Whether the picture's file has been edited or renamed, so that it has to be admitted afresh.
-fn Look.supersedes(self, picture: Picture) -> Bool {
-  claim result == @replaces(picture)
+fn supersedes(look: Look, picture: Picture) -> Bool {
+  claim result == replaces(look, picture)
 
-  if @files.get(name_of(picture.file)) is some(:whole(found)) {
+  if look.files.get(name_of(picture.file)) is some(:whole(found)) {
     return found != Found { file: picture.file, shot: picture.shot }
   }
 
-  @files.any((_, file) => file is :whole(found) and found.shot.is_same_picture(picture.shot))
+  look.files.any((_, file) => file is :whole(found) and found.shot.is_same_picture(picture.shot))
 }
 
 // ## The claims' terms
 
-spec fn Look.withdraws_name(self, name: Text) -> Bool {
-  @ratings.by_name.get(name) is some(:withdraw)
+spec fn withdraws_name(look: Look, name: Text) -> Bool {
+  look.ratings.by_name.get(name) is some(:withdraw)
 }
 
-spec fn Look.withdraws_id(self, id: Text, ledger: Ledger) -> Bool {
-  any name, rating in @ratings.by_name {
+spec fn withdraws_id(look: Look, id: Text, ledger: Ledger) -> Bool {
+  any name, rating in look.ratings.by_name {
     rating is :withdraw
-      and @files.get(name) is some(:whole(found))
+      and look.files.get(name) is some(:whole(found))
       and found.shot.id == id
       and not ledger.withdrew_another(name, found.shot)
       and not ledger.rules_out(found.shot)
   }
 }
 
-spec fn Look.withdraws_fingerprint(self, fingerprint: Text, ledger: Ledger) -> Bool {
-  any name, rating in @ratings.by_name {
+spec fn withdraws_fingerprint(look: Look, fingerprint: Text, ledger: Ledger) -> Bool {
+  any name, rating in look.ratings.by_name {
     rating is :withdraw
-      and @files.get(name) is some(:whole(found))
+      and look.files.get(name) is some(:whole(found))
       and found.shot.fingerprint == fingerprint
       and not ledger.withdrew_another(name, found.shot)
   }
 }
 
-spec fn Look.withdraws(self, picture: Picture, ledger: Ledger) -> Bool {
-  @withdraws_name(name_of(picture.file))
-    or @withdraws_id(picture.shot.id, ledger)
-    or (picture.shot.fingerprint is some(known) and @withdraws_fingerprint(known, ledger))
+spec fn withdraws(look: Look, picture: Picture, ledger: Ledger) -> Bool {
+  withdraws_name(look, name_of(picture.file))
+    or withdraws_id(look, picture.shot.id, ledger)
+    or (picture.shot.fingerprint is some(known) and withdraws_fingerprint(look, known, ledger))
 }
 
-spec fn Look.finds_each_withdrawal(self, ledger: Ledger) -> Bool {
-  every name, rating in @ratings.by_name {
-    if rating is :withdraw { ledger.lists(name) or @files.get(name) is some(:whole(_)) }
+spec fn finds_each_withdrawal(look: Look, ledger: Ledger) -> Bool {
+  every name, rating in look.ratings.by_name {
+    if rating is :withdraw {
+      ledger.lists(name) or look.files.get(name) is some(:whole(_))
+    }
   }
 }
 
-spec fn Look.has_unlisted_copy(self, name: Text, ledger: Ledger) -> Bool {
-  @files.get(name) is some(:whole(found)) and ledger.bars(found.shot) and not ledger.lists(name)
+spec fn has_unlisted_copy(look: Look, name: Text, ledger: Ledger) -> Bool {
+  look.files.get(name) is some(:whole(found)) and ledger.bars(found.shot) and not ledger.lists(name)
 }
 
 spec fn records_withdrawals(was: Ledger, now: Ledger, look: Look) -> Bool {
   (every name: Text {
-    now.bars_name(name) == (was.bars_name(name) or look.withdraws_name(name))
+    now.bars_name(name) == (was.bars_name(name) or withdraws_name(look, name))
   })
     and (every id: Text {
-      now.bars_id(id) == (was.bars_id(id) or look.withdraws_id(id, was))
+      now.bars_id(id) == (was.bars_id(id) or withdraws_id(look, id, was))
     })
     and (every fingerprint: Text {
       now.bars_fingerprint(fingerprint)
-        == (was.bars_fingerprint(fingerprint) or look.withdraws_fingerprint(fingerprint, was))
+        == (was.bars_fingerprint(fingerprint) or withdraws_fingerprint(look, fingerprint, was))
     })
 }
 
 // No picture is new, and one is withdrawn only if it already was, or if the folder asks for that.
-spec fn Look.only_changes_wishes(self, earlier: Ledger, ledger: Ledger) -> Bool {
+spec fn only_changes_wishes(look: Look, earlier: Ledger, ledger: Ledger) -> Bool {
   every now in ledger.pictures {
     any was in earlier.pictures {
       now.differs_only_in_wish(was)
-        and (now.wish is :withdraw) == (was.wish is :withdraw or @withdraws(was, earlier))
+        and (now.wish is :withdraw) == (was.wish is :withdraw or withdraws(look, was, earlier))
     }
   }
 }
 
 // The name's line has stars, and a caption whose shirts can all be named.
-spec fn Look.has_sound_line(self, name: Str) -> Bool {
-  @ratings.by_name.get(name) is some(:pick(line)) and @roster.expansion(line.caption) is not none
+spec fn has_sound_line(look: Look, name: Str) -> Bool {
+  look.ratings.by_name.get(name) is some(:pick(line))
+    and look.roster.expansion(line.caption) is not none
 }
 
-spec fn Look.picks(self, name: Str, policy: Policy) -> Bool {
-  @has_sound_line(name)
-    and @ratings.by_name.get(name) is some(:pick(line))
+spec fn is_picked(look: Look, name: Str, policy: Policy) -> Bool {
+  has_sound_line(look, name)
+    and look.ratings.by_name.get(name) is some(:pick(line))
     and line.stars >= policy.min_stars
 }
 
-spec fn Look.asks_for(self, name: Str, pick: Pick) -> Bool {
-  @ratings.by_name.get(name) is some(:pick(line))
+spec fn asks_for(look: Look, name: Str, pick: Pick) -> Bool {
+  look.ratings.by_name.get(name) is some(:pick(line))
     and pick.stars == line.stars
-    and @roster.expansion(line.caption) is some(caption)
+    and look.roster.expansion(line.caption) is some(caption)
     and pick.caption.bytes == caption
 }
 
-spec fn Look.offers(self, found: Found, pick: Pick, policy: Policy) -> Bool {
+spec fn offers(look: Look, found: Found, pick: Pick, policy: Policy) -> Bool {
   name = name_of(found.file)
-  @files.get(name) is some(:whole(there))
+  look.files.get(name) is some(:whole(there))
     and there == found
-    and @picks(name, policy)
-    and @asks_for(name, pick)
+    and is_picked(look, name, policy)
+    and asks_for(look, name, pick)
 }
 
-spec fn Look.has_file_of(self, picture: Picture) -> Bool {
-  @files.get(name_of(picture.file)) is some(:whole(found))
+spec fn has_file_of(look: Look, picture: Picture) -> Bool {
+  look.files.get(name_of(picture.file)) is some(:whole(found))
     and found.file == picture.file
     and found.shot == picture.shot
 }
 
 // The picture's name is on another file, or else its contents have another name.
-spec fn Look.replaces(self, picture: Picture) -> Bool {
-  if @files.get(name_of(picture.file)) is some(:whole(_)) { return not @has_file_of(picture) }
-  any _, file in @files {
+spec fn replaces(look: Look, picture: Picture) -> Bool {
+  if look.files.get(name_of(picture.file)) is some(:whole(_)) {
+    return not has_file_of(look, picture)
+  }
+
+  any _, file in look.files {
     file is :whole(found) and found.shot.is_same_picture(picture.shot)
   }
 }
 
-// The picture's name is on two files, or on one with another picture and not with the same time.
-spec fn Look.reuses_name_of(self, picture: Picture) -> Bool {
-  file = @files.get(name_of(picture.file))
-  file is some(:clash)
-    or (file is some(:whole(found))
-      and not found.shot.is_same_picture(picture.shot)
-      and not (found.shot.taken is some(time) and picture.shot.taken == time))
-}
-
 // The line under the picture's name is sound, and is known to be about that picture. A caption that
 // editors already have can't mislead them.
-spec fn Look.speaks_for(self, picture: Picture) -> Bool {
+spec fn speaks_for(look: Look, picture: Picture) -> Bool {
   name = name_of(picture.file)
-  some(:pick(line)) = @ratings.by_name.get(name) else return false
-  caption = @roster.expansion(line.caption) else return false
+  some(:pick(line)) = look.ratings.by_name.get(name) else return false
+  caption = look.roster.expansion(line.caption) else return false
   is_in_doubt =
-    @files.get(name) is some(:unusable(_)) or picture.disputed_captions().has(line.caption)
-  not @reuses_name_of(picture)
+    look.files.get(name) is some(:unusable(_)) or picture.disputed_captions().has(line.caption)
+  not look.reuses_name_of(picture)
     and (not is_in_doubt or (picture.live_caption() is some(live) and live.bytes == caption))
 }
 
 // A picture is sent only on a line that speaks for it. Until then, its disputed captions are those
 // that it had, and the one that's written while its name is used again.
-spec fn Look.keeps_dispute(self, was: Picture, now: Picture) -> Bool {
+spec fn keeps_dispute(look: Look, was: Picture, now: Picture) -> Bool {
   match now.wish {
-    :send(_) => @speaks_for(was)
+    :send(_) => speaks_for(look, was)
     :withdraw => true
     :hold | :disputed(_) => every caption: Text {
       now.disputed_captions().has(caption)
         == (was.disputed_captions().has(caption)
-          or (@reuses_name_of(was)
-            and @ratings.by_name.get(name_of(was.file)) is some(:pick(line))
+          or (look.reuses_name_of(was)
+            and look.ratings.by_name.get(name_of(was.file)) is some(:pick(line))
             and line.caption == caption))
     }
   }
 }
 
-spec fn Look.explains_wish(self, picture: Picture, policy: Policy) -> Bool {
+spec fn explains_wish(look: Look, picture: Picture, policy: Policy) -> Bool {
   name = name_of(picture.file)
   is_sound = if picture.was_offered() {
-    @speaks_for(picture)
+    speaks_for(look, picture)
   } else {
-    @picks(name, policy) and @has_file_of(picture)
+    is_picked(look, name, policy) and has_file_of(look, picture)
   }
 
   match picture.wish {
-    :send(pick) => is_sound and @asks_for(name, pick)
+    :send(pick) => is_sound and asks_for(look, name, pick)
     :hold => not is_sound
     :disputed(_) => not is_sound and picture.was_offered()
     :withdraw => true
   }
 }
 
-spec fn Look.updates_wish(self, was: Picture, now: Picture, policy: Policy) -> Bool {
+spec fn updates_wish(look: Look, was: Picture, now: Picture, policy: Policy) -> Bool {
   now.differs_only_in_wish(was)
     and (now.wish is :withdraw) == (was.wish is :withdraw)
-    and @explains_wish(now, policy)
-    and (if was.was_offered() { @keeps_dispute(was, now) })
+    and explains_wish(look, now, policy)
+    and (if was.was_offered() { keeps_dispute(look, was, now) })
 }
 
 spec fn accounts_for(ledger: Ledger, found: Found) -> Bool {

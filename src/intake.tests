@@ -1,4 +1,7 @@
+import ./look { File }
+import ./picture { Shot }
 import ./plan
+import ./roster
 
 const teams = "side,number,name,team\nh,9,Ada,Rovers"
 

@@ -1,7 +1,8 @@
 // Turns what XMP says into ratings, so that from there on all is as for a line of ratings.txt.
 import ./catalog { Entry }
-import ./intake { Look, Policy }
+import ./intake { Policy }
 import ./ledger { Ledger }
+import ./look { Look }
 import ./picture { Picture }
 import ./ratings { Pick, Rating, Stars, name_of }
 import ./reading { Reading }

@@ -5,8 +5,8 @@
 //
 // A -1 in a sidecar that hasn't settled is too new for any of these. Its picture and any copies are
 // in `Look.changing`, so they only rest.
-import ./intake { Found, Look }
 import ./ledger { Ledger }
+import ./look { Found, Look }
 import ./picture { Picture, Shot }
 import ./ratings { name_of }
 import ./reading { Reading }

@@ -1,6 +1,6 @@
 // Keeps track of pictures whose files a photo browser has rewritten.
-import ./intake { Look }
 import ./ledger { Ledger }
+import ./look { Look }
 import ./picture { Picture }
 import ./ratings { name_of }
 

@@ -1,4 +1,4 @@
-import ./intake { File, Found }
+import ./look { File, Found }
 import ./picture { Shot }
 import ./ratings { Pick, Ratings }
 import ./roster { Roster }

@@ -1,5 +1,5 @@
 // A rush doesn't pick a picture or lift a hold, so one that can send nothing is reported.
-import ./intake { Look }
+import ./look { Look }
 import ./picture { Picture }
 
 // The pictures already have their wishes and their `rush` lines from this look.

@@ -8,8 +8,9 @@ import tasks
 import web
 import ./desk { Desk, Standing, Trouble, Upload }
 import ./folder { Folder }
-import ./intake { Look, Policy }
+import ./intake { Policy }
 import ./jpeg
+import ./look { Look }
 import ./messages { warn }
 import ./outcome { outcome_of, value_of }
 import ./picks
