@@ -1,4 +1,5 @@
-// Brings the ledger up to date with what's in the photographer's folder.
+// Carries out the ratings in the ledger: it withdraws pictures, updates their wishes and admits new
+// picks. This is one step of update.stet, which has already added what XMP says to the ratings.
 import ./ledger { Ledger, Refusal }
 import ./look { Found, Look }
 import ./picture { Picture, Wish }
@@ -11,7 +12,7 @@ const withdrawn_namesake = "another picture was withdrawn under this name, so re
 data Held { reason: Text }
 
 // Returns what the photographer has to put right.
-pub fn apply(edit ledger: Ledger, look: Look, policy: Policy) -> List<Text> {
+pub fn apply_ratings(edit ledger: Ledger, look: Look, policy: Policy) -> List<Text> {
   // Each withdrawal in the ratings is recorded, by name and by contents. The only other names that
   // are barred are those of files with such contents.
   claim every id: Text {
@@ -101,7 +102,7 @@ pub fn apply(edit ledger: Ledger, look: Look, policy: Policy) -> List<Text> {
   }
 
   var problems = written_mistakes(look)
-  withdraw_marked(edit ledger, look, edit problems)
+  apply_withdrawals(edit ledger, look, edit problems)
 
   // A picture that has started is kept, on hold, so that the next of its play counts as a second.
   ledger.drop_unless(
@@ -147,7 +148,7 @@ fn written_mistakes(look: Look) -> List<Text> {
   problems
 }
 
-fn withdraw_marked(edit ledger: Ledger, look: Look, edit problems: List<Text>) {
+fn apply_withdrawals(edit ledger: Ledger, look: Look, edit problems: List<Text>) {
   claim records_withdrawals(old ledger, ledger, look)
   claim if problems.is_empty() { finds_each_withdrawal(look, old ledger) }
   claim ledger.pictures.size == (old ledger).pictures.size
@@ -313,7 +314,7 @@ fn admit_new(edit ledger: Ledger, look: Look, policy: Policy, edit problems: Lis
     invariant every at in 0..done { accounts_for(ledger, arrivals[at].0) }
 
     ledger.admit(found.file, found.shot, pick, policy.gap) catch Refusal(refusal) {
-      // A reject leaves no line for `withdraw_marked` to report a namesake by.
+      // A reject leaves no line for `apply_withdrawals` to report a namesake by.
       is_namesake = policy.reads_xmp
         and ledger.withdrew_another(name_of(found.file), found.shot)
         and not ledger.bars(found.shot)

@@ -15,7 +15,7 @@ fn Ledger.see(edit self, lines: Str, files: [(Str, Str, Int)]) -> List<Text> {
   })
 
   look = Look { ratings: ratings.parse(lines), roster: roster.parse(teams), files: found }
-  apply(edit self, look, Policy { min_stars: 3, gap: 10s })
+  apply_ratings(edit self, look, Policy { min_stars: 3, gap: 10s })
 }
 
 fn Ledger.listed(self) -> Text {

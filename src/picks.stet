@@ -1,56 +1,15 @@
 // Turns what XMP says into ratings, so that from there on all is as for a line of ratings.txt.
 import ./catalog { Entry }
 import ./intake { Policy }
-import ./ledger { Ledger }
 import ./look { Look }
 import ./picture { Picture }
 import ./ratings { Pick, Rating, Stars, name_of }
 import ./reading { Reading }
 import ./rejects
-import ./retagging
-import ./rushes
 import ./xmp { Tags }
 
-// Brings the ledger up to date, and returns what the photographer has to put right.
-pub fn apply(edit ledger: Ledger, look: Look, policy: Policy) -> List<Text> {
-  claim ledger.can_follow(old ledger)
-
-  // Only a wanted picture is ever offered, and none that has a -1 anywhere is left wanted.
-  claim every picture in ledger.pictures {
-    if picture.wish is :send(_) { not rejects.covers(look, picture) }
-  }
-
-  // A picture is rushed just while its name has a `rush` line.
-  claim every picture in ledger.pictures {
-    picture.rush_line == look.ratings.rush_lines.get(name_of(picture.file))
-  }
-
-  claim rejects.take_back called
-  claim before rejects.take_back(_, given) { identical(given, look) }
-  claim intake.apply called
-  claim before intake.apply(_, given, rules) {
-    rules == policy
-      and last merge(seen, _, _) returned merged
-      and identical(seen, look)
-      and identical(given, merged)
-  }
-
-  retagging.follow(edit ledger, look)
-  rejects.take_back(edit ledger, look)
-  problems = intake.apply(edit ledger, merge(look, ledger.pictures, policy), policy)
-  for at in 0..ledger.pictures.size {
-    invariant ledger.can_follow(old ledger)
-
-    picture = ledger.pictures[at]
-    ledger.note_xmp(at, tags_to_keep(look, picture), rejects.is_disputed(look, picture))
-  }
-
-  held = rejects.hold(edit ledger, look)
-  ledger.set_rush_lines(look.ratings.rush_lines)
-  problems + held + rushes.problems(look, ledger.pictures)
-}
-
-fn merge(look: Look, pictures: [Picture], policy: Policy) -> Look {
+// Returns the look with what XMP says added to its ratings.
+pub fn merge(look: Look, pictures: [Picture], policy: Policy) -> Look {
   claim if look.xmp.is_empty() { identical(result, look) }
 
   // XMP neither makes nor hides a `withdraw` line, and leaves one that can't be understood.
@@ -154,8 +113,10 @@ fn fill_in(typed: Pick?, tags: Tags) -> Rating? {
 
 fn is_whole(typed: Pick?) -> Bool { typed is some(pick) and not pick.caption.is_empty() }
 
+// ## What a picture remembers of its XMP
+
 // Once a picture is sent, it takes only tags that are known to be its own, and never loses one.
-fn tags_to_keep(look: Look, picture: Picture) -> Tags {
+pub fn tags_to_keep(look: Look, picture: Picture) -> Tags {
   name = name_of(picture.file)
   reading = look.xmp.get(name)?.reading() else Reading {}
   if not picture.was_offered() { return reading.tags() }

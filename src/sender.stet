@@ -13,7 +13,6 @@ import ./jpeg
 import ./look { Look }
 import ./messages { warn }
 import ./outcome { outcome_of, value_of }
-import ./picks
 import ./picture { Event, Picture }
 import ./plan { Step }
 import ./preview
@@ -22,6 +21,7 @@ import ./rejects
 import ./retries { Retries }
 import ./setbacks { Setbacks }
 import ./store { Store, Version }
+import ./update
 import ./uploads { Advance, Uploads }
 
 const idle_time = 1s
@@ -124,13 +124,13 @@ fn Sender.wait_for_work(edit self) {
 
 fn Sender.next_step(edit self, is_once: Bool) -> Step? {
   // The step is the plan's choice, from a fresh look at the folder and the current setbacks.
-  claim before picks.apply(_, look, _) {
+  claim before update.apply(_, look, _) {
     last Folder.look returned some(seen) and identical(seen, look)
   }
 
   claim before Setbacks.set_aside(_, _, now) { (now is none) == is_once }
   claim before plan.next_step(pictures, set_aside, _) {
-    picks.apply returned _
+    update.apply returned _
       and last Setbacks.set_aside(_, listed, _) returned ids
       and listed == pictures
       and identical(ids, set_aside)
@@ -147,7 +147,7 @@ fn Sender.next_step(edit self, is_once: Bool) -> Step? {
 
   policy = @policy
   look = @look()
-  mistakes = @store.change((edit ledger) => picks.apply(edit ledger, look, policy))
+  mistakes = @store.change((edit ledger) => update.apply(edit ledger, look, policy))
   @changing = look.changing
   @retries.end_outdated(@store.ledger.pictures)
   @report(mistakes + @retries.problems(@store.ledger.pictures))
