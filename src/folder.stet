@@ -10,6 +10,7 @@ import ./jpeg { Block, Segment }
 import ./look { File, Found, Look }
 import ./picture { Picture, Shot }
 import ./ratings { Ratings, Stars, name_of }
+import ./rejects { Glance }
 import ./roster { Roster }
 
 const longest_read = 1s
@@ -87,10 +88,12 @@ pub fn Folder.look(
   look
 }
 
-// A quick look that's good only for judging rejects. It never waits, and reads only the pictures
-// that have a -1. It's none without --xmp, or if it has to be tried again.
-pub fn Folder.glance(edit self, pictures: [Picture]) -> Look? {
-  if @catalog is none { return none }
+pub fn Folder.reads_xmp(self) -> Bool { @catalog is not none }
+
+// A quick look for rejects. It never waits, and reads only the pictures that have a -1. Returns
+// none if it has to be tried again.
+pub fn Folder.glance(edit self, pictures: [Picture]) -> Glance? {
+  require @reads_xmp()
 
   xmp = @read_xmp(pictures, can_wait: false)
   var marked = rejects_to_read(xmp, Map(), pictures)
@@ -109,7 +112,7 @@ pub fn Folder.glance(edit self, pictures: [Picture]) -> Look? {
     if rating is :unclear(_) { rated.by_name[name] = rating }
   }
 
-  Look { ratings: rated, roster: Roster.empty(), files, xmp, changing }
+  Glance(rated, files, xmp, changing)
 }
 
 fn parse_ratings(texts: Texts, xmp: Map<Text, Entry>) -> Ratings {

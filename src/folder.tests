@@ -1,6 +1,7 @@
 import system { FakeDisk }
 import time
 import ./fake_folder { drop }
+import ./rejects { look_in }
 import ./samples { camera_file, tagged, tags, untimed_file, with_block }
 
 with Fs, Disk, FileInfo, FileControl = FakeDisk.new()
@@ -175,7 +176,7 @@ test "whenever another picture is deleted, a glance still sees a reject" {
     only: [],
     () => tasks.all(() => folder.glance([picked]), () => io.remove("match/b.jpg")),
   )
-  look = glance else panic("the glance saw nothing")
+  look = look_in(glance else panic("the glance saw nothing"))
   expect look.xmp["a.jpg"].reading().is_reject() and not look.changing.has("a.jpg")
 
   // Without its file, there's no telling which picture the other reject was about.

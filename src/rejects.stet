@@ -5,11 +5,13 @@
 //
 // A -1 in a sidecar that hasn't settled is too new for any of these. Its picture and any copies are
 // in `Look.changing`, so they only rest.
+import ./catalog { Entry }
 import ./ledger { Ledger }
-import ./look { Found, Look }
+import ./look { File, Found, Look }
 import ./picture { Picture, Shot }
-import ./ratings { name_of }
+import ./ratings { Ratings, name_of }
 import ./reading { Reading }
+import ./roster { Roster }
 
 // ## What a -1 does
 
@@ -218,19 +220,34 @@ pub fn hold(edit ledger: Ledger, look: Look) -> List<Text> {
   problems
 }
 
+// Just enough of a look to judge rejects. It has no roster and few of the files, so using it for
+// anything else would hold every picture. That's why only this module can open one.
+pub type Glance { look: Look }
+
+pub fn Glance.new(
+  take ratings: Ratings,
+  take files: Map<Text, File>,
+  take xmp: Map<Text, Entry>,
+  take changing: Set<Text>,
+) -> Glance {
+  Glance { look: Look { ratings, roster: Roster.empty(), files, xmp, changing } }
+}
+
 // Records the rejects, so that they outlast their files, and returns those that are in doubt. Every
 // picture keeps its place, so this is safe while a call about one is under way.
-pub fn remember(edit ledger: Ledger, look: Look) -> List<Text> {
+pub fn remember(edit ledger: Ledger, glance: Glance) -> List<Text> {
   claim ledger.can_follow(old ledger) and ledger.has_progress_of(old ledger)
   claim every at, was in old ledger.pictures {
-    if recalls(look, was) { ledger.pictures[at].wish is :withdraw }
+    if recalls(glance.look, was) { ledger.pictures[at].wish is :withdraw }
   }
 
   claim every at, was in old ledger.pictures {
-    ledger.pictures[at].wish == was.wish
-      or any sent in old ledger.pictures { recalls(look, sent) and shares_fate(look, sent, was) }
+    ledger.pictures[at].wish == was.wish or any sent in old ledger.pictures {
+      recalls(glance.look, sent) and shares_fate(glance.look, sent, was)
+    }
   }
 
+  look = glance.look
   take_back(edit ledger, look)
   marked = files_with_minus_one(look)
   var problems = List<Text>()

@@ -32,9 +32,11 @@ fn Sender.watch(edit self) -> io.Error? {
 fn Sender.glance(edit self) {
   claim @store.ledger.has_progress_of((old @store).ledger)
 
+  if not @folder.reads_xmp() { return }
+
   // If the folder still can't be read at the next look, that ends the run.
-  look = (@folder.glance(@store.ledger.pictures) catch io.Error(_) { none }) else return
-  doubts = @store.change((edit ledger) => rejects.remember(edit ledger, look))
+  seen = (@folder.glance(@store.ledger.pictures) catch io.Error(_) { none }) else return
+  doubts = @store.change((edit ledger) => rejects.remember(edit ledger, seen))
 
   // A doubt that's seen only once may come from a browser that's saving two files in turn.
   @report(@problems + doubts.filter(doubt => @doubts.has(doubt) and not @problems.has(doubt)))
