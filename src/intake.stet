@@ -7,8 +7,6 @@ import ./ratings { Pick, Stars, name_of }
 
 pub data Policy { min_stars: Stars, gap: Duration, reads_xmp: Bool = false }
 
-const withdrawn_namesake = "another picture was withdrawn under this name, so rename the new one"
-
 data Held { reason: Text }
 
 // Returns what the photographer has to put right.
@@ -214,7 +212,7 @@ fn apply_withdrawals(edit ledger: Ledger, look: Look, edit problems: List<Text>)
 
     // The line is still there if a camera uses the name again, but it isn't about the new picture.
     if look.files.get(name) is some(:whole(found)) and ledger.withdrew_another(name, found.shot) {
-      if not ledger.bars(found.shot) { problems.push("{name}: {withdrawn_namesake}") }
+      if namesake_problem(ledger, found) is some(problem) { problems.push("{name}: {problem}") }
 
       continue
     }
@@ -314,17 +312,25 @@ fn admit_new(edit ledger: Ledger, look: Look, policy: Policy, edit problems: Lis
     invariant every at in 0..done { accounts_for(ledger, arrivals[at].0) }
 
     ledger.admit(found.file, found.shot, pick, policy.gap) catch Refusal(refusal) {
-      // A reject leaves no line for `apply_withdrawals` to report a namesake by.
-      is_namesake = policy.reads_xmp
-        and ledger.withdrew_another(name_of(found.file), found.shot)
-        and not ledger.bars(found.shot)
-      problems.push(match refusal {
-        :withdrawn if is_namesake => "{found.file}: {withdrawn_namesake}"
-        :withdrawn => "{found.file}: it was withdrawn, which can't be undone"
-        :copy_of(file) => "{found.file}: it's the same picture as {file}"
-      })
+      problem: Text = match refusal {
+        // A reject leaves no line for `apply_withdrawals` to report a namesake by.
+        :withdrawn if policy.reads_xmp and namesake_problem(ledger, found) is some(advice) => advice
+        :withdrawn => "it was withdrawn, which can't be undone"
+        :copy_of(file) => "it's the same picture as {file}"
+      }
+
+      problems.push("{found.file}: {problem}")
     }
   }
+}
+
+// A namesake has the name of a withdrawn picture from another time, and isn't withdrawn itself.
+fn namesake_problem(ledger: Ledger, found: Found) -> Text? {
+  if not ledger.withdrew_another(name_of(found.file), found.shot) or ledger.bars(found.shot) {
+    return none
+  }
+
+  "another picture was withdrawn under this name, so rename the new one"
 }
 
 // The sound picks that aren't in the ledger under their names.
