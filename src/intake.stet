@@ -7,7 +7,8 @@ import ./ratings { Pick, Stars, name_of }
 
 pub data Policy { min_stars: Stars, gap: Duration, reads_xmp: Bool = false }
 
-data Held { reason: Text }
+// Why a picture can't be sent as things stand.
+data Obstacle { reason: Text }
 
 // Returns what the photographer has to put right.
 pub fn apply_ratings(edit ledger: Ledger, look: Look, policy: Policy) -> List<Text> {
@@ -288,8 +289,8 @@ fn wish_for(look: Look, picture: Picture, policy: Policy, edit problems: List<Te
 
     // If there's a mistake behind a hold here, `admit_new` reports it.
     if still_picks(look, picture, policy) { :send(sound_pick(look, name)) } else { :hold }
-  } catch Held(held) {
-    problems.push("{picture.file}: {held.reason}")
+  } catch Obstacle(obstacle) {
+    problems.push("{picture.file}: {obstacle.reason}")
     hold_for(look, picture)
   }
 }
@@ -370,13 +371,13 @@ fn find_arrivals(
     if rating is :pick(pick) and pick.stars < policy.min_stars { continue }
 
     shown = look.xmp.get(name)?.file else name
-    if rating is :held(reason) {
+    if rating is :xmp_problem(reason) {
       problems.push("{shown}: {reason}")
       continue
     }
 
-    arrivals.push((whole_file(look, name), sound_pick(look, name))) catch Held(held) {
-      problems.push("{shown}: {held.reason}")
+    arrivals.push((whole_file(look, name), sound_pick(look, name))) catch Obstacle(obstacle) {
+      problems.push("{shown}: {obstacle.reason}")
     }
   }
 
@@ -400,7 +401,7 @@ fn withdrawn_file(look: Look, id: Str) -> Text? {
 
 fn whole_file(look: Look, name: Str) -> Found {
   if look.files.get(name) is some(:whole(found)) { return found }
-  fail Held { reason: look.files.get(name)?.flaw() else "the file isn't in the folder" }
+  fail Obstacle { reason: look.files.get(name)?.flaw() else "the file isn't in the folder" }
 }
 
 // The rating of a picture that isn't withdrawn, with its caption expanded.
@@ -410,17 +411,19 @@ fn sound_pick(look: Look, name: Str) -> Pick {
 
   match look.ratings.by_name.get(name) {
     some(:pick(pick)) => {
-      caption = look.roster.expand(pick.caption) catch e { fail Held { reason: "{e}" } }
+      caption = look.roster.expand(pick.caption) catch e { fail Obstacle { reason: "{e}" } }
       Pick { ..pick, caption }
     }
     some(:unclear(line)) => {
-      fail Held {
+      fail Obstacle {
         reason: "line {line} of ratings.txt needs 0 to 5 stars and a UTF-8 caption, or withdraw",
       }
     }
-    some(:held(reason)) => fail Held { reason }
+    some(:xmp_problem(reason)) => fail Obstacle { reason }
     some(:withdraw) => panic("withdrawals are applied first")
-    none => fail Held { reason: "its line has gone from ratings.txt, but that doesn't withdraw it" }
+    none => fail Obstacle {
+      reason: "its line has gone from ratings.txt, but that doesn't withdraw it",
+    }
   }
 }
 
@@ -432,18 +435,18 @@ fn pick_for(look: Look, picture: Picture) -> Pick {
   name = name_of(picture.file)
   if look.has_rival(picture) {
     reason = look.files[name].flaw() else "another picture was sent under this name"
-    fail Held { reason: "{reason}, so rename the new one" }
+    fail Obstacle { reason: "{reason}, so rename the new one" }
   }
 
   pick = sound_pick(look, name)
   if pick.caption == picture.live_caption() { return pick }
 
   if look.files.get(name) is some(:unusable(reason)) {
-    fail Held { reason: "its caption has to wait, since {reason}" }
+    fail Obstacle { reason: "its caption has to wait, since {reason}" }
   }
 
   if written_caption(look, picture) is some(written) and picture.disputed_captions().has(written) {
-    fail Held {
+    fail Obstacle {
       reason: "its caption may be another picture's, so put the old one back or reword it",
     }
   }
@@ -470,7 +473,7 @@ fn still_picks(look: Look, picture: Picture, policy: Policy) -> Bool {
 
   name = name_of(picture.file)
   (whole_file(look, name) == Found { file: picture.file, shot: picture.shot }
-      and sound_pick(look, name).stars >= policy.min_stars) catch Held(_) {
+      and sound_pick(look, name).stars >= policy.min_stars) catch Obstacle(_) {
     false
   }
 }

@@ -70,10 +70,10 @@ fn rate_unsent(typed: Pick?, reading: Reading, has_whole_file: Bool, policy: Pol
   is_picked =
     (typed?.stars else reading.starred?.stars) is some(stars) and stars >= policy.min_stars
   if is_picked and rejects.stops_pick(reading, is_whole(typed), has_whole_file) is some(reason) {
-    return :held(reason)
+    return :xmp_problem(reason)
   }
 
-  if reading.blocking_flaw(is_whole(typed)) is some(flaw) { return :held(flaw) }
+  if reading.blocking_flaw(is_whole(typed)) is some(flaw) { return :xmp_problem(flaw) }
   if reading.is_reject() { return none }
 
   fill_in(typed, reading.tags())
@@ -83,7 +83,7 @@ fn rate_unsent(typed: Pick?, reading: Reading, has_whole_file: Bool, policy: Pol
 fn rate_sent(typed: Pick?, reading: Reading, last_tags: Tags) -> Rating? {
   tags = reading.tags().over(last_tags)
   if reading.is_reject() { return rate_in_doubt(typed, reading, tags.caption) }
-  if reading.blocking_flaw(is_whole(typed)) is some(flaw) { return :held(flaw) }
+  if reading.blocking_flaw(is_whole(typed)) is some(flaw) { return :xmp_problem(flaw) }
 
   fill_in(typed, tags)
 }
@@ -91,7 +91,7 @@ fn rate_sent(typed: Pick?, reading: Reading, last_tags: Tags) -> Rating? {
 // A later step holds a sent picture that's in doubt, and says why. It needs some rating, or it
 // would be reported as having lost its line, but its stars decide nothing.
 fn rate_in_doubt(typed: Pick?, reading: Reading, caption: Text?) -> Rating? {
-  if reading.blocking_flaw(is_whole(typed)) is some(flaw) { return :held(flaw) }
+  if reading.blocking_flaw(is_whole(typed)) is some(flaw) { return :xmp_problem(flaw) }
 
   fill_in(typed, Tags { stars: 0, caption })
 }
@@ -105,7 +105,7 @@ fn fill_in(typed: Pick?, tags: Tags) -> Rating? {
   stars = try (typed?.stars else Stars.of(try tags.stars))
   caption = tags.caption else ""
   if ratings.is_misplaced_withdrawal(caption) {
-    return :held("its caption begins with withdraw, so reword it or reject the picture")
+    return :xmp_problem("its caption begins with withdraw, so reword it or reject the picture")
   }
 
   :pick(Pick { stars, caption })

@@ -12,8 +12,11 @@ pub type Stage =
   | started  // Its preview may be on its way, but editors can't see it.
   | offered  // The desk may have been asked to publish it, and hasn't answered.
   | published(caption: Text)
-  | canceled   // The desk has promised never to publish it.
-  | ruled_out  // It was canceled before it started, so it isn't its play's first picture.
+  | canceled            // The desk has promised never to publish it.
+  | canceled_unstarted  // It was canceled before it started, so it isn't its play's first picture.
+
+// Records keep this stage's first name, so that every build can read them.
+pub Stage is Json { canceled_unstarted as "ruled_out" }
 
 pub type Notice = correction(caption: Text) | withdrawal
 
@@ -75,6 +78,8 @@ pub type Picture {
   claim every at in 0..@notices.size - 1 { @notices[at] is not :withdrawal }
   claim every method { @can_follow(old self) }
 
+// At first only a 5xx set `stays_first`. Records keep the name that it had then, so that every
+// build can read them.
 pub Picture is Json { stays_first as "failed_as_first" }
 
 pub spec fn Picture.can_follow(self, earlier: Picture) -> Bool {
@@ -84,7 +89,9 @@ pub spec fn Picture.can_follow(self, earlier: Picture) -> Bool {
     and @file == earlier.file
     and @play == earlier.play
     // What the desk has said about publication is final, and an offer is never forgotten.
-    and (if earlier.stage is :published(_) | :canceled | :ruled_out { @stage == earlier.stage })
+    and (if earlier.stage is :published(_) | :canceled | :canceled_unstarted {
+      @stage == earlier.stage
+    })
     and (if earlier.was_offered() { @was_offered() })
     and (if earlier.has_full_size { @has_full_size })
     // Notices keep their numbers.
@@ -130,7 +137,7 @@ pub fn Picture.withdrawn_unpicked(file: Str, id: Str) -> Picture {
 // A picture that was never picked is only a question for the desk, unless editors had it.
 pub fn Picture.is_listed(self) -> Bool { @play != no_play or @stage is :published(_) }
 
-pub fn Picture.has_started(self) -> Bool { @stage is not :waiting | :ruled_out }
+pub fn Picture.has_started(self) -> Bool { @stage is not :waiting | :canceled_unstarted }
 
 pub fn Picture.was_offered(self) -> Bool {
   claim result == (@stage is :offered | :published(_) | :canceled)
@@ -271,7 +278,7 @@ pub fn Picture.record(edit self, event: Event) {
     :stays_first => @stays_first = true
     :offered => @stage = :offered
     :published(caption) => @stage = :published(caption)
-    :canceled => @stage = if @has_started() { :canceled } else { :ruled_out }
+    :canceled => @stage = if @has_started() { :canceled } else { :canceled_unstarted }
     :notice_sent => {
       @is_notice_unconfirmed = true
       if @wish is :send(pick) and @wording?.caption != pick.caption {
@@ -304,7 +311,7 @@ pub spec fn Picture.results_from(self, was: Picture, event: Event) -> Bool {
     :started => :started
     :offered => :offered
     :published(caption) => :published(caption)
-    :canceled => if was.stage is :waiting { :ruled_out } else { :canceled }
+    :canceled => if was.stage is :waiting { :canceled_unstarted } else { :canceled }
     :found_new | :stays_first | :notice_sent | :notice_confirmed(_) | :full_size_confirmed =>
       was.stage
   }

@@ -215,7 +215,7 @@ pub fn task_for(pictures: [Picture], at: Size, set_aside: Set<Text>) -> Task? {
   if set_aside.has(picture.shot.id) { return none }
 
   match (picture.wish, picture.stage) {
-    (:hold | :disputed(_), _) | (_, :canceled | :ruled_out) => none
+    (:hold | :disputed(_), _) | (_, :canceled | :canceled_unstarted) => none
     (:withdraw, :waiting | :started) => :precaution
     (:withdraw, :offered) => :cancellation
     (:send(_), :waiting | :started | :offered) => preview_task(pictures, picture)
@@ -240,7 +240,7 @@ fn preview_task(pictures: [Picture], picture: Picture) -> Task {
 
 spec fn awaits_preview(picture: Picture, set_aside: Set<Text>) -> Bool {
   picture.wish is :send(_)
-    and picture.stage is not :published(_) | :canceled | :ruled_out
+    and picture.stage is not :published(_) | :canceled | :canceled_unstarted
     and not set_aside.has(picture.shot.id)
 }
 
@@ -254,7 +254,7 @@ spec fn is_second(pictures: [Picture], at: Int) -> Bool {
     other.play == pictures[at].play
       and (other.is_live()
         or (other.shot.id != pictures[at].shot.id
-          and other.stage is not :waiting | :ruled_out
+          and other.stage is not :waiting | :canceled_unstarted
           and not pictures[at].stays_first))
   }
 }

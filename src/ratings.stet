@@ -12,8 +12,8 @@ pub type Stars = Int where 0 <= it <= 5
 
 pub data Pick { stars: Stars, caption: Text }
 
-// Only XMP makes a rating `held`.
-pub type Rating = pick(Pick) | withdraw | unclear(line_number: Int) | held(reason: Text)
+// No line gives `xmp_problem`. It comes from picks.stet, when XMP keeps a picture from going.
+pub type Rating = pick(Pick) | withdraw | unclear(line_number: Int) | xmp_problem(reason: Text)
 
 pub data Ratings {
   by_name: Map<Text, Rating> = Map(),  // The keys come from `name_of`.

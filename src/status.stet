@@ -21,12 +21,12 @@ fn holding(picture: Picture) -> Holding {
   // They're never said to have nothing when the picture may be out.
   claim if result is :nothing { not picture.was_offered() or picture.stage is :canceled }
   claim if result is :nothing and picture.wish is :withdraw {
-    picture.stage is :canceled | :ruled_out
+    picture.stage is :canceled | :canceled_unstarted
   }
 
   match picture.stage {
     :waiting | :started if picture.needs_cancellation() => :unconfirmed
-    :waiting | :started | :canceled | :ruled_out => :nothing
+    :waiting | :started | :canceled | :canceled_unstarted => :nothing
     :offered => :unconfirmed
     :published(_) if not picture.is_live() => :withdrawal
     :published(_) => if picture.has_full_size { :full_size } else { :preview }

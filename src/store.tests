@@ -43,6 +43,17 @@ test "a camera's time is read back exactly, however wrong its clock is" {
   expect read_ledger("match").pictures.map(picture => picture.shot) == [shot]
 }
 
+test "what has been renamed is still saved under its first name" {
+  var store = open_with(["a", "b"])
+  store.record(0, :started)
+  store.record(0, :stays_first)
+  store.change((edit ledger) => ledger.withdraw("b.jpg", none))
+  store.record(1, :canceled)
+
+  saved = io.read_text("match/.sideline/ledger.json")
+  expect saved.contains(`"failed_as_first":true`) and saved.contains(`"stage":"ruled_out"`)
+}
+
 test "a change that can't be saved isn't made" {
   var store = open_with(["a"])
   Fs.free_bytes = 0

@@ -43,7 +43,7 @@ pub fn apply(edit ledger: Ledger, look: Look, policy: Policy) -> List<Text> {
     ledger.note_xmp(at, picks.tags_to_keep(look, picture), rejects.is_disputed(look, picture))
   }
 
-  held = rejects.hold(edit ledger, look)
+  reject_problems = rejects.hold(edit ledger, look)
   ledger.set_rush_lines(look.ratings.rush_lines)
-  problems + held + rushes.problems(look, ledger.pictures)
+  problems + reject_problems + rushes.problems(look, ledger.pictures)
 }
