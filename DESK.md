@@ -3,7 +3,7 @@
 A call can be lost, repeated or delayed. So every write is a PUT in which **the first write wins, and the answer says what stands**. Paths are below `DESK_URL`, and answers are JSON with a 2xx status. A caption has to come back exactly as it was sent, since any difference is taken for a caption that needs correcting. After two corrections that come back changed, the command reports it and stops.
 
 ## Uploads
-A file is named by its SHA-256 in hex. Editors can't see an upload until a picture refers to it.
+A file is named by its SHA-256 in hex. Editors can't see an upload until a picture refers to it. A piece can be as large as 1 MiB (1,048,576 bytes).
 
 | Call | What the desk does | Answer |
 |-|-|-|

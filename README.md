@@ -64,18 +64,39 @@ Whatever editors still lack of it jumps the queue, its preview and then its full
 - **roster.csv** names the players. In a caption, `#h9` is side h's number 9, and `#9` will do if only one row has that number, counting `09`, `#9` and `9 (c)`. Write `##` for a plain # before a number.
 - **.sideline/** is the command's record of what it has sent. Keep it for as long as you may need to correct a picture.
 
-`send --once` exits with 0 if everything went, 1 if a picture, its XMP, a line, a roster row or (without `--xmp`) a missing ratings.txt needs attention, and 3 if the desk stayed out of reach or kept failing on a picture. It sends what it can in any case. Both commands exit with 2 for a bad option or setting, or trouble with the folder.
+`send --once` exits with 0 if it has nothing left to send or to report, 1 if a picture, its XMP, a line, a roster row or (without `--xmp`) a missing ratings.txt needs attention, and 3 if the desk stayed out of reach or kept failing on a picture. It sends what it can in any case. Both commands exit with 2 for a bad option or setting, or trouble with the folder.
 
 `status` needs no connection, and shows things as `send` last saw them. "Unconfirmed" beside a picture, or "+1?" beside its notices, means that a call got no answer or was refused, so editors may or may not have it. Captions are in the desk's wording. Play 0 holds pictures that were withdrawn without being picked in this record, unless the desk has said that it never published them.
 
+## Known faults
+- After a lost record, if a picture goes out again with a new Exif orientation and you withdraw it, editors keep the first one, even if you put the original file back.
+- A withdrawal that runs straight into the next line, as in `a.jpg withdrawb.jpg rush`, is reported and only holds its picture, so editors keep it.
+- If a piece of an upload is damaged on its way, the picture is reported as refused, so full sizes can pass its first preview until it's tried again.
+- After a lost record, `status` can count a picture that's still to be withdrawn as a covered play, and so say that every play is covered when none is.
+- A shirt whose side has a letter outside ASCII, such as `#Ö9`, goes out as you typed it, with no name and no report.
+- In a record from before `--xmp`, a sent picture whose file was edited can be taken for that edit for good, so a retagged copy of the original is published again or fails to withdraw it, and withdrawing a copy of the edit withdraws it too.
+- A no-break space before the word hides it in `a.jpg 5 withdraw wrong player`, so the picture is published with that caption.
+- After a lost record, if you pick a picture that you withdrew before it was published, it can never go, but `send --once` exits with 0 and `status` shows no problem.
+- If a run sees a waiting picture's file half written while you retag it, the picture can lose its play and its place in the queue.
+
 ## Limits
+**Withdrawals.**
+- Withdrawing or rejecting an edited a.jpg also withdraws that edit's copy under another name.
+- A `withdraw` line waits for as long as ratings.txt keeps changing.
+
+**Pictures.**
+- A preview has no color profile, even if its picture has one.
+- The command uploads from copies in .sideline/outbox. A copy that's lost from there isn't made again once its picture has been sent, so the full size may never go.
+
 **XMP.**
 - A reject that has stood for 3 s while `send` is watching counts, even during an outage, so you can then delete its files. A briefer reject, or one that no run sees, can be missed. Saving its file again starts the 3 s again.
 - A line hides later XMP changes to whatever it gives, except a reject. To go back to the picture's own stars and caption, delete its lines.
+- Emptying a sidecar's caption sends the file's older one, if it has one, as a correction.
+- A Mac's `._a.xmp`, beside its `._a.jpg`, is reported as bad XMP, so `send --once --xmp` exits with 1 although everything went.
 - The full size is the file as it stood when the desk was first asked to publish it, so it keeps its old embedded caption. Editors get the new one only as a notice.
 - Use `--xmp` on every run for a folder. Without it, a reject isn't seen, a sent picture with no line is held, and a line with no caption gives an empty one.
 - A browser that rewrites any other part of a file, such as its color profile or the index of its previews, makes a new edit. XMP's extended blocks aren't read for stars or captions.
-- In a record from before `--xmp`, a picture is recognized once a run has seen its file as it was sent, or with the same name and time. Until then a retagged copy looks new, so run `send` before you retag or rename.
+- In a record from before `--xmp`, a picture is recognized once a run has seen its file as it was sent, or with the same name and time. Until then a retagged copy looks new, so run `send` before you retag, edit or rename.
 
 **A name used twice.** The command notices only once it has seen the new file whole, and a picked picture had the name. So:
 - A caption goes to the sent picture if it's written before the new file arrives, or if that file is renamed before the command has seen it whole.
@@ -84,10 +105,10 @@ Whatever editors still lack of it jumps the queue, its preview and then its full
 - `withdraw` takes both pictures if it's written while the new one has the name. It also takes the new one if this record never picked the old one, or either has no time.
 
 **A lost record.** The desk knows a picture only by its file's exact contents, and has no call that lists what it holds. Without .sideline:
-- `withdraw` still works if the file is as it was sent. If the file is missing, that's reported. If it's been edited, the run prints "this version of the file was never published" and exits with 0, but editors keep the picture until you put the original back. An edited file that's still rated goes out as a new picture.
+- `withdraw` still works if the file is as it was sent. If the file is missing, that's reported. If it's been edited, the run prints "this version of the file was never published" and exits with 0, but editors keep the picture, so put the original back and run again. An edited file that's still rated goes out as a new picture.
 - A retagged file looks new, so it's published again if it's still picked, and `withdraw` treats it as an edited one. A reject takes nothing back, and says nothing.
 - Corrections catch up with the desk's notices only as far as the first wording that matches your line. So if you've gone back to a caption that editors once had, they keep a later one, and `status` shows yours, with no warning. Reword it to be sure.
-- Two equal notices in a row are taken for the desk changing your caption, and reported. Reword it to go on. A desk that changes it differently every time is taken for old notices, and isn't stopped.
+- Two equal notices in a row are taken for the desk changing your caption, and reported. Reword it to go on. A desk that changes it differently every time is taken for old notices, and isn't stopped if it already had the picture's preview.
 - Plays are numbered afresh, and a withdrawal whose line has gone is forgotten.
 
 **A changed DESK_URL.** A folder's record is for one desk, and doesn't notice a change. Nothing is sent again. Later notices go to the new desk, which hasn't got those pictures, and the old desk's editors keep what they have. To file with a second desk, use a copy of the folder without .sideline.
@@ -111,7 +132,7 @@ A reject counts only if it's in the first of a.jpg.xmp, a.xmp and the file itsel
 
 From here on, a line includes the stars and caption that XMP gives. Turning XMP into lines, and keeping a sent picture's last stars and caption, are only tested.
 - Every withdrawal is recorded by name and, if its file can be read, by contents. It stays owed until the desk has canceled the picture or confirmed the notice.
-- The desk is asked about each withdrawn version of a file, unless this record sent another version and found it new to the desk. That finding is only tested, and can be wrong after a lost record (bug 1 in [REVIEWS.md](REVIEWS.md)).
+- The desk is asked about each withdrawn version of a file, unless this record sent another version and found it new to the desk. That finding is only tested, and can be wrong after a lost record.
 - A `withdraw` line covers the picture with its name, and its copies. It spares a picture from another time that gets the name after a listed one was withdrawn. Lines withdraw nothing else.
 - A withdrawn picture doesn't come back under its name or as a copy. If it was withdrawn by contents, saving a picked copy again doesn't get it sent.
 - A pick is listed if it has enough stars, a whole file and shirts that can be named, unless it's withdrawn or its name has already been sent. But a copy of a listed picture is never added. Recognizing an earlier build's pictures is only tested.
