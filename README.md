@@ -1,20 +1,36 @@
 # Sideline Photo Filing
 
-`sideline` sends a photographer's best pictures to a picture desk over a weak connection. Corrections and withdrawals go first, then one preview for each play, then alternatives, and then full sizes, unless you rush one. Uploads resume where they broke off, and it's safe to stop the command at any moment.
+`sideline` is a command for a sports photographer who files from a stadium with a weak connection. You drop pictures into a folder and rate them, and it sends the best ones to a picture desk. It groups pictures that were taken close together into *plays*, so that editors get one small preview of every play before any alternatives or full sizes. If you change a caption or withdraw a picture, editors get a numbered *notice*. Uploads resume where they broke off, and you can stop the command at any moment.
+
+## What you can rely on
+These rules are proved. The proofs begin with your folder as the command has read it, and end with the calls that it makes and the record that it keeps there. So they assume that you keep that record, and that the desk follows [DESK.md](DESK.md). See also [what's only tested](#whats-only-tested) and the [known faults](#known-faults).
+
+- **A picture is published once.** The command never asks the desk to publish one that it has recorded as published, and it doesn't send a copy under another name. Telling that two files are the same picture is only tested.
+- **A withdrawal is final.** The command never asks the desk to publish a picture that it has recorded as withdrawn. The withdrawal stays on its list of things to send until the desk has confirmed it.
+- **A picture that you reject stays back.** With `--xmp`, the desk isn't asked to publish a picture while it, or a copy, has a rating of -1. Rejecting one that's been sent withdraws it, unless the reject is in doubt, as when its file is incomplete or another picture has had its name. Finding the -1s, and working out which are rejects, is only tested.
+- **Notices are numbered without gaps.** Each has your latest caption or your withdrawal, and none follows a withdrawal.
+- **Every play gets a preview first.** No alternative or full size goes while a play has a picture to send and none published. No second picture of a play goes while another play's first preview is waiting. These two rules leave out a picture that can't go just now, because of a mistake or a reject, a refusal by the desk, or a file that's missing or damaged. If two pictures of a play have both started, which of them counts as the first is only tested.
+- **A caption never names a player by guesswork.** A shirt such as `#h9`, in ASCII letters and digits, becomes the one roster row that matches it, or else the caption isn't sent. Telling that `09` and `9 (c)` are the same number is only tested.
+- **A picture's row in the status list comes from what the desk has confirmed.** The list's wording and its count of plays are only tested.
 
 ## Trying it
-Build it with `stet release -o out/sideline`. Then start the stand-in desk, which prints what editors see, with `python3 demo/desk.py 8080`, and in another terminal:
+From the project's folder, start the stand-in desk, which prints what editors see:
 
+    python3 demo/desk.py 8080
+
+In another terminal, build the command and make a match with one picture. Then send it, correct its caption, and ask what editors have:
+
+    stet build -o tmp/sideline
     mkdir match
     cp test/pictures/baseline.jpg match/IMG_0412.JPG
     printf 'side,number,name,team\nh,9,Ada Okafor,Rovers\na,1,Mei Tan,United\n' > match/roster.csv
     echo 'IMG_0412.jpg 5 #h9 scores past #a1' >> match/ratings.txt
 
     export DESK_URL=http://127.0.0.1:8080
-    out/sideline send match --once
+    tmp/sideline send match --once
     echo 'IMG_0412.jpg 5 #h9 heads past #a1' >> match/ratings.txt
-    out/sideline send match --once
-    out/sideline status match
+    tmp/sideline send match --once
+    tmp/sideline status match
 
 The last command prints:
 
@@ -23,12 +39,24 @@ The last command prints:
 
     Editors have a picture of 1 of 1 play.
 
-At a match, leave out `--once`, and `send` keeps watching the folder. Set `DESK_TOKEN` if the desk needs a bearer token. [DESK.md](DESK.md) says what a desk has to do.
+At a match, leave out `--once`, and `send` keeps watching the folder. Set `DESK_TOKEN` if the desk needs a bearer token. [DESK.md](DESK.md) says what a desk has to do, and any other desk needs an adapter. To make a build to ship, run `stet release -o out/sideline`.
+
+## The folder
+- **Pictures** are JPEG files. One that was taken within 10 s (`--gap`) of a picture that's already picked joins its play. The command makes the previews, usually 720 to 1,400 pixels on their long side.
+- **ratings.txt** has lines of `FILE STARS CAPTION`. A picture is sent if it has at least 3 stars out of 5 (`--min-stars`). To correct a caption, edit its line or add a later one. To take a picture back for good, write `FILE withdraw`, and to hurry one, `FILE rush`. Give each withdrawal its own line: `a.jpg withdraw b.jpg` and `b withdraw` are reported, and only hold b.jpg back.
+- **roster.csv** names the players. In a caption, `#h9` is side h's number 9, and `#9` will do if only one row has that number, counting `09`, `#9` and `9 (c)`. Write `##` for a plain # before a number.
+- **.sideline/** is the command's record of what it has sent, so keep it for as long as you may need to correct a picture. A picture counts as *sent* once the desk has been asked to publish it.
+
+`send --once` exits with 0 if it has nothing left to send or to report, 1 if a picture, its XMP, a line, a roster row or (without `--xmp`) a missing ratings.txt needs attention, and 3 if the desk stayed out of reach or kept failing on a picture. It sends what it can in any case. Both commands exit with 2 for a bad option or setting, or trouble with the folder.
+
+When it isn't clear what you want for a picture, the command *holds* it and tells you why. Nothing more of it is sent until you put that right.
+
+`status` needs no connection, and shows things as `send` last saw them. "Unconfirmed" beside a picture, or "+1?" beside its notices, means that a call got no answer or was refused, so editors may or may not have it. Captions are in the desk's wording. Play 0 holds pictures that were withdrawn without being picked in this record, unless the desk has said that it never published them.
 
 ## Rating in the camera, captioning in a browser
-With `--xmp`, `send` also takes picks from the XMP of every JPEG in the folder, so there's nothing to retype, and no need for ratings.txt:
+Cameras and photo browsers save stars and captions as XMP, either inside a picture or in a *sidecar* file beside it. With `--xmp`, `send` also takes picks from the XMP of every JPEG in the folder, so there's nothing to retype, and no need for ratings.txt:
 
-    out/sideline send match --xmp
+    tmp/sideline send match --xmp
 
 - **To send a picture,** give it 3 stars or more, and a caption (the description) such as `#h9 scores past #a1`.
 - **To correct it,** change the caption. That's one notice, and nothing is uploaded again.
@@ -57,16 +85,6 @@ Whatever editors still lack of it jumps the queue, its preview and then its full
 - The line leaves the picture's stars and caption alone, whether they come from a line or from XMP. Deleting it ends the rush, and it can stay once editors have the full size.
 - A rush doesn't pick a picture, or lift a hold. If the picture isn't picked, or is held, rejected or withdrawn, the rush is reported and sends nothing.
 - `a.jpg 5 rush` is a caption, and `a.jpg rush now` can't be understood, so it holds the picture back.
-
-## The folder
-- **Pictures** are JPEG files. One that was taken within 10 s (`--gap`) of a picture that's already picked joins its play. The command makes the previews, usually 720 to 1,400 pixels on their long side.
-- **ratings.txt** has lines of `FILE STARS CAPTION`. A picture is sent if it has at least 3 stars out of 5 (`--min-stars`). To correct a caption, edit its line or add a later one. To take a picture back for good, write `FILE withdraw`, and to hurry one, `FILE rush`. Give each withdrawal its own line: `a.jpg withdraw b.jpg` and `b withdraw` are reported, and only hold b.jpg back.
-- **roster.csv** names the players. In a caption, `#h9` is side h's number 9, and `#9` will do if only one row has that number, counting `09`, `#9` and `9 (c)`. Write `##` for a plain # before a number.
-- **.sideline/** is the command's record of what it has sent. Keep it for as long as you may need to correct a picture.
-
-`send --once` exits with 0 if it has nothing left to send or to report, 1 if a picture, its XMP, a line, a roster row or (without `--xmp`) a missing ratings.txt needs attention, and 3 if the desk stayed out of reach or kept failing on a picture. It sends what it can in any case. Both commands exit with 2 for a bad option or setting, or trouble with the folder.
-
-`status` needs no connection, and shows things as `send` last saw them. "Unconfirmed" beside a picture, or "+1?" beside its notices, means that a call got no answer or was refused, so editors may or may not have it. Captions are in the desk's wording. Play 0 holds pictures that were withdrawn without being picked in this record, unless the desk has said that it never published them.
 
 ## Known faults
 - After a lost record, if a picture goes out again with a new Exif orientation and you withdraw it, editors keep the first one, even if you put the original file back.
@@ -113,64 +131,31 @@ Whatever editors still lack of it jumps the queue, its preview and then its full
 
 **A changed DESK_URL.** A folder's record is for one desk, and doesn't notice a change. Nothing is sent again. Later notices go to the new desk, which hasn't got those pictures, and the old desk's editors keep what they have. To file with a second desk, use a copy of the folder without .sideline.
 
-## What's proved, and what's only tested
-The proofs begin with the ratings, XMP, roster and files as the command has read them, and end with the calls that it makes and the record that it saves. That you're told of a problem is only tested.
+## What's only tested
+Tests check the following, but no proof covers it:
+- The folder is read correctly. That includes ratings.txt, roster.csv, XMP, camera times and JPEG files, which pictures a mistaken line holds back, and turning XMP into stars and captions.
+- You're told of each problem, and a reject is seen within 3 s.
+- Previews are made properly, uploads resume, calls and their answers follow DESK.md, and a failing desk is tried again at the right pace.
+- The command keeps going until its work is done, its record survives a kill or a power cut, and two runs keep out of each other's way.
+- Editors end up with what you last asked for, whether or not you rush a picture.
+- A new pick among 3,000 unrated 10 MB pictures reaches a fast desk within 5 s.
 
-Here a picture is *listed* once it's in the record, and *sent* once the desk has been asked to publish it. A *copy* is the same picture under another name, however it's tagged. Telling from their bytes that two files are the same picture is only tested.
+The tests run whole matches against a fake desk, with lost and late calls, server errors, lost records, kills, power cuts and a failing disk. In some of them, what the photographer and the connection do is drawn at random.
 
-**Rejects and XMP**
+Two things are checked as the command runs: that a picture takes its steps in order, and that the saved record makes sense when it's opened.
 
-A reject counts only if it's in the first of a.jpg.xmp, a.xmp and the file itself that has stars, and can be understood. Working that out, noticing any other -1, and finding the rejected copies in the folder, are only tested.
-- A picture isn't sent while it or a whole copy of it has a -1 in any place, whether or not that counts as a reject.
-- Rejecting a sent picture or its copy withdraws it, unless the reject is in doubt: the line can't be understood, the XMP is still being saved, the file is unusable, or another picture has or had the name. Remembering that another had the name is only tested.
-- Such a reject also covers the picture's name, its copies, and any edit that's under its name. Rejects withdraw nothing else.
-- A reject that's seen during a call or between tries withdraws just the same pictures, and changes nothing that the desk has confirmed. That the command keeps watching then, and sees a reject within 3 s, is only tested.
-- XMP never makes or hides a `withdraw` line, or hides a line that can't be understood.
-- When XMP isn't read, the lines are used as they are. That `--xmp` decides this is only tested.
+## Working on it
+`stet prove` proves the claims, and `stet prove --list-claims` lists them, including finer ones about the order, holds and rushes. `stet test --scripts` runs the tests. [NOTES.md](NOTES.md) has the rules that this page leaves out.
 
-**Picks and withdrawals**
+`send` works in rounds, and these files in src/ follow one round:
 
-From here on, a line includes the stars and caption that XMP gives. Turning XMP into lines, and keeping a sent picture's last stars and caption, are only tested.
-- Every withdrawal is recorded by name and, if its file can be read, by contents. It stays owed until the desk has canceled the picture or confirmed the notice.
-- The desk is asked about each withdrawn version of a file, unless this record sent another version and found it new to the desk. That finding is only tested, and can be wrong after a lost record.
-- A `withdraw` line covers the picture with its name, and its copies. It spares a picture from another time that gets the name after a listed one was withdrawn. Lines withdraw nothing else.
-- A withdrawn picture doesn't come back under its name or as a copy. If it was withdrawn by contents, saving a picked copy again doesn't get it sent.
-- A pick is listed if it has enough stars, a whole file and shirts that can be named, unless it's withdrawn or its name has already been sent. But a copy of a listed picture is never added. Recognizing an earlier build's pictures is only tested.
-- A listed picture has its line's stars and caption, unless it's withdrawn or on hold. It's on hold just when it or a copy has a -1, its line is missing or unclear, its XMP holds it back, a shirt can't be named, or:
-  - before it's sent, its file is missing or unusable or it has too few stars
-  - after that, another picture has its file's name, or its caption is new to editors and in doubt. A caption is in doubt while the file is unusable, or if the line had it while another picture had the name.
-- A listed picture is rushed just while its name has a `rush` line, and recording that changes nothing else. That the line leaves other lines and XMP alone, and that editors end up with the same pictures and captions, are only tested.
-- Each shirt in a caption becomes the one roster row that matches it, and the caption is refused if there's none or more than one, the row has no name, or it's a bare number that two rows have. Telling that `09` and `9 (c)` are one number is only tested. Only ASCII letters and digits after a # are taken for a shirt.
-- A picture joins a play only if it's within the gap of one of its pictures, and otherwise starts a new one. That it joins the nearest is only tested.
+| File | What it does |
+|-|-|
+| sender.stet | It runs the rounds, and decides when `--once` ends. |
+| folder.stet | It takes a look at the folder, with ratings.stet for the lines and catalog.stet for XMP. |
+| update.stet | It brings the record, which is ledger.stet, up to date with that look. |
+| rejects.stet | As part of that, it decides whether a -1 withdraws, waits or holds. |
+| plan.stet | It chooses the most urgent step. |
+| sender_steps.stet | It carries out the step, and tells retries.stet how that went. |
 
-**What goes next**
-
-These rules leave out pictures that are on hold or *set aside*, as one is when the desk refuses it. A picture *rests* for a few seconds after repeated 5xx answers, or while its XMP is being saved. Others may pass it then, but the first two rules still count it as waiting.
-- No alternative or full size goes while a play that has a picture to send has none published.
-- No second picture of a play goes while another play's first preview is waiting. But once two pictures of a play have started, both count as second pictures, unless one was marked as the first. Marking is only tested.
-- Nothing is uploaded while a correction or a withdrawal is owed.
-- Among pictures that need the same thing, one that's under way goes first, then more stars, and then the one that was listed first. So a picture never starts ahead of a better one that's waiting in its play. Only a rushed picture's upload is exempt.
-- Only an earlier rush is uploaded ahead of a rushed picture, unless the first two rules keep it back. Even then, the only other uploads are previews of plays that editors have nothing of.
-- There's a next step whenever anything is owed that needn't wait for a resting picture. It's chosen after a fresh look at the folder, and makes at most one call. That the command keeps taking steps until the work is done is only tested.
-- A picture is set aside only after a step of its own has failed, and not because of an outage or a 5xx. That lasts for at most a minute, or the rest of a `--once` run, and ends if you ask for something else. Reading the clock is only tested.
-- A 5xx counts only against the picture whose call got it. Counting to three, and how long a picture rests, are only tested.
-
-**Calls and the record**
-- No picture is listed twice. The desk is never asked to publish one that's recorded as published or withdrawn, and neither fact is ever forgotten.
-- A sent picture keeps its play, its file name and the version of its file, and a delivered full size stays delivered.
-- A notice has the latest caption or the withdrawal, and the number after the last confirmed one. Confirmed notices keep their numbers, and none follows a withdrawal.
-- A caption is given up only after the desk has confirmed two notices with other words. That corrections do stop then, and that a lost record's notices aren't mistaken for this, is only tested.
-- A publication, a cancellation, a notice or a full size is recorded as confirmed only when the desk has just said so of that picture. A change to the record counts only once it's been saved.
-- A picture's row in the status list has what's recorded as confirmed: what editors have, the count of notices, and the caption that those notices leave them with. The words for what they have, what's to send, the list's layout and its count of plays are only tested.
-
-**Checked as it runs:** each step in a picture's record, so that one can't skip from waiting to published, and the record's own rules when it's read from the disk.
-
-**Only tested**
-- Which pictures a mistaken line holds back.
-- Reading the folder, ratings.txt, roster.csv, XMP, camera times and JPEG files, making previews, and resuming uploads and keeping up their speed.
-- Waiting for a sidecar to settle without slowing other pictures, and that a new pick among 3,000 unrated 10 MB pictures reaches a fast desk within 5 s.
-- Writing calls and reading their answers, which includes telling a refusal from a 5xx or a bad connection, and how often a failing desk is called.
-- That the saved record survives a kill or a power cut, and that two runs keep out of each other's way.
-- The outcome at the desk, which depends on its following DESK.md.
-
-The tests run whole matches against a fake desk, with lost and late calls, 5xx answers for some pictures, changed captions, lost records, kills, power cuts, a failing disk and two runs at once. In the drawn matches, the photographer also rates, rushes, withdraws, edits, renames and deletes pictures and changes the roster. Each call there is judged by the folder as it then stood, and the status list is compared with the desk after each power cut and at the end. Other drawn matches retag, copy and reject two pictures under three names, and clear out rejects during outages.
+A module's own tests are beside it, and src/scenes/ runs the whole command, with a file for each subject.
