@@ -94,9 +94,8 @@ pub fn Catalog.read(edit self, sent: Set<Text> = Set(), can_wait: Bool = true) -
       unsettled: @unsettled.get(name)?.reading.reject else :absent,
     }
 
-    if entry.reading() != Reading {} or entry.has_unsettled_minus_one() or sent.has(name) {
-      entries[name] = entry
-    }
+    has_xmp = entry.sidecars != Reading {} or entry.embedded != Reading {}
+    if has_xmp or entry.has_unsettled_minus_one() or sent.has(name) { entries[name] = entry }
   }
 
   @groups = groups
@@ -218,9 +217,8 @@ fn Catalog.read_sidecars(edit self, sidecars: [Listed]) -> Reading {
 // reported, but it doesn't hide the other's reject.
 fn Catalog.read_head(edit self, pictures: [Listed]) -> Head {
   heads = pictures.map(picture => @read_file(picture))
-  var best = heads.max_by(
-    head => (head.reading.flaw is not none, head.reading.tags().stars else -2)
-  ) else Head {}
+  var best = heads.max_by(head => (head.reading.flaw is not none, head.reading.mark() else -2))
+    else Head {}
   rejecter = heads.filter_map(head => head.reading.reject.file()).first()
   best.reading.reject = best.reading.reject.first_in(rejecter)
   best

@@ -1,7 +1,7 @@
 // What a picture's XMP says. It has up to three places, which in order of rank are a.jpg.xmp, a.xmp
 // and the file itself. This says where a -1 stands among them, and rejects.stet says what it does.
 import ./ratings { Stars }
-import ./xmp { Tags }
+import ./xmp { Mark, Tags }
 
 // Each `file` is the first place that has a -1.
 pub type Reject =
@@ -46,10 +46,12 @@ pub fn Reading.of(tags: Tags, file: Str) -> Reading {
   Reading { starred: Starred { stars, file }, caption: tags.caption }
 }
 
-// The record keeps a reject as XMP writes it.
-pub fn Reading.tags(self) -> Tags {
-  Tags { stars: if @is_reject() { -1 } else { @starred?.stars }, caption: @caption }
+// The rating as XMP writes it, which is also how the record keeps it.
+pub fn Reading.mark(self) -> Mark? {
+  if @is_reject() { -1 } else { @starred?.stars }
 }
+
+pub fn Reading.tags(self) -> Tags { Tags { stars: @mark(), caption: @caption } }
 
 pub fn Reading.over(self, later: Reading) -> Reading {
   is_rated = @starred is not none or @is_reject()
